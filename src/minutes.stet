@@ -1,0 +1,89 @@
+// Lengths of time and times of day, as people write them. A plan counts in whole minutes.
+
+pub type Minutes = Int where 0 <= it <= 0xffff_ffff
+
+// A time of day, in minutes since midnight.
+pub type Time = Int where 0 <= it < 24 * 60
+
+// The two readings of a length such as "20-25 minutes" or "90 seconds". Work is planned by the
+// longest, and a holding time by the shortest, so that neither is optimistic.
+pub data Length { shortest: Minutes, longest: Minutes }
+
+const digits = ascii_set("0123456789")
+const letters = ascii_set("abcdefghijklmnopqrstuvwxyz")
+
+table seconds_in(unit: Str) -> Int? {
+  "sec" or "secs" or "second" or "seconds"  => 1
+  "min" or "mins" or "minute" or "minutes"  => 60
+  "h" or "hr" or "hrs" or "hour" or "hours" => 3600
+  "day" or "days"                           => 86_400
+  else                                      => none
+}
+
+// Removes the leading characters that are in `set`, and any spaces after them.
+fn cut_leading(edit rest: Text, set: AsciiSet) -> Text {
+  after = rest.trim_start_chars(set)
+  leading: Text = rest.first_bytes(rest.size - after.size)
+  rest = after.trim_start()
+  leading
+}
+
+fn cut_number(edit rest: Text) -> Int? { cut_leading(edit rest, digits).to_int() }
+
+// Reads "10 minutes", "1 hour 15 min", "20-25 minutes" or "20 to 25 minutes".
+pub fn parse_length(text: Str) -> Length? {
+  var rest = text.trim().lower_ascii().replace("–", "-").replace(" to ", "-").replace(" and ", " ")
+  var least_seconds = 0, most_seconds = 0, previous_unit = Int.max_value()
+  loop {
+    low = try cut_number(edit rest)
+    var high = low
+    if rest.strip_prefix("-") is some(after) {
+      rest = after.trim_start()
+      high = try cut_number(edit rest)
+    }
+
+    // Units have to get smaller, so that "10 min 20 min" isn't taken for a sum.
+    unit = try seconds_in(cut_leading(edit rest, letters))
+    if high < low or unit >= previous_unit { return none }
+    previous_unit = unit
+    least_seconds = try least_seconds.checked_add(try low.checked_mul(unit))
+    most_seconds = try most_seconds.checked_add(try high.checked_mul(unit))
+    if rest.is_empty() { break }
+  }
+
+  Length {
+    shortest: try Minutes.of(least_seconds / 60),
+    longest: try Minutes.of(most_seconds.ceil_div(60)),
+  }
+}
+
+// Reads "13:30", "1:30 pm" or "9am".
+pub fn parse_time(text: Str) -> Time? {
+  var rest = text.trim().lower_ascii()
+  hour = try cut_number(edit rest)
+  var minute: Int? = none
+  if rest.strip_prefix(":") is some(after) {
+    rest = after
+    two_digits = cut_leading(edit rest, digits)
+    if two_digits.size != 2 { return none }
+    minute = two_digits.to_int()
+  }
+
+  past = minute else 0
+  if past >= 60 { return none }
+  match rest {
+    "" if minute is not none and 0 <= hour < 24 => Time.of(hour * 60 + past)
+    "am" if 1 <= hour <= 12 => Time.of(hour % 12 * 60 + past)
+    "pm" if 1 <= hour <= 12 => Time.of((hour % 12 + 12) * 60 + past)
+    else => none
+  }
+}
+
+pub fn time_text(time: Time) -> Text { "{(time / 60).zero_pad(2)}:{(time % 60).zero_pad(2)}" }
+
+pub fn span_text(start: Time, end: Time) -> Text { "{time_text(start)}-{time_text(end)}" }
+
+pub fn length_text(minutes: Int) -> Text {
+  if minutes < 60 { return "{minutes} min" }
+  if minutes % 60 == 0 { "{minutes / 60} h" } else { "{minutes / 60} h {minutes % 60} min" }
+}

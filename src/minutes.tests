@@ -1,0 +1,40 @@
+fn exactly(minutes: Minutes) -> Length { Length { shortest: minutes, longest: minutes } }
+
+test "lengths are read as recipes write them" {
+  expect parse_length("10 minutes") == exactly(10)
+  expect parse_length(" 1 Hour and 15 min ") == exactly(75)
+  expect parse_length("1h30min") == exactly(90)
+  expect parse_length("2 days") == exactly(2880)
+  expect parse_length("0 minutes") == exactly(0)
+}
+
+test "a range or a part of a minute has two readings" {
+  expect parse_length(each("20-25 min", "20 – 25 min", "20 to 25 minutes"))
+    == Length { shortest: 20, longest: 25 }
+  expect parse_length("90 seconds") == Length { shortest: 1, longest: 2 }
+}
+
+test "a length that could be misread is refused" {
+  expect parse_length(each("", "10", "min", "-5 min", "25-20 min", "1.5 hours", "1 1/2 hours"))
+    is none
+  expect parse_length(each("10 min 20 min", "50 min to 1 hour", "5 min each", "5 weeks")) is none
+}
+
+test "a length that's too large to count is refused" {
+  expect parse_length(each("4294967296 min", "9223372036854775807 days", "99999999999999999999 h"))
+    is none
+}
+
+test "times are read on either clock" {
+  expect parse_time(each("13:05", "1:05 pm", "1:05PM")) == 13 * 60 + 5
+  expect parse_time("12am") == 0 and parse_time("12 pm") == 720 and parse_time("9:00") == 540
+  expect parse_time(each("", "9", "24:00", "9:60", "9:5", "13 pm", "0 am", "9:00 sharp")) is none
+}
+
+test "every time reads back as it's printed" {
+  for time in 0..1440 { expect parse_time(time_text(time)) == time }
+}
+
+test "a length reads back as it's printed" (minutes: Minutes) {
+  expect parse_length(length_text(minutes)) == exactly(minutes)
+}
