@@ -1,0 +1,54 @@
+// Tools and oven temperatures, as kitchen files and recipes write them.
+import unicode
+
+// A number of one kind of tool. `name` is as it was written, and `kind` is for comparing.
+pub data Tools { kind: Text, name: Text, count: u32 }
+
+// Returns a key that's the same for "Burner" and "burners", and for "dish" and "dishes".
+pub fn kind_of(name: Str) -> Text { unicode.name_key(name).trim_end_chars(plural_endings) }
+
+const plural_endings = ascii_set("es")
+
+// Reads "mixer" or "4 burners".
+pub fn parse_tools(text: Str) -> Tools? {
+  (first, after) = text.trim().cut(' ')
+  has_count = first.bytes.all(byte => byte.is_digit())
+  count = if has_count { try u32.of(try first.to_int()) } else { 1 }
+  name = if has_count { try after } else { text.trim() }
+  Tools { kind: kind_of(name), name, count }
+}
+
+// Ovens are planned apart from other tools, because dishes can share them.
+pub fn Tools.is_oven(self) -> Bool { @kind == "oven" }
+
+pub table Scale | letter: Str {
+  fahrenheit    | "F"
+  celsius       | "C"
+}
+
+pub data Temperature { degrees: u16, scale: Scale }
+
+// Reads "375F", "190 °C" or "375 degrees Fahrenheit".
+pub fn parse_temperature(text: Str) -> Temperature? {
+  plain = text.lower_ascii().replace("°", "").replace("degrees", "")
+  for scale in Scale.all {
+    number = plain.strip_suffix(scale.name) else plain.strip_suffix(scale.letter.lower_ascii())
+    if number is some(digits) {
+      return Temperature { degrees: try u16.of(try digits.trim().parse_digits(10)), scale }
+    }
+  }
+
+  none
+}
+
+// Both scales convert to this exactly, so it's what temperatures are compared by.
+pub fn Temperature.tenths_of_fahrenheit(self) -> Int {
+  match @scale {
+    :fahrenheit => Int(@degrees) * 10
+    :celsius => Int(@degrees) * 18 + 320
+  }
+}
+
+pub Temperature is Shown {
+  fn text(self) -> Text { "{@degrees}°{@scale.letter}" }
+}

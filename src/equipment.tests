@@ -1,0 +1,25 @@
+test "a tool is one of its kind unless it has a count" {
+  expect parse_tools("stand mixer") == Tools { kind: "stand mixer", name: "stand mixer", count: 1 }
+  expect parse_tools(" 4 Burners") == Tools { kind: "burner", name: "Burners", count: 4 }
+  expect parse_tools("9-inch pan")?.count == 1
+  expect parse_tools(each("", "4", "4294967296 pots")) is none
+}
+
+test "a plural names the same tool" {
+  expect kind_of("dish") == kind_of("Dishes") and kind_of("sieve") == kind_of("sieves")
+  expect kind_of("press") == kind_of("presses") and kind_of("pot") != kind_of("pan")
+}
+
+test "a temperature needs its scale" {
+  expect parse_temperature(each("375F", "375 °f", "375 degrees Fahrenheit"))
+    == Temperature { degrees: 375, scale: :fahrenheit }
+  expect parse_temperature("190°C") == Temperature { degrees: 190, scale: :celsius }
+  expect parse_temperature(each("375", "F", "-5C", "70000F", "350-375F", "gas 4")) is none
+}
+
+fn heat(text: Str) -> Int? { parse_temperature(text)?.tenths_of_fahrenheit() }
+
+test "temperatures on different scales are the same only if they convert exactly" {
+  expect heat("200C") == heat("392F") and heat("100C") == heat("212F")
+  expect heat("200C") != heat("400F") and heat("200C") != heat("200F")
+}

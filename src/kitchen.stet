@@ -1,0 +1,119 @@
+// The kitchen file: who is cooking, with what, and between which times.
+import unicode
+import ./equipment { Tools }
+import ./minutes { Minutes, Time }
+import ./source { Line, Mistake }
+
+pub data Kitchen {
+  opens: Time,
+  van: Time,
+  cooks: List<Text>,
+  ovens: Int,
+  racks: Int,        // How many dishes each oven takes.
+  preheat: Minutes,  // How long an empty oven needs to reach any temperature.
+  tools: List<Tools>,
+}
+
+const default_racks = 2
+const default_preheat = 15
+
+type Setting = opens | van | cooks | tools | racks | preheat
+
+pub fn Kitchen.count_of(self, kind: Str) -> Int {
+  @tools.sum(tools => if tools.kind == kind { Int(tools.count) } else { 0 })
+}
+
+pub fn parse(file: Str) -> Kitchen {
+  settings = read_settings(file)
+  opens = parse_time(required(settings, :opens))
+  van_line = required(settings, :van)
+  van = parse_time(van_line)
+  if van <= opens {
+    fail van_line.mistake("the van has to leave after the kitchen opens (is \"pm\" missing?)")
+  }
+
+  tools = if settings.get(:tools) is some(line) { parse_tools(line) } else { [] }
+  Kitchen {
+    opens,
+    van,
+    cooks: parse_cooks(required(settings, :cooks)),
+    ovens: tools.filter(kind => kind.is_oven()).sum(ovens => Int(ovens.count)),
+    racks: if settings.get(:racks) is some(line) { parse_racks(line) } else { default_racks },
+    preheat: if settings.get(:preheat) is some(line) {
+      parse_preheat(line)
+    } else {
+      default_preheat
+    },
+    tools: tools.filter(kind => not kind.is_oven()),
+  }
+}
+
+// Returns what follows the colon on each setting's line.
+fn read_settings(file: Str) -> Map<Setting, Line> {
+  var settings = Map<Setting, Line>()
+  for line in source.lines(file) {
+    if line.text.is_empty() or line.text.starts_with("#") { continue }
+    (name, after) = line.text.cut(':')
+    (some(setting), some(value)) = (Setting.from_name(name.trim().lower_ascii()), after) else {
+      names = Setting.all.map(known => "{known.name}:").join(" ")
+      fail line.mistake("each line of a kitchen file begins with one of: {names}")
+    }
+
+    if settings.has(setting) { fail line.mistake("\"{setting.name}:\" is given twice") }
+    settings[setting] = Line { number: line.number, text: value.trim() }
+  }
+
+  settings
+}
+
+fn required(settings: Map<Setting, Line>, setting: Setting) -> Line {
+  settings.get(setting)
+    else fail Mistake { line: none, message: "there's no \"{setting.name}:\" line" }
+}
+
+fn parse_time(line: Line) -> Time {
+  minutes.parse_time(line.text)
+    else fail line.mistake("expected a time such as 9:30, 13:30 or 1:30 pm")
+}
+
+fn parse_racks(line: Line) -> Int {
+  if line.text.to_int() is some(racks) and racks >= 1 { return racks }
+  fail line.mistake("expected how many dishes an oven takes, which is 1 or more")
+}
+
+fn parse_preheat(line: Line) -> Minutes {
+  minutes.parse_length(line.text)?.longest
+    else fail line.mistake("expected a length such as 15 minutes")
+}
+
+fn parse_cooks(line: Line) -> List<Text> {
+  var cooks = List<Text>(), seen = Set<Text>()
+  for part in line.text.split(',') {
+    name = part.trim()
+    if name.is_empty() {
+      fail line.mistake("expected names with commas between, such as Ana, Ben")
+    }
+
+    key = unicode.name_key(name)
+    if seen.has(key) { fail line.mistake("{name} is listed twice") }
+    seen.add(key)
+    cooks.push(name)
+  }
+
+  cooks
+}
+
+fn parse_tools(line: Line) -> List<Tools> {
+  var found = List<Tools>()
+  for part in line.text.split(',') {
+    tools = equipment.parse_tools(part)
+      else fail line.mistake("expected tools with commas between, such as 1 oven, 4 burners")
+    if found.any(earlier => earlier.kind == tools.kind) {
+      fail line.mistake("\"{tools.name}\" is listed twice")
+    }
+
+    found.push(tools)
+  }
+
+  found
+}

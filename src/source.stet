@@ -1,0 +1,31 @@
+// What kitchen files and recipes have in common: numbered lines, and mistakes that point to one.
+import unicode
+
+// The line is none if the mistake is that something is missing from the whole file.
+pub data Mistake { line: Int?, message: Text }
+
+pub data Line { number: Int, text: Text }
+
+// Each run of white space becomes one space. Other control characters are refused, since the
+// wording is printed to a terminal as it is.
+pub fn lines(file: Str) -> List<Line> {
+  var found = List<Line>()
+  for index, raw in file.trim_prefix("\u{feff}").lines() {
+    line = Line { number: index + 1, text: unicode.words(raw).join(" ") }
+    if line.text.has_controls() { fail line.mistake("this line has a control character in it") }
+    found.push(line)
+  }
+
+  found
+}
+
+pub fn Line.mistake(self, message: Str) -> Mistake { Mistake { line: @number, message } }
+
+test "lines are numbered, whatever editor saved them" {
+  expect lines("\u{feff}a\t b\r\n\r\n c\u{a0}d ") == [
+    Line { number: 1, text: "a b" },
+    Line { number: 2, text: "" },
+    Line { number: 3, text: "c d" },
+  ]
+  expect lines("a\n\u{1b}[2J") fails Mistake { line: some(2), .. }
+}
