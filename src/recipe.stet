@@ -1,0 +1,217 @@
+// Recipes: a title, and steps whose prose has marks such as [work: 10 minutes] in it.
+import unicode
+import ./equipment { Temperature, Tools }
+import ./minutes { Length, Minutes }
+import ./source { Line, Mistake }
+
+pub data Recipe { title: Text, steps: List<Step> }
+
+// Minutes from the start of a step. The minute that begins at `end` isn't part of it.
+pub data Span { start: Minutes, end: Minutes } where start < end
+
+pub data Step {
+  number: Int,
+  wording: Text = "",
+  stage: Int = 0,  // A step follows every step of an earlier stage, and may overlap its own.
+  minutes: Minutes = 0,
+  work: List<Span> = [],  // When its cook is busy. The rest of the step is waiting.
+  tools: List<Tools> = [],
+  oven: Temperature? = none,
+  makes: List<Text> = [],
+  uses: List<Text> = [],
+  keeps: Minutes? = none,
+}
+
+type Label = work | wait | tool | makes | uses | keeps | meanwhile
+data Mark { label: Label, text: Text }
+
+// "While" isn't here, because "While still hot, glaze it" means the opposite.
+const overlap_words: List<Text> = ["meanwhile", "in the meantime", "at the same time"]
+
+// Nothing puts itself in the oven, or takes itself off the heat.
+const handling_minutes = 1
+
+pub fn parse(file: Str) -> Recipe {
+  lines = source.lines(file)
+  first = lines.find_where(line => not line.text.is_empty())
+    else fail Mistake { line: none, message: "this recipe is empty" }
+  title = lines[first].text.trim_start_chars("#").trim()
+  if title.is_empty() or has_marks(title) {
+    fail lines[first].mistake("a recipe begins with its title, on a line without marks")
+  }
+
+  var steps = List<Step>()
+  for paragraph in paragraphs(lines[first + 1..]) { steps.push(parse_step(paragraph, steps)) }
+  if steps.is_empty() {
+    fail Mistake { line: none, message: "this recipe has no steps" }
+  }
+
+  Recipe { title, steps }
+}
+
+fn has_marks(text: Str) -> Bool { text.has('[') or text.has(']') }
+
+// Joins each step's lines into one, which keeps the number of the first.
+fn paragraphs(lines: [Line]) -> List<Line> {
+  var found = List<Line>(), is_open = false
+  for line in lines {
+    if line.text.is_empty() or line.text.starts_with(">") {
+      if has_marks(line.text) {
+        fail line.mistake("a note isn't planned, so it can't have marks")
+      }
+
+      is_open = false
+    } else if after_step_number(line.text) is some(text) {
+      found.push(Line { number: line.number, text })
+      is_open = true
+    } else if is_open {
+      found[found.size - 1].text.add(" {line.text}")
+    } else {
+      found.push(line)
+      is_open = true
+    }
+  }
+
+  found
+}
+
+fn after_step_number(text: Str) -> Str? {
+  (first, rest) = text.cut(' ')
+  _ = try (try (first.strip_suffix(".") else first.strip_suffix(")"))).parse_digits(10)
+  rest
+}
+
+fn parse_step(paragraph: Line, earlier: [Step]) -> Step {
+  (wording, marks) = split_marks(paragraph)
+  opening = wording.lower_ascii()
+  may_overlap = overlap_words.any(words => opening.starts_with(words))
+    or marks.any(mark => mark.label == :meanwhile)
+  stage = match earlier.last() {
+    some(previous) => if may_overlap { previous.stage } else { previous.stage + 1 }
+    none => 0
+  }
+
+  var step = Step { number: earlier.size + 1, wording, stage }
+  for mark in marks { step.add_mark(mark, earlier, paragraph) }
+
+  if step.minutes == 0 {
+    fail paragraph.mistake(
+      "this step needs a [work: ...] or a [wait: ...] (if it's only a note, begin it with >)"
+    )
+  }
+
+  ends_waiting = step.work.last()?.end != step.minutes
+  if ends_waiting and (step.oven is not none or not step.tools.is_empty()) {
+    step.add_work(handling_minutes, paragraph)
+  }
+
+  step
+}
+
+// Returns the prose as it reads without the brackets and labels, and the marks in their order.
+fn split_marks(paragraph: Line) -> (Text, List<Mark>) {
+  pieces = paragraph.text.split('[').list()
+  var wording: Text = pieces[0], marks = List<Mark>()
+  for piece in pieces[1..] {
+    (inside, some(after)) = piece.cut(']') else fail paragraph.mistake("a [ has no ]")
+    (name, value) = inside.cut(':')
+    text = (value else "").trim()
+    label = Label.from_name(name.trim().lower_ascii())
+    if label is not some(known) or text.is_empty() {
+      labels = Label.all.map(each => each.name).join(", ")
+      fail paragraph.mistake("[{inside}] isn't a mark: write [label: words], with one of {labels}")
+    }
+
+    marks.push(Mark { label: known, text })
+    wording.add("{text}{after}")
+  }
+
+  if wording.has(']') { fail paragraph.mistake("a ] has no [") }
+  (wording, marks)
+}
+
+fn Step.add_mark(edit self, mark: Mark, earlier: [Step], at: Line) {
+  match mark.label {
+    :work => @add_work(parse_duration(mark, at), at)
+    :wait => {
+      if @minutes == 0 { @add_work(handling_minutes, at) }
+      @extend(parse_duration(mark, at), at)
+    }
+    :tool => @add_tool(mark.text, at)
+    :makes => {
+      name = unicode.name_key(mark.text)
+      if earlier.first_where(step => step.makes.has(name)) is some(maker) {
+        fail at.mistake("step {maker.number} already makes \"{mark.text}\", so choose another name")
+      }
+
+      @makes.push_unique(name)
+    }
+    :uses => {
+      name = unicode.name_key(mark.text)
+      if not earlier.any(step => step.makes.has(name)) {
+        fail at.mistake("no earlier step has [makes: {mark.text}]")
+      }
+
+      @uses.push_unique(name)
+    }
+    :keeps => {
+      if @keeps is not none { fail at.mistake("a step can state only one holding time") }
+      @keeps = parse_length(mark, at).shortest
+    }
+    :meanwhile => {}
+  }
+}
+
+fn parse_length(mark: Mark, at: Line) -> Length {
+  minutes.parse_length(mark.text) else fail at.mistake(
+    "\"{mark.text}\" isn't a length such as 20-25 minutes or 1 hour 30 minutes"
+  )
+}
+
+fn parse_duration(mark: Mark, at: Line) -> Minutes {
+  longest = parse_length(mark, at).longest
+  if longest == 0 {
+    fail at.mistake("[{mark.label.name}: {mark.text}] has to take some time")
+  }
+
+  longest
+}
+
+fn Step.extend(edit self, more: Minutes, at: Line) {
+  @minutes = Minutes.of(@minutes + more) else fail at.mistake("this step is too long to count")
+}
+
+fn Step.add_work(edit self, more: Minutes, at: Line) {
+  var start = @minutes
+  if @work.last() is some(previous) and previous.end == start {
+    start = previous.start
+    _ = @work.pop()
+  }
+
+  @extend(more, at)
+  @work.push(Span { start, end: @minutes })
+}
+
+fn Step.add_tool(edit self, text: Str, at: Line) {
+  (name, setting) = text.cut_text(" at ")
+  tools = equipment.parse_tools(name)
+  if tools is not some(needed) or needed.count == 0 {
+    fail at.mistake("\"{text}\" isn't a tool such as mixer or 2 burners")
+  }
+
+  if not needed.is_oven() {
+    @tools.push(needed)
+    return
+  }
+
+  if @oven is not none or needed.count > 1 {
+    fail at.mistake("a step can use only one oven at one temperature, so split this one")
+  }
+
+  @oven = equipment.parse_temperature(setting else "")
+    else fail at.mistake("an oven needs its temperature, as in [tool: oven at 375F] or 190C")
+}
+
+pub fn Step.count_of(self, kind: Str) -> Int {
+  @tools.sum(tools => if tools.kind == kind { Int(tools.count) } else { 0 })
+}

@@ -1,0 +1,95 @@
+const pie = """
+  # Shepherd's pie
+  > Serves 24. 3 kg potatoes, 2 kg lamb.
+
+  1. Boil the potatoes on a [tool: burner] for [wait: 20 minutes], and
+     crush them for [work: 5 minutes] to make the [makes: mash].
+  2) Meanwhile, brown the [makes: lamb] on [tool: 2 burners] for [work: 10 min].
+
+  Top the [uses: Lamb] with the [uses: mash] ([work: 4 min]), and bake in an [tool: oven at 400F]
+  for [wait: 25-30 minutes]. It keeps for [keeps: 30-40 minutes].
+  """
+
+fn only_step(text: Str) -> Step { parse("Dish\n{text}").steps[0] }
+
+fn work_of(text: Str) -> List<(Int, Int)> {
+  only_step(text).work.map(span => (Int(span.start), Int(span.end)))
+}
+
+fn stages_of(openings: [Str]) -> List<Int> {
+  steps = openings.map(opening => "{opening} for [work: 1 min].").join("\n\n")
+  parse("Dish\n{steps}").steps.map(step => step.stage)
+}
+
+test "a recipe's marks are read, and its wording is kept" {
+  recipe = parse(pie)
+  expect recipe.title == "Shepherd's pie" and recipe.steps.map(step => step.number) == [1, 2, 3]
+  expect recipe.steps[0].wording
+    == "Boil the potatoes on a burner for 20 minutes, and crush them for 5 minutes to make the mash."
+  expect recipe.steps[1].count_of("burner") == 2 and recipe.steps[1].makes == ["lamb"]
+
+  bake = recipe.steps[2]
+  expect bake.uses == ["lamb", "mash"]
+    and bake.oven == Temperature { degrees: 400, scale: :fahrenheit }
+  expect bake.minutes == 4 + 30 + 1 and bake.keeps == 30
+}
+
+test "work is kept apart from waiting, in the order written" {
+  expect work_of("[work: 2 min] [work: 3 min] [wait: 10 min] [work: 1 min]") == [(0, 5), (15, 16)]
+}
+
+test "a wait takes a minute to start, and a minute to end if it holds a tool" {
+  expect work_of("Cool for [wait: 10 min]") == [(0, 1)]
+  expect only_step("Cool for [wait: 10 min]").minutes == 11
+  expect work_of("[wait: 10 min] on a [tool: burner]") == [(0, 1), (11, 12)]
+  expect work_of("[work: 2 min] [wait: 10 min] in an [tool: oven at 180C]") == [(0, 2), (12, 13)]
+}
+
+test "each mark of a tool takes another one" {
+  expect only_step("[tool: burner], [tool: Burner at low heat] [work: 1 min]").count_of("burner")
+    == 2
+}
+
+test "only a step that says so may overlap the one before" {
+  expect stages_of(["Bake", "Meanwhile, chop", "In the meantime, whip", "Top"]) == [0, 0, 0, 1]
+  expect stages_of(["Bake", "[meanwhile: As it bakes], chop", "At the same time, whip"])
+    == [0, 0, 0]
+  expect stages_of(["Meanwhile, bake", "While still hot, glaze", "Cut, and meanwhile talk"])
+    == [0, 1, 2]
+}
+
+test "a step that can't be planned as written is refused by its line" {
+  step = each(
+    "Stir well.",
+    "It keeps for [keeps: 10 min].",
+    "> Keeps [keeps: 10 min].",
+    "[work: 0 min]",
+    "[work: soon]",
+    "[work: 5 min",
+    "[work: 5 min]]",
+    "[work: 5 min] [10 min]",
+    "[work: 5 min] [keep: 10 min]",
+    "[work: 5 min] [makes: ]",
+    "[work: 5 min] [makes: Dough]",
+    "[work: 5 min] [uses: sauce]",
+    "[work: 5 min] [makes: sauce] [uses: sauce]",
+    "[work: 5 min] [keeps: 5 min] [keeps: 9 min]",
+    "[work: 5 min] [tool: oven]",
+    "[work: 5 min] [tool: 0 pans]",
+    "[work: 5 min] [tool: 2 ovens at 350F]",
+    "[work: 5 min] [tool: oven at 425F] [tool: oven at 350F]",
+    "[work: 4294967295 min] [wait: 1 min]",
+  )
+  expect parse("Bread\nMix the [makes: dough] for [work: 5 min].\n\n{step}") fails Mistake {
+    line: some(4),
+    ..,
+  }
+}
+
+test "a recipe needs a title and a step" {
+  expect parse(each("", "Toast\n> Only a note")) fails Mistake { line: none, .. }
+  expect parse(each("Stir for [work: 1 min].", "#\n[work: 1 min]")) fails Mistake {
+    line: some(1),
+    ..,
+  }
+}
