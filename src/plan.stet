@@ -1,0 +1,169 @@
+// A plan that keeps every rule. The scheduler only proposes tasks, and `Plan.of` decides.
+import ./kitchen { Kitchen }
+import ./minutes { Time }
+import ./recipe { Recipe, Step }
+import ./rules
+
+// One step, with its time and place. `dish`, `cook` and `oven` count from 0.
+pub data Task { dish: Size, step: Step, start: Time, cook: Size, oven: Size? }
+
+pub fn Task.end(self) -> Int { @start + @step.minutes }
+
+pub fn Task.runs_at(self, minute: Int) -> Bool { @start <= minute < @end() }
+
+pub type Plan {
+  pub readonly kitchen: Kitchen,
+  pub readonly recipes: List<Recipe>,
+  pub readonly tasks: List<Task>,
+}
+  claim rules.no_cook_does_two_things(@tasks)
+  claim rules.ovens_have_one_temperature(@kitchen, @tasks)
+  claim rules.steps_are_in_order(@tasks)
+  claim rules.nothing_is_held_too_long(@kitchen, @tasks)
+  claim rules.is_within_hours(@kitchen, @tasks)
+  claim rules.needs_only_what_exists(@kitchen, @tasks)
+  claim rules.has_enough_tools(@kitchen, @tasks)
+  claim rules.has_enough_racks(@kitchen, @tasks)
+  claim rules.dishes_are_whole(@recipes, @tasks)
+
+pub type BrokenRule =
+  | whole_dishes
+  | hours
+  | missing
+  | hands
+  | heat
+  | order
+  | holding
+  | tools
+  | racks
+
+// Each dish's tasks have to be in the order of its steps.
+pub fn Plan.of(take kitchen: Kitchen, take recipes: List<Recipe>, take tasks: List<Task>) -> Plan {
+  claim if succeeds {
+    result.kitchen == old kitchen and result.recipes == old recipes and result.tasks == old tasks
+  }
+
+  if not check_whole_dishes(recipes, tasks) { fail BrokenRule.whole_dishes }
+  if not check_hours(kitchen, tasks) { fail BrokenRule.hours }
+  if not check_missing(kitchen, tasks) { fail BrokenRule.missing }
+  if not check_hands(tasks) { fail BrokenRule.hands }
+  if not check_heat(kitchen, tasks) { fail BrokenRule.heat }
+  if not check_order(tasks) { fail BrokenRule.order }
+  if not check_holding(kitchen, tasks) { fail BrokenRule.holding }
+  if not check_tools(kitchen, tasks) { fail BrokenRule.tools }
+  if not check_racks(kitchen, tasks) { fail BrokenRule.racks }
+
+  Plan { kitchen, recipes, tasks }
+}
+
+pub fn Plan.has_dish(self, dish: Size) -> Bool { @tasks.any(task => task.dish == dish) }
+
+fn check_whole_dishes(recipes: [Recipe], tasks: [Task]) -> Bool {
+  claim if result { rules.dishes_are_whole(recipes, tasks) }
+
+  if tasks.any(task => task.dish >= recipes.size) { return false }
+  for dish, recipe in recipes {
+    steps = tasks.filter(task => task.dish == dish).map(task => task.step)
+    if not steps.is_empty() and steps != recipe.steps { return false }
+  }
+
+  true
+}
+
+fn check_hours(kitchen: Kitchen, tasks: [Task]) -> Bool {
+  claim if result { rules.is_within_hours(kitchen, tasks) }
+
+  tasks.all(task => {
+    preheat = if task.step.oven is none { 0 } else { kitchen.preheat }
+    kitchen.opens + preheat <= task.start and task.end() <= kitchen.van
+  })
+}
+
+fn check_missing(kitchen: Kitchen, tasks: [Task]) -> Bool {
+  claim if result { rules.needs_only_what_exists(kitchen, tasks) }
+
+  tasks.all(task => {
+    has_oven = if task.oven is some(oven) { oven < kitchen.ovens } else { task.step.oven is none }
+    has_tools = task.step.tools.all(needed => kitchen.tools.any(owned => owned.kind == needed.kind))
+    task.cook < kitchen.cooks.size and has_oven and has_tools
+  })
+}
+
+fn check_hands(tasks: [Task]) -> Bool {
+  claim if result { rules.no_cook_does_two_things(tasks) }
+
+  every i, a in tasks {
+    every j, b in tasks { i == j or a.cook != b.cook or work_is_apart(a, b) }
+  }
+}
+
+fn work_is_apart(a: Task, b: Task) -> Bool {
+  a.step.work.all(x => b.step.work.all(y => {
+    a.start + x.end <= b.start + y.start or b.start + y.end <= a.start + x.start
+  }))
+}
+
+fn check_heat(kitchen: Kitchen, tasks: [Task]) -> Bool {
+  claim if result { rules.ovens_have_one_temperature(kitchen, tasks) }
+
+  tasks.all(a => tasks.all(b => {
+    (some(a_heat), some(b_heat)) = (a.step.oven, b.step.oven) else return true
+    a.oven != b.oven
+      or a_heat.tenths_of_fahrenheit() == b_heat.tenths_of_fahrenheit()
+      or a.end() + kitchen.preheat <= b.start
+      or b.end() + kitchen.preheat <= a.start
+  }))
+}
+
+fn feeds(maker: Task, user: Task) -> Bool {
+  maker.dish == user.dish and maker.step.makes.any(name => user.step.uses.has(name))
+}
+
+fn check_order(tasks: [Task]) -> Bool {
+  claim if result { rules.steps_are_in_order(tasks) }
+
+  tasks.all(a => tasks.all(b => {
+    a.dish != b.dish or a.end() <= b.start or (a.step.stage >= b.step.stage and not feeds(a, b))
+  }))
+}
+
+fn check_holding(kitchen: Kitchen, tasks: [Task]) -> Bool {
+  claim if result { rules.nothing_is_held_too_long(kitchen, tasks) }
+
+  tasks.all(maker => {
+    keeps = maker.step.keeps else return true
+    spoils = maker.end() + keeps
+    is_used_up = not maker.step.makes.is_empty() and maker.step.makes.all(name => {
+      tasks.any(user => user.dish == maker.dish and user.step.uses.has(name))
+    })
+
+    (is_used_up or kitchen.van <= spoils)
+      and tasks.all(user => user.start <= spoils or not feeds(maker, user))
+  })
+}
+
+fn check_tools(kitchen: Kitchen, tasks: [Task]) -> Bool {
+  claim if result { rules.has_enough_tools(kitchen, tasks) }
+
+  kitchen.tools.all(owned => {
+    every minute in kitchen.opens..kitchen.van {
+      count_in_use(tasks, owned.kind, minute) <= owned.count
+    }
+  })
+}
+
+fn count_in_use(tasks: [Task], kind: Str, minute: Int) -> Int {
+  claim result == rules.tools_in_use(tasks, kind, minute)
+
+  tasks.sum(task => if task.runs_at(minute) { task.step.count_of(kind) } else { 0 })
+}
+
+fn check_racks(kitchen: Kitchen, tasks: [Task]) -> Bool {
+  claim if result { rules.has_enough_racks(kitchen, tasks) }
+
+  tasks.all(task => {
+    task.oven is none or every minute in task.start..task.end() {
+      tasks.count(other => other.oven == task.oven and other.runs_at(minute)) <= kitchen.racks
+    }
+  })
+}

@@ -1,0 +1,95 @@
+import ./kitchen as kitchen_file
+import ./recipe as recipe_file
+
+// The minute at which a step starts, its cook and its oven.
+type Placed = (Int, Int, Int?)
+
+// The kitchen is open from minute 0 to minute 120. Each dish is its steps, with " / " between them.
+fn check(dishes: [Str], placed: [Placed]) {
+  kitchen = kitchen_file.parse(
+    "opens: 0:00\nvan: 2:00\ncooks: A, B, C\ntools: 2 ovens, 2 burners\nracks: 2\npreheat: 10 min"
+  )
+  recipes = dishes.map(steps => recipe_file.parse("Dish\n{steps.replace(" / ", "\n\n")}"))
+  var tasks = List<Task>()
+  for dish, recipe in recipes {
+    for step in recipe.steps {
+      (start, cook, oven) = placed.get(tasks.size) else break
+      tasks.push(Task { dish, step, start, cook, oven: oven.map(number => Size(number)) })
+    }
+  }
+
+  _ = Plan.of(kitchen, recipes, tasks)
+}
+
+test "a cook can work during a wait, but not during other work" {
+  dishes = ["[work: 5 min] [wait: 10 min] [work: 5 min]", "[work: 10 min]"]
+  check(dishes, [(0, 0, none), (5, 0, none)])
+  check(dishes, [(0, 0, none), (0, 1, none)])
+  expect check(dishes, [(0, 0, none), (each(4, 6), 0, none)]) fails :hands
+}
+
+test "an oven changes temperature only when it's empty, and that takes time" {
+  dishes = ["[work: 10 min] [tool: oven at 200C]", "[work: 10 min] [tool: oven at 200F]"]
+  check(dishes, [(10, 0, 0), (30, 1, 0)])
+  check(dishes, [(10, 0, 0), (10, 1, 1)])
+  expect check(dishes, [(10, 0, 0), (each(10, 20, 29), 1, 0)]) fails :heat
+}
+
+test "dishes at one temperature share an oven while it has racks" {
+  dishes = ["200C", "392F", "200C"].map(heat => "[work: 10 min] [tool: oven at {heat}]")
+  check([dishes[0], dishes[1], dishes[2]], [(10, 0, 0), (10, 1, 0), (20, 2, 0)])
+  expect check([dishes[0], dishes[1], dishes[2]], [(10, 0, 0), (10, 1, 0), (19, 2, 0)]) fails :racks
+}
+
+test "a step follows the one before, and under meanwhile only what it uses" {
+  first = "[work: 10 min] [makes: stock]"
+  second = each("[work: 1 min]", "Meanwhile [work: 1 min] [uses: stock]")
+  check(["{first} / Meanwhile [work: 1 min]"], [(0, 0, none), (0, 1, none)])
+  check(["{first} / {second}"], [(0, 0, none), (10, 1, none)])
+  expect check(["{first} / {second}"], [(0, 0, none), (9, 1, none)]) fails :order
+}
+
+test "a holding time runs until the result is used" {
+  dish = "[work: 10 min] [makes: batter] [keeps: 5 min] / [work: 1 min] [uses: batter]"
+  check([dish], [(0, 0, none), (15, 0, none)])
+  expect check([dish], [(0, 0, none), (16, 0, none)]) fails :holding
+}
+
+test "a holding time runs until the van for whatever no step uses" {
+  rest = each(" / ", "[makes: a] / ", "[makes: a] [makes: b] / [uses: a]")
+  dish = "[work: 10 min] [keeps: 30 min] {rest} [work: 1 min]"
+  check([dish], [(80, 0, none), (90, 0, none)])
+  expect check([dish], [(79, 0, none), (90, 0, none)]) fails :holding
+}
+
+test "a result of the same name in another dish doesn't end a holding time" {
+  dishes = [
+    "[work: 1 min] [makes: a] [keeps: 9 min]",
+    "[work: 1 min] [makes: a] / [work: 1 min] [uses: a]",
+  ]
+  expect check(dishes, [(0, 0, none), (1, 0, none), (2, 0, none)]) fails :holding
+}
+
+test "a tool is held through a step's waiting" {
+  dishes = ["[wait: 8 min] [tool: burner]", "[work: 5 min] [tool: 2 burners]"]
+  check(dishes, [(0, 0, none), (10, 1, none)])
+  expect check(dishes, [(0, 0, none), (each(2, 9), 1, none)]) fails :tools
+}
+
+test "everything happens between opening and the van, preheating too" {
+  check(["[work: 120 min]"], [(0, 0, none)])
+  expect check(["[work: 120 min]"], [(1, 0, none)]) fails :hours
+  expect check(["[work: 1 min] [tool: oven at 200C]"], [(9, 0, 0)]) fails :hours
+}
+
+test "a plan can't name a cook, an oven or a tool that isn't there" {
+  expect check(["[work: 1 min]"], [(0, 3, none)]) fails :missing
+  expect check(["[work: 1 min] [tool: wok]"], [(0, 0, none)]) fails :missing
+  expect check(["[work: 1 min] [tool: oven at 200C]"], [(10, 0, 2)]) fails :missing
+  expect check(["[work: 1 min] [tool: oven at 200C]"], [(10, 0, none)]) fails :missing
+}
+
+test "a dish is planned whole or not at all" {
+  check(["[work: 1 min] / [work: 1 min]"], [])
+  expect check(["[work: 1 min] / [work: 1 min]"], [(0, 0, none)]) fails :whole_dishes
+}
