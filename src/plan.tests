@@ -1,15 +1,10 @@
-import ./kitchen as kitchen_file
-import ./recipe as recipe_file
+import ./samples { recipes_of, small_kitchen }
 
 // The minute at which a step starts, its cook and its oven.
 type Placed = (Int, Int, Int?)
 
-// The kitchen is open from minute 0 to minute 120. Each dish is its steps, with " / " between them.
 fn check(dishes: [Str], placed: [Placed]) {
-  kitchen = kitchen_file.parse(
-    "opens: 0:00\nvan: 2:00\ncooks: A, B, C\ntools: 2 ovens, 2 burners\nracks: 2\npreheat: 10 min"
-  )
-  recipes = dishes.map(steps => recipe_file.parse("Dish\n{steps.replace(" / ", "\n\n")}"))
+  recipes = recipes_of(dishes)
   var tasks = List<Task>()
   for dish, recipe in recipes {
     for step in recipe.steps {
@@ -18,7 +13,7 @@ fn check(dishes: [Str], placed: [Placed]) {
     }
   }
 
-  _ = Plan.of(kitchen, recipes, tasks)
+  _ = Plan.of(small_kitchen("A, B, C", "2 ovens, 2 burners"), recipes, tasks)
 }
 
 test "a cook can work during a wait, but not during other work" {

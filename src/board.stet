@@ -1,0 +1,121 @@
+// Who and what is taken in each minute of the day, while a plan is being made.
+import ./equipment { Temperature }
+import ./kitchen { Kitchen }
+import ./minutes { Time }
+import ./plan { Task }
+import ./recipe { Step }
+
+// `dishes` counts the racks in use. `bookings` also counts the dishes that it's heating up for, and
+// `heat` means nothing while that's 0.
+data OvenMinute { dishes: Int = 0, bookings: Int = 0, heat: Int = 0 }
+
+data Cook { tasks_at: List<Int>, minutes_worked: Int = 0 }
+
+pub type Board {
+  pub readonly kitchen: Kitchen,
+  cooks: List<Cook>,
+  free_tools: Map<Text, List<Int>>,
+  ovens: List<List<OvenMinute>> = [],  // Only those that have been used.
+}
+
+pub fn Board.new(kitchen: Kitchen) -> Board {
+  Board {
+    kitchen,
+    cooks: kitchen.cooks.map(_ => Cook { tasks_at: List.filled(kitchen.van, 0) }),
+    free_tools: Map.of(
+      kitchen.tools,
+      tools => (tools.kind, List.filled(kitchen.van, Int(tools.count))),
+    ),
+  }
+}
+
+// A step that needs the oven has to leave it time to heat up.
+pub fn Board.earliest_start(self, step: Step) -> Int {
+  @kitchen.opens + if step.oven is none { 0 } else { @kitchen.preheat }
+}
+
+// Finds the latest time at which the step has a cook and all that it needs, and ends by `deadline`.
+pub fn Board.latest_task(self, dish: Size, step: Step, deadline: Int, usual_cook: Size?) -> Task? {
+  require deadline <= @kitchen.van
+
+  for start in reverse @earliest_start(step)..deadline - step.minutes + 1 {
+    cook = @free_cook(step, start, usual_cook) else continue
+    if not step.tools.all(needed => @has_free(needed.kind, step, start)) { continue }
+    var oven: Size? = none
+    if step.oven is some(temperature) {
+      oven = @free_oven(step, temperature, start)
+      if oven is none { continue }
+    }
+
+    return Task { dish, step, start, cook, oven }
+  }
+
+  none
+}
+
+// A dish stays with its usual cook if they're free, and otherwise goes to whoever has least to do.
+fn Board.free_cook(self, step: Step, start: Time, usual: Size?) -> Size? {
+  if usual is some(number) and @cooks[number].is_free(step, start) { return number }
+  var best: Size? = none
+  for number, cook in @cooks {
+    if best is some(other) and @cooks[other].minutes_worked <= cook.minutes_worked { continue }
+    if cook.is_free(step, start) { best = number }
+  }
+
+  best
+}
+
+fn Cook.is_free(self, step: Step, start: Time) -> Bool {
+  step.work.all(span => @tasks_at[start + span.start..start + span.end].all(tasks => tasks == 0))
+}
+
+fn Board.has_free(self, kind: Str, step: Step, start: Time) -> Bool {
+  free = @free_tools.get(kind) else return false
+  needed = step.count_of(kind)
+  free[start..start + step.minutes].all(count => count >= needed)
+}
+
+// Prefers the oven that's already at this temperature for longest, to leave others free to differ.
+fn Board.free_oven(self, step: Step, temperature: Temperature, start: Time) -> Size? {
+  heat = temperature.tenths_of_fahrenheit()
+  var best: Size? = none, most_shared = -1
+  for number, oven in @ovens {
+    booked = oven[start - @kitchen.preheat..start + step.minutes]
+    if booked.any(minute => minute.bookings > 0 and minute.heat != heat) { continue }
+    if booked[@kitchen.preheat..].any(minute => minute.dishes >= @kitchen.racks) { continue }
+    shared_minutes = booked.count(minute => minute.bookings > 0)
+    if shared_minutes > most_shared {
+      best = number
+      most_shared = shared_minutes
+    }
+  }
+
+  if best is none and @ovens.size < @kitchen.ovens { @ovens.size } else { best }
+}
+
+pub fn Board.book(edit self, task: Task) { @count(task, 1) }
+
+// The task has to be one that was booked.
+pub fn Board.release(edit self, task: Task) { @count(task, -1) }
+
+fn Board.count(edit self, task: Task, change: Int) {
+  edit cook = @cooks[task.cook]
+  for span in task.step.work {
+    for minute in span.start..span.end { cook.tasks_at[task.start + minute] += change }
+    cook.minutes_worked += change * (span.end - span.start)
+  }
+
+  for needed in task.step.tools {
+    edit free = @free_tools.get(needed.kind) else panic("a task only has the kitchen's tools")
+    for minute in task.start..task.end() { free[minute] -= change * needed.count }
+  }
+
+  (some(number), some(temperature)) = (task.oven, task.step.oven) else return
+  if number == @ovens.size { @ovens.push(List.filled(@kitchen.van, OvenMinute {})) }
+  for minute in task.start - @kitchen.preheat..task.end() {
+    edit oven = @ovens[number][minute]
+    oven.bookings += change
+    oven.heat = temperature.tenths_of_fahrenheit()
+    if minute >= task.start { oven.dishes += change }
+  }
+}

@@ -1,0 +1,55 @@
+import ./samples { recipe_of, small_kitchen }
+
+fn Board.add(edit self, step: Str, deadline: Int = 120, usual_cook: Size? = none) -> Task? {
+  task = try @latest_task(0, recipe_of(step).steps[0], deadline, usual_cook)
+  @book(task)
+  task
+}
+
+test "work fits into another step's waiting" {
+  var board = Board.new(small_kitchen("Ana"))
+  expect board.add("[work: 5 min] [wait: 20 min] [work: 5 min]")?.start == 90
+  expect board.add("[work: 20 min]")?.start == 95
+  expect board.add("[work: 90 min]")?.start == 0
+  expect board.add("[work: 1 min]") is none
+}
+
+test "a step goes to its usual cook, or else to the one with least to do" {
+  var board = Board.new(small_kitchen("Ana, Ben, Cy"))
+  expect board.add("[work: 10 min]")?.cook == 0
+  expect board.add("[work: 10 min]", 110, 0)?.cook == 0
+  expect board.add("[work: 5 min]", 110, 0)?.cook == 1
+  expect board.add("[work: 5 min]", 50)?.cook == 2
+}
+
+test "a step waits its turn for a tool" {
+  var board = Board.new(small_kitchen("Ana, Ben, Cy"))
+  expect board.add("[work: 10 min] [tool: burner]")?.start == 110
+  expect board.add("[work: 10 min] [tool: 2 burners]")?.start == 100
+  expect board.add("[work: 10 min] [tool: burner]")?.start == 110
+  expect board.add("[work: 10 min] [tool: {each("wok", "3 burners")}]") is none
+}
+
+test "an oven is shared at one temperature, up to its racks" {
+  var board = Board.new(small_kitchen("Ana, Ben, Cy"))
+  starts = ["350F", "350F", "350F", "425F"].map(heat => {
+    board.add("[work: 20 min] [tool: oven at {heat}]")?.start
+  })
+
+  expect starts == [100, 100, 80, 50]
+  expect board.add("[work: 31 min] [tool: oven at 200F]") is none
+}
+
+test "a second oven is used when the first is at another temperature" {
+  var board = Board.new(small_kitchen("Ana, Ben, Cy", "4000000000 ovens"))
+  ovens =
+    ["350F", "425F", "425F"].map(heat => board.add("[work: 20 min] [tool: oven at {heat}]")?.oven)
+  expect ovens == [0, 1, 1]
+}
+
+test "releasing a task frees all that it took" {
+  var board = Board.new(small_kitchen("Ana"))
+  task = board.add("[work: 110 min] [tool: oven at 350F] [tool: 2 burners]") else panic("it fits")
+  board.release(task)
+  expect board.add("[work: 110 min] [tool: oven at 200F] [tool: 2 burners]")?.start == 10
+}
