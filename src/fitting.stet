@@ -1,0 +1,63 @@
+// Fits one dish onto the board, backward from the van, with each step as late as it can go.
+import ./board { Board }
+import ./flow { Flow }
+import ./plan { Task }
+import ./recipe { Recipe }
+
+// The food from `step` would wait too long for `user`, or for the van if that's none.
+pub data Overstay { step: Size, user: Size?, waits: Int }
+
+pub type Misfit = no_room(step: Size) | overstay(Overstay)
+
+// Books the dish and returns its tasks in the order of its steps, or leaves the board as it was.
+pub fn fit(edit board: Board, dish: Size, recipe: Recipe, flow: Flow) -> List<Task> fails Misfit {
+  var attempt = Attempt { dish, recipe, flow, tasks: List.filled(recipe.steps.size, none) }
+  for index in backward_order(recipe, flow) {
+    attempt.place(edit board, index) catch misfit {
+      attempt.undo(edit board)
+      fail misfit
+    }
+  }
+
+  attempt.tasks.map(task => task else panic("every step was placed"))
+}
+
+// The step at the end of the longest chain goes first. That puts each step after all that follow
+// it, and places a long bake before the short job that's meant to fit inside it.
+fn backward_order(recipe: Recipe, flow: Flow) -> List<Size> {
+  var order = List.filled_by(recipe.steps.size, index => Size(index))
+  order.sort_by(index => (-flow.steps[index].earliest_end, -index))
+  order
+}
+
+type Attempt { dish: Size, recipe: read Recipe, flow: read Flow, tasks: List<Task?> }
+
+fn Attempt.task(self, index: Size) -> read Task {
+  @tasks[index] else panic("a step is placed after those that follow it")
+}
+
+fn Attempt.place(edit self, edit board: Board, index: Size) fails Misfit {
+  next = @flow.steps[index].next.min_by(later => @task(later).start)
+  deadline = next.map(later => @task(later).start) else board.kitchen.van
+  usual_cook = next.map(later => @task(later).cook)
+  task = board.latest_task(@dish, @recipe.steps[index], deadline, usual_cook)
+    else fail Misfit.no_room(index)
+  if @overstay(index, task, board.kitchen.van) is some(overstay) { fail Misfit.overstay(overstay) }
+
+  board.book(task)
+  @tasks[index] = task
+}
+
+fn Attempt.overstay(self, index: Size, task: Task, van: Int) -> Overstay? {
+  keeps = try task.step.keeps
+  links = @flow.steps[index]
+  user = if links.goes_to_van { none } else { links.users.max_by(later => @task(later).start) }
+  waits = (user.map(later => @task(later).start) else van) - task.end()
+  if waits > keeps { Overstay { step: index, user, waits } } else { none }
+}
+
+fn Attempt.undo(edit self, edit board: Board) {
+  for edit slot in @tasks {
+    if slot.take() is some(task) { board.release(task) }
+  }
+}

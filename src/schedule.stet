@@ -1,0 +1,51 @@
+// Makes the plan, a dish at a time. Each dish works around those that came before it.
+import ./board { Board }
+import ./fitting { Misfit }
+import ./flow { Flow }
+import ./kitchen { Kitchen }
+import ./plan { Plan, Task }
+import ./recipe { Recipe }
+
+// `left_out` has the reason for each dish that isn't in the plan.
+pub data Schedule { plan: Plan, left_out: Map<Size, Misfit> }
+
+pub fn make(kitchen: Kitchen, recipes: [Recipe]) -> Schedule {
+  claim result.plan.kitchen == kitchen and result.plan.recipes == recipes
+
+  flows = recipes.map(recipe => Flow.new(recipe, kitchen.preheat))
+  var board = Board.new(kitchen), tasks = List<Task>(), left_out = Map<Size, Misfit>()
+  for dish in priority_order(recipes, flows) {
+    fitted = fitting.fit(edit board, dish, recipes[dish], flows[dish]) catch misfit {
+      left_out[dish] = misfit
+      continue
+    }
+
+    tasks.append(fitted)
+  }
+
+  plan = Plan.of(kitchen, recipes, tasks) catch rule {
+    panic("the scheduler broke the rule about {rule.name}, so there's no plan")
+  }
+
+  Schedule { plan, left_out }
+}
+
+// The priority rule: the dish that can wait least for the van goes first, and so gets the time
+// nearest to it. Then the longer dish goes first, and then the one that was named first.
+fn priority_order(recipes: [Recipe], flows: [Flow]) -> List<Size> {
+  keys = List.filled_by(recipes.size, dish => {
+    keeps = keeps_for_van(recipes[dish], flows[dish])
+    (keeps is none, keeps else 0, -flows[dish].minutes(), Size(dish))
+  })
+
+  keys.sorted().map(key => key.3)
+}
+
+fn keeps_for_van(recipe: Recipe, flow: Flow) -> Int? {
+  var limits = List<Int>()
+  for index, step in recipe.steps {
+    if step.keeps is some(keeps) and flow.steps[index].goes_to_van { limits.push(keeps) }
+  }
+
+  limits.min()
+}

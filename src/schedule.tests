@@ -1,0 +1,54 @@
+import ./fitting { Overstay }
+import ./samples { recipes_of, small_kitchen }
+
+fn schedule_of(cooks: Str, dishes: [Str]) -> Schedule {
+  make(small_kitchen(cooks), recipes_of(dishes))
+}
+
+// When each step of each dish starts. A dish that's left out has no steps.
+fn starts(cooks: Str, dishes: [Str]) -> List<List<Int>> {
+  tasks = schedule_of(cooks, dishes).plan.tasks
+  List.filled_by(
+    dishes.size,
+    dish => tasks.filter(task => task.dish == dish).map(task => Int(task.start)),
+  )
+}
+
+test "a dish ends just as the van leaves" {
+  expect starts("Ana", ["[work: 10 min] / [work: 20 min]"]) == [[90, 100]]
+  expect starts("Ana", ["[work: 120 min]"]) == [[0]]
+}
+
+test "with meanwhile, one cook works while something bakes" {
+  bake = "[wait: 38 min] [tool: oven at 350F]"
+  expect starts("Ana", ["{bake} / Meanwhile [work: 10 min]"]) == [[80, 109]]
+  expect starts("Ana", ["{bake} / Then [work: 10 min]"]) == [[70, 110]]
+}
+
+test "one dish's work fills another's waiting" {
+  expect starts("Ana", ["[wait: 58 min] [tool: burner]", "[work: 20 min] / [work: 20 min]"])
+    == [[60], [79, 99]]
+}
+
+test "the dish that keeps least goes nearest the van, then the longer, then the first named" {
+  dishes = [
+    "[work: 10 min]",
+    "[work: 10 min]",
+    "[work: 20 min]",
+    "[work: 5 min] [keeps: 1 hour]",
+    "[work: 5 min] [keeps: 30 min]",
+  ]
+  expect starts("Ana", dishes) == [[80], [70], [90], [110], [115]]
+}
+
+test "a dish that would be held too long is left out" {
+  hot = "[work: 30 min] [keeps: 10 min]"
+  expect starts("Ana", [hot, "[work: 5 min] [keeps: 30 min]"]) == [[90], [85]]
+  expect starts("Ana", [hot, "[work: 5 min] [keeps: 29 min]"]) == [[90], []]
+}
+
+test "a dish that's left out gives back what it took" {
+  dishes = ["[work: 100 min] / [work: 20 min]", "[work: 5 min] [keeps: 0 min]", "[work: 10 min]"]
+  expect starts("Ana", dishes) == [[], [115], [105]]
+  expect schedule_of("Ana", dishes).left_out.keys() == [0]
+}
