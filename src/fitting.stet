@@ -5,21 +5,34 @@ import ./plan { Task }
 import ./recipe { Recipe }
 
 // The food from `step` would wait too long for `user`, or for the van if that's none.
-pub data Overstay { step: Size, user: Size?, waits: Int }
+pub data Overstay { step: Size, user: Size?, ends: Int, waits: Int, keeps: Int }
 
 pub type Misfit = no_room(step: Size) | overstay(Overstay)
 
 // Books the dish and returns its tasks in the order of its steps, or leaves the board as it was.
 pub fn fit(edit board: Board, dish: Size, recipe: Recipe, flow: Flow) -> List<Task> fails Misfit {
-  var attempt = Attempt { dish, recipe, flow, tasks: List.filled(recipe.steps.size, none) }
-  for index in backward_order(recipe, flow) {
-    attempt.place(edit board, index) catch misfit {
-      attempt.undo(edit board)
-      fail misfit
-    }
+  order = backward_order(recipe, flow)
+  var attempt = Attempt {
+    dish,
+    recipe,
+    flow,
+    tasks: List.filled(recipe.steps.size, none),
+    latest_ends: List.filled(recipe.steps.size, Int(board.kitchen.van)),
   }
 
-  attempt.tasks.map(task => task else panic("every step was placed"))
+  // Each round that doesn't settle it moves a step earlier, so at worst that reaches opening time.
+  loop {
+    {
+      for index in order { attempt.place(edit board, index) }
+    } catch misfit {
+      attempt.undo(edit board)
+      if misfit is not :overstay(overstay) or overstay.user is not some(user) { fail misfit }
+      attempt.bring_forward(user, overstay)
+      continue
+    }
+
+    return attempt.tasks.map(task => task else panic("every step was placed"))
+  }
 }
 
 // The step at the end of the longest chain goes first. That puts each step after all that follow
@@ -30,7 +43,13 @@ fn backward_order(recipe: Recipe, flow: Flow) -> List<Size> {
   order
 }
 
-type Attempt { dish: Size, recipe: read Recipe, flow: read Flow, tasks: List<Task?> }
+type Attempt {
+  dish: Size,
+  recipe: read Recipe,
+  flow: read Flow,
+  tasks: List<Task?>,
+  latest_ends: List<Int>,
+}
 
 fn Attempt.task(self, index: Size) -> read Task {
   @tasks[index] else panic("a step is placed after those that follow it")
@@ -38,7 +57,8 @@ fn Attempt.task(self, index: Size) -> read Task {
 
 fn Attempt.place(edit self, edit board: Board, index: Size) fails Misfit {
   next = @flow.steps[index].next.min_by(later => @task(later).start)
-  deadline = next.map(later => @task(later).start) else board.kitchen.van
+  needed_by: Int = next.map(later => @task(later).start) else board.kitchen.van
+  deadline = min(needed_by, @latest_ends[index])
   usual_cook = next.map(later => @task(later).cook)
   task = board.latest_task(@dish, @recipe.steps[index], deadline, usual_cook)
     else fail Misfit.no_room(index)
@@ -53,7 +73,16 @@ fn Attempt.overstay(self, index: Size, task: Task, van: Int) -> Overstay? {
   links = @flow.steps[index]
   user = if links.goes_to_van { none } else { links.users.max_by(later => @task(later).start) }
   waits = (user.map(later => @task(later).start) else van) - task.end()
-  if waits > keeps { Overstay { step: index, user, waits } } else { none }
+  if waits > keeps {
+    Overstay { step: index, user, ends: task.end(), waits, keeps }
+  } else {
+    none
+  }
+}
+
+// A result can't be made any later, so the step that uses it has to come sooner.
+fn Attempt.bring_forward(edit self, user: Size, overstay: Overstay) {
+  @latest_ends[user] = overstay.ends + overstay.keeps + @recipe.steps[user].minutes
 }
 
 fn Attempt.undo(edit self, edit board: Board) {

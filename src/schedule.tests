@@ -1,4 +1,3 @@
-import ./fitting { Overstay }
 import ./samples { recipes_of, small_kitchen }
 
 fn schedule_of(cooks: Str, dishes: [Str]) -> Schedule {
@@ -51,4 +50,18 @@ test "a dish that's left out gives back what it took" {
   dishes = ["[work: 100 min] / [work: 20 min]", "[work: 5 min] [keeps: 0 min]", "[work: 10 min]"]
   expect starts("Ana", dishes) == [[], [115], [105]]
   expect schedule_of("Ana", dishes).left_out.keys() == [0]
+}
+
+test "a step is brought forward to use a result while it's good" {
+  roast = "[wait: 28 min] [tool: 2 burners] [keeps: 0 min]"
+  sauce = "[work: 10 min] [tool: burner] [makes: roux] [keeps: 5 min] / [work: 4 min] [uses: roux]"
+  expect starts("Ana, Ben", [roast, sauce]) == [[90], [80, 95]]
+}
+
+test "a dish is left out if its result and the van can't both be met in time" {
+  roast = "[wait: 28 min] [tool: 2 burners] [keeps: 0 min]"
+  roux = "[work: 10 min] [tool: burner] [makes: roux] [keeps: 5 min]"
+  expect starts("Ana, Ben", [roast, "{roux} / [work: 4 min] [uses: roux] [keeps: 21 min]"])[1]
+    == [80, 95]
+  expect starts("Ana, Ben", [roast, "{roux} / [work: 4 min] [uses: roux] [keeps: 20 min]"])[1] == []
 }
