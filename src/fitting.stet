@@ -11,7 +11,18 @@ pub type Misfit = no_room(step: Size) | overstay(Overstay)
 
 // Books the dish and returns its tasks in the order of its steps, or leaves the board as it was.
 pub fn fit(edit board: Board, dish: Size, recipe: Recipe, flow: Flow) -> List<Task> fails Misfit {
-  order = backward_order(recipe, flow)
+  fit_in_order(edit board, dish, recipe, flow, longest_first(flow)) catch _ {
+    fit_in_order(edit board, dish, recipe, flow, perishable_first(recipe, flow))
+  }
+}
+
+fn fit_in_order(
+  edit board: Board,
+  dish: Size,
+  recipe: Recipe,
+  flow: Flow,
+  order: [Size],
+) -> List<Task> fails Misfit {
   var attempt = Attempt {
     dish,
     recipe,
@@ -37,9 +48,29 @@ pub fn fit(edit board: Board, dish: Size, recipe: Recipe, flow: Flow) -> List<Ta
 
 // The step at the end of the longest chain goes first. That puts each step after all that follow
 // it, and places a long bake before the short job that's meant to fit inside it.
-fn backward_order(recipe: Recipe, flow: Flow) -> List<Size> {
-  var order = List.filled_by(recipe.steps.size, index => Size(index))
+fn longest_first(flow: Flow) -> List<Size> {
+  var order = List.filled_by(flow.steps.size, index => Size(index))
   order.sort_by(index => (-flow.steps[index].earliest_end, -index))
+  order
+}
+
+// Of steps that may overlap, the one that keeps least goes first. This overlaps less, but it stops
+// a long job from taking the only time when a perishable one could be done.
+fn perishable_first(recipe: Recipe, flow: Flow) -> List<Size> {
+  var left = longest_first(flow), order = List<Size>()
+  var is_placed = List.filled(left.size, false)
+  while not left.is_empty() {
+    at = left.find_min_by(index => {
+      keeps = recipe.steps[index].keeps
+      is_blocked = flow.steps[index].next.any(later => not is_placed[later])
+      (is_blocked, keeps is none, keeps else 0)
+    }) else panic("a step is left")
+
+    index = left.remove(at)
+    is_placed[index] = true
+    order.push(index)
+  }
+
   order
 }
 

@@ -65,3 +65,9 @@ test "a dish is left out if its result and the van can't both be met in time" {
     == [80, 95]
   expect starts("Ana, Ben", [roast, "{roux} / [work: 4 min] [uses: roux] [keeps: 20 min]"])[1] == []
 }
+
+test "a long job doesn't crowd out a perishable one in its own dish" {
+  both = "[work: 40 min] / Meanwhile [work: 5 min] [makes: dressing] [keeps: 10 min]"
+  expect starts("Ana", [both]) == [[75, 115]]
+  expect starts("Ana", ["{both} / [work: 5 min] [uses: dressing]"]) == [[70, 110, 115]]
+}
