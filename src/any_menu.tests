@@ -1,8 +1,9 @@
 // Plans generated menus, and then acts each plan out a minute at a time. What's expected comes from
 // the generated values, and not from what the program read, so a misread mark shows up too.
 import random
+import ./instructions
 import ./kitchen
-import ./plan { Task }
+import ./plan { Plan, Task }
 import ./recipe
 import ./schedule
 
@@ -115,6 +116,36 @@ fn expect_room_for(minute: Int, tasks: [Task], dishes: [List<Draft>], room: Room
   expect burners <= room.burners and racks.all(used => used <= room.racks)
 }
 
+// Following only the instructions, each cook does one thing at a time, no work is missed, and each
+// oven is at a dish's temperature from its preheating to its end.
+fn expect_sound_instructions(plan: Plan, dishes: [List<Draft>], room: Room) {
+  todos = instructions.of(plan)
+  var free_from = List.filled(room.cooks, room.opens)
+  for todo in todos {
+    expect free_from[todo.cook] <= todo.start
+    free_from[todo.cook] = todo.end
+  }
+
+  var work = 0
+  for task in plan.tasks {
+    step = dishes[task.dish][task.step.number - 1]
+    work += step.before + step.after
+    expect todos.any(todo => {
+      todo.cook == task.cook and todo.start == task.start and todo.details.has(task.step.wording)
+    })
+
+    (some(oven), some(degrees)) = (task.oven, step.degrees) else continue
+    prefix = "Set oven {oven + 1} to "
+    last = todos.last_where(todo => {
+      todo.heading.starts_with(prefix) and todo.start < task.start + step.minutes()
+    }) else panic("the oven is never set")
+
+    expect last.heading == "{prefix}{degrees}°F" and last.start <= task.start - room.preheat
+  }
+
+  expect todos.sum(todo => todo.end - todo.start) == work
+}
+
 // Returns how many dishes were planned.
 fn act_out(seed: Int) -> Int {
   var rng = random.new(seed)
@@ -141,6 +172,7 @@ fn act_out(seed: Int) -> Int {
   }
 
   for minute in 0..van { expect_room_for(minute, made.plan.tasks, dishes, room) }
+  expect_sound_instructions(made.plan, dishes, room)
   dishes.size - made.left_out.size
 }
 

@@ -1,0 +1,40 @@
+import ./samples { recipes_of, small_kitchen }
+import ./schedule
+
+fn listing(cooks: Str, dishes: [Str]) -> List<Text> {
+  plan = schedule.make(small_kitchen(cooks), recipes_of(dishes)).plan
+  of(plan).map(
+    todo => ([todo.when(), plan.kitchen.cooks[todo.cook], todo.heading] + todo.details).join(" | ")
+  )
+}
+
+test "a cook is called back to a step after its waiting" {
+  stew =
+    "Simmer on a [tool: burner] for [wait: 9 min], stir for [work: 2 min], give it [wait: 7 min]."
+  expect listing("Ana", ["{stew} / Cool for [wait: 9 min]."]) == [
+    "01:30-01:31 | Ana | Dish 1, step 1 | Simmer on a burner for 9 min, stir for 2 min, give it 7 min. | (Waiting. Come back at 01:40.)",
+    "01:40-01:42 | Ana | Back to Dish 1, step 1 (see 01:30) | (Waiting. Come back at 01:49.)",
+    "01:49-01:50 | Ana | Back to Dish 1, step 1 (see 01:30) | Finish it, and clear the burner.",
+    "01:50-01:51 | Ana | Dish 1, step 2 | Cool for 9 min. | (Waiting. It's done at 02:00.)",
+  ]
+}
+
+fn settings(cooks: Str, dishes: [Str]) -> List<Text> {
+  listing(cooks, dishes).filter(line => line.contains("Set oven"))
+}
+
+test "an oven is set once for each run of dishes at one temperature" {
+  dishes = [
+    "[wait: 28 min] [tool: oven at 350F]",
+    "[wait: 18 min] [tool: oven at 350F]",
+    "[wait: 8 min] [tool: oven at 220C]",
+  ]
+  expect settings("Ana", dishes)
+    == ["01:00 | Ana | Set oven 1 to 220°C", "01:20 | Ana | Set oven 1 to 350°F"]
+}
+
+test "nobody is interrupted to set an oven" {
+  dish = "[work: 30 min] / [wait: 18 min] [tool: oven at 350F]"
+  expect settings("Ana", [dish]) == ["01:10 | Ana | Set oven 1 to 350°F"]
+  expect settings("Ana, Ben", [dish]) == ["01:30 | Ben | Set oven 1 to 350°F"]
+}
