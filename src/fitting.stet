@@ -101,8 +101,7 @@ fn Attempt.place(edit self, edit board: Board, index: Size) fails Misfit {
 
 fn Attempt.overstay(self, index: Size, task: Task, van: Int) -> Overstay? {
   keeps = try task.step.keeps
-  links = @flow.steps[index]
-  user = if links.goes_to_van { none } else { links.users.max_by(later => @task(later).start) }
+  user = @flow.steps[index].last_user(later => @task(later).start)
   waits = (user.map(later => @task(later).start) else van) - task.end()
   if waits > keeps {
     Overstay { step: index, user, ends: task.end(), waits, keeps }

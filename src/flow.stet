@@ -10,7 +10,8 @@ pub data Links {
   earliest_end: Int,  // Minutes from opening, if there were hands and tools to spare.
 }
 
-pub data Flow { steps: List<Links> }
+// `keeps_for_van` is the shortest holding time of any food that waits for the van.
+pub data Flow { steps: List<Links>, keeps_for_van: Minutes? }
 
 pub fn Flow.new(recipe: Recipe, preheat: Minutes) -> Flow {
   var steps = List<Links>()
@@ -34,11 +35,17 @@ pub fn Flow.new(recipe: Recipe, preheat: Minutes) -> Flow {
     })
   }
 
-  Flow { steps }
+  limits = recipe.steps.filter(step => goes_to_van(step, recipe)).filter_map(step => step.keeps)
+  Flow { steps, keeps_for_van: limits.min() }
 }
 
 fn goes_to_van(step: Step, recipe: Recipe) -> Bool {
   step.makes.is_empty() or step.makes.any(name => not recipe.steps.any(user => user.uses.has(name)))
+}
+
+// Returns the step that this one's food waits longest for, or none if that's the van.
+pub fn Links.last_user(self, start_of: fn(Size) -> Int) -> Size? {
+  if @goes_to_van { none } else { @users.max_by(user => start_of(user)) }
 }
 
 // The least time that the dish can take.

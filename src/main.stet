@@ -1,47 +1,53 @@
-// program [FILE]
+// onekitchen KITCHEN RECIPE...
 //
-// For now, copies the named file, or standard input if there is none, to standard output.
+// Exits with 0 if every dish is planned, 1 if any is left out, 2 if an input is wrong, and 3 if the
+// plan couldn't be written.
 import cli
 import io
-import system
+import ./kitchen
+import ./recipe { Recipe }
+import ./report
+import ./schedule
+import ./source { Mistake }
 
-// Reads a file, and writes the result.
-data Options { file: cli.File? }
-
-Options is cli.Cli { file as "FILE" }
-
-// The ways that a run can fail. Each one holds the message for the user.
-type Failure = read_failed(Text) | write_failed(Text)
-
-// This keeps the whole input in memory. If it may be large, use the reader's `each_line` instead.
-fn read_input(file: cli.File?) -> List<u8> {
-  reader = if file is some(named) { io.reader(named.path()) } else { io.stdin() }
-  reader.read_all()
+// Plans several recipes together, backward from when the van leaves, and prints what each cook
+// does.
+data Options {
+  kitchen: cli.File,     // the hours, the cooks and the tools
+  recipes: RecipeFiles,  // one file for each dish
 }
 
-// If you add commands that change saved data, have them all save through one function, and check
-// your rules about that data there (`stet doc PROVE-MORE.change`).
-fn run(options: Options) {
-  input = read_input(options.file) catch e { fail Failure.read_failed("{e}") }
+type RecipeFiles = List<cli.File> where it.size > 0
 
-  io.with_stdout(printer => printer(input)) catch e {
-    fail Failure.write_failed("the output is incomplete: {e.text()}")
+Options is cli.Cli { kitchen as "KITCHEN", recipes as "RECIPE" }
+
+// Returns none after it has reported what's wrong with the file.
+fn load<T: Owned>(file: cli.File, parse: fn(Str) -> T fails Mistake) -> T? {
+  text = io.read_text(file.path()) catch e {
+    io.print_error("onekitchen: {e.unquoted()}")
+    return none
   }
-}
 
-// Prints the message on standard error, with any control characters escaped, and returns the code.
-fn report_error(exit_code: u8, message: Str) -> u8 {
-  io.report(exit_code, "program: {system.unquoted_line(message)}")
+  parse(text) catch mistake {
+    place = if mistake.line is some(line) { "{file.text()}:{line}" } else { "{file.text()}" }
+    io.print_error("onekitchen: {place}: {mistake.message}")
+    return none
+  }
 }
 
 fn main() -> u8 {
-  options = cli.read<Options>("program") catch e { return cli.report(e) }
-  run(options) catch failure {
-    return match failure {
-      :read_failed(message) => report_error(2, message)
-      :write_failed(message) => report_error(3, message)
-    }
+  options = cli.read<Options>("onekitchen") catch e { return cli.report(e) }
+
+  // Every file is read before giving up, so that one run shows a mistake in each.
+  loaded = load(options.kitchen, text => kitchen.parse(text))
+  var recipes = options.recipes.filter_map(file => load(file, text => recipe.parse(text)))
+  if loaded is not some(room) or recipes.size < options.recipes.size { return 2 }
+  recipe.number_repeats(edit recipes)
+
+  made = schedule.make(room, recipes)
+  io.with_stdout(add => add(report.text(made))) catch e {
+    return io.report(3, "onekitchen: the plan is incomplete: {e}")
   }
 
-  0
+  if made.left_out.is_empty() { 0 } else { 1 }
 }

@@ -1,67 +1,113 @@
-// These tests run the real main on a simulated machine. Add your spec's examples here.
-import server/scenarios { CommandResult, check_concurrent, run_command, start_command }
+// These tests run the real main on a simulated machine.
+import server/scenarios { CommandResult, run_command, start_command }
 
-// Runs a test's commands on a machine that starts with these files.
+const kitchen_file = "opens: 10:00\nvan: 11:30\ncooks: Ana, Ben\ntools: 1 oven, 1 burner\n"
+
+const pie = """
+  # Fish pie
+  > Serves 12.
+  1. Poach the [makes: fish] on a [tool: burner] for [wait: 8-10 minutes]. Use it within
+     [keeps: 15 minutes].
+  2. Meanwhile, crush the potatoes to a [makes: mash] ([work: 9 min]).
+  3. Cover the [uses: fish] with the [uses: mash] ([work: 4 min]), and bake in the
+     [tool: oven at 200°C] for [wait: 25 minutes]. It keeps for [keeps: 1 hour].
+  """
+
+const salad = "Salad\nToss the leaves for [work: 5 minutes]."
+
 fn with_tool(scene: fn()) {
-  scenarios.run(main, autostart: false, files: [("in", "a\nb\n")], scene)
+  files: List<(Str, Str)> = [
+    ("kitchen", kitchen_file),
+    ("pie", pie),
+    ("salad", salad),
+    ("brisket", "Brisket\nBraise in the [tool: oven at 150C] for [wait: 4 hours]."),
+    ("typo", "Toast\n\nGrill for [wait: a bit]."),
+  ]
+  scenarios.run(main, autostart: false, files: files.map(x => (x.0, x.1.bytes)), scene)
 }
 
-// Commands that may run at the same time on the same files. List every command that writes, and one
-// that reads. The test pauses one command at each of its file operations in turn, and runs the
-// other meanwhile. If two runs never share a file, delete this table and its test.
-table Concurrent | arguments: Str {
-  read           | "in"
-}
+test "the plan has each cook's steps in the recipe's words" with scenarios {
+  expected = """
+    Plan for the van at 11:30: 2 dishes.
 
-test "two commands at once act as if one ran after the other" (
-  first: Concurrent,
-  second: Concurrent,
-) with scenarios {
-  // `busy` lists the messages with which a command refuses to run beside another on purpose.
-  with_tool(() => check_concurrent(first.arguments, second.arguments, busy: ["it's busy"]))
-}
+    DISHES
+      10:48-11:30  Fish pie
+                     After step 1 it waits 0 min for step 3, and keeps 15 min.
+                     After step 3 it waits 0 min for the van, and keeps 1 h.
+      11:25-11:30  Salad
+                     It waits 0 min for the van, with no holding time stated.
 
-// A test like this one suits a command that writes files. It tries a kill, a power loss and a
-// failing disk at each of the command's file operations, and then runs the command again. `reads`
-// are commands that print the state. Without them, it compares the files.
-//
-//   test "whatever fails, the state is the old one or the new one" with scenarios {
-//     with_tool(() => check_all_or_nothing("append in c", reads: ["show c"]))
-//   }
+    FOR Ana: 7 min hands-on
+      10:45        Set oven 1 to 200°C
+      10:48-10:49  Fish pie, step 1
+                     Poach the fish on a burner for 8-10 minutes. Use it within 15
+                     minutes.
+                     (Waiting. Come back at 10:59.)
+      10:59-11:00  Back to Fish pie, step 1 (see 10:48)
+                     Finish it, and clear the burner.
+      11:00-11:04  Fish pie, step 3, in oven 1
+                     Cover the fish with the mash (4 min), and bake in the oven at
+                     200°C for 25 minutes. It keeps for 1 hour.
+                     (Waiting. Come back at 11:29.)
+      11:29-11:30  Back to Fish pie, step 3 (see 11:00)
+                     Finish it, and clear oven 1.
 
-// The generated input uses only a few words, so that the same word often appears more than once.
-table Word | text: Str {
-  a        | "a"
-  b        | "b"
-  blank    | ""
-}
+    FOR Ben: 14 min hands-on
+      10:51-11:00  Fish pie, step 2
+                     Meanwhile, crush the potatoes to a mash (9 min).
+      11:25-11:30  Salad, step 1
+                     Toss the leaves for 5 minutes.
 
-// Replace this with a model of your spec: work out the answer in a slow and obvious way, and
-// compare the whole output.
-test "matches a simple model" (words: List<Word>, ends_with_newline: Bool) with scenarios {
-  var input = words.map(word => word.text).join("\n")
-  if ends_with_newline { input += "\n" }
-  expected = input  // Compute this from `words`, as the spec describes.
+    """
   with_tool(() => {
-    expect run_command("", input: input) == CommandResult { stdout: expected }
+    expect run_command("kitchen pie salad") == CommandResult { stdout: expected }
   })
 }
 
-// Write one line for each case. Keep long output in a file:
-// `const expected: [u8] = embed "../test/a.out"`.
-test "the spec's examples, and each exit code" with scenarios {
+test "a dish that doesn't fit is named first, and gets no instructions" with scenarios {
+  expected = """
+    INCOMPLETE plan for the van at 11:30: 1 of 2 dishes.
+
+    LEFT OUT
+      Brisket
+
+    DISHES
+      11:25-11:30  Salad
+                     It waits 0 min for the van, with no holding time stated.
+
+    FOR Ana: 5 min hands-on
+      11:25-11:30  Salad, step 1
+                     Toss the leaves for 5 minutes.
+
+    FOR Ben: nothing to do
+
+    """
   with_tool(() => {
-    expect run_command("in") == CommandResult { stdout: "a\nb\n" }
-    expect run_command("x")
-      == CommandResult { exit_code: 2, stderr: "program: \"x\": no such file or folder\n" }
+    expect run_command("kitchen brisket salad") == CommandResult { exit_code: 1, stdout: expected }
+    alone = run_command("kitchen brisket")
+    expect alone.exit_code == 1 and alone.stdout.starts_with("NO PLAN for the van at 11:30")
+  })
+}
+
+test "a mistake in any file means no plan, and each file's is reported" with scenarios {
+  expected = """
+    onekitchen: typo:3: "a bit" isn't a length such as 20-25 minutes or 1 hour 30 minutes
+    onekitchen: gone: no such file or folder
+
+    """
+  with_tool(() => {
+    expect run_command("kitchen typo pie gone") == CommandResult { exit_code: 2, stderr: expected }
+    swapped = run_command("pie salad")
+    expect swapped.exit_code == 2 and swapped.stdout == ""
+    expect swapped.stderr.starts_with("onekitchen: pie:2: each line of a kitchen file begins with")
+    expect run_command("kitchen").exit_code == 2
     expect run_command("--help").stdout.contains("usage")
   })
 }
 
-// To choose another code, print with `io.write_stdout`.
 test "a reader that goes away ends the tool with 141" with scenarios {
   with_tool(() => {
-    process = start_command("in")
+    process = start_command("kitchen pie")
     process.close_output()
     expect process.wait_for_exit(1m) == 141
   })

@@ -49,6 +49,21 @@ pub fn parse(file: Str) -> Recipe {
   Recipe { title, steps }
 }
 
+// Gives a second batch of "Rice" the title "Rice (2)", so that cooks can tell them apart.
+pub fn number_repeats(edit recipes: List<Recipe>) {
+  var taken = Set<Text>()
+  for edit recipe in recipes {
+    title = copy recipe.title
+    var batch = 1
+    while taken.has(recipe.title) {
+      batch += 1
+      recipe.title = "{title} ({batch})"
+    }
+
+    taken.add(recipe.title)
+  }
+}
+
 fn has_marks(text: Str) -> Bool { text.has('[') or text.has(']') }
 
 // Joins each step's lines into one, which keeps the number of the first.

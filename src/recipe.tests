@@ -93,3 +93,9 @@ test "a recipe needs a title and a step" {
     ..,
   }
 }
+
+test "no two dishes end up with one title" {
+  var recipes = ["Rice", "Rice (2)", "Rice", "Soup"].map(title => parse("{title}\n[work: 1 min]"))
+  number_repeats(edit recipes)
+  expect recipes.map(recipe => recipe.title) == ["Rice", "Rice (2)", "Rice (3)", "Soup"]
+}

@@ -14,7 +14,7 @@ pub fn make(kitchen: Kitchen, recipes: [Recipe]) -> Schedule {
 
   flows = recipes.map(recipe => Flow.new(recipe, kitchen.preheat))
   var board = Board.new(kitchen), tasks = List<Task>(), left_out = Map<Size, Misfit>()
-  for dish in priority_order(recipes, flows) {
+  for dish in priority_order(flows) {
     fitted = fitting.fit(edit board, dish, recipes[dish], flows[dish]) catch misfit {
       left_out[dish] = misfit
       continue
@@ -32,20 +32,11 @@ pub fn make(kitchen: Kitchen, recipes: [Recipe]) -> Schedule {
 
 // The priority rule: the dish that can wait least for the van goes first, and so gets the time
 // nearest to it. Then the longer dish goes first, and then the one that was named first.
-fn priority_order(recipes: [Recipe], flows: [Flow]) -> List<Size> {
-  keys = List.filled_by(recipes.size, dish => {
-    keeps = keeps_for_van(recipes[dish], flows[dish])
+fn priority_order(flows: [Flow]) -> List<Size> {
+  keys = List.filled_by(flows.size, dish => {
+    keeps = flows[dish].keeps_for_van
     (keeps is none, keeps else 0, -flows[dish].minutes(), Size(dish))
   })
 
   keys.sorted().map(key => key.3)
-}
-
-fn keeps_for_van(recipe: Recipe, flow: Flow) -> Int? {
-  var limits = List<Int>()
-  for index, step in recipe.steps {
-    if step.keeps is some(keeps) and flow.steps[index].goes_to_van { limits.push(keeps) }
-  }
-
-  limits.min()
 }

@@ -1,0 +1,99 @@
+// The printed plan. What was left out comes first, so that nobody misses it.
+import unicode
+import unicode/wrapping
+import ./flow { Flow }
+import ./instructions { Instruction }
+import ./minutes { length_text, span_text, time_text }
+import ./plan { Plan, Task }
+import ./schedule { Schedule }
+
+const page_width = 80
+
+pub fn text(schedule: Schedule) -> Text {
+  plan = schedule.plan
+  var page = "{headline(schedule)}\n"
+  if not schedule.left_out.is_empty() { page.add("\nLEFT OUT\n") }
+  for dish, recipe in plan.recipes {
+    if schedule.left_out.has(dish) { page.add("  {recipe.title}\n") }
+  }
+
+  if plan.tasks.is_empty() { return page }
+
+  page.add("\nDISHES\n")
+  for dish in 0..plan.recipes.size {
+    if plan.has_dish(dish) { page.add(dish_summary(plan, dish)) }
+  }
+
+  todos = instructions.of(plan)
+  for cook, name in plan.kitchen.cooks {
+    page.add(cook_list(name, todos.filter(todo => todo.cook == cook)))
+  }
+
+  page
+}
+
+fn headline(schedule: Schedule) -> Text {
+  van = time_text(schedule.plan.kitchen.van)
+  total = schedule.plan.recipes.size
+  fitted = total - schedule.left_out.size
+  if fitted == 0 {
+    return "NO PLAN for the van at {van}: no dish could be fitted."
+  }
+
+  if fitted < total {
+    return "INCOMPLETE plan for the van at {van}: {fitted} of {total} dishes."
+  }
+
+  "Plan for the van at {van}: {total.with_noun("dish", "dishes")}."
+}
+
+fn dish_summary(plan: Plan, dish: Size) -> Text {
+  tasks = plan.tasks.filter(task => task.dish == dish)
+  start = tasks.map(task => task.start).min() else panic("the dish is in the plan")
+  end = tasks.map(task => task.end()).max() else panic("the dish is in the plan")
+  flow = Flow.new(plan.recipes[dish], plan.kitchen.preheat)
+  var notes = List<Text>()
+  for index, task in tasks {
+    keeps = task.step.keeps else continue
+    (until, what) = match flow.steps[index].last_user(user => tasks[user].start) {
+      some(user) => (tasks[user].start, "step {user + 1}")
+      none => (plan.kitchen.van, "the van")
+    }
+
+    waits = length_text(until - task.end())
+    notes.push(
+      "After step {index + 1} it waits {waits} for {what}, and keeps {length_text(keeps)}."
+    )
+  }
+
+  if flow.keeps_for_van is none {
+    waits = length_text(plan.kitchen.van - end)
+    notes.push("It waits {waits} for the van, with no holding time stated.")
+  }
+
+  entry(span_text(start, end), plan.recipes[dish].title, notes)
+}
+
+fn cook_list(name: Str, todos: [Instruction]) -> Text {
+  if todos.is_empty() { return "\nFOR {name}: nothing to do\n" }
+  var list = "\nFOR {name}: {length_text(todos.sum(todo => todo.end - todo.start))} hands-on\n"
+  for todo in todos { list.add(entry(todo.when(), todo.heading, todo.details)) }
+  list
+}
+
+fn entry(when: Str, heading: Str, details: [Text]) -> Text {
+  margin = "  {when.pad_end("00:00-00:00".size)}  "
+  var lines = wrapped(margin, heading)
+  for detail in details { lines.add(wrapped(" ".repeat(margin.size + 2), detail)) }
+  lines
+}
+
+// The first line begins with `margin`, and the others with as many spaces.
+fn wrapped(margin: Str, prose: Str) -> Text {
+  rows = wrapping.at_spaces(
+    prose,
+    F64(page_width - margin.size),
+    word => F64(unicode.display_width(word)),
+  )
+  "{margin}{rows.join("\n{" ".repeat(margin.size)}")}\n"
+}
