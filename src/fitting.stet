@@ -1,16 +1,13 @@
 // Fits one dish onto the board, backward from the van, with each step as late as it can go.
 import ./board { Board }
 import ./flow { Flow }
+import ./misfit { Misfit, Overstay }
 import ./plan { Task }
 import ./recipe { Recipe }
 
-// The food from `step` would wait too long for `user`, or for the van if that's none.
-pub data Overstay { step: Size, user: Size?, ends: Int, waits: Int, keeps: Int }
-
-pub type Misfit = no_room(step: Size) | overstay(Overstay)
-
 // Books the dish and returns its tasks in the order of its steps, or leaves the board as it was.
 pub fn fit(edit board: Board, dish: Size, recipe: Recipe, flow: Flow) -> List<Task> fails Misfit {
+  if misfit.of_dish_alone(board.kitchen, recipe, flow) is some(reason) { fail reason }
   fit_in_order(edit board, dish, recipe, flow, longest_first(flow)) catch _ {
     fit_in_order(edit board, dish, recipe, flow, perishable_first(recipe, flow))
   }
@@ -35,10 +32,14 @@ fn fit_in_order(
   loop {
     {
       for index in order { attempt.place(edit board, index) }
-    } catch misfit {
-      attempt.undo(edit board)
-      if misfit is not :overstay(overstay) or overstay.user is not some(user) { fail misfit }
+    } catch reason {
+      if reason is not :overstay(overstay) or overstay.user is not some(user) {
+        attempt.undo(edit board)
+        fail reason
+      }
+
       attempt.bring_forward(user, overstay)
+      attempt.undo(edit board)
       continue
     }
 
@@ -103,16 +104,12 @@ fn Attempt.overstay(self, index: Size, task: Task, van: Int) -> Overstay? {
   keeps = try task.step.keeps
   user = @flow.steps[index].last_user(later => @task(later).start)
   waits = (user.map(later => @task(later).start) else van) - task.end()
-  if waits > keeps {
-    Overstay { step: index, user, ends: task.end(), waits, keeps }
-  } else {
-    none
-  }
+  if waits > keeps { Overstay { step: index, user, waits, keeps } } else { none }
 }
 
 // A result can't be made any later, so the step that uses it has to come sooner.
 fn Attempt.bring_forward(edit self, user: Size, overstay: Overstay) {
-  @latest_ends[user] = overstay.ends + overstay.keeps + @recipe.steps[user].minutes
+  @latest_ends[user] = @task(user).end() - (overstay.waits - overstay.keeps)
 }
 
 fn Attempt.undo(edit self, edit board: Board) {

@@ -14,7 +14,9 @@ pub fn text(schedule: Schedule) -> Text {
   var page = "{headline(schedule)}\n"
   if not schedule.left_out.is_empty() { page.add("\nLEFT OUT\n") }
   for dish, recipe in plan.recipes {
-    if schedule.left_out.has(dish) { page.add("  {recipe.title}\n") }
+    if plan.has_dish(dish) { continue }
+    page.add(wrapped("  ", recipe.title))
+    for sentence in schedule.left_out[dish] { page.add(wrapped("    ", sentence)) }
   }
 
   if plan.tasks.is_empty() { return page }

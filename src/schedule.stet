@@ -1,22 +1,23 @@
 // Makes the plan, a dish at a time. Each dish works around those that came before it.
 import ./board { Board }
-import ./fitting { Misfit }
+import ./explain
+import ./fitting
 import ./flow { Flow }
 import ./kitchen { Kitchen }
 import ./plan { Plan, Task }
 import ./recipe { Recipe }
 
-// `left_out` has the reason for each dish that isn't in the plan.
-pub data Schedule { plan: Plan, left_out: Map<Size, Misfit> }
+// `left_out` explains each dish that isn't in the plan.
+pub data Schedule { plan: Plan, left_out: Map<Size, List<Text>> }
 
 pub fn make(kitchen: Kitchen, recipes: [Recipe]) -> Schedule {
   claim result.plan.kitchen == kitchen and result.plan.recipes == recipes
 
   flows = recipes.map(recipe => Flow.new(recipe, kitchen.preheat))
-  var board = Board.new(kitchen), tasks = List<Task>(), left_out = Map<Size, Misfit>()
+  var board = Board.new(kitchen), tasks = List<Task>(), left_out = Map<Size, List<Text>>()
   for dish in priority_order(flows) {
     fitted = fitting.fit(edit board, dish, recipes[dish], flows[dish]) catch misfit {
-      left_out[dish] = misfit
+      left_out[dish] = explain.sentences(misfit, kitchen)
       continue
     }
 

@@ -1,0 +1,49 @@
+// Why a dish was left out. Steps are named by their index.
+import ./flow { Flow }
+import ./kitchen { Kitchen }
+import ./recipe { Recipe }
+
+// The food from `step` would wait too long for `user`, or for the van if that's none.
+pub data Overstay { step: Size, user: Size?, waits: Int, keeps: Int }
+
+pub type Misfit =
+  | lacks_oven(step: Size)
+  | lacks_tool(step: Size, name: Text, needed: Int, owned: Int)
+  | too_long(minutes: Int)
+  | cannot_keep(Overstay)
+  | no_room(step: Size)
+  | overstay(Overstay)
+
+// Returns a reason that no plan at all could have this dish, even with the kitchen to itself.
+pub fn of_dish_alone(kitchen: Kitchen, recipe: Recipe, flow: Flow) -> Misfit? {
+  for index, step in recipe.steps {
+    if step.oven is not none and kitchen.ovens == 0 { return :lacks_oven(index) }
+    for tools in step.tools {
+      (needed, owned) = (step.count_of(tools.kind), kitchen.count_of(tools.kind))
+      if needed > owned { return :lacks_tool(index, tools.name, needed, owned) }
+    }
+  }
+
+  for index in 0..recipe.steps.size {
+    if built_in_overstay(recipe, flow, index) is some(overstay) { return :cannot_keep(overstay) }
+  }
+
+  if flow.minutes() > kitchen.van - kitchen.opens { :too_long(flow.minutes()) } else { none }
+}
+
+// Finds whether the steps that have to come after this one outlast its holding time by themselves.
+fn built_in_overstay(recipe: Recipe, flow: Flow, step: Size) -> Overstay? {
+  keeps = try recipe.steps[step].keeps
+
+  // How soon after this step's end each step that follows it can start, and the van can leave.
+  var gaps = Map.of(flow.steps[step].next, later => (later, 0)), van_gap = 0
+  for index in step + 1..recipe.steps.size {
+    end = (gaps.get(index) else continue) + recipe.steps[index].minutes
+    van_gap = max(van_gap, end)
+    for later in flow.steps[index].next { gaps[later] = max(gaps.get(later) else 0, end) }
+  }
+
+  user = flow.steps[step].last_user(later => gaps[later])
+  waits = user.map(later => gaps[later]) else van_gap
+  if waits > keeps { Overstay { step, user, waits, keeps } } else { none }
+}
