@@ -1,5 +1,5 @@
 // Who and what is taken in each minute of the day, while a plan is being made.
-import ./equipment { Temperature }
+import ./equipment { Temperature, Tools }
 import ./kitchen { Kitchen }
 import ./minutes { Time }
 import ./plan { Task }
@@ -51,6 +51,23 @@ pub fn Board.latest_task(self, dish: Size, step: Step, deadline: Int, usual_cook
   }
 
   none
+}
+
+pub type Obstacle = cooks | oven | tool(Tools)
+
+// Returns all that stops the step from starting at this time.
+pub fn Board.obstacles(self, step: Step, start: Time) -> List<Obstacle> {
+  var found = List<Obstacle>()
+  if step.oven is some(temperature) and @free_oven(step, temperature, start) is none {
+    found.push(:oven)
+  }
+
+  for needed in step.tools {
+    if not @has_free(needed.kind, step, start) { found.push_unique(:tool(needed)) }
+  }
+
+  if @free_cook(step, start, none) is none { found.push(:cooks) }
+  found
 }
 
 // A dish stays with its usual cook if they're free, and otherwise goes to whoever has least to do.

@@ -1,9 +1,16 @@
 // Puts the reason that a dish was left out into words.
+import ./board { Obstacle }
 import ./kitchen { Kitchen }
-import ./minutes { length_text, time_text }
-import ./misfit { Misfit, Overstay }
+import ./minutes { length_text, span_text, time_text }
+import ./misfit { Clash, Holdup, Misfit, Overstay }
+import ./plan { Task }
+import ./recipe { Recipe }
 
-pub fn sentences(misfit: Misfit, kitchen: Kitchen) -> List<Text> {
+// The dish that didn't fit, and the tasks of the dishes that were planned before it.
+pub data Scene { kitchen: read Kitchen, recipes: [Recipe], booked: [Task], dish: Size }
+
+pub fn sentences(misfit: Misfit, scene: Scene) -> List<Text> {
+  kitchen = scene.kitchen
   match misfit {
     :lacks_oven(step) => ["Step {step + 1} needs an oven, and the kitchen has none."]
     :lacks_tool(step, name, needed, owned) => [
@@ -18,16 +25,83 @@ pub fn sentences(misfit: Misfit, kitchen: Kitchen) -> List<Text> {
         + " between that and {awaited(overstay)} take {length_text(overstay.waits)}."
         + " The recipe has to change.",
     ]
-    :no_room(step) => [
-      "There's no time left for step {step + 1} after the kitchen opens at {time_text(kitchen.opens)}.",
-    ]
-    :overstay(overstay) => [
-      "After step {overstay.step + 1} it would wait {length_text(overstay.waits)} for"
-        + " {awaited(overstay)}, and it keeps only {length_text(overstay.keeps)}.",
-    ]
+    :no_room(step, worst) => {
+      var found = scene.holdup_sentences(worst)
+      opens = time_text(kitchen.opens)
+      found.insert(0, "There's no time for step {step + 1} after the kitchen opens at {opens}.")
+      found
+    }
+    :overstay(overstay, worst) => {
+      var found = scene.holdup_sentences(worst)
+      found.insert(0, "{overstay_clause(overstay)}.")
+      found
+    }
   }
+}
+
+fn overstay_clause(overstay: Overstay) -> Text {
+  "After step {overstay.step + 1} it would wait {length_text(overstay.waits)} for"
+    + " {awaited(overstay)}, and it keeps only {length_text(overstay.keeps)}"
 }
 
 fn awaited(overstay: Overstay) -> Text {
   if overstay.user is some(user) { "step {user + 1}" } else { "the van" }
+}
+
+fn Scene.holdup_sentences(self, worst: Holdup?) -> List<Text> {
+  var found = List<Text>()
+  if worst?.spoiling is some(overstay) {
+    found.push("{overstay_clause(overstay)}, so {awaited(overstay)} had to move earlier.")
+  }
+
+  if worst?.clash is some(clash) {
+    end = clash.start + @recipes[@dish].steps[clash.step].minutes
+    reasons = clash.obstacles.map(obstacle => @obstacle_clause(obstacle, clash)).join("; and ")
+    found.push(
+      "Step {clash.step + 1} can't be done at {span_text(clash.start, end)}, because {reasons}."
+    )
+  }
+
+  found
+}
+
+fn Scene.obstacle_clause(self, obstacle: Obstacle, clash: Clash) -> Text {
+  step = @recipes[@dish].steps[clash.step]
+  (start, end) = (clash.start, clash.start + step.minutes)
+  match obstacle {
+    :cooks => {
+      rivals = @booked.filter(task => step.work.any(span => {
+        task.step.work.any(other => {
+          task.start + other.start < start + span.end
+            and start + span.start < task.start + other.end
+        })
+      }))
+
+      "no cook is free (busy with {listed(rivals.map(task => @title(task)))})"
+    }
+    :tool(needed) => {
+      rivals = @booked.filter(task => {
+        task.step.count_of(needed.kind) > 0 and task.start < end and start < task.end()
+      })
+
+      "it can't get the {needed.name} (in use for {listed(rivals.map(task => @title(task)))})"
+    }
+    :oven => {
+      wanted = step.oven else panic("only a step that bakes lacks an oven")
+      rivals = @booked.filter_map(task => {
+        temperature = try task.step.oven
+        is_near = task.start - @kitchen.preheat < end and start - @kitchen.preheat < task.end()
+        if is_near { "{@title(task)} at {temperature}" } else { none }
+      })
+
+      "no oven has a rack free at {wanted} (in use for {listed(rivals)})"
+    }
+  }
+}
+
+fn Scene.title(self, task: Task) -> Text { @recipes[task.dish].title }
+
+// If no other dish is in the way, the dish is in its own.
+fn listed(rivals: [Text]) -> Text {
+  if rivals.is_empty() { "its other steps" } else { Set.of(rivals).keys().join(", ") }
 }

@@ -32,3 +32,35 @@ test "a recipe that can't meet its own holding time is blamed for it" {
     == "After step 1 it keeps only 9 min, but the steps between that and the van take 10 min."
       + " The recipe has to change."
 }
+
+test "a dish that would be held too long names the dish that has the oven" {
+  pie = "[wait: 38 min] [tool: oven at 400F] [keeps: 5 min]"
+  expect why("Ana, Ben", [pie, "[wait: 18 min] [tool: oven at 325F] [keeps: 49 min]"])
+    == "After step 1 it would wait 50 min for the van, and it keeps only 49 min."
+      + " Step 1 can't be done at 01:40-02:00, because no oven has a rack free at 325°F"
+      + " (in use for Dish 1 at 400°F)."
+}
+
+test "the step that lost most time is blamed, and not just the one that ran out" {
+  stew = "[wait: 58 min] [tool: 2 burners] [keeps: 0 min]"
+  expect why("Ana", [stew, "[work: 55 min] / [work: 10 min] [tool: burner]"])
+    == "There's no time for step 1 after the kitchen opens at 00:00."
+      + " Step 2 can't be done at 01:50-02:00, because it can't get the burner (in use for Dish 1);"
+      + " and no cook is free (busy with Dish 1)."
+}
+
+test "a dish can be in its own way" {
+  expect why("Ana", ["[work: 70 min] / Meanwhile [work: 60 min]"])
+    == "There's no time for step 2 after the kitchen opens at 00:00."
+      + " Step 2 can't be done at 01:00-02:00, because no cook is free (busy with its other steps)."
+}
+
+test "a holding time that used up the morning is named" {
+  whip = "[work: 5 min] [keeps: 2 min]"
+  dish = "{whip} [makes: a] / Meanwhile {whip} [makes: b] / [work: 1 min] [uses: a] [uses: b]"
+  expect why("Ana, Ben", [dish]) == ""
+  expect why("Ana", [dish])
+    == "There's no time for step 1 after the kitchen opens at 00:00."
+      + " After step 1 it would wait 5 min for step 3, and it keeps only 2 min, so step 3 had to move earlier."
+      + " Step 1 can't be done at 01:54-01:59, because no cook is free (busy with its other steps)."
+}

@@ -1,9 +1,9 @@
 // Fits one dish onto the board, backward from the van, with each step as late as it can go.
 import ./board { Board }
 import ./flow { Flow }
-import ./misfit { Misfit, Overstay }
+import ./misfit { Clash, Holdup, Misfit, Overstay }
 import ./plan { Task }
-import ./recipe { Recipe }
+import ./recipe { Recipe, Step }
 
 // Books the dish and returns its tasks in the order of its steps, or leaves the board as it was.
 pub fn fit(edit board: Board, dish: Size, recipe: Recipe, flow: Flow) -> List<Task> fails Misfit {
@@ -26,6 +26,8 @@ fn fit_in_order(
     flow,
     tasks: List.filled(recipe.steps.size, none),
     latest_ends: List.filled(recipe.steps.size, Int(board.kitchen.van)),
+    brought_forward: Map(),
+    worst: List.filled(recipe.steps.size, none),
   }
 
   // Each round that doesn't settle it moves a step earlier, so at worst that reaches opening time.
@@ -33,12 +35,12 @@ fn fit_in_order(
     {
       for index in order { attempt.place(edit board, index) }
     } catch reason {
-      if reason is not :overstay(overstay) or overstay.user is not some(user) {
+      if reason is not :overstay(overstay, worst) or overstay.user is not some(user) {
         attempt.undo(edit board)
         fail reason
       }
 
-      attempt.bring_forward(user, overstay)
+      attempt.bring_forward(user, overstay, worst?.clash)
       attempt.undo(edit board)
       continue
     }
@@ -81,6 +83,11 @@ type Attempt {
   flow: read Flow,
   tasks: List<Task?>,
   latest_ends: List<Int>,
+
+  // These are only for explaining a failure. The first has why each step was first brought forward.
+  // The second has the longest holdup of each step, or of those that set its deadline.
+  brought_forward: Map<Size, (Overstay, Clash?)>,
+  worst: List<Holdup?>,
 }
 
 fn Attempt.task(self, index: Size) -> read Task {
@@ -92,12 +99,39 @@ fn Attempt.place(edit self, edit board: Board, index: Size) fails Misfit {
   needed_by: Int = next.map(later => @task(later).start) else board.kitchen.van
   deadline = min(needed_by, @latest_ends[index])
   usual_cook = next.map(later => @task(later).cook)
-  task = board.latest_task(@dish, @recipe.steps[index], deadline, usual_cook)
-    else fail Misfit.no_room(index)
-  if @overstay(index, task, board.kitchen.van) is some(overstay) { fail Misfit.overstay(overstay) }
+  found = board.latest_task(@dish, @recipe.steps[index], deadline, usual_cook)
+
+  holdups: List<Holdup?> = [
+    clash(board, index, @recipe.steps[index], deadline, found?.start),
+    @spoiling(index, needed_by - deadline),
+    if next is some(later) { @worst[later] } else { none },
+  ]
+  worst = copy holdups.filter_map(holdup => holdup).max_by(holdup => holdup.minutes)
+
+  task = found else fail Misfit.no_room(index, worst)
+  if @overstay(index, task, board.kitchen.van) is some(overstay) {
+    fail Misfit.overstay(overstay, worst)
+  }
 
   board.book(task)
   @tasks[index] = task
+  @worst[index] = worst
+}
+
+// Says what kept a step from ending at its deadline. `start` is none if it found no time at all.
+fn clash(board: Board, index: Size, step: Step, deadline: Int, start: Int?) -> Holdup? {
+  wanted = deadline - step.minutes
+  minutes = wanted - (start else (board.earliest_start(step) - 1))
+  if minutes <= 0 { return none }
+  Holdup {
+    minutes,
+    clash: Clash { step: index, start: wanted, obstacles: board.obstacles(step, wanted) },
+  }
+}
+
+fn Attempt.spoiling(self, index: Size, minutes: Int) -> Holdup? {
+  (overstay, cause) = try @brought_forward.get(index)
+  if minutes > 0 { Holdup { minutes, clash: cause, spoiling: overstay } } else { none }
 }
 
 fn Attempt.overstay(self, index: Size, task: Task, van: Int) -> Overstay? {
@@ -108,8 +142,9 @@ fn Attempt.overstay(self, index: Size, task: Task, van: Int) -> Overstay? {
 }
 
 // A result can't be made any later, so the step that uses it has to come sooner.
-fn Attempt.bring_forward(edit self, user: Size, overstay: Overstay) {
+fn Attempt.bring_forward(edit self, user: Size, overstay: Overstay, cause: Clash?) {
   @latest_ends[user] = @task(user).end() - (overstay.waits - overstay.keeps)
+  if not @brought_forward.has(user) { @brought_forward[user] = (overstay, cause) }
 }
 
 fn Attempt.undo(edit self, edit board: Board) {

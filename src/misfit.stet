@@ -1,18 +1,27 @@
 // Why a dish was left out. Steps are named by their index.
+import ./board { Obstacle }
 import ./flow { Flow }
 import ./kitchen { Kitchen }
+import ./minutes { Time }
 import ./recipe { Recipe }
 
 // The food from `step` would wait too long for `user`, or for the van if that's none.
 pub data Overstay { step: Size, user: Size?, waits: Int, keeps: Int }
+
+// The time that a step would have had, but for the obstacles.
+pub data Clash { step: Size, start: Time, obstacles: List<Obstacle> }
+
+// Something that moved a step earlier by `minutes`: a clash, or else `spoiling`, a result that
+// wouldn't have kept until that step. Then `clash` is what made that result too early.
+pub data Holdup { minutes: Int, clash: Clash?, spoiling: Overstay? = none }
 
 pub type Misfit =
   | lacks_oven(step: Size)
   | lacks_tool(step: Size, name: Text, needed: Int, owned: Int)
   | too_long(minutes: Int)
   | cannot_keep(Overstay)
-  | no_room(step: Size)
-  | overstay(Overstay)
+  | no_room(step: Size, worst: Holdup?)
+  | overstay(Overstay, worst: Holdup?)
 
 // Returns a reason that no plan at all could have this dish, even with the kitchen to itself.
 pub fn of_dish_alone(kitchen: Kitchen, recipe: Recipe, flow: Flow) -> Misfit? {

@@ -1,6 +1,6 @@
 // Makes the plan, a dish at a time. Each dish works around those that came before it.
 import ./board { Board }
-import ./explain
+import ./explain { Scene }
 import ./fitting
 import ./flow { Flow }
 import ./kitchen { Kitchen }
@@ -17,7 +17,7 @@ pub fn make(kitchen: Kitchen, recipes: [Recipe]) -> Schedule {
   var board = Board.new(kitchen), tasks = List<Task>(), left_out = Map<Size, List<Text>>()
   for dish in priority_order(flows) {
     fitted = fitting.fit(edit board, dish, recipes[dish], flows[dish]) catch misfit {
-      left_out[dish] = explain.sentences(misfit, kitchen)
+      left_out[dish] = explain.sentences(misfit, Scene { kitchen, recipes, booked: tasks, dish })
       continue
     }
 
