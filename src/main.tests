@@ -72,6 +72,7 @@ test "a dish that doesn't fit is named first, and gets no instructions" with sce
       Brisket
         It takes at least 4 h 17 min, and there's only 1 h 30 min from opening until
         the van.
+        It would fit with the kitchen open from 06:00.
 
     DISHES
       11:25-11:30  Salad

@@ -5,6 +5,7 @@ import ./flow { Flow }
 import ./instructions { Instruction }
 import ./minutes { length_text, span_text, time_text }
 import ./plan { Plan, Task }
+import ./remedies
 import ./schedule { Schedule }
 
 const page_width = 80
@@ -12,13 +13,7 @@ const page_width = 80
 pub fn text(schedule: Schedule) -> Text {
   plan = schedule.plan
   var page = "{headline(schedule)}\n"
-  if not schedule.left_out.is_empty() { page.add("\nLEFT OUT\n") }
-  for dish, recipe in plan.recipes {
-    if plan.has_dish(dish) { continue }
-    page.add(wrapped("  ", recipe.title))
-    for sentence in schedule.left_out[dish] { page.add(wrapped("    ", sentence)) }
-  }
-
+  if not schedule.left_out.is_empty() { page.add(left_out_list(schedule)) }
   if plan.tasks.is_empty() { return page }
 
   page.add("\nDISHES\n")
@@ -47,6 +42,21 @@ fn headline(schedule: Schedule) -> Text {
   }
 
   "Plan for the van at {van}: {total.with_noun("dish", "dishes")}."
+}
+
+fn left_out_list(schedule: Schedule) -> Text {
+  changes = remedies.find(schedule.plan)
+  var list = "\nLEFT OUT\n"
+  for dish, recipe in schedule.plan.recipes {
+    if schedule.plan.has_dish(dish) { continue }
+    list.add(wrapped("  ", recipe.title))
+    for sentence in schedule.left_out[dish] { list.add(wrapped("    ", sentence)) }
+    if changes.get(dish) is some(options) {
+      list.add(wrapped("    ", "It would fit with {options.join(", or with ")}."))
+    }
+  }
+
+  list
 }
 
 fn dish_summary(plan: Plan, dish: Size) -> Text {
