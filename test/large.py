@@ -1,0 +1,57 @@
+#!/usr/bin/env python3
+"""Runs the built program, $PROGRAM, on menus far larger and more awkward than a real one."""
+import os
+import random
+import subprocess
+import time
+
+
+def plan(label, cooks, tools, recipes, exit_code):
+    """Plans a whole day, and returns what was printed."""
+    names = ", ".join(f"Cook {number}" for number in range(cooks))
+    with open("kitchen", "w") as file:
+        file.write(f"opens: 0:00\nvan: 23:59\ncooks: {names}\ntools: {tools}\n")
+    for number, steps in enumerate(recipes):
+        with open(f"dish{number}", "w") as file:
+            file.write("\n\n".join([f"Dish {number}"] + steps))
+    files = [f"dish{number}" for number in range(len(recipes))]
+    started = time.monotonic()
+    run = subprocess.run(
+        [os.environ["PROGRAM"], "kitchen"] + files, capture_output=True, text=True, timeout=60
+    )
+    print(f"{label}: {time.monotonic() - started:.1f} s: {run.stdout.splitlines()[:1]}")
+    assert (run.returncode, run.stderr) == (exit_code, ""), (run.returncode, run.stderr)
+    return run.stdout
+
+
+def ordinary_dish(rng):
+    return [
+        f"Chop for [work: {rng.randint(5, 15)} min].",
+        f"Simmer the [makes: base] on a [tool: burner] for [wait: {rng.randint(10, 30)} min],"
+        f" and use it within [keeps: {rng.randint(5, 60)} min].",
+        f"Meanwhile, mix the [makes: top] for [work: {rng.randint(2, 9)} min].",
+        f"Bake the [uses: base] and [uses: top] in the [tool: oven at {rng.choice([325, 400])}F]"
+        f" for [wait: {rng.randint(20, 45)} min]. It keeps [keeps: {rng.randint(1, 24)} hours].",
+    ]
+
+
+rng = random.Random(1)
+menu = [ordinary_dish(rng) for _ in range(500)]
+out = plan("room for 500 dishes", 40, "20 ovens, 40 burners", menu, 0)
+assert out.count("Chop for") == 500
+
+out = plan("500 dishes in a small kitchen", 4, "2 ovens, 4 burners", menu, 1)
+left_out = out[out.index("\nLEFT OUT\n"):out.index("\nDISHES\n")]
+assert out.count("Chop for") > 50 and out.count("Chop for") + left_out.count("\n  Dish ") == 500
+
+out = plan("a step for each minute", 1, "1 oven", [["Stir [work: 1 min] [keeps: 1 day]"] * 1439], 0)
+assert "00:00-23:59  Dish 0" in out
+
+# One cook can't finish both at once, which is found out a minute at a time, all the way to opening.
+both = [
+    "[work: 1 min] [makes: a] [keeps: 0 min]",
+    "Meanwhile [work: 1 min] [makes: b] [keeps: 0 min]",
+    "[work: 1 min] [uses: a] [uses: b]",
+]
+out = plan("hopeless holding times", 1, "1 oven", [both + ["[work: 1 min]"] * 50] * 20, 1)
+assert out.startswith("NO PLAN")
