@@ -146,6 +146,11 @@ fn split_marks(paragraph: Line) -> (Text, List<Mark>) {
 }
 
 fn Step.add_mark(edit self, mark: Mark, earlier: [Step], at: Line) {
+  // Otherwise the food would be held through this time too, without the plan counting it.
+  if @keeps is not none and mark.label is :work | :wait {
+    fail at.mistake("a holding time counts from its step's end, so put it after the step's times")
+  }
+
   match mark.label {
     :work => @add_work(parse_duration(mark, at), at)
     :wait => {

@@ -74,6 +74,8 @@ test "a step that can't be planned as written is refused by its line" {
     "[work: 5 min] [uses: sauce]",
     "[work: 5 min] [makes: sauce] [uses: sauce]",
     "[work: 5 min] [keeps: 5 min] [keeps: 9 min]",
+    "[work: 5 min] [keeps: 5 min]\nThen [wait: 1 hour]",
+    "Within [keeps: 5 min], [work: 5 min]",
     "[work: 5 min] [tool: oven]",
     "[work: 5 min] [tool: 0 pans]",
     "[work: 5 min] [tool: 2 ovens at 350F]",
