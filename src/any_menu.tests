@@ -1,6 +1,7 @@
 // Plans generated menus, and then acts each plan out a minute at a time. What's expected comes from
 // the generated values, and not from what the program read, so a misread mark shows up too.
 import random
+import ./board { Board }
 import ./instructions
 import ./kitchen
 import ./plan { Plan, Task }
@@ -181,4 +182,46 @@ test "any menu's plan can be acted out" (seed: Int) { _ = act_out(seed) }
 test "the generated menus are hard enough that some dishes fit and some don't" {
   planned = List.filled_by(200, seed => act_out(seed)).sum()
   expect 400 < planned < 900
+}
+
+// Tries every start for step `index` and those before it, given the starts of the later ones.
+fn search(
+  edit board: Board,
+  dish: [Draft],
+  steps: [recipe.Step],
+  index: Int,
+  edit starts: List<Int>,
+) -> Bool {
+  if index < 0 { return true }
+  var deadline = van, used_at = List<Int>()
+  for later in index + 1..dish.size {
+    if dish[later].uses.has(index) { used_at.push(starts[later]) }
+    if dish[later].uses.has(index) or dish[index + 1..later + 1].any(step => not step.overlaps) {
+      deadline = min(deadline, starts[later])
+    }
+  }
+
+  while board.latest_task(0, steps[index], deadline, none) is some(task) {
+    if dish[index].keeps is some(keeps) and (used_at.max() else van) - task.end() > keeps { break }
+    starts[index] = task.start
+    board.book(task)
+    if search(edit board, dish, steps, index - 1, edit starts) { return true }
+    board.release(task)
+    deadline = task.end() - 1
+  }
+
+  false
+}
+
+// The priority rule isn't sure to find a plan, but on these it should do as well as a full search.
+test "a lone dish of up to three steps fits just when a full search finds room" {
+  for seed in 0..400 {
+    var rng = random.new(seed)
+    dish = copy draw_dish(edit rng).first_items(3)
+    room = Room { opens: 59, cooks: 1, ovens: 1, racks: 2, burners: 2, preheat: 10 }
+    (place, lone) = (kitchen.parse(kitchen_text(room)), recipe.parse(recipe_text(dish)))
+    var board = Board.new(place), starts = List.filled(dish.size, 0)
+    expect schedule.make(place, [lone]).left_out.is_empty()
+      == search(edit board, dish, lone.steps, dish.size - 1, edit starts)
+  }
 }
