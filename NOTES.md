@@ -18,3 +18,28 @@
 5. The plan never needs more cooks, ovens, racks, burners or other tools than the kitchen has.
 6. Nothing starts before the kitchen opens, and everything is done when the van leaves.
 7. No dish is lost: each one is either planned whole, or left out with an explanation.
+
+## Other rules that a user would notice
+- A step that begins with a wait gets a minute of work first, to start it. One that ends with a wait
+  and holds a tool gets a minute at the end, to take it off the heat.
+- One cook does all the work of a step. A dish stays with one cook when they're free, and otherwise
+  a step goes to the free cook with least to do.
+- Every cook is there from opening until the van, and both are on the same day.
+- A tool is free again when its step ends, even if the dish's next step uses the same kind.
+- Each `[tool: ...]` in a step takes another one. Tools match whatever their case or plural ending,
+  and results whatever their case.
+- A step has at most one oven, temperature and holding time. To change temperature, start a new
+  step. The dish then waits while an oven reaches it.
+- Temperatures are the same only if they convert exactly: 200C is 392F, and isn't 400F.
+- Setting an oven isn't counted as work, and is given to a cook who is between tasks.
+- Lengths are whole numbers of seconds, minutes, hours or days. Work and waits take the top of a
+  range and round up to a minute. Holding times take the bottom and round down.
+- "While" doesn't allow overlap, since "While still hot" means the opposite. Nor does a "meanwhile"
+  in the middle of a step.
+- These are refused, so that nothing is silently left unplanned: brackets that aren't a mark, a mark
+  in a note or a title, a step without a time, and a time after a holding time in the same step.
+- A result has to be made by an earlier step of the same recipe, and by only one.
+- Steps are numbered by their order, whatever numbers the file gives them.
+- A second recipe with the same title is another batch, shown as "Rice (2)".
+- For a left-out dish, it tries one more cook, oven or tool, or opening up to 8 hours earlier. It
+  offers a change only if planning again with it fits that dish and loses no other.
