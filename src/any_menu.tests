@@ -6,20 +6,25 @@ import ./instructions
 import ./kitchen
 import ./plan { Plan, Task }
 import ./recipe
+import ./report
 import ./schedule
 
 const van = 180
 
-// A step is some work, a wait and more work. Step i makes "part i" if it names its result.
+// A mark for one of an earlier step's results. It's written after `place` of its own step's times.
+data Use { step: Int, part: Int, place: Int }
+
+// A step is some work, a wait and more work. Step i's results are "part i.0" and so on.
 data Draft {
+  begins_waiting: Bool,  // Then `before` is the minute that starts the wait, and isn't written.
   before: Int,
   wait: Int,
   after: Int,
   burners: Int,
   degrees: Int?,
   overlaps: Bool,
-  names_result: Bool,
-  uses: List<Int>,
+  results: Int,
+  uses: List<Use>,
   keeps: Int?,
 }
 
@@ -28,37 +33,62 @@ data Room { opens: Int, cooks: Int, ovens: Int, racks: Int, burners: Int, prehea
 fn draw_dish(edit rng: random.Rng) -> List<Draft> {
   var dish = List<Draft>()
   for _ in 0..1 + rng.below(5) {
-    var uses = List<Int>()
-    for index, earlier in dish {
-      if earlier.names_result and rng.chance(0.5) { uses.push(index) }
-    }
-
-    dish.push(Draft {
-      before: 1 + rng.below(10),
-      wait: if rng.chance(0.5) { rng.below(30) } else { 0 },
+    wait = if rng.chance(0.5) { rng.below(30) } else { 0 }
+    begins_waiting = wait > 0 and rng.chance(0.3)
+    var step = Draft {
+      begins_waiting,
+      before: if begins_waiting { 1 } else { 1 + rng.below(10) },
+      wait,
       after: 1 + rng.below(3),
       burners: if rng.chance(0.3) { 1 + rng.below(2) } else { 0 },
       degrees: if rng.chance(0.3) { 350 + 50 * rng.below(2) } else { none },
       overlaps: rng.chance(0.4),
-      names_result: rng.chance(0.7),
-      uses,
+      results: if rng.chance(0.3) { 0 } else if rng.chance(0.8) { 1 } else { 2 },
+      uses: [],
       keeps: if rng.chance(0.3) { rng.below(60) } else { none },
-    })
+    }
+
+    places = step.times().size + 1
+    for index, earlier in dish {
+      for part in 0..earlier.results {
+        while rng.chance(0.5) {
+          step.uses.push(Use { step: index, part, place: rng.below(places) })
+        }
+      }
+    }
+
+    dish.push(step)
   }
 
   dish
 }
 
+// The step's time marks as they're written, and the minutes that each takes.
+fn Draft.times(self) -> List<(Text, Int)> {
+  var times = List<(Text, Int)>()
+  if @begins_waiting {
+    times.push(("[wait: {@wait} min]", @before + @wait))
+  } else {
+    times.push(("[work: {@before} min]", @before))
+    if @wait > 0 { times.push(("[wait: {@wait} min]", @wait)) }
+  }
+
+  times.push(("[work: {@after} min]", @after))
+  times
+}
+
+fn Draft.marks_at(self, place: Int) -> Text {
+  @uses.filter(use => use.place == place).map(use => " [uses: part {use.step}.{use.part}]").join("")
+}
+
 fn recipe_text(dish: [Draft]) -> Text {
   var text = "Dish\n"
   for index, step in dish {
-    text.add("\n{if step.overlaps { "Meanwhile" } else { "Next" }} [work: {step.before} min]")
-    if step.wait > 0 { text.add(" [wait: {step.wait} min]") }
-    text.add(" [work: {step.after} min]")
+    text.add("\n{if step.overlaps { "Meanwhile" } else { "Next" }}{step.marks_at(0)}")
+    for place, time in step.times() { text.add(" {time.0}{step.marks_at(place + 1)}") }
     if step.burners > 0 { text.add(" [tool: {step.burners} burners]") }
     if step.degrees is some(degrees) { text.add(" [tool: oven at {degrees}F]") }
-    if step.names_result { text.add(" [makes: part {index}]") }
-    for used in step.uses { text.add(" [uses: part {used}]") }
+    for part in 0..step.results { text.add(" [makes: part {index}.{part}]") }
     if step.keeps is some(keeps) { text.add(" [keeps: {keeps} min]") }
     text.add("\n")
   }
@@ -74,23 +104,62 @@ fn kitchen_text(room: Room) -> Text {
 
 fn Draft.minutes(self) -> Int { @before + @wait + @after }
 
+fn follows(dish: [Draft], index: Int, later: Int) -> Bool {
+  dish[later].uses.any(use => use.step == index)
+    or dish[index + 1..later + 1].any(between => not between.overlaps)
+}
+
+// A minute at which some food stops waiting, and the step that it goes into, or none for the van.
+data Taken { minute: Int, user: Int? }
+
+// Every time that any of this step's food is taken, if the steps start and the van leaves as given.
+fn takings(dish: [Draft], index: Int, starts: [Int], leaves: Int) -> List<Taken> {
+  var found = List<Taken>(), used = Set<Int>()
+  for user, step in dish {
+    for use in step.uses {
+      if use.step != index { continue }
+      used.add(use.part)
+      found.push(Taken {
+        minute: starts[user] + step.times()[..use.place].sum(time => time.1),
+        user,
+      })
+    }
+  }
+
+  if used.size < max(dish[index].results, 1) { found.push(Taken { minute: leaves, user: none }) }
+  found
+}
+
+fn Taken.name(self) -> Text {
+  if @user is some(user) { "step {user + 1}" } else { "the van" }
+}
+
 fn expect_dish_in_order(dish: [Draft], tasks: [Task], opens: Int) {
   expect tasks.size == dish.size
   for index, step in dish {
     end = tasks[index].start + step.minutes()
     expect opens <= tasks[index].start and end <= van
-    var is_used = false
     for later in index + 1..dish.size {
-      uses_it = dish[later].uses.has(index)
-      if uses_it or dish[index + 1..later + 1].any(between => not between.overlaps) {
-        expect end <= tasks[later].start
-      }
-
-      if uses_it and step.keeps is some(keeps) { expect tasks[later].start - end <= keeps }
-      if uses_it { is_used = true }
+      if follows(dish, index, later) { expect end <= tasks[later].start }
     }
+  }
+}
 
-    if not is_used and step.keeps is some(keeps) { expect van - end <= keeps }
+// No food is taken after it has spoiled, and the page says how long the last of it waits, and for
+// what. This removes the dish's lines from the front of `printed`.
+fn expect_true_waits(dish: [Draft], tasks: [Task], edit printed: List<Text>) {
+  for index, step in dish {
+    keeps = step.keeps else continue
+    end = tasks[index].start + step.minutes()
+    taken = takings(dish, index, tasks.map(task => Int(task.start)), van)
+    expect taken.all(some_of_it => some_of_it.minute - end <= keeps)
+
+    line = printed.remove(0)
+    expect taken.any(last => {
+      taken.all(other => other.minute <= last.minute)
+        and line
+          == "After step {index + 1} it waits {last.minute - end} min for {last.name()}, and keeps {keeps} min."
+    })
   }
 }
 
@@ -163,15 +232,19 @@ fn act_out(seed: Int) -> Int {
   recipes = dishes.map(dish => recipe.parse(recipe_text(dish)))
   made = schedule.make(kitchen.parse(kitchen_text(room)), recipes)
 
+  page = report.text(made)
+  var waits = page.lines().filter(line => line.contains(" it waits ")).map(line => copy line.trim())
   for index, dish in dishes {
     tasks = made.plan.tasks.filter(task => task.dish == index)
     if made.left_out.has(index) {
       expect tasks.is_empty()
     } else {
       expect_dish_in_order(dish, tasks, room.opens)
+      expect_true_waits(dish, tasks, edit waits)
     }
   }
 
+  expect waits.is_empty()
   for minute in 0..van { expect_room_for(minute, made.plan.tasks, dishes, room) }
   expect_sound_instructions(made.plan, dishes, room)
   dishes.size - made.left_out.size
@@ -193,16 +266,17 @@ fn search(
   edit starts: List<Int>,
 ) -> Bool {
   if index < 0 { return true }
-  var deadline = van, used_at = List<Int>()
+  var deadline = van
   for later in index + 1..dish.size {
-    if dish[later].uses.has(index) { used_at.push(starts[later]) }
-    if dish[later].uses.has(index) or dish[index + 1..later + 1].any(step => not step.overlaps) {
-      deadline = min(deadline, starts[later])
-    }
+    if follows(dish, index, later) { deadline = min(deadline, starts[later]) }
   }
 
+  taken = takings(dish, index, starts, van)
   while board.latest_task(0, steps[index], deadline, none) is some(task) {
-    if dish[index].keeps is some(keeps) and (used_at.max() else van) - task.end() > keeps { break }
+    if dish[index].keeps is some(keeps) and taken.any(it => it.minute - task.end() > keeps) {
+      break
+    }
+
     starts[index] = task.start
     board.book(task)
     if search(edit board, dish, steps, index - 1, edit starts) { return true }

@@ -50,6 +50,17 @@ test "a holding time runs until the result is used" {
   expect check([dish], [(0, 0, none), (16, 0, none)]) fails :holding
 }
 
+test "a holding time runs on into the using step, until the last of its results goes in" {
+  user = each(
+    "[work: 3 min] [uses: a] [uses: b] [work: 9 min]",
+    "[uses: a] [wait: 2 min] [uses: b]",
+    "[uses: b] [work: 3 min] [uses: a]",
+  )
+  dish = "[work: 10 min] [makes: a] [makes: b] [keeps: 5 min] / {user}"
+  check([dish], [(0, 0, none), (12, 0, none)])
+  expect check([dish], [(0, 0, none), (13, 0, none)]) fails :holding
+}
+
 test "a holding time runs until the van for whatever no step uses" {
   rest = each(" / ", "[makes: a] / ", "[makes: a] [makes: b] / [uses: a]")
   dish = "[work: 10 min] [keeps: 30 min] {rest} [work: 1 min]"

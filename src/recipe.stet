@@ -18,7 +18,7 @@ pub data Step {
   tools: List<Tools> = [],
   oven: Temperature? = none,
   makes: List<Text> = [],
-  uses: List<Text> = [],
+  uses: Map<Text, Minutes> = Map(),  // How long after the step's start each result goes in.
   keeps: Minutes? = none,
 }
 
@@ -172,7 +172,7 @@ fn Step.add_mark(edit self, mark: Mark, earlier: [Step], at: Line) {
         fail at.mistake("no earlier step has [makes: {mark.text}]")
       }
 
-      @uses.push_unique(name)
+      @uses[name] = @minutes  // If it's marked twice, the last mark counts.
     }
     :keeps => {
       if @keeps is not none { fail at.mistake("a step can state only one holding time") }

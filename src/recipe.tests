@@ -29,7 +29,7 @@ test "a recipe's marks are read, and its wording is kept" {
   expect recipe.steps[1].count_of("burner") == 2 and recipe.steps[1].makes == ["lamb"]
 
   bake = recipe.steps[2]
-  expect bake.uses == ["lamb", "mash"]
+  expect bake.uses.keys() == ["lamb", "mash"]
     and bake.oven == Temperature { degrees: 400, scale: :fahrenheit }
   expect bake.minutes == 4 + 30 + 1 and bake.keeps == 30
 }
@@ -43,6 +43,18 @@ test "a wait takes a minute to start, and a minute to end if it holds a tool" {
   expect only_step("Cool for [wait: 10 min]").minutes == 11
   expect work_of("[wait: 10 min] on a [tool: burner]") == [(0, 1), (11, 12)]
   expect work_of("[work: 2 min] [wait: 10 min] in an [tool: oven at 180C]") == [(0, 2), (12, 13)]
+}
+
+test "a result goes in after the times that are written before its last mark" {
+  (step, minutes) = each(
+    ("[uses: a] [wait: 30 min] [work: 2 min]", 0),
+    ("[work: 4 min] [uses: a] [work: 2 min]", 4),
+    ("[wait: 30 min] [uses: a] [work: 2 min]", 31),
+    ("[work: 4 min] [wait: 20-30 min] [uses: a] [work: 2 min]", 34),
+    ("[wait: 30 min] [tool: burner] [uses: a]", 31),
+    ("[uses: a] [work: 3 min] [uses: A] [work: 2 min]", 3),
+  )
+  expect parse("Dish\n[work: 1 min] [makes: a]\n\n{step}").steps[1].uses["a"] == minutes
 }
 
 test "each mark of a tool takes another one" {

@@ -69,11 +69,18 @@ spec fn is_used_up(maker: Task, tasks: [Task]) -> Bool {
   }
 }
 
+// Whatever `user` takes from `maker` has gone in by this minute.
+spec fn is_added_by(maker: Task, user: Task, minute: Int) -> Bool {
+  every name in maker.step.makes {
+    if user.step.uses.has(name) { user.start + user.step.uses[name] <= minute }
+  }
+}
+
 pub spec fn nothing_is_held_too_long(kitchen: Kitchen, tasks: [Task]) -> Bool {
   every maker in tasks {
     if maker.step.keeps is some(keeps) {
       (is_used_up(maker, tasks) or kitchen.van <= end_of(maker) + keeps) and every user in tasks {
-        if feeds(maker, user) { user.start <= end_of(maker) + keeps }
+        if user.dish == maker.dish { is_added_by(maker, user, end_of(maker) + keeps) }
       }
     }
   }
