@@ -1,27 +1,31 @@
 # Notes
 
 ## Open questions about the spec
-- **What does a holding time run until?** The spec doesn't say. It runs from the end of the step
-  that states it, to the start of each step that uses what it makes. If the step names no result,
-  or one that no step uses, it runs until the van leaves, which is the stricter reading.
-- **What if a recipe states no holding time?** Then none is enforced, and none is made up. The plan
-  says how long the dish waits, and that its recipe gives no limit.
-- **Can one recipe use what another makes?** No. Each recipe stands alone, so that leaving one dish
-  out never breaks another.
+- **Who adds a result whose `uses` mark has no work next to it,** as in "[wait: 10 min], add the
+  [uses: fish], [wait: 5 min]"? It's counted as going in at the mark, but no cook is called back for
+  it. The recipe needs a `[work: ...]` there.
 
 ## Rules that must always hold
 1. No cook does two active tasks at once.
 2. Dishes share an oven only at the same temperature.
 3. Every step follows those that make its ingredients, and the steps written before it, unless the
    recipe lets them overlap.
-4. A plan that exceeds a recipe's stated holding time is never presented as workable.
+4. A plan that exceeds a recipe's stated holding time is never presented as workable. No plan has a
+   cook add something after its holding time has run out.
 5. The plan never needs more cooks, ovens, racks, burners or other tools than the kitchen has.
 6. Nothing starts before the kitchen opens, and everything is done when the van leaves.
 7. No dish is lost: each one is either planned whole, or left out with an explanation.
+8. The wait that a plan prints is the wait that the food really has.
 
 ## Other rules that a user would notice
 - A step that begins with a wait gets a minute of work first, to start it. One that ends with a wait
   and holds a tool gets a minute at the end, to take it off the heat.
+- Every wait that's printed runs until the last of a step's results goes in, and names the step
+  where it does. If the step names no result, or one that no step uses, it runs until the van.
+- Where other work would make a result wait too long, the step that uses it moves earlier. Where the
+  recipe itself would, the dish is left out, and the explanation says that the recipe has to change.
+- No holding time is assumed where none is stated. The plan says how long the dish waits, and that
+  its recipe gives no limit.
 - One cook does all the work of a step. A dish stays with one cook when they're free, and otherwise
   a step goes to the free cook with least to do.
 - Every cook is there from opening until the van, and both are on the same day.
@@ -38,7 +42,8 @@
   in the middle of a step.
 - These are refused, so that nothing is silently left unplanned: brackets that aren't a mark, a mark
   in a note or a title, a step without a time, and a time after a holding time in the same step.
-- A result has to be made by an earlier step of the same recipe, and by only one.
+- A result has to be made by an earlier step of the same recipe, and by only one. Recipes don't
+  share results.
 - Steps are numbered by their order, whatever numbers the file gives them.
 - A second recipe with the same title is another batch, shown as "Rice (2)".
 - For a left-out dish, it tries one more cook, oven or tool, or opening up to 8 hours earlier. It

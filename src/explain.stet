@@ -25,6 +25,11 @@ pub fn sentences(misfit: Misfit, scene: Scene) -> List<Text> {
         + " between that and {awaited(overstay)} take {length_text(overstay.waits)}."
         + " The recipe has to change.",
     ]
+    :used_too_late(overstay) => [
+      "After step {overstay.step + 1} it keeps only {length_text(overstay.keeps)}, but"
+        + " {awaited(overstay)} can't use it until {length_text(overstay.waits)} later."
+        + " The recipe has to change.",
+    ]
     :no_room(step, worst) => {
       var found = scene.holdup_sentences(worst)
       opens = time_text(kitchen.opens)

@@ -23,7 +23,7 @@ test "a dish that's longer than the morning says by how much" {
 }
 
 test "a recipe that can't meet its own holding time is blamed for it" {
-  rest = "[work: 10 min] / Meanwhile [work: 4 min] / [work: 3 min] [uses: batter]"
+  rest = "[work: 10 min] / Meanwhile [work: 4 min] / [uses: batter] [work: 3 min]"
   expect why("Ana, Ben", ["[work: 1 min] [makes: batter] [keeps: 10 min] / {rest}"]) == ""
   expect why("Ana, Ben", ["[work: 1 min] [makes: batter] [keeps: 9 min] / {rest}"])
     == "After step 1 it keeps only 9 min, but the steps between that and step 4 take 10 min."
@@ -31,6 +31,30 @@ test "a recipe that can't meet its own holding time is blamed for it" {
   expect why("Ana", ["[work: 1 min] [keeps: 9 min] / [work: 4 min] / [work: 6 min]"])
     == "After step 1 it keeps only 9 min, but the steps between that and the van take 10 min."
       + " The recipe has to change."
+}
+
+test "a recipe is blamed for the time before a mark, only in the step where it goes in last" {
+  batter = "[work: 1 min] [makes: batter] [keeps: 9 min]"
+  late = "[work: 6 min] [uses: batter] [work: 1 min]"
+  expect why("Ana", ["{batter} / [work: 3 min] / {late}"]) == ""
+  expect why("Ana", ["{batter} / [work: 4 min] / {late}"])
+    == "After step 1 it keeps only 9 min, but step 3 can't use it until 10 min later."
+      + " The recipe has to change."
+  expect why("Ana", ["{batter} / {late} / [work: 3 min] / [uses: batter] [work: 1 min]"])
+    == "After step 1 it keeps only 9 min, but the steps between that and step 4 take 10 min."
+      + " The recipe has to change."
+  expect why("Ana", ["{batter} [makes: scraps] / [work: 4 min] / {late}"])
+    == "After step 1 it keeps only 9 min, but the steps between that and the van take 11 min."
+      + " The recipe has to change."
+}
+
+test "a wait that other work made too long counts until the result goes in" {
+  whip = "[work: 5 min] [keeps: 7 min]"
+  fold = "[work: 3 min] [uses: a] [uses: b]"
+  expect why("Ana", ["{whip} [makes: a] / Meanwhile {whip} [makes: b] / {fold}"])
+    == "There's no time for step 1 after the kitchen opens at 00:00."
+      + " After step 1 it would wait 8 min for step 3, and it keeps only 7 min, so step 3 had to move earlier."
+      + " Step 1 can't be done at 01:52-01:57, because no cook is free (busy with its other steps)."
 }
 
 test "a dish that would be held too long names the dish that has the oven" {
@@ -57,7 +81,7 @@ test "a dish can be in its own way" {
 
 test "a holding time that used up the morning is named" {
   whip = "[work: 5 min] [keeps: 2 min]"
-  dish = "{whip} [makes: a] / Meanwhile {whip} [makes: b] / [work: 1 min] [uses: a] [uses: b]"
+  dish = "{whip} [makes: a] / Meanwhile {whip} [makes: b] / [uses: a] [uses: b] [work: 1 min]"
   expect why("Ana, Ben", [dish]) == ""
   expect why("Ana", [dish])
     == "There's no time for step 1 after the kitchen opens at 00:00."

@@ -136,8 +136,8 @@ fn Attempt.spoiling(self, index: Size, minutes: Int) -> Holdup? {
 
 fn Attempt.overstay(self, index: Size, task: Task, van: Int) -> Overstay? {
   keeps = try task.step.keeps
-  user = @flow.steps[index].last_user(later => @task(later).start)
-  waits = (user.map(later => @task(later).start) else van) - task.end()
+  (until, user) = @flow.steps[index].end_of_wait(van, later => @task(later).start)
+  waits = until - task.end()
   if waits > keeps { Overstay { step: index, user, waits, keeps } } else { none }
 }
 

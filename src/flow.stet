@@ -3,9 +3,12 @@
 import ./minutes { Minutes }
 import ./recipe { Recipe, Step }
 
+// A step that uses another's results. The last of them goes in `delay` minutes after it starts.
+pub data User { step: Size, delay: Minutes }
+
 pub data Links {
   next: List<Size>,   // The steps that can't start until this one ends.
-  users: List<Size>,  // Those of them that use what it makes.
+  users: List<User>,  // Those of them that use what it makes.
   goes_to_van: Bool,  // Whether it leaves any food that no step uses by name.
   earliest_end: Int,  // Minutes from opening, if there were hands and tools to spare.
 }
@@ -19,9 +22,12 @@ pub fn Flow.new(recipe: Recipe, preheat: Minutes) -> Flow {
     var earliest_start: Int = if step.oven is none { 0 } else { preheat }
     for earlier in 0..index {
       before = recipe.steps[earlier]
-      is_user = before.makes.any(name => step.uses.has(name))
-      if is_user { steps[earlier].users.push(index) }
-      if is_user or before.stage + 1 == step.stage {
+      delay = before.makes.filter_map(name => step.uses.get(name)).max()
+      if delay is some(minutes) {
+        steps[earlier].users.push(User { step: index, delay: minutes })
+      }
+
+      if delay is not none or before.stage + 1 == step.stage {
         steps[earlier].next.push(index)
         earliest_start = max(earliest_start, steps[earlier].earliest_end)
       }
@@ -43,9 +49,12 @@ fn goes_to_van(step: Step, recipe: Recipe) -> Bool {
   step.makes.is_empty() or step.makes.any(name => not recipe.steps.any(user => user.uses.has(name)))
 }
 
-// Returns the step that this one's food waits longest for, or none if that's the van.
-pub fn Links.last_user(self, start_of: fn(Size) -> Int) -> Size? {
-  if @goes_to_van { none } else { @users.max_by(user => start_of(user)) }
+// Returns when the last of this step's food stops waiting, and the step that it goes into then, or
+// none if it waits for the van.
+pub fn Links.end_of_wait(self, van: Int, start_of: fn(Size) -> Int) -> (Int, Size?) {
+  if @goes_to_van { return (van, none) }
+  uses = @users.map(user => (start_of(user.step) + user.delay, some(user.step)))
+  uses.max_by(use => use.0) else panic("food that doesn't go to the van has a user")
 }
 
 // The least time that the dish can take.

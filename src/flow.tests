@@ -7,7 +7,7 @@ test "a step that overlaps still waits for what it uses" {
   )
   flow = Flow.new(recipe, 0)
   expect flow.steps.map(links => links.next) == [[3], [2, 3], [3], []]
-  expect flow.steps.map(links => links.users) == [[3], [2], [], []]
+  expect flow.steps.map(links => links.users.map(user => user.step)) == [[3], [2], [], []]
   expect flow.steps.map(links => links.goes_to_van) == [false, true, true, true]
   expect flow.steps.map(links => links.earliest_end) == [9, 5, 7, 10] and flow.minutes() == 10
 }

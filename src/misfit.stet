@@ -20,6 +20,7 @@ pub type Misfit =
   | lacks_tool(step: Size, name: Text, needed: Int, owned: Int)
   | too_long(minutes: Int)
   | cannot_keep(Overstay)
+  | used_too_late(Overstay)  // The same, where some of the wait is inside the step that uses it.
   | no_room(step: Size, worst: Holdup?)
   | overstay(Overstay, worst: Holdup?)
 
@@ -34,14 +35,14 @@ pub fn of_dish_alone(kitchen: Kitchen, recipe: Recipe, flow: Flow) -> Misfit? {
   }
 
   for index in 0..recipe.steps.size {
-    if built_in_overstay(recipe, flow, index) is some(overstay) { return :cannot_keep(overstay) }
+    if built_in_overstay(recipe, flow, index) is some(reason) { return reason }
   }
 
   if flow.minutes() > kitchen.van - kitchen.opens { :too_long(flow.minutes()) } else { none }
 }
 
-// Finds whether the steps that have to come after this one outlast its holding time by themselves.
-fn built_in_overstay(recipe: Recipe, flow: Flow, step: Size) -> Overstay? {
+// Finds whether the recipe by itself keeps this step's food waiting past its holding time.
+fn built_in_overstay(recipe: Recipe, flow: Flow, step: Size) -> Misfit? {
   keeps = try recipe.steps[step].keeps
 
   // How soon after this step's end each step that follows it can start, and the van can leave.
@@ -52,7 +53,9 @@ fn built_in_overstay(recipe: Recipe, flow: Flow, step: Size) -> Overstay? {
     for later in flow.steps[index].next { gaps[later] = max(gaps.get(later) else 0, end) }
   }
 
-  user = flow.steps[step].last_user(later => gaps[later])
-  waits = user.map(later => gaps[later]) else van_gap
-  if waits > keeps { Overstay { step, user, waits, keeps } } else { none }
+  (waits, user) = flow.steps[step].end_of_wait(van_gap, later => gaps[later])
+  if waits <= keeps { return none }
+  overstay = Overstay { step, user, waits, keeps }
+  if user is some(later) and waits > gaps[later] { return :used_too_late(overstay) }
+  :cannot_keep(overstay)
 }

@@ -137,8 +137,12 @@ fn check_holding(kitchen: Kitchen, tasks: [Task]) -> Bool {
       tasks.any(user => user.dish == maker.dish and user.step.uses.has(name))
     })
 
-    (is_used_up or kitchen.van <= spoils)
-      and tasks.all(user => user.start <= spoils or not feeds(maker, user))
+    (is_used_up or kitchen.van <= spoils) and tasks.all(user => {
+      user.dish != maker.dish or maker.step.makes.all(name => {
+        delay = user.step.uses.get(name) else return true
+        user.start + delay <= spoils
+      })
+    })
   })
 }
 

@@ -45,7 +45,7 @@ test "a step follows the one before, and under meanwhile only what it uses" {
 }
 
 test "a holding time runs until the result is used" {
-  dish = "[work: 10 min] [makes: batter] [keeps: 5 min] / [work: 1 min] [uses: batter]"
+  dish = "[work: 10 min] [makes: batter] [keeps: 5 min] / [uses: batter] [work: 1 min]"
   check([dish], [(0, 0, none), (15, 0, none)])
   expect check([dish], [(0, 0, none), (16, 0, none)]) fails :holding
 }

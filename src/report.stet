@@ -67,11 +67,8 @@ fn dish_summary(plan: Plan, dish: Size) -> Text {
   var notes = List<Text>()
   for index, task in tasks {
     keeps = task.step.keeps else continue
-    (until, what) = match flow.steps[index].last_user(user => tasks[user].start) {
-      some(user) => (tasks[user].start, "step {user + 1}")
-      none => (plan.kitchen.van, "the van")
-    }
-
+    (until, user) = flow.steps[index].end_of_wait(plan.kitchen.van, later => tasks[later].start)
+    what = if user is some(later) { "step {later + 1}" } else { "the van" }
     waits = length_text(until - task.end())
     notes.push(
       "After step {index + 1} it waits {waits} for {what}, and keeps {length_text(keeps)}."

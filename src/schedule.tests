@@ -54,16 +54,30 @@ test "a dish that's left out gives back what it took" {
 
 test "a step is brought forward to use a result while it's good" {
   roast = "[wait: 28 min] [tool: 2 burners] [keeps: 0 min]"
-  sauce = "[work: 10 min] [tool: burner] [makes: roux] [keeps: 5 min] / [work: 4 min] [uses: roux]"
+  sauce = "[work: 10 min] [tool: burner] [makes: roux] [keeps: 5 min] / [uses: roux] [work: 4 min]"
   expect starts("Ana, Ben", [roast, sauce]) == [[90], [80, 95]]
+}
+
+test "a step is brought forward by the time before its mark too" {
+  roast = "[wait: 28 min] [tool: 2 burners] [keeps: 0 min]"
+  roux = "[work: 10 min] [tool: burner] [makes: roux] [keeps: 5 min]"
+  expect starts("Ana, Ben", [roast, "{roux} / [work: 3 min] [uses: roux] [work: 1 min]"])
+    == [[90], [80, 92]]
 }
 
 test "a dish is left out if its result and the van can't both be met in time" {
   roast = "[wait: 28 min] [tool: 2 burners] [keeps: 0 min]"
   roux = "[work: 10 min] [tool: burner] [makes: roux] [keeps: 5 min]"
-  expect starts("Ana, Ben", [roast, "{roux} / [work: 4 min] [uses: roux] [keeps: 21 min]"])[1]
+  expect starts("Ana, Ben", [roast, "{roux} / [uses: roux] [work: 4 min] [keeps: 21 min]"])[1]
     == [80, 95]
-  expect starts("Ana, Ben", [roast, "{roux} / [work: 4 min] [uses: roux] [keeps: 20 min]"])[1] == []
+  expect starts("Ana, Ben", [roast, "{roux} / [uses: roux] [work: 4 min] [keeps: 20 min]"])[1] == []
+}
+
+test "splitting a step lets a result be made during the wait that came before its mark" {
+  fish = "[wait: 10 min] [makes: fish] [keeps: 15 min]"
+  (simmer, fold) = ("[wait: 30 min]", "[uses: fish] [work: 2 min]")
+  expect starts("Ana", ["{fish} / {simmer} {fold}"]) == [[]]
+  expect starts("Ana", ["{fish} / Meanwhile {simmer} / {fold}"]) == [[107, 87, 118]]
 }
 
 test "a long job doesn't crowd out a perishable one in its own dish" {

@@ -51,7 +51,7 @@ assert "00:00-23:59  Dish 0" in out
 both = [
     "[work: 1 min] [makes: a] [keeps: 0 min]",
     "Meanwhile [work: 1 min] [makes: b] [keeps: 0 min]",
-    "[work: 1 min] [uses: a] [uses: b]",
+    "[uses: a] [uses: b] [work: 1 min]",
 ]
 out = plan("hopeless holding times", 1, "1 oven", [both + ["[work: 1 min]"] * 50] * 20, 1)
-assert out.startswith("NO PLAN")
+assert out.startswith("NO PLAN") and out.count("There's no time for step") == 20
