@@ -9,7 +9,13 @@ import ./recipe { Recipe, Step }
 pub fn fit(edit board: Board, dish: Size, recipe: Recipe, flow: Flow) -> List<Task> fails Misfit {
   if misfit.of_dish_alone(board.kitchen, recipe, flow) is some(reason) { fail reason }
   fit_in_order(edit board, dish, recipe, flow, longest_first(flow)) catch _ {
-    fit_in_order(edit board, dish, recipe, flow, perishable_first(recipe, flow))
+    by_keeping = perishable_first(flow, index => recipe.steps[index].keeps)
+    fit_in_order(edit board, dish, recipe, flow, by_keeping) catch reason {
+      // Each of these two orders fits some dishes that the other doesn't.
+      by_spare_time = perishable_first(flow, index => spare_time(recipe, flow, index))
+      if by_spare_time == by_keeping { fail reason }
+      fit_in_order(edit board, dish, recipe, flow, by_spare_time) catch _ { fail reason }
+    }
   }
 }
 
@@ -59,12 +65,12 @@ fn longest_first(flow: Flow) -> List<Size> {
 
 // Of steps that may overlap, the one that keeps least goes first. This overlaps less, but it stops
 // a long job from taking the only time when a perishable one could be done.
-fn perishable_first(recipe: Recipe, flow: Flow) -> List<Size> {
+fn perishable_first(flow: Flow, keeps_of: fn(Size) -> Int?) -> List<Size> {
   var left = longest_first(flow), order = List<Size>()
   var is_placed = List.filled(left.size, false)
   while not left.is_empty() {
     at = left.find_min_by(index => {
-      keeps = recipe.steps[index].keeps
+      keeps = keeps_of(index)
       is_blocked = flow.steps[index].next.any(later => not is_placed[later])
       (is_blocked, keeps is none, keeps else 0)
     }) else panic("a step is left")
@@ -75,6 +81,12 @@ fn perishable_first(recipe: Recipe, flow: Flow) -> List<Size> {
   }
 
   order
+}
+
+// What's left of a step's holding time, after the part that passes inside a step that uses it.
+fn spare_time(recipe: Recipe, flow: Flow, index: Size) -> Int? {
+  keeps = try recipe.steps[index].keeps
+  keeps - (flow.steps[index].users.map(user => user.delay).max() else 0)
 }
 
 type Attempt {

@@ -80,6 +80,20 @@ test "splitting a step lets a result be made during the wait that came before it
   expect starts("Ana", ["{fish} / Meanwhile {simmer} / {fold}"]) == [[107, 87, 118]]
 }
 
+test "a result that goes in late is made last, though it keeps longer" {
+  cream = "[work: 5 min] [makes: cream] [keeps: 20 min]"
+  fruit = "Meanwhile [work: 5 min] [makes: fruit] [keeps: 10 min]"
+  layer = "[uses: fruit] [work: 18 min] [uses: cream] [work: 1 min]"
+  expect starts("Ana", ["{cream} / {fruit} / {layer}"]) == [[96, 91, 101]]
+}
+
+test "a quick result that keeps least is still made last, if one that goes in late can bear it" {
+  cream = "[work: 10 min] [makes: cream] [keeps: 20 min]"
+  fruit = "Meanwhile [work: 1 min] [makes: fruit] [keeps: 3 min]"
+  layer = "[uses: fruit] [work: 18 min] [uses: cream] [work: 1 min]"
+  expect starts("Ana", ["{cream} / {fruit} / {layer}"]) == [[90, 100, 101]]
+}
+
 test "a long job doesn't crowd out a perishable one in its own dish" {
   both = "[work: 40 min] / Meanwhile [work: 5 min] [makes: dressing] [keeps: 10 min]"
   expect starts("Ana", [both]) == [[75, 115]]
