@@ -2,8 +2,9 @@
 // the generated values, and not from what the program read, so a misread mark shows up too.
 import random
 import ./board { Board }
-import ./instructions
+import ./instructions { Instruction }
 import ./kitchen
+import ./minutes { time_text }
 import ./plan { Plan, Task }
 import ./recipe
 import ./report
@@ -14,12 +15,12 @@ const van = 180
 // A mark for one of an earlier step's results. It's written after `place` of its own step's times.
 data Use { step: Int, part: Int, place: Int }
 
-// A step is some work, a wait and more work. Step i's results are "part i.0" and so on.
+// A work or a wait, as the recipe writes it.
+data Stretch { is_work: Bool, minutes: Int }
+
+// A step is work and waits in any order. Step i's results are "part i.0" and so on.
 data Draft {
-  begins_waiting: Bool,  // Then `before` is the minute that starts the wait, and isn't written.
-  before: Int,
-  wait: Int,
-  after: Int,
+  times: List<Stretch>,
   burners: Int,
   degrees: Int?,
   overlaps: Bool,
@@ -30,16 +31,18 @@ data Draft {
 
 data Room { opens: Int, cooks: Int, ovens: Int, racks: Int, burners: Int, preheat: Int }
 
+fn draw_stretch(edit rng: random.Rng) -> Stretch {
+  is_work = rng.chance(0.55)
+  longest = if rng.chance(0.6) { 3 } else if is_work { 10 } else { 30 }
+  Stretch { is_work, minutes: 1 + rng.below(longest) }
+}
+
 fn draw_dish(edit rng: random.Rng) -> List<Draft> {
   var dish = List<Draft>()
   for _ in 0..1 + rng.below(5) {
-    wait = if rng.chance(0.5) { rng.below(30) } else { 0 }
-    begins_waiting = wait > 0 and rng.chance(0.3)
+    count = 1 + rng.below(4)
     var step = Draft {
-      begins_waiting,
-      before: if begins_waiting { 1 } else { 1 + rng.below(10) },
-      wait,
-      after: 1 + rng.below(3),
+      times: List.filled_by(count, _ => draw_stretch(edit rng)),
       burners: if rng.chance(0.3) { 1 + rng.below(2) } else { 0 },
       degrees: if rng.chance(0.3) { 350 + 50 * rng.below(2) } else { none },
       overlaps: rng.chance(0.4),
@@ -48,7 +51,7 @@ fn draw_dish(edit rng: random.Rng) -> List<Draft> {
       keeps: if rng.chance(0.3) { rng.below(60) } else { none },
     }
 
-    places = step.times().size + 1
+    places = step.times.size + 1
     for index, earlier in dish {
       for part in 0..earlier.results {
         while rng.chance(0.5) {
@@ -63,29 +66,19 @@ fn draw_dish(edit rng: random.Rng) -> List<Draft> {
   dish
 }
 
-// The step's time marks as they're written, and the minutes that each takes.
-fn Draft.times(self) -> List<(Text, Int)> {
-  var times = List<(Text, Int)>()
-  if @begins_waiting {
-    times.push(("[wait: {@wait} min]", @before + @wait))
-  } else {
-    times.push(("[work: {@before} min]", @before))
-    if @wait > 0 { times.push(("[wait: {@wait} min]", @wait)) }
-  }
-
-  times.push(("[work: {@after} min]", @after))
-  times
-}
-
 fn Draft.marks_at(self, place: Int) -> Text {
   @uses.filter(use => use.place == place).map(use => " [uses: part {use.step}.{use.part}]").join("")
 }
 
-fn recipe_text(dish: [Draft]) -> Text {
-  var text = "Dish\n"
+fn recipe_text(dish: [Draft], title: Str = "Dish") -> Text {
+  var text = "{title}\n"
   for index, step in dish {
     text.add("\n{if step.overlaps { "Meanwhile" } else { "Next" }}{step.marks_at(0)}")
-    for place, time in step.times() { text.add(" {time.0}{step.marks_at(place + 1)}") }
+    for place, time in step.times {
+      label = if time.is_work { "work" } else { "wait" }
+      text.add(" [{label}: {time.minutes} min]{step.marks_at(place + 1)}")
+    }
+
     if step.burners > 0 { text.add(" [tool: {step.burners} burners]") }
     if step.degrees is some(degrees) { text.add(" [tool: oven at {degrees}F]") }
     for part in 0..step.results { text.add(" [makes: part {index}.{part}]") }
@@ -102,7 +95,32 @@ fn kitchen_text(room: Room) -> Text {
     + "preheat: {room.preheat} min\ntools: {room.ovens} ovens, {room.burners} burners"
 }
 
-fn Draft.minutes(self) -> Int { @before + @wait + @after }
+// Whether the cook gets a minute that isn't written, after `place` of the step's times.
+fn Draft.has_minute_at(self, place: Int) -> Bool {
+  if place == 0 { return not @times[0].is_work }
+  if @times[place - 1].is_work { return false }
+  if place < @times.size { return not @times[place].is_work }
+  @burners > 0 or @degrees is not none or @uses.any(use => use.place == place)
+}
+
+// Whether the cook is busy, for each minute of the step that comes before a mark at this place.
+fn Draft.hands_before(self, place: Int) -> List<Bool> {
+  var hands = List<Bool>()
+  for index, time in @times[..place] {
+    if @has_minute_at(index) { hands.push(true) }
+    hands.grow_by(time.minutes, time.is_work)
+  }
+
+  hands
+}
+
+fn Draft.hands(self) -> List<Bool> {
+  var hands = @hands_before(@times.size)
+  if @has_minute_at(@times.size) { hands.push(true) }
+  hands
+}
+
+fn Draft.minutes(self) -> Int { @hands().size }
 
 fn follows(dish: [Draft], index: Int, later: Int) -> Bool {
   dish[later].uses.any(use => use.step == index)
@@ -119,10 +137,7 @@ fn takings(dish: [Draft], index: Int, starts: [Int], leaves: Int) -> List<Taken>
     for use in step.uses {
       if use.step != index { continue }
       used.add(use.part)
-      found.push(Taken {
-        minute: starts[user] + step.times()[..use.place].sum(time => time.1),
-        user,
-      })
+      found.push(Taken { minute: starts[user] + step.hands_before(use.place).size, user })
     }
   }
 
@@ -177,13 +192,41 @@ fn expect_room_for(minute: Int, tasks: [Task], dishes: [List<Draft>], room: Room
 
     if not 0 <= elapsed < step.minutes() { continue }
     burners += step.burners
-    if not step.before <= elapsed < step.before + step.wait {
+    if step.hands()[elapsed] {
       expect not busy[task.cook]
       busy[task.cook] = true
     }
   }
 
   expect burners <= room.burners and racks.all(used => used <= room.racks)
+}
+
+// A cook reads through the step, and is at it only for the `visits` on their list. They're there
+// for all of its work, to start each wait, and to add each result at the minute that its wait
+// counts to.
+fn expect_cook_is_there(step: Draft, visits: [Instruction]) {
+  var left = visits, now = Int(visits[0].start)
+  for place in 0..=step.times.size {
+    if step.uses.any(use => use.place == place) {
+      expect left.first() is some(visit) and visit.start <= now <= visit.end
+      expect now == visits[0].start + step.hands_before(place).size
+    }
+
+    time = step.times.get(place) else break
+    expect left.first() is some(visit) and visit.start <= now
+    if time.is_work {
+      now += time.minutes
+      expect now <= left[0].end
+    } else {
+      now = left[0].end + time.minutes
+      if left.get(1) is some(next) {
+        expect next.start == now
+        expect left[0].details.has("(Waiting. Come back at {time_text(now)}.)")
+      }
+
+      left = left[1..]
+    }
+  }
 }
 
 // Following only the instructions, each cook does one thing at a time, no work is missed, and each
@@ -199,10 +242,14 @@ fn expect_sound_instructions(plan: Plan, dishes: [List<Draft>], room: Room) {
   var work = 0
   for task in plan.tasks {
     step = dishes[task.dish][task.step.number - 1]
-    work += step.before + step.after
+    work += step.hands().count(is_busy => is_busy)
     expect todos.any(todo => {
       todo.cook == task.cook and todo.start == task.start and todo.details.has(task.step.wording)
     })
+
+    name = "Dish {task.dish}, step {task.step.number}"
+    visits = todos.filter(todo => todo.cook == task.cook and todo.heading.contains(name))
+    expect_cook_is_there(step, visits)
 
     (some(oven), some(degrees)) = (task.oven, step.degrees) else continue
     prefix = "Set oven {oven + 1} to "
@@ -229,7 +276,8 @@ fn act_out(seed: Int) -> Int {
   }
 
   dishes = List.filled_by(6, _ => draw_dish(edit rng))
-  recipes = dishes.map(dish => recipe.parse(recipe_text(dish)))
+  recipes =
+    List.filled_by(dishes.size, dish => recipe.parse(recipe_text(dishes[dish], "Dish {dish}")))
   made = schedule.make(kitchen.parse(kitchen_text(room)), recipes)
 
   page = report.text(made)
@@ -251,6 +299,17 @@ fn act_out(seed: Int) -> Int {
 }
 
 test "any menu's plan can be acted out" (seed: Int) { _ = act_out(seed) }
+
+// This asks nothing of the scheduler, so it also covers the steps of dishes that are left out.
+test "any step's cook is busy for its work and its unwritten minutes, and no others" (seed: Int) {
+  var rng = random.new(seed)
+  dish = draw_dish(edit rng)
+  for index, step in recipe.parse(recipe_text(dish)).steps {
+    hands =
+      List.filled_by(step.minutes, minute => step.work.any(span => span.start <= minute < span.end))
+    expect hands == dish[index].hands()
+  }
+}
 
 test "the generated menus are hard enough that some dishes fit and some don't" {
   planned = List.filled_by(200, seed => act_out(seed)).sum()

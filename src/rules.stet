@@ -23,6 +23,15 @@ pub spec fn no_cook_does_two_things(tasks: [Task]) -> Bool {
   }
 }
 
+// A result that goes in just as some work ends is the last thing that the cook does in it.
+pub spec fn results_have_a_cook(tasks: [Task]) -> Bool {
+  every task in tasks {
+    every _, delay in task.step.uses {
+      any span in task.step.work { span.start <= delay <= span.end }
+    }
+  }
+}
+
 spec fn is_same_heat(a: Temperature, b: Temperature) -> Bool {
   match (a.scale, b.scale) {
     (:celsius, :fahrenheit) => 9 * a.degrees == 5 * (b.degrees - 32)
