@@ -1,25 +1,25 @@
 # Notes
 
 ## Open questions about the spec
-- **Who adds a result whose `uses` mark has no work next to it,** as in "[wait: 10 min], add the
-  [uses: fish], [wait: 5 min]"? It's counted as going in at the mark, but no cook is called back for
-  it. The recipe needs a `[work: ...]` there.
+None.
 
 ## Rules that must always hold
 1. No cook does two active tasks at once.
 2. Dishes share an oven only at the same temperature.
 3. Every step follows those that make its ingredients, and the steps written before it, unless the
    recipe lets them overlap.
-4. A plan that exceeds a recipe's stated holding time is never presented as workable. No plan has a
-   cook add something after its holding time has run out.
+4. A plan that exceeds a recipe's stated holding time is never presented as workable. A cook who
+   follows the printed times adds nothing after its holding time has run out.
 5. The plan never needs more cooks, ovens, racks, burners or other tools than the kitchen has.
 6. Nothing starts before the kitchen opens, and everything is done when the van leaves.
 7. No dish is lost: each one is either planned whole, or left out with an explanation.
 8. The wait that a plan prints is the wait that the food really has.
+9. Whenever a result goes in, or one wait leads into another, the step's cook is there and is doing
+   nothing else.
 
 ## Other rules that a user would notice
-- A step that begins with a wait gets a minute of work first, to start it. One that ends with a wait
-  and holds a tool gets a minute at the end, to take it off the heat.
+- A result that's marked just after some work goes in as that work ends, with no minute of its own.
+  Its cook's next task can start then.
 - Every wait that's printed runs until the last of a step's results goes in, and names the step
   where it does. If the step names no result, or one that no step uses, it runs until the van.
 - Where other work would make a result wait too long, the step that uses it moves earlier. Where the

@@ -28,7 +28,7 @@ data Mark { label: Label, text: Text }
 // "While" isn't here, because "While still hot, glaze it" means the opposite.
 const overlap_words: List<Text> = ["meanwhile", "in the meantime", "at the same time"]
 
-// Nothing puts itself in the oven, or takes itself off the heat.
+// Nothing puts itself in the oven, turns itself over, or takes itself off the heat.
 const handling_minutes = 1
 
 pub fn parse(file: Str) -> Recipe {
@@ -115,10 +115,9 @@ fn parse_step(paragraph: Line, earlier: [Step]) -> Step {
     )
   }
 
-  ends_waiting = step.work.last()?.end != step.minutes
-  if ends_waiting and (step.oven is not none or not step.tools.is_empty()) {
-    step.add_work(handling_minutes, paragraph)
-  }
+  holds_tool = step.oven is not none or not step.tools.is_empty()
+  ends_with_result = step.uses.any((_, delay) => delay == step.minutes)
+  if holds_tool or ends_with_result { step.call_cook(paragraph) }
 
   step
 }
@@ -154,7 +153,7 @@ fn Step.add_mark(edit self, mark: Mark, earlier: [Step], at: Line) {
   match mark.label {
     :work => @add_work(parse_duration(mark, at), at)
     :wait => {
-      if @minutes == 0 { @add_work(handling_minutes, at) }
+      @call_cook(at)
       @extend(parse_duration(mark, at), at)
     }
     :tool => @add_tool(mark.text, at)
@@ -210,6 +209,11 @@ fn Step.add_work(edit self, more: Minutes, at: Line) {
 
   @extend(more, at)
   @work.push(Span { start, end: @minutes })
+}
+
+// Adds a minute of work, unless the step so far ends with work and so has its cook there already.
+fn Step.call_cook(edit self, at: Line) {
+  if @work.last()?.end != @minutes { @add_work(handling_minutes, at) }
 }
 
 fn Step.add_tool(edit self, text: Str, at: Line) {

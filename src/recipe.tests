@@ -45,6 +45,25 @@ test "a wait takes a minute to start, and a minute to end if it holds a tool" {
   expect work_of("[work: 2 min] [wait: 10 min] in an [tool: oven at 180C]") == [(0, 2), (12, 13)]
 }
 
+test "each two waits get a minute between them, unless there's work there" {
+  between = each("", ", turn, ", "[makes: a]", "[meanwhile: then]", "[work: 1 min]")
+  expect work_of("[wait: 10 min] {between} [wait: 5 min]") == [(0, 1), (11, 12)]
+  expect work_of("[wait: 1 min] [wait: 1 min] [tool: burner] [wait: 1 min]")
+    == [(0, 1), (2, 3), (4, 5), (6, 7)]
+}
+
+test "a last wait gets one closing minute if a result goes in after it" {
+  (step, minutes) = each(
+    ("[wait: 10 min] [uses: a]", 12),
+    ("[wait: 10 min] [uses: a] [uses: b] [tool: burner]", 12),
+    ("[uses: a] [wait: 10 min] [keeps: 5 min] [uses: a]", 12),
+    ("[uses: a] [wait: 10 min] [makes: c]", 11),
+    ("[wait: 10 min] [work: 2 min] [uses: a]", 13),
+    ("[wait: 10 min] [uses: a] [wait: 5 min]", 17),
+  )
+  expect parse("Dish\n[work: 1 min] [makes: a] [makes: b]\n\n{step}").steps[1].minutes == minutes
+}
+
 test "a result goes in after the times that are written before its last mark" {
   (step, minutes) = each(
     ("[uses: a] [wait: 30 min] [work: 2 min]", 0),
@@ -52,6 +71,8 @@ test "a result goes in after the times that are written before its last mark" {
     ("[wait: 30 min] [uses: a] [work: 2 min]", 31),
     ("[work: 4 min] [wait: 20-30 min] [uses: a] [work: 2 min]", 34),
     ("[wait: 30 min] [tool: burner] [uses: a]", 31),
+    ("[wait: 30 min] [uses: a] [wait: 5 min]", 31),
+    ("[wait: 30 min] [wait: 5 min] [uses: a]", 37),
     ("[uses: a] [work: 3 min] [uses: A] [work: 2 min]", 3),
   )
   expect parse("Dish\n[work: 1 min] [makes: a]\n\n{step}").steps[1].uses["a"] == minutes
@@ -93,6 +114,7 @@ test "a step that can't be planned as written is refused by its line" {
     "[work: 5 min] [tool: 2 ovens at 350F]",
     "[work: 5 min] [tool: oven at 425F] [tool: oven at 350F]",
     "[work: 4294967295 min] [wait: 1 min]",
+    "[wait: 4294967294 min] [uses: dough]",
   )
   expect parse("Bread\nMix the [makes: dough] for [work: 5 min].\n\n{step}") fails Mistake {
     line: some(4),

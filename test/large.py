@@ -47,6 +47,11 @@ assert out.count("Chop for") > 50 and out.count("Chop for") + left_out.count("\n
 out = plan("a step for each minute", 1, "1 oven", [["Stir [work: 1 min] [keeps: 1 day]"] * 1439], 0)
 assert "00:00-23:59  Dish 0" in out
 
+# Two such steps fill one cook's day, each in the other's waits.
+turning = ["Turn it after [wait: 1 min]. " * 719]
+out = plan("a return every other minute", 1, "1 oven", [turning] * 20, 1)
+assert "2 of 20 dishes" in out and out.count("Back to") == 2 * 718
+
 # One cook can't finish both at once, which is found out a minute at a time, all the way to opening.
 both = [
     "[work: 1 min] [makes: a] [keeps: 0 min]",
