@@ -1,0 +1,271 @@
+// Generated menus: what a kitchen and its dishes are meant to be, and the files that say so. What
+// tests expect comes from these values, and not from what the program read, so a misread mark shows
+// up too.
+import random
+import ./kitchen
+import ./recipe
+import ./schedule { Schedule }
+
+// A mark for one of an earlier step's results. It's written after `place` of its own step's times.
+pub data Use { step: Int, part: Int, place: Int }
+
+// A work or a wait. `words` is one of the ways to write a length that's planned as `minutes`.
+pub data Stretch { is_work: Bool, minutes: Int, words: Text }
+
+pub data Keeps { minutes: Int, words: Text }
+
+// One mark for a tool.
+pub data Need { tool: Tool, count: Int, name: Text }
+
+pub table Tool | one: Str      | several: Str {
+  burner       | "burner"      | "burners"
+  mixer        | "Stand Mixer" | "stand mixers"
+  dish         | "baking dish" | "Baking Dishes"
+}
+
+pub table Heat | words: Str               | printed: Str | fahrenheit: Int {
+  hot          | "400F"                   | "400°F"      | 400
+  metric       | "200C"                   | "200°C"      | 392
+  converted    | "392 degrees Fahrenheit" | "392°F"      | 392
+  low          | "200 °F"                 | "200°F"      | 200
+}
+
+pub table Opening | words: Str              | overlaps: Bool {
+  next            | "Next"                  | false
+  still_hot       | "While still hot"       | false
+  midway          | "Cut, and meanwhile"    | false
+  meanwhile       | "Meanwhile"             | true
+  meantime        | "In the meantime"       | true
+  same_time       | "At the same time"      | true
+  marked          | "[meanwhile: As it is]" | true
+}
+
+// A step is work and waits in any order. Step i's results are "part i.0" and so on.
+pub data Draft {
+  opening: Opening,
+  times: List<Stretch>,
+  needs: List<Need>,
+  heat: Heat?,
+  results: Int,
+  uses: List<Use>,
+  keeps: Keeps?,
+}
+
+// `tools` has a count for each Tool.
+pub data Room {
+  opens: Int,
+  van: Int,
+  cooks: Int,
+  ovens: Int,
+  racks: Int,
+  tools: List<Int>,
+  preheat: Int,
+}
+
+pub data Menu { room: Room, dishes: List<List<Draft>> }
+
+fn pick<T: Copy>(edit rng: random.Rng, choices: [T]) -> T {
+  rng.choice(choices) else panic("there's a choice")
+}
+
+// Work and waits take the top of a range, and round up.
+fn draw_stretch(edit rng: random.Rng) -> Stretch {
+  is_work = rng.chance(0.55)
+  longest = if rng.chance(0.6) { 3 } else if is_work { 10 } else { 30 }
+  minutes = 1 + rng.below(longest)
+  words = match rng.below(5) {
+    0 => "{rng.below(minutes)}-{minutes} minutes"
+    1 => "{rng.below(minutes)} to {minutes} mins"
+    2 => "{minutes * 60 - rng.below(60)} seconds"
+    else => "{minutes} min"
+  }
+
+  Stretch { is_work, minutes, words }
+}
+
+// A holding time takes the bottom of a range, and rounds down.
+fn draw_keeps(edit rng: random.Rng) -> Keeps {
+  minutes = rng.below(70)
+  words = match rng.below(4) {
+    0 => "{minutes}–{minutes + rng.below(30)} minutes"
+    1 => "{minutes * 60 + rng.below(60)} secs"
+    2 => "{minutes / 60} hours and {minutes % 60} minutes"
+    else => "{minutes} min"
+  }
+
+  Keeps { minutes, words }
+}
+
+fn draw_needs(edit rng: random.Rng) -> List<Need> {
+  var needs = List<Need>()
+  while rng.chance(0.25) {
+    tool = pick(edit rng, Tool.all)
+    count = if rng.chance(0.75) { 1 } else { 2 }
+    needs.push(Need { tool, count, name: if count == 1 { tool.one } else { tool.several } })
+  }
+
+  needs
+}
+
+pub fn draw_dish(edit rng: random.Rng) -> List<Draft> {
+  var dish = List<Draft>()
+  for _ in 0..1 + rng.below(5) {
+    overlaps = rng.chance(0.4)
+    count = 1 + rng.below(4)
+    var step = Draft {
+      opening: pick(edit rng, Opening.all.filter(opening => opening.overlaps == overlaps)),
+      times: List.filled_by(count, _ => draw_stretch(edit rng)),
+      needs: draw_needs(edit rng),
+      heat: if rng.chance(0.3) { pick(edit rng, Heat.all) } else { none },
+      results: if rng.chance(0.3) { 0 } else if rng.chance(0.8) { 1 } else { 2 },
+      uses: [],
+      keeps: if rng.chance(0.3) { draw_keeps(edit rng) } else { none },
+    }
+
+    places = step.times.size + 1
+    for index, earlier in dish {
+      for part in 0..earlier.results {
+        while rng.chance(0.5) {
+          step.uses.push(Use { step: index, part, place: rng.below(places) })
+        }
+      }
+    }
+
+    dish.push(step)
+  }
+
+  dish
+}
+
+pub fn draw_menu(seed: Int) -> Menu {
+  var rng = random.new(seed)
+  opens = rng.below(if rng.chance(0.5) { 60 } else { 21 * 60 })
+  room = Room {
+    opens,
+    van: opens + 100 + rng.below(80),
+    cooks: 1 + rng.below(3),
+    ovens: if rng.chance(0.15) { 0 } else { 1 + rng.below(2) },
+    racks: 1 + rng.below(2),
+    tools: Tool.all.map(_ => if rng.chance(0.15) { 0 } else { 1 + rng.below(3) }),
+    preheat: rng.below(16),
+  }
+
+  Menu { room, dishes: List.filled_by(6, _ => draw_dish(edit rng)) }
+}
+
+fn Draft.marks_at(self, place: Int) -> Text {
+  @uses.filter(use => use.place == place).map(use => " [uses: Part {use.step}.{use.part}]").join("")
+}
+
+fn Draft.text(self, index: Int) -> Text {
+  var text = "{@opening.words}{@marks_at(0)}"
+  for place, time in @times {
+    label = if time.is_work { "work" } else { "wait" }
+    text.add(" [{label}: {time.words}]{@marks_at(place + 1)}")
+  }
+
+  for need in @needs {
+    text.add(if need.count == 1 { " [tool: {need.name}]" } else { " [tool: 2 {need.name}]" })
+  }
+
+  if @heat is some(heat) { text.add(" [tool: oven at {heat.words}]") }
+  for part in 0..@results { text.add(" [makes: part {index}.{part}]") }
+  if @keeps is some(keeps) { text.add(" [keeps: {keeps.words}]") }
+  text
+}
+
+pub fn recipe_text(dish: [Draft], title: Str = "Dish") -> Text {
+  var text = "{title}\n"
+  for index, step in dish { text.add("\n{step.text(index)}\n") }
+  text
+}
+
+pub fn clock(minute: Int) -> Text { "{(minute / 60).zero_pad(2)}:{(minute % 60).zero_pad(2)}" }
+
+fn twelve_hour_clock(minute: Int) -> Text {
+  hour = minute / 60
+  "{(hour + 11) % 12 + 1}:{(minute % 60).zero_pad(2)} {if hour < 12 { "am" } else { "pm" }}"
+}
+
+pub fn Room.text(self) -> Text {
+  cooks = List.filled_by(@cooks, number => "Cook {number}").join(", ")
+  owned = Tool.all.filter(tool => @count_of(tool) > 0)
+  tools = owned.map(tool => ", {@count_of(tool)} {tool.several}").join("")
+  "opens: {clock(@opens)}\nvan: {twelve_hour_clock(@van)}\ncooks: {cooks}\nracks: {@racks}\n"
+    + "preheat: {@preheat} min\ntools: {@ovens} ovens{tools}"
+}
+
+// Has the program read the menu's files and plan them. The titles are "Dish 0" and so on.
+pub fn Menu.schedule(self) -> Schedule {
+  recipes =
+    List.filled_by(@dishes.size, dish => recipe.parse(recipe_text(@dishes[dish], "Dish {dish}")))
+  schedule.make(kitchen.parse(@room.text()), recipes)
+}
+
+pub fn Room.count_of(self, tool: Tool) -> Int { @tools[Int(tool)] }
+
+pub fn Draft.count_of(self, tool: Tool) -> Int {
+  @needs.sum(need => if need.tool == tool { need.count } else { 0 })
+}
+
+// Whether the cook gets a minute that isn't written, after `place` of the step's times.
+fn Draft.has_minute_at(self, place: Int) -> Bool {
+  if place == 0 { return not @times[0].is_work }
+  if @times[place - 1].is_work { return false }
+  if place < @times.size { return not @times[place].is_work }
+  not @needs.is_empty() or @heat is not none or @uses.any(use => use.place == place)
+}
+
+// Whether the cook is busy, for each minute of the step that comes before a mark at this place.
+pub fn Draft.hands_before(self, place: Int) -> List<Bool> {
+  var hands = List<Bool>()
+  for index, time in @times[..place] {
+    if @has_minute_at(index) { hands.push(true) }
+    hands.grow_by(time.minutes, time.is_work)
+  }
+
+  hands
+}
+
+pub fn Draft.hands(self) -> List<Bool> {
+  var hands = @hands_before(@times.size)
+  if @has_minute_at(@times.size) { hands.push(true) }
+  hands
+}
+
+pub fn Draft.minutes(self) -> Int { @hands().size }
+
+pub fn follows(dish: [Draft], index: Int, later: Int) -> Bool {
+  dish[later].uses.any(use => use.step == index)
+    or dish[index + 1..later + 1].any(between => not between.opening.overlaps)
+}
+
+// A minute at which some food stops waiting, and the step that it goes into, or none for the van.
+pub data Taken { minute: Int, user: Int? }
+
+// Every time that any of this step's food is taken, if the steps start and the van leaves as given.
+pub fn takings(dish: [Draft], index: Int, starts: [Int], leaves: Int) -> List<Taken> {
+  var found = List<Taken>(), used = Set<Int>()
+  for user, step in dish {
+    for use in step.uses {
+      if use.step != index { continue }
+      used.add(use.part)
+      found.push(Taken { minute: starts[user] + step.hands_before(use.place).size, user })
+    }
+  }
+
+  if used.size < max(dish[index].results, 1) { found.push(Taken { minute: leaves, user: none }) }
+  found
+}
+
+pub fn Taken.name(self) -> Text {
+  if @user is some(user) { "step {user + 1}" } else { "the van" }
+}
+
+pub fn length(minutes: Int) -> Text {
+  match (minutes / 60, minutes % 60) {
+    (0, rest) => "{rest} min"
+    (hours, 0) => "{hours} h"
+    (hours, rest) => "{hours} h {rest} min"
+  }
+}
