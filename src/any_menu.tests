@@ -1,62 +1,75 @@
-// Plans generated menus, and then acts each plan out a minute at a time.
+// Plans generated menus, and then acts each plan out a minute at a time, from the printed page
+// alone.
 import random
 import ./board { Board }
-import ./instructions { Instruction }
 import ./kitchen
 import ./menus {
   Draft, Heat, Menu, Room, Tool, clock, draw_dish, draw_menu, follows, length, recipe_text, takings,
 }
-import ./plan { Plan, Task }
+import ./pages { Entry, Page, Placed, read_page }
 import ./recipe
-import ./report
 import ./schedule
 
-fn expect_dish_in_order(dish: [Draft], tasks: [Task], room: Room) {
-  expect tasks.size == dish.size
+fn expect_dish_in_order(dish: [Draft], placed: [Placed], room: Room) {
+  expect placed.map(at => at.step) == List.filled_by(dish.size, index => index)
   for index, step in dish {
-    end = tasks[index].start + step.minutes()
-    expect room.opens <= tasks[index].start and end <= room.van
+    end = placed[index].start + step.minutes()
+    expect room.opens <= placed[index].start and end <= room.van
     for later in index + 1..dish.size {
-      if follows(dish, index, later) { expect end <= tasks[later].start }
+      if follows(dish, index, later) { expect end <= placed[later].start }
     }
   }
 }
 
-// No food is taken after it has spoiled, and the page says how long the last of it waits, and for
-// what. This removes the dish's lines from the front of `printed`.
-fn expect_true_waits(dish: [Draft], tasks: [Task], van: Int, edit printed: List<Text>) {
+// No food is taken after it has spoiled, and the dish's summary says how long the last of it waits,
+// and for what.
+fn expect_true_summary(dish: [Draft], starts: [Int], van: Int, summary: Entry) {
+  ends = List.filled_by(dish.size, index => starts[index] + dish[index].minutes())
+  expect summary.start == starts.min() and summary.end == ends.max()
+
+  var notes = summary.details.split('.').map(note => note.trim()), has_limit_for_van = false
   for index, step in dish {
     keeps = step.keeps?.minutes else continue
-    end = tasks[index].start + step.minutes()
-    taken = takings(dish, index, tasks.map(task => Int(task.start)), van)
-    expect taken.all(some_of_it => some_of_it.minute - end <= keeps)
+    taken = takings(dish, index, starts, van)
+    expect taken.all(some_of_it => some_of_it.minute - ends[index] <= keeps)
+    if taken.any(some_of_it => some_of_it.user is none) { has_limit_for_van = true }
 
-    line = printed.remove(0)
+    note = notes.remove(0)
     expect taken.any(last => {
+      waits = length(last.minute - ends[index])
       taken.all(other => other.minute <= last.minute)
-        and line
-          == "After step {index + 1} it waits {length(last.minute - end)} for {last.name()}, and keeps {length(keeps)}."
+        and note
+          == "After step {index + 1} it waits {waits} for {last.name()}, and keeps {length(keeps)}"
     })
   }
+
+  if not has_limit_for_van {
+    expect notes.remove(0)
+      == "It waits {length(van - summary.end)} for the van, with no holding time stated"
+  }
+
+  expect notes == [""]
 }
 
-fn expect_room_for(minute: Int, tasks: [Task], dishes: [List<Draft>], room: Room) {
+fn expect_room_for(minute: Int, placed: [Placed], menu: Menu) {
+  room = menu.room
   var busy = List.filled(room.cooks, false), tools = Tool.all.map(_ => 0)
   var racks = List.filled(room.ovens, 0), dials = Map<Int, Int>()
-  for task in tasks {
-    step = dishes[task.dish][task.step.number - 1]
-    elapsed = minute - task.start
-    if step.heat?.fahrenheit is some(degrees) and -room.preheat <= elapsed < step.minutes() {
-      oven = task.oven else panic("the step has no oven")
+  for at in placed {
+    step = menu.dishes[at.dish][at.step]
+    elapsed = minute - at.start
+    if elapsed < -room.preheat or elapsed >= step.minutes() { continue }
+    if step.heat?.fahrenheit is some(degrees) {
+      oven = at.oven else panic("the step has no oven")
       expect minute >= room.opens and dials.get_or_insert(oven, degrees) == degrees
       if elapsed >= 0 { racks[oven] += 1 }
     }
 
-    if not 0 <= elapsed < step.minutes() { continue }
+    if elapsed < 0 { continue }
     for need in step.needs { tools[Int(need.tool)] += need.count }
     if step.hands()[elapsed] {
-      expect not busy[task.cook]
-      busy[task.cook] = true
+      expect not busy[at.cook]
+      busy[at.cook] = true
     }
   }
 
@@ -67,8 +80,8 @@ fn expect_room_for(minute: Int, tasks: [Task], dishes: [List<Draft>], room: Room
 // A cook reads through the step, and is at it only for the `visits` on their list. They're there
 // for all of its work, to start each wait, and to add each result at the minute that its wait
 // counts to.
-fn expect_cook_is_there(step: Draft, visits: [Instruction]) {
-  var left = visits, now = Int(visits[0].start)
+fn expect_cook_is_there(step: Draft, visits: [Entry]) {
+  var left = visits, now = visits[0].start
   for place in 0..=step.times.size {
     if step.uses.any(use => use.place == place) {
       expect left.first() is some(visit) and visit.start <= now <= visit.end
@@ -84,7 +97,9 @@ fn expect_cook_is_there(step: Draft, visits: [Instruction]) {
       now = left[0].end + time.minutes
       if left.get(1) is some(next) {
         expect next.start == now
-        expect left[0].details.has("(Waiting. Come back at {clock(now)}.)")
+        expect left[0].details.ends_with("(Waiting. Come back at {clock(now)}.)")
+      } else {
+        expect left[0].details.ends_with("(Waiting. It's done at {clock(now)}.)")
       }
 
       left = left[1..]
@@ -92,70 +107,113 @@ fn expect_cook_is_there(step: Draft, visits: [Instruction]) {
   }
 }
 
-// Following only the instructions, each cook does one thing at a time, no work is missed, and each
-// oven is at a dish's temperature from its preheating to its end.
-fn expect_sound_instructions(plan: Plan, dishes: [List<Draft>], room: Room) {
-  todos = instructions.of(plan)
-  var free_from = List.filled(room.cooks, room.opens)
-  for todo in todos {
-    expect free_from[todo.cook] <= todo.start
-    free_from[todo.cook] = todo.end
+// The first visit has the recipe's words, and a return that ends the step clears all that it holds.
+fn expect_true_words(step: Draft, at: Placed, visits: [Entry]) {
+  expect (at.oven is none) == (step.heat is none)
+
+  var held = step.needs.map(need => "the {need.name}")
+  if at.oven is some(oven) { held.push("oven {oven + 1}") }
+  held.dedup()
+  for index, visit in visits {
+    words = visit.details.cut_text("(Waiting. ").0.trim()
+    if index == 0 {
+      expect words == step.wording(at.step)
+    } else if visit.end < at.start + step.minutes() {
+      expect words == ""
+    } else {
+      expect words
+        == if held.is_empty() { "Finish it." } else { "Finish it, and clear {held.join(" and ")}." }
+    }
+
+    expect visit.details.contains("(Waiting. ") == (visit.end < at.start + step.minutes())
   }
+}
 
-  var work = 0
-  for task in plan.tasks {
-    step = dishes[task.dish][task.step.number - 1]
-    work += step.hands().count(is_busy => is_busy)
-    expect todos.any(todo => {
-      todo.cook == task.cook and todo.start == task.start and todo.details.has(task.step.wording)
-    })
+// Each cook's list has one thing at a time, and all of their steps' work, and no other.
+fn expect_sound_lists(page: Page, placed: [Placed], menu: Menu) {
+  expect page.cooks.size == if placed.is_empty() { 0 } else { menu.room.cooks }
+  for cook, list in page.cooks {
+    var free_from = menu.room.opens
+    for entry in list.entries {
+      expect free_from <= entry.start <= entry.end
+      expect (entry.start == entry.end) == entry.heading.starts_with("Set oven ")
+      free_from = entry.end
+    }
 
-    name = "Dish {task.dish}, step {task.step.number}"
-    visits = todos.filter(todo => todo.cook == task.cook and todo.heading.contains(name))
-    expect_cook_is_there(step, visits)
+    var work = 0
+    for at in placed.filter(at => at.cook == cook) {
+      step = menu.dishes[at.dish][at.step]
+      work += step.hands().count(is_busy => is_busy)
+      name = "Dish {at.dish}, step {at.step + 1}"
+      visits = list.entries.filter(entry => entry.heading.contains(name))
+      expect visits[1..].all(visit => visit.heading == "Back to {name} (see {clock(at.start)})")
+      expect_cook_is_there(step, visits)
+      expect_true_words(step, at, visits)
+    }
 
-    (some(oven), some(heat)) = (task.oven, step.heat) else continue
+    expect list.entries.sum(entry => entry.end - entry.start) == work
+    total = if list.entries.is_empty() { "nothing to do" } else { "{length(work)} hands-on" }
+    expect list.heading == "FOR Cook {cook}: {total}"
+  }
+}
+
+// If the cooks set the ovens only when they're told to, each dish has its temperature from its
+// preheating to its end. Nobody is told to set one for nothing.
+fn expect_ovens_are_set(page: Page, placed: [Placed], menu: Menu) {
+  entries = page.cooks.flat_map(list => list.entries).sorted_by(entry => entry.start)
+  var needed = Set<(Int, Text)>()
+  for at in placed {
+    step = menu.dishes[at.dish][at.step]
+    (some(oven), some(heat)) = (at.oven, step.heat) else continue
     prefix = "Set oven {oven + 1} to "
-    last = todos.last_where(todo => {
-      todo.heading.starts_with(prefix) and todo.start < task.start + step.minutes()
+    last = entries.last_where(entry => {
+      entry.heading.starts_with(prefix) and entry.start < at.start + step.minutes()
     }) else panic("the oven is never set")
 
     dial = Heat.all.first_where(known => last.heading == "{prefix}{known.printed}")
-    expect dial?.fahrenheit == heat.fahrenheit and last.start <= task.start - room.preheat
+    expect dial?.fahrenheit == heat.fahrenheit and last.start <= at.start - menu.room.preheat
+    needed.add((last.start, last.heading))
   }
 
-  expect todos.sum(todo => todo.end - todo.start) == work
+  expect entries.count(entry => entry.start == entry.end) == needed.size
+}
+
+fn headline(van: Int, planned: Int, total: Int) -> Text {
+  if planned == 0 {
+    return "NO PLAN for the van at {clock(van)}: no dish could be fitted."
+  }
+
+  if planned == total { return "Plan for the van at {clock(van)}: {total} dishes." }
+  "INCOMPLETE plan for the van at {clock(van)}: {planned} of {total} dishes."
 }
 
 // Returns how many dishes were planned.
 fn act_out(seed: Int) -> Int {
   menu = draw_menu(seed)
-  Menu { room, dishes } = menu
-  made = menu.schedule()
+  room = menu.room
+  page = read_page(menu.printed())
+  placed = page.placed()
 
-  // A sentence may be wrapped over two lines.
-  prose = report.text(made).words().list().join(" ")
-  var waits = prose.split_text("After step ")
-    .filter(rest => rest.contains(" it waits "))
-    .map(rest => { "After step {rest.cut('.').0}." })
-
-  for index, dish in dishes {
-    tasks = made.plan.tasks.filter(task => task.dish == index)
-    if made.left_out.has(index) {
-      expect tasks.is_empty()
+  var summaries = copy page.dishes, left_out = copy page.left_out
+  for index, dish in menu.dishes {
+    steps = placed.filter(at => at.dish == index)
+    if steps.is_empty() {
+      missing = left_out.remove(0)
+      expect missing.title == "Dish {index}" and not missing.explanation.is_empty()
     } else {
-      expect_dish_in_order(dish, tasks, room)
-      expect_true_waits(dish, tasks, room.van, edit waits)
+      summary = summaries.remove(0)
+      expect summary.heading == "Dish {index}"
+      expect_dish_in_order(dish, steps, room)
+      expect_true_summary(dish, steps.map(at => at.start), room.van, summary)
     }
   }
 
-  expect waits.is_empty()
-  for minute in room.opens - room.preheat..room.van {
-    expect_room_for(minute, made.plan.tasks, dishes, room)
-  }
-
-  expect_sound_instructions(made.plan, dishes, room)
-  dishes.size - made.left_out.size
+  expect summaries.is_empty() and left_out.is_empty()
+  expect page.headline == headline(room.van, page.dishes.size, menu.dishes.size)
+  for minute in room.opens - room.preheat..room.van { expect_room_for(minute, placed, menu) }
+  expect_sound_lists(page, placed, menu)
+  expect_ovens_are_set(page, placed, menu)
+  page.dishes.size
 }
 
 test "any menu's plan can be acted out" (seed: Int) { _ = act_out(seed) }

@@ -4,7 +4,8 @@
 import random
 import ./kitchen
 import ./recipe
-import ./schedule { Schedule }
+import ./report
+import ./schedule
 
 // A mark for one of an earlier step's results. It's written after `place` of its own step's times.
 pub data Use { step: Int, part: Int, place: Int }
@@ -174,6 +175,16 @@ fn Draft.text(self, index: Int) -> Text {
   text
 }
 
+// What a cook should see of the step.
+pub fn Draft.wording(self, index: Int) -> Text {
+  var wording = @text(index).replace("]", "")
+  for label in ["work", "wait", "tool", "makes", "uses", "keeps", "meanwhile"] {
+    wording = wording.replace("[{label}: ", "")
+  }
+
+  wording
+}
+
 pub fn recipe_text(dish: [Draft], title: Str = "Dish") -> Text {
   var text = "{title}\n"
   for index, step in dish { text.add("\n{step.text(index)}\n") }
@@ -195,11 +206,11 @@ pub fn Room.text(self) -> Text {
     + "preheat: {@preheat} min\ntools: {@ovens} ovens{tools}"
 }
 
-// Has the program read the menu's files and plan them. The titles are "Dish 0" and so on.
-pub fn Menu.schedule(self) -> Schedule {
+// What the program prints for the menu's files. The titles are "Dish 0" and so on.
+pub fn Menu.printed(self) -> Text {
   recipes =
     List.filled_by(@dishes.size, dish => recipe.parse(recipe_text(@dishes[dish], "Dish {dish}")))
-  schedule.make(kitchen.parse(@room.text()), recipes)
+  report.text(schedule.make(kitchen.parse(@room.text()), recipes))
 }
 
 pub fn Room.count_of(self, tool: Tool) -> Int { @tools[Int(tool)] }
