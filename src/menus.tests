@@ -5,7 +5,7 @@ import random
 import ./kitchen
 import ./recipe
 import ./report
-import ./schedule
+import ./schedule { Schedule }
 
 // A mark for one of an earlier step's results. It's written after `place` of its own step's times.
 pub data Use { step: Int, part: Int, place: Int }
@@ -143,7 +143,7 @@ pub fn draw_menu(seed: Int) -> Menu {
   opens = rng.below(if rng.chance(0.5) { 60 } else { 21 * 60 })
   room = Room {
     opens,
-    van: opens + 100 + rng.below(80),
+    van: opens + rng.below(80) + if rng.chance(0.25) { 20 } else { 100 },
     cooks: 1 + rng.below(3),
     ovens: if rng.chance(0.15) { 0 } else { 1 + rng.below(2) },
     racks: 1 + rng.below(2),
@@ -206,12 +206,14 @@ pub fn Room.text(self) -> Text {
     + "preheat: {@preheat} min\ntools: {@ovens} ovens{tools}"
 }
 
-// What the program prints for the menu's files. The titles are "Dish 0" and so on.
-pub fn Menu.printed(self) -> Text {
+// Has the program read the menu's files and plan them. The titles are "Dish 0" and so on.
+pub fn Menu.schedule(self) -> Schedule {
   recipes =
     List.filled_by(@dishes.size, dish => recipe.parse(recipe_text(@dishes[dish], "Dish {dish}")))
-  report.text(schedule.make(kitchen.parse(@room.text()), recipes))
+  schedule.make(kitchen.parse(@room.text()), recipes)
 }
+
+pub fn Menu.printed(self) -> Text { report.text(@schedule()) }
 
 pub fn Room.count_of(self, tool: Tool) -> Int { @tools[Int(tool)] }
 
@@ -249,6 +251,21 @@ pub fn Draft.minutes(self) -> Int { @hands().size }
 pub fn follows(dish: [Draft], index: Int, later: Int) -> Bool {
   dish[later].uses.any(use => use.step == index)
     or dish[index + 1..later + 1].any(between => not between.opening.overlaps)
+}
+
+// The least time from opening in which the dish can be made, with hands and tools to spare.
+pub fn least_minutes(dish: [Draft], preheat: Int) -> Int {
+  var ends = List<Int>()
+  for index, step in dish {
+    var start = if step.heat is none { 0 } else { preheat }
+    for earlier, end in ends {
+      if follows(dish, earlier, index) { start = max(start, end) }
+    }
+
+    ends.push(start + step.minutes())
+  }
+
+  ends.max() else 0
 }
 
 // A minute at which some food stops waiting, and the step that it goes into, or none for the van.

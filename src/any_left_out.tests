@@ -1,0 +1,157 @@
+// Checks what the page says of each dish that's left out of a generated menu.
+import ./menus {
+  Draft, Menu, Room, Tool, clock, draw_menu, follows, least_minutes, length, takings,
+}
+import ./pages { number, read_page }
+
+fn lacking(dish: [Draft], room: Room) -> Text? {
+  for index, step in dish {
+    if step.heat is not none and room.ovens == 0 {
+      return "Step {index + 1} needs an oven, and the kitchen has none."
+    }
+
+    for need in step.needs {
+      (needed, owned) = (step.count_of(need.tool), room.count_of(need.tool))
+      if needed > owned {
+        return "Step {index + 1} needs \"{need.name}\": it takes {needed}, and the kitchen has {owned}."
+      }
+    }
+  }
+
+  none
+}
+
+// What may be said if this step's food spoils even when all that follows it is done at once.
+// There's more than one sentence if two steps tie for taking it last.
+fn spoiling(dish: [Draft], index: Int) -> List<Text> {
+  keeps = dish[index].keeps?.minutes else return []
+  var starts = List.filled(dish.size, 0), ends = Map.of_pairs([(index, 0)])
+  for later in index + 1..dish.size {
+    before = ends.filter_map((step, end) => if follows(dish, step, later) { end } else { none })
+    starts[later] = before.max() else continue
+    ends[later] = starts[later] + dish[later].minutes()
+  }
+
+  taken = takings(dish, index, starts, ends.values().max() else 0)
+  taken
+    .filter(last => last.minute > keeps and taken.all(other => other.minute <= last.minute))
+    .map(last => {
+      reason = if last.user is some(user) and starts[user] < last.minute {
+        "{last.name()} can't use it until {length(last.minute)} later"
+      } else {
+        "the steps between that and {last.name()} take {length(last.minute)}"
+      }
+
+      "After step {index + 1} it keeps only {length(keeps)}, but {reason}. The recipe has to change."
+    })
+}
+
+// The true ways to explain a dish that no plan could have, or none if it isn't plainly impossible.
+fn impossible(dish: [Draft], room: Room) -> List<Text> {
+  if lacking(dish, room) is some(sentence) { return [sentence] }
+  for index in 0..dish.size {
+    sentences = spoiling(dish, index)
+    if not sentences.is_empty() { return sentences }
+  }
+
+  (needed, hours) = (least_minutes(dish, room.preheat), room.van - room.opens)
+  if needed <= hours { return [] }
+  [
+    "It takes at least {length(needed)}, and there's only {length(hours)} from opening until the van.",
+  ]
+}
+
+fn expect_true_reason(menu: Menu, dish: Int, reason: Str) {
+  sentences = impossible(menu.dishes[dish], menu.room)
+  if sentences.is_empty() {
+    expect not ["needs", "at least", "has to change"].any(words => reason.contains(words))
+  } else {
+    expect sentences.has(reason)
+  }
+}
+
+// The dishes that come back in this room, if none is lost.
+fn regained(menu: Menu, missing: [Int], room: Room) -> List<Int> {
+  still = Menu { ..menu, room }.schedule().left_out.keys()
+  if still.all(dish => missing.has(dish)) {
+    missing.filter(dish => not still.has(dish))
+  } else {
+    []
+  }
+}
+
+// Writes the kitchen file again with each change, and returns those that work for each dish.
+fn working_changes(menu: Menu, missing: [Int]) -> Map<Int, Set<Text>> {
+  room = menu.room
+  steps = missing.flat_map(dish => menu.dishes[dish])
+  var rooms: List<(Text, Room)> = [("1 more cook", Room { ..room, cooks: room.cooks + 1 })]
+  if steps.any(step => step.heat is not none) {
+    rooms.push(("1 more oven", Room { ..room, ovens: room.ovens + 1 }))
+  }
+
+  for tool in Tool.all.filter(tool => steps.any(step => step.count_of(tool) > 0)) {
+    var bigger = room
+    bigger.tools[Int(tool)] += 1
+    rooms.push(("1 more {tool.one}", bigger))
+  }
+
+  var found = Map.of(missing, dish => (dish, Set<Text>()))
+  for (change, bigger) in rooms {
+    for dish in regained(menu, missing, bigger) { found[dish].add(change) }
+  }
+
+  var opened_for = Set<Int>()
+  for minutes in [15, 30, 60, 120, 240, 480] {
+    opens = max(room.opens - minutes, 0)
+    for dish in regained(menu, missing, Room { ..room, opens }) {
+      if not opened_for.has(dish) { found[dish].add("the kitchen open from {clock(opens)}") }
+      opened_for.add(dish)
+    }
+  }
+
+  found
+}
+
+fn offered_changes(offer: Str?) -> Set<Text> {
+  var changes: Text = (offer else return Set()).trim_suffix(".")
+  for tool in Tool.all { changes = changes.replace("of the {tool.several}", tool.one) }
+  Set.of(changes.split_text(", or with ").map(change => copy change))
+}
+
+// Returns the explanations.
+fn check_left_out(seed: Int) -> List<Text> {
+  menu = draw_menu(seed)
+  page = read_page(menu.printed())
+  missing = page.left_out.map(entry => number(entry.title.trim_prefix("Dish ")))
+  changes = working_changes(menu, missing)
+  for index, dish in missing {
+    (reason, offer) = page.left_out[index].explanation.cut_text(" It would fit with ")
+    expect_true_reason(menu, dish, reason)
+    expect offered_changes(offer) == changes[dish]
+  }
+
+  page.left_out.map(entry => entry.explanation)
+}
+
+test "any left-out dish has a true reason, and is offered just the changes that work" (seed: Int) {
+  _ = check_left_out(seed)
+}
+
+test "the generated menus reach every kind of explanation" {
+  said = List.filled_by(100, seed => check_left_out(seed).join(" ")).join(" ")
+  for words in [
+    "needs an oven",
+    "it takes 3",
+    "can't use it until",
+    "between that and step",
+    "between that and the van",
+    "It takes at least",
+    "1 more cook",
+    "1 more oven",
+    "1 more Stand Mixer",
+    "1 more of the",
+    "the kitchen open from",
+  ] {
+    expect said.contains(words)
+  }
+}
