@@ -1,8 +1,9 @@
 // Checks what the page says of each dish that's left out of a generated menu.
 import ./menus {
-  Draft, Menu, Room, Tool, clock, draw_menu, follows, least_minutes, length, takings,
+  Draft, Menu, Room, Tool, clock, crowd, draw_menu, follows, least_minutes, length, takings,
 }
-import ./pages { number, read_page }
+import ./pages { minute_of, number, read_page }
+import ./plain_rule { Contest, Day, day_before }
 
 fn lacking(dish: [Draft], room: Room) -> Text? {
   for index, step in dish {
@@ -61,12 +62,77 @@ fn impossible(dish: [Draft], room: Room) -> List<Text> {
   ]
 }
 
-fn expect_true_reason(menu: Menu, dish: Int, reason: Str) {
-  sentences = impossible(menu.dishes[dish], menu.room)
-  if sentences.is_empty() {
-    expect not ["needs", "at least", "has to change"].any(words => reason.contains(words))
-  } else {
-    expect sentences.has(reason)
+// Takes the clause that begins with `opening` out of `clauses`. It has to be there if the earlier
+// dishes are enough to stop the step. It names all of them that compete, and if they aren't enough,
+// the dish's own steps too, of which one has to be able to compete.
+fn expect_true_clause(
+  edit clauses: List<Text>,
+  opening: Str,
+  contest: Contest,
+  has_own_rival: Bool,
+) {
+  index = clauses.find_where(clause => clause.starts_with(opening)) else {
+    expect not contest.is_lost
+    return
+  }
+
+  names = clauses.remove(index)
+  var expected = copy contest.rivals
+  if not contest.is_lost { expected.add("its other steps") }
+  expect Set.of(names.trim_prefix(opening).trim_suffix(")").split_text(", ").map(name => copy name))
+    == expected
+  expect contest.is_lost or has_own_rival
+}
+
+// Checks "Step 2 can't be done at 10:48-11:30, because ...".
+fn expect_true_clash(sentence: Str, dish: [Draft], room: Room, day: Day) {
+  (what, some(why)) = sentence.cut_text(", because ") else panic("there's no reason in {sentence}")
+  index = number(what.words().list()[1]) - 1
+  (step, start) = (dish[index], minute_of(what.last_bytes(11)[..5]))
+  expect what == "Step {index + 1} can't be done at {clock(start)}-{clock(start + step.minutes())}"
+  expect room.opens <= start and start + step.minutes() <= room.van
+
+  others = List.filled_by(dish.size, other => other).filter(other => other != index)
+  beside = others.filter(other => not follows(dish, min(index, other), max(index, other)))
+  var clauses = why.split_text("; and ").map(clause => copy clause)
+  expect_true_clause(
+    edit clauses,
+    "no cook is free (busy with ",
+    day.for_cooks(step, start),
+    beside.size > 0,
+  )
+  for name in Set.of(step.needs.map(need => need.name)) {
+    tool = step.needs.first_where(need => need.name == name)?.tool else panic("it's there")
+    expect_true_clause(
+      edit clauses,
+      "it can't get the {name} (in use for ",
+      day.for_tool(step, start, tool),
+      beside.any(other => dish[other].count_of(tool) > 0),
+    )
+  }
+
+  if step.heat is some(heat) {
+    expect_true_clause(
+      edit clauses,
+      "no oven has a rack free at {heat.printed} (in use for ",
+      day.for_ovens(step, start, heat),
+      others.any(other => dish[other].heat is not none),
+    )
+  }
+
+  expect clauses == []
+}
+
+fn expect_true_reason(reason: Str, dish: [Draft], room: Room, day: Day) {
+  certain = impossible(dish, room)
+  if not certain.is_empty() {
+    expect certain.has(reason)
+    return
+  }
+
+  expect not ["needs", "at least", "has to change"].any(words => reason.contains(words))
+  for sentence in reason.trim_suffix(".").split_text(". ") {
+    if sentence.starts_with("Step ") { expect_true_clash(sentence, dish, room, day) }
   }
 }
 
@@ -120,13 +186,13 @@ fn offered_changes(offer: Str?) -> Set<Text> {
 
 // Returns the explanations.
 fn check_left_out(seed: Int) -> List<Text> {
-  menu = draw_menu(seed)
+  menu = draw_menu(seed, crowd)
   page = read_page(menu.printed())
   missing = page.left_out.map(entry => number(entry.title.trim_prefix("Dish ")))
   changes = working_changes(menu, missing)
   for index, dish in missing {
     (reason, offer) = page.left_out[index].explanation.cut_text(" It would fit with ")
-    expect_true_reason(menu, dish, reason)
+    expect_true_reason(reason, menu.dishes[dish], menu.room, day_before(menu, page.placed(), dish))
     expect offered_changes(offer) == changes[dish]
   }
 
@@ -138,7 +204,9 @@ test "any left-out dish has a true reason, and is offered just the changes that 
 }
 
 test "the generated menus reach every kind of explanation" {
-  said = List.filled_by(100, seed => check_left_out(seed).join(" ")).join(" ")
+  // The last menu has a dish that's stopped only by another dish and its own steps together.
+  seeds = List.filled_by(100, seed => seed) + [6160]
+  said = seeds.flat_map(seed => check_left_out(seed)).join(" ")
   for words in [
     "needs an oven",
     "it takes 3",
@@ -146,6 +214,11 @@ test "the generated menus reach every kind of explanation" {
     "between that and step",
     "between that and the van",
     "It takes at least",
+    "no cook is free",
+    "it can't get the",
+    "no oven has a rack free",
+    "(busy with its other steps)",
+    ", its other steps)",
     "1 more cook",
     "1 more oven",
     "1 more Stand Mixer",

@@ -4,7 +4,8 @@ import random
 import ./board { Board }
 import ./kitchen
 import ./menus {
-  Draft, Heat, Menu, Room, Tool, clock, draw_dish, draw_menu, follows, length, recipe_text, takings,
+  Draft, Heat, Menu, Room, Tool, clock, crowd, draw_dish, draw_menu, follows, length, recipe_text,
+  takings,
 }
 import ./pages { Entry, Page, Placed, read_page }
 import ./recipe
@@ -188,8 +189,7 @@ fn headline(van: Int, planned: Int, total: Int) -> Text {
 }
 
 // Returns how many dishes were planned.
-fn act_out(seed: Int) -> Int {
-  menu = draw_menu(seed)
+fn act_out(menu: Menu) -> Int {
   room = menu.room
   page = read_page(menu.printed())
   placed = page.placed()
@@ -216,7 +216,7 @@ fn act_out(seed: Int) -> Int {
   page.dishes.size
 }
 
-test "any menu's plan can be acted out" (seed: Int) { _ = act_out(seed) }
+test "any menu's plan can be acted out" (seed: Int) { _ = act_out(draw_menu(seed, each(6, crowd))) }
 
 // This asks nothing of the scheduler, so it also covers the steps of dishes that are left out.
 test "any step's cook is busy for its work and its unwritten minutes, and no others" (seed: Int) {
@@ -230,7 +230,7 @@ test "any step's cook is busy for its work and its unwritten minutes, and no oth
 }
 
 test "the generated menus are hard enough that some dishes fit and some don't" {
-  planned = List.filled_by(200, seed => act_out(seed)).sum()
+  planned = List.filled_by(200, seed => act_out(draw_menu(seed, 6))).sum()
   expect 400 < planned < 900
 }
 

@@ -1,16 +1,15 @@
 // Puts the reason that a dish was left out into words.
-import ./board { Obstacle }
-import ./kitchen { Kitchen }
+import ./board { Board, Obstacle }
 import ./minutes { length_text, span_text, time_text }
 import ./misfit { Clash, Holdup, Misfit, Overstay }
 import ./plan { Task }
 import ./recipe { Recipe }
 
-// The dish that didn't fit, and the tasks of the dishes that were planned before it.
-pub data Scene { kitchen: read Kitchen, recipes: [Recipe], booked: [Task], dish: Size }
+// The dish that didn't fit, and the board and tasks of the dishes that were planned before it.
+pub data Scene { board: read Board, recipes: [Recipe], booked: [Task], dish: Size }
 
 pub fn sentences(misfit: Misfit, scene: Scene) -> List<Text> {
-  kitchen = scene.kitchen
+  kitchen = scene.board.kitchen
   match misfit {
     :lacks_oven(step) => ["Step {step + 1} needs an oven, and the kitchen has none."]
     :lacks_tool(step, name, needed, owned) => [
@@ -73,6 +72,10 @@ fn Scene.holdup_sentences(self, worst: Holdup?) -> List<Text> {
 fn Scene.obstacle_clause(self, obstacle: Obstacle, clash: Clash) -> Text {
   step = @recipes[@dish].steps[clash.step]
   (start, end) = (clash.start, clash.start + step.minutes)
+  preheat = @board.kitchen.preheat
+
+  // If the other dishes aren't enough to stop the step, the dish is in its own way too.
+  is_own_doing = not @board.obstacles(step, clash.start).has(obstacle)
   match obstacle {
     :cooks => {
       rivals = @booked.filter(task => step.work.any(span => {
@@ -82,31 +85,32 @@ fn Scene.obstacle_clause(self, obstacle: Obstacle, clash: Clash) -> Text {
         })
       }))
 
-      "no cook is free (busy with {listed(rivals.map(task => @title(task)))})"
+      "no cook is free (busy with {listed(rivals.map(task => @title(task)), is_own_doing)})"
     }
     :tool(needed) => {
       rivals = @booked.filter(task => {
         task.step.count_of(needed.kind) > 0 and task.start < end and start < task.end()
       })
 
-      "it can't get the {needed.name} (in use for {listed(rivals.map(task => @title(task)))})"
+      "it can't get the {needed.name} (in use for {listed(rivals.map(task => @title(task)), is_own_doing)})"
     }
     :oven => {
       wanted = step.oven else panic("only a step that bakes lacks an oven")
       rivals = @booked.filter_map(task => {
         temperature = try task.step.oven
-        is_near = task.start - @kitchen.preheat < end and start - @kitchen.preheat < task.end()
+        is_near = task.start - preheat < end and start - preheat < task.end()
         if is_near { "{@title(task)} at {temperature}" } else { none }
       })
 
-      "no oven has a rack free at {wanted} (in use for {listed(rivals)})"
+      "no oven has a rack free at {wanted} (in use for {listed(rivals, is_own_doing)})"
     }
   }
 }
 
 fn Scene.title(self, task: Task) -> Text { @recipes[task.dish].title }
 
-// If no other dish is in the way, the dish is in its own.
-fn listed(rivals: [Text]) -> Text {
-  if rivals.is_empty() { "its other steps" } else { Set.of(rivals).keys().join(", ") }
+fn listed(rivals: [Text], with_own_steps: Bool) -> Text {
+  var names = Set.of(rivals).keys()
+  if with_own_steps { names.push("its other steps") }
+  names.join(", ")
 }

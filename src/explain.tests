@@ -79,6 +79,15 @@ test "a dish can be in its own way" {
       + " Step 2 can't be done at 01:00-02:00, because no cook is free (busy with its other steps)."
 }
 
+test "its own steps are named too, if the other dishes leave a cook free" {
+  expect why("Ana, Ben", [
+    "[work: 120 min] [keeps: 0 min]",
+    "[work: 70 min] / Meanwhile [work: 60 min]",
+  ])
+    == "There's no time for step 2 after the kitchen opens at 00:00."
+      + " Step 2 can't be done at 01:00-02:00, because no cook is free (busy with Dish 1, its other steps)."
+}
+
 test "a holding time that used up the morning is named" {
   whip = "[work: 5 min] [keeps: 2 min]"
   dish = "{whip} [makes: a] / Meanwhile {whip} [makes: b] / [uses: a] [uses: b] [work: 1 min]"

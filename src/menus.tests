@@ -138,7 +138,10 @@ pub fn draw_dish(edit rng: random.Rng) -> List<Draft> {
   dish
 }
 
-pub fn draw_menu(seed: Int) -> Menu {
+// This many dishes are enough for some to crowd others out.
+pub const crowd = 16
+
+pub fn draw_menu(seed: Int, dishes: Size) -> Menu {
   var rng = random.new(seed)
   opens = rng.below(if rng.chance(0.5) { 60 } else { 21 * 60 })
   room = Room {
@@ -151,7 +154,7 @@ pub fn draw_menu(seed: Int) -> Menu {
     preheat: rng.below(16),
   }
 
-  Menu { room, dishes: List.filled_by(6, _ => draw_dish(edit rng)) }
+  Menu { room, dishes: List.filled_by(dishes, _ => draw_dish(edit rng)) }
 }
 
 fn Draft.marks_at(self, place: Int) -> Text {

@@ -17,7 +17,7 @@ pub fn make(kitchen: Kitchen, recipes: [Recipe]) -> Schedule {
   var board = Board.new(kitchen), tasks = List<Task>(), left_out = Map<Size, List<Text>>()
   for dish in priority_order(flows) {
     fitted = fitting.fit(edit board, dish, recipes[dish], flows[dish]) catch misfit {
-      left_out[dish] = explain.sentences(misfit, Scene { kitchen, recipes, booked: tasks, dish })
+      left_out[dish] = explain.sentences(misfit, Scene { board, recipes, booked: tasks, dish })
       continue
     }
 
