@@ -2,8 +2,8 @@
 import ./menus {
   Draft, Menu, Room, Tool, clock, crowd, draw_menu, follows, least_minutes, length, takings,
 }
-import ./pages { minute_of, number, read_page }
-import ./plain_rule { Contest, Day, day_before }
+import ./pages { minute_of, minutes_of, number, read_page }
+import ./plain_rule { Contest, Day, day_before, is_simple }
 
 fn lacking(dish: [Draft], room: Room) -> Text? {
   for index, step in dish {
@@ -123,6 +123,29 @@ fn expect_true_clash(sentence: Str, dish: [Draft], room: Room, day: Day) {
   expect clauses == []
 }
 
+// Checks the sentence that says what went wrong, or the second, about a step that had to move. How
+// long the food would wait depends on where the steps were tried, so here it only has bounds.
+fn expect_true_trouble(sentence: Str, is_first: Bool, dish: [Draft], room: Room) {
+  index = number(sentence.cut_text("step ").1?.cut(' ').0 else "") - 1
+  step = dish[index]
+  (_, some(rest)) = sentence.cut_text(" it would wait ") else {
+    expect is_first
+    expect sentence
+      == "There's no time for step {index + 1} after the kitchen opens at {clock(room.opens)}"
+    return
+  }
+
+  waits = minutes_of(rest.cut_text(" for ").0)
+  keeps = step.keeps?.minutes else panic("step {index + 1} has no holding time")
+  expect keeps < waits <= room.van - room.opens - step.minutes()
+  expect takings(dish, index, dish.map(_ => 0), 0).any(taken => {
+    ending = if is_first { "" } else { ", so {taken.name()} had to move earlier" }
+    (taken.user is none) == is_first
+      and sentence
+        == "After step {index + 1} it would wait {length(waits)} for {taken.name()}, and it keeps only {length(keeps)}{ending}"
+  })
+}
+
 fn expect_true_reason(reason: Str, dish: [Draft], room: Room, day: Day) {
   certain = impossible(dish, room)
   if not certain.is_empty() {
@@ -130,9 +153,18 @@ fn expect_true_reason(reason: Str, dish: [Draft], room: Room, day: Day) {
     return
   }
 
-  expect not ["needs", "at least", "has to change"].any(words => reason.contains(words))
-  for sentence in reason.trim_suffix(".").split_text(". ") {
-    if sentence.starts_with("Step ") { expect_true_clash(sentence, dish, room, day) }
+  var sentences = reason.trim_suffix(".").split_text(". ").list()
+  if sentences.last() is some(last) and last.starts_with("Step ") {
+    expect_true_clash(last, dish, room, day)
+    _ = sentences.pop()
+  }
+
+  expect 1 <= sentences.size <= 2
+  for place, sentence in sentences { expect_true_trouble(sentence, place == 0, dish, room) }
+  if is_simple(dish) {
+    outcome = day.place(dish)
+    expect outcome.starts is none and outcome.troubles.last() == sentences[0]
+    expect sentences.all(sentence => outcome.troubles.has(sentence))
   }
 }
 
@@ -214,6 +246,9 @@ test "the generated menus reach every kind of explanation" {
     "between that and step",
     "between that and the van",
     "It takes at least",
+    "There's no time for",
+    "it would wait",
+    "had to move earlier",
     "no cook is free",
     "it can't get the",
     "no oven has a rack free",

@@ -8,6 +8,7 @@ import ./menus {
   takings,
 }
 import ./pages { Entry, Page, Placed, read_page }
+import ./plain_rule { day_before, is_simple }
 import ./recipe
 import ./schedule
 
@@ -217,6 +218,16 @@ fn act_out(menu: Menu) -> Int {
 }
 
 test "any menu's plan can be acted out" (seed: Int) { _ = act_out(draw_menu(seed, each(6, crowd))) }
+
+test "a simple dish has each step as late as it can go, around the dishes before it" (seed: Int) {
+  menu = draw_menu(seed, crowd)
+  placed = read_page(menu.printed()).placed()
+  for index, dish in menu.dishes {
+    if not is_simple(dish) { continue }
+    starts = placed.filter(at => at.dish == index).map(at => at.start)
+    expect starts == (day_before(menu, placed, index).place(dish).starts else [])
+  }
+}
 
 // This asks nothing of the scheduler, so it also covers the steps of dishes that are left out.
 test "any step's cook is busy for its work and its unwritten minutes, and no others" (seed: Int) {

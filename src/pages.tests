@@ -1,5 +1,5 @@
 // Reads a generated menu's printed plan back, as a cook would. It uses none of the program's code.
-import ./menus { clock }
+import ./menus { clock, length }
 
 // Wrapped lines are joined again. An entry with only one time ends when it starts.
 pub data Entry { start: Int, end: Int, heading: Text, details: Text = "" }
@@ -25,6 +25,17 @@ pub fn minute_of(time: Str) -> Int {
 }
 
 pub fn number(digits: Str) -> Int { digits.to_int() else panic("{digits} isn't a number") }
+
+// Reads a length such as "1 h 5 min".
+pub fn minutes_of(text: Str) -> Int {
+  minutes = text.words()
+    .list()
+    .chunks(2)
+    .list()
+    .sum(pair => number(pair[0]) * if pair[1] == "h" { 60 } else { 1 })
+  expect length(minutes) == text
+  minutes
+}
 
 fn add_row(edit prose: Text, row: Str) {
   if not prose.is_empty() { prose.add(" ") }

@@ -1,5 +1,5 @@
 // A slow, plain model of the priority rule, on a generated menu's values.
-import ./menus { Draft, Heat, Menu, Room, Tool, least_minutes, takings }
+import ./menus { Draft, Heat, Menu, Room, Tool, clock, follows, least_minutes, length, takings }
 import ./pages { Placed }
 
 // One minute of a step. Before its start, its oven is heating and it holds nothing else.
@@ -88,4 +88,63 @@ pub fn Day.for_ovens(self, step: Draft, start: Int, heat: Heat) -> Contest {
   }
 
   Contest { is_lost: closed.size == @room.ovens, rivals }
+}
+
+pub fn Day.has_room(self, step: Draft, start: Int) -> Bool {
+  first = @room.opens + if step.heat is none { 0 } else { @room.preheat }
+  first <= start
+    and not @for_cooks(step, start).is_lost
+    and not step.needs.any(need => @for_tool(step, start, need.tool).is_lost)
+    and not (step.heat is some(heat) and @for_ovens(step, start, heat).is_lost)
+}
+
+// Steps that follow one another, at no more than one temperature, are never in each other's way.
+pub fn is_simple(dish: [Draft]) -> Bool {
+  Set.of(dish.filter_map(step => step.heat?.fahrenheit)).size <= 1
+    and every later in 1..dish.size { follows(dish, later - 1, later) }
+}
+
+// `starts` is none if the dish doesn't fit, and then the last of `troubles` says why. The others
+// are the results that made a step move earlier. They're in the page's words.
+pub data Outcome { starts: List<Int>?, troubles: List<Text> }
+
+// Puts each step as late as it can go in the day, as if the dish's other steps held nothing.
+pub fn Day.place(self, dish: [Draft]) -> Outcome {
+  var starts = dish.map(step => @room.van - step.minutes()), troubles = List<Text>()
+  var index = dish.size - 1
+  while index >= 0 {
+    step = dish[index]
+    for later in index + 1..dish.size {
+      if follows(dish, index, later) {
+        starts[index] = min(starts[index], starts[later] - step.minutes())
+      }
+    }
+
+    while not @has_room(step, starts[index]) {
+      if starts[index] < @room.opens {
+        troubles.push(
+          "There's no time for step {index + 1} after the kitchen opens at {clock(@room.opens)}"
+        )
+        return Outcome { starts: none, troubles }
+      }
+
+      starts[index] -= 1
+    }
+
+    taken = takings(dish, index, starts, @room.van)
+    last = taken.max_by(it => (it.minute, it.user is none)) else panic("all food is taken")
+    waits = last.minute - starts[index] - step.minutes()
+    if step.keeps?.minutes is not some(keeps) or waits <= keeps {
+      index -= 1
+      continue
+    }
+
+    trouble = "After step {index + 1} it would wait {length(waits)} for {last.name()}, and it keeps only {length(keeps)}"
+    user = last.user else return Outcome { starts: none, troubles: troubles + [trouble] }
+    troubles.push("{trouble}, so {last.name()} had to move earlier")
+    starts[user] -= waits - keeps
+    index = user
+  }
+
+  Outcome { starts, troubles }
 }
