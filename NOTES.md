@@ -46,5 +46,8 @@ None.
   share results.
 - Steps are numbered by their order, whatever numbers the file gives them.
 - A second recipe with the same title is another batch, shown as "Rice (2)".
+- A dish that's crowded out is explained by the times that the priority rule tried, around the dishes
+  planned before it. "Its other steps" are named when those dishes alone wouldn't stop the step. If
+  it would have fitted but for its own steps, the explanation says that not every way was tried.
 - For a left-out dish, it tries one more cook, oven or tool, or opening up to 8 hours earlier. It
   offers a change only if planning again with it fits that dish and loses no other.

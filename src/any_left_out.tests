@@ -1,8 +1,10 @@
 // Checks what the page says of each dish that's left out of a generated menu.
+import random
 import ./menus {
-  Draft, Menu, Room, Tool, clock, crowd, draw_menu, follows, least_minutes, length, takings,
+  Draft, Menu, Room, Tool, clock, crowd, draw_dish, draw_menu, follows, least_minutes, length,
+  takings,
 }
-import ./pages { minute_of, minutes_of, number, read_page }
+import ./pages { Placed, minute_of, minutes_of, number, read_page }
 import ./plain_rule { Contest, Day, day_before, is_simple }
 
 fn lacking(dish: [Draft], room: Room) -> Text? {
@@ -154,6 +156,16 @@ fn expect_true_reason(reason: Str, dish: [Draft], room: Room, day: Day) {
   }
 
   var sentences = reason.trim_suffix(".").split_text(". ").list()
+  outcome = day.place(dish)
+
+  // Without this sentence, the page says that there's no room for the dish, so there has to be
+  // none.
+  if outcome.starts is not none {
+    expect not is_simple(dish)
+    expect sentences.pop()
+      == "That's with its steps placed by the priority rule, which doesn't try every way"
+  }
+
   if sentences.last() is some(last) and last.starts_with("Step ") {
     expect_true_clash(last, dish, room, day)
     _ = sentences.pop()
@@ -162,8 +174,7 @@ fn expect_true_reason(reason: Str, dish: [Draft], room: Room, day: Day) {
   expect 1 <= sentences.size <= 2
   for place, sentence in sentences { expect_true_trouble(sentence, place == 0, dish, room) }
   if is_simple(dish) {
-    outcome = day.place(dish)
-    expect outcome.starts is none and outcome.troubles.last() == sentences[0]
+    expect outcome.troubles.last() == sentences[0]
     expect sentences.all(sentence => outcome.troubles.has(sentence))
   }
 }
@@ -217,8 +228,7 @@ fn offered_changes(offer: Str?) -> Set<Text> {
 }
 
 // Returns the explanations.
-fn check_left_out(seed: Int) -> List<Text> {
-  menu = draw_menu(seed, crowd)
+fn check_left_out(menu: Menu) -> List<Text> {
   page = read_page(menu.printed())
   missing = page.left_out.map(entry => number(entry.title.trim_prefix("Dish ")))
   changes = working_changes(menu, missing)
@@ -232,13 +242,13 @@ fn check_left_out(seed: Int) -> List<Text> {
 }
 
 test "any left-out dish has a true reason, and is offered just the changes that work" (seed: Int) {
-  _ = check_left_out(seed)
+  _ = check_left_out(draw_menu(seed, crowd))
 }
 
 test "the generated menus reach every kind of explanation" {
   // The last menu has a dish that's stopped only by another dish and its own steps together.
   seeds = List.filled_by(100, seed => seed) + [6160]
-  said = seeds.flat_map(seed => check_left_out(seed)).join(" ")
+  said = seeds.flat_map(seed => check_left_out(draw_menu(seed, crowd))).join(" ")
   for words in [
     "needs an oven",
     "it takes 3",
@@ -249,6 +259,7 @@ test "the generated menus reach every kind of explanation" {
     "There's no time for",
     "it would wait",
     "had to move earlier",
+    "doesn't try every way",
     "no cook is free",
     "it can't get the",
     "no oven has a rack free",
@@ -262,4 +273,67 @@ test "the generated menus reach every kind of explanation" {
   ] {
     expect said.contains(words)
   }
+}
+
+const lone_room = Room {
+  opens: 59,
+  van: 180,
+  cooks: 1,
+  ovens: 1,
+  racks: 2,
+  tools: [2, 2, 2],
+  preheat: 10,
+}
+
+// Tries every start for step `index` and those before it, given where the later ones are.
+fn search(menu: Menu, index: Int, later: [Placed]) -> Bool {
+  if index < 0 { return true }
+  dish = menu.dishes[0]
+  step = dish[index]
+  var deadline = menu.room.van, starts = dish.map(_ => 0)
+  for at in later {
+    starts[at.step] = at.start
+    if follows(dish, index, at.step) { deadline = min(deadline, at.start) }
+  }
+
+  day = Day(menu, later)
+  taken = takings(dish, index, starts, menu.room.van)
+  for end in reverse menu.room.opens..deadline + 1 {
+    if step.keeps?.minutes is some(keeps) and taken.any(it => it.minute - end > keeps) { break }
+    at = Placed { dish: 0, step: index, start: end - step.minutes(), cook: 0, oven: 0 }
+    if day.has_room(step, at.start) and search(menu, index - 1, later + [at]) { return true }
+  }
+
+  false
+}
+
+// Returns whether a lone dish of up to three steps is left out though a full search finds room. Its
+// explanation has to be true all the same, and to say that not every way was tried.
+fn is_missed(seed: Int) -> Bool {
+  var rng = random.new(seed)
+  dish = copy draw_dish(edit rng).first_items(3)
+  menu = Menu { room: lone_room, dishes: [dish] }
+  has_room = search(menu, dish.size - 1, [])
+  [explanation] = check_left_out(menu) else {
+    expect has_room
+    return false
+  }
+
+  expect not has_room or explanation.contains("doesn't try every way")
+  has_room
+}
+
+test "a lone dish that a full search can fit is planned, or said not to be tried every way" (
+  seed: Int,
+) {
+  _ = is_missed(seed)
+}
+
+test "the priority rule does as well as a full search on these 400 lone dishes" {
+  for seed in 0..400 { expect not is_missed(seed) }
+}
+
+// They're all that it misses of the first 60,000.
+test "a lone dish that the priority rule misses has a true explanation" {
+  expect is_missed(each(4434, 7740, 12621, 14019, 14553, 17084, 19232, 24299, 26331, 26657))
 }

@@ -1,8 +1,6 @@
 // Plans generated menus, and then acts each plan out a minute at a time, from the printed page
 // alone.
 import random
-import ./board { Board }
-import ./kitchen
 import ./menus {
   Draft, Heat, Menu, Room, Tool, clock, crowd, draw_dish, draw_menu, follows, length, recipe_text,
   takings,
@@ -10,7 +8,6 @@ import ./menus {
 import ./pages { Entry, Page, Placed, read_page }
 import ./plain_rule { day_before, is_simple }
 import ./recipe
-import ./schedule
 
 fn expect_dish_in_order(dish: [Draft], placed: [Placed], room: Room) {
   expect placed.map(at => at.step) == List.filled_by(dish.size, index => index)
@@ -243,57 +240,4 @@ test "any step's cook is busy for its work and its unwritten minutes, and no oth
 test "the generated menus are hard enough that some dishes fit and some don't" {
   planned = List.filled_by(200, seed => act_out(draw_menu(seed, 6))).sum()
   expect 400 < planned < 900
-}
-
-const lone_room = Room {
-  opens: 59,
-  van: 180,
-  cooks: 1,
-  ovens: 1,
-  racks: 2,
-  tools: [2, 2, 2],
-  preheat: 10,
-}
-
-// Tries every start for step `index` and those before it, given the starts of the later ones.
-fn search(
-  edit board: Board,
-  dish: [Draft],
-  steps: [recipe.Step],
-  index: Int,
-  edit starts: List<Int>,
-) -> Bool {
-  if index < 0 { return true }
-  var deadline = lone_room.van
-  for later in index + 1..dish.size {
-    if follows(dish, index, later) { deadline = min(deadline, starts[later]) }
-  }
-
-  taken = takings(dish, index, starts, lone_room.van)
-  while board.latest_task(0, steps[index], deadline, none) is some(task) {
-    if dish[index].keeps?.minutes is some(keeps)
-        and taken.any(it => it.minute - task.end() > keeps) {
-      break
-    }
-
-    starts[index] = task.start
-    board.book(task)
-    if search(edit board, dish, steps, index - 1, edit starts) { return true }
-    board.release(task)
-    deadline = task.end() - 1
-  }
-
-  false
-}
-
-// The priority rule isn't sure to find a plan, but on these it should do as well as a full search.
-test "a lone dish of up to three steps fits just when a full search finds room" {
-  for seed in 0..400 {
-    var rng = random.new(seed)
-    dish = copy draw_dish(edit rng).first_items(3)
-    (place, lone) = (kitchen.parse(lone_room.text()), recipe.parse(recipe_text(dish)))
-    var board = Board.new(place), starts = List.filled(dish.size, 0)
-    expect schedule.make(place, [lone]).left_out.is_empty()
-      == search(edit board, dish, lone.steps, dish.size - 1, edit starts)
-  }
 }

@@ -8,7 +8,17 @@ import ./recipe { Recipe }
 // The dish that didn't fit, and the board and tasks of the dishes that were planned before it.
 pub data Scene { board: read Board, recipes: [Recipe], booked: [Task], dish: Size }
 
-pub fn sentences(misfit: Misfit, scene: Scene) -> List<Text> {
+const not_every_way =
+  "That's with its steps placed by the priority rule, which doesn't try every way."
+
+// If the dish is in its own way, what went wrong is true only of the way that was tried.
+pub fn sentences(misfit: Misfit, scene: Scene, is_in_own_way: Bool) -> List<Text> {
+  var found = what_went_wrong(misfit, scene)
+  if is_in_own_way { found.push(not_every_way) }
+  found
+}
+
+fn what_went_wrong(misfit: Misfit, scene: Scene) -> List<Text> {
   kitchen = scene.board.kitchen
   match misfit {
     :lacks_oven(step) => ["Step {step + 1} needs an oven, and the kitchen has none."]

@@ -1,3 +1,4 @@
+import ./plan { Plan }
 import ./samples { recipes_of, small_kitchen }
 import ./schedule
 
@@ -55,6 +56,7 @@ test "a wait that other work made too long counts until the result goes in" {
     == "There's no time for step 1 after the kitchen opens at 00:00."
       + " After step 1 it would wait 8 min for step 3, and it keeps only 7 min, so step 3 had to move earlier."
       + " Step 1 can't be done at 01:52-01:57, because no cook is free (busy with its other steps)."
+      + " {not_every_way}"
 }
 
 test "a dish that would be held too long names the dish that has the oven" {
@@ -77,6 +79,7 @@ test "a dish can be in its own way" {
   expect why("Ana", ["[work: 70 min] / Meanwhile [work: 60 min]"])
     == "There's no time for step 2 after the kitchen opens at 00:00."
       + " Step 2 can't be done at 01:00-02:00, because no cook is free (busy with its other steps)."
+      + " {not_every_way}"
 }
 
 test "its own steps are named too, if the other dishes leave a cook free" {
@@ -86,6 +89,7 @@ test "its own steps are named too, if the other dishes leave a cook free" {
   ])
     == "There's no time for step 2 after the kitchen opens at 00:00."
       + " Step 2 can't be done at 01:00-02:00, because no cook is free (busy with Dish 1, its other steps)."
+      + " {not_every_way}"
 }
 
 test "a holding time that used up the morning is named" {
@@ -96,4 +100,23 @@ test "a holding time that used up the morning is named" {
     == "There's no time for step 1 after the kitchen opens at 00:00."
       + " After step 1 it would wait 5 min for step 3, and it keeps only 2 min, so step 3 had to move earlier."
       + " Step 1 can't be done at 01:54-01:59, because no cook is free (busy with its other steps)."
+      + " {not_every_way}"
+}
+
+test "a dish that a cleverer plan would fit isn't said to be impossible" {
+  dish = "[work: 1 min] [wait: 30 min] [wait: 2 min] [tool: oven at 400F]"
+    + " / [wait: 28 min] [wait: 3 min] [work: 3 min] [wait: 2 min] [tool: oven at 400F] [keeps: 59 min]"
+    + " / Meanwhile [work: 18 min] [tool: oven at 350F]"
+  expect why("Ana", [dish])
+    == "There's no time for step 1 after the kitchen opens at 00:00."
+      + " Step 3 can't be done at 01:42-02:00, because no oven has a rack free at 350°F"
+      + " (in use for its other steps); and no cook is free (busy with its other steps)."
+      + " That's with its steps placed by the priority rule, which doesn't try every way."
+
+  recipes = recipes_of([dish])
+  tasks = recipes[0].steps.map(step => {
+    Task { dish: 0, step, start: [18, 53, 102][step.number - 1], cook: 0, oven: 0 }
+  })
+
+  expect Plan.of(small_kitchen("Ana"), recipes, tasks) succeeds
 }

@@ -19,17 +19,29 @@ pub fn fit(edit board: Board, dish: Size, recipe: Recipe, flow: Flow) -> List<Ta
   }
 }
 
+// Whether the dish would fit if none of its steps took anything from the others. If it wouldn't, no
+// way of placing them fits around what's booked. This leaves the board as it was.
+pub fn fits_but_for_itself(edit board: Board, dish: Size, recipe: Recipe, flow: Flow) -> Bool {
+  _ = fit_in_order(edit board, dish, recipe, flow, longest_first(flow), is_booking: false) catch _ {
+    return false
+  }
+
+  true
+}
+
 fn fit_in_order(
   edit board: Board,
   dish: Size,
   recipe: Recipe,
   flow: Flow,
   order: [Size],
+  is_booking: Bool = true,
 ) -> List<Task> fails Misfit {
   var attempt = Attempt {
     dish,
     recipe,
     flow,
+    is_booking,
     tasks: List.filled(recipe.steps.size, none),
     latest_ends: List.filled(recipe.steps.size, Int(board.kitchen.van)),
     brought_forward: Map(),
@@ -93,6 +105,7 @@ type Attempt {
   dish: Size,
   recipe: read Recipe,
   flow: read Flow,
+  is_booking: Bool,
   tasks: List<Task?>,
   latest_ends: List<Int>,
 
@@ -125,7 +138,7 @@ fn Attempt.place(edit self, edit board: Board, index: Size) fails Misfit {
     fail Misfit.overstay(overstay, worst)
   }
 
-  board.book(task)
+  if @is_booking { board.book(task) }
   @tasks[index] = task
   @worst[index] = worst
 }
@@ -161,6 +174,6 @@ fn Attempt.bring_forward(edit self, user: Size, overstay: Overstay, cause: Clash
 
 fn Attempt.undo(edit self, edit board: Board) {
   for edit slot in @tasks {
-    if slot.take() is some(task) { board.release(task) }
+    if slot.take() is some(task) and @is_booking { board.release(task) }
   }
 }

@@ -38,7 +38,7 @@ pub fn find(plan: Plan) -> Map<Size, List<Text>> {
 // Returns those of `missing` that this kitchen has room for, if it loses no dish that's planned
 // now.
 fn regained(plan: Plan, kitchen: Kitchen, missing: [Size]) -> List<Size> {
-  other = schedule.make(kitchen, plan.recipes)
+  other = schedule.make(kitchen, plan.recipes, explains: false)
   if plan.tasks.any(task => other.left_out.has(task.dish)) { return [] }
   missing.filter(dish => not other.left_out.has(dish))
 }

@@ -10,14 +10,20 @@ import ./recipe { Recipe }
 // `left_out` explains each dish that isn't in the plan.
 pub data Schedule { plan: Plan, left_out: Map<Size, List<Text>> }
 
-pub fn make(kitchen: Kitchen, recipes: [Recipe]) -> Schedule {
+// Explaining takes time, which a caller that only asks what fits can save.
+pub fn make(kitchen: Kitchen, recipes: [Recipe], explains: Bool = true) -> Schedule {
   claim result.plan.kitchen == kitchen and result.plan.recipes == recipes
 
   flows = recipes.map(recipe => Flow.new(recipe, kitchen.preheat))
   var board = Board.new(kitchen), tasks = List<Task>(), left_out = Map<Size, List<Text>>()
   for dish in priority_order(flows) {
     fitted = fitting.fit(edit board, dish, recipes[dish], flows[dish]) catch misfit {
-      left_out[dish] = explain.sentences(misfit, Scene { board, recipes, booked: tasks, dish })
+      left_out[dish] = []
+      if not explains { continue }
+      is_in_own_way = misfit is :no_room(_, _) | :overstay(_, _)
+        and fitting.fits_but_for_itself(edit board, dish, recipes[dish], flows[dish])
+      left_out[dish] =
+        explain.sentences(misfit, Scene { board, recipes, booked: tasks, dish }, is_in_own_way)
       continue
     }
 
