@@ -267,7 +267,7 @@ test "the generated menus reach every kind of explanation" {
     ", its other steps)",
     "1 more cook",
     "1 more oven",
-    "1 more Stand Mixer",
+    "1 more Bread Knife",
     "1 more of the",
     "the kitchen open from",
   ] {

@@ -4,8 +4,14 @@ import unicode
 // A number of one kind of tool. `name` is as it was written, and `kind` is for comparing.
 pub data Tools { kind: Text, name: Text, count: u32 }
 
-// Returns a key that's the same for "Burner" and "burners", and for "dish" and "dishes".
-pub fn kind_of(name: Str) -> Text { unicode.name_key(name).trim_end_chars(plural_endings) }
+// Returns a key that's the same for "Burner" and "burners", "dish" and "dishes", "knife" and
+// "knives", and "caddy" and "caddies".
+pub fn kind_of(name: Str) -> Text {
+  key = unicode.name_key(name)
+  stem = key.trim_end_chars(plural_endings)
+  if stem.strip_suffix("v") is some(start) { return "{start}f" }
+  if stem.strip_suffix("i") is some(start) { "{start}y" } else { stem }
+}
 
 const plural_endings = ascii_set("es")
 

@@ -8,6 +8,8 @@ test "a tool is one of its kind unless it has a count" {
 test "a plural names the same tool" {
   expect kind_of("dish") == kind_of("Dishes") and kind_of("sieve") == kind_of("sieves")
   expect kind_of("press") == kind_of("presses") and kind_of("pot") != kind_of("pan")
+  expect kind_of("knife") == kind_of("Knives") and kind_of("shelf") == kind_of("shelves")
+  expect kind_of("caddy") == kind_of("caddies") and kind_of("tray") == kind_of("trays")
 }
 
 test "a temperature needs its scale" {

@@ -20,7 +20,7 @@ pub data Need { tool: Tool, count: Int, name: Text }
 
 pub table Tool | one: Str      | several: Str {
   burner       | "burner"      | "burners"
-  mixer        | "Stand Mixer" | "stand mixers"
+  knife        | "Bread Knife" | "bread knives"
   dish         | "baking dish" | "Baking Dishes"
 }
 
