@@ -18,9 +18,11 @@ pub type Plan {
 }
   claim rules.no_cook_does_two_things(@tasks)
   claim rules.results_have_a_cook(@tasks)
+  claim rules.every_mark_has_its_cook(@tasks)
   claim rules.ovens_have_one_temperature(@kitchen, @tasks)
   claim rules.steps_are_in_order(@tasks)
   claim rules.nothing_is_held_too_long(@kitchen, @tasks)
+  claim rules.no_mark_is_too_late(@tasks)
   claim rules.is_within_hours(@kitchen, @tasks)
   claim rules.needs_only_what_exists(@kitchen, @tasks)
   claim rules.has_enough_tools(@kitchen, @tasks)
@@ -32,7 +34,6 @@ pub type BrokenRule =
   | hours
   | missing
   | hands
-  | attendance
   | heat
   | order
   | holding
@@ -49,7 +50,6 @@ pub fn Plan.of(take kitchen: Kitchen, take recipes: List<Recipe>, take tasks: Li
   if not check_hours(kitchen, tasks) { fail BrokenRule.hours }
   if not check_missing(kitchen, tasks) { fail BrokenRule.missing }
   if not check_hands(tasks) { fail BrokenRule.hands }
-  if not check_attendance(tasks) { fail BrokenRule.attendance }
   if not check_heat(kitchen, tasks) { fail BrokenRule.heat }
   if not check_order(tasks) { fail BrokenRule.order }
   if not check_holding(kitchen, tasks) { fail BrokenRule.holding }
@@ -103,14 +103,6 @@ fn check_hands(tasks: [Task]) -> Bool {
 fn work_is_apart(a: Task, b: Task) -> Bool {
   a.step.work.all(x => b.step.work.all(y => {
     a.start + x.end <= b.start + y.start or b.start + y.end <= a.start + x.start
-  }))
-}
-
-fn check_attendance(tasks: [Task]) -> Bool {
-  claim if result { rules.results_have_a_cook(tasks) }
-
-  tasks.all(task => task.step.uses.all((_, delay) => {
-    task.step.work.any(span => span.start <= delay <= span.end)
   }))
 }
 

@@ -23,22 +23,6 @@ test "a cook can work during a wait, but not during other work" {
   expect check(dishes, [(0, 0, none), (each(4, 6), 0, none)]) fails :hands
 }
 
-// The step is changed by hand, to put the result at minutes that no recipe could.
-fn check_result_at(delay: Int) {
-  var recipes = recipes_of([
-    "[work: 1 min] [makes: a] / [work: 2 min] [wait: 5 min] [work: 2 min] [wait: 5 min]",
-  ])
-  recipes[0].steps[1].uses["a"] = delay
-  tasks =
-    recipes[0].steps.map(step => Task { dish: 0, step, start: step.number, cook: 0, oven: none })
-  _ = Plan.of(small_kitchen("A"), recipes, tasks)
-}
-
-test "a result goes in only while its step's cook is there" {
-  check_result_at(each(0, 1, 2, 7, 8, 9))
-  expect check_result_at(each(3, 6, 10, 14)) fails :attendance
-}
-
 test "an oven changes temperature only when it's empty, and that takes time" {
   dishes = ["[work: 10 min] [tool: oven at 200C]", "[work: 10 min] [tool: oven at 200F]"]
   check(dishes, [(10, 0, 0), (30, 1, 0)])

@@ -3,22 +3,39 @@ import unicode
 import ./equipment { Temperature, Tools }
 import ./minutes { Length, Minutes }
 import ./source { Line, Mistake }
+import ./step_rules
+import ./timing { Lasting, Part, Span, Timing }
 
 pub data Recipe { title: Text, steps: List<Step> }
 
-// Minutes from the start of a step. The minute that begins at `end` isn't part of it.
-pub data Span { start: Minutes, end: Minutes } where start < end
+pub type Step {
+  pub number: Int,
+  pub wording: Text,
+  pub stage: Int,  // A step follows every step of an earlier stage, and may overlap its own.
+  pub makes: List<Text>,
+  pub keeps: Minutes?,
+  pub readonly tools: List<Tools>,
+  pub readonly oven: Temperature?,
+  pub readonly written: List<Part>,  // The marks that the next three fields come from.
+  pub readonly minutes: Minutes,
+  pub readonly work: List<Span>,          // When its cook is busy. The rest of the step is waiting.
+  pub readonly uses: Map<Text, Minutes>,  // How long after the step's start each result goes in.
+}
+  claim @minutes > 0
+  claim step_rules.is_timed_as_written(
+    @written,
+    @oven is not none or @tools.size > 0,
+    @minutes,
+    @work,
+    @uses,
+  )
 
-pub data Step {
-  number: Int,
-  wording: Text = "",
-  stage: Int = 0,  // A step follows every step of an earlier stage, and may overlap its own.
-  minutes: Minutes = 0,
-  work: List<Span> = [],  // When its cook is busy. The rest of the step is waiting.
+// What a step's marks have said so far.
+data Reading {
+  written: List<Part> = [],
   tools: List<Tools> = [],
   oven: Temperature? = none,
   makes: List<Text> = [],
-  uses: Map<Text, Minutes> = Map(),  // How long after the step's start each result goes in.
   keeps: Minutes? = none,
 }
 
@@ -27,9 +44,6 @@ data Mark { label: Label, text: Text }
 
 // "While" isn't here, because "While still hot, glaze it" means the opposite.
 const overlap_words: List<Text> = ["meanwhile", "in the meantime", "at the same time"]
-
-// Nothing puts itself in the oven, turns itself over, or takes itself off the heat.
-const handling_minutes = 1
 
 pub fn parse(file: Str) -> Recipe {
   lines = source.lines(file)
@@ -106,20 +120,36 @@ fn parse_step(paragraph: Line, earlier: [Step]) -> Step {
     none => 0
   }
 
-  var step = Step { number: earlier.size + 1, wording, stage }
-  for mark in marks { step.add_mark(mark, earlier, paragraph) }
+  var reading = Reading {}
+  for mark in marks { reading.add_mark(mark, earlier, paragraph) }
 
-  if step.minutes == 0 {
+  if reading.written.all(part => part is :uses(_)) {
     fail paragraph.mistake(
       "this step needs a [work: ...] or a [wait: ...] (if it's only a note, begin it with >)"
     )
   }
 
-  holds_tool = step.oven is not none or not step.tools.is_empty()
-  ends_with_result = step.uses.any((_, delay) => delay == step.minutes)
-  if holds_tool or ends_with_result { step.call_cook(paragraph) }
+  Reading { written, tools, oven, makes, keeps } = take reading
+  Timing { minutes, work, uses } = timing.of(
+    written,
+    holds_tool: oven is not none or not tools.is_empty(),
+  ) catch _ {
+    fail paragraph.mistake("this step is too long to count")
+  }
 
-  step
+  Step {
+    number: earlier.size + 1,
+    wording,
+    stage,
+    makes,
+    keeps,
+    tools,
+    oven,
+    written,
+    minutes,
+    work,
+    uses,
+  }
 }
 
 // Returns the prose as it reads without the brackets and labels, and the marks in their order.
@@ -144,18 +174,15 @@ fn split_marks(paragraph: Line) -> (Text, List<Mark>) {
   (wording, marks)
 }
 
-fn Step.add_mark(edit self, mark: Mark, earlier: [Step], at: Line) {
+fn Reading.add_mark(edit self, mark: Mark, earlier: [Step], at: Line) {
   // Otherwise the food would be held through this time too, without the plan counting it.
   if @keeps is not none and mark.label is :work | :wait {
     fail at.mistake("a holding time counts from its step's end, so put it after the step's times")
   }
 
   match mark.label {
-    :work => @add_work(parse_duration(mark, at), at)
-    :wait => {
-      @call_cook(at)
-      @extend(parse_duration(mark, at), at)
-    }
+    :work => @written.push(:work(parse_duration(mark, at)))
+    :wait => @written.push(:wait(parse_duration(mark, at)))
     :tool => @add_tool(mark.text, at)
     :makes => {
       name = unicode.name_key(mark.text)
@@ -171,7 +198,7 @@ fn Step.add_mark(edit self, mark: Mark, earlier: [Step], at: Line) {
         fail at.mistake("no earlier step has [makes: {mark.text}]")
       }
 
-      @uses[name] = @minutes  // If it's marked twice, the last mark counts.
+      @written.push(:uses(name))
     }
     :keeps => {
       if @keeps is not none { fail at.mistake("a step can state only one holding time") }
@@ -187,7 +214,7 @@ fn parse_length(mark: Mark, at: Line) -> Length {
   )
 }
 
-fn parse_duration(mark: Mark, at: Line) -> Minutes {
+fn parse_duration(mark: Mark, at: Line) -> Lasting {
   longest = parse_length(mark, at).longest
   if longest == 0 {
     fail at.mistake("[{mark.label.name}: {mark.text}] has to take some time")
@@ -196,27 +223,7 @@ fn parse_duration(mark: Mark, at: Line) -> Minutes {
   longest
 }
 
-fn Step.extend(edit self, more: Minutes, at: Line) {
-  @minutes = Minutes.of(@minutes + more) else fail at.mistake("this step is too long to count")
-}
-
-fn Step.add_work(edit self, more: Minutes, at: Line) {
-  var start = @minutes
-  if @work.last() is some(previous) and previous.end == start {
-    start = previous.start
-    _ = @work.pop()
-  }
-
-  @extend(more, at)
-  @work.push(Span { start, end: @minutes })
-}
-
-// Adds a minute of work, unless the step so far ends with work and so has its cook there already.
-fn Step.call_cook(edit self, at: Line) {
-  if @work.last()?.end != @minutes { @add_work(handling_minutes, at) }
-}
-
-fn Step.add_tool(edit self, text: Str, at: Line) {
+fn Reading.add_tool(edit self, text: Str, at: Line) {
   (name, setting) = text.cut_text(" at ")
   tools = equipment.parse_tools(name)
   if tools is not some(needed) or needed.count == 0 {

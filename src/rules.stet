@@ -4,6 +4,7 @@ import ./equipment { Temperature }
 import ./kitchen { Kitchen }
 import ./plan { Task }
 import ./recipe { Recipe }
+import ./step_rules
 
 spec fn end_of(task: Task) -> Int { task.start + task.step.minutes }
 
@@ -29,6 +30,27 @@ pub spec fn results_have_a_cook(tasks: [Task]) -> Bool {
     every _, delay in task.step.uses {
       any span in task.step.work { span.start <= delay <= span.end }
     }
+  }
+}
+
+// The time of day at which a task's cook comes to one of its work, wait or uses marks.
+spec fn time_of_mark(task: Task, mark: Int) -> Int {
+  task.start + step_rules.minute_of(task.step.written, mark)
+}
+
+// At each mark, the cook spends the minute before it or the minute after it on that step alone.
+pub spec fn every_mark_has_its_cook(tasks: [Task]) -> Bool {
+  every index, task in tasks {
+    every mark in 0..task.step.written.size {
+      time = time_of_mark(task, mark)
+      is_only_task_at(tasks, index, time - 1) or is_only_task_at(tasks, index, time)
+    }
+  }
+}
+
+spec fn is_only_task_at(tasks: [Task], index: Int, minute: Int) -> Bool {
+  0 <= index < tasks.size and every other, task in tasks {
+    if task.cook == tasks[index].cook { is_active_at(task, minute) == (other == index) }
   }
 }
 
@@ -90,6 +112,22 @@ pub spec fn nothing_is_held_too_long(kitchen: Kitchen, tasks: [Task]) -> Bool {
     if maker.step.keeps is some(keeps) {
       (is_used_up(maker, tasks) or kitchen.van <= end_of(maker) + keeps) and every user in tasks {
         if user.dish == maker.dish { is_added_by(maker, user, end_of(maker) + keeps) }
+      }
+    }
+  }
+}
+
+// The same harm from the cook's side: wherever they read that a result goes in, it's still good.
+pub spec fn no_mark_is_too_late(tasks: [Task]) -> Bool {
+  every maker in tasks {
+    every user in tasks {
+      every mark, part in user.step.written {
+        if user.dish == maker.dish and part is :uses(name) and maker.step.makes.has(name) {
+          end_of(maker) <= time_of_mark(user, mark)
+            and if maker.step.keeps is some(keeps) {
+              time_of_mark(user, mark) <= end_of(maker) + keeps
+            }
+        }
       }
     }
   }
