@@ -1,19 +1,69 @@
 // What each cook does, and when. There's an instruction for each stretch of hands-on work.
-import ./minutes { Time, span_text, time_text }
+part proofs/instructions
+
+import ./minutes { Time, reads_as, span_text, time_text }
+import ./page_rules { all_work_is_listed, is_visit, no_other_work_is_listed }
 import ./plan { Plan, Task }
+import ./rules
+import ./timing { Span }
 
 // Setting an oven takes no time, so it ends when it starts.
 pub data Instruction { cook: Size, start: Time, end: Time, heading: Text, details: List<Text> = [] }
 
 // They're in order of time.
 pub fn of(plan: Plan) -> List<Instruction> {
-  var all = plan.tasks.flat_map(task => for_task(plan, task))
+  claim all_work_is_listed(plan.tasks, result) and no_other_work_is_listed(plan.tasks, result)
+  claim page_rules.lists_can_be_followed(result)
+  claim every todo in result { todo.cook < plan.kitchen.cooks.size }
+
+  var all = visits(plan)
   all.append(oven_settings(plan, all))
   all.sort_by(instruction => (instruction.start, instruction.end))
   all
 }
 
+fn visits(plan: Plan) -> List<Instruction> {
+  claim all_work_is_listed(plan.tasks, result) and no_other_work_is_listed(plan.tasks, result)
+  claim are_all_apart(result)
+  claim every todo in result {
+    todo.start < todo.end and todo.cook < plan.kitchen.cooks.size
+  }
+
+  var found = List<Instruction>()
+  for done, task in plan.tasks {
+    invariant all_work_is_listed(plan.tasks[..done], found)
+      and no_other_work_is_listed(plan.tasks[..done], found)
+    invariant are_all_apart(found)
+    invariant every todo in found {
+      todo.start < todo.end and todo.cook < plan.kitchen.cooks.size
+    }
+
+    more = for_task(plan, task)
+    prove are_all_apart(more)
+    prove every other in 0..done {
+      every x in plan.tasks[other].step.work {
+        every y in task.step.work {
+          plan.tasks[other].cook != task.cook or spans_are_apart(plan.tasks[other], x, task, y)
+        }
+      }
+    } by {
+      work_is_apart(plan.tasks, other, done)
+    }
+
+    prove every a in found {
+      every b in more { are_apart(a, b) }
+    }
+
+    found.append(more)
+  }
+
+  found
+}
+
 fn for_task(plan: Plan, task: Task) -> List<Instruction> {
+  claim result.size == task.step.work.size
+  claim every stretch, todo in result { is_visit(todo, task, stretch) }
+
   name = "{plan.recipes[task.dish].title}, step {task.step.number}"
   var found = List<Instruction>()
   for index, span in task.step.work {
@@ -54,6 +104,12 @@ fn finishing(task: Task) -> Text {
 
 // An oven is set before its first dish, and again whenever the next dish needs another temperature.
 fn oven_settings(plan: Plan, work: [Instruction]) -> List<Instruction> {
+  claim every setting in result {
+    setting.start == setting.end
+      and setting.cook < plan.kitchen.cooks.size
+      and every doing in work { are_apart(setting, doing) }
+  }
+
   var settings = List<Instruction>(), heats = Map<Size, Int>(), empty_from = Map<Size, Int>()
   for task in plan.tasks.sorted_by(task => task.start) {
     (some(oven), some(temperature)) = (task.oven, task.step.oven) else continue
@@ -74,6 +130,12 @@ fn oven_settings(plan: Plan, work: [Instruction]) -> List<Instruction> {
 // Returns the last moment to set the oven for `task` at which a cook isn't in the middle of
 // something, and that cook. It's no earlier than `since`, when the oven is first empty.
 fn free_moment(plan: Plan, work: [Instruction], task: Task, since: Int) -> (Size, Time) {
+  claim result.0 == task.cook or result.0 < plan.kitchen.cooks.size
+  claim since <= result.1 <= task.start - plan.kitchen.preheat
+  claim every doing in work {
+    not (doing.cook == result.0 and doing.start < result.1 < doing.end)
+  }
+
   for time in reverse since..task.start - plan.kitchen.preheat + 1 {
     busy = Set.of(work.filter(doing => doing.start < time < doing.end).map(doing => doing.cook))
     if not busy.has(task.cook) { return (task.cook, time) }
@@ -86,5 +148,8 @@ fn free_moment(plan: Plan, work: [Instruction], task: Task, since: Int) -> (Size
 }
 
 pub fn Instruction.when(self) -> Text {
+  claim result.size == if @start == @end { 5 } else { 11 }
+  claim reads_as(result.bytes[..5], @start) and reads_as(result.bytes[result.size - 5..], @end)
+
   if @start == @end { time_text(@start) } else { span_text(@start, @end) }
 }

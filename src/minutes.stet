@@ -79,7 +79,19 @@ pub fn parse_time(text: Str) -> Time? {
   }
 }
 
-pub fn time_text(time: Time) -> Text { "{(time / 60).zero_pad(2)}:{(time % 60).zero_pad(2)}" }
+// Whether a person would read these bytes as this time, on the 24-hour clock.
+pub spec fn reads_as(text: [u8], time: Int) -> Bool {
+  text is [a, b, ':', c, d]
+    and (every digit in [a, b, c, d] { '0' <= digit <= '9' })
+    and c <= '5'
+    and time == ((a - '0') * 10 + (b - '0')) * 60 + (c - '0') * 10 + (d - '0')
+}
+
+pub fn time_text(time: Time) -> Text {
+  claim reads_as(result.bytes, time)
+
+  "{(time / 60).zero_pad(2)}:{(time % 60).zero_pad(2)}"
+}
 
 pub fn span_text(start: Time, end: Time) -> Text { "{time_text(start)}-{time_text(end)}" }
 
