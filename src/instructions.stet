@@ -1,19 +1,32 @@
 // What each cook does, and when. There's an instruction for each stretch of hands-on work.
 part proofs/instructions
 
+import ./equipment { Temperature }
+import ./kitchen { Kitchen }
 import ./minutes { Time, reads_as, span_text, time_text }
-import ./page_rules { all_work_is_listed, is_visit, no_other_work_is_listed }
+import ./page_rules { all_work_is_listed, is_heated_for, is_visit, no_other_work_is_listed }
 import ./plan { Plan, Task }
 import ./rules
 import ./timing { Span }
 
-// Setting an oven takes no time, so it ends when it starts.
-pub data Instruction { cook: Size, start: Time, end: Time, heading: Text, details: List<Text> = [] }
+pub data Dial { oven: Size, temperature: Temperature }
+
+// Setting an oven has a `dial`. It takes no time, so it ends when it starts.
+pub data Instruction {
+  cook: Size,
+  start: Time,
+  end: Time,
+  heading: Text,
+  details: List<Text> = [],
+  dial: Dial? = none,
+}
 
 // They're in order of time.
 pub fn of(plan: Plan) -> List<Instruction> {
   claim all_work_is_listed(plan.tasks, result) and no_other_work_is_listed(plan.tasks, result)
   claim page_rules.lists_can_be_followed(result)
+  claim every task in plan.tasks { is_heated_for(plan.kitchen, task, result) }
+  claim every todo in result { page_rules.says_its_dial(todo) }
   claim every todo in result { todo.cook < plan.kitchen.cooks.size }
 
   var all = visits(plan)
@@ -26,7 +39,7 @@ fn visits(plan: Plan) -> List<Instruction> {
   claim all_work_is_listed(plan.tasks, result) and no_other_work_is_listed(plan.tasks, result)
   claim are_all_apart(result)
   claim every todo in result {
-    todo.start < todo.end and todo.cook < plan.kitchen.cooks.size
+    todo.dial is none and todo.start < todo.end and todo.cook < plan.kitchen.cooks.size
   }
 
   var found = List<Instruction>()
@@ -35,7 +48,7 @@ fn visits(plan: Plan) -> List<Instruction> {
       and no_other_work_is_listed(plan.tasks[..done], found)
     invariant are_all_apart(found)
     invariant every todo in found {
-      todo.start < todo.end and todo.cook < plan.kitchen.cooks.size
+      todo.dial is none and todo.start < todo.end and todo.cook < plan.kitchen.cooks.size
     }
 
     more = for_task(plan, task)
@@ -62,7 +75,7 @@ fn visits(plan: Plan) -> List<Instruction> {
 
 fn for_task(plan: Plan, task: Task) -> List<Instruction> {
   claim result.size == task.step.work.size
-  claim every stretch, todo in result { is_visit(todo, task, stretch) }
+  claim every stretch, todo in result { todo.dial is none and is_visit(todo, task, stretch) }
 
   name = "{plan.recipes[task.dish].title}, step {task.step.number}"
   var found = List<Instruction>()
@@ -102,26 +115,50 @@ fn finishing(task: Task) -> Text {
   if held.is_empty() { "Finish it." } else { "Finish it, and clear {held.join(" and ")}." }
 }
 
+// An oven's latest setting, and when the last of its dishes so far comes out.
+data Oven { heat: Int, set_at: Int, empty_from: Int }
+
 // An oven is set before its first dish, and again whenever the next dish needs another temperature.
 fn oven_settings(plan: Plan, work: [Instruction]) -> List<Instruction> {
-  claim every setting in result {
-    setting.start == setting.end
-      and setting.cook < plan.kitchen.cooks.size
-      and every doing in work { are_apart(setting, doing) }
-  }
+  claim every task in plan.tasks { is_heated_for(plan.kitchen, task, result) }
+  claim every setting in result { is_sound_setting(setting, plan.kitchen, work) }
 
-  var settings = List<Instruction>(), heats = Map<Size, Int>(), empty_from = Map<Size, Int>()
-  for task in plan.tasks.sorted_by(task => task.start) {
-    (some(oven), some(temperature)) = (task.oven, task.step.oven) else continue
-    since = empty_from.get(oven) else plan.kitchen.opens
-    if heats.get(oven) != temperature.tenths_of_fahrenheit() {
-      (cook, time) = free_moment(plan, work, task, since)
-      heading = "Set oven {oven + 1} to {temperature}"
-      settings.push(Instruction { cook, start: time, end: time, heading })
+  tasks = plan.tasks.sorted_by(task => task.start)
+  var settings = List<Instruction>(), ovens = Map<Size, Oven>()
+  for done, task in tasks {
+    invariant every setting in settings { is_sound_setting(setting, plan.kitchen, work) }
+    invariant every setting in settings { setting.dial is some(dial) and ovens.has(dial.oven) }
+    invariant every number, oven in ovens {
+      is_as_set(number, oven, settings) and plan.kitchen.opens <= oven.set_at < oven.empty_from
     }
 
-    heats[oven] = temperature.tenths_of_fahrenheit()
-    empty_from[oven] = max(since, task.end())
+    invariant every _, oven in ovens {
+      every later in tasks[done..] { oven.set_at <= later.start - plan.kitchen.preheat }
+    }
+
+    invariant every earlier in tasks[..done] {
+      is_heated_for(plan.kitchen, earlier, settings) and is_out_by(earlier, ovens)
+    }
+
+    (some(number), some(temperature)) = (task.oven, task.step.oven) else continue
+    heat = temperature.tenths_of_fahrenheit()
+    if edit ovens.get(number) is some(oven) and oven.heat == heat {
+      oven.empty_from = max(oven.empty_from, task.end())
+      continue
+    }
+
+    (cook, time) =
+      free_moment(plan, work, task, since: ovens.get(number)?.empty_from else plan.kitchen.opens)
+    heading = "Set oven {number + 1} to {temperature}"
+    settings.push(Instruction {
+      cook,
+      start: time,
+      end: time,
+      heading,
+      dial: Dial { oven: number, temperature },
+    })
+
+    ovens[number] = Oven { heat, set_at: time, empty_from: task.end() }
   }
 
   settings

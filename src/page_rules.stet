@@ -1,7 +1,9 @@
 // What the cooks' instructions have to say, stated for the prover. None of this runs.
-import ./instructions { Instruction }
+import ./instructions { Dial, Instruction }
+import ./kitchen { Kitchen }
 import ./minutes { Time, time_text }
 import ./plan { Task }
+import ./rules { is_same_heat }
 
 // What a cook is told who leaves a step to wait.
 fn come_back_line(time: Time) -> Text { "(Waiting. Come back at {time_text(time)}.)" }
@@ -34,10 +36,9 @@ pub spec fn all_work_is_listed(tasks: [Task], todos: [Instruction]) -> Bool {
   }
 }
 
-// Setting an oven takes no time.
 pub spec fn no_other_work_is_listed(tasks: [Task], todos: [Instruction]) -> Bool {
   every todo in todos {
-    todo.start == todo.end or any task in tasks {
+    (todo.dial is not none and todo.start == todo.end) or any task in tasks {
       any stretch in 0..task.step.work.size { is_visit(todo, task, stretch) }
     }
   }
@@ -49,5 +50,31 @@ pub spec fn lists_can_be_followed(todos: [Instruction]) -> Bool {
     every j, b in todos {
       if i < j and a.cook == b.cook { a.end <= b.start }
     }
+  }
+}
+
+fn dial_line(dial: Dial) -> Text {
+  "Set oven {dial.oven + 1} to {dial.temperature.degrees}°{if dial.temperature.scale is :celsius { "C" } else { "F" }}"
+}
+
+pub spec fn says_its_dial(todo: Instruction) -> Bool {
+  if todo.dial is some(dial) { todo.heading == dial_line(dial) } else { true }
+}
+
+// A cook is told to set the task's oven, after opening and in time for it to heat. From then until
+// the dish comes out, that one included, every setting of the oven is for the dish's temperature.
+pub spec fn is_heated_for(kitchen: Kitchen, task: Task, todos: [Instruction]) -> Bool {
+  heat = task.step.oven else return true
+  any setting in todos {
+    setting.dial is some(dial)
+      and task.oven == dial.oven
+      and kitchen.opens <= setting.start <= task.start - kitchen.preheat
+      and every todo in todos {
+        if todo.dial is some(other)
+            and other.oven == dial.oven
+            and setting.start <= todo.start < task.start + task.step.minutes {
+          is_same_heat(other.temperature, heat)
+        }
+      }
   }
 }

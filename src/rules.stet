@@ -54,7 +54,7 @@ spec fn is_only_task_at(tasks: [Task], index: Int, minute: Int) -> Bool {
   }
 }
 
-spec fn is_same_heat(a: Temperature, b: Temperature) -> Bool {
+pub spec fn is_same_heat(a: Temperature, b: Temperature) -> Bool {
   match (a.scale, b.scale) {
     (:celsius, :fahrenheit) => 9 * a.degrees == 5 * (b.degrees - 32)
     (:fahrenheit, :celsius) => 9 * b.degrees == 5 * (a.degrees - 32)
