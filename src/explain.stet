@@ -13,6 +13,8 @@ const not_every_way =
 
 // If the dish is in its own way, what went wrong is true only of the way that was tried.
 pub fn sentences(misfit: Misfit, scene: Scene, is_in_own_way: Bool) -> List<Text> {
+  claim result.size > 0
+
   var found = what_went_wrong(misfit, scene)
   if is_in_own_way { found.push(not_every_way) }
   found

@@ -7,6 +7,10 @@ import ./recipe { Recipe, Step }
 
 // Books the dish and returns its tasks in the order of its steps, or leaves the board as it was.
 pub fn fit(edit board: Board, dish: Size, recipe: Recipe, flow: Flow) -> List<Task> fails Misfit {
+  claim if succeeds {
+    result.size == recipe.steps.size and result.all(task => task.dish == dish)
+  }
+
   if misfit.of_dish_alone(board.kitchen, recipe, flow) is some(reason) { fail reason }
   fit_in_order(edit board, dish, recipe, flow, longest_first(flow)) catch _ {
     by_keeping = perishable_first(flow, index => recipe.steps[index].keeps)
@@ -37,6 +41,10 @@ fn fit_in_order(
   order: [Size],
   is_booking: Bool = true,
 ) -> List<Task> fails Misfit {
+  claim if succeeds {
+    result.size == recipe.steps.size and result.all(task => task.dish == dish)
+  }
+
   var attempt = Attempt {
     dish,
     recipe,
@@ -114,6 +122,10 @@ type Attempt {
   brought_forward: Map<Size, (Overstay, Clash?)>,
   worst: List<Holdup?>,
 }
+  claim @tasks.size == @recipe.steps.size
+  claim every slot in @tasks {
+    if slot is some(task) { task.dish == @dish }
+  }
 
 fn Attempt.task(self, index: Size) -> read Task {
   @tasks[index] else panic("a step is placed after those that follow it")

@@ -6,7 +6,7 @@ import ./source { Line, Mistake }
 import ./step_rules
 import ./timing { Lasting, Part, Span, Timing }
 
-pub data Recipe { title: Text, steps: List<Step> }
+pub data Recipe { title: Text, steps: List<Step> } where steps.size > 0
 
 pub type Step {
   pub number: Int,
