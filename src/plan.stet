@@ -130,17 +130,22 @@ fn check_order(tasks: [Task]) -> Bool {
   }))
 }
 
+// Whether other steps take all of this one's food, so that none of it waits for the van.
+pub fn is_used_up(maker: Task, tasks: [Task]) -> Bool {
+  claim result == rules.is_used_up(maker, tasks)
+
+  not maker.step.makes.is_empty() and maker.step.makes.all(name => {
+    tasks.any(user => user.dish == maker.dish and user.step.uses.has(name))
+  })
+}
+
 fn check_holding(kitchen: Kitchen, tasks: [Task]) -> Bool {
   claim if result { rules.nothing_is_held_too_long(kitchen, tasks) }
 
   tasks.all(maker => {
     keeps = maker.step.keeps else return true
     spoils = maker.end() + keeps
-    is_used_up = not maker.step.makes.is_empty() and maker.step.makes.all(name => {
-      tasks.any(user => user.dish == maker.dish and user.step.uses.has(name))
-    })
-
-    (is_used_up or kitchen.van <= spoils) and tasks.all(user => {
+    (is_used_up(maker, tasks) or kitchen.van <= spoils) and tasks.all(user => {
       user.dish != maker.dish or maker.step.makes.all(name => {
         delay = user.step.uses.get(name) else return true
         user.start + delay <= spoils

@@ -1,12 +1,12 @@
 // The printed plan. What was left out comes first, so that nobody misses it.
 import unicode
 import unicode/wrapping
-import ./flow { Flow }
 import ./instructions { Instruction }
 import ./minutes { length_text, span_text, time_text }
 import ./plan { Plan, Task }
 import ./remedies
 import ./schedule { Schedule }
+import ./waits
 
 const page_width = 80
 
@@ -63,21 +63,22 @@ fn dish_summary(plan: Plan, dish: Size) -> Text {
   tasks = plan.tasks.filter(task => task.dish == dish)
   start = tasks.map(task => task.start).min() else panic("the dish is in the plan")
   end = tasks.map(task => task.end()).max() else panic("the dish is in the plan")
-  flow = Flow.new(plan.recipes[dish], plan.kitchen.preheat)
-  var notes = List<Text>()
-  for index, task in tasks {
+  var notes = List<Text>(), has_limit_for_van = false
+  for index, task in plan.tasks {
+    if task.dish != dish { continue }
     keeps = task.step.keeps else continue
-    (until, user) = flow.steps[index].end_of_wait(plan.kitchen.van, later => tasks[later].start)
-    what = if user is some(later) { "step {later + 1}" } else { "the van" }
-    waits = length_text(until - task.end())
+    wait = waits.after(plan, index)
+    if wait.user is none { has_limit_for_van = true }
+    what = if wait.user is some(step) { "step {step}" } else { "the van" }
     notes.push(
-      "After step {index + 1} it waits {waits} for {what}, and keeps {length_text(keeps)}."
+      "After step {task.step.number} it waits {length_text(wait.minutes)} for {what}, and keeps {length_text(keeps)}."
     )
   }
 
-  if flow.keeps_for_van is none {
-    waits = length_text(plan.kitchen.van - end)
-    notes.push("It waits {waits} for the van, with no holding time stated.")
+  if not has_limit_for_van {
+    notes.push(
+      "It waits {length_text(plan.kitchen.van - end)} for the van, with no holding time stated."
+    )
   }
 
   entry(span_text(start, end), plan.recipes[dish].title, notes)

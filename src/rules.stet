@@ -94,14 +94,14 @@ pub spec fn steps_are_in_order(tasks: [Task]) -> Bool {
 }
 
 // A step's food goes to the van unless all of it is named, and used by other steps.
-spec fn is_used_up(maker: Task, tasks: [Task]) -> Bool {
+pub spec fn is_used_up(maker: Task, tasks: [Task]) -> Bool {
   maker.step.makes.size > 0 and every name in maker.step.makes {
     any user in tasks { user.dish == maker.dish and user.step.uses.has(name) }
   }
 }
 
 // Whatever `user` takes from `maker` has gone in by this minute.
-spec fn is_added_by(maker: Task, user: Task, minute: Int) -> Bool {
+pub spec fn is_added_by(maker: Task, user: Task, minute: Int) -> Bool {
   every name in maker.step.makes {
     if user.step.uses.has(name) { user.start + user.step.uses[name] <= minute }
   }
@@ -117,12 +117,18 @@ pub spec fn nothing_is_held_too_long(kitchen: Kitchen, tasks: [Task]) -> Bool {
   }
 }
 
+spec fn adds_result(maker: Task, user: Task, mark: Int) -> Bool {
+  user.dish == maker.dish
+    and user.step.written.get(mark) is some(:uses(name))
+    and maker.step.makes.has(name)
+}
+
 // The same harm from the cook's side: wherever they read that a result goes in, it's still good.
 pub spec fn no_mark_is_too_late(tasks: [Task]) -> Bool {
   every maker in tasks {
     every user in tasks {
-      every mark, part in user.step.written {
-        if user.dish == maker.dish and part is :uses(name) and maker.step.makes.has(name) {
+      every mark in 0..user.step.written.size {
+        if adds_result(maker, user, mark) {
           end_of(maker) <= time_of_mark(user, mark)
             and if maker.step.keeps is some(keeps) {
               time_of_mark(user, mark) <= end_of(maker) + keeps
@@ -131,6 +137,32 @@ pub spec fn no_mark_is_too_late(tasks: [Task]) -> Bool {
       }
     }
   }
+}
+
+// The last of the maker's food is taken this many minutes after it's made: at a mark in the step
+// with this number, or by the van if that's none.
+pub spec fn is_true_wait(
+  kitchen: Kitchen,
+  tasks: [Task],
+  maker: Task,
+  minutes: Int,
+  step: Int?,
+) -> Bool {
+  until = end_of(maker) + minutes
+  (every user in tasks {
+    every mark in 0..user.step.written.size {
+      if adds_result(maker, user, mark) { time_of_mark(user, mark) <= until }
+    }
+  })
+    and if is_used_up(maker, tasks) {
+      any user in tasks {
+        step == user.step.number and any mark in 0..user.step.written.size {
+          adds_result(maker, user, mark) and time_of_mark(user, mark) == until
+        }
+      }
+    } else {
+      step is none and until == kitchen.van
+    }
 }
 
 pub spec fn is_within_hours(kitchen: Kitchen, tasks: [Task]) -> Bool {

@@ -1,0 +1,46 @@
+// How long a planned step's food waits, for the page to print.
+import ./plan { Plan, Task, is_used_up }
+import ./rules
+
+// `user` is the number of the step where the last of the food goes in, or none for the van.
+pub data Wait { minutes: Int, user: Int? }
+
+pub fn after(plan: Plan, index: Size) -> Wait {
+  require index < plan.tasks.size
+  claim rules.is_true_wait(plan.kitchen, plan.tasks, plan.tasks[index], result.minutes, result.user)
+  claim result.minutes >= 0
+  claim if plan.tasks[index].step.keeps is some(keeps) { result.minutes <= keeps }
+
+  maker = plan.tasks[index]
+  if not is_used_up(maker, plan.tasks) {
+    return Wait { minutes: plan.kitchen.van - maker.end(), user: none }
+  }
+
+  last_use(maker, plan.tasks) else panic("food that's used up has a user")
+}
+
+spec fn is_use(wait: Wait, maker: Task, user: Task) -> Bool {
+  user.dish == maker.dish and wait.user == user.step.number and any name in maker.step.makes {
+    user.step.uses.has(name) and user.start + user.step.uses[name] == maker.end() + wait.minutes
+  }
+}
+
+fn last_use(maker: Task, tasks: [Task]) -> Wait? {
+  claim if result is some(wait) {
+    any user in tasks { is_use(wait, maker, user) }
+  }
+
+  claim if result is some(wait) {
+    every user in tasks {
+      if user.dish == maker.dish { rules.is_added_by(maker, user, maker.end() + wait.minutes) }
+    }
+  }
+
+  uses = tasks.filter_map(user => {
+    if user.dish != maker.dish { return none }
+    delay = try maker.step.makes.filter_map(name => user.step.uses.get(name)).max()
+    Wait { minutes: user.start + delay - maker.end(), user: user.step.number }
+  })
+
+  uses.max_by(wait => wait.minutes)
+}
