@@ -34,9 +34,57 @@ pub fn Board.earliest_start(self, step: Step) -> Int {
   @kitchen.opens + if step.oven is none { 0 } else { @kitchen.preheat }
 }
 
+spec fn Cook.has_time_for(self, step: Step, start: Int) -> Bool {
+  every span in step.work {
+    every minute in start + span.start..start + span.end { @tasks_at.get(minute) == 0 }
+  }
+}
+
+spec fn Board.has_tools_for(self, kind: Str, step: Step, start: Int) -> Bool {
+  @free_tools.get(kind) is some(free) and every minute in start..start + step.minutes {
+    free.get(minute) is some(count)
+      and count >= step.tools.sum(needed => if needed.kind == kind { needed.count } else { 0 })
+  }
+}
+
+spec fn Board.can_bake_in(
+  self,
+  oven: [OvenMinute],
+  step: Step,
+  temperature: Temperature,
+  start: Int,
+) -> Bool {
+  every minute in start - @kitchen.preheat..start + step.minutes {
+    oven.get(minute) is some(state)
+      and (state.bookings <= 0 or state.heat == temperature.tenths_of_fahrenheit())
+      and (minute < start or state.dishes < @kitchen.racks)
+  }
+}
+
+spec fn Board.has_oven_for(self, step: Step, temperature: Temperature, start: Int) -> Bool {
+  @ovens.size < @kitchen.ovens
+    or any oven in @ovens { @can_bake_in(oven, step, temperature, start) }
+}
+
+// Whether the board shows some cook, enough of each tool and some oven free for the step at this
+// time.
+pub spec fn Board.has_room(self, step: Step, start: Int) -> Bool {
+  (any cook in @cooks { cook.has_time_for(step, start) })
+    and (every needed in step.tools { @has_tools_for(needed.kind, step, start) })
+    and if step.oven is some(temperature) { @has_oven_for(step, temperature, start) } else { true }
+}
+
 // Finds the latest time at which the step has a cook and all that it needs, and ends by `deadline`.
 pub fn Board.latest_task(self, dish: Size, step: Step, deadline: Int, usual_cook: Size?) -> Task? {
   require deadline <= @kitchen.van
+  claim if result is some(task) {
+    @earliest_start(step) <= task.start <= deadline - step.minutes and @has_room(step, task.start)
+  }
+
+  // If there's room, it's found, and no later time has any.
+  claim every start in @earliest_start(step)..=deadline - step.minutes {
+    if @has_room(step, start) { result is some(task) and start <= task.start }
+  }
 
   for start in reverse @earliest_start(step)..deadline - step.minutes + 1 {
     cook = @free_cook(step, start, usual_cook) else continue
@@ -57,6 +105,8 @@ pub type Obstacle = cooks | oven | tool(Tools)
 
 // Returns all that stops the step from starting at this time.
 pub fn Board.obstacles(self, step: Step, start: Time) -> List<Obstacle> {
+  claim (result.size == 0) == @has_room(step, start)
+
   var found = List<Obstacle>()
   if step.oven is some(temperature) and @free_oven(step, temperature, start) is none {
     found.push(:oven)
@@ -72,6 +122,8 @@ pub fn Board.obstacles(self, step: Step, start: Time) -> List<Obstacle> {
 
 // A dish stays with its usual cook if they're free, and otherwise goes to whoever has least to do.
 fn Board.free_cook(self, step: Step, start: Time, usual: Size?) -> Size? {
+  claim (result is not none) == any cook in @cooks { cook.has_time_for(step, start) }
+
   if usual is some(number) and @cooks[number].is_free(step, start) { return number }
   var best: Size? = none
   for number, cook in @cooks {
@@ -83,10 +135,14 @@ fn Board.free_cook(self, step: Step, start: Time, usual: Size?) -> Size? {
 }
 
 fn Cook.is_free(self, step: Step, start: Time) -> Bool {
+  claim result == @has_time_for(step, start)
+
   step.work.all(span => @tasks_at[start + span.start..start + span.end].all(tasks => tasks == 0))
 }
 
 fn Board.has_free(self, kind: Str, step: Step, start: Time) -> Bool {
+  claim result == @has_tools_for(kind, step, start)
+
   free = @free_tools.get(kind) else return false
   needed = step.count_of(kind)
   free[start..start + step.minutes].all(count => count >= needed)
@@ -94,9 +150,16 @@ fn Board.has_free(self, kind: Str, step: Step, start: Time) -> Bool {
 
 // Prefers the oven that's already at this temperature for longest, to leave others free to differ.
 fn Board.free_oven(self, step: Step, temperature: Temperature, start: Time) -> Size? {
+  claim (result is not none) == @has_oven_for(step, temperature, start)
+
   heat = temperature.tenths_of_fahrenheit()
   var best: Size? = none, most_shared = -1
   for number, oven in @ovens {
+    invariant if best is none {
+      most_shared == -1
+        and every tried in 0..number { not @can_bake_in(@ovens[tried], step, temperature, start) }
+    }
+
     booked = oven[start - @kitchen.preheat..start + step.minutes]
     if booked.any(minute => minute.bookings > 0 and minute.heat != heat) { continue }
     if booked[@kitchen.preheat..].any(minute => minute.dishes >= @kitchen.racks) { continue }
