@@ -7,6 +7,7 @@ import ./recipe { Recipe, Step }
 
 // Books the dish and returns its tasks in the order of its steps, or leaves the board as it was.
 pub fn fit(edit board: Board, dish: Size, recipe: Recipe, flow: Flow) -> List<Task> fails Misfit {
+  proved require flow.is_of(recipe, board.kitchen.preheat)
   claim if succeeds {
     result.size == recipe.steps.size and result.all(task => task.dish == dish)
   }

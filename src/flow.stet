@@ -1,5 +1,6 @@
 // How a recipe's steps depend on each other. Steps are named by their index, and a step only ever
 // depends on ones that are written before it.
+import ./dish_rules { is_in_order, is_used_up, must_follow }
 import ./minutes { Minutes }
 import ./recipe { Recipe, Step }
 
@@ -16,11 +17,54 @@ pub data Links {
 // `keeps_for_van` is the shortest holding time of any food that waits for the van.
 pub data Flow { steps: List<Links>, keeps_for_van: Minutes? }
 
+// The recipe really has each of step `index`'s links.
+pub spec fn Links.are_true(self, recipe: Recipe, index: Int) -> Bool {
+  step = recipe.steps.get(index) else return false
+  @goes_to_van == not is_used_up(step, recipe)
+    and (every later in @next {
+      later < recipe.steps.size and must_follow(step, recipe.steps[later])
+    })
+    and every user in @users {
+      user.step < recipe.steps.size
+        and any name in step.makes { recipe.steps[user.step].uses.get(name) == user.delay }
+    }
+}
+
+spec fn ends_no_sooner(recipe: Recipe, preheat: Int, index: Int, minutes: Int) -> Bool {
+  0 <= index < recipe.steps.size and every starts: List<Int> {
+    every opens: Int {
+      if is_in_order(recipe, opens, preheat, starts) {
+        starts[index] + recipe.steps[index].minutes >= opens + minutes
+      }
+    }
+  }
+}
+
+pub spec fn Flow.is_of(self, recipe: Recipe, preheat: Int) -> Bool {
+  @steps.size == recipe.steps.size and every index, links in @steps {
+    links.are_true(recipe, index) and ends_no_sooner(recipe, preheat, index, links.earliest_end)
+  }
+}
+
 pub fn Flow.new(recipe: Recipe, preheat: Minutes) -> Flow {
+  claim result.is_of(recipe, preheat)
+
   var steps = List<Links>()
   for index, step in recipe.steps {
+    invariant steps.size == index
+    invariant every at, links in steps {
+      links.are_true(recipe, at) and ends_no_sooner(recipe, preheat, at, links.earliest_end)
+    }
+
     var earliest_start: Int = if step.oven is none { 0 } else { preheat }
     for earlier in 0..index {
+      invariant steps.size == index
+      invariant every at, links in steps {
+        links.are_true(recipe, at) and ends_no_sooner(recipe, preheat, at, links.earliest_end)
+      }
+
+      invariant ends_no_sooner(recipe, preheat, index, earliest_start + step.minutes)
+
       before = recipe.steps[earlier]
       delay = before.makes.filter_map(name => step.uses.get(name)).max()
       if delay is some(minutes) {
@@ -46,6 +90,8 @@ pub fn Flow.new(recipe: Recipe, preheat: Minutes) -> Flow {
 }
 
 fn goes_to_van(step: Step, recipe: Recipe) -> Bool {
+  claim result == not is_used_up(step, recipe)
+
   step.makes.is_empty() or step.makes.any(name => not recipe.steps.any(user => user.uses.has(name)))
 }
 

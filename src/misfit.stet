@@ -1,5 +1,8 @@
 // Why a dish was left out. Steps are named by their index.
 import ./board { Obstacle }
+import ./dish_rules {
+  cannot_keep, has_equipment, is_in_order, is_in_time, must_follow, takes_at_least,
+}
 import ./flow { Flow }
 import ./kitchen { Kitchen }
 import ./minutes { Time }
@@ -26,6 +29,17 @@ pub type Misfit =
 
 // Returns a reason that no plan at all could have this dish, even with the kitchen to itself.
 pub fn of_dish_alone(kitchen: Kitchen, recipe: Recipe, flow: Flow) -> Misfit? {
+  proved require flow.is_of(recipe, kitchen.preheat)
+  claim match result {
+    none => true
+    some(:lacks_oven(step) | :lacks_tool(step, _, _, _)) =>
+      step < recipe.steps.size and not has_equipment(kitchen, recipe.steps[step])
+    some(:cannot_keep(_) | :used_too_late(_)) => cannot_keep(recipe)
+    some(:too_long(minutes)) =>
+      minutes > kitchen.van - kitchen.opens and takes_at_least(recipe, kitchen.preheat, minutes)
+    some(_) => false
+  }
+
   for index, step in recipe.steps {
     if step.oven is not none and kitchen.ovens == 0 { return :lacks_oven(index) }
     for tools in step.tools {
@@ -41,16 +55,46 @@ pub fn of_dish_alone(kitchen: Kitchen, recipe: Recipe, flow: Flow) -> Misfit? {
   if flow.minutes() > kitchen.van - kitchen.opens { :too_long(flow.minutes()) } else { none }
 }
 
+spec fn are_least(recipe: Recipe, step: Size, gaps: Map<Size, Int>, van_gap: Int) -> Bool {
+  step < recipe.steps.size and every starts: List<Int> {
+    every opens: Int {
+      every van: Int {
+        if is_in_order(recipe, opens, 0, starts) and is_in_time(recipe, van, starts) {
+          end = starts[step] + recipe.steps[step].minutes
+          van >= end + van_gap
+            and every later, gap in gaps { later < starts.size and starts[later] >= end + gap }
+        }
+      }
+    }
+  }
+}
+
 // Finds whether the recipe by itself keeps this step's food waiting past its holding time.
 fn built_in_overstay(recipe: Recipe, flow: Flow, step: Size) -> Misfit? {
+  proved require flow.steps.size == recipe.steps.size
+    and every index, links in flow.steps { links.are_true(recipe, index) }
+  claim if result is some(reason) {
+    reason is :cannot_keep(_) | :used_too_late(_) and cannot_keep(recipe)
+  }
+
   keeps = try recipe.steps[step].keeps
 
   // How soon after this step's end each step that follows it can start, and the van can leave.
   var gaps = Map.of(flow.steps[step].next, later => (later, 0)), van_gap = 0
   for index in step + 1..recipe.steps.size {
+    invariant are_least(recipe, step, gaps, van_gap)
+    invariant every _, gap in gaps { gap >= 0 }
+
     end = (gaps.get(index) else continue) + recipe.steps[index].minutes
     van_gap = max(van_gap, end)
-    for later in flow.steps[index].next { gaps[later] = max(gaps.get(later) else 0, end) }
+    for later in flow.steps[index].next {
+      invariant are_least(recipe, step, gaps, van_gap)
+      invariant gaps.has(index) and end <= gaps[index] + recipe.steps[index].minutes and end >= 0
+      invariant every _, gap in gaps { gap >= 0 }
+
+      prove later < recipe.steps.size and must_follow(recipe.steps[index], recipe.steps[later])
+      gaps[later] = max(gaps.get(later) else 0, end)
+    }
   }
 
   (waits, user) = flow.steps[step].end_of_wait(van_gap, later => gaps[later])
