@@ -46,6 +46,19 @@ pub fn Plan.of(take kitchen: Kitchen, take recipes: List<Recipe>, take tasks: Li
     result.kitchen == old kitchen and result.recipes == old recipes and result.tasks == old tasks
   }
 
+  // A plan that keeps the rules is never refused.
+  claim if fails {
+    not (rules.dishes_are_whole(old recipes, old tasks)
+      and rules.is_within_hours(old kitchen, old tasks)
+      and rules.needs_only_what_exists(old kitchen, old tasks)
+      and rules.no_cook_does_two_things(old tasks)
+      and rules.ovens_have_one_temperature(old kitchen, old tasks)
+      and rules.steps_are_in_order(old tasks)
+      and rules.nothing_is_held_too_long(old kitchen, old tasks)
+      and rules.has_enough_tools(old kitchen, old tasks)
+      and rules.has_enough_racks(old kitchen, old tasks))
+  }
+
   if not check_whole_dishes(recipes, tasks) { fail BrokenRule.whole_dishes }
   if not check_hours(kitchen, tasks) { fail BrokenRule.hours }
   if not check_missing(kitchen, tasks) { fail BrokenRule.missing }
@@ -62,7 +75,7 @@ pub fn Plan.of(take kitchen: Kitchen, take recipes: List<Recipe>, take tasks: Li
 pub fn Plan.has_dish(self, dish: Size) -> Bool { @tasks.any(task => task.dish == dish) }
 
 fn check_whole_dishes(recipes: [Recipe], tasks: [Task]) -> Bool {
-  claim if result { rules.dishes_are_whole(recipes, tasks) }
+  claim result == rules.dishes_are_whole(recipes, tasks)
 
   if tasks.any(task => task.dish >= recipes.size) { return false }
   for dish, recipe in recipes {
@@ -74,7 +87,7 @@ fn check_whole_dishes(recipes: [Recipe], tasks: [Task]) -> Bool {
 }
 
 fn check_hours(kitchen: Kitchen, tasks: [Task]) -> Bool {
-  claim if result { rules.is_within_hours(kitchen, tasks) }
+  claim result == rules.is_within_hours(kitchen, tasks)
 
   tasks.all(task => {
     preheat = if task.step.oven is none { 0 } else { kitchen.preheat }
@@ -83,7 +96,7 @@ fn check_hours(kitchen: Kitchen, tasks: [Task]) -> Bool {
 }
 
 fn check_missing(kitchen: Kitchen, tasks: [Task]) -> Bool {
-  claim if result { rules.needs_only_what_exists(kitchen, tasks) }
+  claim result == rules.needs_only_what_exists(kitchen, tasks)
 
   tasks.all(task => {
     has_oven = if task.oven is some(oven) { oven < kitchen.ovens } else { task.step.oven is none }
@@ -93,7 +106,7 @@ fn check_missing(kitchen: Kitchen, tasks: [Task]) -> Bool {
 }
 
 fn check_hands(tasks: [Task]) -> Bool {
-  claim if result { rules.no_cook_does_two_things(tasks) }
+  claim result == rules.no_cook_does_two_things(tasks)
 
   every i, a in tasks {
     every j, b in tasks { i == j or a.cook != b.cook or work_is_apart(a, b) }
@@ -101,13 +114,37 @@ fn check_hands(tasks: [Task]) -> Bool {
 }
 
 fn work_is_apart(a: Task, b: Task) -> Bool {
+  claim result == every minute: Int {
+    not (rules.is_active_at(a, minute) and rules.is_active_at(b, minute))
+  }
+
+  // Two stretches that overlap share the minute at which the later one begins.
+  prove every x in a.step.work {
+    every y in b.step.work {
+      minute = max(a.start + x.start, b.start + y.start)
+      if minute < min(a.start + x.end, b.start + y.end) {
+        rules.is_active_at(a, minute) and rules.is_active_at(b, minute)
+      }
+    }
+  }
+
   a.step.work.all(x => b.step.work.all(y => {
     a.start + x.end <= b.start + y.start or b.start + y.end <= a.start + x.start
   }))
 }
 
 fn check_heat(kitchen: Kitchen, tasks: [Task]) -> Bool {
-  claim if result { rules.ovens_have_one_temperature(kitchen, tasks) }
+  claim result == rules.ovens_have_one_temperature(kitchen, tasks)
+
+  // Two bakes that are too close both have the oven when it begins to heat for the later one.
+  prove every a in tasks {
+    every b in tasks {
+      minute = max(a.start, b.start) - kitchen.preheat
+      if minute < min(a.end(), b.end()) {
+        rules.sets_oven_at(kitchen, a, minute) and rules.sets_oven_at(kitchen, b, minute)
+      }
+    }
+  }
 
   tasks.all(a => tasks.all(b => {
     (some(a_heat), some(b_heat)) = (a.step.oven, b.step.oven) else return true
@@ -123,7 +160,7 @@ fn feeds(maker: Task, user: Task) -> Bool {
 }
 
 fn check_order(tasks: [Task]) -> Bool {
-  claim if result { rules.steps_are_in_order(tasks) }
+  claim result == rules.steps_are_in_order(tasks)
 
   tasks.all(a => tasks.all(b => {
     a.dish != b.dish or a.end() <= b.start or (a.step.stage >= b.step.stage and not feeds(a, b))
@@ -140,7 +177,7 @@ pub fn is_used_up(maker: Task, tasks: [Task]) -> Bool {
 }
 
 fn check_holding(kitchen: Kitchen, tasks: [Task]) -> Bool {
-  claim if result { rules.nothing_is_held_too_long(kitchen, tasks) }
+  claim result == rules.nothing_is_held_too_long(kitchen, tasks)
 
   tasks.all(maker => {
     keeps = maker.step.keeps else return true
@@ -155,7 +192,7 @@ fn check_holding(kitchen: Kitchen, tasks: [Task]) -> Bool {
 }
 
 fn check_tools(kitchen: Kitchen, tasks: [Task]) -> Bool {
-  claim if result { rules.has_enough_tools(kitchen, tasks) }
+  claim result == rules.has_enough_tools(kitchen, tasks)
 
   kitchen.tools.all(owned => {
     every minute in kitchen.opens..kitchen.van {
@@ -171,7 +208,7 @@ fn count_in_use(tasks: [Task], kind: Str, minute: Int) -> Int {
 }
 
 fn check_racks(kitchen: Kitchen, tasks: [Task]) -> Bool {
-  claim if result { rules.has_enough_racks(kitchen, tasks) }
+  claim result == rules.has_enough_racks(kitchen, tasks)
 
   tasks.all(task => {
     task.oven is none or every minute in task.start..task.end() {

@@ -63,7 +63,7 @@ pub spec fn is_same_heat(a: Temperature, b: Temperature) -> Bool {
 }
 
 // An oven is given over to a task's temperature from when it starts to heat.
-spec fn sets_oven_at(kitchen: Kitchen, task: Task, minute: Int) -> Bool {
+pub spec fn sets_oven_at(kitchen: Kitchen, task: Task, minute: Int) -> Bool {
   task.start - kitchen.preheat <= minute < end_of(task)
 }
 
@@ -177,6 +177,7 @@ pub spec fn needs_only_what_exists(kitchen: Kitchen, tasks: [Task]) -> Bool {
   every task in tasks {
     task.cook < kitchen.cooks.size
       and (if task.step.oven is not none { task.oven is some(oven) and oven < kitchen.ovens })
+      and (if task.oven is some(oven) { oven < kitchen.ovens })
       and every needed in task.step.tools {
         any owned in kitchen.tools { owned.kind == needed.kind }
       }
