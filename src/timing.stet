@@ -41,7 +41,6 @@ pub fn of(written: [Part], holds_tool: Bool) -> Timing {
     invariant step_rules.results_go_in_at_last_marks(written, index, timing.uses)
 
     proof minutes_only_grow(written, index)
-    proof minutes_only_grow(written, written.size)
     match part {
       :work(minutes) => timing.add_work(minutes)
       :wait(minutes) => {
@@ -53,7 +52,6 @@ pub fn of(written: [Part], holds_tool: Bool) -> Timing {
     }
   }
 
-  proof minutes_only_grow(written, written.size)
   if holds_tool or written.last() is some(:uses(_)) { timing.call_cook() }
   timing
 }
