@@ -53,3 +53,23 @@ test "releasing a task frees all that it took" {
   board.release(task)
   expect board.add("[work: 110 min] [tool: oven at 200F] [tool: 2 burners]")?.start == 10
 }
+
+test "an oven takes as many dishes as it has racks" {
+  var board = Board.new(Kitchen { ..small_kitchen("Ana, Ben, Cy, Di"), racks: 3 })
+  starts = List.filled_by(4, _ => board.add("[work: 20 min] [tool: oven at 350F]")?.start)
+  expect starts == [100, 100, 100, 80]
+}
+
+test "a dish joins the oven that's already at its temperature, and leaves an idle one free" {
+  var board = Board.new(small_kitchen("Ana, Ben, Cy", "2 ovens"))
+  expect board.add("[work: 20 min] [tool: oven at 425F]")?.oven == 0
+  expect board.add("[work: 90 min] [tool: oven at 350F]")?.oven == 1
+  expect board.add("[work: 20 min] [tool: oven at 350F]", 60)?.oven == 1
+}
+
+test "a task that's released no longer counts as its cook's work" {
+  var board = Board.new(small_kitchen("Ana, Ben"))
+  task = board.add("[work: 30 min]") else panic("it fits")
+  board.release(task)
+  expect board.add("[work: 1 min]")?.cook == task.cook
+}

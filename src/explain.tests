@@ -120,3 +120,14 @@ test "a dish that a cleverer plan would fit isn't said to be impossible" {
 
   expect Plan.of(small_kitchen("Ana"), recipes, tasks) succeeds
 }
+
+test "a dish that takes a tool only as the step ends isn't named" {
+  dishes = [
+    "[work: 10 min] [tool: burner] [keeps: 0 min]",
+    "[work: 20 min] [tool: burner] [keeps: 10 min]",
+    "[work: 5 min] [tool: burner] [keeps: 11 min] / [work: 10 min]",
+  ]
+  expect why("Ana, Ben", dishes, "1 burner")
+    == "After step 1 it would wait 30 min for the van, and it keeps only 11 min."
+      + " Step 1 can't be done at 01:45-01:50, because it can't get the burner (in use for Dish 2)."
+}

@@ -38,3 +38,8 @@ test "nobody is interrupted to set an oven" {
   expect settings("Ana", [dish]) == ["01:10 | Ana | Set oven 1 to 350°F"]
   expect settings("Ana, Ben", [dish]) == ["01:30 | Ben | Set oven 1 to 350°F"]
 }
+
+test "an oven is set by its dish's cook, if they're free" {
+  dishes = ["[work: 20 min] [keeps: 0 min]", "[wait: 18 min] [tool: oven at 350F]"]
+  expect settings("Ana, Ben", dishes) == ["01:30 | Ben | Set oven 1 to 350°F"]
+}

@@ -505,3 +505,31 @@ test "no minute is added where a result already has work beside it" with scenari
     """
   expect_for_one_cook([pudding], CommandResult { stdout: expected })
 }
+
+test "batches of one recipe are told apart, whether they fit or not" with scenarios {
+  rice = "Rice\nFry it for [work: 60 minutes]."
+  expected = """
+    INCOMPLETE plan for the van at 11:30: 2 of 3 dishes.
+
+    LEFT OUT
+      Rice (3)
+        There's no time for step 1 after the kitchen opens at 09:00.
+        Step 1 can't be done at 10:30-11:30, because no cook is free (busy with
+        Rice).
+        It would fit with 1 more cook, or with the kitchen open from 08:30.
+
+    DISHES
+      10:30-11:30  Rice
+                     It waits 0 min for the van, with no holding time stated.
+      09:30-10:30  Rice (2)
+                     It waits 1 h for the van, with no holding time stated.
+
+    FOR Ana: 2 h hands-on
+      09:30-10:30  Rice (2), step 1
+                     Fry it for 60 minutes.
+      10:30-11:30  Rice, step 1
+                     Fry it for 60 minutes.
+
+    """
+  expect_for_one_cook([rice, rice, rice], CommandResult { exit_code: 1, stdout: expected })
+}

@@ -33,3 +33,10 @@ test "a change isn't offered if it would cost a dish that's planned now" {
     "[work: 20 min] [keeps: 0 min] [tool: wok]",
   ]) == ["", ""]
 }
+
+test "opening is tried up to 8 hours earlier" {
+  kitchen = Kitchen { ..small_kitchen("Ana"), opens: 600, van: 660 }
+  found =
+    find(schedule.make(kitchen, recipes_of(["[work: 9 hours]", "[work: 9 hours 1 min]"])).plan)
+  expect found == Map.of_pairs([(0, ["the kitchen open from 02:00"])])
+}

@@ -11,6 +11,11 @@ import ./waits
 const page_width = 80
 
 pub fn text(schedule: Schedule) -> Text {
+  proved require every dish in 0..schedule.plan.recipes.size {
+    schedule.plan.has_dish(dish)
+      or (schedule.left_out.get(dish) is some(sentences) and sentences.size > 0)
+  }
+
   plan = schedule.plan
   var page = "{headline(schedule)}\n"
   if not schedule.left_out.is_empty() { page.add(left_out_list(schedule)) }
