@@ -533,3 +533,29 @@ test "batches of one recipe are told apart, whether they fit or not" with scenar
     """
   expect_for_one_cook([rice, rice, rice], CommandResult { exit_code: 1, stdout: expected })
 }
+
+test "a cake keeps its oven though its step wraps just before a number" with scenarios {
+  cake = """
+    # Cake
+    1. Pour the batter into tins ([work: 5 min]) and put them in the [tool: oven at 350F] (gas mark
+       4) for [wait: 40 minutes].
+    """
+  expected = """
+    Plan for the van at 11:30: 1 dish.
+
+    DISHES
+      10:44-11:30  Cake
+                     It waits 0 min for the van, with no holding time stated.
+
+    FOR Ana: 6 min hands-on
+      10:29        Set oven 1 to 350°F
+      10:44-10:49  Cake, step 1, in oven 1
+                     Pour the batter into tins (5 min) and put them in the oven at
+                     350F (gas mark 4) for 40 minutes.
+                     (Waiting. Come back at 11:29.)
+      11:29-11:30  Back to Cake, step 1 (see 10:44)
+                     Finish it, and clear oven 1.
+
+    """
+  expect_for_one_cook([cake], CommandResult { stdout: expected })
+}

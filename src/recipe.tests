@@ -91,6 +91,19 @@ test "only a step that says so may overlap the one before" {
     == [0, 1, 2]
 }
 
+fn wordings_of(steps: Str) -> List<Text> { parse("Dish\n{steps}").steps.map(step => step.wording) }
+
+test "a wrapped line keeps its words, though it begins like a note" {
+  expect wordings_of("1. Roast for [wait: 50 min], until it reads\n   >165°F.")
+    == ["Roast for 50 min, until it reads >165°F."]
+}
+
+test "a step begins at its number, with or without a space" {
+  number = each("2.", "2)", "2.) ", "2.\n")
+  expect wordings_of("1. Boil for [wait: 20 min].\n{number}Meanwhile, chop for [work: 9 min].")
+    == ["Boil for 20 min.", "Meanwhile, chop for 9 min."]
+}
+
 test "a step that can't be planned as written is refused by its line" {
   step = each(
     "Stir well.",
