@@ -65,7 +65,7 @@ pub data Room {
 
 pub data Menu { room: Room, dishes: List<List<Draft>> }
 
-fn pick<T: Copy>(edit rng: random.Rng, choices: [T]) -> T {
+pub fn pick<T: Copy>(edit rng: random.Rng, choices: [T]) -> T {
   rng.choice(choices) else panic("there's a choice")
 }
 
