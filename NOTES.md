@@ -44,6 +44,9 @@ None.
   in a note or a title, a step without a time, and a time after a holding time in the same step.
 - A result has to be made by an earlier step of the same recipe, and by only one. Recipes don't
   share results.
+- A step's number is digits and then "." or ")", with or without a space. After a line that doesn't
+  end in ".", "!" or "?", a line goes on with the step whatever it begins with, if it's indented at
+  least two spaces further than the step, closes a parenthesis, or is only a number.
 - Steps are numbered by their order, whatever numbers the file gives them.
 - A second recipe with the same title is another batch, shown as "Rice (2)".
 - A dish that's crowded out is explained by the times that the priority rule tried, around the dishes

@@ -80,18 +80,20 @@ pub fn number_repeats(edit recipes: List<Recipe>) {
 
 fn has_marks(text: Str) -> Bool { text.has('[') or text.has(']') }
 
-// Joins each step's lines into one, which keeps the number of the first.
+// Joins each step's lines into one, which keeps the number and the indent of the first.
 fn paragraphs(lines: [Line]) -> List<Line> {
   var found = List<Line>(), is_open = false
   for line in lines {
-    if line.text.is_empty() or line.text.starts_with(">") {
+    if is_open and is_wrapped(line, found[found.size - 1]) {
+      found[found.size - 1].text.add(" {line.text}")
+    } else if line.text.is_empty() or line.text.starts_with(">") {
       if has_marks(line.text) {
         fail line.mistake("a note isn't planned, so it can't have marks")
       }
 
       is_open = false
     } else if after_step_number(line.text) is some(text) {
-      found.push(Line { number: line.number, text })
+      found.push(Line { ..line, text })
       is_open = true
     } else if is_open {
       found[found.size - 1].text.add(" {line.text}")
@@ -104,11 +106,30 @@ fn paragraphs(lines: [Line]) -> List<Line> {
   found
 }
 
-fn after_step_number(text: Str) -> Str? {
-  (first, rest) = text.cut(' ')
-  _ = try (try (first.strip_suffix(".") else first.strip_suffix(")"))).parse_digits(10)
-  rest
+// Whether the line is plainly the rest of a sentence in `step`. Then it's prose even if it begins
+// like a step or a note, as "4) for 40 minutes" does after "(gas mark".
+fn is_wrapped(line: Line, step: Line) -> Bool {
+  if line.text.is_empty() or step.text.bytes.last() is some('.' | '!' | '?') { return false }
+  line.indent >= step.indent + hanging_indent
+    or (left_open(step.text) > 0 and left_open(line.text) < 0)
+    or after_step_number(line.text) == ""
 }
+
+// One space could be a slip.
+const hanging_indent = 2
+
+fn left_open(text: Str) -> Int { text.count("(") - text.count(")") }
+
+// Reads "2. Chop", "2)Chop" or "2.", but not "1.5 litres".
+fn after_step_number(text: Str) -> Str? {
+  after_digits = text.trim_start_chars(digits)
+  rest = after_digits.trim_start_chars(number_endings)
+  is_numbered = rest.size < after_digits.size < text.size
+  if is_numbered and rest.bytes.first() is not some('0'..='9') { rest.trim_start() } else { none }
+}
+
+const digits = ascii_set("0123456789")
+const number_endings = ascii_set(".)")
 
 fn parse_step(paragraph: Line, earlier: [Step]) -> Step {
   (wording, marks) = split_marks(paragraph)
@@ -154,7 +175,7 @@ fn parse_step(paragraph: Line, earlier: [Step]) -> Step {
 
 // Returns the prose as it reads without the brackets and labels, and the marks in their order.
 fn split_marks(paragraph: Line) -> (Text, List<Mark>) {
-  pieces = paragraph.text.split('[').list()
+  pieces = paragraph.text.trim().split('[').list()
   var wording: Text = pieces[0], marks = List<Mark>()
   for piece in pieces[1..] {
     (inside, some(after)) = piece.cut(']') else fail paragraph.mistake("a [ has no ]")

@@ -98,6 +98,18 @@ test "a wrapped line keeps its words, though it begins like a note" {
     == ["Roast for 50 min, until it reads >165°F."]
 }
 
+test "a number that plainly ends a sentence begins no step, even at the margin" {
+  (above, below) = each(("(gas mark", "4) until set."), ("until it reads", "165."))
+  expect wordings_of("1. Bake for [wait: 9 min] {above}\n{below}")
+    == ["Bake for 9 min {above} {below}"]
+}
+
+test "a list without full stops still has its steps and its notes" {
+  below = each("2. Fry", " 2. Fry", "2) Fry", "> Mind the fat\nFry")
+  expect wordings_of("1. Chop for [work: 5 min] until fine\n{below} for [work: 2 min]")
+    == ["Chop for 5 min until fine", "Fry for 2 min"]
+}
+
 test "a step begins at its number, with or without a space" {
   number = each("2.", "2)", "2.) ", "2.\n")
   expect wordings_of("1. Boil for [wait: 20 min].\n{number}Meanwhile, chop for [work: 9 min].")
