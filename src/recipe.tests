@@ -155,6 +155,12 @@ test "a recipe needs a title and a step" {
   }
 }
 
+test "a second recipe in the file is refused at its title" {
+  rice = "# Rice\n1. Boil it for [wait: 20 min]. It keeps [keeps: 30 min].\n"
+  soup = "# Soup\n> Serves 24\n\n1. Simmer it for [wait: 40 min].\n"
+  expect parse(rice + soup) fails Mistake { line: some(3), .. }
+}
+
 test "no two dishes end up with one title" {
   var recipes = ["Rice", "Rice (2)", "Rice", "Soup"].map(title => parse("{title}\n[work: 1 min]"))
   number_repeats(edit recipes)
