@@ -1,7 +1,8 @@
 // Lays generated recipes out as people do, and checks that the same steps are read from each.
 import random
-import ./menus { draw_dish, pick, recipe_text }
+import ./menus { Draft, draw_dish, pick, recipe_text }
 import ./recipe
+import ./source { Mistake }
 
 // Ordinary prose, with words that mean something else at the start of a line.
 const lookalikes: List<Text> = [
@@ -14,6 +15,10 @@ const lookalikes: List<Text> = [
   "with a # 16 scoop",
   "and 1.5 litres",
 ]
+
+fn plain_steps(dish: [Draft]) -> List<Text> {
+  recipe_text(dish).trim_end().split_text("\n\n").list()[1..].map(step => copy step)
+}
 
 // Breaks the prose anywhere but at the end of a sentence.
 fn wrapped(edit rng: random.Rng, prose: Str, margin: Str) -> Text {
@@ -52,11 +57,21 @@ test "any recipe has the same steps and words, however it's numbered and wrapped
   var rng = random.new(seed)
   dish = draw_dish(edit rng)
   asides = dish.map(_ => pick(edit rng, lookalikes))
-  plain = recipe_text(dish).trim_end().split_text("\n\n").list()[1..]
+  plain = plain_steps(dish)
   steps = List.filled_by(dish.size, index => "{plain[index]} {asides[index]} and stop.")
 
   found = recipe.parse(laid_out(edit rng, steps)).steps
   expect found.map(step => step.wording)
     == List.filled_by(dish.size, index => "{dish[index].wording(index)} {asides[index]} and stop.")
   expect found == recipe.parse("Dish\n{steps.join("\n\n")}").steps
+}
+
+test "no recipe is taken for more steps of the one before it in the file" (seed: Int) {
+  var rng = random.new(seed)
+  first = laid_out(edit rng, plain_steps(draw_dish(edit rng))) + pick(edit rng, ["", "\n"])
+  title = pick(edit rng, ["# Soup", "#Soup", "## 3 bean soup", "\u{feff}# Soup"])
+  second = laid_out(edit rng, ["Stir for [work: 5 min]."]).replace("# Dish", title)
+  expect recipe.parse(second).steps.size == 1
+  expect recipe.parse(first + second) fails Mistake { line: some(line), .. }
+    and line == first.count("\n") + 1
 }
