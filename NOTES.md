@@ -41,7 +41,8 @@ None.
 - "While" doesn't allow overlap, since "While still hot" means the opposite. Nor does a "meanwhile"
   in the middle of a step.
 - These are refused, so that nothing is silently left unplanned: brackets that aren't a mark, a mark
-  in a note or a title, a step without a time, and a time after a holding time in the same step.
+  in a note or a title, a step without a time, a time after a holding time in the same step, and a
+  "#" heading after the title, which may be a second recipe.
 - A result has to be made by an earlier step of the same recipe, and by only one. Recipes don't
   share results.
 - A step's number is digits and then "." or ")", with or without a space. After a line that doesn't

@@ -92,6 +92,8 @@ fn paragraphs(lines: [Line]) -> List<Line> {
       }
 
       is_open = false
+    } else if is_heading(line.text) {
+      fail line.mistake("a file has one recipe and one title (if this is a note, begin it with >)")
     } else if after_step_number(line.text) is some(text) {
       found.push(Line { ..line, text })
       is_open = true
@@ -120,12 +122,19 @@ const hanging_indent = 2
 
 fn left_open(text: Str) -> Int { text.count("(") - text.count(")") }
 
+// "# Soup" is one, and "#10 can" isn't.
+fn is_heading(text: Str) -> Bool {
+  text.strip_prefix("#") is some(rest) and not has_digit_first(rest)
+}
+
+fn has_digit_first(text: Str) -> Bool { text.bytes.first() is some('0'..='9') }
+
 // Reads "2. Chop", "2)Chop" or "2.", but not "1.5 litres".
 fn after_step_number(text: Str) -> Str? {
   after_digits = text.trim_start_chars(digits)
   rest = after_digits.trim_start_chars(number_endings)
   is_numbered = rest.size < after_digits.size < text.size
-  if is_numbered and rest.bytes.first() is not some('0'..='9') { rest.trim_start() } else { none }
+  if is_numbered and not has_digit_first(rest) { rest.trim_start() } else { none }
 }
 
 const digits = ascii_set("0123456789")

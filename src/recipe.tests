@@ -159,6 +159,7 @@ test "a second recipe in the file is refused at its title" {
   rice = "# Rice\n1. Boil it for [wait: 20 min]. It keeps [keeps: 30 min].\n"
   soup = "# Soup\n> Serves 24\n\n1. Simmer it for [wait: 40 min].\n"
   expect parse(rice + soup) fails Mistake { line: some(3), .. }
+  expect parse(rice + "#10 cans will hold it.").steps.size == 1
 }
 
 test "no two dishes end up with one title" {

@@ -13,7 +13,9 @@ const tab_width = 4
 // wording is printed to a terminal as it is.
 pub fn lines(file: Str) -> List<Line> {
   var found = List<Line>()
-  for index, raw in file.trim_prefix("\u{feff}").lines() {
+  for index, saved in file.lines() {
+    // If files were joined, a byte-order mark can begin any line.
+    raw = saved.trim_prefix("\u{feff}")
     line = Line { number: index + 1, text: unicode.words(raw).join(" "), indent: indent_of(raw) }
     if line.text.has_controls() { fail line.mistake("this line has a control character in it") }
     found.push(line)
