@@ -14,6 +14,10 @@ test "a range or a part of a minute has two readings" {
   expect parse_length("90 seconds") == Length { shortest: 1, longest: 2 }
 }
 
+test "the minutes after a range of hours belong to its top" {
+  expect parse_length("1 to 2 hours 30 minutes") == Length { shortest: 60, longest: 150 }
+}
+
 test "a length that could be misread is refused" {
   expect parse_length(each("", "10", "min", "-5 min", "25-20 min", "1.5 hours", "1 1/2 hours"))
     is none
