@@ -18,6 +18,42 @@ test "the minutes after a range of hours belong to its top" {
   expect parse_length("1 to 2 hours 30 minutes") == Length { shortest: 60, longest: 150 }
 }
 
+fn in_words(minutes: Int) -> Text {
+  if minutes < 60 { return "{minutes} minutes" }
+  if minutes % 60 == 0 {
+    "{minutes / 60} hours"
+  } else {
+    "{minutes / 60} hours {minutes % 60} minutes"
+  }
+}
+
+// The two ends of a range as people write them, leaving out what the other end already says.
+fn shortened(low: Int, high: Int) -> (Text, Text) {
+  (bottom, top) = (in_words(low), in_words(high))
+  if low % 60 == 0 { return (bottom.trim_suffix(" hours"), top) }
+  if low / 60 == high / 60 {
+    return (bottom.trim_suffix(" minutes"), "{high % 60} minutes")
+  }
+
+  (bottom, top)
+}
+
+test "any range is read from its bottom to its top, or refused if both ends have units" {
+  dash = each("-", " to ", " – ")
+  for low in 5..240 by 5 {
+    for high in low + 5..240 by 5 {
+      (bottom, top) = shortened(low, high)
+      expected = if bottom == in_words(low) {
+        none
+      } else {
+        some(Length { shortest: low, longest: high })
+      }
+
+      expect parse_length("{bottom}{dash}{top}") == expected
+    }
+  }
+}
+
 test "a length that could be misread is refused" {
   expect parse_length(each("", "10", "min", "-5 min", "25-20 min", "1.5 hours", "1 1/2 hours"))
     is none
