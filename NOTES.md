@@ -37,7 +37,8 @@ None.
 - Temperatures are the same only if they convert exactly: 200C is 392F, and isn't 400F.
 - Setting an oven isn't counted as work, and is given to a cook who is between tasks.
 - Lengths are whole numbers of seconds, minutes, hours or days. Work and waits take the top of a
-  range and round up to a minute. Holding times take the bottom and round down.
+  range and round up to a minute. Holding times take the bottom and round down. "1 to 2 hours 30
+  minutes" runs from one hour, and a length with two ranges is refused.
 - "While" doesn't allow overlap, since "While still hot" means the opposite. Nor does a "meanwhile"
   in the middle of a step.
 - These are refused, so that nothing is silently left unplanned: brackets that aren't a mark, a mark

@@ -34,10 +34,14 @@ fn cut_number(edit rest: Text) -> Int? { cut_leading(edit rest, digits).to_int()
 pub fn parse_length(text: Str) -> Length? {
   var rest = text.trim().lower_ascii().replace("–", "-").replace(" to ", "-").replace(" and ", " ")
   var least_seconds = 0, most_seconds = 0, previous_unit = Int.max_value()
+  var is_past_dash = false
   loop {
-    low = try cut_number(edit rest)
-    var high = low
+    // In "1-2 hours 30 minutes", the minutes are part of the top alone.
+    var high = try cut_number(edit rest)
+    low = if is_past_dash { 0 } else { high }
     if rest.strip_prefix("-") is some(after) {
+      if is_past_dash { return none }
+      is_past_dash = true
       rest = after.trim_start()
       high = try cut_number(edit rest)
     }

@@ -57,7 +57,9 @@ test "any range is read from its bottom to its top, or refused if both ends have
 test "a length that could be misread is refused" {
   expect parse_length(each("", "10", "min", "-5 min", "25-20 min", "1.5 hours", "1 1/2 hours"))
     is none
-  expect parse_length(each("10 min 20 min", "50 min to 1 hour", "5 min each", "5 weeks")) is none
+  expect parse_length(
+    each("10 min 20 min", "50 min to 1 hour", "1-2 h 5-10 min", "5 min each", "5 weeks")
+  ) is none
 }
 
 test "a length that's too large to count is refused" {
