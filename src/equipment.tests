@@ -25,3 +25,5 @@ test "temperatures on different scales are the same only if they convert exactly
   expect heat("200C") == heat("392F") and heat("100C") == heat("212F")
   expect heat("200C") != heat("400F") and heat("200C") != heat("200F")
 }
+
+test "a tube isn't a tub" { expect kind_of("tube") != kind_of("tubs") }
