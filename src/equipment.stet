@@ -8,12 +8,17 @@ pub data Tools { kind: Text, name: Text, count: u32 }
 // "knives", and "caddy" and "caddies".
 pub fn kind_of(name: Str) -> Text {
   key = unicode.name_key(name)
-  stem = key.trim_end_chars(plural_endings)
+  var stem = key.trim_end_chars("s")
+  while stem.strip_suffix("e") is some(start) and before_es.any(ending => start.ends_with(ending)) {
+    stem = start.trim_end_chars("s")
+  }
+
   if stem.strip_suffix("v") is some(start) { return "{start}f" }
   if stem.strip_suffix("i") is some(start) { "{start}y" } else { stem }
 }
 
-const plural_endings = ascii_set("es")
+// After these an "e" may belong to the plural. Any other is part of the word, as in "tube".
+const before_es: List<Text> = ["s", "x", "z", "ch", "sh", "o", "i", "f", "v"]
 
 // Reads "mixer" or "4 burners".
 pub fn parse_tools(text: Str) -> Tools? {
