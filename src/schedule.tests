@@ -99,3 +99,10 @@ test "a long job doesn't crowd out a perishable one in its own dish" {
   expect starts("Ana", [both]) == [[75, 115]]
   expect starts("Ana", ["{both} / [work: 5 min] [uses: dressing]"]) == [[70, 110, 115]]
 }
+
+test "of two results that keep as long, the quick one is made last" {
+  cream = "[work: 5 min] [makes: cream] [keeps: 10 min]"
+  fruit = "Meanwhile [work: 15 min] [makes: fruit] [keeps: 10 min]"
+  expect starts("Ana", ["{cream} / {fruit} / [uses: cream] [uses: fruit] [work: 3 min]"])
+    == [[112, 97, 117]]
+}
