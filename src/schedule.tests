@@ -1,3 +1,4 @@
+import random
 import ./samples { recipes_of, small_kitchen }
 
 fn schedule_of(cooks: Str, dishes: [Str]) -> Schedule {
@@ -105,4 +106,34 @@ test "of two results that keep as long, the quick one is made last" {
   fruit = "Meanwhile [work: 15 min] [makes: fruit] [keeps: 10 min]"
   expect starts("Ana", ["{cream} / {fruit} / [uses: cream] [uses: fruit] [work: 3 min]"])
     == [[112, 97, 117]]
+}
+
+// Hands-on work on a result, which goes in after `delay` minutes of the dish's last step.
+data Job { minutes: Int, keeps: Int, delay: Int }
+
+// Whether some order of the jobs, ending `gap` minutes before the last step, lets each one keep.
+fn has_order(jobs: [Job], gap: Int) -> Bool {
+  for index, job in jobs {
+    others = jobs[..index] + jobs[index + 1..]
+    if gap + job.delay <= job.keeps and has_order(others, gap + job.minutes) { return true }
+  }
+
+  jobs.is_empty()
+}
+
+test "one cook's jobs for a last step are planned just if some order of them keeps" (seed: Int) {
+  var rng = random.new(seed)
+  count = 2 + rng.below(4)
+  jobs = List.filled_by(count, _ => {
+    Job { minutes: 1 + rng.below(20), keeps: rng.below(count * 15), delay: rng.below(6) }
+  })
+
+  var dish = "", marks: List<Text> = List.filled(6, "")
+  for index, job in jobs {
+    dish.add("Meanwhile [work: {job.minutes} min] [makes: {index}] [keeps: {job.keeps} min] / ")
+    marks[job.delay].add("[uses: {index}]")
+  }
+
+  dish.add(marks.join(" [work: 1 min] "))
+  expect schedule_of("Ana", [dish]).left_out.is_empty() == has_order(jobs, 0)
 }
