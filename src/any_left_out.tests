@@ -333,7 +333,11 @@ test "the priority rule does as well as a full search on these 400 lone dishes" 
   for seed in 0..400 { expect not is_missed(seed) }
 }
 
+test "the priority rule fits these lone dishes by counting how long their steps take" {
+  expect not is_missed(each(4434, 12621, 14019, 26331))
+}
+
 // They're all that it misses of the first 60,000.
 test "a lone dish that the priority rule misses has a true explanation" {
-  expect is_missed(each(4434, 7740, 12621, 14019, 14553, 17084, 19232, 24299, 26331, 26657))
+  expect is_missed(each(7740, 14553, 17084, 19232, 24299, 26657))
 }

@@ -16,10 +16,17 @@ pub fn fit(edit board: Board, dish: Size, recipe: Recipe, flow: Flow) -> List<Ta
   fit_in_order(edit board, dish, recipe, flow, longest_first(flow)) catch _ {
     by_keeping = perishable_first(flow, index => recipe.steps[index].keeps)
     fit_in_order(edit board, dish, recipe, flow, by_keeping) catch reason {
-      // Each of these two orders fits some dishes that the other doesn't.
-      by_spare_time = perishable_first(flow, index => spare_time(recipe, flow, index))
-      if by_spare_time == by_keeping { fail reason }
-      fit_in_order(edit board, dish, recipe, flow, by_spare_time) catch _ { fail reason }
+      // Each of these three orders fits some dishes that the others don't.
+      var others = [
+        perishable_first(flow, index => spare_time(recipe, flow, index)),
+        perishable_first(flow, index => head_start(recipe, flow, index)),
+      ].filter(order => order != by_keeping)
+      others.dedup()
+      for order in others {
+        return fit_in_order(edit board, dish, recipe, flow, order) catch _ { continue }
+      }
+
+      fail reason
     }
   }
 }
@@ -108,6 +115,12 @@ fn perishable_first(flow: Flow, keeps_of: fn(Size) -> Int?) -> List<Size> {
 fn spare_time(recipe: Recipe, flow: Flow, index: Size) -> Int? {
   keeps = try recipe.steps[index].keeps
   keeps - (flow.steps[index].users.map(user => user.delay).max() else 0)
+}
+
+// How long before the step that uses it, or the van, a step can begin at most. For one cook's
+// hands-on jobs that go into the same step, this order keeps every holding time if any order does.
+fn head_start(recipe: Recipe, flow: Flow, index: Size) -> Int? {
+  (try spare_time(recipe, flow, index)) + recipe.steps[index].minutes
 }
 
 type Attempt {
