@@ -1,7 +1,35 @@
 # Notes
 
 ## Open questions about the spec
-None.
+Each has what happens today, and then the alternative. Those that could spoil food come first.
+1. **Should a holding time that isn't marked be refused?** "Send it out within 15 minutes" without
+   `[keeps: ...]` is only prose, so that fish can wait 2 hours, "with no holding time stated". Any
+   length outside a mark could be refused, though that would catch "stir every 5 minutes" too.
+2. **Should a holding time outlast the step that uses its result?** Soup that keeps 30 minutes is
+   used by "Ladle the `[uses: soup]` into cups", and the cups can then wait 2 hours. The limit could
+   carry on to the van, though not through a step that cooks it again.
+3. **Should the page show every long wait?** With "Roast the chicken. Meanwhile, toss the salad", the
+   chicken can be out at 9:13 and the salad done at 11:29, and the page says "It waits 1 min for the
+   van". Gaps between steps aren't shown either. Each could get a line, or a default limit.
+4. **Should a holding time start where its result is marked?** It starts when the step ends, so cream
+   that's whipped before an hour's baking in the same step counts as fresh after that hour.
+5. **Should a dish keep its pot between steps?** Eggs can be given the only pot between two steps of a
+   stew that's still in it. The tool could stay taken when the next step names it, and fewer dishes
+   would fit. Likewise "lower the oven to 325F" has a roast out of the oven for the preheating time.
+6. **Must a "Meanwhile" step wait for the one above to begin?** "Meanwhile, baste it" can be planned
+   before the roast goes in. Forbidding that would leave out dishes that rely on the freedom.
+7. **Is a "convection oven" an oven?** Only "oven" is, so that a Dutch oven isn't. Any other is a
+   plain tool, which takes one dish and gets no preheating or "Set oven" line. It could count as an
+   oven whenever its mark has a temperature.
+8. **Is "12 quart pot" twelve pots?** A leading number is a count, so it is, and two recipes that each
+   name a "6 quart pot" both get one. "12-quart pot" is one pot. A unit after a count could be refused.
+9. **Should recipe files have a stricter layout?** A line at the margin that begins with "4." or ">"
+   begins a step or a note, even in mid-sentence. A second recipe whose title has no "#" and no blank
+   line before it is read as more steps. Requiring steps numbered in order would catch most of this.
+10. **Is the simple priority rule enough?** It leaves out about 1 in 600 drawn lone dishes of three to
+    six steps that could fit, and says that it didn't try every way. The wait that it then quotes is
+    only that of the way it tried. It also ranks a stew that keeps 25 minutes, of which portioning
+    takes 20, behind toast that keeps 24. A search, or ranking by time to spare, would change plans.
 
 ## Rules that must always hold
 1. No cook does two active tasks at once.
@@ -13,19 +41,19 @@ None.
 5. The plan never needs more cooks, ovens, racks, burners or other tools than the kitchen has.
 6. Nothing starts before the kitchen opens, and everything is done when the van leaves.
 7. No dish is lost: each one is either planned whole, or left out with an explanation.
-8. The wait that a plan prints is the wait that the food really has.
+8. The wait that a plan prints for a step is the wait that its food really has.
 9. Whenever a result goes in, or one wait leads into another, the step's cook is there and is doing
    nothing else.
 
 ## Other rules that a user would notice
 - A result that's marked just after some work goes in as that work ends, with no minute of its own.
   Its cook's next task can start then.
-- Every wait that's printed runs until the last of a step's results goes in, and names the step
+- The wait that's printed for a step runs until the last of its results goes in, and names the step
   where it does. If the step names no result, or one that no step uses, it runs until the van.
 - Where other work would make a result wait too long, the step that uses it moves earlier. Where the
   recipe itself would, the dish is left out, and the explanation says that the recipe has to change.
-- No holding time is assumed where none is stated. The plan says how long the dish waits, and that
-  its recipe gives no limit.
+- No holding time is assumed where none is stated. The plan says how long the dish waits once all
+  of its steps are done, and that its recipe gives no limit.
 - One cook does all the work of a step. A dish stays with one cook when they're free, and otherwise
   a step goes to the free cook with least to do.
 - Every cook is there from opening until the van, and both are on the same day.
