@@ -2,10 +2,10 @@
 // alone.
 import random
 import ./menus {
-  Draft, Heat, Menu, Room, Tool, clock, crowd, draw_dish, draw_menu, follows, length, recipe_text,
-  takings,
+  Draft, Heat, Menu, Room, Taken, Tool, clock, crowd, draw_dish, draw_menu, follows, length,
+  next_ordinary, recipe_text, takings,
 }
-import ./pages { Entry, Page, Placed, read_page }
+import ./pages { Entry, Page, Placed, minutes_of, read_page }
 import ./plain_rule { day_before, is_simple }
 import ./recipe
 
@@ -20,34 +20,65 @@ fn expect_dish_in_order(dish: [Draft], placed: [Placed], room: Room) {
   }
 }
 
-// No food is taken after it has spoiled, and the dish's summary says how long the last of it waits,
-// and for what.
+// When the step's wait ends, and for what. There's more than one if two steps tie.
+fn ends_of_wait(dish: [Draft], index: Int, starts: [Int], van: Int) -> List<Taken> {
+  taken = takings(dish, index, starts, van)
+  if taken.any(it => it.user is none) {
+    next = if dish[index].keeps is none { next_ordinary(dish, index) } else { none }
+    return [Taken { minute: next.map(step => starts[step]) else van, user: next }]
+  }
+
+  taken.filter(last => taken.all(other => other.minute <= last.minute))
+}
+
+// No food is taken after it has spoiled, and the dish's summary says how long it waits, and for
+// what, wherever that has a limit or is long.
 fn expect_true_summary(dish: [Draft], starts: [Int], van: Int, summary: Entry) {
   ends = List.filled_by(dish.size, index => starts[index] + dish[index].minutes())
   expect summary.start == starts.min() and summary.end == ends.max()
 
-  var notes = summary.details.split('.').map(note => note.trim()), has_limit_for_van = false
+  lasts = List.filled_by(dish.size, index => ends_of_wait(dish, index, starts, van))
+  for_van = List.filled_by(dish.size, index => index).filter(index => lasts[index][0].user is none)
+  has_own_line = for_van.all(index => dish[index].keeps is none)
+  var notes = summary.details.split('.').map(note => note.trim())
   for index, step in dish {
-    keeps = step.keeps?.minutes else continue
-    taken = takings(dish, index, starts, van)
-    expect taken.all(some_of_it => some_of_it.minute - ends[index] <= keeps)
-    if taken.any(some_of_it => some_of_it.user is none) { has_limit_for_van = true }
+    waits = lasts[index][0].minute - ends[index]
+    var ending = "with no holding time stated"
+    if step.keeps?.minutes is some(keeps) {
+      expect takings(dish, index, starts, van).all(taken => taken.minute - ends[index] <= keeps)
+      ending = "and keeps {length(keeps)}"
+    } else if waits < 15 or (has_own_line and for_van.has(index)) {
+      continue
+    }
 
     note = notes.remove(0)
-    expect taken.any(last => {
-      waits = length(last.minute - ends[index])
-      taken.all(other => other.minute <= last.minute)
-        and note
-          == "After step {index + 1} it waits {waits} for {last.name()}, and keeps {length(keeps)}"
+    expect lasts[index].any(last => {
+      note == "After step {index + 1} it waits {length(waits)} for {last.name()}, {ending}"
     })
   }
 
-  if not has_limit_for_van {
+  if has_own_line {
+    ready = for_van.map(index => ends[index]).min() else panic("the last step waits for the van")
     expect notes.remove(0)
-      == "It waits {length(van - summary.end)} for the van, with no holding time stated"
+      == "It waits {length(van - ready)} for the van, with no holding time stated"
   }
 
   expect notes == [""]
+}
+
+// Wherever a dish stands for 15 minutes with nothing being done to it, before another of its steps
+// or the van, its summary has a wait that's at least that long.
+fn expect_no_hidden_pause(dish: [Draft], starts: [Int], van: Int, summary: Entry) {
+  shown = summary.details.split_text(" waits ")
+    .list()[1..]
+    .map(rest => { minutes_of(rest.cut_text(" for ").0) })
+
+  var pause = 0
+  for minute in summary.start..van {
+    is_idle = every index, step in dish { not 0 <= minute - starts[index] < step.minutes() }
+    pause = if is_idle { pause + 1 } else { 0 }
+    expect pause < 15 or shown.any(wait => wait >= pause)
+  }
 }
 
 fn expect_room_for(minute: Int, placed: [Placed], menu: Menu) {
@@ -202,6 +233,7 @@ fn act_out(menu: Menu) -> Int {
       summary = summaries.remove(0)
       expect summary.heading == "Dish {index}"
       expect_dish_in_order(dish, steps, room)
+      expect_no_hidden_pause(dish, steps.map(at => at.start), room.van, summary)
       expect_true_summary(dish, steps.map(at => at.start), room.van, summary)
     }
   }

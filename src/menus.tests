@@ -256,6 +256,11 @@ pub fn follows(dish: [Draft], index: Int, later: Int) -> Bool {
     or dish[index + 1..later + 1].any(between => not between.opening.overlaps)
 }
 
+// The first later step that may not overlap.
+pub fn next_ordinary(dish: [Draft], index: Int) -> Int? {
+  index + 1 + (try dish[index + 1..].find_where(later => not later.opening.overlaps))
+}
+
 // The least time from opening in which the dish can be made, with hands and tools to spare.
 pub fn least_minutes(dish: [Draft], preheat: Int) -> Int {
   var ends = List<Int>()

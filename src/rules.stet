@@ -139,9 +139,32 @@ pub spec fn no_mark_is_too_late(tasks: [Task]) -> Bool {
   }
 }
 
+// The index of the dish's next step that may not overlap, which is the first of a later stage.
+pub spec fn next_ordinary(task: Task, tasks: [Task]) -> Int? {
+  tasks.find_where(other => other.dish == task.dish and other.step.stage > task.step.stage)
+}
+
+// Food with no holding time that isn't all used by name waits until the next ordinary step starts.
+// Any other waits until the last of it is taken.
+pub spec fn is_true_wait(
+  kitchen: Kitchen,
+  tasks: [Task],
+  maker: Task,
+  minutes: Int,
+  step: Int?,
+) -> Bool {
+  if maker.step.keeps is none
+      and not is_used_up(maker, tasks)
+      and next_ordinary(maker, tasks) is some(next) {
+    step == tasks[next].step.number and end_of(maker) + minutes == tasks[next].start
+  } else {
+    is_last_taken(kitchen, tasks, maker, minutes, step)
+  }
+}
+
 // The last of the maker's food is taken this many minutes after it's made: at a mark in the step
 // with this number, or by the van if that's none.
-pub spec fn is_true_wait(
+spec fn is_last_taken(
   kitchen: Kitchen,
   tasks: [Task],
   maker: Task,
