@@ -8,9 +8,6 @@ Each has what happens today, and then the alternative. Those that could spoil fo
 2. **Should a holding time outlast the step that uses its result?** Soup that keeps 30 minutes is
    used by "Ladle the `[uses: soup]` into cups", and the cups can then wait 2 hours. The limit could
    carry on to the van, though not through a step that cooks it again.
-3. **Should the page show every long wait?** With "Roast the chicken. Meanwhile, toss the salad", the
-   chicken can be out at 9:13 and the salad done at 11:29, and the page says "It waits 1 min for the
-   van". Gaps between steps aren't shown either. Each could get a line, or a default limit.
 4. **Should a holding time start where its result is marked?** It starts when the step ends, so cream
    that's whipped before an hour's baking in the same step counts as fresh after that hour.
 5. **Should a dish keep its pot between steps?** Eggs can be given the only pot between two steps of a
@@ -41,19 +38,16 @@ Each has what happens today, and then the alternative. Those that could spoil fo
 5. The plan never needs more cooks, ovens, racks, burners or other tools than the kitchen has.
 6. Nothing starts before the kitchen opens, and everything is done when the van leaves.
 7. No dish is lost: each one is either planned whole, or left out with an explanation.
-8. The wait that a plan prints for a step is the wait that its food really has.
+8. The wait that a plan prints is the wait that the food really has.
 9. Whenever a result goes in, or one wait leads into another, the step's cook is there and is doing
    nothing else.
 
 ## Other rules that a user would notice
 - A result that's marked just after some work goes in as that work ends, with no minute of its own.
   Its cook's next task can start then.
-- The wait that's printed for a step runs until the last of its results goes in, and names the step
-  where it does. If the step names no result, or one that no step uses, it runs until the van.
 - Where other work would make a result wait too long, the step that uses it moves earlier. Where the
   recipe itself would, the dish is left out, and the explanation says that the recipe has to change.
-- No holding time is assumed where none is stated. The plan says how long the dish waits once all
-  of its steps are done, and that its recipe gives no limit.
+- No holding time is assumed where none is stated, so showing a long wait changes no times.
 - One cook does all the work of a step. A dish stays with one cook when they're free, and otherwise
   a step goes to the free cook with least to do.
 - Every cook is there from opening until the van, and both are on the same day.

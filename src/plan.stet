@@ -176,6 +176,13 @@ pub fn is_used_up(maker: Task, tasks: [Task]) -> Bool {
   })
 }
 
+// The index of the dish's next step that may not overlap.
+pub fn next_ordinary(task: Task, tasks: [Task]) -> Size? {
+  claim result == rules.next_ordinary(task, tasks)
+
+  tasks.find_where(other => other.dish == task.dish and other.step.stage > task.step.stage)
+}
+
 fn check_holding(kitchen: Kitchen, tasks: [Task]) -> Bool {
   claim result == rules.nothing_is_held_too_long(kitchen, tasks)
 

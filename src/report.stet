@@ -2,13 +2,17 @@
 import unicode
 import unicode/wrapping
 import ./instructions { Instruction }
-import ./minutes { length_text, span_text, time_text }
+import ./minutes { Minutes, length_text, span_text, time_text }
 import ./plan { Plan, Task }
+import ./recipe { Step }
 import ./remedies
 import ./schedule { Schedule }
-import ./waits
+import ./waits { Wait }
 
 const page_width = 80
+
+// A wait of this many minutes is shown even if it has no holding time.
+const long_wait = 15
 
 pub fn text(schedule: Schedule) -> Text {
   proved require every dish in 0..schedule.plan.recipes.size {
@@ -68,25 +72,43 @@ fn dish_summary(plan: Plan, dish: Size) -> Text {
   tasks = plan.tasks.filter(task => task.dish == dish)
   start = tasks.map(task => task.start).min() else panic("the dish is in the plan")
   end = tasks.map(task => task.end()).max() else panic("the dish is in the plan")
-  var notes = List<Text>(), has_limit_for_van = false
+  entry(span_text(start, end), plan.recipes[dish].title, wait_notes(plan, dish))
+}
+
+fn wait_notes(plan: Plan, dish: Size) -> List<Text> {
+  var steps = List<(Step, Wait)>()
   for index, task in plan.tasks {
-    if task.dish != dish { continue }
-    keeps = task.step.keeps else continue
-    wait = waits.after(plan, index)
-    if wait.user is none { has_limit_for_van = true }
-    what = if wait.user is some(step) { "step {step}" } else { "the van" }
-    notes.push(
-      "After step {task.step.number} it waits {length_text(wait.minutes)} for {what}, and keeps {length_text(keeps)}."
-    )
+    if task.dish == dish { steps.push((task.step, waits.after(plan, index))) }
   }
 
-  if not has_limit_for_van {
-    notes.push(
-      "It waits {length_text(plan.kitchen.van - end)} for the van, with no holding time stated."
-    )
+  // Unless one of them has a holding time, the waits for the van share one last line.
+  for_van = steps.filter(((_, wait)) => wait.user is none)
+  share_a_line = for_van.all(((step, _)) => step.keeps is none)
+  var notes = List<Text>()
+  for (step, wait) in steps {
+    is_in_last_line = share_a_line and wait.user is none
+    if step.keeps is not none or (wait.minutes >= long_wait and not is_in_last_line) {
+      notes.push("After step {step.number} it {wait_text(wait, step.keeps)}.")
+    }
   }
 
-  entry(span_text(start, end), plan.recipes[dish].title, notes)
+  if share_a_line {
+    longest = for_van.max_by(((_, wait)) => wait.minutes) else panic("no step uses the last one")
+    notes.push("It {wait_text(longest.1, none)}.")
+  }
+
+  notes
+}
+
+fn wait_text(wait: Wait, keeps: Minutes?) -> Text {
+  what = if wait.user is some(step) { "step {step}" } else { "the van" }
+  limit = if keeps is some(minutes) {
+    "and keeps {length_text(minutes)}"
+  } else {
+    "with no holding time stated"
+  }
+
+  "waits {length_text(wait.minutes)} for {what}, {limit}"
 }
 
 fn cook_list(name: Str, todos: [Instruction]) -> Text {

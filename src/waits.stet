@@ -1,8 +1,8 @@
 // How long a planned step's food waits, for the page to print.
-import ./plan { Plan, Task, is_used_up }
+import ./plan { Plan, Task, is_used_up, next_ordinary }
 import ./rules
 
-// `user` is the number of the step where the last of the food goes in, or none for the van.
+// `user` is the number of the step that the food waits for, or none for the van.
 pub data Wait { minutes: Int, user: Int? }
 
 pub fn after(plan: Plan, index: Size) -> Wait {
@@ -12,11 +12,18 @@ pub fn after(plan: Plan, index: Size) -> Wait {
   claim if plan.tasks[index].step.keeps is some(keeps) { result.minutes <= keeps }
 
   maker = plan.tasks[index]
-  if not is_used_up(maker, plan.tasks) {
-    return Wait { minutes: plan.kitchen.van - maker.end(), user: none }
+  if is_used_up(maker, plan.tasks) {
+    return last_use(maker, plan.tasks) else panic("food that's used up has a user")
   }
 
-  last_use(maker, plan.tasks) else panic("food that's used up has a user")
+  if maker.step.keeps is none and next_ordinary(maker, plan.tasks) is some(next) {
+    return Wait {
+      minutes: plan.tasks[next].start - maker.end(),
+      user: plan.tasks[next].step.number,
+    }
+  }
+
+  Wait { minutes: plan.kitchen.van - maker.end(), user: none }
 }
 
 spec fn is_use(wait: Wait, maker: Task, user: Task) -> Bool {
