@@ -117,9 +117,9 @@ test "a reader that goes away ends the tool with 141" with scenarios {
 }
 
 // Runs the tool on these recipes, in a kitchen with one cook.
-fn expect_for_one_cook(recipes: [Str], expected: CommandResult) {
+fn expect_for_one_cook(recipes: [Str], expected: CommandResult, tools: Str = "1 oven, 4 burners") {
   var files: List<(Text, Text)> = [
-    ("kitchen", "opens: 9:00\nvan: 11:30\ncooks: Ana\ntools: 1 oven, 4 burners\n"),
+    ("kitchen", "opens: 9:00\nvan: 11:30\ncooks: Ana\ntools: {tools}\n"),
   ]
   for index, text in recipes { files.push(("dish{index}", text)) }
   scenarios.run(main, autostart: false, files: files.map(x => (x.0[..], x.1.bytes)), () => {
@@ -660,4 +660,145 @@ test "a wait of 15 minutes between steps gets a line, and one of 14 doesn't" wit
 
     """
   expect_for_one_cook([sundae], CommandResult { stdout: expected })
+}
+
+const rolls = """
+  # Rolls
+  1. Knead ([work: 10 min]), rest for [wait: 8 min], shape ([work: 10 min]), and let rise for
+     [wait: 32 min]. They keep [keeps: 5 min].
+  """
+
+const beef_stew = """
+  # Stew
+  1. Brown the beef in the [tool: pot] ([work: 10 min]).
+  2. Simmer it in the [tool: pot] for [wait: 30 min].
+  """
+
+const boiled_eggs = "# Eggs\n1. Boil in the [tool: pot] for [wait: 6 min]."
+const one_pot = "1 oven, 1 pot"
+
+test "the eggs don't get the pot that the stew is in" with scenarios {
+  expected = """
+    Plan for the van at 11:30: 3 dishes.
+
+    DISHES
+      10:30-11:30  Rolls
+                     After step 1 it waits 0 min for the van, and keeps 5 min.
+      10:20-11:30  Stew
+                     After step 1 it waits 28 min for step 2, with no holding time
+                     stated.
+                     It waits 0 min for the van, with no holding time stated.
+      10:12-10:20  Eggs
+                     It waits 1 h 10 min for the van, with no holding time stated.
+
+    FOR Ana: 34 min hands-on
+      10:12-10:13  Eggs, step 1
+                     Boil in the pot for 6 min.
+                     (Waiting. Come back at 10:19.)
+      10:19-10:20  Back to Eggs, step 1 (see 10:12)
+                     Finish it, and clear the pot.
+      10:20-10:30  Stew, step 1
+                     Brown the beef in the pot (10 min).
+      10:30-10:40  Rolls, step 1
+                     Knead (10 min), rest for 8 min, shape (10 min), and let rise
+                     for 32 min. They keep 5 min.
+                     (Waiting. Come back at 10:48.)
+      10:48-10:58  Back to Rolls, step 1 (see 10:30)
+                     (Waiting. It's done at 11:30.)
+      10:58-10:59  Stew, step 2
+                     Simmer it in the pot for 30 min.
+                     (Waiting. Come back at 11:29.)
+      11:29-11:30  Back to Stew, step 2 (see 10:58)
+                     Finish it, and clear the pot.
+
+    """
+  expect_for_one_cook([rolls, beef_stew, boiled_eggs], CommandResult { stdout: expected }, one_pot)
+}
+
+test "the stew is simmered earlier if the eggs already have the pot between its steps"
+    with scenarios {
+  eggs = """
+    # Eggs
+    1. Boil in the [tool: pot] for [wait: 5 min].
+    2. Chill for [wait: 41 min]. They keep [keeps: 1 hour].
+    """
+  expected = """
+    Plan for the van at 11:30: 3 dishes.
+
+    DISHES
+      10:30-11:30  Rolls
+                     After step 1 it waits 0 min for the van, and keeps 5 min.
+      09:48-10:30  Stew
+                     It waits 1 h for the van, with no holding time stated.
+      10:40-11:29  Eggs
+                     After step 2 it waits 1 min for the van, and keeps 1 h.
+
+    FOR Ana: 35 min hands-on
+      09:48-09:58  Stew, step 1
+                     Brown the beef in the pot (10 min).
+      09:58-09:59  Stew, step 2
+                     Simmer it in the pot for 30 min.
+                     (Waiting. Come back at 10:29.)
+      10:29-10:30  Back to Stew, step 2 (see 09:58)
+                     Finish it, and clear the pot.
+      10:30-10:40  Rolls, step 1
+                     Knead (10 min), rest for 8 min, shape (10 min), and let rise
+                     for 32 min. They keep 5 min.
+                     (Waiting. Come back at 10:48.)
+      10:40-10:41  Eggs, step 1
+                     Boil in the pot for 5 min.
+                     (Waiting. Come back at 10:46.)
+      10:46-10:47  Back to Eggs, step 1 (see 10:40)
+                     Finish it, and clear the pot.
+      10:47-10:48  Eggs, step 2
+                     Chill for 41 min. They keep 1 hour.
+                     (Waiting. It's done at 11:29.)
+      10:48-10:58  Back to Rolls, step 1 (see 10:30)
+                     (Waiting. It's done at 11:30.)
+
+    """
+  expect_for_one_cook([rolls, beef_stew, eggs], CommandResult { stdout: expected }, one_pot)
+}
+
+test "an explanation counts a kept pot as in use" with scenarios {
+  recipes: List<Str> = [
+    rolls,
+    "{beef_stew} It keeps [keeps: 30 min].",
+    "{boiled_eggs} They keep [keeps: 50 min].",
+  ]
+  expected = """
+    INCOMPLETE plan for the van at 11:30: 2 of 3 dishes.
+
+    LEFT OUT
+      Eggs
+        After step 1 it would wait 1 h 10 min for the van, and it keeps only 50 min.
+        Step 1 can't be done at 11:22-11:30, because it can't get the pot (in use
+        for Stew); and no cook is free (busy with Stew).
+        It would fit with 1 more cook, or with 1 more pot.
+
+    DISHES
+      10:30-11:30  Rolls
+                     After step 1 it waits 0 min for the van, and keeps 5 min.
+      10:20-11:30  Stew
+                     After step 1 it waits 28 min for step 2, with no holding time
+                     stated.
+                     After step 2 it waits 0 min for the van, and keeps 30 min.
+
+    FOR Ana: 32 min hands-on
+      10:20-10:30  Stew, step 1
+                     Brown the beef in the pot (10 min).
+      10:30-10:40  Rolls, step 1
+                     Knead (10 min), rest for 8 min, shape (10 min), and let rise
+                     for 32 min. They keep 5 min.
+                     (Waiting. Come back at 10:48.)
+      10:48-10:58  Back to Rolls, step 1 (see 10:30)
+                     (Waiting. It's done at 11:30.)
+      10:58-10:59  Stew, step 2
+                     Simmer it in the pot for 30 min. It keeps 30 min.
+                     (Waiting. Come back at 11:29.)
+      11:29-11:30  Back to Stew, step 2 (see 10:58)
+                     Finish it, and clear the pot.
+
+    """
+  expect_for_one_cook(recipes, CommandResult { exit_code: 1, stdout: expected }, one_pot)
 }
