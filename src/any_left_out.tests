@@ -1,8 +1,8 @@
 // Checks what the page says of each dish that's left out of a generated menu.
 import random
 import ./menus {
-  Draft, Menu, Room, Tool, clock, crowd, draw_dish, draw_menu, follows, least_minutes, length,
-  takings,
+  Draft, Menu, Room, Tool, clock, crowd, draw_dish, draw_menu, draw_menu_with_kept_tools, follows,
+  least_minutes, length, takings,
 }
 import ./pages { Placed, minute_of, minutes_of, number, read_page }
 import ./plain_rule { Contest, Day, day_before, is_simple }
@@ -245,6 +245,10 @@ test "any left-out dish has a true reason, and is offered just the changes that 
   _ = check_left_out(draw_menu(seed, crowd))
 }
 
+test "so has any that's left out where dishes keep their tools" (seed: Int) {
+  _ = check_left_out(draw_menu_with_kept_tools(seed, 8))
+}
+
 test "the generated menus reach every kind of explanation" {
   // The last menu has a dish that's stopped only by another dish and its own steps together.
   seeds = List.filled_by(100, seed => seed) + [6160]
@@ -301,7 +305,9 @@ fn search(menu: Menu, index: Int, later: [Placed]) -> Bool {
   for end in reverse menu.room.opens..deadline + 1 {
     if step.keeps?.minutes is some(keeps) and taken.any(it => it.minute - end > keeps) { break }
     at = Placed { dish: 0, step: index, start: end - step.minutes(), cook: 0, oven: 0 }
-    if day.has_room(step, at.start) and search(menu, index - 1, later + [at]) { return true }
+    starts[index] = at.start
+    fits = day.has_room(step, at.start) and day.can_keep_tools(dish, index, starts)
+    if fits and search(menu, index - 1, later + [at]) { return true }
   }
 
   false

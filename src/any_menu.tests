@@ -2,8 +2,8 @@
 // alone.
 import random
 import ./menus {
-  Draft, Heat, Menu, Room, Taken, Tool, clock, crowd, draw_dish, draw_menu, follows, length,
-  next_ordinary, recipe_text, takings,
+  Draft, Heat, Menu, Room, Taken, Tool, clock, crowd, draw_dish, draw_menu,
+  draw_menu_with_kept_tools, follows, kept_after, length, next_ordinary, recipe_text, takings,
 }
 import ./pages { Entry, Page, Placed, minutes_of, read_page }
 import ./plain_rule { day_before, is_simple }
@@ -85,9 +85,16 @@ fn expect_room_for(minute: Int, placed: [Placed], menu: Menu) {
   room = menu.room
   var busy = List.filled(room.cooks, false), tools = Tool.all.map(_ => 0)
   var racks = List.filled(room.ovens, 0), dials = Map<Int, Int>()
-  for at in placed {
-    step = menu.dishes[at.dish][at.step]
+  for place, at in placed {
+    dish = menu.dishes[at.dish]
+    step = dish[at.step]
     elapsed = minute - at.start
+    if next_ordinary(dish, at.step) is some(next)
+        and minute < placed[place + next - at.step].start
+        and elapsed >= step.minutes() {
+      for tool in Tool.all { tools[Int(tool)] += kept_after(dish, at.step, tool) }
+    }
+
     if elapsed < -room.preheat or elapsed >= step.minutes() { continue }
     if step.heat?.fahrenheit is some(degrees) {
       oven = at.oven else panic("the step has no oven")
@@ -248,8 +255,12 @@ fn act_out(menu: Menu) -> Int {
 
 test "any menu's plan can be acted out" (seed: Int) { _ = act_out(draw_menu(seed, each(6, crowd))) }
 
+test "no step gets a tool that a dish is keeping" (seed: Int) {
+  _ = act_out(draw_menu_with_kept_tools(seed, each(2, 6)))
+}
+
 test "a simple dish has each step as late as it can go, around the dishes before it" (seed: Int) {
-  menu = draw_menu(seed, crowd)
+  menu = each(draw_menu(seed, crowd), draw_menu_with_kept_tools(seed, crowd))
   placed = read_page(menu.printed()).placed()
   for index, dish in menu.dishes {
     if not is_simple(dish) { continue }

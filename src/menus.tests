@@ -157,6 +157,20 @@ pub fn draw_menu(seed: Int, dishes: Size) -> Menu {
   Menu { room, dishes: List.filled_by(dishes, _ => draw_dish(edit rng)) }
 }
 
+// Most of its steps name a baking dish, so that its dishes often keep one between their steps.
+pub fn draw_menu_with_kept_tools(seed: Int, dishes: Size) -> Menu {
+  var menu = draw_menu(seed, dishes), rng = random.new(~seed)
+  for edit dish in menu.dishes {
+    for edit step in dish {
+      if rng.chance(0.6) {
+        step.needs.push(Need { tool: :dish, count: 1, name: Tool.dish.one })
+      }
+    }
+  }
+
+  menu
+}
+
 fn Draft.marks_at(self, place: Int) -> Text {
   @uses.filter(use => use.place == place).map(use => " [uses: Part {use.step}.{use.part}]").join("")
 }
@@ -259,6 +273,16 @@ pub fn follows(dish: [Draft], index: Int, later: Int) -> Bool {
 // The first later step that may not overlap.
 pub fn next_ordinary(dish: [Draft], index: Int) -> Int? {
   index + 1 + (try dish[index + 1..].find_where(later => not later.opening.overlaps))
+}
+
+// How many of a tool the dish keeps from the end of this step until the next ordinary one starts.
+pub fn kept_after(dish: [Draft], index: Int, tool: Tool) -> Int {
+  next = next_ordinary(dish, index) else return 0
+  for earlier in 0..index {
+    if next_ordinary(dish, earlier) == next and dish[earlier].count_of(tool) > 0 { return 0 }
+  }
+
+  min(dish[index].count_of(tool), dish[next].count_of(tool))
 }
 
 // The least time from opening in which the dish can be made, with hands and tools to spare.

@@ -1,21 +1,41 @@
 // A slow, plain model of the priority rule, on a generated menu's values.
-import ./menus { Draft, Heat, Menu, Room, Tool, clock, follows, least_minutes, length, takings }
+import ./menus {
+  Draft, Heat, Menu, Room, Tool, clock, follows, kept_after, least_minutes, length, next_ordinary,
+  takings,
+}
 import ./pages { Placed }
 
 // One minute of a step. Before its start, its oven is heating and it holds nothing else.
 data Held { at: Placed, step: Draft, has_started: Bool, has_cook: Bool }
 
-// What some steps hold in each minute of the day.
-pub type Day { room: Room, minutes: Map<Int, List<Held>> = Map() }
+// What some steps hold in each minute of the day. `users` names a dish once for each of a tool that
+// it's using or keeping.
+pub type Day {
+  room: Room,
+  minutes: Map<Int, List<Held>> = Map(),
+  users: Map<(Int, Tool), List<Int>> = Map(),
+}
 
 pub fn Day.new(menu: Menu, placed: [Placed]) -> Day {
   var day = Day { room: menu.room }
   for at in placed {
-    step = menu.dishes[at.dish][at.step]
+    dish = menu.dishes[at.dish]
+    step = dish[at.step]
     hands = step.hands()
     for elapsed in -menu.room.preheat..hands.size {
       held = Held { at, step, has_started: elapsed >= 0, has_cook: hands.get(elapsed) == true }
       day.minutes.get_or_insert(at.start + elapsed, []).push(held)
+    }
+
+    end = at.start + hands.size
+    next = placed.first_where(
+      other => other.dish == at.dish and other.step == next_ordinary(dish, at.step)
+    )
+    for tool in Tool.all.filter(tool => step.count_of(tool) > 0) {
+      for minute in at.start..(next?.start else end) {
+        count = if minute < end { step.count_of(tool) } else { kept_after(dish, at.step, tool) }
+        day.users.get_or_insert((minute, tool), []).grow_by(count, at.dish)
+      }
     }
   }
 
@@ -59,19 +79,27 @@ pub fn Day.for_cooks(self, step: Draft, start: Int) -> Contest {
 }
 
 pub fn Day.for_tool(self, step: Draft, start: Int, tool: Tool) -> Contest {
-  var most = 0, rivals = Set<Text>()
-  for minute in start..start + step.minutes() {
-    var used = 0
-    for held in @at(minute) {
-      if not held.has_started or held.step.count_of(tool) == 0 { continue }
-      used += held.step.count_of(tool)
-      rivals.add("Dish {held.at.dish}")
-    }
+  @for_tools(step.count_of(tool), tool, start, start + step.minutes())
+}
 
-    most = max(most, used)
+pub fn Day.for_tools(self, count: Int, tool: Tool, start: Int, end: Int) -> Contest {
+  var most = 0, rivals = Set<Text>()
+  for minute in start..end {
+    users = @users.get((minute, tool)) else continue
+    for dish in users { rivals.add("Dish {dish}") }
+    most = max(most, users.size)
   }
 
-  Contest { is_lost: most + step.count_of(tool) > @room.count_of(tool), rivals }
+  Contest { is_lost: most + count > @room.count_of(tool), rivals }
+}
+
+// Whether the dish can keep its tools from the end of step `index` until the next ordinary step.
+pub fn Day.can_keep_tools(self, dish: [Draft], index: Int, starts: [Int]) -> Bool {
+  next = next_ordinary(dish, index) else return true
+  end = starts[index] + dish[index].minutes()
+  not Tool.all.any(
+    tool => @for_tools(kept_after(dish, index, tool), tool, end, starts[next]).is_lost
+  )
 }
 
 pub fn Day.for_ovens(self, step: Draft, start: Int, heat: Heat) -> Contest {
@@ -98,10 +126,22 @@ pub fn Day.has_room(self, step: Draft, start: Int) -> Bool {
     and not (step.heat is some(heat) and @for_ovens(step, start, heat).is_lost)
 }
 
-// Steps that follow one another, at no more than one temperature, are never in each other's way.
+// Steps that follow one another, at no more than one temperature, are never in each other's way,
+// unless one names a tool that's being kept for a later one.
 pub fn is_simple(dish: [Draft]) -> Bool {
   Set.of(dish.filter_map(step => step.heat?.fahrenheit)).size <= 1
-    and every later in 1..dish.size { follows(dish, later - 1, later) }
+    and (every later in 1..dish.size { follows(dish, later - 1, later) })
+    and every index, step in dish {
+      not step.needs.any(need => is_kept_past(dish, index, need.tool))
+    }
+}
+
+// Whether an earlier step keeps the tool for one that's written after this.
+pub fn is_kept_past(dish: [Draft], index: Int, tool: Tool) -> Bool {
+  any earlier in 0..index {
+    next_ordinary(dish, earlier) == next_ordinary(dish, index)
+      and kept_after(dish, earlier, tool) > 0
+  }
 }
 
 // `starts` is none if the dish doesn't fit, and then the last of `troubles` says why. The others
@@ -135,7 +175,14 @@ pub fn Day.place(self, dish: [Draft]) -> Outcome {
     last = taken.max_by(it => (it.minute, it.user is none)) else panic("all food is taken")
     waits = last.minute - starts[index] - step.minutes()
     if step.keeps?.minutes is not some(keeps) or waits <= keeps {
-      index -= 1
+      if @can_keep_tools(dish, index, starts) {
+        index -= 1
+        continue
+      }
+
+      next = next_ordinary(dish, index) else panic("tools are kept for a step")
+      while not @can_keep_tools(dish, index, starts) { starts[next] -= 1 }
+      index = next
       continue
     }
 

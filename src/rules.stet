@@ -208,7 +208,29 @@ pub spec fn needs_only_what_exists(kitchen: Kitchen, tasks: [Task]) -> Bool {
 }
 
 pub spec fn tools_in_use(tasks: [Task], kind: Str, minute: Int) -> Int {
-  tasks.sum(task => if runs_at(task, minute) { tools_of(task, kind) } else { 0 })
+  tasks.sum(task => tools_held(task, tasks, kind, minute))
+}
+
+// A step has its tools while it runs. Its dish then keeps as many as the next ordinary step names
+// too, until that starts, unless an earlier step of the same stage keeps them.
+pub spec fn tools_held(task: Task, tasks: [Task], kind: Str, minute: Int) -> Int {
+  if runs_at(task, minute) { return tools_of(task, kind) }
+  next = next_ordinary(task, tasks) else return 0
+  if end_of(task) <= minute < tasks[next].start and is_first_to_name(task, tasks, kind) {
+    min(tools_of(task, kind), tools_of(tasks[next], kind))
+  } else {
+    0
+  }
+}
+
+pub spec fn is_first_to_name(task: Task, tasks: [Task], kind: Str) -> Bool {
+  every other in tasks {
+    if other.dish == task.dish
+        and other.step.stage == task.step.stage
+        and other.step.number < task.step.number {
+      tools_of(other, kind) == 0
+    }
+  }
 }
 
 pub spec fn tools_of(task: Task, kind: Str) -> Int {
