@@ -10,9 +10,8 @@ Each has what happens today, and then the alternative. Those that could spoil fo
    carry on to the van, though not through a step that cooks it again.
 4. **Should a holding time start where its result is marked?** It starts when the step ends, so cream
    that's whipped before an hour's baking in the same step counts as fresh after that hour.
-5. **Should a dish keep its pot between steps?** Eggs can be given the only pot between two steps of a
-   stew that's still in it. The tool could stay taken when the next step names it, and fewer dishes
-   would fit. Likewise "lower the oven to 325F" has a roast out of the oven for the preheating time.
+5. **Should a dish keep its oven between steps?** "Lower the oven to 325F" has a roast out of the oven
+   for the preheating time.
 6. **Must a "Meanwhile" step wait for the one above to begin?** "Meanwhile, baste it" can be planned
    before the roast goes in. Forbidding that would leave out dishes that rely on the freedom.
 7. **Is a "convection oven" an oven?** Only "oven" is, so that a Dutch oven isn't. Any other is a
@@ -35,7 +34,8 @@ Each has what happens today, and then the alternative. Those that could spoil fo
    recipe lets them overlap.
 4. A plan that exceeds a recipe's stated holding time is never presented as workable. A cook who
    follows the printed times adds nothing after its holding time has run out.
-5. The plan never needs more cooks, ovens, racks, burners or other tools than the kitchen has.
+5. The plan never needs more cooks, ovens, racks, burners or other tools than the kitchen has,
+   counting the tools that dishes keep between steps.
 6. Nothing starts before the kitchen opens, and everything is done when the van leaves.
 7. No dish is lost: each one is either planned whole, or left out with an explanation.
 8. The wait that a plan prints is the wait that the food really has.
@@ -51,7 +51,12 @@ Each has what happens today, and then the alternative. Those that could spoil fo
 - One cook does all the work of a step. A dish stays with one cook when they're free, and otherwise
   a step goes to the free cook with least to do.
 - Every cook is there from opening until the van, and both are on the same day.
-- A tool is free again when its step ends, even if the dish's next step uses the same kind.
+- A kept tool is kept from the dish's own steps too. If there's no other, a "Meanwhile" step that
+  names it goes before the step that keeps it, or after the step that it's kept for. If it can't, the
+  dish is left out.
+- Explanations count a kept tool as in use for its dish. If a step had to move so that its tool could
+  be kept, they say "it can't keep the pot from 10:30 until then", and who has it.
+- A cook is told to "clear the pot" at the end of a step even if the dish is keeping it.
 - Each `[tool: ...]` in a step takes another one. Tools match whatever their case or plural ending,
   and results whatever their case.
 - A step has at most one oven, temperature and holding time. To change temperature, start a new

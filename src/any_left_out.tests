@@ -2,7 +2,7 @@
 import random
 import ./menus {
   Draft, Menu, Room, Tool, clock, crowd, draw_dish, draw_menu, draw_menu_with_kept_tools, follows,
-  least_minutes, length, takings,
+  kept_after, least_minutes, next_ordinary, length, takings,
 }
 import ./pages { Placed, minute_of, minutes_of, number, read_page }
 import ./plain_rule { Contest, Day, day_before, is_simple }
@@ -86,6 +86,29 @@ fn expect_true_clause(
   expect contest.is_lost or has_own_rival
 }
 
+// Checks "it can't keep the pot from 10:30 until then (in use for ...)", said of step `index`.
+fn expect_true_keeping(why: Str, dish: [Draft], index: Int, start: Int, day: Day) {
+  (name, rest) = why.trim_prefix("it can't keep the ").cut_text(" from ")
+  since = minute_of((rest else "")[..5])
+  tool = Tool.all.first_where(known => name == known.one or name == known.several)
+    else panic("{name} isn't a tool")
+  steps = List.filled_by(dish.size, other => other)
+  [keeper] = steps.filter(
+    other => next_ordinary(dish, other) == index and kept_after(dish, other, tool) > 0
+  ) else panic("no step keeps the {name}")
+
+  between =
+    steps[keeper + 1..index] + steps[index + 1..].filter(other => not follows(dish, index, other))
+  var clauses: List<Text> = [why]
+  expect_true_clause(
+    edit clauses,
+    "it can't keep the {name} from {clock(since)} until then (in use for ",
+    day.for_tools(kept_after(dish, keeper, tool), tool, since, start),
+    between.any(other => dish[other].count_of(tool) > 0),
+  )
+  expect since < start and clauses == []
+}
+
 // Checks "Step 2 can't be done at 10:48-11:30, because ...".
 fn expect_true_clash(sentence: Str, dish: [Draft], room: Room, day: Day) {
   (what, some(why)) = sentence.cut_text(", because ") else panic("there's no reason in {sentence}")
@@ -93,6 +116,11 @@ fn expect_true_clash(sentence: Str, dish: [Draft], room: Room, day: Day) {
   (step, start) = (dish[index], minute_of(what.last_bytes(11)[..5]))
   expect what == "Step {index + 1} can't be done at {clock(start)}-{clock(start + step.minutes())}"
   expect room.opens <= start and start + step.minutes() <= room.van
+
+  if why.starts_with("it can't keep the ") {
+    expect_true_keeping(why, dish, index, start, day)
+    return
+  }
 
   others = List.filled_by(dish.size, other => other).filter(other => other != index)
   beside = others.filter(other => not follows(dish, min(index, other), max(index, other)))
@@ -250,9 +278,11 @@ test "so has any that's left out where dishes keep their tools" (seed: Int) {
 }
 
 test "the generated menus reach every kind of explanation" {
-  // The last menu has a dish that's stopped only by another dish and its own steps together.
+  // The last seed has a dish that's stopped only by another dish and its own steps together.
   seeds = List.filled_by(100, seed => seed) + [6160]
-  said = seeds.flat_map(seed => check_left_out(draw_menu(seed, crowd))).join(" ")
+  menus = seeds.map(seed => draw_menu(seed, crowd))
+    + List.filled_by(50, seed => draw_menu_with_kept_tools(seed, 8))
+  said = menus.flat_map(menu => check_left_out(menu)).join(" ")
   for words in [
     "needs an oven",
     "it takes 3",
@@ -266,6 +296,8 @@ test "the generated menus reach every kind of explanation" {
     "doesn't try every way",
     "no cook is free",
     "it can't get the",
+    "until then (in use for Dish",
+    "until then (in use for its other steps)",
     "no oven has a rack free",
     "(busy with its other steps)",
     ", its other steps)",

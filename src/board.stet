@@ -1,5 +1,6 @@
 // Who and what is taken in each minute of the day, while a plan is being made.
 import ./equipment { Temperature, Tools }
+import ./flow { Handover }
 import ./kitchen { Kitchen }
 import ./minutes { Time }
 import ./plan { Task }
@@ -11,8 +12,12 @@ data OvenMinute { dishes: Int = 0, bookings: Int = 0, heat: Int = 0 }
 
 data Cook { tasks_at: List<Int>, minutes_worked: Int = 0 }
 
+// Tools that a dish keeps from `start`, when one of its steps ends, until another begins at `end`.
+pub data Kept { dish: Size, tools: Handover, start: Time, end: Time }
+
 pub type Board {
   pub readonly kitchen: Kitchen,
+  pub readonly kept: List<Kept> = [],
   cooks: List<Cook>,
   free_tools: Map<Text, List<Int>>,
   ovens: List<List<OvenMinute>> = [],  // Only those that have been used.
@@ -101,9 +106,16 @@ pub fn Board.latest_task(self, dish: Size, step: Step, deadline: Int, usual_cook
   none
 }
 
-pub type Obstacle = cooks | oven | tool(Tools)
+// Returns the first minute in which too few of the tools are free to be kept.
+pub fn Board.first_shortage(self, kept: Kept) -> Int? {
+  free = @free_tools.get(kept.tools.kind) else panic("a dish only keeps the kitchen's tools")
+  kept.start + (try free[kept.start..kept.end].find_where(count => count < kept.tools.count))
+}
 
-// Returns all that stops the step from starting at this time.
+// The last is for tools that can't be kept until the step starts.
+pub type Obstacle = cooks | oven | tool(Tools) | kept(Kept)
+
+// Returns all that the step itself would lack if it started at this time.
 pub fn Board.obstacles(self, step: Step, start: Time) -> List<Obstacle> {
   claim (result.size == 0) == @has_room(step, start)
 
@@ -178,6 +190,24 @@ pub fn Board.book(edit self, task: Task) { @count(task, 1) }
 // The task has to be one that was booked.
 pub fn Board.release(edit self, task: Task) { @count(task, -1) }
 
+pub fn Board.keep(edit self, kept: Kept) {
+  @count_tools(kept.tools.kind, kept.start, kept.end, kept.tools.count)
+  @kept.push(kept)
+}
+
+// The dish has to be the one that's being fitted, so that what it keeps was booked last.
+pub fn Board.release_kept(edit self, dish: Size) {
+  while @kept.last()?.dish == dish {
+    kept = @kept.remove(@kept.size - 1)
+    @count_tools(kept.tools.kind, kept.start, kept.end, -kept.tools.count)
+  }
+}
+
+fn Board.count_tools(edit self, kind: Str, start: Int, end: Int, taken: Int) {
+  edit free = @free_tools.get(kind) else panic("a dish only has the kitchen's tools")
+  for minute in start..end { free[minute] -= taken }
+}
+
 fn Board.count(edit self, task: Task, change: Int) {
   edit cook = @cooks[task.cook]
   for span in task.step.work {
@@ -186,8 +216,7 @@ fn Board.count(edit self, task: Task, change: Int) {
   }
 
   for needed in task.step.tools {
-    edit free = @free_tools.get(needed.kind) else panic("a task only has the kitchen's tools")
-    for minute in task.start..task.end() { free[minute] -= change * needed.count }
+    @count_tools(needed.kind, task.start, task.end(), change * needed.count)
   }
 
   (some(number), some(temperature)) = (task.oven, task.step.oven) else return

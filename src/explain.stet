@@ -87,7 +87,12 @@ fn Scene.obstacle_clause(self, obstacle: Obstacle, clash: Clash) -> Text {
   preheat = @board.kitchen.preheat
 
   // If the other dishes aren't enough to stop the step, the dish is in its own way too.
-  is_own_doing = not @board.obstacles(step, clash.start).has(obstacle)
+  is_own_doing = if obstacle is :kept(kept) {
+    @board.first_shortage(kept) is none
+  } else {
+    not @board.obstacles(step, clash.start).has(obstacle)
+  }
+
   match obstacle {
     :cooks => {
       rivals = @booked.filter(task => step.work.any(span => {
@@ -100,11 +105,12 @@ fn Scene.obstacle_clause(self, obstacle: Obstacle, clash: Clash) -> Text {
       "no cook is free (busy with {listed(rivals.map(task => @title(task)), is_own_doing)})"
     }
     :tool(needed) => {
-      rivals = @booked.filter(task => {
-        task.step.count_of(needed.kind) > 0 and task.start < end and start < task.end()
-      })
-
-      "it can't get the {needed.name} (in use for {listed(rivals.map(task => @title(task)), is_own_doing)})"
+      rivals = @holders(needed.kind, start, end)
+      "it can't get the {needed.name} (in use for {listed(rivals, is_own_doing)})"
+    }
+    :kept(kept) => {
+      rivals = listed(@holders(kept.tools.kind, kept.start, kept.end), is_own_doing)
+      "it can't keep the {kept.tools.name} from {time_text(kept.start)} until then (in use for {rivals})"
     }
     :oven => {
       wanted = step.oven else panic("only a step that bakes lacks an oven")
@@ -117,6 +123,18 @@ fn Scene.obstacle_clause(self, obstacle: Obstacle, clash: Clash) -> Text {
       "no oven has a rack free at {wanted} (in use for {listed(rivals, is_own_doing)})"
     }
   }
+}
+
+// The titles of the dishes that use or keep this kind of tool at some time from `start` to `end`.
+fn Scene.holders(self, kind: Str, start: Int, end: Int) -> List<Text> {
+  keepers = Set.of(@board.kept.filter_map(kept => {
+    if kept.tools.kind == kind and kept.start < end and start < kept.end { kept.dish } else { none }
+  }))
+
+  @booked.filter_map(task => {
+    is_using = task.step.count_of(kind) > 0 and task.start < end and start < task.end()
+    if is_using or keepers.has(task.dish) { @title(task) } else { none }
+  })
 }
 
 fn Scene.title(self, task: Task) -> Text { @recipes[task.dish].title }

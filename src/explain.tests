@@ -131,3 +131,23 @@ test "a dish that takes a tool only as the step ends isn't named" {
     == "After step 1 it would wait 30 min for the van, and it keeps only 11 min."
       + " Step 1 can't be done at 01:45-01:50, because it can't get the burner (in use for Dish 2)."
 }
+
+test "a step that had to move because its tool couldn't be kept says who had the tool" {
+  rolls = "[work: 10 min] [wait: 8 min] [work: 10 min] [wait: 32 min] [keeps: 5 min]"
+  eggs = "[wait: 5 min] [tool: pot] / [wait: 41 min] [keeps: 20 min]"
+  stew = "[work: 10 min] [tool: pot] / [wait: 30 min] [tool: pot] [keeps: 59 min]"
+  expect why("Ana", [rolls, eggs, stew], "1 pot")
+    == "After step 2 it would wait 1 h for the van, and it keeps only 59 min."
+      + " Step 2 can't be done at 01:28-02:00, because it can't keep the pot from 01:00 until then"
+      + " (in use for Dish 2)."
+}
+
+test "a step can't have the tool that its own dish is keeping" {
+  pot = "[work: 10 min] [tool: pot]"
+  dish = "{pot} [makes: beef] / Meanwhile [uses: beef] {pot} / {pot}"
+  expect why("Ana", [dish], "2 pots") == ""
+  expect why("Ana", [dish], "1 pot")
+    == "There's no time for step 1 after the kitchen opens at 00:00."
+      + " Step 3 can't be done at 01:50-02:00, because it can't keep the pot from 01:40 until then"
+      + " (in use for its other steps). {not_every_way}"
+}

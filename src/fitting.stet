@@ -1,5 +1,5 @@
 // Fits one dish onto the board, backward from the van, with each step as late as it can go.
-import ./board { Board }
+import ./board { Board, Kept }
 import ./flow { Flow }
 import ./misfit { Clash, Holdup, Misfit, Overstay }
 import ./plan { Task }
@@ -58,23 +58,32 @@ fn fit_in_order(
     recipe,
     flow,
     is_booking,
+    order,
+    promoted: Set(),
     tasks: List.filled(recipe.steps.size, none),
     latest_ends: List.filled(recipe.steps.size, Int(board.kitchen.van)),
     brought_forward: Map(),
     worst: List.filled(recipe.steps.size, none),
   }
 
-  // Each round that doesn't settle it moves a step earlier, so at worst that reaches opening time.
+  // Each round that doesn't settle it promotes a step, which happens to each at most once, or moves
+  // one earlier, so at worst that reaches opening time.
   loop {
     {
-      for index in order { attempt.place(edit board, index) }
-    } catch reason {
-      if reason is not :overstay(overstay, worst) or overstay.user is not some(user) {
-        attempt.undo(edit board)
-        fail reason
+      for index in copy attempt.order { attempt.place(edit board, index) }
+    } catch trouble {
+      match trouble {
+        Shortage(shortage) => attempt.make_way(shortage)
+        Misfit(reason) => {
+          if reason is not :overstay(overstay, worst) or overstay.user is not some(user) {
+            attempt.undo(edit board)
+            fail reason
+          }
+
+          attempt.bring_forward(user, overstay, worst?.clash)
+        }
       }
 
-      attempt.bring_forward(user, overstay, worst?.clash)
       attempt.undo(edit board)
       continue
     }
@@ -123,17 +132,22 @@ fn head_start(recipe: Recipe, flow: Flow, index: Size) -> Int? {
   (try spare_time(recipe, flow, index)) + recipe.steps[index].minutes
 }
 
+// The tools of step `keeper` can't be kept, because others have them at this minute.
+data Shortage { keeper: Size, kept: Kept, minute: Int }
+
 type Attempt {
   dish: Size,
   recipe: read Recipe,
   flow: read Flow,
   is_booking: Bool,
+  order: List<Size>,
+  promoted: Set<Size>,
   tasks: List<Task?>,
   latest_ends: List<Int>,
 
   // These are only for explaining a failure. The first has why each step was first brought forward.
   // The second has the longest holdup of each step, or of those that set its deadline.
-  brought_forward: Map<Size, (Overstay, Clash?)>,
+  brought_forward: Map<Size, (Overstay?, Clash?)>,
   worst: List<Holdup?>,
 }
   claim @tasks.size == @recipe.steps.size
@@ -145,7 +159,7 @@ fn Attempt.task(self, index: Size) -> read Task {
   @tasks[index] else panic("a step is placed after those that follow it")
 }
 
-fn Attempt.place(edit self, edit board: Board, index: Size) fails Misfit {
+fn Attempt.place(edit self, edit board: Board, index: Size) fails Misfit | Shortage {
   next = @flow.steps[index].next.min_by(later => @task(later).start)
   needed_by: Int = next.map(later => @task(later).start) else board.kitchen.van
   deadline = min(needed_by, @latest_ends[index])
@@ -154,7 +168,7 @@ fn Attempt.place(edit self, edit board: Board, index: Size) fails Misfit {
 
   holdups: List<Holdup?> = [
     clash(board, index, @recipe.steps[index], deadline, found?.start),
-    @spoiling(index, needed_by - deadline),
+    @moved_forward(index, needed_by - deadline),
     if next is some(later) { @worst[later] } else { none },
   ]
   worst = copy holdups.filter_map(holdup => holdup).max_by(holdup => holdup.minutes)
@@ -162,6 +176,12 @@ fn Attempt.place(edit self, edit board: Board, index: Size) fails Misfit {
   task = found else fail Misfit.no_room(index, worst)
   if @overstay(index, task, board.kitchen.van) is some(overstay) {
     fail Misfit.overstay(overstay, worst)
+  }
+
+  for tools in @flow.steps[index].handovers {
+    kept = Kept { dish: @dish, tools, start: task.end(), end: @task(tools.step).start }
+    if board.first_shortage(kept) is some(minute) { fail Shortage { keeper: index, kept, minute } }
+    if @is_booking { board.keep(kept) }
   }
 
   if @is_booking { board.book(task) }
@@ -180,7 +200,7 @@ fn clash(board: Board, index: Size, step: Step, deadline: Int, start: Int?) -> H
   }
 }
 
-fn Attempt.spoiling(self, index: Size, minutes: Int) -> Holdup? {
+fn Attempt.moved_forward(self, index: Size, minutes: Int) -> Holdup? {
   (overstay, cause) = try @brought_forward.get(index)
   if minutes > 0 { Holdup { minutes, clash: cause, spoiling: overstay } } else { none }
 }
@@ -198,7 +218,43 @@ fn Attempt.bring_forward(edit self, user: Size, overstay: Overstay, cause: Clash
   if not @brought_forward.has(user) { @brought_forward[user] = (overstay, cause) }
 }
 
+// The step that keeps the tools can't end any later, so the one that they're kept for has to come
+// sooner. But if a step beside the keeper has them, it's first tried with the keeper ahead of that.
+fn Attempt.make_way(edit self, shortage: Shortage) {
+  Shortage { keeper, kept, minute } = shortage
+  own_rivals = @tasks.filter_map(slot => {
+    task = try slot
+    has_them = @is_booking and task.runs_at(minute) and task.step.count_of(kept.tools.kind) > 0
+    if has_them { task.step.stage } else { none }
+  })
+
+  if own_rivals.has(@recipe.steps[keeper].stage) and not @promoted.has(keeper) {
+    @promote(keeper)
+    return
+  }
+
+  // It needs the tools too, so it has to end before other dishes take them. With its own dish's
+  // steps it only has to start by then, since they may move.
+  user = kept.tools.step
+  @latest_ends[user] = minute + if own_rivals.is_empty() { 0 } else { @recipe.steps[user].minutes }
+  if not @brought_forward.has(user) {
+    @brought_forward[user] = (none, Clash { step: user, start: kept.end, obstacles: [:kept(kept)] })
+  }
+}
+
+// Has the step placed as soon as all that follow it are.
+fn Attempt.promote(edit self, step: Size) {
+  var ahead = Set.of([step])
+  for index in step..@flow.steps.size {
+    if ahead.has(index) { ahead.extend(@flow.steps[index].next) }
+  }
+
+  @order.sort_by(index => not ahead.has(index))
+  @promoted.add(step)
+}
+
 fn Attempt.undo(edit self, edit board: Board) {
+  board.release_kept(@dish)
   for edit slot in @tasks {
     if slot.take() is some(task) and @is_booking { board.release(task) }
   }

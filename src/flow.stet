@@ -7,10 +7,14 @@ import ./recipe { Recipe, Step }
 // A step that uses another's results. The last of them goes in `delay` minutes after it starts.
 pub data User { step: Size, delay: Minutes }
 
+// Tools that the dish keeps from the end of a step until `step`, the next ordinary one, starts.
+pub data Handover { step: Size, kind: Text, name: Text, count: Int }
+
 pub data Links {
   next: List<Size>,   // The steps that can't start until this one ends.
   users: List<User>,  // Those of them that use what it makes.
   goes_to_van: Bool,  // Whether it leaves any food that no step uses by name.
+  handovers: List<Handover>,
   earliest_end: Int,  // Minutes from opening, if there were hands and tools to spare.
 }
 
@@ -81,6 +85,7 @@ pub fn Flow.new(recipe: Recipe, preheat: Minutes) -> Flow {
       next: [],
       users: [],
       goes_to_van: goes_to_van(step, recipe),
+      handovers: handovers(recipe, index),
       earliest_end: earliest_start + step.minutes,
     })
   }
@@ -93,6 +98,23 @@ fn goes_to_van(step: Step, recipe: Recipe) -> Bool {
   claim result == not is_used_up(step, recipe)
 
   step.makes.is_empty() or step.makes.any(name => not recipe.steps.any(user => user.uses.has(name)))
+}
+
+// Of the steps in a stage that name a tool, only the first keeps it.
+fn handovers(recipe: Recipe, index: Size) -> List<Handover> {
+  step = recipe.steps[index]
+  next = recipe.steps.find_where(later => later.stage > step.stage) else return []
+  var found = List<Handover>()
+  for tools in step.tools {
+    first =
+      recipe.steps.find_where(other => other.stage == step.stage and other.count_of(tools.kind) > 0)
+    count = min(step.count_of(tools.kind), recipe.steps[next].count_of(tools.kind))
+    if first == index and count > 0 and not found.any(other => other.kind == tools.kind) {
+      found.push(Handover { step: next, kind: tools.kind, name: tools.name, count })
+    }
+  }
+
+  found
 }
 
 // Returns when the last of this step's food stops waiting, and the step that it goes into then, or

@@ -17,3 +17,23 @@ test "the oven heats up during the steps before it" {
   expect Flow.new(recipe_of("[work: 4 min] / {bake}"), 10).minutes() == 30
   expect Flow.new(recipe_of("[work: 14 min] / {bake}"), 10).minutes() == 34
 }
+
+test "the first step to name a tool keeps it for the next ordinary step, if that names it too" {
+  steps = [
+    "[tool: 3 pots] [tool: oven at 350F]",
+    "Meanwhile [tool: pot] [tool: pan] [tool: pan] [tool: wok]",
+    "[tool: 2 pots] [tool: 3 pans] [tool: oven at 350F]",
+    "Meanwhile [tool: wok]",
+    "Then",
+    "[tool: pot]",
+  ]
+  flow = Flow.new(recipe_of(steps.map(step => "{step} [work: 1 min]").join(" / ")), 0)
+  expect flow.steps.map(links => links.handovers) == [
+    [Handover { step: 2, kind: "pot", name: "pots", count: 2 }],
+    [Handover { step: 2, kind: "pan", name: "pan", count: 2 }],
+    [],
+    [],
+    [],
+    [],
+  ]
+}

@@ -1,4 +1,5 @@
 // A plan that keeps every rule. The scheduler only proposes tasks, and `Plan.of` decides.
+import ./equipment { Tools }
 import ./kitchen { Kitchen }
 import ./minutes { Time }
 import ./recipe { Recipe, Step }
@@ -201,17 +202,52 @@ fn check_holding(kitchen: Kitchen, tasks: [Task]) -> Bool {
 fn check_tools(kitchen: Kitchen, tasks: [Task]) -> Bool {
   claim result == rules.has_enough_tools(kitchen, tasks)
 
-  kitchen.tools.all(owned => {
-    every minute in kitchen.opens..kitchen.van {
-      count_in_use(tasks, owned.kind, minute) <= owned.count
-    }
-  })
+  kitchen.tools.all(owned => is_enough(owned, kitchen, tasks))
 }
 
-fn count_in_use(tasks: [Task], kind: Str, minute: Int) -> Int {
-  claim result == rules.tools_in_use(tasks, kind, minute)
+fn is_enough(owned: Tools, kitchen: Kitchen, tasks: [Task]) -> Bool {
+  claim result == every minute in kitchen.opens..kitchen.van {
+    rules.tools_in_use(tasks, owned.kind, minute) <= owned.count
+  }
 
-  tasks.sum(task => if task.runs_at(minute) { task.step.count_of(kind) } else { 0 })
+  holds = tasks.map(task => hold_of(task, tasks, owned.kind))
+  for minute in kitchen.opens..kitchen.van {
+    in_use = holds.sum(hold => hold.count_at(minute))
+    prove in_use == rules.tools_in_use(tasks, owned.kind, minute)
+    if in_use > owned.count { return false }
+  }
+
+  true
+}
+
+// A step has `used` of a tool from `start` to `end`, and then its dish keeps some for a while.
+data Hold { start: Int, end: Int, used: Int, kept: Int = 0, kept_until: Int = 0 }
+
+fn Hold.count_at(self, minute: Int) -> Int {
+  if @start <= minute < @end { return @used }
+  if @end <= minute < @kept_until { @kept } else { 0 }
+}
+
+fn hold_of(task: Task, tasks: [Task], kind: Str) -> Hold {
+  claim every minute: Int {
+    result.count_at(minute) == rules.tools_held(task, tasks, kind, minute)
+  }
+
+  hold = Hold { start: task.start, end: task.end(), used: task.step.count_of(kind) }
+  if hold.used == 0 or not is_first_to_name(task, tasks, kind) { return hold }
+  next = tasks[next_ordinary(task, tasks) else return hold]
+  Hold { ..hold, kept: min(hold.used, next.step.count_of(kind)), kept_until: next.start }
+}
+
+fn is_first_to_name(task: Task, tasks: [Task], kind: Str) -> Bool {
+  claim result == rules.is_first_to_name(task, tasks, kind)
+
+  tasks.all(other => {
+    other.dish != task.dish
+      or other.step.stage != task.step.stage
+      or other.step.number >= task.step.number
+      or other.step.count_of(kind) == 0
+  })
 }
 
 fn check_racks(kitchen: Kitchen, tasks: [Task]) -> Bool {

@@ -99,3 +99,11 @@ test "a dish is planned whole or not at all" {
   check(["[work: 1 min] / [work: 1 min]"], [])
   expect check(["[work: 1 min] / [work: 1 min]"], [(0, 0, none)]) fails :whole_dishes
 }
+
+test "a tool is kept between two steps that name it, by the smaller count" {
+  (first, second) = each(("burner", "burner"), ("2 burners", "burner"), ("burner", "2 burners"))
+  stew = "[work: 5 min] [tool: {first}] / [work: 5 min] [tool: {second}]"
+  placed: List<Placed> = [(0, 0, none), (20, 0, none), (each(5, 19), 1, none)]
+  check([stew, "[work: 1 min] [tool: burner]"], placed)
+  expect check([stew, "[work: 1 min] [tool: 2 burners]"], placed) fails :tools
+}

@@ -137,3 +137,17 @@ test "one cook's jobs for a last step are planned just if some order of them kee
   dish.add(marks.join(" [work: 1 min] "))
   expect schedule_of("Ana", [dish]).left_out.is_empty() == has_order(jobs, 0)
 }
+
+const stew_on_both = "[work: 10 min] [tool: 2 burners]"
+
+test "a step that needs a kept tool goes before the step that keeps it, however long it is" {
+  minutes = each(5, 20)
+  beside = "Meanwhile [work: {minutes} min] [tool: burner]"
+  expect starts("Ana, Ben", ["{stew_on_both} / {beside} / {stew_on_both}"])
+    == [[100, 100 - minutes, 110]]
+}
+
+test "a step beside the one that a tool is kept for gets the tool after it" {
+  beside = "Meanwhile [work: 4 min] [tool: burner]"
+  expect starts("Ana, Ben", ["{stew_on_both} / {stew_on_both} / {beside}"]) == [[96, 106, 116]]
+}

@@ -60,3 +60,19 @@ both = [
 ]
 out = plan("hopeless holding times", 1, "1 oven", [both + ["[work: 1 min]"] * 50] * 20, 1)
 assert out.startswith("NO PLAN") and out.count("There's no time for step") == 20
+
+# The first dish has the pot now and then all day, so the stew has to move ahead of it again and
+# again, a step at a time, until it finds the one stretch that's long enough.
+now_and_then = ["[work: 1 min] [tool: pot] [keeps: 1 day]", "[wait: 198 min]"] * 6
+stew = ["Stir it in the [tool: pot] for [work: 1 min]"] * 220
+out = plan("a pot that's kept through 220 steps", 2, "1 pot", [now_and_then, stew], 0)
+assert "00:19-03:59  Dish 1" in out
+
+# Its second step needs the pot that the first is keeping, at whatever time of day.
+in_the_way = [
+    "[work: 1 min] [tool: pot] [makes: a]",
+    "Meanwhile [uses: a] [work: 1 min] [tool: pot]",
+    "[work: 1 min] [tool: pot]",
+]
+out = plan("a hopeless pot", 1, "1 pot", [in_the_way + ["[work: 1 min] [tool: pot]"] * 50] * 20, 1)
+assert out.startswith("NO PLAN") and out.count("it can't keep the pot") == 20
