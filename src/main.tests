@@ -802,3 +802,15 @@ test "an explanation counts a kept pot as in use" with scenarios {
     """
   expect_for_one_cook(recipes, CommandResult { exit_code: 1, stdout: expected }, one_pot)
 }
+
+test "an oven's mark that would leave it cold is refused" with scenarios {
+  mark = each("convection oven at 400F", "oven 350F")
+  scones = "# Scones\n1. Bake in the [tool: {mark}] for [wait: 15 min]."
+  expected = "onekitchen: dish0:2: \"{mark}\" ends in a temperature, which only an oven can have:"
+    + " write it as in [tool: oven at 375F], or else put the temperature outside the mark\n"
+  expect_for_one_cook(
+    [scones],
+    CommandResult { exit_code: 2, stderr: expected },
+    "1 convection oven",
+  )
+}
