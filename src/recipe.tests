@@ -12,6 +12,12 @@ const pie = """
 
 fn only_step(text: Str) -> Step { parse("Dish\n{text}").steps[0] }
 
+// Returns what's said to be wrong with the step, or "" if it's read.
+fn refusal(text: Str) -> Text {
+  _ = only_step(text) catch mistake { return mistake.message }
+  ""
+}
+
 fn work_of(text: Str) -> List<(Int, Int)> {
   only_step(text).work.map(span => (Int(span.start), Int(span.end)))
 }
@@ -81,6 +87,36 @@ test "a result goes in after the times that are written before its last mark" {
 test "each mark of a tool takes another one" {
   expect only_step("[tool: burner], [tool: Burner at low heat] [work: 1 min]").count_of("burner")
     == 2
+}
+
+test "a mark that ends in a temperature heats the oven to it, or is refused" {
+  tool = each("oven", "Ovens", "1 oven", "convection oven", "Dutch oven", "2 fryers", "")
+  joint = each(" at ", " AT ", " at", " ", ", ", "@", " set to ", " at about ", " at 350-", " (")
+  (heat, has_scale) = each(
+    ("400F", true),
+    ("400 °f", true),
+    ("400 degrees Fahrenheit", true),
+    ("400C", true),
+    ("400 Celsius", true),
+    ("400°", false),
+    ("400 Degrees", false),
+    ("400ºF", false),
+    ("400 deg. C", false),
+    ("400℉", false),
+    ("400F)", false),
+  )
+
+  step = "[work: 5 min] [tool: {tool}{joint}{heat}]"
+  if tool is "oven" | "Ovens" | "1 oven" and joint == " at " and has_scale {
+    expect only_step(step).oven?.degrees == 400 and only_step(step).tools == []
+  } else {
+    expect refusal(step).contains("[tool: oven at 375F]")
+  }
+}
+
+test "a tool whose name only has a number in it isn't taken for an oven" {
+  tool = each("Dutch oven", "9x13 pan", "burner at 4", "400F thermometer", "jug of 2 cups")
+  expect only_step("[work: 5 min] [tool: {tool}]").tools.size == 1
 }
 
 test "only a step that says so may overlap the one before" {
