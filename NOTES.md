@@ -14,9 +14,6 @@ Each has what happens today, and then the alternative. Those that could spoil fo
    for the preheating time.
 6. **Must a "Meanwhile" step wait for the one above to begin?** "Meanwhile, baste it" can be planned
    before the roast goes in. Forbidding that would leave out dishes that rely on the freedom.
-7. **Is a "convection oven" an oven?** Only "oven" is, so that a Dutch oven isn't. Any other is a
-   plain tool, which takes one dish and gets no preheating or "Set oven" line. It could count as an
-   oven whenever its mark has a temperature.
 8. **Is "12 quart pot" twelve pots?** A leading number is a count, so it is, and two recipes that each
    name a "6 quart pot" both get one. "12-quart pot" is one pot. A unit after a count could be refused.
 9. **Should recipe files have a stricter layout?** A line at the margin that begins with "4." or ">"
@@ -61,6 +58,8 @@ Each has what happens today, and then the alternative. Those that could spoil fo
   and results whatever their case.
 - A step has at most one oven, temperature and holding time. To change temperature, start a new
   step. The dish then waits while an oven reaches it.
+- Only "oven" is an oven, so a Dutch oven is a plain tool. A plain tool's mark is refused if it ends
+  in a number with a scale or degrees, such as "400F", "(400F)" or "400 degrees", but not "400".
 - Temperatures are the same only if they convert exactly: 200C is 392F, and isn't 400F.
 - Setting an oven isn't counted as work, and is given to a cook who is between tasks.
 - Lengths are whole numbers of seconds, minutes, hours or days. Work and waits take the top of a

@@ -52,6 +52,19 @@ pub fn parse_temperature(text: Str) -> Temperature? {
   none
 }
 
+// This takes more than parse_temperature can read, such as "400 degrees" and "(400F)", since a cook
+// would still expect the heat.
+pub fn ends_in_temperature(text: Str) -> Bool {
+  last_digit = text.bytes.find_last_where(byte => byte.is_digit()) else return false
+  unit = text[last_digit + 1..].lower_ascii().replace(" ", "").replace(".", "").trim_suffix(")")
+  var scale = copy unit
+  for sign in degree_signs { scale = scale.replace(sign, "") }
+  if scale.is_empty() { return not unit.is_empty() }
+  Scale.all.any(known => scale == known.name or scale == known.letter.lower_ascii())
+}
+
+const degree_signs: List<Text> = ["degrees", "degree", "deg", "°", "º", "℉", "℃"]
+
 // Both scales convert to this exactly, so it's what temperatures are compared by.
 pub fn Temperature.tenths_of_fahrenheit(self) -> Int {
   match @scale {

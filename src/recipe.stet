@@ -261,6 +261,14 @@ fn Reading.add_tool(edit self, text: Str, at: Line) {
   }
 
   if not needed.is_oven() {
+    // Otherwise it would be planned with nobody to heat it.
+    if equipment.ends_in_temperature(text) {
+      fail at.mistake(
+        "\"{text}\" ends in a temperature, which only an oven can have: write it as in"
+          + " [tool: oven at 375F], or else put the temperature outside the mark"
+      )
+    }
+
     @tools.push(needed)
     return
   }
