@@ -814,3 +814,15 @@ test "an oven's mark that would leave it cold is refused" with scenarios {
     "1 convection oven",
   )
 }
+
+test "a 12 quart pot isn't taken for twelve pots, in either file" with scenarios {
+  beans = "# Beans\n1. Boil in the [tool: 12 quart pot] for [wait: 30 min]."
+  message =
+    "\"12 quart pot\" would be 12 of them, so write its size with a hyphen: \"12-quart pot\""
+  expected = "onekitchen: kitchen:4: {message}\nonekitchen: dish0:2: {message}\n"
+  expect_for_one_cook(
+    [beans],
+    CommandResult { exit_code: 2, stderr: expected },
+    "1 oven, 12 quart pot",
+  )
+}
