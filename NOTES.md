@@ -14,8 +14,6 @@ Each has what happens today, and then the alternative. Those that could spoil fo
    for the preheating time.
 6. **Must a "Meanwhile" step wait for the one above to begin?** "Meanwhile, baste it" can be planned
    before the roast goes in. Forbidding that would leave out dishes that rely on the freedom.
-8. **Is "12 quart pot" twelve pots?** A leading number is a count, so it is, and two recipes that each
-   name a "6 quart pot" both get one. "12-quart pot" is one pot. A unit after a count could be refused.
 9. **Should recipe files have a stricter layout?** A line at the margin that begins with "4." or ">"
    begins a step or a note, even in mid-sentence. A second recipe whose title has no "#" and no blank
    line before it is read as more steps. Requiring steps numbered in order would catch most of this.

@@ -20,12 +20,24 @@ pub fn kind_of(name: Str) -> Text {
 // After these an "e" may belong to the plural. Any other is part of the word, as in "tube".
 const before_es: List<Text> = ["s", "x", "z", "ch", "sh", "o", "i", "f", "v"]
 
+// A tool's size stands where it would be read as its count, as in "12 quart pot".
+pub data SizeAsCount { message: Text }
+
+const size_units: List<Text> = ["quart", "qt", "gallon", "litre", "liter", "inch", "cm"]
+
 // Reads "mixer" or "4 burners".
 pub fn parse_tools(text: Str) -> Tools? {
   (first, after) = text.trim().cut(' ')
   has_count = first.bytes.all(byte => byte.is_digit())
   count = if has_count { try u32.of(try first.to_int()) } else { 1 }
   name = if has_count { try after } else { text.trim() }
+  if has_count and size_units.has(name.cut(' ').0.trim_suffix(".").lower_ascii()) {
+    fail SizeAsCount {
+      message: "\"{first} {name}\" would be {count} of them, so write its size with a hyphen:"
+        + " \"{first}-{name}\"",
+    }
+  }
+
   Tools { kind: kind_of(name), name, count }
 }
 

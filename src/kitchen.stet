@@ -106,8 +106,9 @@ fn parse_cooks(line: Line) -> List<Text> {
 fn parse_tools(line: Line) -> List<Tools> {
   var found = List<Tools>()
   for part in line.text.split(',') {
-    tools = equipment.parse_tools(part)
-      else fail line.mistake("expected tools with commas between, such as 1 oven, 4 burners")
+    parsed = equipment.parse_tools(part) catch size { fail line.mistake(size.message) }
+    tools =
+      parsed else fail line.mistake("expected tools with commas between, such as 1 oven, 4 burners")
     if found.any(earlier => earlier.kind == tools.kind) {
       fail line.mistake("\"{tools.name}\" is listed twice")
     }

@@ -255,7 +255,7 @@ fn parse_duration(mark: Mark, at: Line) -> Lasting {
 
 fn Reading.add_tool(edit self, text: Str, at: Line) {
   (name, setting) = text.cut_text(" at ")
-  tools = equipment.parse_tools(name)
+  tools = equipment.parse_tools(name) catch size { fail at.mistake(size.message) }
   if tools is not some(needed) or needed.count == 0 {
     fail at.mistake("\"{text}\" isn't a tool such as mixer or 2 burners")
   }
