@@ -2,25 +2,16 @@
 
 ## Open questions about the spec
 Each has what happens today, and then the alternative. Those that could spoil food come first.
-1. **Should a holding time that isn't marked be refused?** "Send it out within 15 minutes" without
-   `[keeps: ...]` is only prose, so that fish can wait 2 hours, "with no holding time stated". Any
-   length outside a mark could be refused, though that would catch "stir every 5 minutes" too.
-2. **Should a holding time outlast the step that uses its result?** Soup that keeps 30 minutes is
-   used by "Ladle the `[uses: soup]` into cups", and the cups can then wait 2 hours. The limit could
-   carry on to the van, though not through a step that cooks it again.
-4. **Should a holding time start where its result is marked?** It starts when the step ends, so cream
-   that's whipped before an hour's baking in the same step counts as fresh after that hour.
-5. **Should a dish keep its oven between steps?** "Lower the oven to 325F" has a roast out of the oven
-   for the preheating time.
-6. **Must a "Meanwhile" step wait for the one above to begin?** "Meanwhile, baste it" can be planned
-   before the roast goes in. Forbidding that would leave out dishes that rely on the freedom.
-9. **Should recipe files have a stricter layout?** A line at the margin that begins with "4." or ">"
-   begins a step or a note, even in mid-sentence. A second recipe whose title has no "#" and no blank
-   line before it is read as more steps. Requiring steps numbered in order would catch most of this.
-10. **Is the simple priority rule enough?** It leaves out about 1 in 600 drawn lone dishes of three to
-    six steps that could fit, and says that it didn't try every way. The wait that it then quotes is
-    only that of the way it tried. It also ranks a stew that keeps 25 minutes, of which portioning
-    takes 20, behind toast that keeps 24. A search, or ranking by time to spare, would change plans.
+1. **Should a spare result cut a step's wait short?** A step with no holding time makes yolks, which
+   go in an hour later, and whites, which no step uses. It then waits only until the next ordinary
+   step, as the owner's rule has it, so any line gives the whites' wait, and the yolks' hour isn't
+   shown. Waiting until whichever is later would be closer to rule 8.
+2. **Should more words be refused after a count?** Only the owner's seven are, so "12 quarts pot" and
+   "5 gal pot" are still twelve pots and five. Plurals and other units could be refused too.
+3. **Should a temperature be refused anywhere in a plain tool's mark?** Only one at the end is, so
+   `[tool: convection oven at 400F with fan]` still gets no "Set oven" line.
+4. **Should a cook be told to "clear the pot" when the dish is keeping it?** They are, since the
+   instructions' wording wasn't to change. A kept tool could be left out of that line.
 
 ## Rules that must always hold
 1. No cook does two active tasks at once.
@@ -51,11 +42,10 @@ Each has what happens today, and then the alternative. Those that could spoil fo
   dish is left out.
 - Explanations count a kept tool as in use for its dish. If a step had to move so that its tool could
   be kept, they say "it can't keep the pot from 10:30 until then", and who has it.
-- A cook is told to "clear the pot" at the end of a step even if the dish is keeping it.
 - Each `[tool: ...]` in a step takes another one. Tools match whatever their case or plural ending,
   and results whatever their case.
 - A step has at most one oven, temperature and holding time. To change temperature, start a new
-  step. The dish then waits while an oven reaches it.
+  step. The dish then waits, out of the oven, while an oven reaches it.
 - Only "oven" is an oven, so a Dutch oven is a plain tool. A plain tool's mark is refused if it ends
   in a number with a scale or degrees, such as "400F", "(400F)" or "400 degrees", but not "400".
 - Temperatures are the same only if they convert exactly: 200C is 392F, and isn't 400F.
@@ -72,11 +62,16 @@ Each has what happens today, and then the alternative. Those that could spoil fo
   share results.
 - A step's number is digits and then "." or ")", with or without a space. After a line that doesn't
   end in ".", "!" or "?", a line goes on with the step whatever it begins with, if it's indented at
-  least two spaces further than the step, closes a parenthesis, or is only a number.
+  least two spaces further than the step, closes a parenthesis, or is only a number. Any other line
+  that begins with "4." or ">" begins a step or a note, even in mid-sentence.
+- A second recipe whose title has no "#" and no blank line before it is read as more steps.
 - Steps are numbered by their order, whatever numbers the file gives them.
 - A second recipe with the same title is another batch, shown as "Rice (2)".
+- Dishes are ranked by their holding time as it's stated, and not by the time that they can spare. So
+  a stew that keeps 25 minutes, of which portioning takes 20, comes after toast that keeps 24.
 - A dish that's crowded out is explained by the times that the priority rule tried, around the dishes
   planned before it. "Its other steps" are named when those dishes alone wouldn't stop the step. If
-  it would have fitted but for its own steps, the explanation says that not every way was tried.
+  it would have fitted but for its own steps, the explanation says that not every way was tried,
+  and the wait that it quotes is only that of the way that was.
 - For a left-out dish, it tries one more cook, oven or tool, or opening up to 8 hours earlier. It
   offers a change only if planning again with it fits that dish and loses no other.
