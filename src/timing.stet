@@ -29,6 +29,7 @@ pub fn of(written: [Part], holds_tool: Bool) -> Timing {
 
   var timing = Timing {}
   for index, part in written {
+    // Adding work relies on this, since it looks only at the last stretch.
     invariant is_in_order(timing.work, timing.minutes)
     invariant timing.minutes == minute_of(written, index)
     invariant is_worked(timing.work, timing.minutes - 1) == follows_work(written, index)
