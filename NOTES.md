@@ -40,8 +40,8 @@ Each has what happens today, and then the alternative. Those that could spoil fo
 - A kept tool is kept from the dish's own steps too. If there's no other, a "Meanwhile" step that
   names it goes before the step that keeps it, or after the step that it's kept for. If it can't, the
   dish is left out.
-- Explanations count a kept tool as in use for its dish. If a step had to move so that its tool could
-  be kept, they say "it can't keep the pot from 10:30 until then", and who has it.
+- Explanations count a kept tool as in use for its dish. If keeping its own is what cost a left-out
+  dish most time, they say "it can't keep the pot from 10:30 until then", and who has it.
 - Each `[tool: ...]` in a step takes another one. Tools match whatever their case or plural ending,
   and results whatever their case.
 - A step has at most one oven, temperature and holding time. To change temperature, start a new
