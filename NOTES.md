@@ -1,17 +1,10 @@
 # Notes
 
 ## Open questions about the spec
-Each has what happens today, and then the alternative. Those that could spoil food come first.
-1. **Should a spare result cut a step's wait short?** A step with no holding time makes yolks, which
-   go in an hour later, and whites, which no step uses. It then waits only until the next ordinary
-   step, as the owner's rule has it, so any line gives the whites' wait, and the yolks' hour isn't
-   shown. Waiting until whichever is later would be closer to rule 8.
-2. **Should more words be refused after a count?** Only the owner's seven are, so "12 quarts pot" and
-   "5 gal pot" are still twelve pots and five. Plurals and other units could be refused too.
-3. **Should a temperature be refused anywhere in a plain tool's mark?** Only one at the end is, so
-   `[tool: convection oven at 400F with fan]` still gets no "Set oven" line.
-4. **Should a cook be told to "clear the pot" when the dish is keeping it?** They are, since the
-   instructions' wording wasn't to change. A kept tool could be left out of that line.
+Each has what happens today, and then the alternative.
+1. **Should "Ben until 11:00 from 10:00" be read?** It's refused, since "from" comes first in the
+   ticket, and "Cy until 9:30 from 10:15" looks like two shifts with a comma missing. It could be
+   read as one shift where the times allow.
 
 ## Rules that must always hold
 1. No cook does two active tasks at once.
@@ -25,8 +18,12 @@ Each has what happens today, and then the alternative. Those that could spoil fo
 6. Nothing starts before the kitchen opens, and everything is done when the van leaves.
 7. No dish is lost: each one is either planned whole, or left out with an explanation.
 8. The wait that a plan prints is the wait that the food really has.
-9. Whenever a result goes in, or one wait leads into another, the step's cook is there and is doing
-   nothing else.
+9. Whenever a result goes in, or one wait leads into another, the cook who has the step is there and
+   is doing nothing else.
+10. Nobody is given anything to do while they're away. Each stretch of work lies wholly within a
+    shift of its cook's, and so does a "Set oven" line, which may fall at either end.
+11. When a step changes hands, both cooks are told, and none of its work is dropped or done twice.
+12. A kitchen with no shifts line gets the times and cooks that it got before there were shifts.
 
 ## Other rules that a user would notice
 - A result that's marked just after some work goes in as that work ends, with no minute of its own.
@@ -34,14 +31,26 @@ Each has what happens today, and then the alternative. Those that could spoil fo
 - Where other work would make a result wait too long, the step that uses it moves earlier. Where the
   recipe itself would, the dish is left out, and the explanation says that the recipe has to change.
 - No holding time is assumed where none is stated, so showing a long wait changes no times.
-- One cook does all the work of a step. A dish stays with one cook when they're free, and otherwise
-  a step goes to the free cook with least to do.
-- Every cook is there from opening until the van, and both are on the same day.
+- A step with no holding time, and a result that no step uses, waits until the next ordinary step
+  starts or its last used result goes in, whichever is later. On a tie, it's the next ordinary step.
+- If one cook can do all of a step at its latest time, one does. A dish stays with one cook when
+  they're free, and otherwise a step goes to the free cook with least to do.
+- Otherwise a step may change hands in a wait, but only where its cook won't be there for all of the
+  next stretch. It takes the way with fewest hand-overs, and ties go to the cook listed first,
+  stretch by stretch.
+- For keeping a dish with one cook, and for setting its oven, a step belongs to whoever begins it.
+  Each stretch counts as the work of the cook who does it.
+- Opening and the van are on the same day. A cook with no shift is there from one until the other.
+- Shifts are cut to the kitchen's hours, and a cook's are joined where they touch or overlap. These
+  are refused: an unreadable or empty entry, a name that isn't a cook's, a shift with no minute in
+  those hours, and a minute of them in which nobody is there.
 - A kept tool is kept from the dish's own steps too. If there's no other, a "Meanwhile" step that
   names it goes before the step that keeps it, or after the step that it's kept for. If it can't, the
   dish is left out.
 - Explanations count a kept tool as in use for its dish. If keeping its own is what cost a left-out
   dish most time, they say "it can't keep the pot from 10:30 until then", and who has it.
+- "Finish it, and clear ..." leaves out a tool if the dish keeps as many as the step had, even if
+  the next step starts at once.
 - Each `[tool: ...]` in a step takes another one. Tools match whatever their case or plural ending,
   and results whatever their case.
 - A step has at most one oven, temperature and holding time. To change temperature, start a new
@@ -49,7 +58,7 @@ Each has what happens today, and then the alternative. Those that could spoil fo
 - Only "oven" is an oven, so a Dutch oven is a plain tool. A plain tool's mark is refused if it ends
   in a number with a scale or degrees, such as "400F", "(400F)" or "400 degrees", but not "400".
 - Temperatures are the same only if they convert exactly: 200C is 392F, and isn't 400F.
-- Setting an oven isn't counted as work, and is given to a cook who is between tasks.
+- Setting an oven isn't counted as work, and is given to a cook who is there and between tasks.
 - Lengths are whole numbers of seconds, minutes, hours or days. Work and waits take the top of a
   range and round up to a minute. Holding times take the bottom and round down. "1 to 2 hours 30
   minutes" runs from one hour, and a length with two ranges is refused.
@@ -73,5 +82,11 @@ Each has what happens today, and then the alternative. Those that could spoil fo
   planned before it. "Its other steps" are named when those dishes alone wouldn't stop the step. If
   it would have fitted but for its own steps, the explanation says that not every way was tried,
   and the wait that it quotes is only that of the way that was.
-- For a left-out dish, it tries one more cook, oven or tool, or opening up to 8 hours earlier. It
-  offers a change only if planning again with it fits that dish and loses no other.
+- "No cook is free" names the dishes with work at the same time as the step's, and then the cooks who
+  aren't there for all of its work. A part with no names is dropped.
+- For a left-out dish, it tries a longer shift, one more cook, oven or tool, or opening up to 8 hours
+  earlier. It offers a change only if planning again with it fits that dish and loses no other.
+- Each end of each joined shift is tried 15, 30, 60 and 120 minutes further out, within the kitchen's
+  hours, and the least that works is offered. These go first: by cook, by shift, and "from" first.
+- "1 more cook" is there throughout. An earlier opening leaves the shifts line as written, and isn't
+  offered if the kitchen would then be empty.
