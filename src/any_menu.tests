@@ -22,10 +22,12 @@ fn expect_dish_in_order(dish: [Draft], placed: [Placed], room: Room) {
 
 // When the step's wait ends, and for what. There's more than one if two steps tie.
 fn ends_of_wait(dish: [Draft], index: Int, starts: [Int], van: Int) -> List<Taken> {
-  taken = takings(dish, index, starts, van)
+  var taken = takings(dish, index, starts, van)
   if taken.any(it => it.user is none) {
     next = if dish[index].keeps is none { next_ordinary(dish, index) } else { none }
-    return [Taken { minute: next.map(step => starts[step]) else van, user: next }]
+    spare = Taken { minute: next.map(step => starts[step]) else van, user: next }
+    taken.retain(it => it.user is not none and it.minute > spare.minute)
+    if taken.is_empty() { return [spare] }
   }
 
   taken.filter(last => taken.all(other => other.minute <= last.minute))

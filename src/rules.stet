@@ -144,27 +144,10 @@ pub spec fn next_ordinary(task: Task, tasks: [Task]) -> Int? {
   tasks.find_where(other => other.dish == task.dish and other.step.stage > task.step.stage)
 }
 
-// Food with no holding time that isn't all used by name waits until the next ordinary step starts.
-// Any other waits until the last of it is taken.
+// The maker's food waits this many minutes: for the step with this number, or for the van if that's
+// none. No result of its goes in later than that. Food with no holding time that isn't all used by
+// name waits until the next ordinary step starts, unless some goes in later still.
 pub spec fn is_true_wait(
-  kitchen: Kitchen,
-  tasks: [Task],
-  maker: Task,
-  minutes: Int,
-  step: Int?,
-) -> Bool {
-  if maker.step.keeps is none
-      and not is_used_up(maker, tasks)
-      and next_ordinary(maker, tasks) is some(next) {
-    step == tasks[next].step.number and end_of(maker) + minutes == tasks[next].start
-  } else {
-    is_last_taken(kitchen, tasks, maker, minutes, step)
-  }
-}
-
-// The last of the maker's food is taken this many minutes after it's made: at a mark in the step
-// with this number, or by the van if that's none.
-spec fn is_last_taken(
   kitchen: Kitchen,
   tasks: [Task],
   maker: Task,
@@ -178,14 +161,22 @@ spec fn is_last_taken(
     }
   })
     and if is_used_up(maker, tasks) {
-      any user in tasks {
-        step == user.step.number and any mark in 0..user.step.written.size {
-          adds_result(maker, user, mark) and time_of_mark(user, mark) == until
-        }
-      }
+      is_taken_at(tasks, maker, until, step)
+    } else if maker.step.keeps is none and next_ordinary(maker, tasks) is some(next) {
+      (until == tasks[next].start and step == tasks[next].step.number)
+        or (until > tasks[next].start and is_taken_at(tasks, maker, until, step))
     } else {
       step is none and until == kitchen.van
     }
+}
+
+// Some of the maker's food goes in at this minute, at a mark in the step with this number.
+spec fn is_taken_at(tasks: [Task], maker: Task, minute: Int, step: Int?) -> Bool {
+  any user in tasks {
+    step == user.step.number and any mark in 0..user.step.written.size {
+      adds_result(maker, user, mark) and time_of_mark(user, mark) == minute
+    }
+  }
 }
 
 pub spec fn is_within_hours(kitchen: Kitchen, tasks: [Task]) -> Bool {

@@ -17,10 +17,9 @@ pub fn after(plan: Plan, index: Size) -> Wait {
   }
 
   if maker.step.keeps is none and next_ordinary(maker, plan.tasks) is some(next) {
-    return Wait {
-      minutes: plan.tasks[next].start - maker.end(),
-      user: plan.tasks[next].step.number,
-    }
+    minutes = plan.tasks[next].start - maker.end()
+    if last_use(maker, plan.tasks) is some(use) and use.minutes > minutes { return use }
+    return Wait { minutes, user: plan.tasks[next].step.number }
   }
 
   Wait { minutes: plan.kitchen.van - maker.end(), user: none }
@@ -37,9 +36,13 @@ fn last_use(maker: Task, tasks: [Task]) -> Wait? {
     any user in tasks { is_use(wait, maker, user) }
   }
 
-  claim if result is some(wait) {
-    every user in tasks {
-      if user.dish == maker.dish { rules.is_added_by(maker, user, maker.end() + wait.minutes) }
+  claim every user in tasks {
+    if user.dish == maker.dish {
+      if result is some(wait) {
+        rules.is_added_by(maker, user, maker.end() + wait.minutes)
+      } else {
+        every name in maker.step.makes { not user.step.uses.has(name) }
+      }
     }
   }
 
