@@ -2,7 +2,10 @@
 
 ## Open questions about the spec
 Each has what happens today, and then the alternative.
-1. **Should "Ben until 11:00 from 10:00" be read?** It's refused, since "from" comes first in the
+1. **Is a kept burner left out of "Finish it, and clear ..." too?** It is, like any kept tool. So the
+   old "Fish in sauce" example, whose two steps both name a burner, now says just "Finish it.",
+   though the ticket listed no old case as changing. Burners could be an exception.
+2. **Should "Ben until 11:00 from 10:00" be read?** It's refused, since "from" comes first in the
    ticket, and "Cy until 9:30 from 10:15" looks like two shifts with a comma missing. It could be
    read as one shift where the times allow.
 

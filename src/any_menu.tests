@@ -146,11 +146,14 @@ fn expect_cook_is_there(step: Draft, visits: [Entry]) {
   }
 }
 
-// The first visit has the recipe's words, and a return that ends the step clears all that it holds.
-fn expect_true_words(step: Draft, at: Placed, visits: [Entry]) {
+// The first visit has the recipe's words, and a return that ends the step clears all that it holds,
+// unless the dish keeps it.
+fn expect_true_words(dish: [Draft], at: Placed, visits: [Entry]) {
+  step = dish[at.step]
   expect (at.oven is none) == (step.heat is none)
 
-  var held = step.needs.map(need => "the {need.name}")
+  freed = step.needs.filter(need => kept_after(dish, at.step, need.tool) < step.count_of(need.tool))
+  var held = freed.map(need => "the {need.name}")
   if at.oven is some(oven) { held.push("oven {oven + 1}") }
   held.dedup()
   for index, visit in visits {
@@ -187,7 +190,7 @@ fn expect_sound_lists(page: Page, placed: [Placed], menu: Menu) {
       visits = list.entries.filter(entry => entry.heading.contains(name))
       expect visits[1..].all(visit => visit.heading == "Back to {name} (see {clock(at.start)})")
       expect_cook_is_there(step, visits)
-      expect_true_words(step, at, visits)
+      expect_true_words(menu.dishes[at.dish], at, visits)
     }
 
     expect list.entries.sum(entry => entry.end - entry.start) == work

@@ -88,7 +88,7 @@ fn for_task(plan: Plan, task: Task) -> List<Instruction> {
       details.push(task.step.wording)
     } else {
       heading = "Back to {name} (see {time_text(task.start)})"
-      if end == task.end() { details.push(finishing(task)) }
+      if end == task.end() { details.push(finishing(plan, task)) }
     }
 
     if task.step.work.get(index + 1) is some(next) {
@@ -109,8 +109,9 @@ fn for_task(plan: Plan, task: Task) -> List<Instruction> {
   found
 }
 
-fn finishing(task: Task) -> Text {
-  var held = task.step.tools.map(tools => "the {tools.name}")
+fn finishing(plan: Plan, task: Task) -> Text {
+  cleared = task.step.tools.filter(tools => not plan.keeps_all(task, tools.kind))
+  var held = cleared.map(tools => "the {tools.name}")
   if task.oven is some(oven) { held.push("oven {oven + 1}") }
   held.dedup()
   if held.is_empty() { "Finish it." } else { "Finish it, and clear {held.join(" and ")}." }

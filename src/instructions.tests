@@ -43,3 +43,14 @@ test "an oven is set by its dish's cook, if they're free" {
   dishes = ["[work: 20 min] [keeps: 0 min]", "[wait: 18 min] [tool: oven at 350F]"]
   expect settings("Ana, Ben", dishes) == ["01:30 | Ben | Set oven 1 to 350°F"]
 }
+
+test "a tool is cleared unless the dish keeps as many as the step had" {
+  (first, next, finish) = each(
+    ("burner", "burner", "Finish it."),
+    ("burner", "2 burners", "Finish it."),
+    ("2 burners", "burner", "Finish it, and clear the burners."),
+    ("oven at 350F", "oven at 350F", "Finish it, and clear oven 1."),
+  )
+  lines = listing("Ana", ["[wait: 9 min] [tool: {first}] / [work: 1 min] [tool: {next}]"])
+  expect lines.has("01:58-01:59 | Ana | Back to Dish 1, step 1 (see 01:48) | {finish}")
+}

@@ -118,9 +118,11 @@ test "a reader that goes away ends the tool with 141" with scenarios {
 
 // Runs the tool on these recipes, in a kitchen with one cook.
 fn expect_for_one_cook(recipes: [Str], expected: CommandResult, tools: Str = "1 oven, 4 burners") {
-  var files: List<(Text, Text)> = [
-    ("kitchen", "opens: 9:00\nvan: 11:30\ncooks: Ana\ntools: {tools}\n"),
-  ]
+  expect_in_kitchen("opens: 9:00\nvan: 11:30\ncooks: Ana\ntools: {tools}\n", recipes, expected)
+}
+
+fn expect_in_kitchen(room: Str, recipes: [Str], expected: CommandResult) {
+  var files: List<(Text, Text)> = [("kitchen", room)]
   for index, text in recipes { files.push(("dish{index}", text)) }
   scenarios.run(main, autostart: false, files: files.map(x => (x.0[..], x.1.bytes)), () => {
     expect run_command(files.map(x => x.0).join(" ")) == expected
@@ -165,7 +167,7 @@ test "a printed wait runs until the result goes in" with scenarios {
                      minutes.
                      (Waiting. Come back at 10:56.)
       10:56-10:57  Back to Fish in sauce, step 1 (see 10:45)
-                     Finish it, and clear the burner.
+                     Finish it.
       10:57-10:58  Fish in sauce, step 2
                      Simmer the sauce on a burner for 30 minutes, then fold in the
                      fish (2 minutes).
@@ -825,4 +827,41 @@ test "a 12 quart pot isn't taken for twelve pots, in either file" with scenarios
     CommandResult { exit_code: 2, stderr: expected },
     "1 oven, 12 quart pot",
   )
+}
+
+test "the yolks' wait is shown, and the pot that's kept isn't cleared" with scenarios {
+  room = """
+    opens: 9:00
+    van: 11:30
+    cooks: Ana
+    tools: 1 pot, 1 burner
+    """
+  pudding = """
+    # Rice pudding
+    1. Separate the eggs into [makes: yolks] and [makes: whites] ([work: 4 min]).
+    2. Simmer the rice in the [tool: pot] on a [tool: burner] for [wait: 40 min].
+    3. Beat the [uses: yolks] into the [tool: pot] ([work: 3 min]).
+    """
+  expected = """
+    Plan for the van at 11:30: 1 dish.
+
+    DISHES
+      10:41-11:30  Rice pudding
+                     After step 1 it waits 42 min for step 3, with no holding time
+                     stated.
+                     It waits 0 min for the van, with no holding time stated.
+
+    FOR Ana: 9 min hands-on
+      10:41-10:45  Rice pudding, step 1
+                     Separate the eggs into yolks and whites (4 min).
+      10:45-10:46  Rice pudding, step 2
+                     Simmer the rice in the pot on a burner for 40 min.
+                     (Waiting. Come back at 11:26.)
+      11:26-11:27  Back to Rice pudding, step 2 (see 10:45)
+                     Finish it, and clear the burner.
+      11:27-11:30  Rice pudding, step 3
+                     Beat the yolks into the pot (3 min).
+
+    """
+  expect_in_kitchen(room, [pudding], CommandResult { stdout: expected })
 }

@@ -220,6 +220,12 @@ fn is_enough(owned: Tools, kitchen: Kitchen, tasks: [Task]) -> Bool {
   true
 }
 
+// Whether the dish keeps all of the step's tools of this kind, for its next ordinary step.
+pub fn Plan.keeps_all(self, task: Task, kind: Str) -> Bool {
+  hold = hold_of(task, @tasks, kind)
+  hold.kept == hold.used
+}
+
 // A step has `used` of a tool from `start` to `end`, and then its dish keeps some for a while.
 data Hold { start: Int, end: Int, used: Int, kept: Int = 0, kept_until: Int = 0 }
 
