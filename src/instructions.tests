@@ -4,7 +4,9 @@ import ./schedule
 fn listing(cooks: Str, dishes: [Str]) -> List<Text> {
   plan = schedule.make(small_kitchen(cooks), recipes_of(dishes)).plan
   of(plan).map(
-    todo => ([todo.when(), plan.kitchen.cooks[todo.cook], todo.heading] + todo.details).join(" | ")
+    todo => ([todo.when(), plan.kitchen.cooks[todo.cook].name, todo.heading] + todo.details).join(
+      " | "
+    )
   )
 }
 

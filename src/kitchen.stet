@@ -1,5 +1,6 @@
 // The kitchen file: who is cooking, with what, and between which times.
 import unicode
+import ./cooks { Cook, read_shifts }
 import ./equipment { Tools }
 import ./minutes { Minutes, Time }
 import ./source { Line, Mistake }
@@ -7,7 +8,7 @@ import ./source { Line, Mistake }
 pub data Kitchen {
   opens: Time,
   van: Time,
-  cooks: List<Text>,
+  cooks: List<Cook>,
   ovens: Int,
   racks: Int,        // How many dishes each oven takes.
   preheat: Minutes,  // How long an empty oven needs to reach any temperature.
@@ -17,7 +18,7 @@ pub data Kitchen {
 const default_racks = 2
 const default_preheat = 15
 
-type Setting = opens | van | cooks | tools | racks | preheat
+type Setting = opens | van | cooks | tools | racks | preheat | shifts
 
 pub fn Kitchen.count_of(self, kind: Str) -> Int {
   @tools.sum(tools => if tools.kind == kind { Int(tools.count) } else { 0 })
@@ -33,10 +34,12 @@ pub fn parse(file: Str) -> Kitchen {
   }
 
   tools = if settings.get(:tools) is some(line) { parse_tools(line) } else { [] }
+  var cooks = parse_cooks(required(settings, :cooks))
+  if settings.get(:shifts) is some(line) { read_shifts(edit cooks, line, opens, van) }
   Kitchen {
     opens,
     van,
-    cooks: parse_cooks(required(settings, :cooks)),
+    cooks,
     ovens: tools.filter(kind => kind.is_oven()).sum(ovens => Int(ovens.count)),
     racks: if settings.get(:racks) is some(line) { parse_racks(line) } else { default_racks },
     preheat: if settings.get(:preheat) is some(line) {
@@ -86,8 +89,8 @@ fn parse_preheat(line: Line) -> Minutes {
     else fail line.mistake("expected a length such as 15 minutes")
 }
 
-fn parse_cooks(line: Line) -> List<Text> {
-  var cooks = List<Text>(), seen = Set<Text>()
+fn parse_cooks(line: Line) -> List<Cook> {
+  var cooks = List<Cook>(), seen = Set<Text>()
   for part in line.text.split(',') {
     name = part.trim()
     if name.is_empty() {
@@ -97,7 +100,7 @@ fn parse_cooks(line: Line) -> List<Text> {
     key = unicode.name_key(name)
     if seen.has(key) { fail line.mistake("{name} is listed twice") }
     seen.add(key)
-    cooks.push(name)
+    cooks.push(Cook { name })
   }
 
   cooks

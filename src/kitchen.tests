@@ -12,15 +12,23 @@ test "every setting is read" {
     preheat: 10 minutes
     """
   kitchen = parse(file)
-  expect kitchen.opens == 480 and kitchen.van == 810 and kitchen.cooks == ["Ana", "Ben Li"]
+  expect kitchen.opens == 480 and kitchen.van == 810
+  expect kitchen.cooks == [Cook { name: "Ana" }, Cook { name: "Ben Li" }]
   expect kitchen.ovens == 2 and kitchen.racks == 3 and kitchen.preheat == 10
   expect kitchen.count_of("burner") == 4 and kitchen.count_of("mixer") == 1
   expect kitchen.count_of("wok") == 0
 }
 
 test "a kitchen has no tools unless it lists them" {
-  expect parse(least)
-    == Kitchen { opens: 480, van: 690, cooks: ["Ana"], ovens: 0, racks: 2, preheat: 15, tools: [] }
+  expect parse(least) == Kitchen {
+    opens: 480,
+    van: 690,
+    cooks: [Cook { name: "Ana" }],
+    ovens: 0,
+    racks: 2,
+    preheat: 15,
+    tools: [],
+  }
 }
 
 test "a wrong line is refused by its number" {

@@ -865,3 +865,14 @@ test "the yolks' wait is shown, and the pot that's kept isn't cleared" with scen
     """
   expect_in_kitchen(room, [pudding], CommandResult { stdout: expected })
 }
+
+test "a kitchen that would be empty is a mistake" with scenarios {
+  room = """
+    opens: 9:00
+    van: 11:30
+    cooks: Ana, Ben
+    shifts: Ana until 10:00, Ben from 10:01 until 11:15
+    """
+  expected = "onekitchen: kitchen:4: nobody is there at 10:00, and ovens can't be left alone\n"
+  expect_in_kitchen(room, [salad], CommandResult { exit_code: 2, stderr: expected })
+}

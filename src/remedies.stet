@@ -1,5 +1,6 @@
 // Finds single changes to the kitchen that would bring a left-out dish back. Each is tried by
 // making the whole plan again, so it's one that a user can count on.
+import ./cooks { Cook }
 import ./equipment { Tools }
 import ./kitchen { Kitchen }
 import ./minutes { time_text }
@@ -46,7 +47,7 @@ fn regained(plan: Plan, kitchen: Kitchen, missing: [Size]) -> List<Size> {
 fn bigger_kitchens(plan: Plan, missing: [Size]) -> List<(Text, Kitchen)> {
   now = plan.kitchen
   var found: List<(Text, Kitchen)> = [
-    ("1 more cook", Kitchen { ..now, cooks: now.cooks + ["Another"] }),
+    ("1 more cook", Kitchen { ..now, cooks: now.cooks + [Cook { name: "Another" }] }),
   ]
   steps = missing.flat_map(dish => plan.recipes[dish].steps)
   if steps.any(step => step.oven is not none) {

@@ -31,8 +31,8 @@ pub fn text(schedule: Schedule) -> Text {
   }
 
   todos = instructions.of(plan)
-  for cook, name in plan.kitchen.cooks {
-    page.add(cook_list(name, todos.filter(todo => todo.cook == cook)))
+  for number, cook in plan.kitchen.cooks {
+    page.add(cook_list(cook.name, todos.filter(todo => todo.cook == number)))
   }
 
   page

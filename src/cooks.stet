@@ -1,0 +1,90 @@
+// The cooks, and when each of them is in the kitchen.
+import unicode
+import ./minutes { Time }
+import ./source { Line }
+
+const whole_day = 24 * 60
+
+// The minute that begins at `until` isn't part of it.
+pub data Shift { from: Int = 0, until: Int = whole_day }
+
+// The shifts are in order, and joined where they touch or overlap. They aren't cut to the kitchen's
+// hours, so that they still say what was written if it opens earlier.
+pub data Cook { name: Text, shifts: List<Shift> = [Shift {}] }
+
+// Whether one shift holds all of this time. If it takes no time, it may be at either end.
+pub fn Cook.is_there(self, start: Int, end: Int) -> Bool {
+  @shifts.any(shift => shift.from <= start and end <= shift.until)
+}
+
+pub fn Cook.add_shift(edit self, added: Shift) {
+  var joined = added, apart = List<Shift>()
+  for shift in @shifts {
+    if shift.until < added.from or added.until < shift.from {
+      apart.push(shift)
+    } else {
+      joined = Shift { from: min(joined.from, shift.from), until: max(joined.until, shift.until) }
+    }
+  }
+
+  apart.push(joined)
+  @shifts = apart.sorted_by(shift => shift.from)
+}
+
+pub fn Shift.cut_to(self, opens: Time, van: Time) -> Shift {
+  Shift { from: max(@from, opens), until: min(@until, van) }
+}
+
+pub fn first_empty_minute(cooks: [Cook], opens: Time, van: Time) -> Time? {
+  for minute in opens..van {
+    if not cooks.any(cook => cook.is_there(minute, minute + 1)) { return minute }
+  }
+
+  none
+}
+
+// Gives the cooks the shifts on a kitchen file's line. Those that it doesn't name keep the whole
+// day.
+pub fn read_shifts(edit cooks: List<Cook>, line: Line, opens: Time, van: Time) {
+  keys = cooks.map(cook => unicode.name_key(cook.name))
+  var named = Set<Size>()
+  for part in line.text.split(',') {
+    entry = part.trim()
+    (name, shift) = parse_entry(entry) else fail line.mistake(
+      "\"{entry}\" isn't a shift such as Ben from 10:00, or Cy from 9:00 until 10:30"
+    )
+    number = keys.find(unicode.name_key(name))
+      else fail line.mistake("in \"{entry}\", \"{name}\" isn't one of the cooks")
+    inside = shift.cut_to(opens, van)
+    if inside.until <= inside.from {
+      hours = minutes.span_text(opens, van)
+      fail line.mistake("\"{entry}\" has no minute in the kitchen's hours, {hours}")
+    }
+
+    if named.add(number) { cooks[number].shifts.clear() }
+    cooks[number].add_shift(shift)
+  }
+
+  if first_empty_minute(cooks, opens, van) is some(minute) {
+    fail line.mistake(
+      "nobody is there at {minutes.time_text(minute)}, and ovens can't be left alone"
+    )
+  }
+}
+
+// It's read from the end, since a name such as "Ana from Leeds" can have these words in it.
+fn parse_entry(entry: Str) -> (Text, Shift)? {
+  var words = entry.words().map(word => copy word)
+  until = cut_last_time(edit words, "until")
+  from = cut_last_time(edit words, "from")
+  if words.is_empty() or (from is none and until is none) { return none }
+  (words.join(" "), Shift { from: from else 0, until: until else whole_day })
+}
+
+// If the words end with `label` and a time, removes both.
+fn cut_last_time(edit words: List<Text>, label: Str) -> Time? {
+  at = try words.find_last_where(word => word.lower_ascii() == label)
+  time = try minutes.parse_time(words[at + 1..].join(" "))
+  words.truncate(at)
+  time
+}
