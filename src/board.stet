@@ -1,16 +1,18 @@
 // Who and what is taken in each minute of the day, while a plan is being made.
+import ./cooks { Cook }
 import ./equipment { Temperature, Tools }
 import ./flow { Handover }
 import ./kitchen { Kitchen }
 import ./minutes { Time }
 import ./plan { Task }
 import ./recipe { Step }
+import ./timing { Span }
 
 // `dishes` counts the racks in use. `bookings` also counts the dishes that it's heating up for, and
 // `heat` means nothing while that's 0.
 data OvenMinute { dishes: Int = 0, bookings: Int = 0, heat: Int = 0 }
 
-data Cook { tasks_at: List<Int>, minutes_worked: Int = 0 }
+data Worker { cook: Cook, tasks_at: List<Int>, minutes_worked: Int = 0 }
 
 // Tools that a dish keeps from `start`, when one of its steps ends, until another begins at `end`.
 pub data Kept { dish: Size, tools: Handover, start: Time, end: Time }
@@ -18,7 +20,7 @@ pub data Kept { dish: Size, tools: Handover, start: Time, end: Time }
 pub type Board {
   pub readonly kitchen: Kitchen,
   pub readonly kept: List<Kept> = [],
-  cooks: List<Cook>,
+  cooks: List<Worker>,
   free_tools: Map<Text, List<Int>>,
   ovens: List<List<OvenMinute>> = [],  // Only those that have been used.
 }
@@ -26,7 +28,7 @@ pub type Board {
 pub fn Board.new(kitchen: Kitchen) -> Board {
   Board {
     kitchen,
-    cooks: kitchen.cooks.map(_ => Cook { tasks_at: List.filled(kitchen.van, 0) }),
+    cooks: kitchen.cooks.map(cook => Worker { cook, tasks_at: List.filled(kitchen.van, 0) }),
     free_tools: Map.of(
       kitchen.tools,
       tools => (tools.kind, List.filled(kitchen.van, Int(tools.count))),
@@ -39,10 +41,19 @@ pub fn Board.earliest_start(self, step: Step) -> Int {
   @kitchen.opens + if step.oven is none { 0 } else { @kitchen.preheat }
 }
 
-spec fn Cook.has_time_for(self, step: Step, start: Int) -> Bool {
-  every span in step.work {
-    every minute in start + span.start..start + span.end { @tasks_at.get(minute) == 0 }
+spec fn Worker.stays_for(self, span: Span, start: Int) -> Bool {
+  any shift in @cook.shifts {
+    shift.from <= start + span.start and start + span.end <= shift.until
   }
+}
+
+spec fn Worker.has_time_in(self, span: Span, start: Int) -> Bool {
+  @stays_for(span, start)
+    and every minute in start + span.start..start + span.end { @tasks_at.get(minute) == 0 }
+}
+
+spec fn Worker.has_time_for(self, step: Step, start: Int) -> Bool {
+  every span in step.work { @has_time_in(span, start) }
 }
 
 spec fn Board.has_tools_for(self, kind: Str, step: Step, start: Int) -> Bool {
@@ -146,10 +157,17 @@ fn Board.free_cook(self, step: Step, start: Time, usual: Size?) -> Size? {
   best
 }
 
-fn Cook.is_free(self, step: Step, start: Time) -> Bool {
+fn Worker.is_free(self, step: Step, start: Time) -> Bool {
   claim result == @has_time_for(step, start)
 
-  step.work.all(span => @tasks_at[start + span.start..start + span.end].all(tasks => tasks == 0))
+  step.work.all(span => @can_do(span, start))
+}
+
+fn Worker.can_do(self, span: Span, start: Time) -> Bool {
+  claim result == @has_time_in(span, start)
+
+  @tasks_at[start + span.start..start + span.end].all(tasks => tasks == 0)
+    and @cook.is_there(start + span.start, start + span.end)
 }
 
 fn Board.has_free(self, kind: Str, step: Step, start: Time) -> Bool {

@@ -1,4 +1,4 @@
-import ./samples { recipe_of, small_kitchen }
+import ./samples { kitchen_with_shifts, recipe_of, small_kitchen }
 
 fn Board.add(edit self, step: Str, deadline: Int = 120, usual_cook: Size? = none) -> Task? {
   task = try @latest_task(0, recipe_of(step).steps[0], deadline, usual_cook)
@@ -72,4 +72,10 @@ test "a task that's released no longer counts as its cook's work" {
   task = board.add("[work: 30 min]") else panic("it fits")
   board.release(task)
   expect board.add("[work: 1 min]")?.cook == task.cook
+}
+
+test "a stretch of work lies wholly within a shift" {
+  var board = Board.new(kitchen_with_shifts("Ana, Ben", "Ana until 1:30, Ben from 1:30"))
+  tasks = [31, 30, 60].map(minutes => board.add("[work: {minutes} min]", usual_cook: 1))
+  expect tasks.map(task => (task?.start, task?.cook)) == [(59, 0), (90, 1), (none, none)]
 }

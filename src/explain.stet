@@ -102,7 +102,15 @@ fn Scene.obstacle_clause(self, obstacle: Obstacle, clash: Clash) -> Text {
         })
       }))
 
-      "no cook is free (busy with {listed(rivals.map(task => @title(task)), is_own_doing)})"
+      busy = listed(rivals.map(task => @title(task)), is_own_doing)
+      away = @board.kitchen.cooks.filter(cook => {
+        not step.work.all(span => cook.is_there(start + span.start, start + span.end))
+      })
+
+      var parts = List<Text>()
+      if not busy.is_empty() { parts.push("busy with {busy}") }
+      if not away.is_empty() { parts.push("away: {away.map(cook => cook.name).join(", ")}") }
+      "no cook is free ({parts.join("; ")})"
     }
     :tool(needed) => {
       rivals = @holders(needed.kind, start, end)

@@ -1,5 +1,5 @@
 import ./plan { Plan }
-import ./samples { recipes_of, small_kitchen }
+import ./samples { kitchen_with_shifts, recipes_of, small_kitchen }
 import ./schedule
 
 // Why the last dish is left out, or "" if it isn't.
@@ -150,4 +150,15 @@ test "a step can't have the tool that its own dish is keeping" {
     == "There's no time for step 1 after the kitchen opens at 00:00."
       + " Step 3 can't be done at 01:50-02:00, because it can't keep the pot from 01:40 until then"
       + " (in use for its other steps). {not_every_way}"
+}
+
+test "the cooks who are away for some of the work are named, and an empty part is dropped" {
+  kitchen = kitchen_with_shifts("Ana, Ben, Cy", "Cy until 1:50, Ben from 1:45, Ana from 1:41")
+  (other, parts) = each(
+    ("[work: 1 min] [keeps: 0 min]", "busy with Dish 1; away: Ana, Ben, Cy"),
+    ("[work: 1 min] [keeps: 1 day]", "away: Ana, Ben, Cy"),
+  )
+  made = schedule.make(kitchen, recipes_of([other, "[work: 20 min] [keeps: 5 min]"]))
+  expect made.left_out[1][1]
+    == "Step 1 can't be done at 01:40-02:00, because no cook is free ({parts})."
 }

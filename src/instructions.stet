@@ -28,6 +28,9 @@ pub fn of(plan: Plan) -> List<Instruction> {
   claim every task in plan.tasks { is_heated_for(plan.kitchen, task, result) }
   claim every todo in result { page_rules.says_its_dial(todo) }
   claim every todo in result { todo.cook < plan.kitchen.cooks.size }
+  claim every todo in result {
+    rules.is_in_shift(plan.kitchen, todo.cook, todo.start, todo.end)
+  }
 
   var all = visits(plan)
   all.append(oven_settings(plan, all))
@@ -166,24 +169,28 @@ fn oven_settings(plan: Plan, work: [Instruction]) -> List<Instruction> {
   settings
 }
 
-// Returns the last moment to set the oven for `task` at which a cook isn't in the middle of
-// something, and that cook. It's no earlier than `since`, when the oven is first empty.
+// Returns the last moment to set the oven for `task` at which a cook is there and isn't in the
+// middle of something, and that cook. It's no earlier than `since`, when the oven is first empty.
 fn free_moment(plan: Plan, work: [Instruction], task: Task, since: Int) -> (Size, Time) {
-  claim result.0 == task.cook or result.0 < plan.kitchen.cooks.size
+  claim rules.is_in_shift(plan.kitchen, result.0, result.1, result.1)
   claim since <= result.1 <= task.start - plan.kitchen.preheat
   claim every doing in work {
     not (doing.cook == result.0 and doing.start < result.1 < doing.end)
   }
 
+  cooks = plan.kitchen.cooks
   for time in reverse since..task.start - plan.kitchen.preheat + 1 {
     busy = Set.of(work.filter(doing => doing.start < time < doing.end).map(doing => doing.cook))
-    if not busy.has(task.cook) { return (task.cook, time) }
-    for cook in 0..plan.kitchen.cooks.size {
-      if not busy.has(cook) { return (cook, time) }
+    if not busy.has(task.cook) and cooks[task.cook].is_there(time, time) {
+      return (task.cook, time)
+    }
+
+    for number, cook in cooks {
+      if not busy.has(number) and cook.is_there(time, time) { return (number, time) }
     }
   }
 
-  panic("a cook is free when the kitchen opens, and just after emptying an oven")
+  panic("a cook is there and free when the kitchen opens, and just after emptying an oven")
 }
 
 pub fn Instruction.when(self) -> Text {

@@ -1,4 +1,4 @@
-import ./samples { recipes_of, small_kitchen }
+import ./samples { kitchen_with_shifts, recipes_of, small_kitchen }
 import ./schedule
 
 fn listing(cooks: Str, dishes: [Str]) -> List<Text> {
@@ -55,4 +55,18 @@ test "a tool is cleared unless the dish keeps as many as the step had" {
   )
   lines = listing("Ana", ["[wait: 9 min] [tool: {first}] / [work: 1 min] [tool: {next}]"])
   expect lines.has("01:58-01:59 | Ana | Back to Dish 1, step 1 (see 01:48) | {finish}")
+}
+
+test "an oven is set by a cook who's there, even at either end of their shift" {
+  (shifts, setter) = each(
+    ("Ana until 1:31, Ben from 1:30", "Ben"),
+    ("Ana until 1:31, Ben from 1:31", "Ana"),
+    ("Ana until 1:30, Ben from 1:31, Cy from 1:00 until 1:31", "Ana"),
+    ("Ana until 1:29, Ben from 1:31, Cy from 1:00 until 1:31", "Cy"),
+  )
+  kitchen =
+    kitchen_with_shifts(if shifts.contains("Cy") { "Ana, Ben, Cy" } else { "Ana, Ben" }, shifts)
+  todos = of(schedule.make(kitchen, recipes_of(["[wait: 18 min] [tool: oven at 350F]"])).plan)
+  expect todos[0].dial is not none and todos[0].start == 90
+  expect kitchen.cooks[todos[0].cook].name == setter
 }

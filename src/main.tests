@@ -876,3 +876,107 @@ test "a kitchen that would be empty is a mistake" with scenarios {
   expected = "onekitchen: kitchen:4: nobody is there at 10:00, and ovens can't be left alone\n"
   expect_in_kitchen(room, [salad], CommandResult { exit_code: 2, stderr: expected })
 }
+
+test "cooks work and set ovens only in their shifts, which their headings give" with scenarios {
+  room = """
+    opens: 9:00
+    van: 11:30
+    cooks: Ana, Ben, Cy, Di
+    tools: 1 oven
+    shifts: Ana until 10:00, ana FROM 10:00 until 11 am, Ben from 10:55 until 1:00 pm, Cy from 8:00 until 9:30, Cy from 9:45 until 10:05, Di from 9:00 until 9:20
+    """
+  scones = """
+    # Scones
+    1. Cut out the scones ([work: 10 min]).
+    2. Bake in the [tool: oven at 400F] for [wait: 23 min]. They keep [keeps: 10 min].
+    """
+  coleslaw = """
+    # Coleslaw
+    1. Shred the cabbage ([work: 50 min]).
+    """
+  fruit = """
+    # Fruit cups
+    1. Dice the melon ([work: 15 min]), and chill for [wait: 20 min].
+    """
+  own_rolls = """
+    # Rolls
+    1. Butter the rolls ([work: 20 min]).
+    """
+  expected = """
+    Plan for the van at 11:30: 4 dishes.
+
+    DISHES
+      10:55-11:30  Scones
+                     After step 2 it waits 0 min for the van, and keeps 10 min.
+      10:10-11:00  Coleslaw
+                     It waits 30 min for the van, with no holding time stated.
+      09:55-10:30  Fruit cups
+                     It waits 1 h for the van, with no holding time stated.
+      11:09-11:29  Rolls
+                     It waits 1 min for the van, with no holding time stated.
+
+    FOR Ana (09:00-11:00): 1 h 5 min hands-on
+      09:55-10:10  Fruit cups, step 1
+                     Dice the melon (15 min), and chill for 20 min.
+                     (Waiting. It's done at 10:30.)
+      10:10        Set oven 1 to 400°F
+      10:10-11:00  Coleslaw, step 1
+                     Shred the cabbage (50 min).
+
+    FOR Ben (10:55-11:30): 32 min hands-on
+      10:55-11:05  Scones, step 1
+                     Cut out the scones (10 min).
+      11:05-11:06  Scones, step 2, in oven 1
+                     Bake in the oven at 400F for 23 min. They keep 10 min.
+                     (Waiting. Come back at 11:29.)
+      11:09-11:29  Rolls, step 1
+                     Butter the rolls (20 min).
+      11:29-11:30  Back to Scones, step 2 (see 11:05)
+                     Finish it, and clear oven 1.
+
+    FOR Cy (09:00-09:30, 09:45-10:05): nothing to do
+
+    FOR Di (09:00-09:20): nothing to do
+
+    """
+  expect_in_kitchen(room, [scones, coleslaw, fruit, own_rolls], CommandResult { stdout: expected })
+}
+
+test "a step doesn't change hands because its cook is busy" with scenarios {
+  room = """
+    opens: 9:00
+    van: 11:30
+    cooks: Ana, Ben
+    shifts: Ben from 11:00
+    """
+  buns = """
+    # Buns
+    1. Ice the buns ([work: 20 min]). They keep [keeps: 5 min].
+    """
+  own_rolls = """
+    # Rolls
+    1. Knead ([work: 10 min]), let rise for [wait: 40 min], and shape ([work: 10 min]).
+    """
+  expected = """
+    Plan for the van at 11:30: 2 dishes.
+
+    DISHES
+      11:10-11:30  Buns
+                     After step 1 it waits 0 min for the van, and keeps 5 min.
+      10:10-11:10  Rolls
+                     It waits 20 min for the van, with no holding time stated.
+
+    FOR Ana: 40 min hands-on
+      10:10-10:20  Rolls, step 1
+                     Knead (10 min), let rise for 40 min, and shape (10 min).
+                     (Waiting. Come back at 11:00.)
+      11:00-11:10  Back to Rolls, step 1 (see 10:10)
+                     Finish it.
+      11:10-11:30  Buns, step 1
+                     Ice the buns (20 min). They keep 5 min.
+
+    FOR Ben (11:00-11:30): nothing to do
+
+    """
+  expect_in_kitchen(room, [buns, own_rolls], CommandResult { stdout: expected })
+}

@@ -18,6 +18,7 @@ pub type Plan {
   pub readonly tasks: List<Task>,
 }
   claim rules.no_cook_does_two_things(@tasks)
+  claim rules.work_is_within_shifts(@kitchen, @tasks)
   claim rules.results_have_a_cook(@tasks)
   claim rules.every_mark_has_its_cook(@tasks)
   claim rules.ovens_have_one_temperature(@kitchen, @tasks)
@@ -35,6 +36,7 @@ pub type BrokenRule =
   | hours
   | missing
   | hands
+  | shifts
   | heat
   | order
   | holding
@@ -53,6 +55,7 @@ pub fn Plan.of(take kitchen: Kitchen, take recipes: List<Recipe>, take tasks: Li
       and rules.is_within_hours(old kitchen, old tasks)
       and rules.needs_only_what_exists(old kitchen, old tasks)
       and rules.no_cook_does_two_things(old tasks)
+      and rules.work_is_within_shifts(old kitchen, old tasks)
       and rules.ovens_have_one_temperature(old kitchen, old tasks)
       and rules.steps_are_in_order(old tasks)
       and rules.nothing_is_held_too_long(old kitchen, old tasks)
@@ -64,6 +67,7 @@ pub fn Plan.of(take kitchen: Kitchen, take recipes: List<Recipe>, take tasks: Li
   if not check_hours(kitchen, tasks) { fail BrokenRule.hours }
   if not check_missing(kitchen, tasks) { fail BrokenRule.missing }
   if not check_hands(tasks) { fail BrokenRule.hands }
+  if not check_shifts(kitchen, tasks) { fail BrokenRule.shifts }
   if not check_heat(kitchen, tasks) { fail BrokenRule.heat }
   if not check_order(tasks) { fail BrokenRule.order }
   if not check_holding(kitchen, tasks) { fail BrokenRule.holding }
@@ -131,6 +135,14 @@ fn work_is_apart(a: Task, b: Task) -> Bool {
 
   a.step.work.all(x => b.step.work.all(y => {
     a.start + x.end <= b.start + y.start or b.start + y.end <= a.start + x.start
+  }))
+}
+
+fn check_shifts(kitchen: Kitchen, tasks: [Task]) -> Bool {
+  claim result == rules.work_is_within_shifts(kitchen, tasks)
+
+  tasks.all(task => task.step.work.all(span => {
+    kitchen.cooks[task.cook].is_there(task.start + span.start, task.start + span.end)
   }))
 }
 

@@ -1,9 +1,13 @@
-import ./samples { recipes_of, small_kitchen }
+import ./samples { kitchen_with_shifts, recipes_of, small_kitchen }
 
 // The minute at which a step starts, its cook and its oven.
 type Placed = (Int, Int, Int?)
 
 fn check(dishes: [Str], placed: [Placed]) {
+  check_in(small_kitchen("A, B, C", "2 ovens, 2 burners"), dishes, placed)
+}
+
+fn check_in(kitchen: Kitchen, dishes: [Str], placed: [Placed]) {
   recipes = recipes_of(dishes)
   var tasks = List<Task>()
   for dish, recipe in recipes {
@@ -13,7 +17,7 @@ fn check(dishes: [Str], placed: [Placed]) {
     }
   }
 
-  _ = Plan.of(small_kitchen("A, B, C", "2 ovens, 2 burners"), recipes, tasks)
+  _ = Plan.of(kitchen, recipes, tasks)
 }
 
 test "a cook can work during a wait, but not during other work" {
@@ -106,4 +110,11 @@ test "a tool is kept between two steps that name it, by the smaller count" {
   placed: List<Placed> = [(0, 0, none), (20, 0, none), (each(5, 19), 1, none)]
   check([stew, "[work: 1 min] [tool: burner]"], placed)
   expect check([stew, "[work: 1 min] [tool: 2 burners]"], placed) fails :tools
+}
+
+test "a cook can be away for a wait, but not for a minute of work" {
+  kitchen = kitchen_with_shifts("A, B", "A from 0:10 until 0:15, A from 0:25 until 0:30")
+  dishes = ["[work: 5 min] [wait: 10 min] [work: 5 min]"]
+  check_in(kitchen, dishes, [(10, 0, none)])
+  expect check_in(kitchen, dishes, [(each(9, 11, 25), 0, none)]) fails :shifts
 }

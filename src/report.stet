@@ -1,7 +1,9 @@
 // The printed plan. What was left out comes first, so that nobody misses it.
 import unicode
 import unicode/wrapping
+import ./cooks { Cook }
 import ./instructions { Instruction }
+import ./kitchen { Kitchen }
 import ./minutes { Minutes, length_text, span_text, time_text }
 import ./plan { Plan, Task }
 import ./recipe { Step }
@@ -32,7 +34,9 @@ pub fn text(schedule: Schedule) -> Text {
 
   todos = instructions.of(plan)
   for number, cook in plan.kitchen.cooks {
-    page.add(cook_list(cook.name, todos.filter(todo => todo.cook == number)))
+    page.add(
+      cook_list(name_and_shifts(cook, plan.kitchen), todos.filter(todo => todo.cook == number))
+    )
   }
 
   page
@@ -109,6 +113,12 @@ fn wait_text(wait: Wait, keeps: Minutes?) -> Text {
   }
 
   "waits {length_text(wait.minutes)} for {what}, {limit}"
+}
+
+fn name_and_shifts(cook: Cook, kitchen: Kitchen) -> Text {
+  if cook.is_there(kitchen.opens, kitchen.van) { return cook.name }
+  shifts = cook.shifts.map(shift => shift.cut_to(kitchen.opens, kitchen.van))
+  "{cook.name} ({shifts.map(shift => span_text(shift.from, shift.until)).join(", ")})"
 }
 
 fn cook_list(name: Str, todos: [Instruction]) -> Text {

@@ -24,6 +24,19 @@ pub spec fn no_cook_does_two_things(tasks: [Task]) -> Bool {
   }
 }
 
+pub spec fn is_in_shift(kitchen: Kitchen, cook: Int, start: Int, end: Int) -> Bool {
+  kitchen.cooks.get(cook) is some(who)
+    and any shift in who.shifts { shift.from <= start and end <= shift.until }
+}
+
+pub spec fn work_is_within_shifts(kitchen: Kitchen, tasks: [Task]) -> Bool {
+  every task in tasks {
+    every span in task.step.work {
+      is_in_shift(kitchen, task.cook, task.start + span.start, task.start + span.end)
+    }
+  }
+}
+
 // A result that goes in just as some work ends is the last thing that the cook does in it.
 pub spec fn results_have_a_cook(tasks: [Task]) -> Bool {
   every task in tasks {

@@ -7,6 +7,10 @@ pub fn small_kitchen(cooks: Str, tools: Str = "1 oven, 2 burners") -> Kitchen {
   kitchen.parse("opens: 0:00\nvan: 2:00\ncooks: {cooks}\ntools: {tools}\npreheat: 10 min")
 }
 
+pub fn kitchen_with_shifts(cooks: Str, shifts: Str) -> Kitchen {
+  small_kitchen("{cooks}\nshifts: {shifts}")
+}
+
 // The steps have " / " between them.
 pub fn recipe_of(steps: Str, title: Str = "Dish") -> Recipe {
   recipe.parse("{title}\n{steps.replace(" / ", "\n\n")}")

@@ -36,7 +36,7 @@ proof fn work_is_apart(tasks: [Task], i: Int, j: Int) {
 spec fn is_sound_setting(setting: Instruction, kitchen: Kitchen, work: [Instruction]) -> Bool {
   setting.dial is not none
     and setting.start == setting.end
-    and setting.cook < kitchen.cooks.size
+    and rules.is_in_shift(kitchen, setting.cook, setting.start, setting.end)
     and page_rules.says_its_dial(setting)
     and every doing in work { are_apart(setting, doing) }
 }
