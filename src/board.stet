@@ -1,4 +1,6 @@
 // Who and what is taken in each minute of the day, while a plan is being made.
+part relay
+
 import ./cooks { Cook }
 import ./equipment { Temperature, Tools }
 import ./flow { Handover }
@@ -82,15 +84,19 @@ spec fn Board.has_oven_for(self, step: Step, temperature: Temperature, start: In
     or any oven in @ovens { @can_bake_in(oven, step, temperature, start) }
 }
 
-// Whether the board shows some cook, enough of each tool and some oven free for the step at this
-// time.
-pub spec fn Board.has_room(self, step: Step, start: Int) -> Bool {
+spec fn Board.has_cooks_for(self, step: Step, start: Int) -> Bool {
   (any cook in @cooks { cook.has_time_for(step, start) })
+    or any first in 0..@cooks.size { @can_go_on(step, start, 0, first) }
+}
+
+// Whether the board shows cooks, enough of each tool and some oven free for the step at this time.
+pub spec fn Board.has_room(self, step: Step, start: Int) -> Bool {
+  @has_cooks_for(step, start)
     and (every needed in step.tools { @has_tools_for(needed.kind, step, start) })
     and if step.oven is some(temperature) { @has_oven_for(step, temperature, start) } else { true }
 }
 
-// Finds the latest time at which the step has a cook and all that it needs, and ends by `deadline`.
+// Finds the latest time at which the step has cooks and all that it needs, and ends by `deadline`.
 pub fn Board.latest_task(self, dish: Size, step: Step, deadline: Int, usual_cook: Size?) -> Task? {
   require deadline <= @kitchen.van
   claim if result is some(task) {
@@ -103,7 +109,7 @@ pub fn Board.latest_task(self, dish: Size, step: Step, deadline: Int, usual_cook
   }
 
   for start in reverse @earliest_start(step)..deadline - step.minutes + 1 {
-    cook = @free_cook(step, start, usual_cook) else continue
+    cooks = @free_cooks(step, start, usual_cook) else continue
     if not step.tools.all(needed => @has_free(needed.kind, step, start)) { continue }
     var oven: Size? = none
     if step.oven is some(temperature) {
@@ -111,7 +117,7 @@ pub fn Board.latest_task(self, dish: Size, step: Step, deadline: Int, usual_cook
       if oven is none { continue }
     }
 
-    return Task { dish, step, start, cook, oven }
+    return Task { dish, step, start, cooks, oven }
   }
 
   none
@@ -139,8 +145,17 @@ pub fn Board.obstacles(self, step: Step, start: Time) -> List<Obstacle> {
     if not @has_free(needed.kind, step, start) { found.push_unique(:tool(needed)) }
   }
 
-  if @free_cook(step, start, none) is none { found.push(:cooks) }
+  if @free_cooks(step, start, none) is none { found.push(:cooks) }
   found
+}
+
+// Returns a cook for each stretch of the step's work.
+fn Board.free_cooks(self, step: Step, start: Time, usual: Size?) -> List<Size>? {
+  claim (result is not none) == @has_cooks_for(step, start)
+
+  if @free_cook(step, start, usual) is some(cook) { return List.filled(step.work.size, cook) }
+  if @cooks.all(worker => worker.cook.is_there(start, start + step.minutes)) { return none }
+  @relay(step, start)
 }
 
 // A dish stays with its usual cook if they're free, and otherwise goes to whoever has least to do.
@@ -167,7 +182,13 @@ fn Worker.can_do(self, span: Span, start: Time) -> Bool {
   claim result == @has_time_in(span, start)
 
   @tasks_at[start + span.start..start + span.end].all(tasks => tasks == 0)
-    and @cook.is_there(start + span.start, start + span.end)
+    and @is_there_for(span, start)
+}
+
+fn Worker.is_there_for(self, span: Span, start: Time) -> Bool {
+  claim result == @stays_for(span, start)
+
+  @cook.is_there(start + span.start, start + span.end)
 }
 
 fn Board.has_free(self, kind: Str, step: Step, start: Time) -> Bool {
@@ -227,8 +248,8 @@ fn Board.count_tools(edit self, kind: Str, start: Int, end: Int, taken: Int) {
 }
 
 fn Board.count(edit self, task: Task, change: Int) {
-  edit cook = @cooks[task.cook]
-  for span in task.step.work {
+  for stretch, span in task.step.work {
+    edit cook = @cooks[task.cooks[stretch]]
     for minute in span.start..span.end { cook.tasks_at[task.start + minute] += change }
     cook.minutes_worked += change * (span.end - span.start)
   }

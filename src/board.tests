@@ -16,10 +16,10 @@ test "work fits into another step's waiting" {
 
 test "a step goes to its usual cook, or else to the one with least to do" {
   var board = Board.new(small_kitchen("Ana, Ben, Cy"))
-  expect board.add("[work: 10 min]")?.cook == 0
-  expect board.add("[work: 10 min]", 110, 0)?.cook == 0
-  expect board.add("[work: 5 min]", 110, 0)?.cook == 1
-  expect board.add("[work: 5 min]", 50)?.cook == 2
+  expect board.add("[work: 10 min]")?.first_cook() == 0
+  expect board.add("[work: 10 min]", 110, 0)?.first_cook() == 0
+  expect board.add("[work: 5 min]", 110, 0)?.first_cook() == 1
+  expect board.add("[work: 5 min]", 50)?.first_cook() == 2
 }
 
 test "a step waits its turn for a tool" {
@@ -71,11 +71,38 @@ test "a task that's released no longer counts as its cook's work" {
   var board = Board.new(small_kitchen("Ana, Ben"))
   task = board.add("[work: 30 min]") else panic("it fits")
   board.release(task)
-  expect board.add("[work: 1 min]")?.cook == task.cook
+  expect board.add("[work: 1 min]")?.cooks == task.cooks
 }
 
 test "a stretch of work lies wholly within a shift" {
   var board = Board.new(kitchen_with_shifts("Ana, Ben", "Ana until 1:30, Ben from 1:30"))
   tasks = [31, 30, 60].map(minutes => board.add("[work: {minutes} min]", usual_cook: 1))
-  expect tasks.map(task => (task?.start, task?.cook)) == [(59, 0), (90, 1), (none, none)]
+  expect tasks.map(task => (task?.start, task?.first_cook())) == [(59, 0), (90, 1), (none, none)]
+}
+
+// Its stretches are at 0:00, 0:40, 1:20 and 1:59, so it has only the one time.
+const all_morning = "[work: 5 min] [wait: 35 min] [work: 5 min] [wait: 35 min] [work: 5 min] [wait: 34 min] [work: 1 min]"
+
+fn relay_in(shifts: Str) -> List<Size>? {
+  var board = Board.new(kitchen_with_shifts("A, B, C", shifts))
+  board.add(all_morning)?.cooks
+}
+
+test "a step takes the way with fewest hand-overs, and then the cook listed first" {
+  expect relay_in("A until 0:30, B until 1:00, C from 0:40") == [0, 2, 2, 2]
+  expect relay_in("A until 0:30, B until 1:00, C from 1:00") == [1, 1, 2, 2]
+  expect relay_in("A from 0:10, B from 0:10, C until 1:22") == [2, 2, 0, 0]
+  expect relay_in("A until 0:10, A from 1:50, B from 0:10 until 1:50, C from 0:10 until 1:50")
+    == [0, 1, 1, 0]
+}
+
+test "a step doesn't change hands in a stretch, or if one cook can do it all" {
+  expect relay_in("A until 0:42, B from 0:42, C from 0:41") is none
+  expect relay_in("A until 1:00, B from 1:00, C until 0:45, C from 1:20") == [2, 2, 2, 2]
+}
+
+test "a cook who's there but busy doesn't hand a step over" {
+  var board = Board.new(kitchen_with_shifts("A, B", "A until 1:00, B from 0:30"))
+  expect board.add("[work: 5 min]", 45)?.cooks == [0]
+  expect board.add(all_morning) is none
 }

@@ -115,7 +115,13 @@ test "a dish that a cleverer plan would fit isn't said to be impossible" {
 
   recipes = recipes_of([dish])
   tasks = recipes[0].steps.map(step => {
-    Task { dish: 0, step, start: [18, 53, 102][step.number - 1], cook: 0, oven: 0 }
+    Task {
+      dish: 0,
+      step,
+      start: [18, 53, 102][step.number - 1],
+      cooks: step.work.map(_ => Size(0)),
+      oven: 0,
+    }
   })
 
   expect Plan.of(small_kitchen("Ana"), recipes, tasks) succeeds

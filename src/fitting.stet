@@ -163,7 +163,7 @@ fn Attempt.place(edit self, edit board: Board, index: Size) fails Misfit | Short
   next = @flow.steps[index].next.min_by(later => @task(later).start)
   needed_by: Int = next.map(later => @task(later).start) else board.kitchen.van
   deadline = min(needed_by, @latest_ends[index])
-  usual_cook = next.map(later => @task(later).cook)
+  usual_cook = next.map(later => @task(later).first_cook())
   found = board.latest_task(@dish, @recipe.steps[index], deadline, usual_cook)
 
   holdups: List<Holdup?> = [

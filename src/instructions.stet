@@ -23,7 +23,8 @@ pub data Instruction {
 
 // They're in order of time.
 pub fn of(plan: Plan) -> List<Instruction> {
-  claim all_work_is_listed(plan.tasks, result) and no_other_work_is_listed(plan.tasks, result)
+  claim all_work_is_listed(plan.kitchen, plan.tasks, result)
+    and no_other_work_is_listed(plan.kitchen, plan.tasks, result)
   claim page_rules.lists_can_be_followed(result)
   claim every task in plan.tasks { is_heated_for(plan.kitchen, task, result) }
   claim every todo in result { page_rules.says_its_dial(todo) }
@@ -39,7 +40,8 @@ pub fn of(plan: Plan) -> List<Instruction> {
 }
 
 fn visits(plan: Plan) -> List<Instruction> {
-  claim all_work_is_listed(plan.tasks, result) and no_other_work_is_listed(plan.tasks, result)
+  claim all_work_is_listed(plan.kitchen, plan.tasks, result)
+    and no_other_work_is_listed(plan.kitchen, plan.tasks, result)
   claim are_all_apart(result)
   claim every todo in result {
     todo.dial is none and todo.start < todo.end and todo.cook < plan.kitchen.cooks.size
@@ -47,8 +49,8 @@ fn visits(plan: Plan) -> List<Instruction> {
 
   var found = List<Instruction>()
   for done, task in plan.tasks {
-    invariant all_work_is_listed(plan.tasks[..done], found)
-      and no_other_work_is_listed(plan.tasks[..done], found)
+    invariant all_work_is_listed(plan.kitchen, plan.tasks[..done], found)
+      and no_other_work_is_listed(plan.kitchen, plan.tasks[..done], found)
 
     // This stays true because the plan gives no cook two tasks in one minute.
     invariant are_all_apart(found)
@@ -57,13 +59,7 @@ fn visits(plan: Plan) -> List<Instruction> {
     }
 
     more = for_task(plan, task)
-    prove every other in 0..done {
-      every x in plan.tasks[other].step.work {
-        every y in task.step.work {
-          plan.tasks[other].cook != task.cook or spans_are_apart(plan.tasks[other], x, task, y)
-        }
-      }
-    } by {
+    prove every other in 0..done { work_is_apart_by_stretch(plan.tasks[other], task) } by {
       work_is_apart(plan.tasks, other, done)
     }
 
@@ -79,34 +75,45 @@ fn visits(plan: Plan) -> List<Instruction> {
 
 fn for_task(plan: Plan, task: Task) -> List<Instruction> {
   claim result.size == task.step.work.size
-  claim every stretch, todo in result { todo.dial is none and is_visit(todo, task, stretch) }
+  claim every stretch, todo in result {
+    todo.dial is none and is_visit(plan.kitchen, todo, task, stretch)
+  }
 
   name = "{plan.recipes[task.dish].title}, step {task.step.number}"
-  var found = List<Instruction>()
+  place = if task.oven is some(oven) { ", in oven {oven + 1}" } else { "" }
+
+  // When the cook who has the step was given its wording.
+  var told_at = task.start, found = List<Instruction>()
   for index, span in task.step.work {
-    end = task.start + span.end
-    var heading = name, details = List<Text>()
-    if index == 0 {
-      if task.oven is some(oven) { heading.add(", in oven {oven + 1}") }
-      details.push(task.step.wording)
-    } else {
-      heading = "Back to {name} (see {time_text(task.start)})"
-      if end == task.end() { details.push(finishing(plan, task)) }
+    (cook, start, end) = (task.cooks[index], task.start + span.start, task.start + span.end)
+    var heading = "{name}{place}", details: List<Text> = [task.step.wording]
+    if index > 0 and task.cooks[index - 1] != cook {
+      heading = "Take over {heading} (from {plan.kitchen.cooks[task.cooks[index - 1]].name})"
+
+      // There's just one wait between each two stretches, and none before the first.
+      details.push("(Go on after wait {index}.)")
+      told_at = start
+    } else if index > 0 {
+      heading = "Back to {name} (see {time_text(told_at)})"
+      details.clear()
     }
 
     if task.step.work.get(index + 1) is some(next) {
-      details.push("(Waiting. Come back at {time_text(task.start + next.start)}.)")
+      (taker, time) = (task.cooks[index + 1], time_text(task.start + next.start))
+      details.push(
+        if taker == cook {
+          "(Waiting. Come back at {time}.)"
+        } else {
+          "(Waiting. {plan.kitchen.cooks[taker].name} takes over at {time}.)"
+        }
+      )
     } else if end < task.end() {
       details.push("(Waiting. It's done at {time_text(task.end())}.)")
+    } else if index > 0 {
+      details.push(finishing(plan, task))
     }
 
-    found.push(Instruction {
-      cook: task.cook,
-      start: task.start + span.start,
-      end,
-      heading,
-      details,
-    })
+    found.push(Instruction { cook, start, end, heading, details })
   }
 
   found
@@ -178,13 +185,10 @@ fn free_moment(plan: Plan, work: [Instruction], task: Task, since: Int) -> (Size
     not (doing.cook == result.0 and doing.start < result.1 < doing.end)
   }
 
-  cooks = plan.kitchen.cooks
+  (cooks, owner) = (plan.kitchen.cooks, task.first_cook())
   for time in reverse since..task.start - plan.kitchen.preheat + 1 {
     busy = Set.of(work.filter(doing => doing.start < time < doing.end).map(doing => doing.cook))
-    if not busy.has(task.cook) and cooks[task.cook].is_there(time, time) {
-      return (task.cook, time)
-    }
-
+    if not busy.has(owner) and cooks[owner].is_there(time, time) { return (owner, time) }
     for number, cook in cooks {
       if not busy.has(number) and cook.is_there(time, time) { return (number, time) }
     }

@@ -1,4 +1,5 @@
 // What the cooks' instructions have to say, stated for the prover. None of this runs.
+import ./cooks { Cook }
 import ./instructions { Dial, Instruction }
 import ./kitchen { Kitchen }
 import ./minutes { Time, time_text }
@@ -10,36 +11,55 @@ fn come_back_line(time: Time) -> Text { "(Waiting. Come back at {time_text(time)
 
 fn done_line(time: Time) -> Text { "(Waiting. It's done at {time_text(time)}.)" }
 
-// The instruction gives the task's cook one of its stretches of work. The first has the recipe's
-// words, and each ends by saying when the next begins, or else when a last wait is over.
-pub spec fn is_visit(todo: Instruction, task: Task, stretch: Int) -> Bool {
-  span = task.step.work.get(stretch) else return false
-  last_line = todo.details.last()
-  todo.cook == task.cook
-    and todo.start == task.start + span.start
-    and todo.end == task.start + span.end
-    and (if stretch == 0 { todo.details.first() == task.step.wording })
-    and if task.step.work.get(stretch + 1) is some(next) {
-      Time.of(task.start + next.start) is some(time) and last_line == come_back_line(time)
-    } else if span.end < task.step.minutes {
-      Time.of(task.start + task.step.minutes) is some(time) and last_line == done_line(time)
-    } else {
-      true
-    }
+fn hand_over_line(taker: Cook, time: Time) -> Text {
+  "(Waiting. {taker.name} takes over at {time_text(time)}.)"
 }
 
-pub spec fn all_work_is_listed(tasks: [Task], todos: [Instruction]) -> Bool {
+fn go_on_line(wait: Size) -> Text { "(Go on after wait {wait}.)" }
+
+// The instruction gives one of the task's stretches of work to its cook. Whoever begins the step or
+// takes it over gets the recipe's words, and one who takes it over is told where to go on.
+pub spec fn is_visit(kitchen: Kitchen, todo: Instruction, task: Task, stretch: Int) -> Bool {
+  span = task.step.work.get(stretch) else return false
+  is_taken_over = stretch > 0 and task.cooks[stretch - 1] != todo.cook
+  todo.cook == task.cooks[stretch]
+    and todo.start == task.start + span.start
+    and todo.end == task.start + span.end
+    and (if stretch == 0 or is_taken_over { todo.details.first() == task.step.wording })
+    and (if is_taken_over {
+      Size.of(stretch) is some(wait) and todo.details.get(1) == go_on_line(wait)
+    })
+    and says_what_follows(kitchen, todo.details.last(), task, stretch)
+}
+
+// A stretch's last line says when the next begins, and who takes it if that's another cook, or else
+// when a last wait is over.
+spec fn says_what_follows(kitchen: Kitchen, line: Text?, task: Task, stretch: Int) -> Bool {
+  span = task.step.work.get(stretch) else return false
+  if task.step.work.get(stretch + 1) is some(next) {
+    time = Time.of(task.start + next.start) else return false
+    if task.cooks[stretch + 1] == task.cooks[stretch] { return line == come_back_line(time) }
+    kitchen.cooks.get(task.cooks[stretch + 1]) is some(taker)
+      and line == hand_over_line(taker, time)
+  } else if span.end < task.step.minutes {
+    Time.of(task.start + task.step.minutes) is some(time) and line == done_line(time)
+  } else {
+    true
+  }
+}
+
+pub spec fn all_work_is_listed(kitchen: Kitchen, tasks: [Task], todos: [Instruction]) -> Bool {
   every task in tasks {
     every stretch in 0..task.step.work.size {
-      any todo in todos { is_visit(todo, task, stretch) }
+      any todo in todos { is_visit(kitchen, todo, task, stretch) }
     }
   }
 }
 
-pub spec fn no_other_work_is_listed(tasks: [Task], todos: [Instruction]) -> Bool {
+pub spec fn no_other_work_is_listed(kitchen: Kitchen, tasks: [Task], todos: [Instruction]) -> Bool {
   every todo in todos {
     (todo.dial is not none and todo.start == todo.end) or any task in tasks {
-      any stretch in 0..task.step.work.size { is_visit(todo, task, stretch) }
+      any stretch in 0..task.step.work.size { is_visit(kitchen, todo, task, stretch) }
     }
   }
 }

@@ -1,12 +1,18 @@
 // A plan that keeps every rule. The scheduler only proposes tasks, and `Plan.of` decides.
+import ./cooks { Cook }
 import ./equipment { Tools }
 import ./kitchen { Kitchen }
 import ./minutes { Time }
 import ./recipe { Recipe, Step }
 import ./rules
 
-// One step, with its time and place. `dish`, `cook` and `oven` count from 0.
-pub data Task { dish: Size, step: Step, start: Time, cook: Size, oven: Size? }
+// One step, with its time, its place and a cook for each stretch of its work. `dish`, `cooks` and
+// `oven` count from 0.
+pub data Task { dish: Size, step: Step, start: Time, cooks: List<Size>, oven: Size? }
+  where cooks.size == step.work.size
+
+// A step belongs to whoever begins it.
+pub fn Task.first_cook(self) -> Size { @cooks[0] }
 
 pub fn Task.end(self) -> Int { @start + @step.minutes }
 
@@ -19,6 +25,7 @@ pub type Plan {
 }
   claim rules.no_cook_does_two_things(@tasks)
   claim rules.work_is_within_shifts(@kitchen, @tasks)
+  claim rules.only_cooks_who_leave_hand_over(@kitchen, @tasks)
   claim rules.results_have_a_cook(@tasks)
   claim rules.every_mark_has_its_cook(@tasks)
   claim rules.ovens_have_one_temperature(@kitchen, @tasks)
@@ -37,6 +44,7 @@ pub type BrokenRule =
   | missing
   | hands
   | shifts
+  | handing_over
   | heat
   | order
   | holding
@@ -56,6 +64,7 @@ pub fn Plan.of(take kitchen: Kitchen, take recipes: List<Recipe>, take tasks: Li
       and rules.needs_only_what_exists(old kitchen, old tasks)
       and rules.no_cook_does_two_things(old tasks)
       and rules.work_is_within_shifts(old kitchen, old tasks)
+      and rules.only_cooks_who_leave_hand_over(old kitchen, old tasks)
       and rules.ovens_have_one_temperature(old kitchen, old tasks)
       and rules.steps_are_in_order(old tasks)
       and rules.nothing_is_held_too_long(old kitchen, old tasks)
@@ -68,6 +77,7 @@ pub fn Plan.of(take kitchen: Kitchen, take recipes: List<Recipe>, take tasks: Li
   if not check_missing(kitchen, tasks) { fail BrokenRule.missing }
   if not check_hands(tasks) { fail BrokenRule.hands }
   if not check_shifts(kitchen, tasks) { fail BrokenRule.shifts }
+  if not check_handing_over(kitchen, tasks) { fail BrokenRule.handing_over }
   if not check_heat(kitchen, tasks) { fail BrokenRule.heat }
   if not check_order(tasks) { fail BrokenRule.order }
   if not check_holding(kitchen, tasks) { fail BrokenRule.holding }
@@ -106,7 +116,7 @@ fn check_missing(kitchen: Kitchen, tasks: [Task]) -> Bool {
   tasks.all(task => {
     has_oven = if task.oven is some(oven) { oven < kitchen.ovens } else { task.step.oven is none }
     has_tools = task.step.tools.all(needed => kitchen.tools.any(owned => owned.kind == needed.kind))
-    task.cook < kitchen.cooks.size and has_oven and has_tools
+    task.cooks.all(cook => cook < kitchen.cooks.size) and has_oven and has_tools
   })
 }
 
@@ -114,36 +124,52 @@ fn check_hands(tasks: [Task]) -> Bool {
   claim result == rules.no_cook_does_two_things(tasks)
 
   every i, a in tasks {
-    every j, b in tasks { i == j or a.cook != b.cook or work_is_apart(a, b) }
+    every j, b in tasks { i == j or work_is_apart(a, b) }
   }
 }
 
 fn work_is_apart(a: Task, b: Task) -> Bool {
-  claim result == every minute: Int {
-    not (rules.is_active_at(a, minute) and rules.is_active_at(b, minute))
-  }
+  claim result == rules.no_cook_is_at_both(a, b)
 
   // Two stretches that overlap share the minute at which the later one begins.
-  prove every x in a.step.work {
-    every y in b.step.work {
+  prove every i, x in a.step.work {
+    every j, y in b.step.work {
       minute = max(a.start + x.start, b.start + y.start)
       if minute < min(a.start + x.end, b.start + y.end) {
-        rules.is_active_at(a, minute) and rules.is_active_at(b, minute)
+        rules.works_at(a, a.cooks[i], minute) and rules.works_at(b, b.cooks[j], minute)
       }
     }
   }
 
-  a.step.work.all(x => b.step.work.all(y => {
-    a.start + x.end <= b.start + y.start or b.start + y.end <= a.start + x.start
-  }))
+  a.end() <= b.start or b.end() <= a.start or every i, x in a.step.work {
+    every j, y in b.step.work {
+      a.cooks[i] != b.cooks[j]
+        or a.start + x.end <= b.start + y.start
+        or b.start + y.end <= a.start + x.start
+    }
+  }
+}
+
+fn is_there_for(cook: Cook, task: Task, stretch: Size) -> Bool {
+  span = task.step.work[stretch]
+  cook.is_there(task.start + span.start, task.start + span.end)
 }
 
 fn check_shifts(kitchen: Kitchen, tasks: [Task]) -> Bool {
   claim result == rules.work_is_within_shifts(kitchen, tasks)
 
-  tasks.all(task => task.step.work.all(span => {
-    kitchen.cooks[task.cook].is_there(task.start + span.start, task.start + span.end)
-  }))
+  tasks.all(task => every stretch, cook in task.cooks {
+    is_there_for(kitchen.cooks[cook], task, stretch)
+  })
+}
+
+fn check_handing_over(kitchen: Kitchen, tasks: [Task]) -> Bool {
+  claim result == rules.only_cooks_who_leave_hand_over(kitchen, tasks)
+
+  tasks.all(task => every stretch in 1..task.cooks.size {
+    giver = task.cooks[stretch - 1]
+    giver == task.cooks[stretch] or not is_there_for(kitchen.cooks[giver], task, stretch)
+  })
 }
 
 fn check_heat(kitchen: Kitchen, tasks: [Task]) -> Bool {

@@ -13,7 +13,13 @@ fn check_in(kitchen: Kitchen, dishes: [Str], placed: [Placed]) {
   for dish, recipe in recipes {
     for step in recipe.steps {
       (start, cook, oven) = placed.get(tasks.size) else break
-      tasks.push(Task { dish, step, start, cook, oven: oven.map(number => Size(number)) })
+      tasks.push(Task {
+        dish,
+        step,
+        start,
+        cooks: step.work.map(_ => Size(cook)),
+        oven: oven.map(number => Size(number)),
+      })
     }
   }
 
@@ -117,4 +123,25 @@ test "a cook can be away for a wait, but not for a minute of work" {
   dishes = ["[work: 5 min] [wait: 10 min] [work: 5 min]"]
   check_in(kitchen, dishes, [(10, 0, none)])
   expect check_in(kitchen, dishes, [(each(9, 11, 25), 0, none)]) fails :shifts
+}
+
+test "a step changes hands only where its cook is leaving, and the other is there and free" {
+  recipes = recipes_of(["[work: 5 min] [wait: 10 min] [work: 5 min]", "[work: 1 min]"])
+  (shifts, other_start, broken) = each(
+    ("A until 0:19", 14, none),
+    ("A until 0:19", 15, some(BrokenRule.hands)),
+    ("A until 0:20", 14, some(BrokenRule.handing_over)),
+    ("A until 0:19, B until 0:15, B from 0:16", 14, some(BrokenRule.shifts)),
+  )
+  tasks: List<Task> = [
+    Task { dish: 0, step: recipes[0].steps[0], start: 0, cooks: [0, 1], oven: none },
+    Task { dish: 1, step: recipes[1].steps[0], start: other_start, cooks: [1], oven: none },
+  ]
+  kitchen = kitchen_with_shifts("A, B", shifts)
+  _ = Plan.of(kitchen, recipes, tasks) catch rule {
+    expect broken == rule
+    return
+  }
+
+  expect broken is none
 }

@@ -10,17 +10,23 @@ spec fn end_of(task: Task) -> Int { task.start + task.step.minutes }
 
 spec fn runs_at(task: Task, minute: Int) -> Bool { task.start <= minute < end_of(task) }
 
-pub spec fn is_active_at(task: Task, minute: Int) -> Bool {
-  any span in task.step.work { task.start + span.start <= minute < task.start + span.end }
+pub spec fn works_at(task: Task, cook: Int, minute: Int) -> Bool {
+  any stretch, span in task.step.work {
+    task.cooks[stretch] == cook and task.start + span.start <= minute < task.start + span.end
+  }
+}
+
+pub spec fn no_cook_is_at_both(a: Task, b: Task) -> Bool {
+  every cook: Int {
+    every minute: Int {
+      not (works_at(a, cook, minute) and works_at(b, cook, minute))
+    }
+  }
 }
 
 pub spec fn no_cook_does_two_things(tasks: [Task]) -> Bool {
   every i, a in tasks {
-    every j, b in tasks {
-      if i != j and a.cook == b.cook {
-        every minute: Int { not (is_active_at(a, minute) and is_active_at(b, minute)) }
-      }
-    }
+    every j, b in tasks { i == j or no_cook_is_at_both(a, b) }
   }
 }
 
@@ -31,8 +37,24 @@ pub spec fn is_in_shift(kitchen: Kitchen, cook: Int, start: Int, end: Int) -> Bo
 
 pub spec fn work_is_within_shifts(kitchen: Kitchen, tasks: [Task]) -> Bool {
   every task in tasks {
-    every span in task.step.work {
-      is_in_shift(kitchen, task.cook, task.start + span.start, task.start + span.end)
+    every stretch, span in task.step.work {
+      is_in_shift(kitchen, task.cooks[stretch], task.start + span.start, task.start + span.end)
+    }
+  }
+}
+
+// A step changes hands only where its cook won't be there for all of the next stretch.
+pub spec fn only_cooks_who_leave_hand_over(kitchen: Kitchen, tasks: [Task]) -> Bool {
+  every task in tasks {
+    every stretch, span in task.step.work {
+      if stretch > 0 and task.cooks[stretch - 1] != task.cooks[stretch] {
+        not is_in_shift(
+          kitchen,
+          task.cooks[stretch - 1],
+          task.start + span.start,
+          task.start + span.end,
+        )
+      }
     }
   }
 }
@@ -51,7 +73,7 @@ spec fn time_of_mark(task: Task, mark: Int) -> Int {
   task.start + step_rules.minute_of(task.step.written, mark)
 }
 
-// At each mark, the cook spends the minute before it or the minute after it on that step alone.
+// At each mark, a cook spends the minute before it or the minute after it on that step alone.
 pub spec fn every_mark_has_its_cook(tasks: [Task]) -> Bool {
   every index, task in tasks {
     every mark in 0..task.step.written.size {
@@ -62,8 +84,8 @@ pub spec fn every_mark_has_its_cook(tasks: [Task]) -> Bool {
 }
 
 spec fn is_only_task_at(tasks: [Task], index: Int, minute: Int) -> Bool {
-  0 <= index < tasks.size and every other, task in tasks {
-    if task.cook == tasks[index].cook { is_active_at(task, minute) == (other == index) }
+  0 <= index < tasks.size and any cook in tasks[index].cooks {
+    every other, task in tasks { works_at(task, cook, minute) == (other == index) }
   }
 }
 
@@ -202,7 +224,7 @@ pub spec fn is_within_hours(kitchen: Kitchen, tasks: [Task]) -> Bool {
 
 pub spec fn needs_only_what_exists(kitchen: Kitchen, tasks: [Task]) -> Bool {
   every task in tasks {
-    task.cook < kitchen.cooks.size
+    (every cook in task.cooks { cook < kitchen.cooks.size })
       and (if task.step.oven is not none { task.oven is some(oven) and oven < kitchen.ovens })
       and (if task.oven is some(oven) { oven < kitchen.ovens })
       and every needed in task.step.tools {

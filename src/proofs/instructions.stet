@@ -15,20 +15,23 @@ spec fn spans_are_apart(a: Task, x: Span, b: Task, y: Span) -> Bool {
   a.start + x.end <= b.start + y.start or b.start + y.end <= a.start + x.start
 }
 
+spec fn work_is_apart_by_stretch(a: Task, b: Task) -> Bool {
+  every i, x in a.step.work {
+    every j, y in b.step.work { a.cooks[i] != b.cooks[j] or spans_are_apart(a, x, b, y) }
+  }
+}
+
 // Two stretches that overlap would share the minute at which the later one begins.
 proof fn work_is_apart(tasks: [Task], i: Int, j: Int) {
   require rules.no_cook_does_two_things(tasks), 0 <= i < j < tasks.size
-  claim every x in tasks[i].step.work {
-    every y in tasks[j].step.work {
-      tasks[i].cook != tasks[j].cook or spans_are_apart(tasks[i], x, tasks[j], y)
-    }
-  }
+  claim work_is_apart_by_stretch(tasks[i], tasks[j])
 
-  prove every x in tasks[i].step.work {
-    every y in tasks[j].step.work {
+  prove every m, x in tasks[i].step.work {
+    every n, y in tasks[j].step.work {
       minute = max(tasks[i].start + x.start, tasks[j].start + y.start)
       spans_are_apart(tasks[i], x, tasks[j], y)
-        or (rules.is_active_at(tasks[i], minute) and rules.is_active_at(tasks[j], minute))
+        or (rules.works_at(tasks[i], tasks[i].cooks[m], minute)
+          and rules.works_at(tasks[j], tasks[j].cooks[n], minute))
     }
   }
 }
