@@ -1067,3 +1067,68 @@ test "a step goes to a cook who can finish it, and not to one who'd hand it on" 
     """
   expect_in_kitchen(room, [stock], CommandResult { stdout: expected })
 }
+
+test "a left-out dish names who's away, and is offered a longer shift first" with scenarios {
+  room = """
+    opens: 9:00
+    van: 11:30
+    cooks: Ana, Ben
+    shifts: Ben until 10:50
+    """
+  own_salad = """
+    # Salad
+    1. Toss the salad ([work: 30 min]). It keeps [keeps: 10 min].
+    """
+  toast = """
+    # Toast
+    1. Butter the toast ([work: 20 min]). It keeps [keeps: 15 min].
+    """
+  expected = """
+    INCOMPLETE plan for the van at 11:30: 1 of 2 dishes.
+
+    LEFT OUT
+      Toast
+        After step 1 it would wait 30 min for the van, and it keeps only 15 min.
+        Step 1 can't be done at 11:10-11:30, because no cook is free (busy with
+        Salad; away: Ben).
+        It would fit with Ben here until 11:20, or with 1 more cook.
+
+    DISHES
+      11:00-11:30  Salad
+                     After step 1 it waits 0 min for the van, and keeps 10 min.
+
+    FOR Ana: 30 min hands-on
+      11:00-11:30  Salad, step 1
+                     Toss the salad (30 min). It keeps 10 min.
+
+    FOR Ben (09:00-10:50): nothing to do
+
+    """
+  expect_in_kitchen(room, [own_salad, toast], CommandResult { exit_code: 1, stdout: expected })
+}
+
+test "a stretch of work isn't split between two cooks' shifts" with scenarios {
+  room = """
+    opens: 9:00
+    van: 11:30
+    cooks: Ana, Ben
+    shifts: Ana from 9:00 until 10:15, Ben from 10:15
+    """
+  dumplings = """
+    # Dumplings
+    1. Fill and fold the dumplings ([work: 80 min]).
+    """
+  expected = """
+    NO PLAN for the van at 11:30: no dish could be fitted.
+
+    LEFT OUT
+      Dumplings
+        There's no time for step 1 after the kitchen opens at 09:00.
+        Step 1 can't be done at 10:10-11:30, because no cook is free (away: Ana,
+        Ben).
+        It would fit with Ana here until 10:30, or with Ben here from 10:00, or with
+        1 more cook.
+
+    """
+  expect_in_kitchen(room, [dumplings], CommandResult { exit_code: 1, stdout: expected })
+}

@@ -1,14 +1,20 @@
 // Finds single changes to the kitchen that would bring a left-out dish back. Each is tried by
 // making the whole plan again, so it's one that a user can count on.
-import ./cooks { Cook }
+import ./cooks { Cook, Shift, first_empty_minute }
 import ./equipment { Tools }
 import ./kitchen { Kitchen }
-import ./minutes { time_text }
+import ./minutes { Time, time_text }
 import ./plan { Plan }
 import ./schedule
 
 // How much earlier to try opening, in minutes.
 const earlier_openings = [15, 30, 60, 120, 240, 480]
+
+// How much further out to try each end of a shift, in minutes.
+const longer_shifts = [15, 30, 60, 120]
+
+// A change, in words that can follow "with", and the kitchen that it makes.
+type Change = (Text, Kitchen)
 
 // Returns the changes that work for each dish, in words that can follow "with".
 pub fn find(plan: Plan) -> Map<Size, List<Text>> {
@@ -17,23 +23,67 @@ pub fn find(plan: Plan) -> Map<Size, List<Text>> {
     List.filled_by(plan.recipes.size, dish => Size(dish)).filter(dish => not plan.has_dish(dish))
   if missing.is_empty() { return found }
 
-  for (change, kitchen) in bigger_kitchens(plan, missing) {
-    for dish in regained(plan, kitchen, missing) { found.get_or_insert(dish, []).push(change) }
+  // A longer shift is the easiest thing to ask for, so those come first.
+  now = plan.kitchen
+  for number, cook in now.cooks {
+    for shift in cook.shifts.map(written => written.cut_to(now.opens, now.van)) {
+      offer_least(edit found, plan, missing, earlier_starts(now, number, shift))
+      offer_least(edit found, plan, missing, later_ends(now, number, shift))
+    }
   }
 
-  // Each dish gets only the latest opening that works for it.
-  var waiting = missing, earlier = copy plan.kitchen
-  for minutes in earlier_openings {
-    earlier.opens = max(plan.kitchen.opens - minutes, 0)
-    for dish in regained(plan, earlier, waiting) {
-      found.get_or_insert(dish, []).push("the kitchen open from {time_text(earlier.opens)}")
+  for change in bigger_kitchens(plan, missing) { offer_least(edit found, plan, missing, [change]) }
+  offer_least(edit found, plan, missing, opened_earlier(now))
+  found
+}
+
+// Each dish gets only the first of these changes that works for it.
+fn offer_least(edit found: Map<Size, List<Text>>, plan: Plan, missing: [Size], changes: [Change]) {
+  var waiting = copy missing
+  for (change, kitchen) in changes {
+    for dish in regained(plan, kitchen, waiting) {
+      found.get_or_insert(dish, []).push(change)
       waiting.retain(other => other != dish)
     }
 
-    if earlier.opens == 0 or waiting.is_empty() { break }
+    if waiting.is_empty() { return }
   }
+}
 
-  found
+// Moves a time by each of these minutes, as far as the limit, and returns the times that are new.
+fn moved(time: Time, limit: Time, by: [Int]) -> List<Time> {
+  var times = by.map(minutes => Time(time + (limit - time).clamp(-minutes, minutes)))
+  times.dedup()
+  times.filter(other => other != time)
+}
+
+fn earlier_starts(now: Kitchen, cook: Size, shift: Shift) -> List<Change> {
+  moved(shift.from, now.opens, longer_shifts).map(
+    from => (
+      "{now.cooks[cook].name} here from {time_text(from)}",
+      with_shift(now, cook, Shift { ..shift, from }),
+    )
+  )
+}
+
+fn later_ends(now: Kitchen, cook: Size, shift: Shift) -> List<Change> {
+  moved(shift.until, now.van, longer_shifts).map(
+    until => (
+      "{now.cooks[cook].name} here until {time_text(until)}",
+      with_shift(now, cook, Shift { ..shift, until }),
+    )
+  )
+}
+
+fn with_shift(take kitchen: Kitchen, cook: Size, shift: Shift) -> Kitchen {
+  kitchen.cooks[cook].add_shift(shift)
+  kitchen
+}
+
+fn opened_earlier(now: Kitchen) -> List<Change> {
+  moved(now.opens, 0, earlier_openings)
+    .filter(opens => first_empty_minute(now.cooks, opens, now.van) is none)
+    .map(opens => ("the kitchen open from {time_text(opens)}", Kitchen { ..now, opens }))
 }
 
 // Returns those of `missing` that this kitchen has room for, if it loses no dish that's planned
@@ -44,9 +94,9 @@ fn regained(plan: Plan, kitchen: Kitchen, missing: [Size]) -> List<Size> {
   missing.filter(dish => not other.left_out.has(dish))
 }
 
-fn bigger_kitchens(plan: Plan, missing: [Size]) -> List<(Text, Kitchen)> {
+fn bigger_kitchens(plan: Plan, missing: [Size]) -> List<Change> {
   now = plan.kitchen
-  var found: List<(Text, Kitchen)> = [
+  var found: List<Change> = [
     ("1 more cook", Kitchen { ..now, cooks: now.cooks + [Cook { name: "Another" }] }),
   ]
   steps = missing.flat_map(dish => plan.recipes[dish].steps)

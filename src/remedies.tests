@@ -1,4 +1,4 @@
-import ./minutes { Time }
+import ./kitchen as kitchens
 import ./samples { recipes_of, small_kitchen }
 
 // The changes that would bring back each dish, with the kitchen open from `opens`.
@@ -39,4 +39,46 @@ test "opening is tried up to 8 hours earlier" {
   found =
     find(schedule.make(kitchen, recipes_of(["[work: 9 hours]", "[work: 9 hours 1 min]"])).plan)
   expect found == Map.of_pairs([(0, ["the kitchen open from 02:00"])])
+}
+
+// The changes that would bring back a lone dish, in a kitchen that's open from 9:00 until 11:30.
+fn changes_with(shifts: Str, dish: Str) -> List<Text> {
+  kitchen = kitchens.parse("opens: 9:00\nvan: 11:30\ncooks: Ana, Ben\nshifts: {shifts}")
+  find(schedule.make(kitchen, recipes_of([dish])).plan).get(0) else []
+}
+
+test "longer shifts come first: by cook, by shift, and from before until" {
+  shifts = "Ben from 9:30 until 10:30, Ana from 10:30, Ana until 9:30"
+  expect changes_with(shifts, "[work: 75 min]") == [
+    "Ana here until 10:30",
+    "Ana here from 10:15",
+    "Ben here from 09:15",
+    "Ben here until 10:45",
+    "1 more cook",
+    "the kitchen open from 08:00",
+  ]
+}
+
+test "a longer shift is cut to the kitchen's hours, and joins the next one" {
+  shifts = "Ana until 10:00, Ana from 10:10, Ben from 9:50 until 10:10"
+  expect changes_with(shifts, "[work: 150 min]")
+    == ["Ana here until 10:15", "Ana here from 09:55", "1 more cook", "the kitchen open from 07:00"]
+  expect changes_with("Ana from 9:10, Ben from 9:00 until 11:20", "[work: 150 min]")
+    == ["Ana here from 09:00", "Ben here until 11:30", "1 more cook"]
+}
+
+test "a shift is tried up to 2 hours longer" {
+  shifts = "Ana from 9:00 until 9:10, Ana from 11:15, Ben from 9:10 until 11:15"
+  expect changes_with(shifts, "[work: 130 min]").has("Ana here until 11:10")
+  expect changes_with(shifts, "[work: 131 min]")
+    .all(change => not change.starts_with("Ana here until"))
+}
+
+test "an earlier opening leaves the shifts as written, and can't leave the kitchen empty" {
+  dish = "[work: 170 min]"
+  opened: List<Text> = ["the kitchen open from 08:30"]
+  expect changes_with("Ben from 9:00", dish) == opened
+  expect changes_with("Ana from 8:30, Ben from 9:00", dish) == opened
+  expect changes_with("Ana from 8:31, Ben from 9:00", dish) == []
+  expect changes_with("Ana from 9:00, Ben until 10:00", dish) == ["the kitchen open from 07:00"]
 }
