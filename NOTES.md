@@ -47,6 +47,7 @@ Each has what happens today, and then the alternative.
 - Shifts are cut to the kitchen's hours, and a cook's are joined where they touch or overlap. These
   are refused: an unreadable or empty entry, a name that isn't a cook's, a shift with no minute in
   those hours, and a minute of them in which nobody is there.
+- A cook's heading stays on one line, however many shifts it has.
 - A kept tool is kept from the dish's own steps too. If there's no other, a "Meanwhile" step that
   names it goes before the step that keeps it, or after the step that it's kept for. If it can't, the
   dish is left out.

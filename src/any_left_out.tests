@@ -1,8 +1,8 @@
 // Checks what the page says of each dish that's left out of a generated menu.
 import random
 import ./menus {
-  Draft, Menu, Room, Tool, clock, crowd, draw_dish, draw_menu, draw_menu_with_kept_tools, follows,
-  kept_after, least_minutes, next_ordinary, length, takings,
+  Draft, Menu, Room, Shift, Tool, clock, crowd, draw_dish, draw_menu, draw_menu_with_kept_tools,
+  draw_menu_with_shifts, follows, kept_after, least_minutes, next_ordinary, length, runs, takings,
 }
 import ./pages { Placed, minute_of, minutes_of, number, read_page }
 import ./plain_rule { Contest, Day, day_before, is_simple }
@@ -109,6 +109,23 @@ fn expect_true_keeping(why: Str, dish: [Draft], index: Int, start: Int, day: Day
   expect since < start and clauses == []
 }
 
+// A clause about cooks has to end with all who'd be away for some of the work. This takes that part
+// out, and returns whether it was the whole clause.
+fn expect_true_absences(edit clauses: List<Text>, step: Draft, start: Int, room: Room) -> Bool {
+  index = clauses.find_where(clause => clause.starts_with("no cook is free")) else return false
+  away = List.filled_by(room.cooks, cook => cook).filter(cook => {
+    runs(step.hands(), start).any(((from, until)) => not room.stays(cook, from, until))
+  })
+
+  if away.is_empty() { return false }
+  ending = "away: {away.map(cook => "Cook {cook}").join(", ")})"
+  clause = clauses.remove(index)
+  if clause == "no cook is free ({ending}" { return true }
+  expect clause.ends_with("; {ending}")
+  clauses.push("{clause.trim_suffix("; {ending}")})")
+  false
+}
+
 // Checks "Step 2 can't be done at 10:48-11:30, because ...".
 fn expect_true_clash(sentence: Str, dish: [Draft], room: Room, day: Day) {
   (what, some(why)) = sentence.cut_text(", because ") else panic("there's no reason in {sentence}")
@@ -125,12 +142,13 @@ fn expect_true_clash(sentence: Str, dish: [Draft], room: Room, day: Day) {
   others = List.filled_by(dish.size, other => other).filter(other => other != index)
   beside = others.filter(other => not follows(dish, min(index, other), max(index, other)))
   var clauses = why.split_text("; and ").map(clause => copy clause)
-  expect_true_clause(
-    edit clauses,
-    "no cook is free (busy with ",
-    day.for_cooks(step, start),
-    beside.size > 0,
-  )
+  contest = day.for_cooks(step, start)
+  if expect_true_absences(edit clauses, step, start, room) {
+    expect contest.is_lost and contest.rivals.is_empty()
+  } else {
+    expect_true_clause(edit clauses, "no cook is free (busy with ", contest, beside.size > 0)
+  }
+
   for name in Set.of(step.needs.map(need => need.name)) {
     tool = step.needs.first_where(need => need.name == name)?.tool else panic("it's there")
     expect_true_clause(
@@ -240,6 +258,7 @@ fn working_changes(menu: Menu, missing: [Int]) -> Map<Int, Set<Text>> {
   var opened_for = Set<Int>()
   for minutes in [15, 30, 60, 120, 240, 480] {
     opens = max(room.opens - minutes, 0)
+    if (Room { ..room, opens }).first_empty_minute() is not none { continue }
     for dish in regained(menu, missing, Room { ..room, opens }) {
       if not opened_for.has(dish) { found[dish].add("the kitchen open from {clock(opens)}") }
       opened_for.add(dish)
@@ -249,21 +268,52 @@ fn working_changes(menu: Menu, missing: [Int]) -> Map<Int, Set<Text>> {
   found
 }
 
-fn offered_changes(offer: Str?) -> Set<Text> {
-  var changes: Text = (offer else return Set()).trim_suffix(".")
+// Returns the longer shifts that work for each dish, in the order that they're offered.
+fn working_shifts(menu: Menu, missing: [Int]) -> Map<Int, List<Text>> {
+  room = menu.room
+  var found = Map.of(missing, dish => (dish, List<Text>()))
+  for cook in 0..room.cooks {
+    for (from, until) in room.shifts_of(cook) {
+      for is_start in [true, false] {
+        var offered = Set<Int>()
+        for minutes in [15, 30, 60, 120] {
+          time = if is_start {
+            max(from - minutes, room.opens)
+          } else {
+            min(until + minutes, room.van)
+          }
+
+          if time == from or time == until { continue }
+          longer = Shift { cook, from: min(from, time), until: max(until, time) }
+          change = "Cook {cook} here {if is_start { "from" } else { "until" }} {clock(time)}"
+          for dish in regained(menu, missing, Room { ..room, shifts: room.shifts + [longer] }) {
+            if offered.add(dish) { found[dish].push(change) }
+          }
+        }
+      }
+    }
+  }
+
+  found
+}
+
+fn offered_changes(offer: Str?) -> List<Text> {
+  var changes: Text = (offer else return []).trim_suffix(".")
   for tool in Tool.all { changes = changes.replace("of the {tool.several}", tool.one) }
-  Set.of(changes.split_text(", or with ").map(change => copy change))
+  changes.split_text(", or with ").map(change => copy change)
 }
 
 // Returns the explanations.
 fn check_left_out(menu: Menu) -> List<Text> {
   page = read_page(menu.printed())
   missing = page.left_out.map(entry => number(entry.title.trim_prefix("Dish ")))
-  changes = working_changes(menu, missing)
+  (shifts, changes) = (working_shifts(menu, missing), working_changes(menu, missing))
   for index, dish in missing {
     (reason, offer) = page.left_out[index].explanation.cut_text(" It would fit with ")
     expect_true_reason(reason, menu.dishes[dish], menu.room, day_before(menu, page.placed(), dish))
-    expect offered_changes(offer) == changes[dish]
+    offered = offered_changes(offer)
+    expect offered.first_items(shifts[dish].size) == shifts[dish]
+    expect Set.of(offered[shifts[dish].size..]) == changes[dish]
   }
 
   page.left_out.map(entry => entry.explanation)
@@ -277,11 +327,17 @@ test "so has any that's left out where dishes keep their tools" (seed: Int) {
   _ = check_left_out(draw_menu_with_kept_tools(seed, 8))
 }
 
+test "so has any that's left out where cooks come and go" (seed: Int) {
+  _ = check_left_out(draw_menu_with_shifts(seed, each(1, 6)))
+}
+
 test "the generated menus reach every kind of explanation" {
   // The last seed has a dish that's stopped only by another dish and its own steps together.
   seeds = List.filled_by(100, seed => seed) + [6160]
   menus = seeds.map(seed => draw_menu(seed, crowd))
     + List.filled_by(50, seed => draw_menu_with_kept_tools(seed, 8))
+    + List.filled_by(20, seed => draw_menu_with_shifts(seed, 6))
+    + List.filled_by(1000, seed => draw_menu_with_shifts(seed, 1))
   said = menus.flat_map(menu => check_left_out(menu)).join(" ")
   for words in [
     "needs an oven",
@@ -301,6 +357,10 @@ test "the generated menus reach every kind of explanation" {
     "no oven has a rack free",
     "(busy with its other steps)",
     ", its other steps)",
+    "(away: Cook",
+    "; away: Cook",
+    " here from ",
+    " here until ",
     "1 more cook",
     "1 more oven",
     "1 more Bread Knife",

@@ -3,10 +3,11 @@
 import random
 import ./menus {
   Draft, Heat, Menu, Room, Taken, Tool, clock, crowd, draw_dish, draw_menu,
-  draw_menu_with_kept_tools, follows, kept_after, length, next_ordinary, recipe_text, takings,
+  draw_menu_with_kept_tools, draw_menu_with_shifts, follows, kept_after, length, next_ordinary,
+  recipe_text, takings,
 }
-import ./pages { Entry, Page, Placed, minutes_of, read_page }
-import ./plain_rule { day_before, is_simple }
+import ./pages { Entry, Page, Placed, Visit, minutes_of, read_page }
+import ./plain_rule { best_way, day_before, hand_overs, is_simple }
 import ./recipe
 
 fn expect_dish_in_order(dish: [Draft], placed: [Placed], room: Room) {
@@ -107,8 +108,9 @@ fn expect_room_for(minute: Int, placed: [Placed], menu: Menu) {
     if elapsed < 0 { continue }
     for need in step.needs { tools[Int(need.tool)] += need.count }
     if step.hands()[elapsed] {
-      expect not busy[at.cook]
-      busy[at.cook] = true
+      cook = at.cook_at(minute)
+      expect room.is_there(cook, minute) and not busy[cook]
+      busy[cook] = true
     }
   }
 
@@ -116,29 +118,36 @@ fn expect_room_for(minute: Int, placed: [Placed], menu: Menu) {
   expect racks.all(used => used <= room.racks)
 }
 
-// A cook reads through the step, and is at it only for the `visits` on their list. They're there
+// The cooks read through the step, and are at it only for the `visits` on their lists. One is there
 // for all of its work, to start each wait, and to add each result at the minute that its wait
 // counts to.
-fn expect_cook_is_there(step: Draft, visits: [Entry]) {
-  var left = visits, now = visits[0].start
+fn expect_cook_is_there(step: Draft, visits: [Visit]) {
+  var left = visits, now = visits[0].entry.start, waits = 0
   for place in 0..=step.times.size {
     if step.uses.any(use => use.place == place) {
-      expect left.first() is some(visit) and visit.start <= now <= visit.end
-      expect now == visits[0].start + step.hands_before(place).size
+      expect left.first()?.entry is some(visit) and visit.start <= now <= visit.end
+      expect now == visits[0].entry.start + step.hands_before(place).size
     }
 
     time = step.times.get(place) else break
-    expect left.first() is some(visit) and visit.start <= now
+    Visit { cook, entry } = left[0]
+    expect entry.start <= now
     if time.is_work {
       now += time.minutes
-      expect now <= left[0].end
+      expect now <= entry.end
     } else {
-      now = left[0].end + time.minutes
+      now = entry.end + time.minutes
+      waits += 1
       if left.get(1) is some(next) {
-        expect next.start == now
-        expect left[0].details.ends_with("(Waiting. Come back at {clock(now)}.)")
+        expect next.entry.start == now
+        if next.cook == cook {
+          expect entry.details.ends_with("(Waiting. Come back at {clock(now)}.)")
+        } else {
+          expect entry.details.ends_with("(Waiting. Cook {next.cook} takes over at {clock(now)}.)")
+          expect next.entry.details.contains("(Go on after wait {waits}.)")
+        }
       } else {
-        expect left[0].details.ends_with("(Waiting. It's done at {clock(now)}.)")
+        expect entry.details.ends_with("(Waiting. It's done at {clock(now)}.)")
       }
 
       left = left[1..]
@@ -146,9 +155,27 @@ fn expect_cook_is_there(step: Draft, visits: [Entry]) {
   }
 }
 
-// The first visit has the recipe's words, and a return that ends the step clears all that it holds,
-// unless the dish keeps it.
-fn expect_true_words(dish: [Draft], at: Placed, visits: [Entry]) {
+// A step changes hands only where its cook is leaving. A return refers to the cook's own entry that
+// has the wording.
+fn expect_true_headings(at: Placed, room: Room) {
+  name = "Dish {at.dish}, step {at.step + 1}"
+  place = at.oven.map(oven => ", in oven {oven + 1}") else ""
+  var holder = at.cook, told_at = at.start
+  for visit in at.visits[1..] {
+    if visit.cook == holder {
+      expect visit.entry.heading == "Back to {name} (see {clock(told_at)})"
+    } else {
+      expect visit.entry.heading == "Take over {name}{place} (from Cook {holder})"
+      expect not room.stays(holder, visit.entry.start, visit.entry.end)
+      holder = visit.cook
+      told_at = visit.entry.start
+    }
+  }
+}
+
+// The first visit and each take-over have the recipe's words, and a return that ends the step
+// clears all that it holds, unless the dish keeps it.
+fn expect_true_words(dish: [Draft], at: Placed) {
   step = dish[at.step]
   expect (at.oven is none) == (step.heat is none)
 
@@ -156,8 +183,14 @@ fn expect_true_words(dish: [Draft], at: Placed, visits: [Entry]) {
   var held = freed.map(need => "the {need.name}")
   if at.oven is some(oven) { held.push("oven {oven + 1}") }
   held.dedup()
-  for index, visit in visits {
-    words = visit.details.cut_text("(Waiting. ").0.trim()
+  for index, visit in at.visits.map(visit => visit.entry) {
+    var words = visit.details.cut_text("(Waiting. ").0.trim()
+    if visit.heading.starts_with("Take over ") {
+      opening = "{step.wording(at.step)} (Go on after wait {index}.)"
+      expect words.starts_with(opening)
+      words = words[opening.size..].trim()
+    }
+
     if index == 0 {
       expect words == step.wording(at.step)
     } else if visit.end < at.start + step.minutes() {
@@ -171,31 +204,38 @@ fn expect_true_words(dish: [Draft], at: Placed, visits: [Entry]) {
   }
 }
 
-// Each cook's list has one thing at a time, and all of their steps' work, and no other.
+// Each cook's list has one thing at a time, and only while they're there. Together the lists have
+// all of the steps' work, and no other.
 fn expect_sound_lists(page: Page, placed: [Placed], menu: Menu) {
-  expect page.cooks.size == if placed.is_empty() { 0 } else { menu.room.cooks }
+  room = menu.room
+  var work = List.filled(room.cooks, 0)
+  for at in placed {
+    step = menu.dishes[at.dish][at.step]
+    for elapsed, is_busy in step.hands() {
+      if is_busy { work[at.cook_at(at.start + elapsed)] += 1 }
+    }
+
+    expect_true_headings(at, room)
+    expect_cook_is_there(step, at.visits)
+    expect_true_words(menu.dishes[at.dish], at)
+  }
+
+  expect page.cooks.size == if placed.is_empty() { 0 } else { room.cooks }
   for cook, list in page.cooks {
-    var free_from = menu.room.opens
+    shifts = room.shifts_of(cook)
+    var free_from = room.opens
     for entry in list.entries {
       expect free_from <= entry.start <= entry.end
       expect (entry.start == entry.end) == entry.heading.starts_with("Set oven ")
+      expect shifts.any(((from, until)) => from <= entry.start and entry.end <= until)
       free_from = entry.end
     }
 
-    var work = 0
-    for at in placed.filter(at => at.cook == cook) {
-      step = menu.dishes[at.dish][at.step]
-      work += step.hands().count(is_busy => is_busy)
-      name = "Dish {at.dish}, step {at.step + 1}"
-      visits = list.entries.filter(entry => entry.heading.contains(name))
-      expect visits[1..].all(visit => visit.heading == "Back to {name} (see {clock(at.start)})")
-      expect_cook_is_there(step, visits)
-      expect_true_words(menu.dishes[at.dish], at, visits)
-    }
-
-    expect list.entries.sum(entry => entry.end - entry.start) == work
-    total = if list.entries.is_empty() { "nothing to do" } else { "{length(work)} hands-on" }
-    expect list.heading == "FOR Cook {cook}: {total}"
+    expect list.entries.sum(entry => entry.end - entry.start) == work[cook]
+    spans = shifts.map(((from, until)) => "{clock(from)}-{clock(until)}").join(", ")
+    hours = if room.stays(cook, room.opens, room.van) { "" } else { " ({spans})" }
+    total = if list.entries.is_empty() { "nothing to do" } else { "{length(work[cook])} hands-on" }
+    expect list.heading == "FOR Cook {cook}{hours}: {total}"
   }
 }
 
@@ -264,14 +304,54 @@ test "no step gets a tool that a dish is keeping" (seed: Int) {
   _ = act_out(draw_menu_with_kept_tools(seed, each(2, 6)))
 }
 
+test "a plan can be acted out by cooks who come and go" (seed: Int) {
+  _ = act_out(draw_menu_with_shifts(seed, each(3, crowd)))
+}
+
 test "a simple dish has each step as late as it can go, around the dishes before it" (seed: Int) {
-  menu = each(draw_menu(seed, crowd), draw_menu_with_kept_tools(seed, crowd))
+  menu = each(
+    draw_menu(seed, crowd),
+    draw_menu_with_kept_tools(seed, crowd),
+    draw_menu_with_shifts(seed, crowd),
+  )
   placed = read_page(menu.printed()).placed()
   for index, dish in menu.dishes {
     if not is_simple(dish) { continue }
     starts = placed.filter(at => at.dish == index).map(at => at.start)
     expect starts == (day_before(menu, placed, index).place(dish).starts else [])
   }
+}
+
+// Returns how often each step of the simple dishes changes hands.
+fn check_cooks(menu: Menu) -> List<Int> {
+  placed = read_page(menu.printed()).placed()
+  var found = List<Int>()
+  for index, dish in menu.dishes {
+    if not is_simple(dish) { continue }
+    day = day_before(menu, placed, index)
+    var worked = List.filled_by(menu.room.cooks, cook => day.minutes_worked(cook))
+    var usual: Int? = none
+    for at in reverse placed.filter(at => at.dish == index) {
+      way = at.visits.map(visit => visit.cook)
+      expect best_way(day.ways(dish[at.step], at.start), usual, worked) == way
+      for visit in at.visits { worked[visit.cook] += visit.entry.end - visit.entry.start }
+      usual = at.cook
+      found.push(hand_overs(way))
+    }
+  }
+
+  found
+}
+
+test "a simple dish's steps get the cooks that the rules choose, of every way there is" (
+  seed: Int,
+) {
+  _ = check_cooks(each(draw_menu(seed, 6), draw_menu_with_shifts(seed, 6)))
+}
+
+test "the generated shifts make some steps change hands, and some more than once" {
+  counts = List.filled_by(500, seed => check_cooks(draw_menu_with_shifts(seed, 6))).flat_map(x => x)
+  expect counts.count(count => count == 1) > 50 and counts.count(count => count > 1) > 5
 }
 
 // This asks nothing of the scheduler, so it also covers the steps of dishes that are left out.

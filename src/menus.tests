@@ -52,6 +52,9 @@ pub data Draft {
   keeps: Keeps?,
 }
 
+// An entry on the shifts line, as it's written.
+pub data Shift { cook: Int, from: Int?, until: Int? }
+
 // `tools` has a count for each Tool.
 pub data Room {
   opens: Int,
@@ -61,6 +64,7 @@ pub data Room {
   racks: Int,
   tools: List<Int>,
   preheat: Int,
+  shifts: List<Shift> = [],
 }
 
 pub data Menu { room: Room, dishes: List<List<Draft>> }
@@ -171,6 +175,85 @@ pub fn draw_menu_with_kept_tools(seed: Int, dishes: Size) -> Menu {
   menu
 }
 
+// Its cooks come and go. Their shifts may touch, overlap or run past the kitchen's hours. Each
+// dish's last step has more waits, so that it often outlasts a shift.
+pub fn draw_menu_with_shifts(seed: Int, dishes: Size) -> Menu {
+  var menu = draw_menu(seed, dishes), rng = random.new(~seed)
+  for edit dish in menu.dishes {
+    for _ in 0..rng.below(4) {
+      minutes = 1 + rng.below(25)
+      dish[dish.size - 1].times.push(Stretch { is_work: false, minutes, words: "{minutes} min" })
+    }
+  }
+
+  edit room = menu.room
+  room.cooks += 1
+  for cook in 0..room.cooks {
+    for _ in 0..if rng.chance(0.1) { 0 } else { 1 + rng.below(2) } {
+      room.shifts.push(draw_shift(edit rng, cook, room.opens + rng.below(room.van - room.opens)))
+    }
+  }
+
+  while room.first_empty_minute() is some(minute) {
+    cook = rng.below(room.cooks)
+    room.shifts.push(draw_shift(edit rng, cook, minute))
+  }
+
+  menu
+}
+
+// The shift has this minute in it.
+fn draw_shift(edit rng: random.Rng, cook: Int, minute: Int) -> Shift {
+  from = max(minute - if rng.chance(0.5) { 0 } else { rng.below(25) }, 0)
+  until = min(minute + 1 + rng.below(40), 24 * 60 - 1)
+  match rng.below(10) {
+    0 => Shift { cook, from, until: none }
+    1 => Shift { cook, from: none, until }
+    else => Shift { cook, from, until }
+  }
+}
+
+pub fn Room.is_there(self, cook: Int, minute: Int) -> Bool {
+  @opens <= minute < @van
+    and (@shifts.all(shift => shift.cook != cook) or @shifts.any(shift => {
+      shift.cook == cook and (shift.from else @opens) <= minute < (shift.until else @van)
+    }))
+}
+
+pub fn Room.stays(self, cook: Int, start: Int, end: Int) -> Bool {
+  every minute in start..end { @is_there(cook, minute) }
+}
+
+pub fn Room.first_empty_minute(self) -> Int? {
+  for minute in @opens..@van {
+    if not any cook in 0..@cooks { @is_there(cook, minute) } { return minute }
+  }
+
+  none
+}
+
+// The start and end of each run of minutes that are all true, where the first minute is `start`.
+pub fn runs(minutes: [Bool], start: Int) -> List<(Int, Int)> {
+  var found = List<(Int, Int)>()
+  for index, is_in in minutes {
+    if not is_in { continue }
+    if minutes.get(index - 1) != true { found.push((start + index, start + index)) }
+    found[found.size - 1].1 += 1
+  }
+
+  found
+}
+
+pub fn Room.shifts_of(self, cook: Int) -> List<(Int, Int)> {
+  runs(List.filled_by(@van - @opens, minute => @is_there(cook, @opens + minute)), @opens)
+}
+
+fn Shift.text(self) -> Text {
+  from = @from.map(time => " From {twelve_hour_clock(time)}") else ""
+  until = @until.map(time => " until {clock(time)}") else ""
+  "cook {@cook}{from}{until}"
+}
+
 fn Draft.marks_at(self, place: Int) -> Text {
   @uses.filter(use => use.place == place).map(use => " [uses: Part {use.step}.{use.part}]").join("")
 }
@@ -219,8 +302,10 @@ pub fn Room.text(self) -> Text {
   cooks = List.filled_by(@cooks, number => "Cook {number}").join(", ")
   owned = Tool.all.filter(tool => @count_of(tool) > 0)
   tools = owned.map(tool => ", {@count_of(tool)} {tool.several}").join("")
+  entries = @shifts.map(shift => shift.text()).join(", ")
+  shifts = if entries.is_empty() { "" } else { "\nshifts: {entries}" }
   "opens: {clock(@opens)}\nvan: {twelve_hour_clock(@van)}\ncooks: {cooks}\nracks: {@racks}\n"
-    + "preheat: {@preheat} min\ntools: {@ovens} ovens{tools}"
+    + "preheat: {@preheat} min\ntools: {@ovens} ovens{tools}{shifts}"
 }
 
 // Has the program read the menu's files and plan them. The titles are "Dish 0" and so on.

@@ -15,8 +15,22 @@ pub data Page {
   cooks: List<CookList> = [],
 }
 
-// Where the page puts a step. All of these count from 0.
-pub data Placed { dish: Int, step: Int, start: Int, cook: Int, oven: Int? }
+// An entry for some of a step's work, and whose list it's on.
+pub data Visit { cook: Int, entry: Entry }
+
+// Where the page puts a step, and who begins it. All of these count from 0.
+pub data Placed {
+  dish: Int,
+  step: Int,
+  start: Int,
+  cook: Int,
+  oven: Int?,
+  visits: List<Visit> = [],
+}
+
+pub fn Placed.cook_at(self, minute: Int) -> Int {
+  @visits.last_where(visit => visit.entry.start <= minute)?.cook else @cook
+}
 
 pub fn minute_of(time: Str) -> Int {
   minute = number(time[..2]) * 60 + number(time[3..])
@@ -74,8 +88,14 @@ fn read_left_out(rows: [Str]) -> List<LeftOut> {
   dishes
 }
 
+// A cook's heading is never wrapped, however many shifts it has.
+fn without_shifts(row: Str) -> Text {
+  (name, some(rest)) = row.cut_text(" (") else return row
+  if name.starts_with("FOR ") { "{name}{rest.cut(')').1 else rest}" } else { row }
+}
+
 pub fn read_page(text: Str) -> Page {
-  expect text.ends_with("\n") and text.lines().all(row => row.char_count() <= 80)
+  expect text.ends_with("\n") and text.lines().all(row => without_shifts(row).char_count() <= 80)
 
   sections = text.trim_end().split_text("\n\n").list()
   var page = Page { headline: sections[0] }
@@ -94,6 +114,16 @@ pub fn read_page(text: Str) -> Page {
 // Each step that a cook is told to begin, by a heading such as "Dish 0, step 1, in oven 1". They're
 // in the order of the dishes and their steps.
 pub fn Page.placed(self) -> List<Placed> {
+  var visits = Map<Text, List<Visit>>()
+  for cook, list in @cooks {
+    for entry in list.entries {
+      words = (entry.heading.cut_text("Dish ").1 else continue).replace(",", "")
+        .words()
+        .map(word => copy word)
+      visits.get_or_insert("{words[0]}.{words[2]}", []).push(Visit { cook, entry })
+    }
+  }
+
   var found = List<Placed>()
   for cook, list in @cooks {
     for entry in list.entries {
@@ -104,6 +134,9 @@ pub fn Page.placed(self) -> List<Placed> {
         start: entry.start,
         cook,
         oven: parts.get(2).map(oven => number(oven.trim_prefix("in oven ")) - 1),
+        visits: visits["{parts[0]}.{parts[1].trim_prefix("step ")}"].sorted_by(
+          visit => visit.entry.start
+        ),
       })
     }
   }

@@ -1,7 +1,7 @@
 // A slow, plain model of the priority rule, on a generated menu's values.
 import ./menus {
   Draft, Heat, Menu, Room, Tool, clock, follows, kept_after, least_minutes, length, next_ordinary,
-  takings,
+  runs, takings,
 }
 import ./pages { Placed }
 
@@ -66,16 +66,56 @@ fn Day.at(self, minute: Int) -> [Held] { @minutes.get(minute) else [] }
 pub data Contest { is_lost: Bool, rivals: Set<Text> }
 
 pub fn Day.for_cooks(self, step: Draft, start: Int) -> Contest {
-  var busy = Set<Int>(), rivals = Set<Text>()
+  var rivals = Set<Text>()
   for elapsed, is_work in step.hands() {
     for held in @at(start + elapsed) {
-      if not (is_work and held.has_cook) { continue }
-      busy.add(held.at.cook)
-      rivals.add("Dish {held.at.dish}")
+      if is_work and held.has_cook { rivals.add("Dish {held.at.dish}") }
     }
   }
 
-  Contest { is_lost: busy.size == @room.cooks, rivals }
+  Contest { is_lost: @ways(step, start).is_empty(), rivals }
+}
+
+// Every way to give each of the step's stretches a cook who's there and free, where none hands it
+// on who'd be there for all of the next.
+pub fn Day.ways(self, step: Draft, start: Int) -> List<List<Int>> {
+  var ways: List<List<Int>> = [[]]
+  for (from, until) in runs(step.hands(), start) {
+    able = List.filled_by(@room.cooks, cook => cook).filter(cook => {
+      @room.stays(cook, from, until) and every minute in from..until {
+        not @at(minute).any(held => held.has_cook and held.at.cook_at(minute) == cook)
+      }
+    })
+
+    ways = ways.flat_map(way => {
+      staying = if way.last() is some(last) and @room.stays(last, from, until) {
+        last
+      } else {
+        none
+      }
+
+      able.filter(cook => staying is none or staying == cook).map(cook => way + [cook])
+    })
+  }
+
+  ways
+}
+
+// The way that the rules choose. `worked` has the minutes that each cook has been given so far.
+pub fn best_way(ways: [List<Int>], usual: Int?, worked: [Int]) -> List<Int>? {
+  alone = ways.filter(way => hand_overs(way) == 0)
+  alone.min_by(way => (usual != way[0], worked[way[0]], way[0]))
+    else ways.sorted().min_by(way => hand_overs(way))
+}
+
+pub fn hand_overs(way: [Int]) -> Int {
+  List.filled_by(way.size - 1, index => way[index] != way[index + 1]).count(differs => differs)
+}
+
+pub fn Day.minutes_worked(self, cook: Int) -> Int {
+  @minutes
+    .map((minute, all) => all.count(held => held.has_cook and held.at.cook_at(minute) == cook))
+    .sum()
 }
 
 pub fn Day.for_tool(self, step: Draft, start: Int, tool: Tool) -> Contest {
