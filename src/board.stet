@@ -85,8 +85,7 @@ spec fn Board.has_oven_for(self, step: Step, temperature: Temperature, start: In
 }
 
 spec fn Board.has_cooks_for(self, step: Step, start: Int) -> Bool {
-  (any cook in @cooks { cook.has_time_for(step, start) })
-    or any first in 0..@cooks.size { @can_go_on(step, start, 0, first) }
+  (any cook in @cooks { cook.has_time_for(step, start) }) or @can_begin(step, start)
 }
 
 // Whether the board shows cooks, enough of each tool and some oven free for the step at this time.
@@ -154,7 +153,11 @@ fn Board.free_cooks(self, step: Step, start: Time, usual: Size?) -> List<Size>? 
   claim (result is not none) == @has_cooks_for(step, start)
 
   if @free_cook(step, start, usual) is some(cook) { return List.filled(step.work.size, cook) }
-  if @cooks.all(worker => worker.cook.is_there(start, start + step.minutes)) { return none }
+  if @cooks.all(worker => worker.cook.is_there(start, start + step.minutes)) {
+    proof if step.work.size > 0 { stayers_finish(self, step, start, step.work.size - 1) }
+    return none
+  }
+
   @relay(step, start)
 }
 

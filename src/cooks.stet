@@ -17,9 +17,26 @@ pub fn Cook.is_there(self, start: Int, end: Int) -> Bool {
   @shifts.any(shift => shift.from <= start and end <= shift.until)
 }
 
+spec fn has_minute(shifts: [Shift], minute: Int) -> Bool {
+  any shift in shifts { shift.from <= minute < shift.until }
+}
+
 pub fn Cook.add_shift(edit self, added: Shift) {
+  // Joining never has a cook there for a minute that they didn't offer, and loses none that they
+  // did.
+  claim every minute: Int {
+    has_minute(@shifts, minute)
+      == (has_minute(old @shifts, minute) or added.from <= minute < added.until)
+  }
+
   var joined = added, apart = List<Shift>()
-  for shift in @shifts {
+  for done, shift in @shifts {
+    invariant joined.from <= added.from and added.until <= joined.until
+    invariant every minute: Int {
+      (has_minute(apart, minute) or joined.from <= minute < joined.until)
+        == (has_minute(@shifts[..done], minute) or added.from <= minute < added.until)
+    }
+
     if shift.until < added.from or added.until < shift.from {
       apart.push(shift)
     } else {

@@ -11,8 +11,11 @@ fn come_back_line(time: Time) -> Text { "(Waiting. Come back at {time_text(time)
 
 fn done_line(time: Time) -> Text { "(Waiting. It's done at {time_text(time)}.)" }
 
-fn hand_over_line(taker: Cook, time: Time) -> Text {
-  "(Waiting. {taker.name} takes over at {time_text(time)}.)"
+fn takes_over_at(time: Time) -> Text { " takes over at {time_text(time)}.)" }
+
+spec fn is_hand_over_line(line: Text?, taker: Cook, time: Time) -> Bool {
+  line is some(text)
+    and text.bytes == "(Waiting. ".bytes + taker.name.bytes + takes_over_at(time).bytes
 }
 
 fn go_on_line(wait: Size) -> Text { "(Go on after wait {wait}.)" }
@@ -40,7 +43,7 @@ spec fn says_what_follows(kitchen: Kitchen, line: Text?, task: Task, stretch: In
     time = Time.of(task.start + next.start) else return false
     if task.cooks[stretch + 1] == task.cooks[stretch] { return line == come_back_line(time) }
     kitchen.cooks.get(task.cooks[stretch + 1]) is some(taker)
-      and line == hand_over_line(taker, time)
+      and is_hand_over_line(line, taker, time)
   } else if span.end < task.step.minutes {
     Time.of(task.start + task.step.minutes) is some(time) and line == done_line(time)
   } else {

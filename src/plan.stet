@@ -5,6 +5,7 @@ import ./kitchen { Kitchen }
 import ./minutes { Time }
 import ./recipe { Recipe, Step }
 import ./rules
+import ./step_rules
 
 // One step, with its time, its place and a cook for each stretch of its work. `dish`, `cooks` and
 // `oven` count from 0.
@@ -84,7 +85,39 @@ pub fn Plan.of(take kitchen: Kitchen, take recipes: List<Recipe>, take tasks: Li
   if not check_tools(kitchen, tasks) { fail BrokenRule.tools }
   if not check_racks(kitchen, tasks) { fail BrokenRule.racks }
 
+  proof marks_have_their_cooks(tasks)
   Plan { kitchen, recipes, tasks }
+}
+
+proof fn marks_have_their_cooks(tasks: [Task]) {
+  require rules.no_cook_does_two_things(tasks)
+  claim rules.every_mark_has_its_cook(tasks)
+
+  prove every index, task in tasks {
+    every minute: Int {
+      if step_rules.is_worked(task.step.work, minute) {
+        rules.is_only_task_at(tasks, index, task.start + minute)
+      }
+    }
+  } by {
+    is_alone_at_work(tasks, index, minute)
+  }
+}
+
+proof fn is_alone_at_work(tasks: [Task], index: Int, minute: Int) {
+  require rules.no_cook_does_two_things(tasks), 0 <= index < tasks.size
+  claim if step_rules.is_worked(tasks[index].step.work, minute) {
+    rules.is_only_task_at(tasks, index, tasks[index].start + minute)
+  }
+
+  task = tasks[index]
+  if task.step.work.find_where(span => span.start <= minute < span.end) is some(stretch) {
+    cook = task.cooks[stretch]
+    prove rules.works_at(task, cook, task.start + minute)
+    prove every other, rival in tasks {
+      rules.works_at(rival, cook, task.start + minute) == (other == index)
+    }
+  }
 }
 
 pub fn Plan.has_dish(self, dish: Size) -> Bool { @tasks.any(task => task.dish == dish) }
@@ -131,23 +164,32 @@ fn check_hands(tasks: [Task]) -> Bool {
 fn work_is_apart(a: Task, b: Task) -> Bool {
   claim result == rules.no_cook_is_at_both(a, b)
 
-  // Two stretches that overlap share the minute at which the later one begins.
-  prove every i, x in a.step.work {
-    every j, y in b.step.work {
-      minute = max(a.start + x.start, b.start + y.start)
-      if minute < min(a.start + x.end, b.start + y.end) {
-        rules.works_at(a, a.cooks[i], minute) and rules.works_at(b, b.cooks[j], minute)
+  if a.end() <= b.start or b.end() <= a.start { return true }
+  for i, x in a.step.work {
+    invariant every done, span in a.step.work[..i] {
+      every minute in a.start + span.start..a.start + span.end {
+        not rules.works_at(b, a.cooks[done], minute)
       }
+    }
+
+    if is_working(b, a.cooks[i], a.start + x.start, a.start + x.end) { return false }
+  }
+
+  true
+}
+
+fn is_working(task: Task, cook: Size, start: Int, end: Int) -> Bool {
+  proved require start < end
+  claim result == any minute in start..end { rules.works_at(task, cook, minute) }
+
+  for j, y in task.step.work {
+    if task.cooks[j] == cook and task.start + y.start < end and start < task.start + y.end {
+      prove rules.works_at(task, cook, max(start, task.start + y.start))
+      return true
     }
   }
 
-  a.end() <= b.start or b.end() <= a.start or every i, x in a.step.work {
-    every j, y in b.step.work {
-      a.cooks[i] != b.cooks[j]
-        or a.start + x.end <= b.start + y.start
-        or b.start + y.end <= a.start + x.start
-    }
-  }
+  false
 }
 
 fn is_there_for(cook: Cook, task: Task, stretch: Size) -> Bool {

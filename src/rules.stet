@@ -83,7 +83,7 @@ pub spec fn every_mark_has_its_cook(tasks: [Task]) -> Bool {
   }
 }
 
-spec fn is_only_task_at(tasks: [Task], index: Int, minute: Int) -> Bool {
+pub spec fn is_only_task_at(tasks: [Task], index: Int, minute: Int) -> Bool {
   0 <= index < tasks.size and any cook in tasks[index].cooks {
     every other, task in tasks { works_at(task, cook, minute) == (other == index) }
   }
