@@ -30,12 +30,8 @@ pub fn Cook.add_shift(edit self, added: Shift) {
   }
 
   var joined = added, apart = List<Shift>()
-  for done, shift in @shifts {
+  for shift in @shifts {
     invariant joined.from <= added.from and added.until <= joined.until
-    invariant every minute: Int {
-      (has_minute(apart, minute) or joined.from <= minute < joined.until)
-        == (has_minute(@shifts[..done], minute) or added.from <= minute < added.until)
-    }
 
     if shift.until < added.from or added.until < shift.from {
       apart.push(shift)

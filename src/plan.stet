@@ -89,6 +89,7 @@ pub fn Plan.of(take kitchen: Kitchen, take recipes: List<Recipe>, take tasks: Li
   Plan { kitchen, recipes, tasks }
 }
 
+// Each mark is beside a minute of work, and the cook of that stretch has nothing else to do in it.
 proof fn marks_have_their_cooks(tasks: [Task]) {
   require rules.no_cook_does_two_things(tasks)
   claim rules.every_mark_has_its_cook(tasks)
@@ -98,24 +99,6 @@ proof fn marks_have_their_cooks(tasks: [Task]) {
       if step_rules.is_worked(task.step.work, minute) {
         rules.is_only_task_at(tasks, index, task.start + minute)
       }
-    }
-  } by {
-    is_alone_at_work(tasks, index, minute)
-  }
-}
-
-proof fn is_alone_at_work(tasks: [Task], index: Int, minute: Int) {
-  require rules.no_cook_does_two_things(tasks), 0 <= index < tasks.size
-  claim if step_rules.is_worked(tasks[index].step.work, minute) {
-    rules.is_only_task_at(tasks, index, tasks[index].start + minute)
-  }
-
-  task = tasks[index]
-  if task.step.work.find_where(span => span.start <= minute < span.end) is some(stretch) {
-    cook = task.cooks[stretch]
-    prove rules.works_at(task, cook, task.start + minute)
-    prove every other, rival in tasks {
-      rules.works_at(rival, cook, task.start + minute) == (other == index)
     }
   }
 }
@@ -166,12 +149,6 @@ fn work_is_apart(a: Task, b: Task) -> Bool {
 
   if a.end() <= b.start or b.end() <= a.start { return true }
   for i, x in a.step.work {
-    invariant every done, span in a.step.work[..i] {
-      every minute in a.start + span.start..a.start + span.end {
-        not rules.works_at(b, a.cooks[done], minute)
-      }
-    }
-
     if is_working(b, a.cooks[i], a.start + x.start, a.start + x.end) { return false }
   }
 

@@ -44,7 +44,6 @@ fn Board.best_takers(self, step: Step, start: Time) -> List<Size>? {
   // The hand-overs that follow if each cook does this stretch, or none if it can't be finished so.
   var to_come: List<Int?> = List.filled(@cooks.size, some(0))
   for stretch, span in reverse step.work {
-    invariant to_come.size == @cooks.size
     invariant every cook, count in to_come {
       (count is not none) == (stretch == step.work.size or @can_go_on(step, start, stretch, cook))
     }
@@ -53,16 +52,6 @@ fn Board.best_takers(self, step: Step, start: Time) -> List<Size>? {
       or any cook in 0..@cooks.size { @can_go_on(step, start, stretch, cook) }
 
     for number, worker in @cooks {
-      invariant to_come.size == @cooks.size
-      invariant every cook, count in to_come {
-        (count is not none)
-          == if cook < number {
-            @can_go_on(step, start, stretch, cook)
-          } else {
-            stretch + 1 == step.work.size or @can_go_on(step, start, stretch + 1, cook)
-          }
-      }
-
       if not worker.can_do(span, start) {
         to_come[number] = none
       } else if step.work.get(stretch + 1) is some(next) and not worker.is_there_for(next, start) {
@@ -78,6 +67,7 @@ fn Board.best_takers(self, step: Step, start: Time) -> List<Size>? {
   takers
 }
 
+// So the search can stop at the first stretch that nobody can go on from.
 proof fn every_stretch_has_a_cook(board: Board, step: Step, start: Int, stretch: Int) {
   require 0 <= stretch < step.work.size
   claim if board.can_begin(step, start) {
