@@ -153,7 +153,10 @@ fn Board.free_cooks(self, step: Step, start: Time, usual: Size?) -> List<Size>? 
   claim (result is not none) == @has_cooks_for(step, start)
 
   if @free_cook(step, start, usual) is some(cook) { return List.filled(step.work.size, cook) }
-  if @cooks.all(worker => worker.cook.is_there(start, start + step.minutes)) {
+
+  // It takes a wait to hand a step over in, and a cook who leaves.
+  if step.work.size == 1
+      or @cooks.all(worker => worker.cook.is_there(start, start + step.minutes)) {
     proof if step.work.size > 0 { stayers_finish(self, step, start, step.work.size - 1) }
     return none
   }
@@ -184,8 +187,8 @@ fn Worker.is_free(self, step: Step, start: Time) -> Bool {
 fn Worker.can_do(self, span: Span, start: Time) -> Bool {
   claim result == @has_time_in(span, start)
 
-  @tasks_at[start + span.start..start + span.end].all(tasks => tasks == 0)
-    and @is_there_for(span, start)
+  @is_there_for(span, start)
+    and @tasks_at[start + span.start..start + span.end].all(tasks => tasks == 0)
 }
 
 fn Worker.is_there_for(self, span: Span, start: Time) -> Bool {

@@ -6,11 +6,18 @@ import subprocess
 import time
 
 
-def plan(label, cooks, tools, recipes, exit_code):
-    """Plans a whole day, and returns what was printed."""
+def clock(minute):
+    return f"{minute // 60}:{minute % 60:02}"
+
+
+def plan(label, cooks, tools, recipes, exit_code, shifts=()):
+    """Plans a whole day, and returns what was printed. A shift is a cook, a start and an end."""
     names = ", ".join(f"Cook {number}" for number in range(cooks))
     with open("kitchen", "w") as file:
         file.write(f"opens: 0:00\nvan: 23:59\ncooks: {names}\ntools: {tools}\n")
+        if shifts:
+            entries = (f"Cook {cook} from {clock(a)} until {clock(b)}" for cook, a, b in shifts)
+            file.write(f"shifts: {', '.join(entries)}\n")
     for number, steps in enumerate(recipes):
         with open(f"dish{number}", "w") as file:
             file.write("\n\n".join([f"Dish {number}"] + steps))
@@ -76,3 +83,17 @@ in_the_way = [
 ]
 out = plan("a hopeless pot", 1, "1 pot", [in_the_way + ["[work: 1 min] [tool: pot]"] * 50] * 20, 1)
 assert out.startswith("NO PLAN") and out.count("it can't keep the pot") == 20
+
+# Two cooks are there at a time. The whole plan is made again for each longer shift that's tried.
+rota = [(cook, max(cook * 180 - 180, 0), min(cook * 180 + 180, 1439)) for cook in range(9)]
+out = plan("500 dishes for 9 part-timers", 9, "20 ovens, 40 burners", menu, 1, rota)
+assert out.count("takes over at") == out.count("Take over") > 0 and "away:" in out
+
+# The cooks take turns of two minutes, so the step changes hands at every wait.
+turns = [(start // 2 % 2, start, min(start + 2, 1439)) for start in range(0, 1439, 2)]
+out = plan("a hand-over every other minute", 2, "1 oven", [turning], 0, turns)
+assert out.count("Take over") == 718 and "(Go on after wait 718.)" in out
+
+# Both ends of all 720 shifts are tried for the dish that's left out, and only one more cook helps.
+out = plan("offers for 720 shifts", 2, "1 oven", [["[work: 10 hours]"]], 1, turns)
+assert "(away: Cook 0, Cook 1)" in " ".join(out.split()) and "It would fit with 1 more cook." in out
