@@ -1,17 +1,13 @@
 # Notes
 
 ## Open questions about the spec
-Each has what happens today, and then the alternative.
-1. **Is a kept burner left out of "Finish it, and clear ..." too?** It is, like any kept tool. So the
-   old "Fish in sauce" example, whose two steps both name a burner, now says just "Finish it.",
-   though the ticket listed no old case as changing. Burners could be an exception.
-2. **Should "Ben until 11:00 from 10:00" be read?** It's refused, since "from" comes first in the
-   ticket, and "Cy until 9:30 from 10:15" looks like two shifts with a comma missing. It could be
-   read as one shift where the times allow.
+None.
 
 ## Rules that must always hold
 1. No cook does two active tasks at once.
-2. Dishes share an oven only at the same temperature.
+2. Dishes share an oven only at the same temperature, in every minute. Turning the dial for one dish
+   never changes it for another that's in the oven, or that the oven is heating for, unless that
+   one's recipe turns it the same way in the same minute.
 3. Every step follows those that make its ingredients, and the steps written before it, unless the
    recipe lets them overlap.
 4. A plan that exceeds a recipe's stated holding time is never presented as workable. A cook who
@@ -27,6 +23,9 @@ Each has what happens today, and then the alternative.
     shift of its cook's, and so does a "Set oven" line, which may fall at either end.
 11. When a step changes hands, both cooks are told, and none of its work is dropped or done twice.
 12. A kitchen with no shifts line gets the times and cooks that it got before there were shifts.
+13. Whoever has a step at its turn of the dial is told when to turn it, and to what, after a
+    hand-over too.
+14. A menu with no heat mark gets the page that it got before there were heat marks.
 
 ## Other rules that a user would notice
 - A result that's marked just after some work goes in as that work ends, with no minute of its own.
@@ -45,8 +44,8 @@ Each has what happens today, and then the alternative.
   Each stretch counts as the work of the cook who does it.
 - Opening and the van are on the same day. A cook with no shift is there from one until the other.
 - Shifts are cut to the kitchen's hours, and a cook's are joined where they touch or overlap. These
-  are refused: an unreadable or empty entry, a name that isn't a cook's, a shift with no minute in
-  those hours, and a minute of them in which nobody is there.
+  are refused: an unreadable or empty entry, "until" before "from", a name that isn't a cook's, a
+  shift with no minute in those hours, and a minute of them in which nobody is there.
 - A cook's heading stays on one line, however many shifts it has.
 - A kept tool is kept from the dish's own steps too. If there's no other, a "Meanwhile" step that
   names it goes before the step that keeps it, or after the step that it's kept for. If it can't, the
@@ -54,11 +53,20 @@ Each has what happens today, and then the alternative.
 - Explanations count a kept tool as in use for its dish. If keeping its own is what cost a left-out
   dish most time, they say "it can't keep the pot from 10:30 until then", and who has it.
 - "Finish it, and clear ..." leaves out a tool if the dish keeps as many as the step had, even if
-  the next step starts at once.
+  the next step starts at once. A burner is no exception.
 - Each `[tool: ...]` in a step takes another one. Tools match whatever their case or plural ending,
   and results whatever their case.
-- A step has at most one oven, temperature and holding time. To change temperature, start a new
-  step. The dish then waits, out of the oven, while an oven reaches it.
+- A step has at most one oven, heat mark and holding time. A heat mark needs an oven in its step,
+  before or after it, and a work or a wait somewhere on each side.
+- The dial is turned when a result marked at that place would go in, which adds no work and no wait.
+  The step's entry that starts at, ends at or spans that time gets "(At 10:48, turn oven 1 to
+  350°F.)", last but for a "Waiting" or "Finish it" line.
+- An oven counts as set to the new temperature from the turn on. Another dish at the first
+  temperature has to be out by the turn. One at the new temperature can go in a preheat's time after
+  it, beside the first dish or later, with no "Set oven" line.
+- Two steps that turn the dial the same way in the same minute can share an oven, and each gets its
+  line. A heat mark may repeat the oven's temperature, and still gets its line.
+- Explanations give the temperature of a step with a heat mark as "425°F then 350°F".
 - Only "oven" is an oven, so a Dutch oven is a plain tool. A plain tool's mark is refused if it ends
   in a number with a scale or degrees, such as "400F", "(400F)" or "400 degrees", but not "400".
 - Temperatures are the same only if they convert exactly: 200C is 392F, and isn't 400F.
