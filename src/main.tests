@@ -1132,3 +1132,24 @@ test "a stretch of work isn't split between two cooks' shifts" with scenarios {
     """
   expect_in_kitchen(room, [dumplings], CommandResult { exit_code: 1, stdout: expected })
 }
+
+test "a heat mark in a step with no oven is a mistake" with scenarios {
+  stew = """
+    # Stew
+    1. Chop the onions ([work: 5 min]).
+    2. Brown the beef ([work: 10 min]), lower it to [heat: 300F], and cook for [wait: 1 hour].
+    """
+  expected = "onekitchen: dish0:3: [heat: ...] turns an oven's dial, so its step needs a [tool: oven at 425F]\n"
+  expect_for_one_cook([stew], CommandResult { exit_code: 2, stderr: expected }, "1 oven")
+}
+
+test "a heat mark with no time after it in its step is a mistake" with scenarios {
+  split_pie = """
+    # Pumpkin pie
+    1. Bake in the [tool: oven at 425F] for [wait: 15 min], then lower it to [heat: 350F].
+    2. Bake in the [tool: oven at 350F] for [wait: 40 min].
+    """
+  expected = "onekitchen: dish0:2: [heat: ...] needs a work or a wait before it in its step, and"
+    + " another after it\n"
+  expect_for_one_cook([split_pie], CommandResult { exit_code: 2, stderr: expected }, "1 oven")
+}

@@ -4,7 +4,7 @@ import ./equipment { Temperature, Tools }
 import ./minutes { Length, Minutes }
 import ./source { Line, Mistake }
 import ./step_rules
-import ./timing { Lasting, Part, Span, Timing }
+import ./timing { Lasting, Part, Span, Timing, Turn }
 
 pub data Recipe { title: Text, steps: List<Step> } where steps.size > 0
 
@@ -15,11 +15,12 @@ pub type Step {
   pub makes: List<Text>,
   pub keeps: Minutes?,
   pub readonly tools: List<Tools>,
-  pub readonly oven: Temperature?,
-  pub readonly written: List<Part>,  // The marks that the next three fields come from.
+  pub readonly oven: Temperature?,   // What it's at when the step starts.
+  pub readonly written: List<Part>,  // The marks that the next four fields come from.
   pub readonly minutes: Minutes,
   pub readonly work: List<Span>,          // When its cook is busy. The rest of the step is waiting.
   pub readonly uses: Map<Text, Minutes>,  // How long after the step's start each result goes in.
+  pub readonly turn: Turn?,
 }
   claim @minutes > 0
   claim step_rules.is_timed_as_written(
@@ -39,7 +40,7 @@ data Reading {
   keeps: Minutes? = none,
 }
 
-type Label = work | wait | tool | makes | uses | keeps | meanwhile
+type Label = work | wait | tool | makes | uses | keeps | meanwhile | heat
 data Mark { label: Label, text: Text }
 
 // "While" isn't here, because "While still hot, glaze it" means the opposite.
@@ -153,14 +154,15 @@ fn parse_step(paragraph: Line, earlier: [Step]) -> Step {
   var reading = Reading {}
   for mark in marks { reading.add_mark(mark, earlier, paragraph) }
 
-  if reading.written.all(part => part is :uses(_)) {
+  if not reading.written.any(part => part.takes_time()) {
     fail paragraph.mistake(
       "this step needs a [work: ...] or a [wait: ...] (if it's only a note, begin it with >)"
     )
   }
 
+  reading.check_heat_mark(paragraph)
   Reading { written, tools, oven, makes, keeps } = take reading
-  Timing { minutes, work, uses } = timing.of(
+  Timing { minutes, work, uses, turn } = timing.of(
     written,
     holds_tool: oven is not none or not tools.is_empty(),
   ) catch _ {
@@ -179,6 +181,7 @@ fn parse_step(paragraph: Line, earlier: [Step]) -> Step {
     minutes,
     work,
     uses,
+    turn,
   }
 }
 
@@ -235,6 +238,30 @@ fn Reading.add_mark(edit self, mark: Mark, earlier: [Step], at: Line) {
       @keeps = parse_length(mark, at).shortest
     }
     :meanwhile => {}
+    :heat => {
+      temperature = equipment.parse_temperature(mark.text)
+        else fail at.mistake("\"{mark.text}\" isn't a temperature such as 350F or 180C")
+      @written.push(:heat(temperature))
+    }
+  }
+}
+
+// This waits for the whole step, since its oven may be named after the heat mark.
+fn Reading.check_heat_mark(self, at: Line) {
+  place = @written.find_where(part => part is :heat(_)) else return
+  (before, after) = (@written[..place], @written[place + 1..])
+  if @oven is none {
+    fail at.mistake("[heat: ...] turns an oven's dial, so its step needs a [tool: oven at 425F]")
+  }
+
+  if after.any(part => part is :heat(_)) {
+    fail at.mistake("a step can have only one [heat: ...], so split this one")
+  }
+
+  if not (before.any(part => part.takes_time()) and after.any(part => part.takes_time())) {
+    fail at.mistake(
+      "[heat: ...] needs a work or a wait before it in its step, and another after it"
+    )
   }
 }
 

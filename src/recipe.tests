@@ -84,6 +84,48 @@ test "a result goes in after the times that are written before its last mark" {
   expect parse("Dish\n[work: 1 min] [makes: a]\n\n{step}").steps[1].uses["a"] == minutes
 }
 
+test "the dial is turned when a result would go in, and that adds no work and no wait" {
+  (marks, minute) = each(
+    ("[wait: 15 min] HERE [wait: 40 min]", 16),
+    ("[wait: 15 min] HERE [work: 2 min]", 16),
+    ("[work: 4 min] HERE [wait: 40 min]", 4),
+    ("[work: 4 min] HERE [work: 2 min]", 4),
+    ("[wait: 9 min] [wait: 5 min] [uses: a] HERE [uses: a] [wait: 1 min] [uses: a]", 16),
+  )
+  [turned, plain] = ["[heat: 180 °c]", ""].map(mark => {
+    step = "{marks.replace("HERE", mark)} [tool: oven at 425F]"
+    parse("Dish\n[work: 1 min] [makes: a]\n\n{step}").steps[1]
+  }) else panic("there are two")
+
+  expect turned.turn == Turn { minute, temperature: Temperature { degrees: 180, scale: :celsius } }
+  expect plain.turn is none and turned.oven == plain.oven
+  expect (turned.minutes, turned.work, turned.uses) == (plain.minutes, plain.work, plain.uses)
+}
+
+test "a heat mark needs a temperature, an oven, no second, and a time on each side" {
+  oven = "[tool: oven at 425F]"
+  (step, words) = each(
+    ("{oven} [wait: 9 min] [heat: low] [wait: 9 min]", "isn't a temperature"),
+    ("{oven} [wait: 9 min] [heat: 350] [wait: 9 min]", "isn't a temperature"),
+    ("{oven} [wait: 9 min] [heat: 70000F] [wait: 9 min]", "isn't a temperature"),
+    ("{oven} [wait: 9 min] [heat: ] [wait: 9 min]", "isn't a mark"),
+    ("[tool: Dutch oven] [wait: 9 min] [heat: 350F] [wait: 9 min]", "needs a [tool: oven"),
+    ("{oven} [wait: 9 min] [heat: 350F] [heat: 350F] [wait: 9 min]", "only one"),
+    ("{oven} [wait: 9 min] [heat: 350F] [wait: 9 min] [heat: 300F] [work: 1 min]", "only one"),
+    ("{oven} [heat: 350F] [wait: 9 min]", "before it"),
+    ("{oven} [uses: dough] [heat: 350F] [wait: 9 min]", "before it"),
+    ("{oven} [wait: 9 min] [heat: 350F]", "after it"),
+    ("{oven} [wait: 9 min]\n[heat: 350F] [uses: dough] [keeps: 9 min]", "after it"),
+    ("{oven} [heat: 350F]", "needs a [work: ...]"),
+  )
+  _ = parse("Bread\nMix the [makes: dough] for [work: 5 min] {oven}.\n\n{step}") catch mistake {
+    expect mistake.line == 4 and mistake.message.contains(words)
+    return
+  }
+
+  panic("it was read")
+}
+
 test "each mark of a tool takes another one" {
   expect only_step("[tool: burner], [tool: Burner at low heat] [work: 1 min]").count_of("burner")
     == 2

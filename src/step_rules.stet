@@ -13,7 +13,7 @@ pub spec fn follows_work(written: [Part], mark: Int) -> Bool {
   match written[mark - 1] {
     :work(_) => true
     :wait(_) => false
-    :uses(_) => follows_work(written, mark - 1)
+    :uses(_) | :heat(_) => follows_work(written, mark - 1)
   }
 }
 
@@ -26,7 +26,7 @@ pub spec fn minute_of(written: [Part], mark: Int) -> Int {
   minute_of(written, mark - 1) + match written[mark - 1] {
     :work(minutes) => minutes
     :wait(minutes) => if follows_work(written, mark - 1) { minutes } else { 1 + minutes }
-    :uses(_) => 0
+    :uses(_) | :heat(_) => 0
   }
 }
 

@@ -1,4 +1,6 @@
-// When in a step its cook is busy and its results go in, worked out from the order of its marks.
+// When in a step its cook is busy, its results go in and its oven's dial is turned, worked out from
+// the order of its marks.
+import ./equipment { Temperature }
 import ./minutes { Minutes }
 import ./step_rules {
   follows_work, has_cook_at, is_busy_as_written, is_in_order, is_worked, minute_of,
@@ -7,12 +9,22 @@ import ./step_rules {
 pub type Lasting = Minutes where it > 0
 
 // A mark whose place in its step matters.
-pub type Part = work(Lasting) | wait(Lasting) | uses(Text)
+pub type Part = work(Lasting) | wait(Lasting) | uses(Text) | heat(Temperature)
+
+pub fn Part.takes_time(self) -> Bool { self is :work(_) | :wait(_) }
 
 // Minutes from the start of a step. The minute that begins at `end` isn't part of it.
 pub data Span { start: Minutes, end: Minutes } where start < end
 
-pub data Timing { minutes: Minutes = 0, work: List<Span> = [], uses: Map<Text, Minutes> = Map() }
+// The oven is set to a new temperature, this many minutes after the step's start.
+pub data Turn { minute: Minutes, temperature: Temperature }
+
+pub data Timing {
+  minutes: Minutes = 0,
+  work: List<Span> = [],
+  uses: Map<Text, Minutes> = Map(),
+  turn: Turn? = none,
+}
 
 pub type TooLong {}
 
@@ -24,7 +36,7 @@ pub fn of(written: [Part], holds_tool: Bool) -> Timing {
     step_rules.is_timed_as_written(written, holds_tool, result.minutes, result.work, result.uses)
   }
 
-  claim if succeeds and written.any(part => part is not :uses(_)) { result.minutes > 0 }
+  claim if succeeds and written.any(part => part.takes_time()) { result.minutes > 0 }
   claim if fails { minute_of(written, written.size) >= 0xffff_ffff }
 
   var timing = Timing {}
@@ -50,6 +62,7 @@ pub fn of(written: [Part], holds_tool: Bool) -> Timing {
       }
       // If it's marked twice, the last mark counts.
       :uses(name) => timing.uses[name] = timing.minutes
+      :heat(temperature) => timing.turn = Turn { minute: timing.minutes, temperature }
     }
   }
 
