@@ -73,8 +73,14 @@ spec fn Board.can_bake_in(
   start: Int,
 ) -> Bool {
   every minute in start - @kitchen.preheat..start + step.minutes {
+    needed = if step.turn is some(turn) and minute >= start + turn.minute {
+      turn.temperature
+    } else {
+      temperature
+    }
+
     oven.get(minute) is some(state)
-      and (state.bookings <= 0 or state.heat == temperature.tenths_of_fahrenheit())
+      and (state.bookings <= 0 or state.heat == needed.tenths_of_fahrenheit())
       and (minute < start or state.dishes < @kitchen.racks)
   }
 }
@@ -205,11 +211,16 @@ fn Board.has_free(self, kind: Str, step: Step, start: Time) -> Bool {
   free[start..start + step.minutes].all(count => count >= needed)
 }
 
-// Prefers the oven that's already at this temperature for longest, to leave others free to differ.
+fn OvenMinute.allows(self, heat: Int) -> Bool { @bookings <= 0 or @heat == heat }
+
+// Prefers the oven that's already at the step's temperature for longest, to leave others free to
+// differ.
 fn Board.free_oven(self, step: Step, temperature: Temperature, start: Time) -> Size? {
   claim (result is not none) == @has_oven_for(step, temperature, start)
 
-  heat = temperature.tenths_of_fahrenheit()
+  first_heat = temperature.tenths_of_fahrenheit()
+  last_heat = (step.turn?.temperature else temperature).tenths_of_fahrenheit()
+  turned = @kitchen.preheat + (step.turn?.minute else step.minutes)
   var best: Size? = none, most_shared = -1
   for number, oven in @ovens {
     invariant if best is none {
@@ -218,7 +229,8 @@ fn Board.free_oven(self, step: Step, temperature: Temperature, start: Time) -> S
     }
 
     booked = oven[start - @kitchen.preheat..start + step.minutes]
-    if booked.any(minute => minute.bookings > 0 and minute.heat != heat) { continue }
+    if not booked[..turned].all(minute => minute.allows(first_heat)) { continue }
+    if not booked[turned..].all(minute => minute.allows(last_heat)) { continue }
     if booked[@kitchen.preheat..].any(minute => minute.dishes >= @kitchen.racks) { continue }
     shared_minutes = booked.count(minute => minute.bookings > 0)
     if shared_minutes > most_shared {
@@ -264,12 +276,12 @@ fn Board.count(edit self, task: Task, change: Int) {
     @count_tools(needed.kind, task.start, task.end(), change * needed.count)
   }
 
-  (some(number), some(temperature)) = (task.oven, task.step.oven) else return
+  number = task.oven else return
   if number == @ovens.size { @ovens.push(List.filled(@kitchen.van, OvenMinute {})) }
   for minute in task.start - @kitchen.preheat..task.end() {
     edit oven = @ovens[number][minute]
     oven.bookings += change
-    oven.heat = temperature.tenths_of_fahrenheit()
+    oven.heat = task.heat_at(minute) else panic("only a step that bakes is given an oven")
     if minute >= task.start { oven.dishes += change }
   }
 }

@@ -40,6 +40,29 @@ test "an oven is shared at one temperature, up to its racks" {
   expect board.add("[work: 31 min] [tool: oven at 200F]") is none
 }
 
+// It's in the oven from minute 60 until 120, and its dial is turned at 80.
+const pie = "[work: 1 min] [tool: oven at 425F] [wait: 19 min] [heat: 350F] [wait: 38 min]"
+
+test "a dish shares with one whose dial is turned, until the turn or from a preheat after it" {
+  (heat, minutes, start) =
+    each(("425F", 5, 75), ("350F", 30, 90), ("350F", 31, 19), ("300F", 5, 45))
+  var board = Board.new(small_kitchen("Ana, Ben"))
+  expect board.add(pie)?.start == 60
+  expect board.add("[work: {minutes} min] [tool: oven at {heat}]")?.start == start
+}
+
+test "a dial isn't turned on a dish that's in the oven, or that it's heating for" {
+  (heat, minutes, start) = each(("350F", 30, 60), ("350F", 31, 59), ("425F", 30, 20))
+  var board = Board.new(small_kitchen("Ana, Ben"))
+  expect board.add("[work: {minutes} min] [tool: oven at {heat}]") is not none
+  expect board.add(pie)?.start == start
+}
+
+test "two steps share an oven if they turn its dial the same way in the same minute" {
+  var board = Board.new(small_kitchen("Ana, Ben, Cy"))
+  expect List.filled_by(3, _ => board.add(pie)?.start) == [60, 60, none]
+}
+
 test "a second oven is used when the first is at another temperature" {
   var board = Board.new(small_kitchen("Ana, Ben, Cy", "4000000000 ovens"))
   ovens =

@@ -127,40 +127,31 @@ fn finishing(plan: Plan, task: Task) -> Text {
   if held.is_empty() { "Finish it." } else { "Finish it, and clear {held.join(" and ")}." }
 }
 
-// An oven's latest setting, and when the last of its dishes so far comes out.
-data Oven { heat: Int, set_at: Int, empty_from: Int }
-
-// An oven is set before its first dish, and again whenever the next dish needs another temperature.
+// An oven is set before its first dish, and again whenever the next dish needs another temperature
+// than the dishes before it have left it at.
 fn oven_settings(plan: Plan, work: [Instruction]) -> List<Instruction> {
   claim every task in plan.tasks { is_heated_for(plan.kitchen, task, result) }
   claim every setting in result { is_sound_setting(setting, plan.kitchen, work) }
 
   tasks = plan.tasks.sorted_by(task => task.start)
-  var settings = List<Instruction>(), ovens = Map<Size, Oven>()
+
+  // For each oven, which of the tasks so far comes out of it last.
+  var settings = List<Instruction>(), last_out = Map<Size, Size>()
   for done, task in tasks {
     invariant every setting in settings { is_sound_setting(setting, plan.kitchen, work) }
-    invariant every setting in settings { setting.dial is some(dial) and ovens.has(dial.oven) }
-    invariant every number, oven in ovens {
-      is_as_set(number, oven, settings) and plan.kitchen.opens <= oven.set_at < oven.empty_from
-    }
-
-    invariant every _, oven in ovens {
-      every later in tasks[done..] { oven.set_at <= later.start - plan.kitchen.preheat }
-    }
-
-    invariant every earlier in tasks[..done] {
-      is_heated_for(plan.kitchen, earlier, settings) and is_out_by(earlier, ovens)
-    }
 
     (some(number), some(temperature)) = (task.oven, task.step.oven) else continue
-    heat = temperature.tenths_of_fahrenheit()
-    if edit ovens.get(number) is some(oven) and oven.heat == heat {
-      oven.empty_from = max(oven.empty_from, task.end())
-      continue
+    var empty_from: Int = plan.kitchen.opens
+    if last_out.get(number) is some(last) {
+      empty_from = tasks[last].end()
+      if tasks[last].heat_at(task.start - plan.kitchen.preheat)
+          == temperature.tenths_of_fahrenheit() {
+        if empty_from < task.end() { last_out[number] = done }
+        continue
+      }
     }
 
-    (cook, time) =
-      free_moment(plan, work, task, since: ovens.get(number)?.empty_from else plan.kitchen.opens)
+    (cook, time) = free_moment(plan, work, task, since: empty_from)
     heading = "Set oven {number + 1} to {temperature}"
     settings.push(Instruction {
       cook,
@@ -170,7 +161,7 @@ fn oven_settings(plan: Plan, work: [Instruction]) -> List<Instruction> {
       dial: Dial { oven: number, temperature },
     })
 
-    ovens[number] = Oven { heat, set_at: time, empty_from: task.end() }
+    last_out[number] = done
   }
 
   settings

@@ -35,6 +35,20 @@ test "an oven is set once for each run of dishes at one temperature" {
     == ["01:00 | Ana | Set oven 1 to 220°C", "01:20 | Ana | Set oven 1 to 350°F"]
 }
 
+test "an oven stays at what its dial was turned to" {
+  pie = "[wait: 9 min] [tool: oven at 425F] [heat: 200C] [wait: 8 min] / [work: 30 min]"
+  first = "00:50 | Ana | Set oven 1 to 425°F"
+  expect settings("Ana", ["{pie} / [work: 10 min] [tool: oven at 392F]"]) == [first]
+  expect settings("Ana", ["{pie} / [work: 10 min] [tool: oven at 425F]"])
+    == [first, "01:20 | Ana | Set oven 1 to 425°F"]
+}
+
+test "a dish that joins another, before its dial is turned or after, needs no setting" {
+  pie = "[wait: 19 min] [tool: oven at 425F] [heat: 350F] [wait: 38 min]"
+  others = ["425F", "350F"].map(heat => "[wait: 5 min] [tool: oven at {heat}]")
+  expect settings("Ana", [pie, others[0], others[1]]) == ["00:50 | Ana | Set oven 1 to 425°F"]
+}
+
 test "nobody is interrupted to set an oven" {
   dish = "[work: 30 min] / [wait: 18 min] [tool: oven at 350F]"
   expect settings("Ana", [dish]) == ["01:10 | Ana | Set oven 1 to 350°F"]

@@ -19,6 +19,11 @@ pub fn Task.end(self) -> Int { @start + @step.minutes }
 
 pub fn Task.runs_at(self, minute: Int) -> Bool { @start <= minute < @end() }
 
+// In tenths of a degree Fahrenheit, for comparing.
+pub fn Task.heat_at(self, minute: Int) -> Int? {
+  @step.heat_at(minute - @start)?.tenths_of_fahrenheit()
+}
+
 pub type Plan {
   pub readonly kitchen: Kitchen,
   pub readonly recipes: List<Recipe>,
@@ -194,22 +199,11 @@ fn check_handing_over(kitchen: Kitchen, tasks: [Task]) -> Bool {
 fn check_heat(kitchen: Kitchen, tasks: [Task]) -> Bool {
   claim result == rules.ovens_have_one_temperature(kitchen, tasks)
 
-  // Two bakes that are too close both have the oven when it begins to heat for the later one.
-  prove every a in tasks {
-    every b in tasks {
-      minute = max(a.start, b.start) - kitchen.preheat
-      if minute < min(a.end(), b.end()) {
-        rules.sets_oven_at(kitchen, a, minute) and rules.sets_oven_at(kitchen, b, minute)
-      }
-    }
-  }
-
   tasks.all(a => tasks.all(b => {
-    (some(a_heat), some(b_heat)) = (a.step.oven, b.step.oven) else return true
-    a.oven != b.oven
-      or a_heat.tenths_of_fahrenheit() == b_heat.tenths_of_fahrenheit()
-      or a.end() + kitchen.preheat <= b.start
-      or b.end() + kitchen.preheat <= a.start
+    if a.oven != b.oven or a.step.oven is none or b.step.oven is none { return true }
+    every minute in max(a.start, b.start) - kitchen.preheat..min(a.end(), b.end()) {
+      a.heat_at(minute) == b.heat_at(minute)
+    }
   }))
 }
 

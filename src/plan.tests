@@ -40,6 +40,18 @@ test "an oven changes temperature only when it's empty, and that takes time" {
   expect check(dishes, [(10, 0, 0), (each(10, 20, 29), 1, 0)]) fails :heat
 }
 
+test "a dial is turned only where every dish in the oven needs it, or is out" {
+  pie = "[work: 20 min] [tool: oven at 425F] [heat: 350F] [work: 40 min]"
+  (other, good, bad) = each(
+    ("[work: 10 min] [tool: oven at 425F]", 20, 21),
+    ("[work: 10 min] [tool: oven at 425F]", 80, 79),
+    ("[work: 10 min] [tool: oven at 350F]", 40, 39),
+    ("[work: 10 min] [tool: oven at 425F] [heat: 350F] [work: 5 min]", 20, each(19, 21)),
+  )
+  check([pie, other], [(10, 0, 0), (good, 1, 0)])
+  expect check([pie, other], [(10, 0, 0), (bad, 1, 0)]) fails :heat
+}
+
 test "dishes at one temperature share an oven while it has racks" {
   dishes = ["200C", "392F", "200C"].map(heat => "[work: 10 min] [tool: oven at {heat}]")
   check([dishes[0], dishes[1], dishes[2]], [(10, 0, 0), (10, 1, 0), (20, 2, 0)])

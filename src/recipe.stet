@@ -311,3 +311,9 @@ fn Reading.add_tool(edit self, text: Str, at: Line) {
 pub fn Step.count_of(self, kind: Str) -> Int {
   @tools.sum(tools => if tools.kind == kind { Int(tools.count) } else { 0 })
 }
+
+// What the step has its oven set to, this long after it starts. It's the first temperature while
+// the oven heats up for it, and it leaves the oven at the last.
+pub fn Step.heat_at(self, elapsed: Int) -> Temperature? {
+  if @turn is some(turn) and turn.minute <= elapsed { turn.temperature } else { @oven }
+}

@@ -102,13 +102,23 @@ pub spec fn sets_oven_at(kitchen: Kitchen, task: Task, minute: Int) -> Bool {
   task.start - kitchen.preheat <= minute < end_of(task)
 }
 
+// A task needs its oven at its first temperature, and then at the new one from any turn of the
+// dial.
+pub spec fn heat_needed(task: Task, first: Temperature, minute: Int) -> Temperature {
+  if task.step.turn is some(turn) and minute >= task.start + turn.minute {
+    turn.temperature
+  } else {
+    first
+  }
+}
+
 pub spec fn ovens_have_one_temperature(kitchen: Kitchen, tasks: [Task]) -> Bool {
   every a in tasks {
     every b in tasks {
       if a.oven == b.oven and a.step.oven is some(a_heat) and b.step.oven is some(b_heat) {
         every minute: Int {
           if sets_oven_at(kitchen, a, minute) and sets_oven_at(kitchen, b, minute) {
-            is_same_heat(a_heat, b_heat)
+            is_same_heat(heat_needed(a, a_heat, minute), heat_needed(b, b_heat, minute))
           }
         }
       }

@@ -43,24 +43,3 @@ spec fn is_sound_setting(setting: Instruction, kitchen: Kitchen, work: [Instruct
     and page_rules.says_its_dial(setting)
     and every doing in work { are_apart(setting, doing) }
 }
-
-// The oven was set as recorded, and its other settings are earlier.
-spec fn is_as_set(number: Size, oven: Oven, settings: [Instruction]) -> Bool {
-  (any setting in settings {
-    setting.dial is some(dial) and dial.oven == number and setting.start == oven.set_at
-  })
-    and every setting in settings {
-      if setting.dial is some(dial) and dial.oven == number {
-        setting.start < oven.set_at
-          or (setting.start == oven.set_at and dial.temperature.tenths_of_fahrenheit() == oven.heat)
-      }
-    }
-}
-
-spec fn is_out_by(task: Task, ovens: Map<Size, Oven>) -> Bool {
-  if task.oven is some(number) and task.step.oven is not none {
-    ovens.has(number) and task.start + task.step.minutes <= ovens[number].empty_from
-  } else {
-    true
-  }
-}
