@@ -7,7 +7,7 @@ import ./minutes { Time, reads_as, span_text, time_text }
 import ./page_rules { all_work_is_listed, is_heated_for, is_visit, no_other_work_is_listed }
 import ./plan { Plan, Task }
 import ./rules
-import ./timing { Span }
+import ./timing { Span, Turn }
 
 pub data Dial { oven: Size, temperature: Temperature }
 
@@ -98,6 +98,10 @@ fn for_task(plan: Plan, task: Task) -> List<Instruction> {
       details.clear()
     }
 
+    if task.step.turn is some(turn) and span.start <= turn.minute <= span.end {
+      details.push(turning(task, turn))
+    }
+
     if task.step.work.get(index + 1) is some(next) {
       (taker, time) = (task.cooks[index + 1], time_text(task.start + next.start))
       details.push(
@@ -117,6 +121,11 @@ fn for_task(plan: Plan, task: Task) -> List<Instruction> {
   }
 
   found
+}
+
+fn turning(task: Task, turn: Turn) -> Text {
+  oven = task.oven else panic("a step that turns a dial has an oven")
+  "(At {time_text(task.start + turn.minute)}, turn oven {oven + 1} to {turn.temperature}.)"
 }
 
 fn finishing(plan: Plan, task: Task) -> Text {

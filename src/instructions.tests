@@ -21,6 +21,34 @@ test "a cook is called back to a step after its waiting" {
   ]
 }
 
+test "the line for a turn comes last, but for one that says to wait or to finish" {
+  (marks, entry) = each(
+    (
+      "[work: 2 min] [heat: 180C] [work: 3 min]",
+      "01:55-02:00 | Ana | Dish 1, step 1, in oven 1 | oven at 425F 2 min 180C 3 min | (At 01:57, turn oven 1 to 180°C.)",
+    ),
+    (
+      "[work: 2 min] [heat: 425F] [wait: 7 min]",
+      "01:50-01:52 | Ana | Dish 1, step 1, in oven 1 | oven at 425F 2 min 425F 7 min | (At 01:52, turn oven 1 to 425°F.) | (Waiting. Come back at 01:59.)",
+    ),
+    (
+      "[wait: 6 min] [heat: 180C] [work: 3 min]",
+      "01:57-02:00 | Ana | Back to Dish 1, step 1 (see 01:50) | (At 01:57, turn oven 1 to 180°C.) | Finish it, and clear oven 1.",
+    ),
+  )
+  lines = listing("Ana", ["[tool: oven at 425F] {marks}"])
+  expect lines.filter(line => line.contains("turn oven")) == [entry]
+}
+
+test "a cook whose shift ends at the turn is still the one to turn the dial" {
+  kitchen = kitchen_with_shifts("Ana, Ben", "Ana until 1:30, Ben from 1:30")
+  roast = "[tool: oven at 425F] [work: 5 min] [heat: 350F] [wait: 29 min]"
+  todos = of(schedule.make(kitchen, recipes_of([roast])).plan)
+  expect todos[1].cook == 0
+    and todos[1].details[1..]
+      == ["(At 01:30, turn oven 1 to 350°F.)", "(Waiting. Ben takes over at 01:59.)"]
+}
+
 fn settings(cooks: Str, dishes: [Str]) -> List<Text> {
   listing(cooks, dishes).filter(line => line.contains("Set oven"))
 }
