@@ -3,7 +3,7 @@ import ./board { Board, Obstacle }
 import ./minutes { length_text, span_text, time_text }
 import ./misfit { Clash, Holdup, Misfit, Overstay }
 import ./plan { Task }
-import ./recipe { Recipe }
+import ./recipe { Recipe, Step }
 
 // The dish that didn't fit, and the board and tasks of the dishes that were planned before it.
 pub data Scene { board: read Board, recipes: [Recipe], booked: [Task], dish: Size }
@@ -121,16 +121,21 @@ fn Scene.obstacle_clause(self, obstacle: Obstacle, clash: Clash) -> Text {
       "it can't keep the {kept.tools.name} from {time_text(kept.start)} until then (in use for {rivals})"
     }
     :oven => {
-      wanted = step.oven else panic("only a step that bakes lacks an oven")
+      wanted = temperatures(step) else panic("only a step that bakes lacks an oven")
       rivals = @booked.filter_map(task => {
-        temperature = try task.step.oven
+        heat = try temperatures(task.step)
         is_near = task.start - preheat < end and start - preheat < task.end()
-        if is_near { "{@title(task)} at {temperature}" } else { none }
+        if is_near { "{@title(task)} at {heat}" } else { none }
       })
 
       "no oven has a rack free at {wanted} (in use for {listed(rivals, is_own_doing)})"
     }
   }
+}
+
+fn temperatures(step: Step) -> Text? {
+  first = try step.oven
+  if step.turn is some(turn) { "{first} then {turn.temperature}" } else { "{first}" }
 }
 
 // The titles of the dishes that use or keep this kind of tool at some time from `start` to `end`.

@@ -1341,3 +1341,61 @@ test "a later dish at the first temperature has the oven set again" with scenari
     """
   expect_for_one_cook([cooling_pie, hot_rolls], CommandResult { stdout: expected }, "1 oven")
 }
+
+test "an explanation gives both of a step's temperatures" with scenarios {
+  room = """
+    opens: 9:00
+    van: 11:30
+    cooks: Ana, Ben
+    tools: 1 oven
+    """
+  pumpkin_pie = """
+    # Pumpkin pie
+    1. Bake in the [tool: oven at 425F] for [wait: 15 min], lower it to [heat: 350F], and bake for
+       [wait: 40 min]. Send it within [keeps: 10 min].
+    """
+  pork = """
+    # Roast pork
+    1. Roast in the [tool: oven at 450F] for [wait: 20 min], turn it down to [heat: 325F], and
+       roast for [wait: 30 min]. It keeps [keeps: 30 min].
+    """
+  expected = """
+    INCOMPLETE plan for the van at 11:30: 1 of 2 dishes.
+
+    LEFT OUT
+      Roast pork
+        After step 1 it would wait 1 h 13 min for the van, and it keeps only 30 min.
+        Step 1 can't be done at 10:37-11:30, because no oven has a rack free at
+        450°F then 325°F (in use for Pumpkin pie at 425°F then 350°F).
+        It would fit with 1 more oven.
+
+    DISHES
+      10:32-11:30  Pumpkin pie
+                     After step 1 it waits 0 min for the van, and keeps 10 min.
+
+    FOR Ana: 3 min hands-on
+      10:17        Set oven 1 to 425°F
+      10:32-10:33  Pumpkin pie, step 1, in oven 1
+                     Bake in the oven at 425F for 15 min, lower it to 350F, and bake
+                     for 40 min. Send it within 10 min.
+                     (Waiting. Come back at 10:48.)
+      10:48-10:49  Back to Pumpkin pie, step 1 (see 10:32)
+                     (At 10:48, turn oven 1 to 350°F.)
+                     (Waiting. Come back at 11:29.)
+      11:29-11:30  Back to Pumpkin pie, step 1 (see 10:32)
+                     Finish it, and clear oven 1.
+
+    FOR Ben: nothing to do
+
+    """
+  expect_in_kitchen(room, [pumpkin_pie, pork], CommandResult { exit_code: 1, stdout: expected })
+}
+
+test "a step that names its oven at two temperatures is pointed to the heat mark" with scenarios {
+  roast =
+    "# Roast\n1. [tool: oven at 450F] [wait: 20 min], then [tool: oven at 325F] [wait: 1 hour]."
+  expected =
+    "onekitchen: dish0:2: a step can use only one oven at one temperature, so split this one"
+      + " (or to turn the dial partway, write [heat: 350F] there)\n"
+  expect_for_one_cook([roast], CommandResult { exit_code: 2, stderr: expected })
+}

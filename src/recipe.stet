@@ -301,7 +301,10 @@ fn Reading.add_tool(edit self, text: Str, at: Line) {
   }
 
   if @oven is not none or needed.count > 1 {
-    fail at.mistake("a step can use only one oven at one temperature, so split this one")
+    fail at.mistake(
+      "a step can use only one oven at one temperature, so split this one"
+        + " (or to turn the dial partway, write [heat: 350F] there)"
+    )
   }
 
   @oven = equipment.parse_temperature(setting else "")
