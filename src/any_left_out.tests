@@ -3,6 +3,7 @@ import random
 import ./menus {
   Draft, Menu, Room, Shift, Tool, clock, crowd, draw_dish, draw_menu, draw_menu_with_kept_tools,
   draw_menu_with_shifts, follows, kept_after, least_minutes, next_ordinary, length, runs, takings,
+  with_turns,
 }
 import ./pages { Placed, minute_of, minutes_of, number, read_page }
 import ./plain_rule { Contest, Day, day_before, is_simple }
@@ -159,11 +160,11 @@ fn expect_true_clash(sentence: Str, dish: [Draft], room: Room, day: Day) {
     )
   }
 
-  if step.heat is some(heat) {
+  if step.heat is not none {
     expect_true_clause(
       edit clauses,
-      "no oven has a rack free at {heat.printed} (in use for ",
-      day.for_ovens(step, start, heat),
+      "no oven has a rack free at {step.heat_words()} (in use for ",
+      day.for_ovens(step, start),
       others.any(other => dish[other].heat is not none),
     )
   }
@@ -331,11 +332,16 @@ test "so has any that's left out where cooks come and go" (seed: Int) {
   _ = check_left_out(draw_menu_with_shifts(seed, each(1, 6)))
 }
 
+test "so has any that's left out where dials are turned" (seed: Int) {
+  _ = check_left_out(with_turns(draw_menu(seed, 8), seed))
+}
+
 test "the generated menus reach every kind of explanation" {
   // The last seed has a dish that's stopped only by another dish and its own steps together.
   seeds = List.filled_by(100, seed => seed) + [6160]
   menus = seeds.map(seed => draw_menu(seed, crowd))
     + List.filled_by(50, seed => draw_menu_with_kept_tools(seed, 8))
+    + List.filled_by(20, seed => with_turns(draw_menu(seed, 8), seed))
     + List.filled_by(20, seed => draw_menu_with_shifts(seed, 6))
     + List.filled_by(1000, seed => draw_menu_with_shifts(seed, 1))
   said = menus.flat_map(menu => check_left_out(menu)).join(" ")
@@ -355,6 +361,8 @@ test "the generated menus reach every kind of explanation" {
     "until then (in use for Dish",
     "until then (in use for its other steps)",
     "no oven has a rack free",
+    "°F then 200°C (in use for",
+    "°F then 200°C)",
     "(busy with its other steps)",
     ", its other steps)",
     "(away: Cook",

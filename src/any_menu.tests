@@ -4,9 +4,9 @@ import random
 import ./menus {
   Draft, Heat, Menu, Room, Taken, Tool, clock, crowd, draw_dish, draw_menu,
   draw_menu_with_kept_tools, draw_menu_with_shifts, follows, kept_after, length, next_ordinary,
-  recipe_text, takings,
+  recipe_text, takings, with_turns,
 }
-import ./pages { Entry, Page, Placed, Visit, minutes_of, read_page }
+import ./pages { Entry, Page, Placed, Visit, minute_of, minutes_of, number, read_page }
 import ./plain_rule { best_way, day_before, hand_overs, is_simple }
 import ./recipe
 
@@ -99,7 +99,7 @@ fn expect_room_for(minute: Int, placed: [Placed], menu: Menu) {
     }
 
     if elapsed < -room.preheat or elapsed >= step.minutes() { continue }
-    if step.heat?.fahrenheit is some(degrees) {
+    if step.heat_at(elapsed)?.fahrenheit is some(degrees) {
       oven = at.oven else panic("the step has no oven")
       expect minute >= room.opens and dials.get_or_insert(oven, degrees) == degrees
       if elapsed >= 0 { racks[oven] += 1 }
@@ -173,8 +173,8 @@ fn expect_true_headings(at: Placed, room: Room) {
   }
 }
 
-// The first visit and each take-over have the recipe's words, and a return that ends the step
-// clears all that it holds, unless the dish keeps it.
+// The first visit and each take-over have the recipe's words, one visit has any turn of the dial,
+// and a return that ends the step clears all that it holds, unless the dish keeps it.
 fn expect_true_words(dish: [Draft], at: Placed) {
   step = dish[at.step]
   expect (at.oven is none) == (step.heat is none)
@@ -183,25 +183,31 @@ fn expect_true_words(dish: [Draft], at: Placed) {
   var held = freed.map(need => "the {need.name}")
   if at.oven is some(oven) { held.push("oven {oven + 1}") }
   held.dedup()
+  var turns = 0
   for index, visit in at.visits.map(visit => visit.entry) {
-    var words = visit.details.cut_text("(Waiting. ").0.trim()
+    var lines = List<Text>()
+    if index == 0 { lines.push(step.wording(at.step)) }
     if visit.heading.starts_with("Take over ") {
-      opening = "{step.wording(at.step)} (Go on after wait {index}.)"
-      expect words.starts_with(opening)
-      words = words[opening.size..].trim()
+      lines.push("{step.wording(at.step)} (Go on after wait {index}.)")
     }
 
-    if index == 0 {
-      expect words == step.wording(at.step)
-    } else if visit.end < at.start + step.minutes() {
-      expect words == ""
-    } else {
-      expect words
-        == if held.is_empty() { "Finish it." } else { "Finish it, and clear {held.join(" and ")}." }
+    if step.turning() is some((elapsed, heat)) and visit.start <= at.start + elapsed <= visit.end {
+      oven = at.oven else panic("the step has no oven")
+      lines.push("(At {clock(at.start + elapsed)}, turn oven {oven + 1} to {heat.printed}.)")
+      turns += 1
     }
 
+    if index > 0 and visit.end >= at.start + step.minutes() {
+      lines.push(
+        if held.is_empty() { "Finish it." } else { "Finish it, and clear {held.join(" and ")}." }
+      )
+    }
+
+    expect visit.details.cut_text("(Waiting. ").0.trim() == lines.join(" ")
     expect visit.details.contains("(Waiting. ") == (visit.end < at.start + step.minutes())
   }
+
+  expect turns == if step.turn is none { 0 } else { 1 }
 }
 
 // Each cook's list has one thing at a time, and only while they're there. Together the lists have
@@ -239,25 +245,55 @@ fn expect_sound_lists(page: Page, placed: [Placed], menu: Menu) {
   }
 }
 
-// If the cooks set the ovens only when they're told to, each dish has its temperature from its
-// preheating to its end. Nobody is told to set one for nothing.
-fn expect_ovens_are_set(page: Page, placed: [Placed], menu: Menu) {
-  entries = page.cooks.flat_map(list => list.entries).sorted_by(entry => entry.start)
-  var needed = Set<(Int, Text)>()
-  for at in placed {
-    step = menu.dishes[at.dish][at.step]
-    (some(oven), some(heat)) = (at.oven, step.heat) else continue
-    prefix = "Set oven {oven + 1} to "
-    last = entries.last_where(entry => {
-      entry.heading.starts_with(prefix) and entry.start < at.start + step.minutes()
-    }) else panic("the oven is never set")
+// A "Set oven" line, or else a turn of the dial inside a step. Ovens count from 0.
+data Dialing { minute: Int, oven: Int, degrees: Int, is_setting: Bool }
 
-    dial = Heat.all.first_where(known => last.heading == "{prefix}{known.printed}")
-    expect dial?.fahrenheit == heat.fahrenheit and last.start <= at.start - menu.room.preheat
-    needed.add((last.start, last.heading))
+// Reads "1 to 350°F".
+fn read_dialing(minute: Int, words: Str, is_setting: Bool) -> Dialing {
+  (oven, printed) = words.cut_text(" to ")
+  heat = Heat.all.first_where(known => printed == known.printed) else panic("{words} is unknown")
+  Dialing { minute, oven: number(oven) - 1, degrees: heat.fahrenheit, is_setting }
+}
+
+// They're in order of time.
+fn dialings(page: Page) -> List<Dialing> {
+  var found = List<Dialing>()
+  for entry in page.cooks.flat_map(list => list.entries) {
+    if entry.heading.strip_prefix("Set oven ") is some(words) {
+      found.push(read_dialing(entry.start, words, is_setting: true))
+    } else if entry.details.cut_text("(At ").1 is some(rest) {
+      words = rest[5..].trim_prefix(", turn oven ").cut_text(".)").0
+      found.push(read_dialing(minute_of(rest[..5]), words, is_setting: false))
+    }
   }
 
-  expect entries.count(entry => entry.start == entry.end) == needed.size
+  found.sorted_by(dialing => dialing.minute)
+}
+
+// If the cooks touch the dials only when they're told to, each dish has its temperature in every
+// minute from its preheating to its end. Nobody is told to set an oven for nothing.
+fn expect_ovens_are_set(page: Page, placed: [Placed], menu: Menu) {
+  all = dialings(page)
+  var needed = Set<(Int, Int)>()
+  for at in placed {
+    step = menu.dishes[at.dish][at.step]
+    oven = at.oven else continue
+    for minute in at.start - menu.room.preheat..at.start + step.minutes() {
+      last = all.last_where(dialing => dialing.oven == oven and dialing.minute <= minute)
+        else panic("the oven isn't set in time")
+      expect last.degrees == step.heat_at(minute - at.start)?.fahrenheit
+      if last.is_setting {
+        expect last.minute <= at.start - menu.room.preheat
+        needed.add((last.minute, oven))
+      }
+    }
+  }
+
+  expect all.count(dialing => dialing.is_setting) == needed.size
+  for index, dialing in all {
+    before = all[..index].last_where(other => other.oven == dialing.oven)
+    if dialing.is_setting { expect before?.degrees != dialing.degrees }
+  }
 }
 
 fn headline(van: Int, planned: Int, total: Int) -> Text {
@@ -308,11 +344,37 @@ test "a plan can be acted out by cooks who come and go" (seed: Int) {
   _ = act_out(draw_menu_with_shifts(seed, each(3, crowd)))
 }
 
+test "a plan can be acted out by cooks who turn the dials" (seed: Int) {
+  _ = act_out(with_turns(each(draw_menu(seed, 8), draw_menu_with_shifts(seed, 8)), seed))
+}
+
+test "the generated turns come after hand-overs, in pairs, and before dishes that need no setting" {
+  var handed_over = 0, pairs = 0, relied_on = 0
+  for seed in 0..300 {
+    menu = with_turns(draw_menu_with_shifts(seed, 8), seed)
+    page = read_page(menu.printed())
+    all = dialings(page)
+    pairs += all.count(dialing => all.count(other => other == dialing) > 1) / 2
+    for at in page.placed() {
+      if menu.dishes[at.dish][at.step].turning() is some((elapsed, _))
+          and at.cook_at(at.start + elapsed) != at.cook {
+        handed_over += 1
+      }
+
+      last = all.last_where(dialing => dialing.oven == at.oven and dialing.minute <= at.start)
+      if last?.is_setting == false { relied_on += 1 }
+    }
+  }
+
+  expect handed_over > 10 and pairs > 3 and relied_on > 50
+}
+
 test "a simple dish has each step as late as it can go, around the dishes before it" (seed: Int) {
   menu = each(
     draw_menu(seed, crowd),
     draw_menu_with_kept_tools(seed, crowd),
     draw_menu_with_shifts(seed, crowd),
+    with_turns(draw_menu(seed, crowd), seed),
   )
   placed = read_page(menu.printed()).placed()
   for index, dish in menu.dishes {

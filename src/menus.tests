@@ -41,6 +41,9 @@ pub table Opening | words: Str              | overlaps: Bool {
   marked          | "[meanwhile: As it is]" | true
 }
 
+// A heat mark. It's written after `place` of its step's times.
+pub data Turn { heat: Heat, place: Int }
+
 // A step is work and waits in any order. Step i's results are "part i.0" and so on.
 pub data Draft {
   opening: Opening,
@@ -50,6 +53,7 @@ pub data Draft {
   results: Int,
   uses: List<Use>,
   keeps: Keeps?,
+  turn: Turn? = none,
 }
 
 // An entry on the shifts line, as it's written.
@@ -202,6 +206,28 @@ pub fn draw_menu_with_shifts(seed: Int, dishes: Size) -> Menu {
   menu
 }
 
+// Most of the menu's steps bake, and many of them turn the dial, to any temperature at all. Some
+// dishes come twice, so that two cooks may turn one dial in the same minute.
+pub fn with_turns(take menu: Menu, seed: Int) -> Menu {
+  var rng = random.new(seed ^ 0x5555)
+  menu.room.ovens = max(menu.room.ovens, 1)
+  menu.room.racks += rng.below(2)
+  for edit dish in menu.dishes {
+    if rng.chance(0.6) { dish.truncate(1 + rng.below(2)) }
+    for edit step in dish {
+      if rng.chance(0.5) { step.heat = pick(edit rng, Heat.all) }
+      if step.heat is none or step.times.size == 1 or rng.chance(0.3) { continue }
+      step.turn = Turn { heat: pick(edit rng, Heat.all), place: 1 + rng.below(step.times.size - 1) }
+    }
+  }
+
+  for index in 1..menu.dishes.size {
+    if rng.chance(0.15) { menu.dishes[index] = copy menu.dishes[index - 1] }
+  }
+
+  menu
+}
+
 // The shift has this minute in it.
 fn draw_shift(edit rng: random.Rng, cook: Int, minute: Int) -> Shift {
   from = max(minute - if rng.chance(0.5) { 0 } else { rng.below(25) }, 0)
@@ -255,7 +281,13 @@ fn Shift.text(self) -> Text {
 }
 
 fn Draft.marks_at(self, place: Int) -> Text {
-  @uses.filter(use => use.place == place).map(use => " [uses: Part {use.step}.{use.part}]").join("")
+  var marks =
+    @uses.filter(use => use.place == place).map(use => " [uses: Part {use.step}.{use.part}]")
+  if @turn is some(turn) and turn.place == place {
+    marks.insert(marks.size / 2, " [heat: {turn.heat.words}]")
+  }
+
+  marks.join("")
 }
 
 fn Draft.text(self, index: Int) -> Text {
@@ -278,7 +310,7 @@ fn Draft.text(self, index: Int) -> Text {
 // What a cook should see of the step.
 pub fn Draft.wording(self, index: Int) -> Text {
   var wording = @text(index).replace("]", "")
-  for label in ["work", "wait", "tool", "makes", "uses", "keeps", "meanwhile"] {
+  for label in ["work", "wait", "tool", "makes", "uses", "keeps", "meanwhile", "heat"] {
     wording = wording.replace("[{label}: ", "")
   }
 
@@ -349,6 +381,21 @@ pub fn Draft.hands(self) -> List<Bool> {
 }
 
 pub fn Draft.minutes(self) -> Int { @hands().size }
+
+// How long after the step's start its dial is turned, and to what.
+pub fn Draft.turning(self) -> (Int, Heat)? {
+  turn = try @turn
+  (@hands_before(turn.place).size, turn.heat)
+}
+
+pub fn Draft.heat_at(self, elapsed: Int) -> Heat? {
+  if @turning() is some((minute, heat)) and elapsed >= minute { heat } else { @heat }
+}
+
+// As an explanation gives it.
+pub fn Draft.heat_words(self) -> Text {
+  [@heat, @turn?.heat].filter_map(heat => heat?.printed).join(" then ")
+}
 
 pub fn follows(dish: [Draft], index: Int, later: Int) -> Bool {
   dish[later].uses.any(use => use.step == index)

@@ -1,7 +1,7 @@
 // A slow, plain model of the priority rule, on a generated menu's values.
 import ./menus {
-  Draft, Heat, Menu, Room, Tool, clock, follows, kept_after, least_minutes, length, next_ordinary,
-  runs, takings,
+  Draft, Menu, Room, Tool, clock, follows, kept_after, least_minutes, length, next_ordinary, runs,
+  takings,
 }
 import ./pages { Placed }
 
@@ -142,14 +142,16 @@ pub fn Day.can_keep_tools(self, dish: [Draft], index: Int, starts: [Int]) -> Boo
   )
 }
 
-pub fn Day.for_ovens(self, step: Draft, start: Int, heat: Heat) -> Contest {
+pub fn Day.for_ovens(self, step: Draft, start: Int) -> Contest {
   var closed = Set<Int>(), rivals = Set<Text>()
   for minute in start - @room.preheat..start + step.minutes() {
     for held in @at(minute) {
-      (some(oven), some(other)) = (held.at.oven, held.step.heat) else continue
-      rivals.add("Dish {held.at.dish} at {other.printed}")
+      (some(oven), some(other)) =
+        (held.at.oven, held.step.heat_at(minute - held.at.start)) else continue
+      rivals.add("Dish {held.at.dish} at {held.step.heat_words()}")
       inside = @at(minute).count(each => each.at.oven == oven and each.has_started)
-      if other.fahrenheit != heat.fahrenheit or (minute >= start and inside >= @room.racks) {
+      if other.fahrenheit != step.heat_at(minute - start)?.fahrenheit
+          or (minute >= start and inside >= @room.racks) {
         closed.add(oven)
       }
     }
@@ -163,13 +165,15 @@ pub fn Day.has_room(self, step: Draft, start: Int) -> Bool {
   first <= start
     and not @for_cooks(step, start).is_lost
     and not step.needs.any(need => @for_tool(step, start, need.tool).is_lost)
-    and not (step.heat is some(heat) and @for_ovens(step, start, heat).is_lost)
+    and not (step.heat is not none and @for_ovens(step, start).is_lost)
 }
 
-// Steps that follow one another, at no more than one temperature, are never in each other's way,
-// unless one names a tool that's being kept for a later one.
+// Steps that follow one another are never in each other's way, unless they bake at more than one
+// temperature, or one names a tool that's being kept for a later one.
 pub fn is_simple(dish: [Draft]) -> Bool {
-  Set.of(dish.filter_map(step => step.heat?.fahrenheit)).size <= 1
+  heats = dish.filter_map(step => step.heat) + dish.filter_map(step => step.turn?.heat)
+  (dish.count(step => step.heat is not none) == 1
+      or Set.of(heats.map(heat => heat.fahrenheit)).size <= 1)
     and (every later in 1..dish.size { follows(dish, later - 1, later) })
     and every index, step in dish {
       not step.needs.any(need => is_kept_past(dish, index, need.tool))
