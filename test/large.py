@@ -97,3 +97,17 @@ assert out.count("Take over") == 718 and "(Go on after wait 718.)" in out
 # Both ends of all 720 shifts are tried for the dish that's left out, and only one more cook helps.
 out = plan("offers for 720 shifts", 2, "1 oven", [["[work: 10 hours]"]], 1, turns)
 assert "(away: Cook 0, Cook 1)" in " ".join(out.split()) and "It would fit with 1 more cook." in out
+
+turned = [steps[:3] + [steps[3].replace(". It", ", go to [heat: 160C] for [wait: 20 min]. It")]
+          for steps in menu]
+out = plan("500 dishes that turn a dial", 40, "20 ovens, 40 burners", turned, 0)
+assert out.count(", turn oven ") == 500
+
+out = plan("the same in a small kitchen", 4, "2 ovens, 4 burners", turned, 1)
+assert out.count(", turn oven ") == out.count("Chop for") > 30 and "°F then 160°C" in out
+
+# The step changes hands at every wait, and only the cook who has it at the turn is told.
+roast = ["[tool: oven at 425F]" + "[wait: 1 min] " * 350 + "[heat: 350F]" + "[wait: 1 min] " * 350]
+out = plan("a turn after 350 hand-overs", 2, "1 oven", [roast], 0, turns)
+assert out.count("turn oven") == 1
+assert "(Go on after wait 350.) (At 12:18, turn oven 1 to 350°F.)" in " ".join(out.split())
