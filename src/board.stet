@@ -220,7 +220,7 @@ fn Board.free_oven(self, step: Step, temperature: Temperature, start: Time) -> S
 
   first_heat = temperature.tenths_of_fahrenheit()
   last_heat = (step.turn?.temperature else temperature).tenths_of_fahrenheit()
-  turned = @kitchen.preheat + (step.turn?.minute else step.minutes)
+  turned = @kitchen.preheat + step.first_heat_minutes()
   var best: Size? = none, most_shared = -1
   for number, oven in @ovens {
     invariant if best is none {

@@ -200,11 +200,16 @@ fn check_heat(kitchen: Kitchen, tasks: [Task]) -> Bool {
   claim result == rules.ovens_have_one_temperature(kitchen, tasks)
 
   tasks.all(a => tasks.all(b => {
-    if a.oven != b.oven or a.step.oven is none or b.step.oven is none { return true }
-    every minute in max(a.start, b.start) - kitchen.preheat..min(a.end(), b.end()) {
-      a.heat_at(minute) == b.heat_at(minute)
-    }
+    a.oven != b.oven or a.step.oven is none or b.step.oven is none or agree_on_heat(kitchen, a, b)
   }))
+}
+
+// Two bakes that agree when both first have the oven can come to differ only where a dial is
+// turned.
+fn agree_on_heat(kitchen: Kitchen, a: Task, b: Task) -> Bool {
+  (from, until) = (max(a.start, b.start) - kitchen.preheat, min(a.end(), b.end()))
+  minutes = [from, a.start + a.step.first_heat_minutes(), b.start + b.step.first_heat_minutes()]
+  minutes.all(minute => not from <= minute < until or a.heat_at(minute) == b.heat_at(minute))
 }
 
 fn feeds(maker: Task, user: Task) -> Bool {

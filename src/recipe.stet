@@ -320,3 +320,6 @@ pub fn Step.count_of(self, kind: Str) -> Int {
 pub fn Step.heat_at(self, elapsed: Int) -> Temperature? {
   if @turn is some(turn) and turn.minute <= elapsed { turn.temperature } else { @oven }
 }
+
+// How long after its start the step stays at its first temperature.
+pub fn Step.first_heat_minutes(self) -> Minutes { @turn?.minute else @minutes }
