@@ -4,7 +4,9 @@ part proofs/instructions
 import ./equipment { Temperature }
 import ./kitchen { Kitchen }
 import ./minutes { Time, reads_as, span_text, time_text }
-import ./page_rules { all_work_is_listed, is_heated_for, is_visit, no_other_work_is_listed }
+import ./page_rules {
+  all_work_is_listed, is_heated_for, is_heated_since, is_visit, no_other_work_is_listed,
+}
 import ./plan { Plan, Task }
 import ./rules
 import ./timing { Span, Turn }
@@ -26,7 +28,8 @@ pub fn of(plan: Plan) -> List<Instruction> {
   claim all_work_is_listed(plan.kitchen, plan.tasks, result)
     and no_other_work_is_listed(plan.kitchen, plan.tasks, result)
   claim page_rules.lists_can_be_followed(result)
-  claim every task in plan.tasks { is_heated_for(plan.kitchen, task, result) }
+  claim every task in plan.tasks { is_heated_for(plan.kitchen, plan.tasks, task, result) }
+  claim every task in plan.tasks { page_rules.is_told_to_turn(task, result) }
   claim every todo in result { page_rules.says_its_dial(todo) }
   claim every todo in result { todo.cook < plan.kitchen.cooks.size }
   claim every todo in result {
@@ -139,7 +142,7 @@ fn finishing(plan: Plan, task: Task) -> Text {
 // An oven is set before its first dish, and again whenever the next dish needs another temperature
 // than the dishes before it have left it at.
 fn oven_settings(plan: Plan, work: [Instruction]) -> List<Instruction> {
-  claim every task in plan.tasks { is_heated_for(plan.kitchen, task, result) }
+  claim every task in plan.tasks { is_heated_for(plan.kitchen, plan.tasks, task, result) }
   claim every setting in result { is_sound_setting(setting, plan.kitchen, work) }
 
   tasks = plan.tasks.sorted_by(task => task.start)
@@ -148,6 +151,20 @@ fn oven_settings(plan: Plan, work: [Instruction]) -> List<Instruction> {
   var settings = List<Instruction>(), last_out = Map<Size, Size>()
   for done, task in tasks {
     invariant every setting in settings { is_sound_setting(setting, plan.kitchen, work) }
+    invariant every number, last in last_out {
+      last < done and tasks[last].oven == number and tasks[last].step.oven is not none
+    }
+
+    invariant every setting in settings {
+      setting.dial is some(dial)
+        and last_out.has(dial.oven)
+        and setting.start <= tasks[last_out[dial.oven]].start - plan.kitchen.preheat
+    }
+
+    invariant every earlier in tasks[..done] { is_out_by(earlier, tasks, last_out) }
+    invariant every earlier in tasks[..done] {
+      is_heated_for(plan.kitchen, tasks, earlier, settings)
+    }
 
     (some(number), some(temperature)) = (task.oven, task.step.oven) else continue
     var empty_from: Int = plan.kitchen.opens
@@ -155,12 +172,14 @@ fn oven_settings(plan: Plan, work: [Instruction]) -> List<Instruction> {
       empty_from = tasks[last].end()
       if tasks[last].heat_at(task.start - plan.kitchen.preheat)
           == temperature.tenths_of_fahrenheit() {
+        proof heat_carries_over(plan.kitchen, tasks, done, last, settings)
         if empty_from < task.end() { last_out[number] = done }
         continue
       }
     }
 
     (cook, time) = free_moment(plan, work, task, since: empty_from)
+    spec before = settings
     heading = "Set oven {number + 1} to {temperature}"
     settings.push(Instruction {
       cook,
@@ -170,7 +189,20 @@ fn oven_settings(plan: Plan, work: [Instruction]) -> List<Instruction> {
       dial: Dial { oven: number, temperature },
     })
 
+    proof turns_suit_while_booked(plan.kitchen, tasks, task, temperature)
+    prove is_heated_since(tasks, task, temperature, settings, time)
+    prove is_heated_for(plan.kitchen, tasks, task, settings)
+    prove every earlier in tasks[..done] {
+      is_heated_for(plan.kitchen, tasks, earlier, settings)
+    } by {
+      stays_heated(plan.kitchen, tasks, earlier, before, settings[settings.size - 1])
+    }
+
     last_out[number] = done
+  }
+
+  prove every task in tasks { is_heated_for(plan.kitchen, plan.tasks, task, settings) } by {
+    order_is_ignored(plan.kitchen, tasks, plan.tasks, task, settings)
   }
 
   settings

@@ -1,10 +1,11 @@
 // What the cooks' instructions have to say, stated for the prover. None of this runs.
 import ./cooks { Cook }
+import ./equipment { Temperature }
 import ./instructions { Dial, Instruction }
 import ./kitchen { Kitchen }
 import ./minutes { Time, time_text }
 import ./plan { Task }
-import ./rules { is_same_heat }
+import ./rules { heat_needed, is_same_heat }
 
 // What a cook is told who leaves a step to wait.
 fn come_back_line(time: Time) -> Text { "(Waiting. Come back at {time_text(time)}.)" }
@@ -32,7 +33,48 @@ pub spec fn is_visit(kitchen: Kitchen, todo: Instruction, task: Task, stretch: I
     and (if is_taken_over {
       Size.of(stretch) is some(wait) and todo.details.get(1) == go_on_line(wait)
     })
+    and says_any_turn(
+      todo,
+      task,
+      stretch,
+      if is_taken_over { 2 } else if stretch == 0 { 1 } else { 0 },
+    )
     and says_what_follows(kitchen, todo.details.last(), task, stretch)
+}
+
+fn turn_line(time: Time, oven: Size, temperature: Temperature) -> Text {
+  "(At {time_text(time)}, turn oven {oven + 1} to {temperature.degrees}°{if temperature.scale is :celsius { "C" } else { "F" }}.)"
+}
+
+// When the task's dial is turned, if it is.
+pub spec fn turn_time(task: Task) -> Int? { task.start + (try task.step.turn).minute }
+
+spec fn is_turn_line(line: Text?, task: Task) -> Bool {
+  (some(turn), some(oven)) = (task.step.turn, task.oven) else return false
+  Time.of(task.start + turn.minute) is some(time)
+    and line == turn_line(time, oven, turn.temperature)
+}
+
+// The line for the turn follows a stretch's opening lines, if the stretch starts at, ends at or
+// spans it. The only other line is a last one, which a step that's all one stretch doesn't have.
+spec fn says_any_turn(todo: Instruction, task: Task, stretch: Int, opening: Int) -> Bool {
+  closing = if stretch == 0 and todo.end == task.start + task.step.minutes { 0 } else { 1 }
+  if turn_time(task) is some(time) and todo.start <= time <= todo.end {
+    is_turn_line(todo.details.get(opening), task) and todo.details.size == opening + 1 + closing
+  } else {
+    todo.details.size == opening + closing
+  }
+}
+
+// No dish is left at its first temperature for want of a word. One of the step's cooks is at work
+// on it at the turn, and that very instruction says when to turn the dial, and to what.
+pub spec fn is_told_to_turn(task: Task, todos: [Instruction]) -> Bool {
+  time = turn_time(task) else return true
+  any todo in todos {
+    todo.start <= time <= todo.end
+      and (rules.works_at(task, todo.cook, time - 1) or rules.works_at(task, todo.cook, time))
+      and any place in 0..todo.details.size { is_turn_line(todo.details.get(place), task) }
+  }
 }
 
 // A stretch's last line says when the next begins, and who takes it if that's another cook, or else
@@ -84,20 +126,60 @@ pub spec fn says_its_dial(todo: Instruction) -> Bool {
   if todo.dial is some(dial) { todo.heading == dial_line(dial) } else { true }
 }
 
-// A cook is told to set the task's oven, after opening and in time for it to heat. From then until
-// the dish comes out, that one included, every setting of the oven is for the dish's temperature.
-pub spec fn is_heated_for(kitchen: Kitchen, task: Task, todos: [Instruction]) -> Bool {
-  heat = task.step.oven else return true
-  any setting in todos {
-    setting.dial is some(dial)
-      and task.oven == dial.oven
-      and kitchen.opens <= setting.start <= task.start - kitchen.preheat
-      and every todo in todos {
-        if todo.dial is some(other)
-            and other.oven == dial.oven
-            and setting.start <= todo.start < task.start + task.step.minutes {
-          is_same_heat(other.temperature, heat)
-        }
-      }
+// The task's oven is set, or its dial is turned for one of `tasks`, after opening and in time for
+// it to heat. From then until the dish comes out, that one included, every setting and every turn
+// of the oven is for the temperature that the dish needs at that time.
+pub spec fn is_heated_for(
+  kitchen: Kitchen,
+  tasks: [Task],
+  task: Task,
+  todos: [Instruction],
+) -> Bool {
+  first = task.step.oven else return true
+  any since in kitchen.opens..=task.start - kitchen.preheat {
+    is_heated_since(tasks, task, first, todos, since)
+  }
+}
+
+pub spec fn is_heated_since(
+  tasks: [Task],
+  task: Task,
+  first: Temperature,
+  todos: [Instruction],
+  since: Int,
+) -> Bool {
+  is_dialed_at(tasks, task.oven, todos, since)
+    and settings_suit(todos, task, first, since)
+    and turns_suit(tasks, task, first, since)
+}
+
+pub spec fn is_dialed_at(tasks: [Task], oven: Size?, todos: [Instruction], time: Int) -> Bool {
+  (any todo in todos {
+    todo.dial is some(dial) and oven == dial.oven and todo.start == time
+  }) or any task in tasks { task.oven == oven and turn_time(task) == time }
+}
+
+pub spec fn settings_suit(
+  todos: [Instruction],
+  task: Task,
+  first: Temperature,
+  since: Int,
+) -> Bool {
+  every todo in todos {
+    if todo.dial is some(dial)
+        and task.oven == dial.oven
+        and since <= todo.start < task.start + task.step.minutes {
+      is_same_heat(dial.temperature, heat_needed(task, first, todo.start))
+    }
+  }
+}
+
+pub spec fn turns_suit(tasks: [Task], task: Task, first: Temperature, since: Int) -> Bool {
+  every other in tasks {
+    if other.oven == task.oven
+        and other.step.turn is some(turn)
+        and since <= other.start + turn.minute < task.start + task.step.minutes {
+      is_same_heat(turn.temperature, heat_needed(task, first, other.start + turn.minute))
+    }
   }
 }

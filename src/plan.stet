@@ -207,8 +207,16 @@ fn check_heat(kitchen: Kitchen, tasks: [Task]) -> Bool {
 // Two bakes that agree when both first have the oven can come to differ only where a dial is
 // turned.
 fn agree_on_heat(kitchen: Kitchen, a: Task, b: Task) -> Bool {
+  proved require a.step.oven is not none and b.step.oven is not none
+  claim result == every minute: Int { rules.need_one_temperature(kitchen, a, b, minute) }
+
   (from, until) = (max(a.start, b.start) - kitchen.preheat, min(a.end(), b.end()))
   minutes = [from, a.start + a.step.first_heat_minutes(), b.start + b.step.first_heat_minutes()]
+  prove every minute in minutes {
+    rules.need_one_temperature(kitchen, a, b, minute)
+      == (not from <= minute < until or a.heat_at(minute) == b.heat_at(minute))
+  }
+
   minutes.all(minute => not from <= minute < until or a.heat_at(minute) == b.heat_at(minute))
 }
 

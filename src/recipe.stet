@@ -30,6 +30,14 @@ pub type Step {
     @work,
     @uses,
   )
+  claim step_rules.turns_at_its_mark(@written, @written.size, @turn)
+
+  // The dial is turned while the dish is in an oven, and its cook is there.
+  claim if @turn is some(turn) {
+    @oven is not none
+      and 0 < turn.minute < @minutes
+      and any span in @work { span.start <= turn.minute <= span.end }
+  }
 
 // What a step's marks have said so far.
 data Reading {
@@ -248,6 +256,10 @@ fn Reading.add_mark(edit self, mark: Mark, earlier: [Step], at: Line) {
 
 // This waits for the whole step, since its oven may be named after the heat mark.
 fn Reading.check_heat_mark(self, at: Line) {
+  claim succeeds
+    == (step_rules.has_heat_in_place(@written)
+      and (@oven is not none or every part in @written { part is not :heat(_) }))
+
   place = @written.find_where(part => part is :heat(_)) else return
   (before, after) = (@written[..place], @written[place + 1..])
   if @oven is none {

@@ -68,7 +68,7 @@ pub spec fn results_have_a_cook(tasks: [Task]) -> Bool {
   }
 }
 
-// The time of day at which a task's cook comes to one of its work, wait or uses marks.
+// The time of day at which a task's cook comes to one of its work, wait, uses or heat marks.
 spec fn time_of_mark(task: Task, mark: Int) -> Int {
   task.start + step_rules.minute_of(task.step.written, mark)
 }
@@ -115,14 +115,17 @@ pub spec fn heat_needed(task: Task, first: Temperature, minute: Int) -> Temperat
 pub spec fn ovens_have_one_temperature(kitchen: Kitchen, tasks: [Task]) -> Bool {
   every a in tasks {
     every b in tasks {
-      if a.oven == b.oven and a.step.oven is some(a_heat) and b.step.oven is some(b_heat) {
-        every minute: Int {
-          if sets_oven_at(kitchen, a, minute) and sets_oven_at(kitchen, b, minute) {
-            is_same_heat(heat_needed(a, a_heat, minute), heat_needed(b, b_heat, minute))
-          }
-        }
+      if a.oven == b.oven {
+        every minute: Int { need_one_temperature(kitchen, a, b, minute) }
       }
     }
+  }
+}
+
+pub spec fn need_one_temperature(kitchen: Kitchen, a: Task, b: Task, minute: Int) -> Bool {
+  (some(a_heat), some(b_heat)) = (a.step.oven, b.step.oven) else return true
+  if sets_oven_at(kitchen, a, minute) and sets_oven_at(kitchen, b, minute) {
+    is_same_heat(heat_needed(a, a_heat, minute), heat_needed(b, b_heat, minute))
   }
 }
 

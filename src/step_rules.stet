@@ -1,7 +1,7 @@
 // How a step's marks decide its minutes, as README.md gives it, stated for the prover. None of this
 // runs: timing.stet is proved to follow it. Minutes count from the step's start.
 import ./minutes { Minutes }
-import ./timing { Part, Span }
+import ./timing { Part, Span, Turn }
 
 pub spec fn is_worked(work: [Span], minute: Int) -> Bool {
   any span in work { span.start <= minute < span.end }
@@ -46,7 +46,7 @@ pub spec fn has_cook_at(work: [Span], minute: Int) -> Bool {
 }
 
 // The cook is there at every mark: to begin each work or wait, even as the wait before it ends, and
-// to add each result, however often it's marked.
+// to add each result, however often it's marked, and to turn the dial.
 pub spec fn has_cook_at_every_mark(written: [Part], work: [Span]) -> Bool {
   every mark in 0..written.size { has_cook_at(work, minute_of(written, mark)) }
 }
@@ -67,6 +67,31 @@ pub spec fn results_go_in_at_last_marks(
         part is :uses(marked) and marked == name and minute == minute_of(written, mark)
       }
     }
+}
+
+// The dial is turned just if there's a heat mark, to that temperature, and at the minute when a
+// result marked there would go in.
+pub spec fn turns_at_its_mark(written: [Part], marks: Int, turn: Turn?) -> Bool {
+  if turn is some(found) {
+    any mark, part in written {
+      part is :heat(marked)
+        and marked == found.temperature
+        and found.minute == minute_of(written, mark)
+    }
+  } else {
+    every mark, part in written { mark >= marks or part is not :heat(_) }
+  }
+}
+
+// There's one heat mark at most, with some work or a wait on each side of it.
+pub spec fn has_heat_in_place(written: [Part]) -> Bool {
+  every mark, part in written {
+    if part is :heat(_) {
+      (every other, rival in written { other == mark or rival is not :heat(_) })
+        and (any earlier in 0..mark { written[earlier] is :work(_) | :wait(_) })
+        and any later in mark + 1..written.size { written[later] is :work(_) | :wait(_) }
+    }
+  }
 }
 
 // A last wait gets a closing minute of work, if a tool has to be cleared or a result goes in.

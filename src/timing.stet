@@ -32,10 +32,16 @@ pub type TooLong {}
 const handling_minutes = 1
 
 pub fn of(written: [Part], holds_tool: Bool) -> Timing {
+  proved require step_rules.has_heat_in_place(written)
   claim if succeeds {
     step_rules.is_timed_as_written(written, holds_tool, result.minutes, result.work, result.uses)
   }
 
+  claim if succeeds {
+    step_rules.turns_at_its_mark(written, written.size, result.turn)
+  }
+
+  claim if succeeds and result.turn is some(turn) { 0 < turn.minute < result.minutes }
   claim if succeeds and written.any(part => part.takes_time()) { result.minutes > 0 }
   claim if fails { minute_of(written, written.size) >= 0xffff_ffff }
 
@@ -48,10 +54,11 @@ pub fn of(written: [Part], holds_tool: Bool) -> Timing {
     invariant every mark in 0..index { is_busy_as_written(written, mark, timing.work) }
     invariant every mark in 0..index {
       has_cook_at(timing.work, minute_of(written, mark))
-        or (minute_of(written, mark) == timing.minutes and written[index - 1] is :uses(_))
+        or (minute_of(written, mark) == timing.minutes and not written[index - 1].takes_time())
     }
 
     invariant step_rules.results_go_in_at_last_marks(written, index, timing.uses)
+    invariant step_rules.turns_at_its_mark(written, index, timing.turn)
 
     proof minutes_only_grow(written, index)
     match part {
@@ -66,6 +73,7 @@ pub fn of(written: [Part], holds_tool: Bool) -> Timing {
     }
   }
 
+  proof times_take_minutes(written, written.size)
   if holds_tool or written.last() is some(:uses(_)) { timing.call_cook() }
   timing
 }
@@ -75,13 +83,37 @@ proof fn minutes_only_grow(written: [Part], last: Int) {
   claim every mark in 0..=last { minute_of(written, mark) <= minute_of(written, last) }
 }
 
+// So a turn with a time on each side of its mark is inside its step.
+proof fn times_take_minutes(written: [Part], last: Int) {
+  require 0 <= last <= written.size
+  claim every mark in 0..last {
+    if written[mark].takes_time() {
+      every later in mark + 1..=last { minute_of(written, later) > 0 }
+    }
+  }
+
+  claim every timed in 0..last {
+    if written[timed].takes_time() {
+      every mark in 0..=timed { minute_of(written, mark) < minute_of(written, last) }
+    }
+  }
+
+  if last > 0 {
+    times_take_minutes(written, last - 1)
+    minutes_only_grow(written, last - 1)
+  }
+}
+
 fn Timing.after(self, more: Lasting) -> Minutes { Minutes.of(@minutes + more) else fail TooLong {} }
 
 fn Timing.add_work(edit self, more: Lasting) {
   proved require is_in_order(@work, @minutes)
   claim fails == (old @minutes + more > 0xffff_ffff)
   claim if succeeds {
-    @minutes == old @minutes + more and is_in_order(@work, @minutes) and identical(@uses, old @uses)
+    @minutes == old @minutes + more
+      and is_in_order(@work, @minutes)
+      and identical(@uses, old @uses)
+      and @turn == old @turn
   }
 
   claim if succeeds {

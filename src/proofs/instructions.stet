@@ -43,3 +43,117 @@ spec fn is_sound_setting(setting: Instruction, kitchen: Kitchen, work: [Instruct
     and page_rules.says_its_dial(setting)
     and every doing in work { are_apart(setting, doing) }
 }
+
+spec fn is_out_by(task: Task, tasks: [Task], last_out: Map<Size, Size>) -> Bool {
+  if task.oven is some(number) and task.step.oven is not none {
+    last_out.get(number) is some(last)
+      and tasks.get(last) is some(other)
+      and task.start + task.step.minutes <= other.start + other.step.minutes
+  } else {
+    true
+  }
+}
+
+// A dish needs no setting if the last one before it has the oven at its temperature, a preheat
+// before it goes in. It relies on that one's turn of the dial if that's past, and otherwise on
+// whatever that one relied on.
+proof fn heat_carries_over(
+  kitchen: Kitchen,
+  tasks: [Task],
+  done: Int,
+  last: Int,
+  settings: [Instruction],
+) {
+  require 0 <= last < done < tasks.size, rules.ovens_have_one_temperature(kitchen, tasks)
+  require tasks[last].start <= tasks[done].start, tasks[last].oven == tasks[done].oven
+  require tasks[last].step.oven is some(before)
+    and tasks[done].step.oven is some(first)
+    and rules.is_same_heat(
+      rules.heat_needed(tasks[last], before, tasks[done].start - kitchen.preheat),
+      first,
+    )
+  require every other in tasks {
+    if other.oven == tasks[done].oven and other.step.oven is not none {
+      tasks[done].start <= other.start or other.end() <= tasks[last].end()
+    }
+  }
+
+  require every setting in settings {
+    if setting.dial is some(dial) and tasks[done].oven == dial.oven {
+      setting.start <= tasks[last].start - kitchen.preheat
+    }
+  }
+
+  require is_heated_for(kitchen, tasks, tasks[last], settings)
+  claim is_heated_for(kitchen, tasks, tasks[done], settings)
+
+  (earlier, task) = (tasks[last], tasks[done])
+  (some(before), some(first)) = (earlier.step.oven, task.step.oven) else return
+  turns_suit_while_booked(kitchen, tasks, task, first)
+  if page_rules.turn_time(earlier) is some(time) and time <= task.start - kitchen.preheat {
+    prove page_rules.turns_suit(tasks, task, first, time)
+    prove is_heated_since(tasks, task, first, settings, time)
+  } else {
+    prove every since in kitchen.opens..=earlier.start - kitchen.preheat {
+      if is_heated_since(tasks, earlier, before, settings, since) {
+        is_heated_since(tasks, task, first, settings, since)
+      }
+    }
+  }
+}
+
+// A dial is turned while its dish is in the oven, so then every dish that has the oven agrees.
+proof fn turns_suit_while_booked(kitchen: Kitchen, tasks: [Task], task: Task, first: Temperature) {
+  require task.step.oven == first
+  require every other in tasks {
+    if other.oven == task.oven {
+      every minute: Int { rules.need_one_temperature(kitchen, other, task, minute) }
+    }
+  }
+
+  claim page_rules.turns_suit(tasks, task, first, task.start - kitchen.preheat)
+
+  prove every other in tasks {
+    if other.oven == task.oven and other.step.turn is some(turn) {
+      rules.need_one_temperature(kitchen, other, task, other.start + turn.minute)
+    }
+  }
+}
+
+// A setting does nothing to a dish that's out by then, or in another oven.
+proof fn stays_heated(
+  kitchen: Kitchen,
+  tasks: [Task],
+  task: Task,
+  settings: [Instruction],
+  added: Instruction,
+) {
+  require is_heated_for(kitchen, tasks, task, settings)
+  require task.step.oven is none or task.oven != added.dial?.oven or task.end() <= added.start
+  claim is_heated_for(kitchen, tasks, task, settings + [added])
+
+  first = task.step.oven else return
+  prove every since in kitchen.opens..=task.start - kitchen.preheat {
+    if is_heated_since(tasks, task, first, settings, since) {
+      is_heated_since(tasks, task, first, settings + [added], since)
+    }
+  }
+}
+
+proof fn order_is_ignored(
+  kitchen: Kitchen,
+  sorted: [Task],
+  tasks: [Task],
+  task: Task,
+  settings: [Instruction],
+) {
+  require is_permutation(sorted, tasks), is_heated_for(kitchen, sorted, task, settings)
+  claim is_heated_for(kitchen, tasks, task, settings)
+
+  first = task.step.oven else return
+  prove every since in kitchen.opens..=task.start - kitchen.preheat {
+    if is_heated_since(sorted, task, first, settings, since) {
+      is_heated_since(tasks, task, first, settings, since)
+    }
+  }
+}
