@@ -189,6 +189,7 @@ fn oven_settings(plan: Plan, work: [Instruction]) -> List<Instruction> {
       dial: Dial { oven: number, temperature },
     })
 
+    // The new setting heats the oven for this dish, and comes after the earlier ones are out.
     proof turns_suit_while_booked(plan.kitchen, tasks, task, temperature)
     prove is_heated_since(tasks, task, temperature, settings, time)
     prove is_heated_for(plan.kitchen, tasks, task, settings)

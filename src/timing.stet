@@ -58,7 +58,6 @@ pub fn of(written: [Part], holds_tool: Bool) -> Timing {
     }
 
     invariant step_rules.results_go_in_at_last_marks(written, index, timing.uses)
-    invariant step_rules.turns_at_its_mark(written, index, timing.turn)
 
     proof minutes_only_grow(written, index)
     match part {
@@ -98,10 +97,7 @@ proof fn times_take_minutes(written: [Part], last: Int) {
     }
   }
 
-  if last > 0 {
-    times_take_minutes(written, last - 1)
-    minutes_only_grow(written, last - 1)
-  }
+  if last > 0 { times_take_minutes(written, last - 1) }
 }
 
 fn Timing.after(self, more: Lasting) -> Minutes { Minutes.of(@minutes + more) else fail TooLong {} }

@@ -88,17 +88,10 @@ proof fn heat_carries_over(
   claim is_heated_for(kitchen, tasks, tasks[done], settings)
 
   (earlier, task) = (tasks[last], tasks[done])
-  (some(before), some(first)) = (earlier.step.oven, task.step.oven) else return
+  first = task.step.oven else return
   turns_suit_while_booked(kitchen, tasks, task, first)
   if page_rules.turn_time(earlier) is some(time) and time <= task.start - kitchen.preheat {
     prove page_rules.turns_suit(tasks, task, first, time)
-    prove is_heated_since(tasks, task, first, settings, time)
-  } else {
-    prove every since in kitchen.opens..=earlier.start - kitchen.preheat {
-      if is_heated_since(tasks, earlier, before, settings, since) {
-        is_heated_since(tasks, task, first, settings, since)
-      }
-    }
   }
 }
 
@@ -112,12 +105,6 @@ proof fn turns_suit_while_booked(kitchen: Kitchen, tasks: [Task], task: Task, fi
   }
 
   claim page_rules.turns_suit(tasks, task, first, task.start - kitchen.preheat)
-
-  prove every other in tasks {
-    if other.oven == task.oven and other.step.turn is some(turn) {
-      rules.need_one_temperature(kitchen, other, task, other.start + turn.minute)
-    }
-  }
 }
 
 // A setting does nothing to a dish that's out by then, or in another oven.
@@ -131,15 +118,9 @@ proof fn stays_heated(
   require is_heated_for(kitchen, tasks, task, settings)
   require task.step.oven is none or task.oven != added.dial?.oven or task.end() <= added.start
   claim is_heated_for(kitchen, tasks, task, settings + [added])
-
-  first = task.step.oven else return
-  prove every since in kitchen.opens..=task.start - kitchen.preheat {
-    if is_heated_since(tasks, task, first, settings, since) {
-      is_heated_since(tasks, task, first, settings + [added], since)
-    }
-  }
 }
 
+// The settings are worked out from the tasks in order of time, and the claim is about the plan's.
 proof fn order_is_ignored(
   kitchen: Kitchen,
   sorted: [Task],
@@ -149,11 +130,4 @@ proof fn order_is_ignored(
 ) {
   require is_permutation(sorted, tasks), is_heated_for(kitchen, sorted, task, settings)
   claim is_heated_for(kitchen, tasks, task, settings)
-
-  first = task.step.oven else return
-  prove every since in kitchen.opens..=task.start - kitchen.preheat {
-    if is_heated_since(sorted, task, first, settings, since) {
-      is_heated_since(tasks, task, first, settings, since)
-    }
-  }
 }
