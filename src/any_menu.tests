@@ -173,9 +173,22 @@ fn expect_true_headings(at: Placed, room: Room) {
   }
 }
 
+fn end_of(at: Placed, menu: Menu) -> Int { at.start + menu.dishes[at.dish][at.step].minutes() }
+
+// Whether another dish stays in the oven when this one comes out, or goes in less than a preheat's
+// time later.
+fn has_company(at: Placed, placed: [Placed], menu: Menu) -> Bool {
+  out = end_of(at, menu)
+  placed.filter(other => other.oven == at.oven).any(other => {
+    other.start < out < end_of(other, menu) or 0 <= other.start - out < menu.room.preheat
+  })
+}
+
 // The first visit and each take-over have the recipe's words, one visit has any turn of the dial,
-// and a return that ends the step clears all that it holds, unless the dish keeps it.
-fn expect_true_words(dish: [Draft], at: Placed) {
+// and a return that ends the step clears all that it holds, unless the dish keeps it. The last
+// visit says if the oven is to be left on.
+fn expect_true_words(at: Placed, placed: [Placed], menu: Menu) {
+  dish = menu.dishes[at.dish]
   step = dish[at.step]
   expect (at.oven is none) == (step.heat is none)
 
@@ -203,6 +216,10 @@ fn expect_true_words(dish: [Draft], at: Placed) {
       )
     }
 
+    if at.oven is some(oven) and index == at.visits.size - 1 and has_company(at, placed, menu) {
+      lines.push("(Leave oven {oven + 1} on.)")
+    }
+
     expect visit.details.cut_text("(Waiting. ").0.trim() == lines.join(" ")
     expect visit.details.contains("(Waiting. ") == (visit.end < at.start + step.minutes())
   }
@@ -223,7 +240,7 @@ fn expect_sound_lists(page: Page, placed: [Placed], menu: Menu) {
 
     expect_true_headings(at, room)
     expect_cook_is_there(step, at.visits)
-    expect_true_words(menu.dishes[at.dish], at)
+    expect_true_words(at, placed, menu)
   }
 
   expect page.cooks.size == if placed.is_empty() { 0 } else { room.cooks }
@@ -270,14 +287,32 @@ fn dialings(page: Page) -> List<Dialing> {
   found.sorted_by(dialing => dialing.minute)
 }
 
-// If the cooks touch the dials only when they're told to, each dish has its temperature in every
-// minute from its preheating to its end. Nobody is told to set an oven for nothing.
+// Whether a cook takes a dish out of the oven after `since` and by `until`, with no word about
+// leaving it on.
+fn is_switched_off(placed: [Placed], oven: Int, since: Int, until: Int) -> Bool {
+  placed.any(at => {
+    last = at.visits[at.visits.size - 1].entry
+    at.oven == oven
+      and since < last.end <= until
+      and not last.details.ends_with("(Leave oven {oven + 1} on.)")
+  })
+}
+
+// The cooks switch an oven off whenever a dish comes out, unless they're told not to, and otherwise
+// touch the dials only when they're told to. Then each dish has its temperature in every minute
+// from its preheating to its end. Nobody is told to set an oven for nothing.
 fn expect_ovens_are_set(page: Page, placed: [Placed], menu: Menu) {
   all = dialings(page)
   var needed = Set<(Int, Int)>()
   for at in placed {
     step = menu.dishes[at.dish][at.step]
     oven = at.oven else continue
+    lit = all.last_where(dialing => {
+      dialing.is_setting and dialing.oven == oven and dialing.minute <= at.start - menu.room.preheat
+    }) else panic("the oven isn't switched on in time")
+
+    expect not is_switched_off(placed, oven, lit.minute, end_of(at, menu) - 1)
+
     for minute in at.start - menu.room.preheat..at.start + step.minutes() {
       last = all.last_where(dialing => dialing.oven == oven and dialing.minute <= minute)
         else panic("the oven isn't set in time")
@@ -291,8 +326,10 @@ fn expect_ovens_are_set(page: Page, placed: [Placed], menu: Menu) {
 
   expect all.count(dialing => dialing.is_setting) == needed.size
   for index, dialing in all {
-    before = all[..index].last_where(other => other.oven == dialing.oven)
-    if dialing.is_setting { expect before?.degrees != dialing.degrees }
+    before = all[..index].last_where(other => other.oven == dialing.oven) else continue
+    if dialing.is_setting and before.degrees == dialing.degrees {
+      expect is_switched_off(placed, dialing.oven, before.minute, dialing.minute)
+    }
   }
 }
 

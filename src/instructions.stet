@@ -25,11 +25,17 @@ pub data Instruction {
 
 // They're in order of time.
 pub fn of(plan: Plan) -> List<Instruction> {
-  claim all_work_is_listed(plan.kitchen, plan.tasks, result)
-    and no_other_work_is_listed(plan.kitchen, plan.tasks, result)
+  claim all_work_is_listed(plan, plan.tasks, result)
+    and no_other_work_is_listed(plan, plan.tasks, result)
   claim page_rules.lists_can_be_followed(result)
   claim every task in plan.tasks { is_heated_for(plan.kitchen, plan.tasks, task, result) }
   claim every task in plan.tasks { page_rules.is_told_to_turn(task, result) }
+  claim every task in plan.tasks {
+    if task.step.oven is not none and page_rules.is_still_needed(plan.kitchen, plan.tasks, task) {
+      page_rules.is_told_to_leave_on(task, result)
+    }
+  }
+
   claim every todo in result { page_rules.says_its_dial(todo) }
   claim every todo in result { todo.cook < plan.kitchen.cooks.size }
   claim every todo in result {
@@ -43,8 +49,8 @@ pub fn of(plan: Plan) -> List<Instruction> {
 }
 
 fn visits(plan: Plan) -> List<Instruction> {
-  claim all_work_is_listed(plan.kitchen, plan.tasks, result)
-    and no_other_work_is_listed(plan.kitchen, plan.tasks, result)
+  claim all_work_is_listed(plan, plan.tasks, result)
+    and no_other_work_is_listed(plan, plan.tasks, result)
   claim are_all_apart(result)
   claim every todo in result {
     todo.dial is none and todo.start < todo.end and todo.cook < plan.kitchen.cooks.size
@@ -52,8 +58,8 @@ fn visits(plan: Plan) -> List<Instruction> {
 
   var found = List<Instruction>()
   for done, task in plan.tasks {
-    invariant all_work_is_listed(plan.kitchen, plan.tasks[..done], found)
-      and no_other_work_is_listed(plan.kitchen, plan.tasks[..done], found)
+    invariant all_work_is_listed(plan, plan.tasks[..done], found)
+      and no_other_work_is_listed(plan, plan.tasks[..done], found)
 
     // This stays true because the plan gives no cook two tasks in one minute.
     invariant are_all_apart(found)
@@ -79,7 +85,7 @@ fn visits(plan: Plan) -> List<Instruction> {
 fn for_task(plan: Plan, task: Task) -> List<Instruction> {
   claim result.size == task.step.work.size
   claim every stretch, todo in result {
-    todo.dial is none and is_visit(plan.kitchen, todo, task, stretch)
+    todo.dial is none and is_visit(plan, todo, task, stretch)
   }
 
   name = "{plan.recipes[task.dish].title}, step {task.step.number}"
@@ -191,7 +197,7 @@ fn oven_settings(plan: Plan, work: [Instruction]) -> List<Instruction> {
 
     // The new setting heats the oven for this dish, and comes after the earlier ones are out.
     proof turns_suit_while_booked(plan.kitchen, tasks, task, temperature)
-    prove is_heated_since(tasks, task, temperature, settings, time)
+    prove is_heated_since(plan.kitchen, tasks, task, temperature, settings, time)
     prove is_heated_for(plan.kitchen, tasks, task, settings)
     prove every earlier in tasks[..done] {
       is_heated_for(plan.kitchen, tasks, earlier, settings)

@@ -4,7 +4,7 @@ import ./equipment { Temperature }
 import ./instructions { Dial, Instruction }
 import ./kitchen { Kitchen }
 import ./minutes { Time, time_text }
-import ./plan { Task }
+import ./plan { Plan, Task }
 import ./rules { heat_needed, is_same_heat }
 
 // What a cook is told who leaves a step to wait.
@@ -23,9 +23,10 @@ fn go_on_line(wait: Size) -> Text { "(Go on after wait {wait}.)" }
 
 // The instruction gives one of the task's stretches of work to its cook. Whoever begins the step or
 // takes it over gets the recipe's words, and one who takes it over is told where to go on.
-pub spec fn is_visit(kitchen: Kitchen, todo: Instruction, task: Task, stretch: Int) -> Bool {
+pub spec fn is_visit(plan: Plan, todo: Instruction, task: Task, stretch: Int) -> Bool {
   span = task.step.work.get(stretch) else return false
   is_taken_over = stretch > 0 and task.cooks[stretch - 1] != todo.cook
+  leaves_on = span.end == task.step.minutes and is_still_needed(plan.kitchen, plan.tasks, task)
   todo.cook == task.cooks[stretch]
     and todo.start == task.start + span.start
     and todo.end == task.start + span.end
@@ -38,8 +39,35 @@ pub spec fn is_visit(kitchen: Kitchen, todo: Instruction, task: Task, stretch: I
       task,
       stretch,
       if is_taken_over { 2 } else if stretch == 0 { 1 } else { 0 },
+      leaves_on,
     )
-    and says_what_follows(kitchen, todo.details.last(), task, stretch)
+    and says_what_follows(plan.kitchen, todo.details.last(), task, stretch)
+    and if leaves_on { is_leave_line(todo.details.last(), task) }
+}
+
+// When the task comes out of its oven, another stays in it or goes in less than a preheat later.
+pub spec fn is_still_needed(kitchen: Kitchen, tasks: [Task], task: Task) -> Bool {
+  out = task.start + task.step.minutes
+  task.oven is not none and any other in tasks {
+    other.oven == task.oven
+      and (other.start < out < other.start + other.step.minutes
+        or out <= other.start < out + kitchen.preheat)
+  }
+}
+
+fn leave_line(oven: Size) -> Text { "(Leave oven {oven + 1} on.)" }
+
+spec fn is_leave_line(line: Text?, task: Task) -> Bool {
+  task.oven is some(oven) and line == leave_line(oven)
+}
+
+// The cook who takes the dish out is told to leave the oven on, as the last thing that they do.
+pub spec fn is_told_to_leave_on(task: Task, todos: [Instruction]) -> Bool {
+  any todo in todos {
+    todo.end == task.start + task.step.minutes
+      and rules.works_at(task, todo.cook, todo.end - 1)
+      and is_leave_line(todo.details.last(), task)
+  }
 }
 
 fn turn_line(time: Time, oven: Size, temperature: Temperature) -> Text {
@@ -56,9 +84,11 @@ spec fn is_turn_line(line: Text?, task: Task) -> Bool {
 }
 
 // The line for the turn follows a stretch's opening lines, if the stretch starts at, ends at or
-// spans it. The only other line is a last one, which a step that's all one stretch doesn't have.
-spec fn says_any_turn(todo: Instruction, task: Task, stretch: Int, opening: Int) -> Bool {
-  closing = if stretch == 0 and todo.end == task.start + task.step.minutes { 0 } else { 1 }
+// spans it. The only other lines are one to wait or to finish, which a step that's all one stretch
+// doesn't have, and any to leave the oven on.
+spec fn says_any_turn(todo: Instruction, task: Task, stretch: Int, opening: Int, leaves_on: Bool) -> Bool {
+  is_whole_step = stretch == 0 and todo.end == task.start + task.step.minutes
+  closing = (if is_whole_step { 0 } else { 1 }) + (if leaves_on { 1 } else { 0 })
   if turn_time(task) is some(time) and todo.start <= time <= todo.end {
     is_turn_line(todo.details.get(opening), task) and todo.details.size == opening + 1 + closing
   } else {
@@ -93,18 +123,18 @@ spec fn says_what_follows(kitchen: Kitchen, line: Text?, task: Task, stretch: In
   }
 }
 
-pub spec fn all_work_is_listed(kitchen: Kitchen, tasks: [Task], todos: [Instruction]) -> Bool {
+pub spec fn all_work_is_listed(plan: Plan, tasks: [Task], todos: [Instruction]) -> Bool {
   every task in tasks {
     every stretch in 0..task.step.work.size {
-      any todo in todos { is_visit(kitchen, todo, task, stretch) }
+      any todo in todos { is_visit(plan, todo, task, stretch) }
     }
   }
 }
 
-pub spec fn no_other_work_is_listed(kitchen: Kitchen, tasks: [Task], todos: [Instruction]) -> Bool {
+pub spec fn no_other_work_is_listed(plan: Plan, tasks: [Task], todos: [Instruction]) -> Bool {
   every todo in todos {
     (todo.dial is not none and todo.start == todo.end) or any task in tasks {
-      any stretch in 0..task.step.work.size { is_visit(kitchen, todo, task, stretch) }
+      any stretch in 0..task.step.work.size { is_visit(plan, todo, task, stretch) }
     }
   }
 }
@@ -128,7 +158,8 @@ pub spec fn says_its_dial(todo: Instruction) -> Bool {
 
 // The task's oven is set, or its dial is turned for one of `tasks`, after opening and in time for
 // it to heat. From then until the dish comes out, that one included, every setting and every turn
-// of the oven is for the temperature that the dish needs at that time.
+// of the oven is for the temperature that the dish needs at that time, and it's left on whenever
+// another dish comes out.
 pub spec fn is_heated_for(
   kitchen: Kitchen,
   tasks: [Task],
@@ -137,11 +168,12 @@ pub spec fn is_heated_for(
 ) -> Bool {
   first = task.step.oven else return true
   any since in kitchen.opens..=task.start - kitchen.preheat {
-    is_heated_since(tasks, task, first, todos, since)
+    is_heated_since(kitchen, tasks, task, first, todos, since)
   }
 }
 
 pub spec fn is_heated_since(
+  kitchen: Kitchen,
   tasks: [Task],
   task: Task,
   first: Temperature,
@@ -151,6 +183,18 @@ pub spec fn is_heated_since(
   is_dialed_at(tasks, task.oven, todos, since)
     and settings_suit(todos, task, first, since)
     and turns_suit(tasks, task, first, since)
+    and stays_on(kitchen, tasks, task, since)
+}
+
+// A cook switches an oven off when a dish comes out, unless it's still needed, which they're told.
+pub spec fn stays_on(kitchen: Kitchen, tasks: [Task], task: Task, since: Int) -> Bool {
+  every other in tasks {
+    if other.oven == task.oven
+        and other.step.oven is not none
+        and since < other.start + other.step.minutes < task.start + task.step.minutes {
+      is_still_needed(kitchen, tasks, other)
+    }
+  }
 }
 
 pub spec fn is_dialed_at(tasks: [Task], oven: Size?, todos: [Instruction], time: Int) -> Bool {
