@@ -22,10 +22,14 @@ None.
 10. Nobody is given anything to do while they're away. Each stretch of work lies wholly within a
     shift of its cook's, and so does a "Set oven" line, which may fall at either end.
 11. When a step changes hands, both cooks are told, and none of its work is dropped or done twice.
-12. A kitchen with no shifts line gets the times and cooks that it got before there were shifts.
+12. In a kitchen with no shifts line, each step gets the times and cooks that it got before there
+    were shifts.
 13. Whoever has a step at its turn of the dial is told when to turn it, and to what, after a
     hand-over too.
-14. A menu with no heat mark gets the page that it got before there were heat marks.
+14. In a menu with no heat mark, each step gets the times and cooks that it got before there were
+    heat marks.
+15. If cooks switch an oven off whenever a dish comes out, unless they're told not to, every dish
+    still gets its full preheat and bake.
 
 ## Other rules that a user would notice
 - A result that's marked just after some work goes in as that work ends, with no minute of its own.
@@ -60,10 +64,13 @@ None.
   before or after it, and a work or a wait somewhere on each side.
 - The dial is turned when a result marked at that place would go in, which adds no work and no wait.
   The step's entry that starts at, ends at or spans that time gets "(At 10:48, turn oven 1 to
-  350°F.)", last but for a "Waiting" or "Finish it" line.
+  350°F.)", last but for a "Waiting", "Finish it" or "Leave oven" line.
 - An oven counts as set to the new temperature from the turn on. Another dish at the first
   temperature has to be out by the turn. One at the new temperature can go in a preheat's time after
-  it, beside the first dish or later, with no "Set oven" line.
+  it, with no "Set oven" line so long as the oven has been left on.
+- A dish comes out when its step ends. Its own next bake counts as another dish for leaving the oven
+  on, and one that comes out in the same minute doesn't. With no preheat, a dish that goes into an
+  oven just as it's emptied gets a "Set oven" line.
 - Two steps that turn the dial the same way in the same minute can share an oven, and each gets its
   line. A heat mark may repeat the oven's temperature, and still gets its line.
 - Explanations give the temperature of a step with a heat mark as "425°F then 350°F".

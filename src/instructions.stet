@@ -8,7 +8,9 @@ import ./page_rules {
   all_work_is_listed, is_heated_for, is_heated_since, is_visit, no_other_work_is_listed,
 }
 import ./plan { Plan, Task }
+import ./recipe { Step }
 import ./rules
+import ./step_rules
 import ./timing { Span, Turn }
 
 pub data Dial { oven: Size, temperature: Temperature }
@@ -45,6 +47,14 @@ pub fn of(plan: Plan) -> List<Instruction> {
   var all = visits(plan)
   all.append(oven_settings(plan, all))
   all.sort_by(instruction => (instruction.start, instruction.end))
+  prove every task in plan.tasks {
+    if task.step.oven is not none {
+      any span in task.step.work { span.end == task.step.minutes }
+    }
+  } by {
+    last_work_ends_at_its_mark(task.step, task.step.written.size)
+  }
+
   all
 }
 
@@ -84,9 +94,7 @@ fn visits(plan: Plan) -> List<Instruction> {
 
 fn for_task(plan: Plan, task: Task) -> List<Instruction> {
   claim result.size == task.step.work.size
-  claim every stretch, todo in result {
-    todo.dial is none and is_visit(plan, todo, task, stretch)
-  }
+  claim every stretch, todo in result { todo.dial is none and is_visit(plan, todo, task, stretch) }
 
   name = "{plan.recipes[task.dish].title}, step {task.step.number}"
   place = if task.oven is some(oven) { ", in oven {oven + 1}" } else { "" }
@@ -126,6 +134,10 @@ fn for_task(plan: Plan, task: Task) -> List<Instruction> {
       details.push(finishing(plan, task))
     }
 
+    if end == task.end() and oven_left_on(plan, task) is some(oven) {
+      details.push("(Leave oven {oven + 1} on.)")
+    }
+
     found.push(Instruction { cook, start, end, heading, details })
   }
 
@@ -145,8 +157,21 @@ fn finishing(plan: Plan, task: Task) -> Text {
   if held.is_empty() { "Finish it." } else { "Finish it, and clear {held.join(" and ")}." }
 }
 
-// An oven is set before its first dish, and again whenever the next dish needs another temperature
-// than the dishes before it have left it at.
+// Returns the task's oven, if it mustn't be switched off when the task comes out of it.
+fn oven_left_on(plan: Plan, task: Task) -> Size? {
+  claim result
+    == if page_rules.is_still_needed(plan.kitchen, plan.tasks, task) { task.oven } else { none }
+
+  oven = try task.oven
+  is_needed = plan.tasks.any(other => {
+    other.oven == oven and other.start - plan.kitchen.preheat < task.end() < other.end()
+  })
+
+  if is_needed { oven } else { none }
+}
+
+// An oven is set for each dish, unless it's on for an earlier one when it has to start heating. The
+// plan has those two need the same temperature then.
 fn oven_settings(plan: Plan, work: [Instruction]) -> List<Instruction> {
   claim every task in plan.tasks { is_heated_for(plan.kitchen, plan.tasks, task, result) }
   claim every setting in result { is_sound_setting(setting, plan.kitchen, work) }
@@ -176,8 +201,7 @@ fn oven_settings(plan: Plan, work: [Instruction]) -> List<Instruction> {
     var empty_from: Int = plan.kitchen.opens
     if last_out.get(number) is some(last) {
       empty_from = tasks[last].end()
-      if tasks[last].heat_at(task.start - plan.kitchen.preheat)
-          == temperature.tenths_of_fahrenheit() {
+      if task.start - plan.kitchen.preheat < empty_from {
         proof heat_carries_over(plan.kitchen, tasks, done, last, settings)
         if empty_from < task.end() { last_out[number] = done }
         continue

@@ -63,12 +63,48 @@ test "an oven is set once for each run of dishes at one temperature" {
     == ["01:00 | Ana | Set oven 1 to 220°C", "01:20 | Ana | Set oven 1 to 350°F"]
 }
 
-test "an oven stays at what its dial was turned to" {
-  pie = "[wait: 9 min] [tool: oven at 425F] [heat: 200C] [wait: 8 min] / [work: 30 min]"
-  first = "00:50 | Ana | Set oven 1 to 425°F"
-  expect settings("Ana", ["{pie} / [work: 10 min] [tool: oven at 392F]"]) == [first]
-  expect settings("Ana", ["{pie} / [work: 10 min] [tool: oven at 425F]"])
-    == [first, "01:20 | Ana | Set oven 1 to 425°F"]
+test "an oven stays at what its dial was turned to, until it's empty for a preheat's time" {
+  pie = "[wait: 9 min] [tool: oven at 425F] [heat: 200C] [wait: 8 min]"
+  expect settings("Ana", ["{pie} / [work: 9 min] / [work: 10 min] [tool: oven at 392F]"])
+    == ["01:11 | Ana | Set oven 1 to 425°F"]
+
+  degrees = each(392, 425)
+  expect settings("Ana", ["{pie} / [work: 30 min] / [work: 10 min] [tool: oven at {degrees}F]"])
+    == ["00:50 | Ana | Set oven 1 to 425°F", "01:20 | Ana | Set oven 1 to {degrees}°F"]
+}
+
+// The lines for setting an oven and for leaving it on, each after the time that its entry ends.
+fn oven_lines(kitchen: Kitchen, dishes: [Str]) -> List<Text> {
+  of(schedule.make(kitchen, recipes_of(dishes)).plan).filter_map(todo => {
+    line = todo.details.last() else todo.heading
+    if todo.dial is not none or line.starts_with("(Leave ") {
+      "{time_text(todo.end)} {line}"
+    } else {
+      none
+    }
+  })
+}
+
+const short_bake = "[work: 10 min] [tool: oven at 350F]"
+
+test "an oven is left on for less than a preheat's time, and otherwise set again" {
+  expect oven_lines(small_kitchen("Ana"), ["{short_bake} / [work: 9 min] / {short_bake}"])
+    == ["01:21 Set oven 1 to 350°F", "01:41 (Leave oven 1 on.)"]
+  expect oven_lines(small_kitchen("Ana"), ["{short_bake} / [work: 10 min] / {short_bake}"])
+    == ["01:20 Set oven 1 to 350°F", "01:40 Set oven 1 to 350°F"]
+}
+
+test "an oven that needs no preheat is set again for a dish that goes straight in" {
+  expect oven_lines(Kitchen { ..small_kitchen("Ana"), preheat: 0 }, ["{short_bake} / {short_bake}"])
+    == ["01:40 Set oven 1 to 350°F", "01:50 Set oven 1 to 350°F"]
+}
+
+test "an oven isn't left on for a dish that comes out in the same minute, or is in another" {
+  expect oven_lines(small_kitchen("Ana, Ben"), [short_bake, short_bake])
+    == ["01:40 Set oven 1 to 350°F"]
+  expect oven_lines(small_kitchen("Ana", "2 ovens"), [
+    "{short_bake} / [work: 10 min] [tool: oven at 400F]",
+  ]) == ["01:30 Set oven 2 to 350°F", "01:40 Set oven 1 to 400°F"]
 }
 
 test "a dish that joins another, before its dial is turned or after, needs no setting" {
@@ -93,7 +129,7 @@ test "a tool is cleared unless the dish keeps as many as the step had" {
     ("burner", "burner", "Finish it."),
     ("burner", "2 burners", "Finish it."),
     ("2 burners", "burner", "Finish it, and clear the burners."),
-    ("oven at 350F", "oven at 350F", "Finish it, and clear oven 1."),
+    ("oven at 350F", "oven at 350F", "Finish it, and clear oven 1. | (Leave oven 1 on.)"),
   )
   lines = listing("Ana", ["[wait: 9 min] [tool: {first}] / [work: 1 min] [tool: {next}]"])
   expect lines.has("01:58-01:59 | Ana | Back to Dish 1, step 1 (see 01:48) | {finish}")

@@ -86,7 +86,13 @@ spec fn is_turn_line(line: Text?, task: Task) -> Bool {
 // The line for the turn follows a stretch's opening lines, if the stretch starts at, ends at or
 // spans it. The only other lines are one to wait or to finish, which a step that's all one stretch
 // doesn't have, and any to leave the oven on.
-spec fn says_any_turn(todo: Instruction, task: Task, stretch: Int, opening: Int, leaves_on: Bool) -> Bool {
+spec fn says_any_turn(
+  todo: Instruction,
+  task: Task,
+  stretch: Int,
+  opening: Int,
+  leaves_on: Bool,
+) -> Bool {
   is_whole_step = stretch == 0 and todo.end == task.start + task.step.minutes
   closing = (if is_whole_step { 0 } else { 1 }) + (if leaves_on { 1 } else { 0 })
   if turn_time(task) is some(time) and todo.start <= time <= todo.end {

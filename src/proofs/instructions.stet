@@ -36,6 +36,16 @@ proof fn work_is_apart(tasks: [Task], i: Int, j: Int) {
   }
 }
 
+// So a cook is at work as a bake ends, whether that's written or is the minute for clearing it.
+proof fn last_work_ends_at_its_mark(step: Step, mark: Int) {
+  require 0 <= mark <= step.written.size
+  claim if step_rules.follows_work(step.written, mark) {
+    step_rules.is_worked(step.work, step_rules.minute_of(step.written, mark) - 1)
+  }
+
+  if mark > 0 { last_work_ends_at_its_mark(step, mark - 1) }
+}
+
 spec fn is_sound_setting(setting: Instruction, kitchen: Kitchen, work: [Instruction]) -> Bool {
   setting.dial is not none
     and setting.start == setting.end
@@ -54,7 +64,7 @@ spec fn is_out_by(task: Task, tasks: [Task], last_out: Map<Size, Size>) -> Bool 
   }
 }
 
-// A dish needs no setting if the last one before it has the oven at its temperature, a preheat
+// A dish needs no setting if the last one before it is still to come out, a preheat
 // before it goes in. It relies on that one's turn of the dial if that's past, and otherwise on
 // whatever that one relied on.
 proof fn heat_carries_over(
@@ -66,12 +76,8 @@ proof fn heat_carries_over(
 ) {
   require 0 <= last < done < tasks.size, rules.ovens_have_one_temperature(kitchen, tasks)
   require tasks[last].start <= tasks[done].start, tasks[last].oven == tasks[done].oven
-  require tasks[last].step.oven is some(before)
-    and tasks[done].step.oven is some(first)
-    and rules.is_same_heat(
-      rules.heat_needed(tasks[last], before, tasks[done].start - kitchen.preheat),
-      first,
-    )
+  require tasks[last].step.oven is not none and tasks[done].oven is not none
+  require tasks[done].start - kitchen.preheat < tasks[last].end()
   require every other in tasks {
     if other.oven == tasks[done].oven and other.step.oven is not none {
       tasks[done].start <= other.start or other.end() <= tasks[last].end()
@@ -89,6 +95,7 @@ proof fn heat_carries_over(
 
   (earlier, task) = (tasks[last], tasks[done])
   first = task.step.oven else return
+  prove rules.need_one_temperature(kitchen, earlier, task, task.start - kitchen.preheat)
   turns_suit_while_booked(kitchen, tasks, task, first)
   if page_rules.turn_time(earlier) is some(time) and time <= task.start - kitchen.preheat {
     prove page_rules.turns_suit(tasks, task, first, time)
