@@ -1528,3 +1528,14 @@ test "an oven is left on for a dish that's in it, or due in less than a preheat"
     """
   expect_in_kitchen(room, [flan, cake, chicken, custard], CommandResult { stdout: expected })
 }
+
+test "an afternoon shift with no pm is a mistake, and doesn't start in the night" with scenarios {
+  room = """
+    opens: 9:00
+    van: 2:00 pm
+    cooks: Ana, Ben
+    shifts: Ben from 1:00 until 2:00 pm
+    """
+  expected = "onekitchen: kitchen:4: \"1:00\" could be morning or afternoon, so write \"01:00\" or \"1:00 pm\"\n"
+  expect_in_kitchen(room, [salad], CommandResult { exit_code: 2, stderr: expected })
+}
