@@ -1,7 +1,7 @@
-// Lays generated recipes out as people do, and checks that the same steps are read from each.
+// Writes generated recipes and kitchens as people do, and checks that what they mean is read.
 import random
 import ./kitchen
-import ./menus { Draft, draw_dish, pick, recipe_text }
+import ./menus { Draft, clock, draw_dish, pick, recipe_text }
 import ./recipe
 import ./source { Mistake }
 
@@ -98,4 +98,65 @@ test "no size is read as a count, and the spelling that's offered is one tool" {
 
 test "a count is still a count before a word that only begins like a unit" {
   expect readings(each("2 quarter pans", "2 quart-size jars", "2 pots of a quart")) == ["2", "2"]
+}
+
+// A way to write a time of day, and every time that a person might mean by it.
+data Spelling { text: Text, meanings: List<Int> }
+
+fn spellings(time: Int) -> List<Spelling> {
+  (hour, past) = (time / 60, (time % 60).zero_pad(2))
+  dial = (hour + 11) % 12 + 1
+  var found: List<Spelling> = [
+    Spelling { text: clock(time), meanings: [time] },
+    Spelling { text: "{dial}:{past} {if hour < 12 { "am" } else { "PM" }}", meanings: [time] },
+  ]
+  if hour < 10 {
+    found.push(Spelling {
+      text: "{hour}:{past}",
+      meanings: if hour == 0 { [time] } else { [time, time + 720] },
+    })
+  }
+
+  found
+}
+
+table Place | lines: Str {
+  opening   | "opens: TIME"
+  coming    | "opens: 00:00\nshifts: Ben from TIME"
+  leaving   | "opens: 00:00\nshifts: Ben until TIME"
+  both      | "opens: 00:00\nshifts: Ana until 11:59 pm, Ben from 12am until TIME"
+}
+
+fn time_read(place: Place, text: Str, van: Int) -> Int {
+  room = kitchen.parse("van: {clock(van)}\ncooks: Ana, Ben\n{place.lines.replace("TIME", text)}")
+  match place {
+    :opening => room.opens
+    :coming => room.cooks[1].shifts[0].from
+    :leaving | :both => room.cooks[1].shifts[0].until
+  }
+}
+
+// The ways to write a time that a message offers.
+fn advised(message: Str) -> List<Text> {
+  advice = message.cut_text(" so write ").1 else return []
+  advice.split_text(" or ").map(text => text.replace("\"", ""))
+}
+
+test "any opening or shift time is read as the one time it can mean by the van, or is refused" {
+  place = each(Place.all)
+  for time in 1..1439 by 7 {
+    for van in [time + 1, time + 719, time + 720, 1439].filter(van => van < 1440) {
+      for spelling in spellings(time) {
+        meanings = spelling.meanings.filter(meaning => meaning <= van)
+        if meanings.size == 1 {
+          expect time_read(place, spelling.text, van) == time
+          continue
+        }
+
+        expect time_read(place, spelling.text, van) fails Mistake { line, message }
+          and line == (if place == :opening { 3 } else { 4 })
+          and advised(message).map(text => time_read(place, text, 1439)) == meanings
+      }
+    }
+  }
 }
