@@ -63,11 +63,15 @@ pub fn read_shifts(edit cooks: List<Cook>, line: Line, opens: Time, van: Time) {
   var named = Set<Size>()
   for part in line.text.split(',') {
     entry = part.trim()
-    (name, shift) = parse_entry(entry) else fail line.mistake(
+    Entry { name, shift, times } = parse_entry(entry) else fail line.mistake(
       "\"{entry}\" isn't a shift such as Ben from 10:00, or Cy from 9:00 until 10:30"
     )
     number = keys.find(unicode.name_key(name))
       else fail line.mistake("in \"{entry}\", \"{name}\" isn't one of the cooks")
+    for time in times {
+      if minutes.ambiguity(time, van) is some(message) { fail line.mistake(message) }
+    }
+
     inside = shift.cut_to(opens, van)
     if inside.until <= inside.from {
       hours = minutes.span_text(opens, van)
@@ -85,19 +89,29 @@ pub fn read_shifts(edit cooks: List<Cook>, line: Line, opens: Time, van: Time) {
   }
 }
 
+// `times` has the shift's ends as they were written.
+data Entry { name: Text, shift: Shift, times: List<Text> }
+
+data WrittenTime { time: Time, text: Text }
+
 // It's read from the end, since a name such as "Ana from Leeds" can have these words in it.
-fn parse_entry(entry: Str) -> (Text, Shift)? {
+fn parse_entry(entry: Str) -> Entry? {
   var words = entry.words().map(word => copy word)
   until = cut_last_time(edit words, "until")
   from = cut_last_time(edit words, "from")
   if words.is_empty() or (from is none and until is none) { return none }
-  (words.join(" "), Shift { from: from else 0, until: until else whole_day })
+  Entry {
+    name: words.join(" "),
+    shift: Shift { from: from?.time else 0, until: until?.time else whole_day },
+    times: [from, until].filter_map(end => end?.text),
+  }
 }
 
 // If the words end with `label` and a time, removes both.
-fn cut_last_time(edit words: List<Text>, label: Str) -> Time? {
+fn cut_last_time(edit words: List<Text>, label: Str) -> WrittenTime? {
   at = try words.find_last_where(word => word.lower_ascii() == label)
-  time = try minutes.parse_time(words[at + 1..].join(" "))
+  text = words[at + 1..].join(" ")
+  time = try minutes.parse_time(text)
   words.truncate(at)
-  time
+  WrittenTime { time, text }
 }

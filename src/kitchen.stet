@@ -26,12 +26,15 @@ pub fn Kitchen.count_of(self, kind: Str) -> Int {
 
 pub fn parse(file: Str) -> Kitchen {
   settings = read_settings(file)
-  opens = parse_time(required(settings, :opens))
+  opens_line = required(settings, :opens)
+  opens = parse_time(opens_line)
   van_line = required(settings, :van)
   van = parse_time(van_line)
   if van <= opens {
     fail van_line.mistake("the van has to leave after the kitchen opens (is \"pm\" missing?)")
   }
+
+  if minutes.ambiguity(opens_line.text, van) is some(message) { fail opens_line.mistake(message) }
 
   tools = if settings.get(:tools) is some(line) { parse_tools(line) } else { [] }
   var cooks = parse_cooks(required(settings, :cooks))

@@ -60,3 +60,13 @@ test "a missing setting is named" {
     message: "there's no \"van:\" line",
   }
 }
+
+test "only an hour from 1 to 9 needs a zero or a pm, and the van's never does" {
+  expect parse("opens: {each("0:59", "10:00", "9:59am")}\nvan: 23:59\ncooks: Ana") succeeds
+  expect parse("opens: {each("1:00", "1 :00", "9:59")}\nvan: 21:59\ncooks: Ana") fails Mistake {
+    line: some(1),
+    ..,
+  }
+
+  expect parse("opens: 1:00\nvan: 2:30\ncooks: Ana").van == 150
+}

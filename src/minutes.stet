@@ -83,6 +83,16 @@ pub fn parse_time(text: Str) -> Time? {
   }
 }
 
+// Says what's wrong with a time such as "1:00", if the same time in the afternoon isn't after the
+// van. A leading zero, "am" or "pm" settles it.
+pub fn ambiguity(text: Str, van: Time) -> Text? {
+  time = try parse_time(text)
+  is_settled = text.starts_with("0") or text.lower_ascii().ends_with("m")
+  if is_settled or time >= 10 * 60 or time + 12 * 60 > van { return none }
+  morning = time_text(time)
+  "\"{text}\" could be morning or afternoon, so write \"{morning}\" or \"{morning.trim_prefix("0")} pm\""
+}
+
 // Whether a person would read these bytes as this time, on the 24-hour clock.
 pub spec fn reads_as(text: [u8], time: Int) -> Bool {
   text is [a, b, ':', c, d]

@@ -7,7 +7,7 @@ import time
 
 
 def clock(minute):
-    return f"{minute // 60}:{minute % 60:02}"
+    return f"{minute // 60:02}:{minute % 60:02}"
 
 
 def plan(label, cooks, tools, recipes, exit_code, shifts=()):
