@@ -1539,3 +1539,23 @@ test "an afternoon shift with no pm is a mistake, and doesn't start in the night
   expected = "onekitchen: kitchen:4: \"1:00\" could be morning or afternoon, so write \"01:00\" or \"1:00 pm\"\n"
   expect_in_kitchen(room, [salad], CommandResult { exit_code: 2, stderr: expected })
 }
+
+test "a comment or a shift on the cooks line is a mistake, and gets no work" with scenarios {
+  (cooks, name) = each(
+    ("Ana  # Ben is sick, sorry", "Ana # Ben is sick"),
+    ("Ana, Ben from 10:00", "Ben from 10:00"),
+    ("Ana, Ben from 10am", "Ben from 10am"),
+  )
+  expected =
+    "onekitchen: kitchen:3: \"{name}\" isn't a name: comments take their own line, and hours"
+      + " go on the \"shifts:\" line\n"
+  room = "opens: 8:30\nvan: 11:30\ncooks: {cooks}\n"
+  expect_in_kitchen(room, [salad], CommandResult { exit_code: 2, stderr: expected })
+}
+
+test "a shift that's written backward isn't taken for a cook's name" with scenarios {
+  room = "opens: 8:30\nvan: 11:30\ncooks: Ana, Cy\nshifts: Cy until 11:00 from 10:00\n"
+  expected = "onekitchen: kitchen:4: \"Cy until 11:00 from 10:00\" isn't a shift such as Ben from"
+    + " 10:00, or Cy from 9:00 until 10:30\n"
+  expect_in_kitchen(room, [salad], CommandResult { exit_code: 2, stderr: expected })
+}
