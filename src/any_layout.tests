@@ -160,3 +160,60 @@ test "any opening or shift time is read as the one time it can mean by the van, 
     }
   }
 }
+
+// Some have the words of a shift in them, or a number.
+const names: List<Text> = [
+  "Ana", "Ana from Leeds", "Émile Li", "Jo until", "Cook 10", "Bo from 7", "Pam",
+]
+
+// Words that say when a cook is there.
+fn draw_hours(edit rng: random.Rng) -> Text {
+  ends = List.filled_by(1 + rng.below(2), _ => {
+    time = if rng.chance(0.3) {
+      "{1 + rng.below(12)}{pick(edit rng, ["am", " PM"])}"
+    } else {
+      pick(edit rng, spellings(rng.below(1440))).text
+    }
+
+    " {pick(edit rng, ["from", "until", "FROM", "Until"])} {time}"
+  })
+
+  ends.join("")
+}
+
+// Something that people write after a name, and that isn't part of it.
+fn draw_aside(edit rng: random.Rng) -> Text {
+  if rng.chance(0.6) { return draw_hours(edit rng) }
+  pick(edit rng, [
+    "  # Cy is sick, sorry",
+    "#late",
+    ", # Cy, Di",
+    " 9:00-10:00",
+    " (leaves at 10:30)",
+    " shifts: Ana",
+  ])
+}
+
+fn cooks_read(line: Str, shifts: Str = "") -> List<Text> {
+  kitchen.parse("opens: 8:00\nvan: 11:30\ncooks: {line}\n{shifts}").cooks.map(cook => cook.name)
+}
+
+test "any names are read as they are, and no comment or hours are read as one" (seed: Int) {
+  var rng = random.new(seed), written = copy names
+  rng.shuffle(edit written)
+  written.truncate(1 + rng.below(4))
+  expect cooks_read(written.join(", ")) == written
+
+  written[rng.below(written.size)].add(draw_aside(edit rng))
+  expect cooks_read(written.join(", ")) fails Mistake { line: some(3), message }
+    and message.ends_with("comments take their own line, and hours go on the \"shifts:\" line")
+}
+
+test "no part of a shift is said not to be a cook" (seed: Int) {
+  var rng = random.new(seed)
+  entry = "{pick(edit rng, names)}{draw_hours(edit rng)}{draw_hours(edit rng)}"
+  _ = cooks_read(names.join(", "), "shifts: {entry}") catch mistake {
+    expect not mistake.message.contains("isn't one of the cooks")
+    return
+  }
+}
