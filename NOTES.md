@@ -1,7 +1,8 @@
 # Notes
 
 ## Open questions about the spec
-None.
+- Should a "#" on the `tools:` line be refused, as it is in a cook's name? For now it's part of a
+  tool's name, as in "#10 can", so a tool that's listed after a comma in a comment there is counted.
 
 ## Rules that must always hold
 1. No cook does two active tasks at once.
@@ -50,6 +51,8 @@ None.
 - Shifts are cut to the kitchen's hours, and a cook's are joined where they touch or overlap. These
   are refused: an unreadable or empty entry, "until" before "from", a name that isn't a cook's, a
   shift with no minute in those hours, and a minute of them in which nobody is there.
+- An entry "isn't a shift" if what comes before its times couldn't be a cook's name, as in "Cy until
+  11:00 from 10:00".
 - A cook's heading stays on one line, however many shifts it has.
 - A kept tool is kept from the dish's own steps too. If there's no other, a "Meanwhile" step that
   names it goes before the step that keeps it, or after the step that it's kept for. If it can't, the

@@ -99,12 +99,22 @@ fn parse_entry(entry: Str) -> Entry? {
   var words = entry.words().map(word => copy word)
   until = cut_last_time(edit words, "until")
   from = cut_last_time(edit words, "from")
-  if words.is_empty() or (from is none and until is none) { return none }
+  name = words.join(" ")
+  if words.is_empty() or (from is none and until is none) or has_aside(name) { return none }
   Entry {
-    name: words.join(" "),
+    name,
     shift: Shift { from: from?.time else 0, until: until?.time else whole_day },
     times: [from, until].filter_map(end => end?.text),
   }
+}
+
+// Whether what stands for a cook's name has a comment or hours in it.
+pub fn has_aside(name: Str) -> Bool {
+  var words = name.words().map(word => copy word)
+  name.has('#')
+    or name.has(':')
+    or cut_last_time(edit words, "until") is not none
+    or cut_last_time(edit words, "from") is not none
 }
 
 // If the words end with `label` and a time, removes both.

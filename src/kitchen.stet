@@ -1,6 +1,6 @@
 // The kitchen file: who is cooking, with what, and between which times.
 import unicode
-import ./cooks { Cook, read_shifts }
+import ./cooks { Cook, has_aside, read_shifts }
 import ./equipment { Tools }
 import ./minutes { Minutes, Time }
 import ./source { Line, Mistake }
@@ -98,6 +98,12 @@ fn parse_cooks(line: Line) -> List<Cook> {
     name = part.trim()
     if name.is_empty() {
       fail line.mistake("expected names with commas between, such as Ana, Ben")
+    }
+
+    if has_aside(name) {
+      fail line.mistake(
+        "\"{name}\" isn't a name: comments take their own line, and hours go on the \"shifts:\" line"
+      )
     }
 
     key = unicode.name_key(name)
