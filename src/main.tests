@@ -1559,3 +1559,34 @@ test "a shift that's written backward isn't taken for a cook's name" with scenar
     + " 10:00, or Cy from 9:00 until 10:30\n"
   expect_in_kitchen(room, [salad], CommandResult { exit_code: 2, stderr: expected })
 }
+
+test "the holding time that started the trouble is blamed, and not a later one" with scenarios {
+  room = """
+    opens: 8:30
+    van: 11:30
+    cooks: Ana
+    """
+  fool = """
+    # Fool
+    1. Puree the [makes: fruit] ([work: 6 min]). Use it within [keeps: 5 min].
+    2. Meanwhile, whip the [makes: cream] ([work: 6 min]). Use it within [keeps: 5 min].
+    3. Fold the [uses: fruit] and [uses: cream] into a [makes: fool] ([work: 2 min]). It keeps [keeps: 30 min].
+    4. Spoon the [uses: fool] into cups ([work: 5 min]).
+    """
+  expected = """
+    NO PLAN for the van at 11:30: no dish could be fitted.
+
+    LEFT OUT
+      Fool
+        There's no time for step 1 after the kitchen opens at 08:30.
+        After step 1 it would wait 6 min for step 3, and it keeps only 5 min, so
+        step 3 had to move earlier.
+        Step 1 can't be done at 11:17-11:23, because no cook is free (busy with its
+        other steps).
+        That's with its steps placed by the priority rule, which doesn't try every
+        way.
+        It would fit with 1 more cook.
+
+    """
+  expect_in_kitchen(room, [fool], CommandResult { exit_code: 1, stdout: expected })
+}
