@@ -3,7 +3,7 @@ import random
 import ./menus {
   Draft, Menu, Room, Shift, Tool, clock, crowd, draw_dish, draw_menu, draw_menu_with_kept_tools,
   draw_menu_with_shifts, follows, kept_after, least_minutes, next_ordinary, length, runs, takings,
-  with_turns,
+  with_chains, with_turns,
 }
 import ./pages { Placed, minute_of, minutes_of, number, read_page }
 import ./plain_rule { Contest, Day, day_before, is_simple }
@@ -223,6 +223,7 @@ fn expect_true_reason(reason: Str, dish: [Draft], room: Room, day: Day) {
   if is_simple(dish) {
     expect outcome.troubles.last() == sentences[0]
     expect sentences.all(sentence => outcome.troubles.has(sentence))
+    if outcome.is_knock_on { expect sentences.size == 2 }
   }
 }
 
@@ -334,6 +335,12 @@ test "so has any that's left out where cooks come and go" (seed: Int) {
 
 test "so has any that's left out where dials are turned" (seed: Int) {
   _ = check_left_out(with_turns(draw_menu(seed, 8), seed))
+}
+
+test "so has any that's left out where one holding time leads to another" (seed: Int) {
+  _ = check_left_out(
+    with_chains(each(draw_menu(seed, crowd), draw_menu_with_kept_tools(seed, 6)), seed)
+  )
 }
 
 test "the generated menus reach every kind of explanation" {

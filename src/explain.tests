@@ -1,3 +1,4 @@
+import random
 import ./plan { Plan }
 import ./samples { kitchen_with_shifts, recipes_of, small_kitchen }
 import ./schedule
@@ -167,4 +168,32 @@ test "the cooks who are away for some of the work are named, and an empty part i
   made = schedule.make(kitchen, recipes_of([other, "[work: 20 min] [keeps: 5 min]"]))
   expect made.left_out[1][1]
     == "Step 1 can't be done at 01:40-02:00, because no cook is free ({parts})."
+}
+
+test "later holding times that a dish could meet never change what's said of it" (seed: Int) {
+  var rng = random.new(seed)
+
+  // One cook can't finish both of the first two steps in time, wherever they're tried.
+  work = 2 + rng.below(6)
+  job = "[work: {work} min] [keeps: {rng.below(work)} min]"
+  var steps = [
+    "{job} [makes: a]",
+    "Meanwhile {job} [makes: b]",
+    "[uses: a] [uses: b] [work: 1 min]",
+  ].map(step => copy step)
+  var limited = copy steps
+  for link in 0..1 + rng.below(4) {
+    between = if rng.chance(0.3) { 1 + rng.below(5) } else { 0 }
+    steps[steps.size - 1].add(" [makes: part {link}]")
+    limited[steps.size - 1].add(" [makes: part {link}] [keeps: {between + rng.below(20)} min]")
+
+    var more = List<Text>()
+    if between > 0 { more.push("[work: {between} min]") }
+    more.push("[uses: part {link}] [work: {1 + rng.below(5)} min]")
+    steps.extend(more)
+    limited.extend(more)
+  }
+
+  expect why("Ana", [steps.join(" / ")]).contains("so step 3 had to move earlier")
+  expect why("Ana", [limited.join(" / ")]) == why("Ana", [steps.join(" / ")])
 }

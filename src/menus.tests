@@ -228,6 +228,25 @@ pub fn with_turns(take menu: Menu, seed: Int) -> Menu {
   menu
 }
 
+// Each step follows the one before, and has little time to spare before a later step uses its
+// result, or the van leaves. So moving one step for a holding time often exceeds another.
+pub fn with_chains(take menu: Menu, seed: Int) -> Menu {
+  var rng = random.new(seed ^ 0x3333)
+  for edit dish in menu.dishes {
+    for edit step in dish { step = Draft { ..step, opening: :next, results: 1, uses: [] } }
+    for index in reverse 0..dish.size {
+      user = min(index + if rng.chance(0.7) { 1 } else { 2 }, dish.size)
+      if user < dish.size { dish[user].uses.push(Use { step: index, part: 0, place: 0 }) }
+      spare = rng.below(if user < dish.size { 6 } else { 60 })
+      minutes = dish[index + 1..user].sum(step => step.minutes()) + spare
+      dish[index].keeps = Keeps { minutes, words: "{minutes} min" }
+      if user == dish.size and rng.chance(0.5) { dish[index].keeps = none }
+    }
+  }
+
+  menu
+}
+
 // The shift has this minute in it.
 fn draw_shift(edit rng: random.Rng, cook: Int, minute: Int) -> Shift {
   from = max(minute - if rng.chance(0.5) { 0 } else { rng.below(25) }, 0)

@@ -1,7 +1,7 @@
 // A slow, plain model of the priority rule, on a generated menu's values.
 import ./menus {
-  Draft, Menu, Room, Tool, clock, follows, kept_after, least_minutes, length, next_ordinary, runs,
-  takings,
+  Draft, Menu, Room, Taken, Tool, clock, follows, kept_after, least_minutes, length, next_ordinary,
+  runs, takings,
 }
 import ./pages { Placed }
 
@@ -189,13 +189,37 @@ pub fn is_kept_past(dish: [Draft], index: Int, tool: Tool) -> Bool {
 }
 
 // `starts` is none if the dish doesn't fit, and then the last of `troubles` says why. The others
-// are the results that made a step move earlier. They're in the page's words.
-pub data Outcome { starts: List<Int>?, troubles: List<Text> }
+// are the results that made a step move earlier, but for those that spoiled only because their own
+// step had moved for another. They're in the page's words. `is_knock_on` says if the last is one of
+// those.
+pub data Outcome { starts: List<Int>?, troubles: List<Text>, is_knock_on: Bool = false }
+
+// Whether a simple dish's step would keep until it's taken, if neither it nor the steps between had
+// moved for a holding time. `for_tools` has the starts that steps were moved to for a kept tool.
+fn Day.keeps_unmoved(
+  self,
+  dish: [Draft],
+  index: Int,
+  taken: Taken,
+  take starts: List<Int>,
+  for_tools: Map<Int, Int>,
+) -> Bool {
+  for step in reverse index..(taken.user else dish.size) {
+    latest = (starts.get(step + 1) else @room.van) - dish[step].minutes()
+    var start = min(latest, for_tools.get(step) else latest)
+    while start > starts[step] and not @has_room(dish[step], start) { start -= 1 }
+    starts[step] = start
+    if not @can_keep_tools(dish, step, starts) { return false }
+  }
+
+  waits = taken.minute - starts[index] - dish[index].minutes()
+  dish[index].keeps?.minutes is some(keeps) and waits <= keeps
+}
 
 // Puts each step as late as it can go in the day, as if the dish's other steps held nothing.
 pub fn Day.place(self, dish: [Draft]) -> Outcome {
   var starts = dish.map(step => @room.van - step.minutes()), troubles = List<Text>()
-  var index = dish.size - 1
+  var index = dish.size - 1, for_tools = Map<Int, Int>()
   while index >= 0 {
     step = dish[index]
     for later in index + 1..dish.size {
@@ -226,13 +250,19 @@ pub fn Day.place(self, dish: [Draft]) -> Outcome {
 
       next = next_ordinary(dish, index) else panic("tools are kept for a step")
       while not @can_keep_tools(dish, index, starts) { starts[next] -= 1 }
+      for_tools[next] = starts[next]
       index = next
       continue
     }
 
     trouble = "After step {index + 1} it would wait {length(waits)} for {last.name()}, and it keeps only {length(keeps)}"
-    user = last.user else return Outcome { starts: none, troubles: troubles + [trouble] }
-    troubles.push("{trouble}, so {last.name()} had to move earlier")
+    is_knock_on = is_simple(dish) and @keeps_unmoved(dish, index, last, starts, for_tools)
+    user = last.user
+      else return Outcome { starts: none, troubles: troubles + [trouble], is_knock_on }
+    if not is_knock_on {
+      troubles.push("{trouble}, so {last.name()} had to move earlier")
+    }
+
     starts[user] -= waits - keeps
     index = user
   }
