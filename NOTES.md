@@ -104,6 +104,10 @@
   planned before it. "Its other steps" are named when those dishes alone wouldn't stop the step. If
   it would have fitted but for its own steps, the explanation says that not every way was tried,
   and the wait that it quotes is only that of the way that was.
+- Where a holding time is exceeded only because its step, or one during its wait, moved earlier for
+  another, "had to move earlier" gives the first in that chain, with its obstacle. If the last in the
+  chain runs until the van, it's still named first. A step that moved for several reasons is
+  explained by the first, so curing that one may only show the next.
 - "No cook is free" names the dishes with work at the same time as the step's, and then the cooks who
   aren't there for all of its work. A part with no names is dropped.
 - For a left-out dish, it tries a longer shift, one more cook, oven or tool, or opening up to 8 hours

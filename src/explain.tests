@@ -197,3 +197,35 @@ test "later holding times that a dish could meet never change what's said of it"
   expect why("Ana", [steps.join(" / ")]).contains("so step 3 had to move earlier")
   expect why("Ana", [limited.join(" / ")]) == why("Ana", [steps.join(" / ")])
 }
+
+const fool = "[work: 6 min] [makes: fruit] [keeps: 5 min] / Meanwhile [work: 6 min] [makes: cream] [keeps: 5 min]"
+  + " / [uses: fruit] [uses: cream] [work: 2 min]"
+
+const fruit_is_blamed = "After step 1 it would wait 6 min for step 3, and it keeps only 5 min, so step 3 had to move earlier."
+
+test "a short move is still the cause if it runs a step into another dish" {
+  stock = "[work: 40 min] [wait: 30 min] [keeps: 0 min]"
+  (ending, trouble) = each(
+    (
+      "[makes: fool] [keeps: 30 min] / [uses: fool] [work: 5 min]",
+      "There's no time for step 1 after the kitchen opens at 00:00.",
+    ),
+    (
+      "[keeps: 30 min]",
+      "After step 3 it would wait 1 h 10 min for the van, and it keeps only 30 min.",
+    ),
+  )
+  expect why("Ana", [stock, "{fool} {ending}"])
+    .starts_with("{trouble} {fruit_is_blamed} Step 1 can't")
+}
+
+test "a holding time that's exceeded anyway is blamed, though a step in its wait moved for another" {
+  stock = "[tool: 2 burners] [wait: 53 min] [wait: 4 min] [keeps: 0 min]"
+  dish = "[work: 58 min] / [tool: burner] [work: 5 min] [makes: sauce] [keeps: 30 min]"
+    + " / [work: 1 min] [makes: egg] [keeps: 0 min] / [uses: egg] [work: 3 min]"
+    + " / [uses: sauce] [work: 1 min]"
+  expect why("Ana", [stock, dish])
+    == "There's no time for step 1 after the kitchen opens at 00:00."
+      + " After step 2 it would wait 58 min for step 5, and it keeps only 30 min, so step 5 had to move earlier."
+      + " Step 2 can't be done at 01:45-01:50, because it can't get the burner (in use for Dish 1)."
+}

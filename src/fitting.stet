@@ -62,6 +62,7 @@ fn fit_in_order(
     promoted: Set(),
     tasks: List.filled(recipe.steps.size, none),
     latest_ends: List.filled(recipe.steps.size, Int(board.kitchen.van)),
+    hurried: Map(),
     brought_forward: Map(),
     worst: List.filled(recipe.steps.size, none),
   }
@@ -76,11 +77,12 @@ fn fit_in_order(
         Shortage(shortage) => attempt.make_way(shortage)
         Misfit(reason) => {
           if reason is not :overstay(overstay, worst) or overstay.user is not some(user) {
+            traced = attempt.traced(edit board, reason)
             attempt.undo(edit board)
-            fail reason
+            fail traced
           }
 
-          attempt.bring_forward(user, overstay, worst?.clash)
+          attempt.bring_forward(edit board, user, overstay, worst?.clash)
         }
       }
 
@@ -135,6 +137,10 @@ fn head_start(recipe: Recipe, flow: Flow, index: Size) -> Int? {
 // The tools of step `keeper` can't be kept, because others have them at this minute.
 data Shortage { keeper: Size, kept: Kept, minute: Int }
 
+// A step has to end by `latest_end`, so that what it uses will keep. `overstay` is the first in the
+// chain of holding times that first moved it, and `cause` is what made that result too early.
+data Hurry { latest_end: Int, overstay: Overstay, cause: Clash? }
+
 type Attempt {
   dish: Size,
   recipe: read Recipe,
@@ -143,7 +149,8 @@ type Attempt {
   order: List<Size>,
   promoted: Set<Size>,
   tasks: List<Task?>,
-  latest_ends: List<Int>,
+  latest_ends: List<Int>,  // By the van, and by the tools that are kept for each step.
+  hurried: Map<Size, Hurry>,
 
   // These are only for explaining a failure. The first has why each step was first brought forward.
   // The second has the longest holdup of each step, or of those that set its deadline.
@@ -159,10 +166,12 @@ fn Attempt.task(self, index: Size) -> read Task {
   @tasks[index] else panic("a step is placed after those that follow it")
 }
 
-fn Attempt.place(edit self, edit board: Board, index: Size) fails Misfit | Shortage {
+fn Attempt.place(edit self, edit board: Board, index: Size, may_spoil: Bool = false)
+    fails Misfit | Shortage {
   next = @flow.steps[index].next.min_by(later => @task(later).start)
   needed_by: Int = next.map(later => @task(later).start) else board.kitchen.van
-  deadline = min(needed_by, @latest_ends[index])
+  var deadline = min(needed_by, @latest_ends[index])
+  if @hurried.get(index) is some(hurry) { deadline = min(deadline, hurry.latest_end) }
   usual_cook = next.map(later => @task(later).first_cook())
   found = board.latest_task(@dish, @recipe.steps[index], deadline, usual_cook)
 
@@ -174,7 +183,7 @@ fn Attempt.place(edit self, edit board: Board, index: Size) fails Misfit | Short
   worst = copy holdups.filter_map(holdup => holdup).max_by(holdup => holdup.minutes)
 
   task = found else fail Misfit.no_room(index, worst)
-  if @overstay(index, task, board.kitchen.van) is some(overstay) {
+  if not may_spoil and @overstay(index, task, board.kitchen.van) is some(overstay) {
     fail Misfit.overstay(overstay, worst)
   }
 
@@ -213,9 +222,62 @@ fn Attempt.overstay(self, index: Size, task: Task, van: Int) -> Overstay? {
 }
 
 // A result can't be made any later, so the step that uses it has to come sooner.
-fn Attempt.bring_forward(edit self, user: Size, overstay: Overstay, cause: Clash?) {
-  @latest_ends[user] = @task(user).end() - (overstay.waits - overstay.keeps)
-  if not @brought_forward.has(user) { @brought_forward[user] = (overstay, cause) }
+fn Attempt.bring_forward(
+  edit self,
+  edit board: Board,
+  user: Size,
+  overstay: Overstay,
+  cause: Clash?,
+) {
+  latest_end = @task(user).end() - (overstay.waits - overstay.keeps)
+  first = copy @hurried.get(user)
+    else @hurry_behind(edit board, overstay)
+    else Hurry { latest_end, overstay, cause }
+  @hurried[user] = Hurry { ..first, latest_end }
+  if not @brought_forward.has(user) { @brought_forward[user] = (first.overstay, first.cause) }
+}
+
+// If food would spoil before the van only because of another holding time, that one has to be
+// named, even where something else then cost more minutes.
+fn Attempt.traced(edit self, edit board: Board, reason: Misfit) -> Misfit {
+  :overstay(overstay, worst) = reason else return reason
+  if worst?.spoiling is not none { return reason }
+  first = @hurry_behind(edit board, overstay) else return reason
+  minutes = overstay.waits - overstay.keeps
+  :overstay(overstay, Holdup { minutes, clash: first.cause, spoiling: first.overstay })
+}
+
+// If the food waits too long only because its step, or one during its wait, moved earlier for
+// another holding time, returns that move. It finds out by placing the steps again without each
+// such move in turn, so it ends the round.
+fn Attempt.hurry_behind(edit self, edit board: Board, overstay: Overstay) -> Hurry? {
+  until: Int = overstay.user.map(user => @task(user).start) else board.kitchen.van
+  moved = @hurried.keys().filter(index => {
+    index == overstay.step or (@tasks[index] is some(task) and task.start < until)
+  })
+
+  if moved.is_empty() { return none }
+  @undo(edit board)
+  var trial = copy self
+  for index in moved {
+    hurry = trial.hurried.swap_remove(index)
+    if trial.would_keep(edit board, overstay.step) { return hurry }
+  }
+
+  none
+}
+
+// Whether this step's food keeps, whatever becomes of the others'. It leaves the board as it was.
+fn Attempt.would_keep(edit self, edit board: Board, step: Size) -> Bool {
+  var keeps = false
+  for index in copy @order {
+    @place(edit board, index, may_spoil: index != step) catch _ { break }
+    keeps = index == step
+    if keeps { break }
+  }
+
+  @undo(edit board)
+  keeps
 }
 
 // The step that keeps the tools can't end any later, so the one that they're kept for has to come

@@ -233,7 +233,10 @@ pub fn with_turns(take menu: Menu, seed: Int) -> Menu {
 pub fn with_chains(take menu: Menu, seed: Int) -> Menu {
   var rng = random.new(seed ^ 0x3333)
   for edit dish in menu.dishes {
-    for edit step in dish { step = Draft { ..step, opening: :next, results: 1, uses: [] } }
+    for edit step in dish {
+      step = Draft { ..step, opening: :next, results: 1, uses: [] }
+    }
+
     for index in reverse 0..dish.size {
       user = min(index + if rng.chance(0.7) { 1 } else { 2 }, dish.size)
       if user < dish.size { dish[user].uses.push(Use { step: index, part: 0, place: 0 }) }

@@ -68,6 +68,12 @@ both = [
 out = plan("hopeless holding times", 1, "1 oven", [both + ["[work: 1 min]"] * 50] * 20, 1)
 assert out.startswith("NO PLAN") and out.count("There's no time for step") == 20
 
+# Each later holding time is exceeded in its turn, and has to be traced back to the first two.
+links = [f"[uses: p{n}] [work: 1 min] [makes: p{n + 1}] [keeps: 1 min]" for n in range(50)]
+chain = both[:2] + [both[2] + " [makes: p0] [keeps: 1 min]"] + links + ["[uses: p50] [work: 1 min]"]
+out = plan("a chain of 50 holding times", 1, "1 oven", [chain], 1)
+assert "After step 1 it would wait 1 min for step 3" in out
+
 # The first dish has the pot now and then all day, so the stew has to move ahead of it again and
 # again, a step at a time, until it finds the one stretch that's long enough.
 now_and_then = ["[work: 1 min] [tool: pot] [keeps: 1 day]", "[wait: 198 min]"] * 6
