@@ -1590,3 +1590,72 @@ test "the holding time that started the trouble is blamed, and not a later one" 
     """
   expect_in_kitchen(room, [fool], CommandResult { exit_code: 1, stdout: expected })
 }
+
+test "a cook with two shifts is offered the whole shift that they'd have, and only once"
+    with scenarios {
+  room = """
+    opens: 8:30
+    van: 11:30
+    cooks: Ana, Cy
+    shifts: Cy until 9:30, Cy from 10:40
+    """
+  long_pie = """
+    # Pie
+    1. Make it ([work: 180 min]).
+    """
+  long_rolls = """
+    # Rolls
+    1. Shape them ([work: 160 min]).
+    """
+  buns = """
+    # Buns
+    1. Ice them ([work: 70 min]).
+    """
+  expected = """
+    INCOMPLETE plan for the van at 11:30: 1 of 3 dishes.
+
+    LEFT OUT
+      Rolls
+        There's no time for step 1 after the kitchen opens at 08:30.
+        Step 1 can't be done at 08:50-11:30, because no cook is free (busy with Pie;
+        away: Cy).
+        It would fit with Cy here from 08:30 until 11:30, or with 1 more cook, or
+        with the kitchen open from 06:30.
+      Buns
+        There's no time for step 1 after the kitchen opens at 08:30.
+        Step 1 can't be done at 10:20-11:30, because no cook is free (busy with Pie;
+        away: Cy).
+        It would fit with Cy here from 08:30 until 09:45, or with Cy here from 10:10
+        until 11:30, or with the kitchen open from 08:15.
+
+    DISHES
+      08:30-11:30  Pie
+                     It waits 0 min for the van, with no holding time stated.
+
+    FOR Ana: 3 h hands-on
+      08:30-11:30  Pie, step 1
+                     Make it (180 min).
+
+    FOR Cy (08:30-09:30, 10:40-11:30): nothing to do
+
+    """
+  expect_in_kitchen(room, [long_pie, long_rolls, buns], CommandResult {
+    exit_code: 1,
+    stdout: expected,
+  })
+}
+
+test "an offer that swallows a cook's break says so, and fits the dish" with scenarios {
+  room = "opens: 8:30\nvan: 11:30\ncooks: Ana, Cy\nshifts: Cy until 9:30, Cy from 10:15 until 11:00"
+  files: List<(Text, Text)> = [
+    ("kitchen", room),
+    ("longer", "{room}, Cy from 08:30 until 11:30"),
+    ("pie", "Pie\n[work: 3 hours]"),
+    ("rolls", "Rolls\n[work: 160 min]"),
+  ]
+  scenarios.run(main, autostart: false, files: files.map(x => (x.0[..], x.1.bytes)), () => {
+    expect run_command("kitchen pie rolls").stdout
+      .contains("It would fit with Cy here from 08:30 until 11:30, or with 1 more cook")
+    expect run_command("longer pie rolls").exit_code == 0
+  })
+}
