@@ -287,9 +287,17 @@ fn working_shifts(menu: Menu, missing: [Int]) -> Map<Int, List<Text>> {
 
           if time == from or time == until { continue }
           longer = Shift { cook, from: min(from, time), until: max(until, time) }
-          change = "Cook {cook} here {if is_start { "from" } else { "until" }} {clock(time)}"
-          for dish in regained(menu, missing, Room { ..room, shifts: room.shifts + [longer] }) {
-            if offered.add(dish) { found[dish].push(change) }
+          changed = Room { ..room, shifts: room.shifts + [longer] }
+          (start, end) =
+            changed.shifts_of(cook).last_where(shift => shift.0 <= from) else panic("it's there")
+          change = if room.shifts_of(cook).size > 1 {
+            "Cook {cook} here from {clock(start)} until {clock(end)}"
+          } else {
+            "Cook {cook} here {if is_start { "from" } else { "until" }} {clock(time)}"
+          }
+
+          for dish in regained(menu, missing, changed) {
+            if offered.add(dish) { found[dish].push_unique(change) }
           }
         }
       }
@@ -305,6 +313,22 @@ fn offered_changes(offer: Str?) -> List<Text> {
   changes.split_text(", or with ").map(change => copy change)
 }
 
+// Takes up an offer such as "Cook 1 here from 10:00" from its words alone. One that gives only one
+// end of a shift can be followed only if the cook has just one.
+fn expect_offer_fits(offer: Str, dish: Int, missing: [Int], menu: Menu) {
+  (name, some(hours)) = offer.cut_text(" here ") else return
+  cook = number(name.trim_prefix("Cook "))
+  from = hours.cut_text("from ").1.map(rest => minute_of(rest[..5]))
+  until = hours.cut_text("until ").1.map(rest => minute_of(rest))
+  had = menu.room.shifts_of(cook)
+  expect had.size == 1 or (from is not none and until is not none)
+
+  (start, end) = (from else had[0].0, until else had[0].1)
+  room = Room { ..menu.room, shifts: menu.room.shifts + [Shift { cook, from: start, until: end }] }
+  expect not menu.room.stays(cook, start, end) and room.shifts_of(cook).has((start, end))
+  expect regained(menu, missing, room).has(dish)
+}
+
 // Returns the explanations.
 fn check_left_out(menu: Menu) -> List<Text> {
   page = read_page(menu.printed())
@@ -314,6 +338,8 @@ fn check_left_out(menu: Menu) -> List<Text> {
     (reason, offer) = page.left_out[index].explanation.cut_text(" It would fit with ")
     expect_true_reason(reason, menu.dishes[dish], menu.room, day_before(menu, page.placed(), dish))
     offered = offered_changes(offer)
+    for change in offered { expect_offer_fits(change, dish, missing, menu) }
+    expect Set.of(offered).size == offered.size
     expect offered.first_items(shifts[dish].size) == shifts[dish]
     expect Set.of(offered[shifts[dish].size..]) == changes[dish]
   }
