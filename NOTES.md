@@ -31,6 +31,7 @@
     heat marks.
 15. If cooks switch an oven off whenever a dish comes out, unless they're told not to, every dish
     still gets its full preheat and bake.
+16. Taking up an offered shift, as it's printed, fits the dish.
 
 ## Other rules that a user would notice
 - A result that's marked just after some work goes in as that work ends, with no minute of its own.
@@ -114,5 +115,6 @@
   earlier. It offers a change only if planning again with it fits that dish and loses no other.
 - Each end of each joined shift is tried 15, 30, 60 and 120 minutes further out, within the kitchen's
   hours, and the least that works is offered. These go first: by cook, by shift, and "from" first.
+  A dish gets each offer once, in its first place.
 - "1 more cook" is there throughout. An earlier opening leaves the shifts line as written, and isn't
   offered if the kitchen would then be empty.

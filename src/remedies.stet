@@ -37,12 +37,12 @@ pub fn find(plan: Plan) -> Map<Size, List<Text>> {
   found
 }
 
-// Each dish gets only the first of these changes that works for it.
+// Each dish gets only the first of these changes that works for it, and not if it has it already.
 fn offer_least(edit found: Map<Size, List<Text>>, plan: Plan, missing: [Size], changes: [Change]) {
   var waiting = copy missing
   for (change, kitchen) in changes {
     for dish in regained(plan, kitchen, waiting) {
-      found.get_or_insert(dish, []).push(change)
+      found.get_or_insert(dish, []).push_unique(change)
       waiting.retain(other => other != dish)
     }
 
@@ -58,26 +58,27 @@ fn moved(time: Time, limit: Time, by: [Int]) -> List<Time> {
 }
 
 fn earlier_starts(now: Kitchen, cook: Size, shift: Shift) -> List<Change> {
-  moved(shift.from, now.opens, longer_shifts).map(
-    from => (
-      "{now.cooks[cook].name} here from {time_text(from)}",
-      with_shift(now, cook, Shift { ..shift, from }),
-    )
-  )
+  moved(shift.from, now.opens, longer_shifts)
+    .map(from => with_shift(now, cook, Shift { ..shift, from }, "from {time_text(from)}"))
 }
 
 fn later_ends(now: Kitchen, cook: Size, shift: Shift) -> List<Change> {
-  moved(shift.until, now.van, longer_shifts).map(
-    until => (
-      "{now.cooks[cook].name} here until {time_text(until)}",
-      with_shift(now, cook, Shift { ..shift, until }),
-    )
-  )
+  moved(shift.until, now.van, longer_shifts)
+    .map(until => with_shift(now, cook, Shift { ..shift, until }, "until {time_text(until)}"))
 }
 
-fn with_shift(take kitchen: Kitchen, cook: Size, shift: Shift) -> Kitchen {
-  kitchen.cooks[cook].add_shift(shift)
-  kitchen
+// The words for the new end are enough only if the cook has one shift. Otherwise they don't say
+// which is meant, or that it takes in another.
+fn with_shift(now: Kitchen, cook: Size, longer: Shift, new_end: Str) -> Change {
+  var kitchen = now
+  kitchen.cooks[cook].add_shift(longer)
+  name = now.cooks[cook].name
+  if now.cooks[cook].shifts.size == 1 { return ("{name} here {new_end}", kitchen) }
+
+  joined = kitchen.cooks[cook].shifts.last_where(shift => shift.from <= longer.from)
+    else panic("a shift that was added is part of one")
+  whole = joined.cut_to(now.opens, now.van)
+  ("{name} here from {time_text(whole.from)} until {time_text(whole.until)}", kitchen)
 }
 
 fn opened_earlier(now: Kitchen) -> List<Change> {

@@ -50,8 +50,8 @@ fn changes_with(shifts: Str, dish: Str) -> List<Text> {
 test "longer shifts come first: by cook, by shift, and from before until" {
   shifts = "Ben from 9:30 until 10:30, Ana from 10:30, Ana until 9:30"
   expect changes_with(shifts, "[work: 75 min]") == [
-    "Ana here until 10:30",
-    "Ana here from 10:15",
+    "Ana here from 09:00 until 11:30",
+    "Ana here from 10:15 until 11:30",
     "Ben here from 09:15",
     "Ben here until 10:45",
     "1 more cook",
@@ -59,19 +59,24 @@ test "longer shifts come first: by cook, by shift, and from before until" {
   ]
 }
 
-test "a longer shift is cut to the kitchen's hours, and joins the next one" {
+test "a longer shift is cut to the kitchen's hours, joins the next one, and is offered once" {
   shifts = "Ana until 10:00, Ana from 10:10, Ben from 9:50 until 10:10"
   expect changes_with(shifts, "[work: 150 min]")
-    == ["Ana here until 10:15", "Ana here from 09:55", "1 more cook", "the kitchen open from 07:00"]
+    == ["Ana here from 09:00 until 11:30", "1 more cook", "the kitchen open from 07:00"]
   expect changes_with("Ana from 9:10, Ben from 9:00 until 11:20", "[work: 150 min]")
     == ["Ana here from 09:00", "Ben here until 11:30", "1 more cook"]
 }
 
 test "a shift is tried up to 2 hours longer" {
   shifts = "Ana from 9:00 until 9:10, Ana from 11:15, Ben from 9:10 until 11:15"
-  expect changes_with(shifts, "[work: 130 min]").has("Ana here until 11:10")
+  expect changes_with(shifts, "[work: 130 min]").has("Ana here from 09:00 until 11:10")
   expect changes_with(shifts, "[work: 131 min]")
-    .all(change => not change.starts_with("Ana here until"))
+    .all(change => not change.starts_with("Ana here from 09:00"))
+}
+
+test "a cook whose entries join into one shift is offered just its new end" {
+  shifts = "Ana until 9:30, Ana from 9:30 until 11:00, Ben from 11:00"
+  expect changes_with(shifts, "[work: 130 min]")[0] == "Ana here until 11:15"
 }
 
 test "an earlier opening leaves the shifts as written, and can't leave the kitchen empty" {
