@@ -74,7 +74,8 @@
   it, with no "Set oven" line so long as the oven has been left on.
 - A dish comes out when its step ends. Its own next bake counts as another dish for leaving the oven
   on, and one that comes out in the same minute doesn't. With no preheat, a dish that goes into an
-  oven just as it's emptied gets a "Set oven" line.
+  oven just as it's emptied gets a "Set oven" line. A setting at the time that a dish comes out is
+  taken to follow the switching off, even if another cook makes it.
 - Two steps that turn the dial the same way in the same minute can share an oven, and each gets its
   line. A heat mark may repeat the oven's temperature, and still gets its line.
 - Explanations give the temperature of a step with a heat mark as "425°F then 350°F".
@@ -106,9 +107,9 @@
   it would have fitted but for its own steps, the explanation says that not every way was tried,
   and the wait that it quotes is only that of the way that was.
 - Where a holding time is exceeded only because its step, or one during its wait, moved earlier for
-  another, "had to move earlier" gives the first in that chain, with its obstacle. If the last in the
-  chain runs until the van, it's still named first. A step that moved for several reasons is
-  explained by the first, so curing that one may only show the next.
+  another, "had to move earlier" gives the first in that chain, with its obstacle. One that runs
+  until the van is still given as what went wrong, in the sentence before. A step that moved for
+  several reasons is explained by the first, so curing that one may only show the next.
 - "No cook is free" names the dishes with work at the same time as the step's, and then the cooks who
   aren't there for all of its work. A part with no names is dropped.
 - For a left-out dish, it tries a longer shift, one more cook, oven or tool, or opening up to 8 hours

@@ -248,8 +248,8 @@ fn Attempt.traced(edit self, edit board: Board, reason: Misfit) -> Misfit {
 }
 
 // If the food waits too long only because its step, or one during its wait, moved earlier for
-// another holding time, returns that move. It finds out by placing the steps again without each
-// such move in turn, so it ends the round.
+// another holding time, returns that move. It takes such moves back one after another, and places
+// the steps again, so it may undo this round.
 fn Attempt.hurry_behind(edit self, edit board: Board, overstay: Overstay) -> Hurry? {
   until: Int = overstay.user.map(user => @task(user).start) else board.kitchen.van
   moved = @hurried.keys().filter(index => {

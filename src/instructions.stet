@@ -47,6 +47,8 @@ pub fn of(plan: Plan) -> List<Instruction> {
   var all = visits(plan)
   all.append(oven_settings(plan, all))
   all.sort_by(instruction => (instruction.start, instruction.end))
+
+  // A bake ends with work, so there's an instruction for the line about leaving its oven on.
   prove every task in plan.tasks {
     if task.step.oven is not none {
       any span in task.step.work { span.end == task.step.minutes }

@@ -37,7 +37,7 @@ pub fn find(plan: Plan) -> Map<Size, List<Text>> {
   found
 }
 
-// Each dish gets only the first of these changes that works for it, and not if it has it already.
+// Each dish gets only the first of these changes that works for it, and no offer twice.
 fn offer_least(edit found: Map<Size, List<Text>>, plan: Plan, missing: [Size], changes: [Change]) {
   var waiting = copy missing
   for (change, kitchen) in changes {

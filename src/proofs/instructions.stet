@@ -64,9 +64,9 @@ spec fn is_out_by(task: Task, tasks: [Task], last_out: Map<Size, Size>) -> Bool 
   }
 }
 
-// A dish needs no setting if the last one before it is still to come out, a preheat
-// before it goes in. It relies on that one's turn of the dial if that's past, and otherwise on
-// whatever that one relied on.
+// A dish needs no setting if the last one before it is still to come out when it has to start
+// heating. It relies on that one's turn of the dial if that's past, and otherwise on whatever that
+// one relied on.
 proof fn heat_carries_over(
   kitchen: Kitchen,
   tasks: [Task],
