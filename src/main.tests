@@ -1659,3 +1659,331 @@ test "an offer that swallows a cook's break says so, and fits the dish" with sce
     expect run_command("longer pie rolls").exit_code == 0
   })
 }
+
+test "an oven with one rack takes one dish, so a second oven is set" with scenarios {
+  room = """
+    opens: 9:00
+    van: 11:30
+    cooks: Ana
+    tools: 2 ovens
+    racks: 1
+    preheat: 10 minutes
+    """
+  bread = """
+    # Bread
+    1. Bake in the [tool: oven at 400F] for [wait: 30 min].
+    """
+  scones = """
+    # Scones
+    1. Bake in the [tool: oven at 400F] for [wait: 20 min].
+    """
+  expected = """
+    Plan for the van at 11:30: 2 dishes.
+
+    DISHES
+      10:58-11:30  Bread
+                     It waits 0 min for the van, with no holding time stated.
+      11:07-11:29  Scones
+                     It waits 1 min for the van, with no holding time stated.
+
+    FOR Ana: 4 min hands-on
+      10:48        Set oven 1 to 400°F
+      10:57        Set oven 2 to 400°F
+      10:58-10:59  Bread, step 1, in oven 1
+                     Bake in the oven at 400F for 30 min.
+                     (Waiting. Come back at 11:29.)
+      11:07-11:08  Scones, step 1, in oven 2
+                     Bake in the oven at 400F for 20 min.
+                     (Waiting. Come back at 11:28.)
+      11:28-11:29  Back to Scones, step 1 (see 11:07)
+                     Finish it, and clear oven 2.
+      11:29-11:30  Back to Bread, step 1 (see 10:58)
+                     Finish it, and clear oven 1.
+
+    """
+  expect_in_kitchen(room, [bread, scones], CommandResult { stdout: expected })
+}
+
+test "dishes share an oven at 200C and 392F, but not at 400F" with scenarios {
+  room = """
+    opens: 9:00
+    van: 11:30
+    cooks: Ana
+    tools: 1 oven
+    racks: 3
+    """
+  gratin = """
+    # Gratin
+    1. Bake in the [tool: oven at 200C] for [wait: 30 min].
+    """
+  leeks = """
+    # Leeks
+    1. Bake in the [tool: oven at 392F] for [wait: 20 min].
+    """
+  own_rolls = """
+    # Rolls
+    1. Bake in the [tool: oven at 400F] for [wait: 10 min].
+    """
+  expected = """
+    Plan for the van at 11:30: 3 dishes.
+
+    DISHES
+      10:58-11:30  Gratin
+                     It waits 0 min for the van, with no holding time stated.
+      11:07-11:29  Leeks
+                     It waits 1 min for the van, with no holding time stated.
+      10:31-10:43  Rolls
+                     It waits 47 min for the van, with no holding time stated.
+
+    FOR Ana: 6 min hands-on
+      10:16        Set oven 1 to 400°F
+      10:31-10:32  Rolls, step 1, in oven 1
+                     Bake in the oven at 400F for 10 min.
+                     (Waiting. Come back at 10:42.)
+      10:42-10:43  Back to Rolls, step 1 (see 10:31)
+                     Finish it, and clear oven 1.
+      10:43        Set oven 1 to 200°C
+      10:58-10:59  Gratin, step 1, in oven 1
+                     Bake in the oven at 200C for 30 min.
+                     (Waiting. Come back at 11:29.)
+      11:07-11:08  Leeks, step 1, in oven 1
+                     Bake in the oven at 392F for 20 min.
+                     (Waiting. Come back at 11:28.)
+      11:28-11:29  Back to Leeks, step 1 (see 11:07)
+                     Finish it, and clear oven 1.
+                     (Leave oven 1 on.)
+      11:29-11:30  Back to Gratin, step 1 (see 10:58)
+                     Finish it, and clear oven 1.
+
+    """
+  expect_in_kitchen(room, [gratin, leeks, own_rolls], CommandResult { stdout: expected })
+}
+
+test "work and waits take the longer reading, and a holding time the shorter" with scenarios {
+  room = """
+    opens: 9:00
+    van: 11:30
+    cooks: Ana
+    tools: 2 burners
+    """
+  rice = """
+    # Rice
+    > Serves 12.
+    1. Rinse ([work: 90 seconds]), and simmer on a [tool: burner] for [wait: 15-18 minutes].
+       It keeps [keeps: 30-40 minutes].
+    """
+  expected = """
+    Plan for the van at 11:30: 2 dishes.
+
+    DISHES
+      11:09-11:30  Rice
+                     After step 1 it waits 0 min for the van, and keeps 30 min.
+      11:07-11:28  Rice (2)
+                     After step 1 it waits 2 min for the van, and keeps 30 min.
+
+    FOR Ana: 6 min hands-on
+      11:07-11:09  Rice (2), step 1
+                     Rinse (90 seconds), and simmer on a burner for 15-18 minutes.
+                     It keeps 30-40 minutes.
+                     (Waiting. Come back at 11:27.)
+      11:09-11:11  Rice, step 1
+                     Rinse (90 seconds), and simmer on a burner for 15-18 minutes.
+                     It keeps 30-40 minutes.
+                     (Waiting. Come back at 11:29.)
+      11:27-11:28  Back to Rice (2), step 1 (see 11:07)
+                     Finish it, and clear the burner.
+      11:29-11:30  Back to Rice, step 1 (see 11:09)
+                     Finish it, and clear the burner.
+
+    """
+  expect_in_kitchen(room, [rice, rice], CommandResult { stdout: expected })
+}
+
+test "dishes that no plan could have each get their own reason" with scenarios {
+  room = """
+    opens: 9:00
+    van: 11:30
+    cooks: Ana
+    tools: 1 burner
+    """
+  bread = """
+    # Bread
+    1. Bake in the [tool: oven at 400F] for [wait: 30 min].
+    """
+  pasta = """
+    # Pasta
+    1. Boil on [tool: 2 burners] for [wait: 10 min].
+    """
+  mousse = """
+    # Mousse
+    1. Whisk it ([work: 5 min]), and send it out within [keeps: 10 min].
+    2. Label the lids ([work: 12 min]).
+    """
+  expected = """
+    NO PLAN for the van at 11:30: no dish could be fitted.
+
+    LEFT OUT
+      Bread
+        Step 1 needs an oven, and the kitchen has none.
+        It would fit with 1 more oven.
+      Pasta
+        Step 1 needs "burners": it takes 2, and the kitchen has 1.
+        It would fit with 1 more of the burners.
+      Mousse
+        After step 1 it keeps only 10 min, but the steps between that and the van
+        take 12 min. The recipe has to change.
+
+    """
+  expect_in_kitchen(room, [bread, pasta, mousse], CommandResult { exit_code: 1, stdout: expected })
+}
+
+test "a meanwhile mark and \"In the meantime\" overlap, and \"While\" doesn't" with scenarios {
+  room = """
+    opens: 9:00
+    van: 11:30
+    cooks: Ana
+    """
+  soup = """
+    # Soup
+    1. Simmer for [wait: 30 min].
+    2. [meanwhile: As it simmers], chop the parsley ([work: 5 min]).
+    3. While still hot, ladle it out ([work: 6 min]).
+    4. Let it cool for [wait: 10 min].
+    5. In the meantime, label the lids ([work: 4 min]).
+    """
+  expected = """
+    Plan for the van at 11:30: 1 dish.
+
+    DISHES
+      10:42-11:30  Soup
+                     It waits 0 min for the van, with no holding time stated.
+
+    FOR Ana: 17 min hands-on
+      10:42-10:43  Soup, step 1
+                     Simmer for 30 min.
+                     (Waiting. It's done at 11:13.)
+      11:08-11:13  Soup, step 2
+                     As it simmers, chop the parsley (5 min).
+      11:13-11:19  Soup, step 3
+                     While still hot, ladle it out (6 min).
+      11:19-11:20  Soup, step 4
+                     Let it cool for 10 min.
+                     (Waiting. It's done at 11:30.)
+      11:26-11:30  Soup, step 5
+                     In the meantime, label the lids (4 min).
+
+    """
+  expect_in_kitchen(room, [soup], CommandResult { stdout: expected })
+}
+
+test "a dish is left out if it can't keep its pot and still be fresh for the van" with scenarios {
+  room = """
+    opens: 9:00
+    van: 11:30
+    cooks: Ana
+    tools: 1 pot
+    """
+  eggs = """
+    # Eggs
+    1. Boil in the [tool: pot] for [wait: 8 min].
+    2. Cool for [wait: 19 min]. They keep [keeps: 10 min].
+    """
+  stew = """
+    # Stew
+    1. Brown the beef in the [tool: pot] ([work: 10 min]).
+    2. Simmer it in the [tool: pot] for [wait: 13 min]. It keeps [keeps: 20 min].
+    """
+  expected = """
+    INCOMPLETE plan for the van at 11:30: 1 of 2 dishes.
+
+    LEFT OUT
+      Stew
+        After step 2 it would wait 30 min for the van, and it keeps only 20 min.
+        Step 2 can't be done at 11:15-11:30, because it can't keep the pot from
+        11:00 until then (in use for Eggs).
+        It would fit with 1 more pot.
+
+    DISHES
+      11:00-11:30  Eggs
+                     After step 2 it waits 0 min for the van, and keeps 10 min.
+
+    FOR Ana: 3 min hands-on
+      11:00-11:01  Eggs, step 1
+                     Boil in the pot for 8 min.
+                     (Waiting. Come back at 11:09.)
+      11:09-11:10  Back to Eggs, step 1 (see 11:00)
+                     Finish it, and clear the pot.
+      11:10-11:11  Eggs, step 2
+                     Cool for 19 min. They keep 10 min.
+                     (Waiting. It's done at 11:30.)
+
+    """
+  expect_in_kitchen(room, [eggs, stew], CommandResult { exit_code: 1, stdout: expected })
+}
+
+test "a chain of holding times that ends at the van is traced to its first" with scenarios {
+  room = """
+    opens: 9:00
+    van: 11:30
+    cooks: Ana
+    """
+  fool = """
+    # Fool
+    1. Puree the [makes: fruit] ([work: 6 min]). Use it within [keeps: 5 min].
+    2. Meanwhile, whip the [makes: cream] ([work: 6 min]). Use it within [keeps: 5 min].
+    3. Fold the [uses: fruit] and [uses: cream] into a [makes: fool] ([work: 2 min]). It keeps [keeps: 10 min].
+    4. Spoon the [uses: fool] into cups ([work: 5 min]). They keep [keeps: 20 min].
+    """
+  expected = """
+    NO PLAN for the van at 11:30: no dish could be fitted.
+
+    LEFT OUT
+      Fool
+        After step 4 it would wait 21 min for the van, and it keeps only 20 min.
+        After step 1 it would wait 6 min for step 3, and it keeps only 5 min, so
+        step 3 had to move earlier.
+        Step 1 can't be done at 11:17-11:23, because no cook is free (busy with its
+        other steps).
+        That's with its steps placed by the priority rule, which doesn't try every
+        way.
+        It would fit with 1 more cook.
+
+    """
+  expect_in_kitchen(room, [fool], CommandResult { exit_code: 1, stdout: expected })
+}
+
+test "a \"#\" on the tools line is part of a tool's name" with scenarios {
+  room = """
+    opens: 9:00
+    van: 11:30
+    cooks: Ana, Ben
+    tools: 1 oven, #10 can
+    """
+  beans = """
+    # Beans
+    1. Measure them with the [tool: #10 can] ([work: 10 min]).
+    """
+  corn = """
+    # Corn
+    1. Measure it with the [tool: #10 can] ([work: 5 min]).
+    """
+  expected = """
+    Plan for the van at 11:30: 2 dishes.
+
+    DISHES
+      11:20-11:30  Beans
+                     It waits 0 min for the van, with no holding time stated.
+      11:15-11:20  Corn
+                     It waits 10 min for the van, with no holding time stated.
+
+    FOR Ana: 10 min hands-on
+      11:20-11:30  Beans, step 1
+                     Measure them with the #10 can (10 min).
+
+    FOR Ben: 5 min hands-on
+      11:15-11:20  Corn, step 1
+                     Measure it with the #10 can (5 min).
+
+    """
+  expect_in_kitchen(room, [beans, corn], CommandResult { stdout: expected })
+}
