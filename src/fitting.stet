@@ -3,6 +3,7 @@ import ./board { Board, Kept }
 import ./flow { Flow }
 import ./misfit { Clash, Holdup, Misfit, Overstay }
 import ./plan { Task }
+import ./ranking { Ranking }
 import ./recipe { Recipe, Step }
 
 // Books the dish and returns its tasks in the order of its steps, or leaves the board as it was.
@@ -13,28 +14,33 @@ pub fn fit(edit board: Board, dish: Size, recipe: Recipe, flow: Flow) -> List<Ta
   }
 
   if misfit.of_dish_alone(board.kitchen, recipe, flow) is some(reason) { fail reason }
-  fit_in_order(edit board, dish, recipe, flow, longest_first(flow)) catch _ {
-    by_keeping = perishable_first(flow, index => recipe.steps[index].keeps)
-    fit_in_order(edit board, dish, recipe, flow, by_keeping) catch reason {
-      // Each of these three orders fits some dishes that the others don't.
-      var others = [
-        perishable_first(flow, index => spare_time(recipe, flow, index)),
-        perishable_first(flow, index => head_start(recipe, flow, index)),
-      ].filter(order => order != by_keeping)
-      others.dedup()
-      for order in others {
-        return fit_in_order(edit board, dish, recipe, flow, order) catch _ { continue }
-      }
 
-      fail reason
+  var failures = Map<List<Size>, Misfit>()
+  for ranking in Ranking.all {
+    order = ranking.order(recipe, flow)
+    if failures.has(order) { continue }
+    return fit_in_order(edit board, dish, recipe, flow, order) catch reason {
+      failures[order] = reason
+      continue
     }
   }
+
+  // The first ranking ignores holding times, so it may spoil food that's easy to keep. The last two
+  // go by figures that no recipe states. So this one's failure is the best to show to a reader.
+  fail failures[Ranking.keeps_least.order(recipe, flow)]
 }
 
 // Whether the dish would fit if none of its steps took anything from the others. If it wouldn't, no
 // way of placing them fits around what's booked. This leaves the board as it was.
 pub fn fits_but_for_itself(edit board: Board, dish: Size, recipe: Recipe, flow: Flow) -> Bool {
-  _ = fit_in_order(edit board, dish, recipe, flow, longest_first(flow), is_booking: false) catch _ {
+  _ = fit_in_order(
+    edit board,
+    dish,
+    recipe,
+    flow,
+    Ranking.longest_chain.order(recipe, flow),
+    is_booking: false,
+  ) catch _ {
     return false
   }
 
@@ -92,46 +98,6 @@ fn fit_in_order(
 
     return attempt.tasks.map(task => task else panic("every step was placed"))
   }
-}
-
-// The step at the end of the longest chain goes first. That puts each step after all that follow
-// it, and places a long bake before the short job that's meant to fit inside it.
-fn longest_first(flow: Flow) -> List<Size> {
-  var order = List.filled_by(flow.steps.size, index => Size(index))
-  order.sort_by(index => (-flow.steps[index].earliest_end, -index))
-  order
-}
-
-// Of steps that may overlap, the one that keeps least goes first. This overlaps less, but it stops
-// a long job from taking the only time when a perishable one could be done.
-fn perishable_first(flow: Flow, keeps_of: fn(Size) -> Int?) -> List<Size> {
-  var left = longest_first(flow), order = List<Size>()
-  var is_placed = List.filled(left.size, false)
-  while not left.is_empty() {
-    at = left.find_min_by(index => {
-      keeps = keeps_of(index)
-      is_blocked = flow.steps[index].next.any(later => not is_placed[later])
-      (is_blocked, keeps is none, keeps else 0)
-    }) else panic("a step is left")
-
-    index = left.remove(at)
-    is_placed[index] = true
-    order.push(index)
-  }
-
-  order
-}
-
-// What's left of a step's holding time, after the part that passes inside a step that uses it.
-fn spare_time(recipe: Recipe, flow: Flow, index: Size) -> Int? {
-  keeps = try recipe.steps[index].keeps
-  keeps - (flow.steps[index].users.map(user => user.delay).max() else 0)
-}
-
-// How long before the step that uses it, or the van, a step can begin at most. For one cook's
-// hands-on jobs that go into the same step, this order keeps every holding time if any order does.
-fn head_start(recipe: Recipe, flow: Flow, index: Size) -> Int? {
-  (try spare_time(recipe, flow, index)) + recipe.steps[index].minutes
 }
 
 // The tools of step `keeper` can't be kept, because others have them at this minute.
