@@ -66,11 +66,11 @@ fn awaited(overstay: Overstay) -> Text {
 
 fn Scene.holdup_sentences(self, worst: Holdup?) -> List<Text> {
   var found = List<Text>()
-  if worst?.spoiling is some(overstay) {
+  if worst?.cause.spoiling is some(overstay) {
     found.push("{overstay_clause(overstay)}, so {awaited(overstay)} had to move earlier.")
   }
 
-  if worst?.clash is some(clash) {
+  if worst?.cause.clash is some(clash) {
     end = clash.start + @recipes[@dish].steps[clash.step].minutes
     reasons = clash.obstacles.map(obstacle => @obstacle_clause(obstacle, clash)).join("; and ")
     found.push(

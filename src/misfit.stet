@@ -11,12 +11,17 @@ import ./recipe { Recipe }
 // The food from `step` would wait too long for `user`, or for the van if that's none.
 pub data Overstay { step: Size, user: Size?, waits: Int, keeps: Int }
 
+pub fn Overstay.excess(self) -> Int { @waits - @keeps }
+
 // The time that a step would have had, but for the obstacles.
 pub data Clash { step: Size, start: Time, obstacles: List<Obstacle> }
 
-// Something that moved a step earlier by `minutes`: a clash, or else `spoiling`, a result that
-// wouldn't have kept until that step. Then `clash` is what made that result too early.
-pub data Holdup { minutes: Int, clash: Clash?, spoiling: Overstay? = none }
+// Why a step was made earlier: a clash, or else `spoiling`, a result that wouldn't have kept until
+// that step. Then `clash` is what made that result too early.
+pub data Cause { clash: Clash?, spoiling: Overstay? = none }
+
+// Something that made a step earlier by `minutes`.
+pub data Holdup { minutes: Int, cause: Cause }
 
 pub type Misfit =
   | lacks_oven(step: Size)
