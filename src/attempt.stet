@@ -134,7 +134,7 @@ fn Round.overstay(self, index: Size, task: Task, van: Int) -> Overstay? {
 fn Round.book(edit self, edit board: Board, index: Size, take task: Task) -> Shortage? {
   proved require task.dish == @attempt.dish
 
-  for tools in @attempt.flow.steps[index].handovers {
+  for tools in @attempt.flow.steps[index].kept_tools {
     kept = Kept { dish: task.dish, tools, start: task.end(), end: @task(tools.step).start }
     if board.first_shortage(kept) is some(minute) {
       return Shortage { keeper: index, kept, minute }

@@ -3,7 +3,7 @@ part relay
 
 import ./cooks { Cook }
 import ./equipment { Temperature, Tools }
-import ./flow { Handover }
+import ./flow { KeptTools }
 import ./kitchen { Kitchen }
 import ./minutes { Time }
 import ./plan { Task }
@@ -17,7 +17,7 @@ data OvenMinute { dishes: Int = 0, bookings: Int = 0, heat: Int = 0 }
 data Worker { cook: Cook, tasks_at: List<Int>, minutes_worked: Int = 0 }
 
 // Tools that a dish keeps from `start`, when one of its steps ends, until another begins at `end`.
-pub data Kept { dish: Size, tools: Handover, start: Time, end: Time }
+pub data Kept { dish: Size, tools: KeptTools, start: Time, end: Time }
 
 pub type Board {
   pub readonly kitchen: Kitchen,

@@ -21,7 +21,7 @@ pub spec fn has_equipment(kitchen: Kitchen, step: Step) -> Bool {
 }
 
 // The steps are in order, and none begins before the kitchen opens or its oven can be hot.
-pub spec fn is_in_order(recipe: Recipe, opens: Int, preheat: Int, starts: [Int]) -> Bool {
+pub spec fn starts_are_in_order(recipe: Recipe, opens: Int, preheat: Int, starts: [Int]) -> Bool {
   starts.size == recipe.steps.size and every i, step in recipe.steps {
     starts[i] >= opens + (if step.oven is none { 0 } else { preheat })
       and every j, later in recipe.steps {
@@ -52,7 +52,7 @@ pub spec fn cannot_keep(recipe: Recipe) -> Bool {
   every starts: List<Int> {
     every opens: Int {
       every van: Int {
-        not (is_in_order(recipe, opens, 0, starts) and is_in_time(recipe, van, starts))
+        not (starts_are_in_order(recipe, opens, 0, starts) and is_in_time(recipe, van, starts))
       }
     }
   }
@@ -62,7 +62,7 @@ pub spec fn cannot_keep(recipe: Recipe) -> Bool {
 pub spec fn takes_at_least(recipe: Recipe, preheat: Int, minutes: Int) -> Bool {
   every starts: List<Int> {
     every opens: Int {
-      if is_in_order(recipe, opens, preheat, starts) {
+      if starts_are_in_order(recipe, opens, preheat, starts) {
         any i, step in recipe.steps { starts[i] + step.minutes >= opens + minutes }
       }
     }

@@ -1,6 +1,6 @@
 // How a recipe's steps depend on each other. Steps are named by their index, and a step only ever
 // depends on ones that are written before it.
-import ./dish_rules { is_in_order, is_used_up, must_follow }
+import ./dish_rules { starts_are_in_order, is_used_up, must_follow }
 import ./minutes { Minutes }
 import ./recipe { Recipe, Step }
 
@@ -8,13 +8,13 @@ import ./recipe { Recipe, Step }
 pub data User { step: Size, delay: Minutes }
 
 // Tools that the dish keeps from the end of a step until `step`, the next ordinary one, starts.
-pub data Handover { step: Size, kind: Text, name: Text, count: Int }
+pub data KeptTools { step: Size, kind: Text, name: Text, count: Int }
 
 pub data Links {
   next: List<Size>,   // The steps that can't start until this one ends.
   users: List<User>,  // Those of them that use what it makes.
   goes_to_van: Bool,  // Whether it leaves any food that no step uses by name.
-  handovers: List<Handover>,
+  kept_tools: List<KeptTools>,
   earliest_end: Int,  // Minutes from opening, if there were hands and tools to spare.
 }
 
@@ -37,7 +37,7 @@ pub spec fn Links.are_true(self, recipe: Recipe, index: Int) -> Bool {
 spec fn ends_no_sooner(recipe: Recipe, preheat: Int, index: Int, minutes: Int) -> Bool {
   0 <= index < recipe.steps.size and every starts: List<Int> {
     every opens: Int {
-      if is_in_order(recipe, opens, preheat, starts) {
+      if starts_are_in_order(recipe, opens, preheat, starts) {
         starts[index] + recipe.steps[index].minutes >= opens + minutes
       }
     }
@@ -85,7 +85,7 @@ pub fn Flow.new(recipe: Recipe, preheat: Minutes) -> Flow {
       next: [],
       users: [],
       goes_to_van: goes_to_van(step, recipe),
-      handovers: handovers(recipe, index),
+      kept_tools: tools_kept_after(recipe, index),
       earliest_end: earliest_start + step.minutes,
     })
   }
@@ -101,16 +101,16 @@ fn goes_to_van(step: Step, recipe: Recipe) -> Bool {
 }
 
 // Of the steps in a stage that name a tool, only the first keeps it.
-fn handovers(recipe: Recipe, index: Size) -> List<Handover> {
+fn tools_kept_after(recipe: Recipe, index: Size) -> List<KeptTools> {
   step = recipe.steps[index]
   next = recipe.steps.find_where(later => later.stage > step.stage) else return []
-  var found = List<Handover>()
+  var found = List<KeptTools>()
   for tools in step.tools {
     first =
       recipe.steps.find_where(other => other.stage == step.stage and other.count_of(tools.kind) > 0)
     count = min(step.count_of(tools.kind), recipe.steps[next].count_of(tools.kind))
     if first == index and count > 0 and not found.any(other => other.kind == tools.kind) {
-      found.push(Handover { step: next, kind: tools.kind, name: tools.name, count })
+      found.push(KeptTools { step: next, kind: tools.kind, name: tools.name, count })
     }
   }
 

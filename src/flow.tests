@@ -28,9 +28,9 @@ test "the first step to name a tool keeps it for the next ordinary step, if that
     "[tool: pot]",
   ]
   flow = Flow.new(recipe_of(steps.map(step => "{step} [work: 1 min]").join(" / ")), 0)
-  expect flow.steps.map(links => links.handovers) == [
-    [Handover { step: 2, kind: "pot", name: "pots", count: 2 }],
-    [Handover { step: 2, kind: "pan", name: "pan", count: 2 }],
+  expect flow.steps.map(links => links.kept_tools) == [
+    [KeptTools { step: 2, kind: "pot", name: "pots", count: 2 }],
+    [KeptTools { step: 2, kind: "pan", name: "pan", count: 2 }],
     [],
     [],
     [],

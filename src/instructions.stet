@@ -13,16 +13,16 @@ import ./rules
 import ./step_rules
 import ./timing { Span, Turn }
 
-pub data Dial { oven: Size, temperature: Temperature }
+pub data OvenSetting { oven: Size, temperature: Temperature }
 
-// Setting an oven has a `dial`. It takes no time, so it ends when it starts.
+// A "Set oven" line has an `oven_setting`. It takes no time, so it ends when it starts.
 pub data Instruction {
   cook: Size,
   start: Time,
   end: Time,
   heading: Text,
   details: List<Text> = [],
-  dial: Dial? = none,
+  oven_setting: OvenSetting? = none,
 }
 
 // They're in order of time.
@@ -38,7 +38,7 @@ pub fn of(plan: Plan) -> List<Instruction> {
     }
   }
 
-  claim every todo in result { page_rules.says_its_dial(todo) }
+  claim every todo in result { page_rules.says_its_setting(todo) }
   claim every todo in result { todo.cook < plan.kitchen.cooks.size }
   claim every todo in result {
     rules.is_in_shift(plan.kitchen, todo.cook, todo.start, todo.end)
@@ -65,7 +65,7 @@ fn visits(plan: Plan) -> List<Instruction> {
     and no_other_work_is_listed(plan, plan.tasks, result)
   claim are_all_apart(result)
   claim every todo in result {
-    todo.dial is none and todo.start < todo.end and todo.cook < plan.kitchen.cooks.size
+    todo.oven_setting is none and todo.start < todo.end and todo.cook < plan.kitchen.cooks.size
   }
 
   var found = List<Instruction>()
@@ -76,7 +76,7 @@ fn visits(plan: Plan) -> List<Instruction> {
     // This stays true because the plan gives no cook two tasks in one minute.
     invariant are_all_apart(found)
     invariant every todo in found {
-      todo.dial is none and todo.start < todo.end and todo.cook < plan.kitchen.cooks.size
+      todo.oven_setting is none and todo.start < todo.end and todo.cook < plan.kitchen.cooks.size
     }
 
     more = for_task(plan, task)
@@ -96,7 +96,9 @@ fn visits(plan: Plan) -> List<Instruction> {
 
 fn for_task(plan: Plan, task: Task) -> List<Instruction> {
   claim result.size == task.step.work.size
-  claim every stretch, todo in result { todo.dial is none and is_visit(plan, todo, task, stretch) }
+  claim every stretch, todo in result {
+    todo.oven_setting is none and is_visit(plan, todo, task, stretch)
+  }
 
   name = "{plan.recipes[task.dish].title}, step {task.step.number}"
   place = if task.oven is some(oven) { ", in oven {oven + 1}" } else { "" }
@@ -176,22 +178,22 @@ fn oven_left_on(plan: Plan, task: Task) -> Size? {
 // plan has those two need the same temperature then.
 fn oven_settings(plan: Plan, work: [Instruction]) -> List<Instruction> {
   claim every task in plan.tasks { is_heated_for(plan.kitchen, plan.tasks, task, result) }
-  claim every setting in result { is_sound_setting(setting, plan.kitchen, work) }
+  claim every todo in result { is_sound_setting(todo, plan.kitchen, work) }
 
   tasks = plan.tasks.sorted_by(task => task.start)
 
   // For each oven, which of the tasks so far comes out of it last.
   var settings = List<Instruction>(), last_out = Map<Size, Size>()
   for done, task in tasks {
-    invariant every setting in settings { is_sound_setting(setting, plan.kitchen, work) }
+    invariant every todo in settings { is_sound_setting(todo, plan.kitchen, work) }
     invariant every number, last in last_out {
       last < done and tasks[last].oven == number and tasks[last].step.oven is not none
     }
 
-    invariant every setting in settings {
-      setting.dial is some(dial)
-        and last_out.has(dial.oven)
-        and setting.start <= tasks[last_out[dial.oven]].start - plan.kitchen.preheat
+    invariant every todo in settings {
+      todo.oven_setting is some(setting)
+        and last_out.has(setting.oven)
+        and todo.start <= tasks[last_out[setting.oven]].start - plan.kitchen.preheat
     }
 
     invariant every earlier in tasks[..done] { is_out_by(earlier, tasks, last_out) }
@@ -218,7 +220,7 @@ fn oven_settings(plan: Plan, work: [Instruction]) -> List<Instruction> {
       start: time,
       end: time,
       heading,
-      dial: Dial { oven: number, temperature },
+      oven_setting: OvenSetting { oven: number, temperature },
     })
 
     // The new setting heats the oven for this dish, and comes after the earlier ones are out.

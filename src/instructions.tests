@@ -77,7 +77,7 @@ test "an oven stays at what its dial was turned to, until it's empty for a prehe
 fn oven_lines(kitchen: Kitchen, dishes: [Str]) -> List<Text> {
   of(schedule.make(kitchen, recipes_of(dishes)).plan).filter_map(todo => {
     line = todo.details.last() else todo.heading
-    if todo.dial is not none or line.starts_with("(Leave ") {
+    if todo.oven_setting is not none or line.starts_with("(Leave ") {
       "{time_text(todo.end)} {line}"
     } else {
       none
@@ -145,6 +145,6 @@ test "an oven is set by a cook who's there, even at either end of their shift" {
   kitchen =
     kitchen_with_shifts(if shifts.contains("Cy") { "Ana, Ben, Cy" } else { "Ana, Ben" }, shifts)
   todos = of(schedule.make(kitchen, recipes_of(["[wait: 18 min] [tool: oven at 350F]"])).plan)
-  expect todos[0].dial is not none and todos[0].start == 90
+  expect todos[0].oven_setting is not none and todos[0].start == 90
   expect kitchen.cooks[todos[0].cook].name == setter
 }

@@ -11,7 +11,7 @@ import ./schedule { Schedule }
 pub data Use { step: Int, part: Int, place: Int }
 
 // A work or a wait. `words` is one of the ways to write a length that's planned as `minutes`.
-pub data Stretch { is_work: Bool, minutes: Int, words: Text }
+pub data TimeMark { is_work: Bool, minutes: Int, words: Text }
 
 pub data Keeps { minutes: Int, words: Text }
 
@@ -47,7 +47,7 @@ pub data Turn { heat: Heat, place: Int }
 // A step is work and waits in any order. Step i's results are "part i.0" and so on.
 pub data Draft {
   opening: Opening,
-  times: List<Stretch>,
+  times: List<TimeMark>,
   needs: List<Need>,
   heat: Heat?,
   results: Int,
@@ -78,7 +78,7 @@ pub fn pick<T: Copy>(edit rng: random.Rng, choices: [T]) -> T {
 }
 
 // Work and waits take the top of a range, and round up.
-fn draw_stretch(edit rng: random.Rng) -> Stretch {
+fn draw_time_mark(edit rng: random.Rng) -> TimeMark {
   is_work = rng.chance(0.55)
   longest = if rng.chance(0.6) { 3 } else if is_work { 10 } else { 30 }
   minutes = 1 + rng.below(longest)
@@ -89,7 +89,7 @@ fn draw_stretch(edit rng: random.Rng) -> Stretch {
     else => "{minutes} min"
   }
 
-  Stretch { is_work, minutes, words }
+  TimeMark { is_work, minutes, words }
 }
 
 // A holding time takes the bottom of a range, and rounds down.
@@ -123,7 +123,7 @@ pub fn draw_dish(edit rng: random.Rng) -> List<Draft> {
     count = 1 + rng.below(4)
     var step = Draft {
       opening: pick(edit rng, Opening.all.filter(opening => opening.overlaps == overlaps)),
-      times: List.filled_by(count, _ => draw_stretch(edit rng)),
+      times: List.filled_by(count, _ => draw_time_mark(edit rng)),
       needs: draw_needs(edit rng),
       heat: if rng.chance(0.3) { pick(edit rng, Heat.all) } else { none },
       results: if rng.chance(0.3) { 0 } else if rng.chance(0.8) { 1 } else { 2 },
@@ -186,7 +186,7 @@ pub fn draw_menu_with_shifts(seed: Int, dishes: Size) -> Menu {
   for edit dish in menu.dishes {
     for _ in 0..rng.below(4) {
       minutes = 1 + rng.below(25)
-      dish[dish.size - 1].times.push(Stretch { is_work: false, minutes, words: "{minutes} min" })
+      dish[dish.size - 1].times.push(TimeMark { is_work: false, minutes, words: "{minutes} min" })
     }
   }
 

@@ -1,7 +1,7 @@
 // Why a dish was left out. Steps are named by their index.
 import ./board { Obstacle }
 import ./dish_rules {
-  cannot_keep, has_equipment, is_in_order, is_in_time, must_follow, takes_at_least,
+  cannot_keep, has_equipment, starts_are_in_order, is_in_time, must_follow, takes_at_least,
 }
 import ./flow { Flow }
 import ./kitchen { Kitchen }
@@ -64,7 +64,7 @@ spec fn are_least(recipe: Recipe, step: Size, gaps: Map<Size, Int>, van_gap: Int
   step < recipe.steps.size and every starts: List<Int> {
     every opens: Int {
       every van: Int {
-        if is_in_order(recipe, opens, 0, starts) and is_in_time(recipe, van, starts) {
+        if starts_are_in_order(recipe, opens, 0, starts) and is_in_time(recipe, van, starts) {
           end = starts[step] + recipe.steps[step].minutes
           van >= end + van_gap
             and every later, gap in gaps { later < starts.size and starts[later] >= end + gap }

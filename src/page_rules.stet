@@ -1,7 +1,7 @@
 // What the cooks' instructions have to say, stated for the prover. None of this runs.
 import ./cooks { Cook }
 import ./equipment { Temperature }
-import ./instructions { Dial, Instruction }
+import ./instructions { Instruction, OvenSetting }
 import ./kitchen { Kitchen }
 import ./minutes { Time, time_text }
 import ./plan { Plan, Task }
@@ -139,7 +139,7 @@ pub spec fn all_work_is_listed(plan: Plan, tasks: [Task], todos: [Instruction]) 
 
 pub spec fn no_other_work_is_listed(plan: Plan, tasks: [Task], todos: [Instruction]) -> Bool {
   every todo in todos {
-    (todo.dial is not none and todo.start == todo.end) or any task in tasks {
+    (todo.oven_setting is not none and todo.start == todo.end) or any task in tasks {
       any stretch in 0..task.step.work.size { is_visit(plan, todo, task, stretch) }
     }
   }
@@ -154,12 +154,12 @@ pub spec fn lists_can_be_followed(todos: [Instruction]) -> Bool {
   }
 }
 
-fn dial_line(dial: Dial) -> Text {
-  "Set oven {dial.oven + 1} to {dial.temperature.degrees}°{if dial.temperature.scale is :celsius { "C" } else { "F" }}"
+fn setting_line(setting: OvenSetting) -> Text {
+  "Set oven {setting.oven + 1} to {setting.temperature.degrees}°{if setting.temperature.scale is :celsius { "C" } else { "F" }}"
 }
 
-pub spec fn says_its_dial(todo: Instruction) -> Bool {
-  if todo.dial is some(dial) { todo.heading == dial_line(dial) } else { true }
+pub spec fn says_its_setting(todo: Instruction) -> Bool {
+  if todo.oven_setting is some(setting) { todo.heading == setting_line(setting) } else { true }
 }
 
 // The task's oven is set, or its dial is turned for one of `tasks`, after opening and in time for
@@ -205,7 +205,7 @@ pub spec fn stays_on(kitchen: Kitchen, tasks: [Task], task: Task, since: Int) ->
 
 pub spec fn is_dialed_at(tasks: [Task], oven: Size?, todos: [Instruction], time: Int) -> Bool {
   (any todo in todos {
-    todo.dial is some(dial) and oven == dial.oven and todo.start == time
+    todo.oven_setting is some(setting) and oven == setting.oven and todo.start == time
   }) or any task in tasks { task.oven == oven and turn_time(task) == time }
 }
 
@@ -216,10 +216,10 @@ pub spec fn settings_suit(
   since: Int,
 ) -> Bool {
   every todo in todos {
-    if todo.dial is some(dial)
-        and task.oven == dial.oven
+    if todo.oven_setting is some(setting)
+        and task.oven == setting.oven
         and since <= todo.start < task.start + task.step.minutes {
-      is_same_heat(dial.temperature, heat_needed(task, first, todo.start))
+      is_same_heat(setting.temperature, heat_needed(task, first, todo.start))
     }
   }
 }

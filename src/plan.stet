@@ -80,7 +80,7 @@ pub fn Plan.of(take kitchen: Kitchen, take recipes: List<Recipe>, take tasks: Li
 
   if not check_whole_dishes(recipes, tasks) { fail BrokenRule.whole_dishes }
   if not check_hours(kitchen, tasks) { fail BrokenRule.hours }
-  if not check_missing(kitchen, tasks) { fail BrokenRule.missing }
+  if not check_nothing_is_missing(kitchen, tasks) { fail BrokenRule.missing }
   if not check_hands(tasks) { fail BrokenRule.hands }
   if not check_shifts(kitchen, tasks) { fail BrokenRule.shifts }
   if not check_handing_over(kitchen, tasks) { fail BrokenRule.handing_over }
@@ -131,7 +131,7 @@ fn check_hours(kitchen: Kitchen, tasks: [Task]) -> Bool {
   })
 }
 
-fn check_missing(kitchen: Kitchen, tasks: [Task]) -> Bool {
+fn check_nothing_is_missing(kitchen: Kitchen, tasks: [Task]) -> Bool {
   claim result == rules.needs_only_what_exists(kitchen, tasks)
 
   tasks.all(task => {

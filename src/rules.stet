@@ -98,7 +98,7 @@ pub spec fn is_same_heat(a: Temperature, b: Temperature) -> Bool {
 }
 
 // An oven is given over to a task's temperature from when it starts to heat.
-pub spec fn sets_oven_at(kitchen: Kitchen, task: Task, minute: Int) -> Bool {
+pub spec fn has_oven_at(kitchen: Kitchen, task: Task, minute: Int) -> Bool {
   task.start - kitchen.preheat <= minute < end_of(task)
 }
 
@@ -124,7 +124,7 @@ pub spec fn ovens_have_one_temperature(kitchen: Kitchen, tasks: [Task]) -> Bool 
 
 pub spec fn need_one_temperature(kitchen: Kitchen, a: Task, b: Task, minute: Int) -> Bool {
   (some(a_heat), some(b_heat)) = (a.step.oven, b.step.oven) else return true
-  if sets_oven_at(kitchen, a, minute) and sets_oven_at(kitchen, b, minute) {
+  if has_oven_at(kitchen, a, minute) and has_oven_at(kitchen, b, minute) {
     is_same_heat(heat_needed(a, a_heat, minute), heat_needed(b, b_heat, minute))
   }
 }

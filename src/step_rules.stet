@@ -106,7 +106,7 @@ pub spec fn ends_as_written(written: [Part], holds_tool: Bool, work: [Span], min
 }
 
 // The stretches of work are inside the step and in order, with a wait between each two.
-pub spec fn is_in_order(work: [Span], minutes: Int) -> Bool {
+pub spec fn stretches_are_in_order(work: [Span], minutes: Int) -> Bool {
   every i, a in work {
     a.end <= minutes and every j, b in work {
       if i < j { a.end < b.start }
@@ -121,7 +121,7 @@ pub spec fn is_timed_as_written(
   work: [Span],
   uses: Map<Text, Minutes>,
 ) -> Bool {
-  is_in_order(work, minutes)
+  stretches_are_in_order(work, minutes)
     and (every mark in 0..written.size { is_busy_as_written(written, mark, work) })
     and has_cook_at_every_mark(written, work)
     and results_go_in_at_last_marks(written, written.size, uses)

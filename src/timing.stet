@@ -3,7 +3,7 @@
 import ./equipment { Temperature }
 import ./minutes { Minutes }
 import ./step_rules {
-  follows_work, has_cook_at, is_busy_as_written, is_in_order, is_worked, minute_of,
+  follows_work, has_cook_at, is_busy_as_written, stretches_are_in_order, is_worked, minute_of,
 }
 
 pub type Lasting = Minutes where it > 0
@@ -48,7 +48,7 @@ pub fn of(written: [Part], holds_tool: Bool) -> Timing {
   var timing = Timing {}
   for index, part in written {
     // Adding work relies on this, since it looks only at the last stretch.
-    invariant is_in_order(timing.work, timing.minutes)
+    invariant stretches_are_in_order(timing.work, timing.minutes)
     invariant timing.minutes == minute_of(written, index)
     invariant is_worked(timing.work, timing.minutes - 1) == follows_work(written, index)
     invariant every mark in 0..index { is_busy_as_written(written, mark, timing.work) }
@@ -103,11 +103,11 @@ proof fn times_take_minutes(written: [Part], last: Int) {
 fn Timing.after(self, more: Lasting) -> Minutes { Minutes.of(@minutes + more) else fail TooLong {} }
 
 fn Timing.add_work(edit self, more: Lasting) {
-  proved require is_in_order(@work, @minutes)
+  proved require stretches_are_in_order(@work, @minutes)
   claim fails == (old @minutes + more > 0xffff_ffff)
   claim if succeeds {
     @minutes == old @minutes + more
-      and is_in_order(@work, @minutes)
+      and stretches_are_in_order(@work, @minutes)
       and identical(@uses, old @uses)
       and @turn == old @turn
   }
@@ -131,7 +131,7 @@ fn Timing.add_work(edit self, more: Lasting) {
 
 // Adds a minute of work, unless the step so far ends with work and so has its cook there already.
 fn Timing.call_cook(edit self) {
-  proved require is_in_order(@work, @minutes)
+  proved require stretches_are_in_order(@work, @minutes)
 
   if @work.last()?.end != @minutes { @add_work(handling_minutes) }
 }

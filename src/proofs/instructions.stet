@@ -46,12 +46,12 @@ proof fn last_work_ends_at_its_mark(step: Step, mark: Int) {
   if mark > 0 { last_work_ends_at_its_mark(step, mark - 1) }
 }
 
-spec fn is_sound_setting(setting: Instruction, kitchen: Kitchen, work: [Instruction]) -> Bool {
-  setting.dial is not none
-    and setting.start == setting.end
-    and rules.is_in_shift(kitchen, setting.cook, setting.start, setting.end)
-    and page_rules.says_its_dial(setting)
-    and every doing in work { are_apart(setting, doing) }
+spec fn is_sound_setting(todo: Instruction, kitchen: Kitchen, work: [Instruction]) -> Bool {
+  todo.oven_setting is not none
+    and todo.start == todo.end
+    and rules.is_in_shift(kitchen, todo.cook, todo.start, todo.end)
+    and page_rules.says_its_setting(todo)
+    and every doing in work { are_apart(todo, doing) }
 }
 
 spec fn is_out_by(task: Task, tasks: [Task], last_out: Map<Size, Size>) -> Bool {
@@ -84,9 +84,9 @@ proof fn heat_carries_over(
     }
   }
 
-  require every setting in settings {
-    if setting.dial is some(dial) and tasks[done].oven == dial.oven {
-      setting.start <= tasks[last].start - kitchen.preheat
+  require every todo in settings {
+    if todo.oven_setting is some(setting) and tasks[done].oven == setting.oven {
+      todo.start <= tasks[last].start - kitchen.preheat
     }
   }
 
@@ -123,7 +123,9 @@ proof fn stays_heated(
   added: Instruction,
 ) {
   require is_heated_for(kitchen, tasks, task, settings)
-  require task.step.oven is none or task.oven != added.dial?.oven or task.end() <= added.start
+  require task.step.oven is none
+    or task.oven != added.oven_setting?.oven
+    or task.end() <= added.start
   claim is_heated_for(kitchen, tasks, task, settings + [added])
 }
 
