@@ -11,7 +11,7 @@ import ./plan { Plan, Task }
 import ./recipe { Step }
 import ./rules
 import ./step_rules
-import ./timing { Span, Turn }
+import ./timing { Span }
 
 pub data OvenSetting { oven: Size, temperature: Temperature }
 
@@ -100,57 +100,74 @@ fn for_task(plan: Plan, task: Task) -> List<Instruction> {
     todo.oven_setting is none and is_visit(plan, todo, task, stretch)
   }
 
-  name = "{plan.recipes[task.dish].title}, step {task.step.number}"
-  place = if task.oven is some(oven) { ", in oven {oven + 1}" } else { "" }
-
   // When the cook who has the step was given its wording.
   var told_at = task.start, found = List<Instruction>()
-  for index, span in task.step.work {
-    (cook, start, end) = (task.cooks[index], task.start + span.start, task.start + span.end)
-    var heading = "{name}{place}", details: List<Text> = [task.step.wording]
-    if index > 0 and task.cooks[index - 1] != cook {
-      heading = "Take over {heading} (from {plan.kitchen.cooks[task.cooks[index - 1]].name})"
-
-      // There's just one wait between each two stretches, and none before the first.
-      details.push("(Go on after wait {index}.)")
-      told_at = start
-    } else if index > 0 {
-      heading = "Back to {name} (see {time_text(told_at)})"
-      details.clear()
-    }
-
-    if task.step.turn is some(turn) and span.start <= turn.minute <= span.end {
-      details.push(turning(task, turn))
-    }
-
-    if task.step.work.get(index + 1) is some(next) {
-      (taker, time) = (task.cooks[index + 1], time_text(task.start + next.start))
-      details.push(
-        if taker == cook {
-          "(Waiting. Come back at {time}.)"
-        } else {
-          "(Waiting. {plan.kitchen.cooks[taker].name} takes over at {time}.)"
-        }
-      )
-    } else if end < task.end() {
-      details.push("(Waiting. It's done at {time_text(task.end())}.)")
-    } else if index > 0 {
-      details.push(finishing(plan, task))
-    }
-
-    if end == task.end() and oven_left_on(plan, task) is some(oven) {
-      details.push("(Leave oven {oven + 1} on.)")
-    }
-
-    found.push(Instruction { cook, start, end, heading, details })
+  for stretch, span in task.step.work {
+    arrival = arrival_at(task, stretch)
+    if arrival is :takes_over(_) { told_at = task.start + span.start }
+    found.push(Instruction {
+      cook: task.cooks[stretch],
+      start: task.start + span.start,
+      end: task.start + span.end,
+      heading: visit_heading(plan, task, arrival, told_at),
+      details: opening_lines(task, stretch, arrival)
+        + turn_lines(task, span)
+        + closing_lines(plan, task, stretch)
+        + leave_on_lines(plan, task, span),
+    })
   }
 
   found
 }
 
-fn turning(task: Task, turn: Turn) -> Text {
+// How a cook comes to a stretch of a step's work.
+type Arrival = begins | takes_over(from: Size) | comes_back
+
+fn arrival_at(task: Task, stretch: Size) -> Arrival {
+  if stretch == 0 { return :begins }
+  before = task.cooks[stretch - 1]
+  if before == task.cooks[stretch] { :comes_back } else { :takes_over(before) }
+}
+
+fn visit_heading(plan: Plan, task: Task, arrival: Arrival, told_at: Time) -> Text {
+  name = "{plan.recipes[task.dish].title}, step {task.step.number}"
+  place = if task.oven is some(oven) { ", in oven {oven + 1}" } else { "" }
+  match arrival {
+    :begins => "{name}{place}"
+    :takes_over(from) => "Take over {name}{place} (from {plan.kitchen.cooks[from].name})"
+    :comes_back => "Back to {name} (see {time_text(told_at)})"
+  }
+}
+
+fn opening_lines(task: Task, stretch: Size, arrival: Arrival) -> List<Text> {
+  match arrival {
+    :begins => [task.step.wording]
+    // There's just one wait between each two stretches, and none before the first.
+    :takes_over(_) => [task.step.wording, "(Go on after wait {stretch}.)"]
+    :comes_back => []
+  }
+}
+
+fn turn_lines(task: Task, span: Span) -> List<Text> {
+  turn = task.step.turn else return []
+  if not span.start <= turn.minute <= span.end { return [] }
   oven = task.oven else panic("a step that turns a dial has an oven")
-  "(At {time_text(task.start + turn.minute)}, turn oven {oven + 1} to {turn.temperature}.)"
+  ["(At {time_text(task.start + turn.minute)}, turn oven {oven + 1} to {turn.temperature}.)"]
+}
+
+// Says what comes after the stretch, unless it's the whole step.
+fn closing_lines(plan: Plan, task: Task, stretch: Size) -> List<Text> {
+  if task.step.work.get(stretch + 1) is some(next) {
+    (taker, time) = (task.cooks[stretch + 1], time_text(task.start + next.start))
+    if taker == task.cooks[stretch] { return ["(Waiting. Come back at {time}.)"] }
+    return ["(Waiting. {plan.kitchen.cooks[taker].name} takes over at {time}.)"]
+  }
+
+  if task.step.work[stretch].end < task.step.minutes {
+    return ["(Waiting. It's done at {time_text(task.end())}.)"]
+  }
+
+  if stretch > 0 { [finishing(plan, task)] } else { [] }
 }
 
 fn finishing(plan: Plan, task: Task) -> Text {
@@ -159,6 +176,12 @@ fn finishing(plan: Plan, task: Task) -> Text {
   if task.oven is some(oven) { held.push("oven {oven + 1}") }
   held.dedup()
   if held.is_empty() { "Finish it." } else { "Finish it, and clear {held.join(" and ")}." }
+}
+
+fn leave_on_lines(plan: Plan, task: Task, span: Span) -> List<Text> {
+  if span.end < task.step.minutes { return [] }
+  oven = oven_left_on(plan, task) else return []
+  ["(Leave oven {oven + 1} on.)"]
 }
 
 // Returns the task's oven, if it mustn't be switched off when the task comes out of it.
