@@ -21,28 +21,60 @@ spec fn is_hand_over_line(line: Text?, taker: Cook, time: Time) -> Bool {
 
 fn go_on_line(wait: Size) -> Text { "(Go on after wait {wait}.)" }
 
-// The instruction gives one of the task's stretches of work to its cook. Whoever begins the step or
-// takes it over gets the recipe's words, and one who takes it over is told where to go on.
+// The instruction gives one of the task's stretches of work to its cook, with just the lines that
+// are due.
 pub spec fn is_visit(plan: Plan, todo: Instruction, task: Task, stretch: Int) -> Bool {
+  // So it has the two lines that an oven depends on.
+  claim if result and turn_time(task) is some(time) and todo.start <= time <= todo.end {
+    any place in 0..todo.details.size { is_turn_line(todo.details.get(place), task) }
+  }
+
+  claim if result
+      and todo.end == task.start + task.step.minutes
+      and is_still_needed(plan.kitchen, plan.tasks, task) {
+    is_leave_line(todo.details.last(), task)
+  }
+
   span = task.step.work.get(stretch) else return false
-  is_taken_over = stretch > 0 and task.cooks[stretch - 1] != todo.cook
-  leaves_on = span.end == task.step.minutes and is_still_needed(plan.kitchen, plan.tasks, task)
+  due = lines_due(plan, task, stretch)
   todo.cook == task.cooks[stretch]
     and todo.start == task.start + span.start
     and todo.end == task.start + span.end
-    and (if stretch == 0 or is_taken_over { todo.details.first() == task.step.wording })
-    and (if is_taken_over {
-      Size.of(stretch) is some(wait) and todo.details.get(1) == go_on_line(wait)
-    })
-    and says_any_turn(
-      todo,
-      task,
-      stretch,
-      if is_taken_over { 2 } else if stretch == 0 { 1 } else { 0 },
-      leaves_on,
-    )
-    and says_what_follows(plan.kitchen, todo.details.last(), task, stretch)
-    and if leaves_on { is_leave_line(todo.details.last(), task) }
+    and todo.details.size == due.size
+    and every place, kind in due {
+      is_line(todo.details.get(place), kind, plan.kitchen, task, stretch)
+    }
+}
+
+type LineKind = wording | go_on | turn | waiting | finish | leave_on
+
+spec fn only_if(is_due: Bool, kind: LineKind) -> [LineKind] {
+  if is_due { [kind] } else { [] }
+}
+
+// The lines under a stretch's heading, in their order.
+spec fn lines_due(plan: Plan, task: Task, stretch: Int) -> [LineKind] {
+  span = task.step.work.get(stretch) else return []
+  is_taken_over = stretch > 0 and task.cooks[stretch - 1] != task.cooks[stretch]
+  has_turn = task.step.turn is some(turn) and span.start <= turn.minute <= span.end
+  ends_step = span.end == task.step.minutes
+  only_if(stretch == 0 or is_taken_over, :wording)
+    + only_if(is_taken_over, :go_on)
+    + only_if(has_turn, :turn)
+    + only_if(not ends_step, :waiting)
+    + only_if(ends_step and stretch > 0, :finish)
+    + only_if(ends_step and is_still_needed(plan.kitchen, plan.tasks, task), :leave_on)
+}
+
+spec fn is_line(line: Text?, kind: LineKind, kitchen: Kitchen, task: Task, stretch: Int) -> Bool {
+  match kind {
+    :wording => line == task.step.wording
+    :go_on => Size.of(stretch) is some(wait) and line == go_on_line(wait)
+    :turn => is_turn_line(line, task)
+    :waiting => is_waiting_line(line, kitchen, task, stretch)
+    :finish => true  // Which tools it says to clear is only tested.
+    :leave_on => is_leave_line(line, task)
+  }
 }
 
 // When the task comes out of its oven, another stays in it or goes in less than a preheat later.
@@ -83,25 +115,6 @@ spec fn is_turn_line(line: Text?, task: Task) -> Bool {
     and line == turn_line(time, oven, turn.temperature)
 }
 
-// The line for the turn follows a stretch's opening lines, if the stretch starts at, ends at or
-// spans it. The only other lines are one to wait or to finish, which a step that's all one stretch
-// doesn't have, and any to leave the oven on.
-spec fn says_any_turn(
-  todo: Instruction,
-  task: Task,
-  stretch: Int,
-  opening: Int,
-  leaves_on: Bool,
-) -> Bool {
-  is_whole_step = stretch == 0 and todo.end == task.start + task.step.minutes
-  closing = (if is_whole_step { 0 } else { 1 }) + (if leaves_on { 1 } else { 0 })
-  if turn_time(task) is some(time) and todo.start <= time <= todo.end {
-    is_turn_line(todo.details.get(opening), task) and todo.details.size == opening + 1 + closing
-  } else {
-    todo.details.size == opening + closing
-  }
-}
-
 // No dish is left at its first temperature for want of a word. One of the step's cooks is at work
 // on it at the turn, and that very instruction says when to turn the dial, and to what.
 pub spec fn is_told_to_turn(task: Task, todos: [Instruction]) -> Bool {
@@ -113,20 +126,15 @@ pub spec fn is_told_to_turn(task: Task, todos: [Instruction]) -> Bool {
   }
 }
 
-// A stretch's last line says when the next begins, and who takes it if that's another cook, or else
-// when a last wait is over.
-spec fn says_what_follows(kitchen: Kitchen, line: Text?, task: Task, stretch: Int) -> Bool {
-  span = task.step.work.get(stretch) else return false
-  if task.step.work.get(stretch + 1) is some(next) {
-    time = Time.of(task.start + next.start) else return false
-    if task.cooks[stretch + 1] == task.cooks[stretch] { return line == come_back_line(time) }
-    kitchen.cooks.get(task.cooks[stretch + 1]) is some(taker)
-      and is_hand_over_line(line, taker, time)
-  } else if span.end < task.step.minutes {
-    Time.of(task.start + task.step.minutes) is some(time) and line == done_line(time)
-  } else {
-    true
-  }
+// The line says when the next stretch begins, and who takes it if that's another cook, or else when
+// the step's last wait is over.
+spec fn is_waiting_line(line: Text?, kitchen: Kitchen, task: Task, stretch: Int) -> Bool {
+  next = task.step.work.get(stretch + 1)
+    else return Time.of(task.start + task.step.minutes) is some(end) and line == done_line(end)
+
+  time = Time.of(task.start + next.start) else return false
+  if task.cooks[stretch + 1] == task.cooks[stretch] { return line == come_back_line(time) }
+  kitchen.cooks.get(task.cooks[stretch + 1]) is some(taker) and is_hand_over_line(line, taker, time)
 }
 
 pub spec fn all_work_is_listed(plan: Plan, tasks: [Task], todos: [Instruction]) -> Bool {
