@@ -1,6 +1,6 @@
 // The kitchen file: who is cooking, with what, and between which times.
 import unicode
-import ./cooks { Cook, has_aside, read_shifts }
+import ./cooks { Cook, Shift, first_empty_minute, whole_day }
 import ./equipment { Tools }
 import ./minutes { Minutes, Time }
 import ./source { Line, Mistake }
@@ -113,6 +113,76 @@ fn parse_cooks(line: Line) -> List<Cook> {
   }
 
   cooks
+}
+
+// Gives the cooks the shifts on a kitchen file's line. Those that it doesn't name keep the whole
+// day.
+fn read_shifts(edit cooks: List<Cook>, line: Line, opens: Time, van: Time) {
+  keys = cooks.map(cook => unicode.name_key(cook.name))
+  var named = Set<Size>()
+  for part in line.text.split(',') {
+    entry = part.trim()
+    Entry { name, shift, times } = parse_entry(entry) else fail line.mistake(
+      "\"{entry}\" isn't a shift such as Ben from 10:00, or Cy from 9:00 until 10:30"
+    )
+    number = keys.find(unicode.name_key(name))
+      else fail line.mistake("in \"{entry}\", \"{name}\" isn't one of the cooks")
+    for time in times {
+      if minutes.ambiguity(time, van) is some(message) { fail line.mistake(message) }
+    }
+
+    inside = shift.cut_to(opens, van)
+    if inside.until <= inside.from {
+      hours = minutes.span_text(opens, van)
+      fail line.mistake("\"{entry}\" has no minute in the kitchen's hours, {hours}")
+    }
+
+    if named.add(number) { cooks[number].shifts.clear() }
+    cooks[number].add_shift(shift)
+  }
+
+  if first_empty_minute(cooks, opens, van) is some(minute) {
+    fail line.mistake(
+      "nobody is there at {minutes.time_text(minute)}, and ovens can't be left alone"
+    )
+  }
+}
+
+// `times` has the shift's ends as they were written.
+data Entry { name: Text, shift: Shift, times: List<Text> }
+
+data WrittenTime { time: Time, text: Text }
+
+// It's read from the end, since a name such as "Ana from Leeds" can have these words in it.
+fn parse_entry(entry: Str) -> Entry? {
+  var words = entry.words().map(word => copy word)
+  until = cut_last_time(edit words, "until")
+  from = cut_last_time(edit words, "from")
+  name = words.join(" ")
+  if words.is_empty() or (from is none and until is none) or has_aside(name) { return none }
+  Entry {
+    name,
+    shift: Shift { from: from?.time else 0, until: until?.time else whole_day },
+    times: [from, until].filter_map(end => end?.text),
+  }
+}
+
+// Whether what stands for a cook's name has a comment or hours in it.
+fn has_aside(name: Str) -> Bool {
+  var words = name.words().map(word => copy word)
+  name.has('#')
+    or name.has(':')
+    or cut_last_time(edit words, "until") is not none
+    or cut_last_time(edit words, "from") is not none
+}
+
+// If the words end with `label` and a time, removes both.
+fn cut_last_time(edit words: List<Text>, label: Str) -> WrittenTime? {
+  at = try words.find_last_where(word => word.lower_ascii() == label)
+  text = words[at + 1..].join(" ")
+  time = try minutes.parse_time(text)
+  words.truncate(at)
+  WrittenTime { time, text }
 }
 
 fn parse_tools(line: Line) -> List<Tools> {
