@@ -1,7 +1,7 @@
 // The cooks, and when each of them is in the kitchen.
 import ./minutes { Time }
 
-pub const whole_day = 24 * 60
+const whole_day = 24 * 60
 
 // The minute that begins at `until` isn't part of it.
 pub data Shift { from: Int = 0, until: Int = whole_day }

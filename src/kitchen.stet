@@ -1,8 +1,8 @@
 // The kitchen file: who is cooking, with what, and between which times.
 import unicode
-import ./cooks { Cook, Shift, first_empty_minute, whole_day }
+import ./cooks { Cook, Shift, first_empty_minute }
 import ./equipment { Tools }
-import ./minutes { Minutes, Time }
+import ./minutes { ClockTime, Minutes, Time, span_text, time_text }
 import ./source { Line, Mistake }
 
 pub data Kitchen {
@@ -27,15 +27,14 @@ pub fn Kitchen.count_of(self, kind: Str) -> Int {
 pub fn parse(file: Str) -> Kitchen {
   settings = read_settings(file)
   opens_line = required(settings, :opens)
-  opens = parse_time(opens_line)
+  opening = parse_time(opens_line)
   van_line = required(settings, :van)
-  van = parse_time(van_line)
-  if van <= opens {
+  van = parse_time(van_line).time
+  if van <= opening.time {
     fail van_line.mistake("the van has to leave after the kitchen opens (is \"pm\" missing?)")
   }
 
-  if minutes.ambiguity(opens_line.text, van) is some(message) { fail opens_line.mistake(message) }
-
+  opens = time_meant(opening, van, opens_line)
   tools = if settings.get(:tools) is some(line) { parse_tools(line) } else { [] }
   var cooks = parse_cooks(required(settings, :cooks))
   if settings.get(:shifts) is some(line) { read_shifts(edit cooks, line, opens, van) }
@@ -77,9 +76,19 @@ fn required(settings: Map<Setting, Line>, setting: Setting) -> Line {
     else fail Mistake { line: none, message: "there's no \"{setting.name}:\" line" }
 }
 
-fn parse_time(line: Line) -> Time {
+fn parse_time(line: Line) -> ClockTime {
   minutes.parse_time(line.text)
     else fail line.mistake("expected a time such as 9:30, 13:30 or 1:30 pm")
+}
+
+// Refuses a time such as "1:00", if the same time in the afternoon isn't after the van.
+fn time_meant(clock: ClockTime, van: Time, line: Line) -> Time {
+  if not clock.may_be_pm or clock.time + 12 * 60 > van { return clock.time }
+  morning = time_text(clock.time)
+  fail line.mistake(
+    "\"{clock.words}\" could be morning or afternoon, so write \"{morning}\" or"
+      + " \"{morning.trim_prefix("0")} pm\""
+  )
 }
 
 fn parse_racks(line: Line) -> Int {
@@ -100,7 +109,7 @@ fn parse_cooks(line: Line) -> List<Cook> {
       fail line.mistake("expected names with commas between, such as Ana, Ben")
     }
 
-    if has_aside(name) {
+    if not is_name(name.words().list()) {
       fail line.mistake(
         "\"{name}\" isn't a name: comments take their own line, and hours go on the \"shifts:\" line"
       )
@@ -122,18 +131,18 @@ fn read_shifts(edit cooks: List<Cook>, line: Line, opens: Time, van: Time) {
   var named = Set<Size>()
   for part in line.text.split(',') {
     entry = part.trim()
-    Entry { name, shift, times } = parse_entry(entry) else fail line.mistake(
+    Entry { name, from, until } = parse_entry(entry) else fail line.mistake(
       "\"{entry}\" isn't a shift such as Ben from 10:00, or Cy from 9:00 until 10:30"
     )
     number = keys.find(unicode.name_key(name))
       else fail line.mistake("in \"{entry}\", \"{name}\" isn't one of the cooks")
-    for time in times {
-      if minutes.ambiguity(time, van) is some(message) { fail line.mistake(message) }
-    }
+    var shift = Shift {}
+    if from is some(clock) { shift.from = time_meant(clock, van, line) }
+    if until is some(clock) { shift.until = time_meant(clock, van, line) }
 
     inside = shift.cut_to(opens, van)
     if inside.until <= inside.from {
-      hours = minutes.span_text(opens, van)
+      hours = span_text(opens, van)
       fail line.mistake("\"{entry}\" has no minute in the kitchen's hours, {hours}")
     }
 
@@ -142,47 +151,33 @@ fn read_shifts(edit cooks: List<Cook>, line: Line, opens: Time, van: Time) {
   }
 
   if first_empty_minute(cooks, opens, van) is some(minute) {
-    fail line.mistake(
-      "nobody is there at {minutes.time_text(minute)}, and ovens can't be left alone"
-    )
+    fail line.mistake("nobody is there at {time_text(minute)}, and ovens can't be left alone")
   }
 }
 
-// `times` has the shift's ends as they were written.
-data Entry { name: Text, shift: Shift, times: List<Text> }
-
-data WrittenTime { time: Time, text: Text }
+data Entry { name: Text, from: ClockTime?, until: ClockTime? }
 
 // It's read from the end, since a name such as "Ana from Leeds" can have these words in it.
 fn parse_entry(entry: Str) -> Entry? {
-  var words = entry.words().map(word => copy word)
-  until = cut_last_time(edit words, "until")
-  from = cut_last_time(edit words, "from")
-  name = words.join(" ")
-  if words.is_empty() or (from is none and until is none) or has_aside(name) { return none }
-  Entry {
-    name,
-    shift: Shift { from: from?.time else 0, until: until?.time else whole_day },
-    times: [from, until].filter_map(end => end?.text),
-  }
+  words = entry.words().list()
+  (before_until, until) = split_last_time(words, "until")
+  (name, from) = split_last_time(before_until, "from")
+  if name.is_empty() or (from is none and until is none) or not is_name(name) { return none }
+  Entry { name: name.join(" "), from, until }
 }
 
-// Whether what stands for a cook's name has a comment or hours in it.
-fn has_aside(name: Str) -> Bool {
-  var words = name.words().map(word => copy word)
-  name.has('#')
-    or name.has(':')
-    or cut_last_time(edit words, "until") is not none
-    or cut_last_time(edit words, "from") is not none
+// A cook's name has no comment or hours in it.
+fn is_name(words: [Str]) -> Bool {
+  not words.any(word => word.has('#') or word.has(':'))
+    and ["from", "until"].all(label => split_last_time(words, label).1 is none)
 }
 
-// If the words end with `label` and a time, removes both.
-fn cut_last_time(edit words: List<Text>, label: Str) -> WrittenTime? {
-  at = try words.find_last_where(word => word.lower_ascii() == label)
-  text = words[at + 1..].join(" ")
-  time = try minutes.parse_time(text)
-  words.truncate(at)
-  WrittenTime { time, text }
+// If the words end with `label` and a time, returns those before it, and the time. Otherwise it
+// returns them all.
+fn split_last_time(words: [Str], label: Str) -> ([Str], ClockTime?) {
+  at = words.find_last_where(word => word.lower_ascii() == label) else return (words, none)
+  clock = minutes.parse_time(words[at + 1..].join(" ")) else return (words, none)
+  (words[..at], clock)
 }
 
 fn parse_tools(line: Line) -> List<Tools> {

@@ -61,10 +61,15 @@ pub fn parse_length(text: Str) -> Length? {
   }
 }
 
+// A time of day as someone wrote it. One such as "1:00" is read as in the morning, but `may_be_pm`.
+// A second digit in the hour, "am" or "pm" settles it. `words` is for quoting back to them.
+pub data ClockTime { time: Time, may_be_pm: Bool, words: Text }
+
 // Reads "13:30", "1:30 pm" or "9am".
-pub fn parse_time(text: Str) -> Time? {
+pub fn parse_time(text: Str) -> ClockTime? {
   var rest = text.trim().lower_ascii()
-  hour = try cut_number(edit rest)
+  hour_digits = cut_leading(edit rest, digits)
+  hour = try hour_digits.to_int()
   var minute: Int? = none
   if rest.strip_prefix(":") is some(after) {
     rest = after
@@ -75,22 +80,18 @@ pub fn parse_time(text: Str) -> Time? {
 
   past = minute else 0
   if past >= 60 { return none }
-  match rest {
-    "" if minute is not none and 0 <= hour < 24 => Time.of(hour * 60 + past)
-    "am" if 1 <= hour <= 12 => Time.of(hour % 12 * 60 + past)
-    "pm" if 1 <= hour <= 12 => Time.of((hour % 12 + 12) * 60 + past)
-    else => none
+  hour_of_day = match rest {
+    "" if minute is not none and 0 <= hour < 24 => hour
+    "am" if 1 <= hour <= 12 => hour % 12
+    "pm" if 1 <= hour <= 12 => hour % 12 + 12
+    else => return none
   }
-}
 
-// Says what's wrong with a time such as "1:00", if the same time in the afternoon isn't after the
-// van. A leading zero, "am" or "pm" settles it.
-pub fn ambiguity(text: Str, van: Time) -> Text? {
-  time = try parse_time(text)
-  is_settled = text.starts_with("0") or text.lower_ascii().ends_with("m")
-  if is_settled or time >= 10 * 60 or time + 12 * 60 > van { return none }
-  morning = time_text(time)
-  "\"{text}\" could be morning or afternoon, so write \"{morning}\" or \"{morning.trim_prefix("0")} pm\""
+  ClockTime {
+    time: try Time.of(hour_of_day * 60 + past),
+    may_be_pm: rest.is_empty() and hour_digits.size == 1 and hour > 0,
+    words: text,
+  }
 }
 
 // Whether a person would read these bytes as this time, on the 24-hour clock.

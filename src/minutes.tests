@@ -68,13 +68,19 @@ test "a length that's too large to count is refused" {
 }
 
 test "times are read on either clock" {
-  expect parse_time(each("13:05", "1:05 pm", "1:05PM")) == 13 * 60 + 5
-  expect parse_time("12am") == 0 and parse_time("12 pm") == 720 and parse_time("9:00") == 540
+  expect parse_time(each("13:05", "1:05 pm", "1:05PM"))?.time == 13 * 60 + 5
+  expect parse_time("12am")?.time == 0 and parse_time("12 pm")?.time == 720
+  expect parse_time("9:00")?.time == 540
   expect parse_time(each("", "9", "24:00", "9:60", "9:5", "13 pm", "0 am", "9:00 sharp")) is none
 }
 
+test "only a time with one digit in its hour, and no am or pm, may be in the afternoon" {
+  expect parse_time(each("1:00", "9:59", "1 :00"))?.may_be_pm == true
+  expect parse_time(each("0:59", "01:00", "10:00", "1:00 am", "1pm"))?.may_be_pm == false
+}
+
 test "every time reads back as it's printed" {
-  for time in 0..1440 { expect parse_time(time_text(time)) == time }
+  for time in 0..1440 { expect parse_time(time_text(time))?.time == time }
 }
 
 test "a length reads back as it's printed" (minutes: Minutes) {
