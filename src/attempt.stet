@@ -1,6 +1,7 @@
 // Places one dish's steps on the board in a given order, each as late as it can go. Steps are named
 // by their index.
 import ./board { Board, Kept }
+import ./equipment { count_of }
 import ./flow { Flow }
 import ./misfit { Overstay }
 import ./plan { Task }
@@ -183,7 +184,8 @@ fn Round.rival_stages(self, shortage: Shortage) -> List<Int> {
   if not @attempt.steps_compete { return [] }
   @tasks.filter_map(slot => {
     task = try slot
-    has_them = task.runs_at(shortage.minute) and task.step.count_of(shortage.kept.tools.kind) > 0
+    has_them =
+      task.runs_at(shortage.minute) and count_of(task.step.tools, shortage.kept.tools.kind) > 0
     if has_them { task.step.stage } else { none }
   })
 }

@@ -2,7 +2,7 @@
 part relay
 
 import ./cooks { Cook }
-import ./equipment { Temperature, Tools }
+import ./equipment { Temperature, Tools, count_of }
 import ./flow { KeptTools }
 import ./kitchen { Kitchen }
 import ./minutes { Time }
@@ -207,7 +207,7 @@ fn Board.has_free(self, kind: Str, step: Step, start: Time) -> Bool {
   claim result == @has_tools_for(kind, step, start)
 
   free = @free_tools.get(kind) else return false
-  needed = step.count_of(kind)
+  needed = count_of(step.tools, kind)
   free[start..start + step.minutes].all(count => count >= needed)
 }
 

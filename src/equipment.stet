@@ -4,6 +4,10 @@ import unicode
 // A number of one kind of tool. `name` is as it was written, and `kind` is for comparing.
 pub data Tools { kind: Text, name: Text, count: u32 }
 
+pub fn count_of(all: [Tools], kind: Str) -> Int {
+  all.sum(tools => if tools.kind == kind { Int(tools.count) } else { 0 })
+}
+
 // Returns a key that's the same for "Burner" and "burners", "dish" and "dishes", "knife" and
 // "knives", and "caddy" and "caddies".
 pub fn kind_of(name: Str) -> Text {

@@ -1,5 +1,6 @@
 // Puts the reason that a dish was left out into words.
 import ./board { Board, Obstacle }
+import ./equipment { count_of }
 import ./minutes { length_text, span_text, time_text }
 import ./misfit { Clash, Holdup, Misfit, Overstay }
 import ./plan { Task }
@@ -145,7 +146,7 @@ fn Scene.holders(self, kind: Str, start: Int, end: Int) -> List<Text> {
   }))
 
   @booked.filter_map(task => {
-    is_using = task.step.count_of(kind) > 0 and task.start < end and start < task.end()
+    is_using = count_of(task.step.tools, kind) > 0 and task.start < end and start < task.end()
     if is_using or keepers.has(task.dish) { @title(task) } else { none }
   })
 }

@@ -1,6 +1,7 @@
 // How a recipe's steps depend on each other. Steps are named by their index, and a step only ever
 // depends on ones that are written before it.
 import ./dish_rules { starts_are_in_order, is_used_up, must_follow }
+import ./equipment { count_of }
 import ./minutes { Minutes }
 import ./recipe { Recipe, Step }
 
@@ -106,9 +107,10 @@ fn tools_kept_after(recipe: Recipe, index: Size) -> List<KeptTools> {
   next = recipe.steps.find_where(later => later.stage > step.stage) else return []
   var found = List<KeptTools>()
   for tools in step.tools {
-    first =
-      recipe.steps.find_where(other => other.stage == step.stage and other.count_of(tools.kind) > 0)
-    count = min(step.count_of(tools.kind), recipe.steps[next].count_of(tools.kind))
+    first = recipe.steps.find_where(
+      other => other.stage == step.stage and count_of(other.tools, tools.kind) > 0
+    )
+    count = min(count_of(step.tools, tools.kind), count_of(recipe.steps[next].tools, tools.kind))
     if first == index and count > 0 and not found.any(other => other.kind == tools.kind) {
       found.push(KeptTools { step: next, kind: tools.kind, name: tools.name, count })
     }

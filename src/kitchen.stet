@@ -20,10 +20,6 @@ const default_preheat = 15
 
 type Setting = opens | van | cooks | tools | racks | preheat | shifts
 
-pub fn Kitchen.count_of(self, kind: Str) -> Int {
-  @tools.sum(tools => if tools.kind == kind { Int(tools.count) } else { 0 })
-}
-
 pub fn parse(file: Str) -> Kitchen {
   settings = read_settings(file)
   opens_line = required(settings, :opens)

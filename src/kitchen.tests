@@ -1,3 +1,5 @@
+import ./equipment { count_of }
+
 const least = "opens: 8:00\nvan: 11:30\ncooks: Ana\n"
 
 fn cooks_with(line: Str, names: Str = "Ana, Ben") -> List<Cook> {
@@ -35,8 +37,8 @@ test "every setting is read" {
   expect kitchen.opens == 480 and kitchen.van == 810
   expect kitchen.cooks == [Cook { name: "Ana" }, Cook { name: "Ben Li" }]
   expect kitchen.ovens == 2 and kitchen.racks == 3 and kitchen.preheat == 10
-  expect kitchen.count_of("burner") == 4 and kitchen.count_of("mixer") == 1
-  expect kitchen.count_of("wok") == 0
+  expect count_of(kitchen.tools, "burner") == 4 and count_of(kitchen.tools, "mixer") == 1
+  expect count_of(kitchen.tools, "wok") == 0
 }
 
 test "a kitchen has no tools unless it lists them" {

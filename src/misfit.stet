@@ -3,6 +3,7 @@ import ./board { Obstacle }
 import ./dish_rules {
   cannot_keep, has_equipment, starts_are_in_order, is_in_time, must_follow, takes_at_least,
 }
+import ./equipment { count_of }
 import ./flow { Flow }
 import ./kitchen { Kitchen }
 import ./minutes { Time }
@@ -48,7 +49,7 @@ pub fn of_dish_alone(kitchen: Kitchen, recipe: Recipe, flow: Flow) -> Misfit? {
   for index, step in recipe.steps {
     if step.oven is not none and kitchen.ovens == 0 { return :lacks_oven(index) }
     for tools in step.tools {
-      (needed, owned) = (step.count_of(tools.kind), kitchen.count_of(tools.kind))
+      (needed, owned) = (count_of(step.tools, tools.kind), count_of(kitchen.tools, tools.kind))
       if needed > owned { return :lacks_tool(index, tools.name, needed, owned) }
     }
   }

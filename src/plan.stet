@@ -1,6 +1,6 @@
 // A plan that keeps every rule. The scheduler only proposes tasks, and `Plan.of` decides.
 import ./cooks { Cook }
-import ./equipment { Tools }
+import ./equipment { Tools, count_of }
 import ./kitchen { Kitchen }
 import ./minutes { Time }
 import ./recipe { Recipe, Step }
@@ -303,10 +303,10 @@ fn hold_of(task: Task, tasks: [Task], kind: Str) -> Hold {
     result.count_at(minute) == rules.tools_held(task, tasks, kind, minute)
   }
 
-  hold = Hold { start: task.start, end: task.end(), used: task.step.count_of(kind) }
+  hold = Hold { start: task.start, end: task.end(), used: count_of(task.step.tools, kind) }
   if hold.used == 0 or not is_first_to_name(task, tasks, kind) { return hold }
   next = tasks[next_ordinary(task, tasks) else return hold]
-  Hold { ..hold, kept: min(hold.used, next.step.count_of(kind)), kept_until: next.start }
+  Hold { ..hold, kept: min(hold.used, count_of(next.step.tools, kind)), kept_until: next.start }
 }
 
 fn is_first_to_name(task: Task, tasks: [Task], kind: Str) -> Bool {
@@ -316,7 +316,7 @@ fn is_first_to_name(task: Task, tasks: [Task], kind: Str) -> Bool {
     other.dish != task.dish
       or other.step.stage != task.step.stage
       or other.step.number >= task.step.number
-      or other.step.count_of(kind) == 0
+      or count_of(other.step.tools, kind) == 0
   })
 }
 

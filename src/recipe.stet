@@ -323,10 +323,6 @@ fn Reading.add_tool(edit self, text: Str, at: Line) {
     else fail at.mistake("an oven needs its temperature, as in [tool: oven at 375F] or 190C")
 }
 
-pub fn Step.count_of(self, kind: Str) -> Int {
-  @tools.sum(tools => if tools.kind == kind { Int(tools.count) } else { 0 })
-}
-
 // What the step has its oven set to, this long after it starts. It's the first temperature while
 // the oven heats up for it, and it leaves the oven at the last.
 pub fn Step.heat_at(self, elapsed: Int) -> Temperature? {

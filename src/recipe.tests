@@ -1,3 +1,5 @@
+import ./equipment { count_of }
+
 const pie = """
   # Shepherd's pie
   > Serves 24. 3 kg potatoes, 2 kg lamb.
@@ -32,7 +34,7 @@ test "a recipe's marks are read, and its wording is kept" {
   expect recipe.title == "Shepherd's pie" and recipe.steps.map(step => step.number) == [1, 2, 3]
   expect recipe.steps[0].wording
     == "Boil the potatoes on a burner for 20 minutes, and crush them for 5 minutes to make the mash."
-  expect recipe.steps[1].count_of("burner") == 2 and recipe.steps[1].makes == ["lamb"]
+  expect count_of(recipe.steps[1].tools, "burner") == 2 and recipe.steps[1].makes == ["lamb"]
 
   bake = recipe.steps[2]
   expect bake.uses.keys() == ["lamb", "mash"]
@@ -127,8 +129,8 @@ test "a heat mark needs a temperature, an oven, no second, and a time on each si
 }
 
 test "each mark of a tool takes another one" {
-  expect only_step("[tool: burner], [tool: Burner at low heat] [work: 1 min]").count_of("burner")
-    == 2
+  twice = only_step("[tool: burner], [tool: Burner at low heat] [work: 1 min]")
+  expect count_of(twice.tools, "burner") == 2
 }
 
 test "a mark that ends in a temperature heats the oven to it, or is refused" {

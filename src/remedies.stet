@@ -1,7 +1,7 @@
 // Finds single changes to the kitchen that would bring a left-out dish back. Each is tried by
 // making the whole plan again, so it's one that a user can count on.
 import ./cooks { Cook, Shift, first_empty_minute }
-import ./equipment { Tools }
+import ./equipment { Tools, count_of }
 import ./kitchen { Kitchen }
 import ./minutes { Time, time_text }
 import ./plan { Plan }
@@ -106,7 +106,7 @@ fn bigger_kitchens(plan: Plan, missing: [Size]) -> List<Change> {
   }
 
   for kind, needed in Map.of(steps.flat_map(step => step.tools), tools => (tools.kind, tools)) {
-    count = u32.of(now.count_of(kind) + 1) else continue
+    count = u32.of(count_of(now.tools, kind) + 1) else continue
     tools = now.tools.filter(owned => owned.kind != kind) + [Tools { ..needed, count }]
     change = if needed.count == 1 { "1 more {needed.name}" } else { "1 more of the {needed.name}" }
     found.push((change, Kitchen { ..now, tools }))
