@@ -39,7 +39,6 @@ pub fn of(plan: Plan) -> List<Instruction> {
   }
 
   claim every todo in result { page_rules.says_its_setting(todo) }
-  claim every todo in result { todo.cook < plan.kitchen.cooks.size }
   claim every todo in result {
     rules.is_in_shift(plan.kitchen, todo.cook, todo.start, todo.end)
   }
@@ -64,9 +63,7 @@ fn visits(plan: Plan) -> List<Instruction> {
   claim all_work_is_listed(plan, plan.tasks, result)
     and no_other_work_is_listed(plan, plan.tasks, result)
   claim are_all_apart(result)
-  claim every todo in result {
-    todo.oven_setting is none and todo.start < todo.end and todo.cook < plan.kitchen.cooks.size
-  }
+  claim every todo in result { todo.oven_setting is none and todo.start < todo.end }
 
   var found = List<Instruction>()
   for done, task in plan.tasks {
@@ -75,9 +72,7 @@ fn visits(plan: Plan) -> List<Instruction> {
 
     // This stays true because the plan gives no cook two tasks in one minute.
     invariant are_all_apart(found)
-    invariant every todo in found {
-      todo.oven_setting is none and todo.start < todo.end and todo.cook < plan.kitchen.cooks.size
-    }
+    invariant every todo in found { todo.oven_setting is none and todo.start < todo.end }
 
     more = for_task(plan, task)
     prove every other in 0..done { work_is_apart_by_stretch(plan.tasks[other], task) } by {

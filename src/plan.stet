@@ -32,7 +32,6 @@ pub type Plan {
   claim rules.no_cook_does_two_things(@tasks)
   claim rules.work_is_within_shifts(@kitchen, @tasks)
   claim rules.only_cooks_who_leave_hand_over(@kitchen, @tasks)
-  claim rules.results_have_a_cook(@tasks)
   claim rules.every_mark_has_its_cook(@tasks)
   claim rules.ovens_have_one_temperature(@kitchen, @tasks)
   claim rules.steps_are_in_order(@tasks)

@@ -59,15 +59,6 @@ pub spec fn only_cooks_who_leave_hand_over(kitchen: Kitchen, tasks: [Task]) -> B
   }
 }
 
-// A result that goes in just as some work ends is the last thing that the cook does in it.
-pub spec fn results_have_a_cook(tasks: [Task]) -> Bool {
-  every task in tasks {
-    every _, delay in task.step.uses {
-      any span in task.step.work { span.start <= delay <= span.end }
-    }
-  }
-}
-
 // The time of day at which a task's cook comes to one of its work, wait, uses or heat marks.
 spec fn time_of_mark(task: Task, mark: Int) -> Int {
   task.start + step_rules.minute_of(task.step.written, mark)
