@@ -1,6 +1,28 @@
 // These tests run the real main on a simulated machine.
 import server/scenarios { CommandResult, run_command, start_command }
 
+// Runs `scene` on a machine that has the tool and these files, each a name and its text.
+pub fn with_files(files: [(Text, Text)], scene: fn()) {
+  scenarios.run(main, autostart: false, files: files.map(file => (file.0[..], file.1.bytes)), scene)
+}
+
+// The files are named kitchen, dish0, dish1 and so on.
+pub fn expect_in_kitchen(room: Str, recipes: [Str], expected: CommandResult) {
+  var files: List<(Text, Text)> = [("kitchen", room)]
+  for index, text in recipes { files.push(("dish{index}", text)) }
+  with_files(files, () => {
+    expect run_command(files.map(file => file.0).join(" ")) == expected
+  })
+}
+
+pub fn expect_for_one_cook(
+  recipes: [Str],
+  expected: CommandResult,
+  tools: Str = "1 oven, 4 burners",
+) {
+  expect_in_kitchen("opens: 9:00\nvan: 11:30\ncooks: Ana\ntools: {tools}\n", recipes, expected)
+}
+
 const kitchen_file = "opens: 10:00\nvan: 11:30\ncooks: Ana, Ben\ntools: 1 oven, 1 burner\n"
 
 const pie = """
@@ -15,16 +37,13 @@ const pie = """
 
 const salad = "Salad\nToss the leaves for [work: 5 minutes]."
 
-fn with_tool(scene: fn()) {
-  files: List<(Str, Str)> = [
-    ("kitchen", kitchen_file),
-    ("pie", pie),
-    ("salad", salad),
-    ("brisket", "Brisket\nBraise in the [tool: oven at 150C] for [wait: 4 hours]."),
-    ("typo", "Toast\n\nGrill for [wait: a bit]."),
-  ]
-  scenarios.run(main, autostart: false, files: files.map(x => (x.0, x.1.bytes)), scene)
-}
+const sample_files: List<(Text, Text)> = [
+  ("kitchen", kitchen_file),
+  ("pie", pie),
+  ("salad", salad),
+  ("brisket", "Brisket\nBraise in the [tool: oven at 150C] for [wait: 4 hours]."),
+  ("typo", "Toast\n\nGrill for [wait: a bit]."),
+]
 
 test "the plan has each cook's steps in the recipe's words" with scenarios {
   expected = """
@@ -59,7 +78,7 @@ test "the plan has each cook's steps in the recipe's words" with scenarios {
                      Toss the leaves for 5 minutes.
 
     """
-  with_tool(() => {
+  with_files(sample_files, () => {
     expect run_command("kitchen pie salad") == CommandResult { stdout: expected }
   })
 }
@@ -85,7 +104,7 @@ test "a dish that doesn't fit is named first, and gets no instructions" with sce
     FOR Ben: nothing to do
 
     """
-  with_tool(() => {
+  with_files(sample_files, () => {
     expect run_command("kitchen brisket salad") == CommandResult { exit_code: 1, stdout: expected }
     alone = run_command("kitchen brisket")
     expect alone.exit_code == 1 and alone.stdout.starts_with("NO PLAN for the van at 11:30")
@@ -98,7 +117,7 @@ test "a mistake in any file means no plan, and each file's is reported" with sce
     onekitchen: gone: no such file or folder
 
     """
-  with_tool(() => {
+  with_files(sample_files, () => {
     expect run_command("kitchen typo pie gone") == CommandResult { exit_code: 2, stderr: expected }
     swapped = run_command("pie salad")
     expect swapped.exit_code == 2 and swapped.stdout == ""
@@ -109,23 +128,10 @@ test "a mistake in any file means no plan, and each file's is reported" with sce
 }
 
 test "a reader that goes away ends the tool with 141" with scenarios {
-  with_tool(() => {
+  with_files(sample_files, () => {
     process = start_command("kitchen pie")
     process.close_output()
     expect process.wait_for_exit(1m) == 141
-  })
-}
-
-// Runs the tool on these recipes, in a kitchen with one cook.
-fn expect_for_one_cook(recipes: [Str], expected: CommandResult, tools: Str = "1 oven, 4 burners") {
-  expect_in_kitchen("opens: 9:00\nvan: 11:30\ncooks: Ana\ntools: {tools}\n", recipes, expected)
-}
-
-fn expect_in_kitchen(room: Str, recipes: [Str], expected: CommandResult) {
-  var files: List<(Text, Text)> = [("kitchen", room)]
-  for index, text in recipes { files.push(("dish{index}", text)) }
-  scenarios.run(main, autostart: false, files: files.map(x => (x.0[..], x.1.bytes)), () => {
-    expect run_command(files.map(x => x.0).join(" ")) == expected
   })
 }
 
@@ -1653,7 +1659,7 @@ test "an offer that swallows a cook's break says so, and fits the dish" with sce
     ("pie", "Pie\n[work: 3 hours]"),
     ("rolls", "Rolls\n[work: 160 min]"),
   ]
-  scenarios.run(main, autostart: false, files: files.map(x => (x.0[..], x.1.bytes)), () => {
+  with_files(files, () => {
     expect run_command("kitchen pie rolls").stdout
       .contains("It would fit with Cy here from 08:30 until 11:30, or with 1 more cook")
     expect run_command("longer pie rolls").exit_code == 0
