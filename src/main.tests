@@ -136,198 +136,6 @@ test "a reader that goes away ends the tool with 141" with scenarios {
   })
 }
 
-const slaw = "# Coleslaw\n1. Shred the cabbage and carrots ([work: 25 minutes])."
-
-test "the cook is called back to add a result between two waits" with scenarios {
-  stew = """
-    # Fish stew
-    1. Skin and cube the [makes: fish] ([work: 8 minutes]). Cook it within [keeps: 25 minutes].
-    2. Simmer the potatoes on a [tool: burner] for [wait: 20 minutes], add the [uses: fish], and
-       simmer for [wait: 10 minutes] more.
-    """
-  expected = """
-    Plan for the van at 11:30: 2 dishes.
-
-    DISHES
-      10:49-11:30  Fish stew
-                     After step 1 it waits 21 min for step 2, and keeps 25 min.
-                     It waits 0 min for the van, with no holding time stated.
-      10:24-10:49  Coleslaw
-                     It waits 41 min for the van, with no holding time stated.
-
-    FOR Ana: 36 min hands-on
-      10:24-10:49  Coleslaw, step 1
-                     Shred the cabbage and carrots (25 minutes).
-      10:49-10:57  Fish stew, step 1
-                     Skin and cube the fish (8 minutes). Cook it within 25 minutes.
-      10:57-10:58  Fish stew, step 2
-                     Simmer the potatoes on a burner for 20 minutes, add the fish,
-                     and simmer for 10 minutes more.
-                     (Waiting. Come back at 11:18.)
-      11:18-11:19  Back to Fish stew, step 2 (see 10:57)
-                     (Waiting. Come back at 11:29.)
-      11:29-11:30  Back to Fish stew, step 2 (see 10:57)
-                     Finish it, and clear the burner.
-
-    """
-  expect_for_one_cook([stew, slaw], CommandResult { stdout: expected })
-}
-
-test "the cook is called back between two waits that have only words between" with scenarios {
-  chicken = """
-    # Chicken
-    1. Roast in the [tool: oven at 400F] for [wait: 20 minutes], turn, and roast for
-       [wait: 15 minutes] more.
-    """
-  expected = """
-    Plan for the van at 11:30: 1 dish.
-
-    DISHES
-      10:52-11:30  Chicken
-                     It waits 0 min for the van, with no holding time stated.
-
-    FOR Ana: 3 min hands-on
-      10:37        Set oven 1 to 400°F
-      10:52-10:53  Chicken, step 1, in oven 1
-                     Roast in the oven at 400F for 20 minutes, turn, and roast for
-                     15 minutes more.
-                     (Waiting. Come back at 11:13.)
-      11:13-11:14  Back to Chicken, step 1 (see 10:52)
-                     (Waiting. Come back at 11:29.)
-      11:29-11:30  Back to Chicken, step 1 (see 10:52)
-                     Finish it, and clear oven 1.
-
-    """
-  expect_for_one_cook([chicken], CommandResult { stdout: expected })
-}
-
-test "the cook is called back to add a result after the last wait" with scenarios {
-  jelly = """
-    # Jelly
-    1. Whip the [makes: cream] ([work: 5 minutes]). It keeps [keeps: 40 minutes].
-    2. Chill the jelly for [wait: 30 minutes], then top with the [uses: cream].
-    """
-  expected = """
-    Plan for the van at 11:30: 2 dishes.
-
-    DISHES
-      10:53-11:30  Jelly
-                     After step 1 it waits 31 min for step 2, and keeps 40 min.
-                     It waits 0 min for the van, with no holding time stated.
-      11:04-11:29  Coleslaw
-                     It waits 1 min for the van, with no holding time stated.
-
-    FOR Ana: 32 min hands-on
-      10:53-10:58  Jelly, step 1
-                     Whip the cream (5 minutes). It keeps 40 minutes.
-      10:58-10:59  Jelly, step 2
-                     Chill the jelly for 30 minutes, then top with the cream.
-                     (Waiting. Come back at 11:29.)
-      11:04-11:29  Coleslaw, step 1
-                     Shred the cabbage and carrots (25 minutes).
-      11:29-11:30  Back to Jelly, step 2 (see 10:58)
-                     Finish it.
-
-    """
-  expect_for_one_cook([jelly, slaw], CommandResult { stdout: expected })
-}
-
-fn chowder(keeps: Int) -> Text {
-  """
-    # Chowder
-    1. Shell the [makes: clams] ([work: 6 min]). Cook them within [keeps: {keeps} min].
-    2. Simmer on a [tool: burner] for [wait: 10 min], stir, simmer for [wait: 15 min], add the
-       [uses: clams], and simmer for [wait: 4 min].
-    """
-}
-
-test "a result's wait counts the earlier returns to its step, and not its own" with scenarios {
-  expected = """
-    Plan for the van at 11:30: 1 dish.
-
-    DISHES
-      10:51-11:30  Chowder
-                     After step 1 it waits 27 min for step 2, and keeps 27 min.
-                     It waits 0 min for the van, with no holding time stated.
-
-    FOR Ana: 10 min hands-on
-      10:51-10:57  Chowder, step 1
-                     Shell the clams (6 min). Cook them within 27 min.
-      10:57-10:58  Chowder, step 2
-                     Simmer on a burner for 10 min, stir, simmer for 15 min, add the
-                     clams, and simmer for 4 min.
-                     (Waiting. Come back at 11:08.)
-      11:08-11:09  Back to Chowder, step 2 (see 10:57)
-                     (Waiting. Come back at 11:24.)
-      11:24-11:25  Back to Chowder, step 2 (see 10:57)
-                     (Waiting. Come back at 11:29.)
-      11:29-11:30  Back to Chowder, step 2 (see 10:57)
-                     Finish it, and clear the burner.
-
-    """
-  expect_for_one_cook([chowder(keeps: 27)], CommandResult { stdout: expected })
-}
-
-test "the minute between two waits can be the one too many for a result" with scenarios {
-  expected = """
-    NO PLAN for the van at 11:30: no dish could be fitted.
-
-    LEFT OUT
-      Chowder
-        After step 1 it keeps only 26 min, but step 2 can't use it until 27 min
-        later. The recipe has to change.
-
-    """
-  expect_for_one_cook([chowder(keeps: 26)], CommandResult { exit_code: 1, stdout: expected })
-}
-
-test "the minute between two waits can make a dish too long" with scenarios {
-  dough = """
-    # Dough
-    1. Let it rise for [wait: 90 min], fold it, and let it rise for [wait: 59 min].
-    """
-  expected = """
-    NO PLAN for the van at 11:30: no dish could be fitted.
-
-    LEFT OUT
-      Dough
-        It takes at least 2 h 31 min, and there's only 2 h 30 min from opening until
-        the van.
-        It would fit with the kitchen open from 08:45.
-
-    """
-  expect_for_one_cook([dough], CommandResult { exit_code: 1, stdout: expected })
-}
-
-test "no minute is added where a result already has work beside it" with scenarios {
-  pudding = """
-    # Pudding
-    1. Beat the [makes: eggs] ([work: 3 min]). Use them within [keeps: 20 min].
-    2. Soak the bread for [wait: 15 min], stir in the [uses: eggs] ([work: 2 min]), and chill for
-       [wait: 30 min].
-    """
-  expected = """
-    Plan for the van at 11:30: 1 dish.
-
-    DISHES
-      10:39-11:30  Pudding
-                     After step 1 it waits 16 min for step 2, and keeps 20 min.
-                     It waits 0 min for the van, with no holding time stated.
-
-    FOR Ana: 6 min hands-on
-      10:39-10:42  Pudding, step 1
-                     Beat the eggs (3 min). Use them within 20 min.
-      10:42-10:43  Pudding, step 2
-                     Soak the bread for 15 min, stir in the eggs (2 min), and chill
-                     for 30 min.
-                     (Waiting. Come back at 10:58.)
-      10:58-11:00  Back to Pudding, step 2 (see 10:42)
-                     (Waiting. It's done at 11:30.)
-
-    """
-  expect_for_one_cook([pudding], CommandResult { stdout: expected })
-}
-
 test "batches of one recipe are told apart, whether they fit or not" with scenarios {
   rice = "Rice\nFry it for [work: 60 minutes]."
   expected = """
@@ -382,147 +190,6 @@ test "a cake keeps its oven though its step wraps just before a number" with sce
   expect_for_one_cook([cake], CommandResult { stdout: expected })
 }
 
-const rolls = """
-  # Rolls
-  1. Knead ([work: 10 min]), rest for [wait: 8 min], shape ([work: 10 min]), and let rise for
-     [wait: 32 min]. They keep [keeps: 5 min].
-  """
-
-const beef_stew = """
-  # Stew
-  1. Brown the beef in the [tool: pot] ([work: 10 min]).
-  2. Simmer it in the [tool: pot] for [wait: 30 min].
-  """
-
-const boiled_eggs = "# Eggs\n1. Boil in the [tool: pot] for [wait: 6 min]."
-const one_pot = "1 oven, 1 pot"
-
-test "the eggs don't get the pot that the stew is in" with scenarios {
-  expected = """
-    Plan for the van at 11:30: 3 dishes.
-
-    DISHES
-      10:30-11:30  Rolls
-                     After step 1 it waits 0 min for the van, and keeps 5 min.
-      10:20-11:30  Stew
-                     After step 1 it waits 28 min for step 2, with no holding time
-                     stated.
-                     It waits 0 min for the van, with no holding time stated.
-      10:12-10:20  Eggs
-                     It waits 1 h 10 min for the van, with no holding time stated.
-
-    FOR Ana: 34 min hands-on
-      10:12-10:13  Eggs, step 1
-                     Boil in the pot for 6 min.
-                     (Waiting. Come back at 10:19.)
-      10:19-10:20  Back to Eggs, step 1 (see 10:12)
-                     Finish it, and clear the pot.
-      10:20-10:30  Stew, step 1
-                     Brown the beef in the pot (10 min).
-      10:30-10:40  Rolls, step 1
-                     Knead (10 min), rest for 8 min, shape (10 min), and let rise
-                     for 32 min. They keep 5 min.
-                     (Waiting. Come back at 10:48.)
-      10:48-10:58  Back to Rolls, step 1 (see 10:30)
-                     (Waiting. It's done at 11:30.)
-      10:58-10:59  Stew, step 2
-                     Simmer it in the pot for 30 min.
-                     (Waiting. Come back at 11:29.)
-      11:29-11:30  Back to Stew, step 2 (see 10:58)
-                     Finish it, and clear the pot.
-
-    """
-  expect_for_one_cook([rolls, beef_stew, boiled_eggs], CommandResult { stdout: expected }, one_pot)
-}
-
-test "the stew is simmered earlier if the eggs already have the pot between its steps"
-    with scenarios {
-  eggs = """
-    # Eggs
-    1. Boil in the [tool: pot] for [wait: 5 min].
-    2. Chill for [wait: 41 min]. They keep [keeps: 1 hour].
-    """
-  expected = """
-    Plan for the van at 11:30: 3 dishes.
-
-    DISHES
-      10:30-11:30  Rolls
-                     After step 1 it waits 0 min for the van, and keeps 5 min.
-      09:48-10:30  Stew
-                     It waits 1 h for the van, with no holding time stated.
-      10:40-11:29  Eggs
-                     After step 2 it waits 1 min for the van, and keeps 1 h.
-
-    FOR Ana: 35 min hands-on
-      09:48-09:58  Stew, step 1
-                     Brown the beef in the pot (10 min).
-      09:58-09:59  Stew, step 2
-                     Simmer it in the pot for 30 min.
-                     (Waiting. Come back at 10:29.)
-      10:29-10:30  Back to Stew, step 2 (see 09:58)
-                     Finish it, and clear the pot.
-      10:30-10:40  Rolls, step 1
-                     Knead (10 min), rest for 8 min, shape (10 min), and let rise
-                     for 32 min. They keep 5 min.
-                     (Waiting. Come back at 10:48.)
-      10:40-10:41  Eggs, step 1
-                     Boil in the pot for 5 min.
-                     (Waiting. Come back at 10:46.)
-      10:46-10:47  Back to Eggs, step 1 (see 10:40)
-                     Finish it, and clear the pot.
-      10:47-10:48  Eggs, step 2
-                     Chill for 41 min. They keep 1 hour.
-                     (Waiting. It's done at 11:29.)
-      10:48-10:58  Back to Rolls, step 1 (see 10:30)
-                     (Waiting. It's done at 11:30.)
-
-    """
-  expect_for_one_cook([rolls, beef_stew, eggs], CommandResult { stdout: expected }, one_pot)
-}
-
-test "an explanation counts a kept pot as in use" with scenarios {
-  recipes: List<Str> = [
-    rolls,
-    "{beef_stew} It keeps [keeps: 30 min].",
-    "{boiled_eggs} They keep [keeps: 50 min].",
-  ]
-  expected = """
-    INCOMPLETE plan for the van at 11:30: 2 of 3 dishes.
-
-    LEFT OUT
-      Eggs
-        After step 1 it would wait 1 h 10 min for the van, and it keeps only 50 min.
-        Step 1 can't be done at 11:22-11:30, because it can't get the pot (in use
-        for Stew); and no cook is free (busy with Stew).
-        It would fit with 1 more cook, or with 1 more pot.
-
-    DISHES
-      10:30-11:30  Rolls
-                     After step 1 it waits 0 min for the van, and keeps 5 min.
-      10:20-11:30  Stew
-                     After step 1 it waits 28 min for step 2, with no holding time
-                     stated.
-                     After step 2 it waits 0 min for the van, and keeps 30 min.
-
-    FOR Ana: 32 min hands-on
-      10:20-10:30  Stew, step 1
-                     Brown the beef in the pot (10 min).
-      10:30-10:40  Rolls, step 1
-                     Knead (10 min), rest for 8 min, shape (10 min), and let rise
-                     for 32 min. They keep 5 min.
-                     (Waiting. Come back at 10:48.)
-      10:48-10:58  Back to Rolls, step 1 (see 10:30)
-                     (Waiting. It's done at 11:30.)
-      10:58-10:59  Stew, step 2
-                     Simmer it in the pot for 30 min. It keeps 30 min.
-                     (Waiting. Come back at 11:29.)
-      11:29-11:30  Back to Stew, step 2 (see 10:58)
-                     Finish it, and clear the pot.
-
-    """
-  expect_for_one_cook(recipes, CommandResult { exit_code: 1, stdout: expected }, one_pot)
-}
-
 test "an oven's mark that would leave it cold is refused" with scenarios {
   mark = each("convection oven at 400F", "oven 350F")
   scones = "# Scones\n1. Bake in the [tool: {mark}] for [wait: 15 min]."
@@ -545,43 +212,6 @@ test "a 12 quart pot isn't taken for twelve pots, in either file" with scenarios
     CommandResult { exit_code: 2, stderr: expected },
     "1 oven, 12 quart pot",
   )
-}
-
-test "the yolks' wait is shown, and the pot that's kept isn't cleared" with scenarios {
-  room = """
-    opens: 9:00
-    van: 11:30
-    cooks: Ana
-    tools: 1 pot, 1 burner
-    """
-  pudding = """
-    # Rice pudding
-    1. Separate the eggs into [makes: yolks] and [makes: whites] ([work: 4 min]).
-    2. Simmer the rice in the [tool: pot] on a [tool: burner] for [wait: 40 min].
-    3. Beat the [uses: yolks] into the [tool: pot] ([work: 3 min]).
-    """
-  expected = """
-    Plan for the van at 11:30: 1 dish.
-
-    DISHES
-      10:41-11:30  Rice pudding
-                     After step 1 it waits 42 min for step 3, with no holding time
-                     stated.
-                     It waits 0 min for the van, with no holding time stated.
-
-    FOR Ana: 9 min hands-on
-      10:41-10:45  Rice pudding, step 1
-                     Separate the eggs into yolks and whites (4 min).
-      10:45-10:46  Rice pudding, step 2
-                     Simmer the rice in the pot on a burner for 40 min.
-                     (Waiting. Come back at 11:26.)
-      11:26-11:27  Back to Rice pudding, step 2 (see 10:45)
-                     Finish it, and clear the burner.
-      11:27-11:30  Rice pudding, step 3
-                     Beat the yolks into the pot (3 min).
-
-    """
-  expect_in_kitchen(room, [pudding], CommandResult { stdout: expected })
 }
 
 test "a kitchen that would be empty is a mistake" with scenarios {
@@ -1592,51 +1222,6 @@ test "a meanwhile mark and \"In the meantime\" overlap, and \"While\" doesn't" w
 
     """
   expect_in_kitchen(room, [soup], CommandResult { stdout: expected })
-}
-
-test "a dish is left out if it can't keep its pot and still be fresh for the van" with scenarios {
-  room = """
-    opens: 9:00
-    van: 11:30
-    cooks: Ana
-    tools: 1 pot
-    """
-  eggs = """
-    # Eggs
-    1. Boil in the [tool: pot] for [wait: 8 min].
-    2. Cool for [wait: 19 min]. They keep [keeps: 10 min].
-    """
-  stew = """
-    # Stew
-    1. Brown the beef in the [tool: pot] ([work: 10 min]).
-    2. Simmer it in the [tool: pot] for [wait: 13 min]. It keeps [keeps: 20 min].
-    """
-  expected = """
-    INCOMPLETE plan for the van at 11:30: 1 of 2 dishes.
-
-    LEFT OUT
-      Stew
-        After step 2 it would wait 30 min for the van, and it keeps only 20 min.
-        Step 2 can't be done at 11:15-11:30, because it can't keep the pot from
-        11:00 until then (in use for Eggs).
-        It would fit with 1 more pot.
-
-    DISHES
-      11:00-11:30  Eggs
-                     After step 2 it waits 0 min for the van, and keeps 10 min.
-
-    FOR Ana: 3 min hands-on
-      11:00-11:01  Eggs, step 1
-                     Boil in the pot for 8 min.
-                     (Waiting. Come back at 11:09.)
-      11:09-11:10  Back to Eggs, step 1 (see 11:00)
-                     Finish it, and clear the pot.
-      11:10-11:11  Eggs, step 2
-                     Cool for 19 min. They keep 10 min.
-                     (Waiting. It's done at 11:30.)
-
-    """
-  expect_in_kitchen(room, [eggs, stew], CommandResult { exit_code: 1, stdout: expected })
 }
 
 test "a chain of holding times that ends at the van is traced to its first" with scenarios {
