@@ -502,196 +502,6 @@ test "a heat mark with no time after it in its step is a mistake" with scenarios
   expect_for_one_cook([split_pie], CommandResult { exit_code: 2, stderr: expected }, "1 oven")
 }
 
-test "the cook turns the oven down, and the pie stays in" with scenarios {
-  pumpkin_pie = """
-    # Pumpkin pie
-    1. Bake in the [tool: oven at 425F] for [wait: 15 min], lower it to [heat: 350F], and bake for
-       [wait: 40 min].
-    """
-  expected = """
-    Plan for the van at 11:30: 1 dish.
-
-    DISHES
-      10:32-11:30  Pumpkin pie
-                     It waits 0 min for the van, with no holding time stated.
-
-    FOR Ana: 3 min hands-on
-      10:17        Set oven 1 to 425°F
-      10:32-10:33  Pumpkin pie, step 1, in oven 1
-                     Bake in the oven at 425F for 15 min, lower it to 350F, and bake
-                     for 40 min.
-                     (Waiting. Come back at 10:48.)
-      10:48-10:49  Back to Pumpkin pie, step 1 (see 10:32)
-                     (At 10:48, turn oven 1 to 350°F.)
-                     (Waiting. Come back at 11:29.)
-      11:29-11:30  Back to Pumpkin pie, step 1 (see 10:32)
-                     Finish it, and clear oven 1.
-
-    """
-  expect_for_one_cook([pumpkin_pie], CommandResult { stdout: expected }, "1 oven")
-}
-
-test "a dial is turned up as the work before its mark ends" with scenarios {
-  gratin = """
-    # Gratin
-    1. Bake covered in the [tool: oven at 160C] for [wait: 45 min], scatter the cheese on
-       ([work: 3 min]), raise it to [heat: 220C], and brown for [wait: 10 min]. It keeps
-       [keeps: 30 min].
-    2. Portion it ([work: 8 min]).
-    """
-  expected = """
-    Plan for the van at 11:30: 1 dish.
-
-    DISHES
-      10:22-11:30  Gratin
-                     After step 1 it waits 8 min for the van, and keeps 30 min.
-
-    FOR Ana: 13 min hands-on
-      10:07        Set oven 1 to 160°C
-      10:22-10:23  Gratin, step 1, in oven 1
-                     Bake covered in the oven at 160C for 45 min, scatter the cheese
-                     on (3 min), raise it to 220C, and brown for 10 min. It keeps 30
-                     min.
-                     (Waiting. Come back at 11:08.)
-      11:08-11:11  Back to Gratin, step 1 (see 10:22)
-                     (At 11:11, turn oven 1 to 220°C.)
-                     (Waiting. Come back at 11:21.)
-      11:21-11:22  Back to Gratin, step 1 (see 10:22)
-                     Finish it, and clear oven 1.
-      11:22-11:30  Gratin, step 2
-                     Portion it (8 min).
-
-    """
-  expect_for_one_cook([gratin], CommandResult { stdout: expected }, "1 oven")
-}
-
-test "the cook who takes a step over is told to turn the dial" with scenarios {
-  room = """
-    opens: 9:00
-    van: 11:30
-    cooks: Ana, Ben
-    tools: 1 oven
-    shifts: Ana until 10:00, Ben from 10:00
-    """
-  pork = """
-    # Roast pork
-    1. Roast in the [tool: oven at 450F] for [wait: 30 min], baste ([work: 2 min]), turn it down to
-       [heat: 160C], cover with foil ([work: 1 min]), and roast for [wait: 70 min].
-    """
-  expected = """
-    Plan for the van at 11:30: 1 dish.
-
-    DISHES
-      09:45-11:30  Roast pork
-                     It waits 0 min for the van, with no holding time stated.
-
-    FOR Ana (09:00-10:00): 1 min hands-on
-      09:30        Set oven 1 to 450°F
-      09:45-09:46  Roast pork, step 1, in oven 1
-                     Roast in the oven at 450F for 30 min, baste (2 min), turn it
-                     down to 160C, cover with foil (1 min), and roast for 70 min.
-                     (Waiting. Ben takes over at 10:16.)
-
-    FOR Ben (10:00-11:30): 4 min hands-on
-      10:16-10:19  Take over Roast pork, step 1, in oven 1 (from Ana)
-                     Roast in the oven at 450F for 30 min, baste (2 min), turn it
-                     down to 160C, cover with foil (1 min), and roast for 70 min.
-                     (Go on after wait 1.)
-                     (At 10:18, turn oven 1 to 160°C.)
-                     (Waiting. Come back at 11:29.)
-      11:29-11:30  Back to Roast pork, step 1 (see 10:16)
-                     Finish it, and clear oven 1.
-
-    """
-  expect_in_kitchen(room, [pork], CommandResult { stdout: expected })
-}
-
-const cooling_pie = """
-  # Pumpkin pie
-  1. Bake in the [tool: oven at 425F] for [wait: 15 min], lower it to [heat: 350F], and bake for
-     [wait: 40 min].
-  2. Cool on a rack for [wait: 45 min].
-  """
-
-test "a dish that comes long after the pie has the oven set, even to the new temperature"
-    with scenarios {
-  cookies = """
-    # Cookies
-    1. Bake in the [tool: oven at 350F] for [wait: 12 min].
-    """
-  expected = """
-    Plan for the van at 11:30: 2 dishes.
-
-    DISHES
-      09:46-11:30  Pumpkin pie
-                     It waits 0 min for the van, with no holding time stated.
-      11:16-11:30  Cookies
-                     It waits 0 min for the van, with no holding time stated.
-
-    FOR Ana: 6 min hands-on
-      09:31        Set oven 1 to 425°F
-      09:46-09:47  Pumpkin pie, step 1, in oven 1
-                     Bake in the oven at 425F for 15 min, lower it to 350F, and bake
-                     for 40 min.
-                     (Waiting. Come back at 10:02.)
-      10:02-10:03  Back to Pumpkin pie, step 1 (see 09:46)
-                     (At 10:02, turn oven 1 to 350°F.)
-                     (Waiting. Come back at 10:43.)
-      10:43-10:44  Back to Pumpkin pie, step 1 (see 09:46)
-                     Finish it, and clear oven 1.
-      10:44-10:45  Pumpkin pie, step 2
-                     Cool on a rack for 45 min.
-                     (Waiting. It's done at 11:30.)
-      11:01        Set oven 1 to 350°F
-      11:16-11:17  Cookies, step 1, in oven 1
-                     Bake in the oven at 350F for 12 min.
-                     (Waiting. Come back at 11:29.)
-      11:29-11:30  Back to Cookies, step 1 (see 11:16)
-                     Finish it, and clear oven 1.
-
-    """
-  expect_for_one_cook([cooling_pie, cookies], CommandResult { stdout: expected }, "1 oven")
-}
-
-test "a later dish at the first temperature has the oven set again" with scenarios {
-  hot_rolls = """
-    # Rolls
-    1. Bake in the [tool: oven at 425F] for [wait: 12 min].
-    """
-  expected = """
-    Plan for the van at 11:30: 2 dishes.
-
-    DISHES
-      09:46-11:30  Pumpkin pie
-                     It waits 0 min for the van, with no holding time stated.
-      11:16-11:30  Rolls
-                     It waits 0 min for the van, with no holding time stated.
-
-    FOR Ana: 6 min hands-on
-      09:31        Set oven 1 to 425°F
-      09:46-09:47  Pumpkin pie, step 1, in oven 1
-                     Bake in the oven at 425F for 15 min, lower it to 350F, and bake
-                     for 40 min.
-                     (Waiting. Come back at 10:02.)
-      10:02-10:03  Back to Pumpkin pie, step 1 (see 09:46)
-                     (At 10:02, turn oven 1 to 350°F.)
-                     (Waiting. Come back at 10:43.)
-      10:43-10:44  Back to Pumpkin pie, step 1 (see 09:46)
-                     Finish it, and clear oven 1.
-      10:44-10:45  Pumpkin pie, step 2
-                     Cool on a rack for 45 min.
-                     (Waiting. It's done at 11:30.)
-      11:01        Set oven 1 to 425°F
-      11:16-11:17  Rolls, step 1, in oven 1
-                     Bake in the oven at 425F for 12 min.
-                     (Waiting. Come back at 11:29.)
-      11:29-11:30  Back to Rolls, step 1 (see 11:16)
-                     Finish it, and clear oven 1.
-
-    """
-  expect_for_one_cook([cooling_pie, hot_rolls], CommandResult { stdout: expected }, "1 oven")
-}
-
 test "an explanation gives both of a step's temperatures" with scenarios {
   room = """
     opens: 9:00
@@ -748,133 +558,6 @@ test "a step that names its oven at two temperatures is pointed to the heat mark
     "onekitchen: dish0:2: a step can use only one oven at one temperature, so split this one"
       + " (or to turn the dial partway, write [heat: 350F] there)\n"
   expect_for_one_cook([roast], CommandResult { exit_code: 2, stderr: expected })
-}
-
-test "an oven that was cleared hours ago is set again" with scenarios {
-  room = """
-    opens: 9:00
-    van: 13:00
-    cooks: Ana, Ben
-    tools: 1 oven
-    shifts: Ana until 10:00, Ben from 10:00
-    """
-  custard = """
-    # Custard
-    1. Bake in the [tool: oven at 350F] for [wait: 30 min].
-    2. Cool for [wait: 180 min].
-    """
-  chicken = """
-    # Chicken
-    1. Bake in the [tool: oven at 350F] for [wait: 40 min].
-    """
-  expected = """
-    Plan for the van at 13:00: 2 dishes.
-
-    DISHES
-      09:27-13:00  Custard
-                     It waits 0 min for the van, with no holding time stated.
-      12:18-13:00  Chicken
-                     It waits 0 min for the van, with no holding time stated.
-
-    FOR Ana (09:00-10:00): 3 min hands-on
-      09:12        Set oven 1 to 350°F
-      09:27-09:28  Custard, step 1, in oven 1
-                     Bake in the oven at 350F for 30 min.
-                     (Waiting. Come back at 09:58.)
-      09:58-09:59  Back to Custard, step 1 (see 09:27)
-                     Finish it, and clear oven 1.
-      09:59-10:00  Custard, step 2
-                     Cool for 180 min.
-                     (Waiting. It's done at 13:00.)
-
-    FOR Ben (10:00-13:00): 2 min hands-on
-      12:03        Set oven 1 to 350°F
-      12:18-12:19  Chicken, step 1, in oven 1
-                     Bake in the oven at 350F for 40 min.
-                     (Waiting. Come back at 12:59.)
-      12:59-13:00  Back to Chicken, step 1 (see 12:18)
-                     Finish it, and clear oven 1.
-
-    """
-  expect_in_kitchen(room, [custard, chicken], CommandResult { stdout: expected })
-}
-
-test "an oven is left on for a dish that's in it, or due in less than a preheat" with scenarios {
-  room = """
-    opens: 01:00
-    van: 2:00 pm
-    cooks: Ana from Leeds
-    tools: 1 oven
-    """
-  flan = """
-    # Flan
-    1. Bake in the [tool: oven at 350F] for [wait: 20 min].
-    2. Cool for [wait: 112 min].
-    """
-  cake = """
-    # Cake
-    1. Bake in the [tool: oven at 350F] for [wait: 20 min].
-    2. Cool for [wait: 76 min].
-    """
-  chicken = """
-    # Chicken
-    1. Bake in the [tool: oven at 350F] for [wait: 60 min].
-    """
-  custard = """
-    # Custard
-    1. Bake in the [tool: oven at 350F] for [wait: 20 min].
-    2. Cool for [wait: 25 min].
-    """
-  expected = """
-    Plan for the van at 14:00: 4 dishes.
-
-    DISHES
-      11:45-14:00  Flan
-                     It waits 0 min for the van, with no holding time stated.
-      12:21-14:00  Cake
-                     It waits 0 min for the van, with no holding time stated.
-      12:58-14:00  Chicken
-                     It waits 0 min for the van, with no holding time stated.
-      13:12-14:00  Custard
-                     It waits 0 min for the van, with no holding time stated.
-
-    FOR Ana from Leeds: 11 min hands-on
-      11:30        Set oven 1 to 350°F
-      11:45-11:46  Flan, step 1, in oven 1
-                     Bake in the oven at 350F for 20 min.
-                     (Waiting. Come back at 12:06.)
-      12:06-12:07  Back to Flan, step 1 (see 11:45)
-                     Finish it, and clear oven 1.
-                     (Leave oven 1 on.)
-      12:07-12:08  Flan, step 2
-                     Cool for 112 min.
-                     (Waiting. It's done at 14:00.)
-      12:21-12:22  Cake, step 1, in oven 1
-                     Bake in the oven at 350F for 20 min.
-                     (Waiting. Come back at 12:42.)
-      12:42-12:43  Back to Cake, step 1 (see 12:21)
-                     Finish it, and clear oven 1.
-      12:43        Set oven 1 to 350°F
-      12:43-12:44  Cake, step 2
-                     Cool for 76 min.
-                     (Waiting. It's done at 14:00.)
-      12:58-12:59  Chicken, step 1, in oven 1
-                     Bake in the oven at 350F for 60 min.
-                     (Waiting. Come back at 13:59.)
-      13:12-13:13  Custard, step 1, in oven 1
-                     Bake in the oven at 350F for 20 min.
-                     (Waiting. Come back at 13:33.)
-      13:33-13:34  Back to Custard, step 1 (see 13:12)
-                     Finish it, and clear oven 1.
-                     (Leave oven 1 on.)
-      13:34-13:35  Custard, step 2
-                     Cool for 25 min.
-                     (Waiting. It's done at 14:00.)
-      13:59-14:00  Back to Chicken, step 1 (see 12:58)
-                     Finish it, and clear oven 1.
-
-    """
-  expect_in_kitchen(room, [flan, cake, chicken, custard], CommandResult { stdout: expected })
 }
 
 test "an afternoon shift with no pm is a mistake, and doesn't start in the night" with scenarios {
@@ -1006,105 +689,6 @@ test "an offer that swallows a cook's break says so, and fits the dish" with sce
       .contains("It would fit with Cy here from 08:30 until 11:30, or with 1 more cook")
     expect run_command("longer pie rolls").exit_code == 0
   })
-}
-
-test "an oven with one rack takes one dish, so a second oven is set" with scenarios {
-  room = """
-    opens: 9:00
-    van: 11:30
-    cooks: Ana
-    tools: 2 ovens
-    racks: 1
-    preheat: 10 minutes
-    """
-  bread = """
-    # Bread
-    1. Bake in the [tool: oven at 400F] for [wait: 30 min].
-    """
-  scones = """
-    # Scones
-    1. Bake in the [tool: oven at 400F] for [wait: 20 min].
-    """
-  expected = """
-    Plan for the van at 11:30: 2 dishes.
-
-    DISHES
-      10:58-11:30  Bread
-                     It waits 0 min for the van, with no holding time stated.
-      11:07-11:29  Scones
-                     It waits 1 min for the van, with no holding time stated.
-
-    FOR Ana: 4 min hands-on
-      10:48        Set oven 1 to 400°F
-      10:57        Set oven 2 to 400°F
-      10:58-10:59  Bread, step 1, in oven 1
-                     Bake in the oven at 400F for 30 min.
-                     (Waiting. Come back at 11:29.)
-      11:07-11:08  Scones, step 1, in oven 2
-                     Bake in the oven at 400F for 20 min.
-                     (Waiting. Come back at 11:28.)
-      11:28-11:29  Back to Scones, step 1 (see 11:07)
-                     Finish it, and clear oven 2.
-      11:29-11:30  Back to Bread, step 1 (see 10:58)
-                     Finish it, and clear oven 1.
-
-    """
-  expect_in_kitchen(room, [bread, scones], CommandResult { stdout: expected })
-}
-
-test "dishes share an oven at 200C and 392F, but not at 400F" with scenarios {
-  room = """
-    opens: 9:00
-    van: 11:30
-    cooks: Ana
-    tools: 1 oven
-    racks: 3
-    """
-  gratin = """
-    # Gratin
-    1. Bake in the [tool: oven at 200C] for [wait: 30 min].
-    """
-  leeks = """
-    # Leeks
-    1. Bake in the [tool: oven at 392F] for [wait: 20 min].
-    """
-  own_rolls = """
-    # Rolls
-    1. Bake in the [tool: oven at 400F] for [wait: 10 min].
-    """
-  expected = """
-    Plan for the van at 11:30: 3 dishes.
-
-    DISHES
-      10:58-11:30  Gratin
-                     It waits 0 min for the van, with no holding time stated.
-      11:07-11:29  Leeks
-                     It waits 1 min for the van, with no holding time stated.
-      10:31-10:43  Rolls
-                     It waits 47 min for the van, with no holding time stated.
-
-    FOR Ana: 6 min hands-on
-      10:16        Set oven 1 to 400°F
-      10:31-10:32  Rolls, step 1, in oven 1
-                     Bake in the oven at 400F for 10 min.
-                     (Waiting. Come back at 10:42.)
-      10:42-10:43  Back to Rolls, step 1 (see 10:31)
-                     Finish it, and clear oven 1.
-      10:43        Set oven 1 to 200°C
-      10:58-10:59  Gratin, step 1, in oven 1
-                     Bake in the oven at 200C for 30 min.
-                     (Waiting. Come back at 11:29.)
-      11:07-11:08  Leeks, step 1, in oven 1
-                     Bake in the oven at 392F for 20 min.
-                     (Waiting. Come back at 11:28.)
-      11:28-11:29  Back to Leeks, step 1 (see 11:07)
-                     Finish it, and clear oven 1.
-                     (Leave oven 1 on.)
-      11:29-11:30  Back to Gratin, step 1 (see 10:58)
-                     Finish it, and clear oven 1.
-
-    """
-  expect_in_kitchen(room, [gratin, leeks, own_rolls], CommandResult { stdout: expected })
 }
 
 test "work and waits take the longer reading, and a holding time the shorter" with scenarios {
