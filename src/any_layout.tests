@@ -1,7 +1,10 @@
 // Writes generated recipes and kitchens as people do, and checks that what they mean is read.
 import random
+import ./drawing { draw_dish, pick }
 import ./kitchen
-import ./menus { Draft, clock, draw_dish, pick, recipe_text }
+import ./menu_files { recipe_text, wording_of }
+import ./menus { Draft }
+import ./pages { clock }
 import ./recipe
 import ./source { Mistake }
 
@@ -62,8 +65,10 @@ test "any recipe has the same steps and words, however it's numbered and wrapped
   steps = List.filled_by(dish.size, index => "{plain[index]} {asides[index]} and stop.")
 
   found = recipe.parse(laid_out(edit rng, steps)).steps
-  expect found.map(step => step.wording)
-    == List.filled_by(dish.size, index => "{dish[index].wording(index)} {asides[index]} and stop.")
+  expect found.map(step => step.wording) == List.filled_by(
+    dish.size,
+    index => "{wording_of(dish[index], index)} {asides[index]} and stop.",
+  )
   expect found == recipe.parse("Dish\n{steps.join("\n\n")}").steps
 }
 

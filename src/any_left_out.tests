@@ -1,11 +1,14 @@
 // Checks what the page says of each dish that's left out of a generated menu.
 import random
-import ./menus {
-  Draft, Menu, Room, Shift, Tool, clock, crowd, draw_dish, draw_menu, draw_menu_with_kept_tools,
-  draw_menu_with_shifts, follows, kept_after, least_minutes, next_ordinary, length, runs, takings,
-  with_chains, with_turns,
+import ./drawing {
+  crowd, draw_dish, draw_menu, draw_menu_with_kept_tools, draw_menu_with_shifts, with_chains,
+  with_turns,
 }
-import ./pages { Placed, minute_of, minutes_of, number, read_page }
+import ./menu_files { page_text, schedule_of }
+import ./menus {
+  Draft, Menu, Room, Shift, Tool, follows, kept_after, least_minutes, next_ordinary, runs, takings,
+}
+import ./pages { Placed, clock, length, minute_of, minutes_of, number, read_page }
 import ./plain_rule { Contest, Day, day_before, is_simple }
 
 fn lacking(dish: [Draft], room: Room) -> Text? {
@@ -229,7 +232,7 @@ fn expect_true_reason(reason: Str, dish: [Draft], room: Room, day: Day) {
 
 // The dishes that come back in this room, if none is lost.
 fn regained(menu: Menu, missing: [Int], room: Room) -> List<Int> {
-  still = Menu { ..menu, room }.schedule().left_out.keys()
+  still = schedule_of(Menu { ..menu, room }).left_out.keys()
   if still.all(dish => missing.has(dish)) {
     missing.filter(dish => not still.has(dish))
   } else {
@@ -331,7 +334,7 @@ fn expect_offer_fits(offer: Str, dish: Int, missing: [Int], menu: Menu) {
 
 // Returns the explanations.
 fn check_left_out(menu: Menu) -> List<Text> {
-  page = read_page(menu.printed())
+  page = read_page(page_text(menu))
   missing = page.left_out.map(entry => number(entry.title.trim_prefix("Dish ")))
   (shifts, changes) = (working_shifts(menu, missing), working_changes(menu, missing))
   for index, dish in missing {

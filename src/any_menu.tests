@@ -1,12 +1,14 @@
 // Plans generated menus, and then acts each plan out a minute at a time, from the printed page
 // alone.
 import random
-import ./menus {
-  Draft, Heat, Menu, Room, Taken, Tool, clock, crowd, draw_dish, draw_menu,
-  draw_menu_with_kept_tools, draw_menu_with_shifts, follows, kept_after, length, next_ordinary,
-  recipe_text, takings, with_turns,
+import ./drawing {
+  crowd, draw_dish, draw_menu, draw_menu_with_kept_tools, draw_menu_with_shifts, with_turns,
 }
-import ./pages { Entry, Page, Placed, Visit, minute_of, minutes_of, number, read_page }
+import ./menu_files { page_text, recipe_text, wording_of }
+import ./menus { Draft, Heat, Menu, Room, Taken, Tool, follows, kept_after, next_ordinary, takings }
+import ./pages {
+  Entry, Page, Placed, Visit, clock, length, minute_of, minutes_of, number, read_page,
+}
 import ./plain_rule { best_way, day_before, hand_overs, is_simple }
 import ./recipe
 
@@ -199,9 +201,9 @@ fn expect_true_words(at: Placed, placed: [Placed], menu: Menu) {
   var turns = 0
   for index, visit in at.visits.map(visit => visit.entry) {
     var lines = List<Text>()
-    if index == 0 { lines.push(step.wording(at.step)) }
+    if index == 0 { lines.push(wording_of(step, at.step)) }
     if visit.heading.starts_with("Take over ") {
-      lines.push("{step.wording(at.step)} (Go on after wait {index}.)")
+      lines.push("{wording_of(step, at.step)} (Go on after wait {index}.)")
     }
 
     if step.turning() is some((elapsed, heat)) and visit.start <= at.start + elapsed <= visit.end {
@@ -345,7 +347,7 @@ fn headline(van: Int, planned: Int, total: Int) -> Text {
 // Returns how many dishes were planned.
 fn act_out(menu: Menu) -> Int {
   room = menu.room
-  page = read_page(menu.printed())
+  page = read_page(page_text(menu))
   placed = page.placed()
 
   var summaries = copy page.dishes, left_out = copy page.left_out
@@ -389,7 +391,7 @@ test "the generated turns come after hand-overs, in pairs, and before dishes tha
   var handed_over = 0, pairs = 0, relied_on = 0
   for seed in 0..300 {
     menu = with_turns(draw_menu_with_shifts(seed, 8), seed)
-    page = read_page(menu.printed())
+    page = read_page(page_text(menu))
     all = dialings(page)
     pairs += all.count(dialing => all.count(other => other == dialing) > 1) / 2
     for at in page.placed() {
@@ -413,7 +415,7 @@ test "a simple dish has each step as late as it can go, around the dishes before
     draw_menu_with_shifts(seed, crowd),
     with_turns(draw_menu(seed, crowd), seed),
   )
-  placed = read_page(menu.printed()).placed()
+  placed = read_page(page_text(menu)).placed()
   for index, dish in menu.dishes {
     if not is_simple(dish) { continue }
     starts = placed.filter(at => at.dish == index).map(at => at.start)
@@ -423,7 +425,7 @@ test "a simple dish has each step as late as it can go, around the dishes before
 
 // Returns how often each step of the simple dishes changes hands.
 fn check_cooks(menu: Menu) -> List<Int> {
-  placed = read_page(menu.printed()).placed()
+  placed = read_page(page_text(menu)).placed()
   var found = List<Int>()
   for index, dish in menu.dishes {
     if not is_simple(dish) { continue }

@@ -1,5 +1,4 @@
 // Reads a generated menu's printed plan back, as a cook would. It uses none of the program's code.
-import ./menus { clock, length }
 
 // Wrapped lines are joined again. An entry with only one time ends when it starts.
 pub data Entry { start: Int, end: Int, heading: Text, details: Text = "" }
@@ -30,6 +29,16 @@ pub data Placed {
 
 pub fn Placed.cook_at(self, minute: Int) -> Int {
   @visits.last_where(visit => visit.entry.start <= minute)?.cook else @cook
+}
+
+pub fn clock(minute: Int) -> Text { "{(minute / 60).zero_pad(2)}:{(minute % 60).zero_pad(2)}" }
+
+pub fn length(minutes: Int) -> Text {
+  match (minutes / 60, minutes % 60) {
+    (0, rest) => "{rest} min"
+    (hours, 0) => "{hours} h"
+    (hours, rest) => "{hours} h {rest} min"
+  }
 }
 
 pub fn minute_of(time: Str) -> Int {

@@ -1,9 +1,8 @@
 // A slow, plain model of the priority rule, on a generated menu's values.
 import ./menus {
-  Draft, Menu, Room, Taken, Tool, clock, follows, kept_after, least_minutes, length, next_ordinary,
-  runs, takings,
+  Draft, Menu, Room, Taken, Tool, follows, kept_after, least_minutes, next_ordinary, runs, takings,
 }
-import ./pages { Placed }
+import ./pages { Placed, clock, length }
 
 // One minute of a step. Before its start, its oven is heating and it holds nothing else.
 data Held { at: Placed, step: Draft, has_started: Bool, has_cook: Bool }
