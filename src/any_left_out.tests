@@ -5,10 +5,12 @@ import ./drawing {
   with_turns,
 }
 import ./menu_files { page_text, schedule_of }
-import ./menus {
-  Draft, Menu, Room, Shift, Tool, follows, kept_after, least_minutes, next_ordinary, runs, takings,
-}
+import ./menus { Draft, Menu, Room, Shift, Tool }
 import ./pages { Placed, clock, length, minute_of, minutes_of, number, read_page }
+import ./plain_menu {
+  duration, first_empty_minute, follows, hands_of, heat_words, kept_after, least_minutes,
+  next_ordinary, runs, shifts_of, stays, takings,
+}
 import ./plain_rule { Contest, Day, day_before, is_simple }
 
 fn lacking(dish: [Draft], room: Room) -> Text? {
@@ -36,7 +38,7 @@ fn spoiling(dish: [Draft], index: Int) -> List<Text> {
   for later in index + 1..dish.size {
     before = ends.filter_map((step, end) => if follows(dish, step, later) { end } else { none })
     starts[later] = before.max() else continue
-    ends[later] = starts[later] + dish[later].minutes()
+    ends[later] = starts[later] + duration(dish[later])
   }
 
   taken = takings(dish, index, starts, ends.values().max() else 0)
@@ -118,7 +120,7 @@ fn expect_true_keeping(why: Str, dish: [Draft], index: Int, start: Int, day: Day
 fn expect_true_absences(edit clauses: List<Text>, step: Draft, start: Int, room: Room) -> Bool {
   index = clauses.find_where(clause => clause.starts_with("no cook is free")) else return false
   away = List.filled_by(room.cooks, cook => cook).filter(cook => {
-    runs(step.hands(), start).any(((from, until)) => not room.stays(cook, from, until))
+    runs(hands_of(step), start).any(((from, until)) => not stays(room, cook, from, until))
   })
 
   if away.is_empty() { return false }
@@ -135,8 +137,8 @@ fn expect_true_clash(sentence: Str, dish: [Draft], room: Room, day: Day) {
   (what, some(why)) = sentence.cut_text(", because ") else panic("there's no reason in {sentence}")
   index = number(what.words().list()[1]) - 1
   (step, start) = (dish[index], minute_of(what.last_bytes(11)[..5]))
-  expect what == "Step {index + 1} can't be done at {clock(start)}-{clock(start + step.minutes())}"
-  expect room.opens <= start and start + step.minutes() <= room.van
+  expect what == "Step {index + 1} can't be done at {clock(start)}-{clock(start + duration(step))}"
+  expect room.opens <= start and start + duration(step) <= room.van
 
   if why.starts_with("it can't keep the ") {
     expect_true_keeping(why, dish, index, start, day)
@@ -166,7 +168,7 @@ fn expect_true_clash(sentence: Str, dish: [Draft], room: Room, day: Day) {
   if step.heat is not none {
     expect_true_clause(
       edit clauses,
-      "no oven has a rack free at {step.heat_words()} (in use for ",
+      "no oven has a rack free at {heat_words(step)} (in use for ",
       day.for_ovens(step, start),
       others.any(other => dish[other].heat is not none),
     )
@@ -189,7 +191,7 @@ fn expect_true_trouble(sentence: Str, is_first: Bool, dish: [Draft], room: Room)
 
   waits = minutes_of(rest.cut_text(" for ").0)
   keeps = step.keeps?.minutes else panic("step {index + 1} has no holding time")
-  expect keeps < waits <= room.van - room.opens - step.minutes()
+  expect keeps < waits <= room.van - room.opens - duration(step)
   expect takings(dish, index, dish.map(_ => 0), 0).any(taken => {
     ending = if is_first { "" } else { ", so {taken.name()} had to move earlier" }
     (taken.user is none) == is_first
@@ -263,7 +265,7 @@ fn working_changes(menu: Menu, missing: [Int]) -> Map<Int, Set<Text>> {
   var opened_for = Set<Int>()
   for minutes in [15, 30, 60, 120, 240, 480] {
     opens = max(room.opens - minutes, 0)
-    if (Room { ..room, opens }).first_empty_minute() is not none { continue }
+    if first_empty_minute(Room { ..room, opens }) is not none { continue }
     for dish in regained(menu, missing, Room { ..room, opens }) {
       if not opened_for.has(dish) { found[dish].add("the kitchen open from {clock(opens)}") }
       opened_for.add(dish)
@@ -278,7 +280,7 @@ fn working_shifts(menu: Menu, missing: [Int]) -> Map<Int, List<Text>> {
   room = menu.room
   var found = Map.of(missing, dish => (dish, List<Text>()))
   for cook in 0..room.cooks {
-    for (from, until) in room.shifts_of(cook) {
+    for (from, until) in shifts_of(room, cook) {
       for is_start in [true, false] {
         var offered = Set<Int>()
         for minutes in [15, 30, 60, 120] {
@@ -292,8 +294,8 @@ fn working_shifts(menu: Menu, missing: [Int]) -> Map<Int, List<Text>> {
           longer = Shift { cook, from: min(from, time), until: max(until, time) }
           changed = Room { ..room, shifts: room.shifts + [longer] }
           (start, end) =
-            changed.shifts_of(cook).last_where(shift => shift.0 <= from) else panic("it's there")
-          change = if room.shifts_of(cook).size > 1 {
+            shifts_of(changed, cook).last_where(shift => shift.0 <= from) else panic("it's there")
+          change = if shifts_of(room, cook).size > 1 {
             "Cook {cook} here from {clock(start)} until {clock(end)}"
           } else {
             "Cook {cook} here {if is_start { "from" } else { "until" }} {clock(time)}"
@@ -323,12 +325,12 @@ fn expect_offer_fits(offer: Str, dish: Int, missing: [Int], menu: Menu) {
   cook = number(name.trim_prefix("Cook "))
   from = hours.cut_text("from ").1.map(rest => minute_of(rest[..5]))
   until = hours.cut_text("until ").1.map(rest => minute_of(rest))
-  had = menu.room.shifts_of(cook)
+  had = shifts_of(menu.room, cook)
   expect had.size == 1 or (from is not none and until is not none)
 
   (start, end) = (from else had[0].0, until else had[0].1)
   room = Room { ..menu.room, shifts: menu.room.shifts + [Shift { cook, from: start, until: end }] }
-  expect not menu.room.stays(cook, start, end) and room.shifts_of(cook).has((start, end))
+  expect not stays(menu.room, cook, start, end) and shifts_of(room, cook).has((start, end))
   expect regained(menu, missing, room).has(dish)
 }
 
@@ -440,7 +442,7 @@ fn search(menu: Menu, index: Int, later: [Placed]) -> Bool {
   taken = takings(dish, index, starts, menu.room.van)
   for end in reverse menu.room.opens..deadline + 1 {
     if step.keeps?.minutes is some(keeps) and taken.any(it => it.minute - end > keeps) { break }
-    at = Placed { dish: 0, step: index, start: end - step.minutes(), cook: 0, oven: 0 }
+    at = Placed { dish: 0, step: index, start: end - duration(step), cook: 0, oven: 0 }
     starts[index] = at.start
     fits = day.has_room(step, at.start) and day.can_keep_tools(dish, index, starts)
     if fits and search(menu, index - 1, later + [at]) { return true }

@@ -5,9 +5,13 @@ import ./drawing {
   crowd, draw_dish, draw_menu, draw_menu_with_kept_tools, draw_menu_with_shifts, with_turns,
 }
 import ./menu_files { page_text, recipe_text, wording_of }
-import ./menus { Draft, Heat, Menu, Room, Taken, Tool, follows, kept_after, next_ordinary, takings }
+import ./menus { Draft, Heat, Menu, Room, Tool }
 import ./pages {
   Entry, Page, Placed, Visit, clock, length, minute_of, minutes_of, number, read_page,
+}
+import ./plain_menu {
+  Taken, duration, follows, hands_before, hands_of, heat_at, is_there, kept_after, next_ordinary,
+  shifts_of, stays, takings, turning,
 }
 import ./plain_rule { best_way, day_before, hand_overs, is_simple }
 import ./recipe
@@ -15,7 +19,7 @@ import ./recipe
 fn expect_dish_in_order(dish: [Draft], placed: [Placed], room: Room) {
   expect placed.map(at => at.step) == List.filled_by(dish.size, index => index)
   for index, step in dish {
-    end = placed[index].start + step.minutes()
+    end = placed[index].start + duration(step)
     expect room.opens <= placed[index].start and end <= room.van
     for later in index + 1..dish.size {
       if follows(dish, index, later) { expect end <= placed[later].start }
@@ -39,7 +43,7 @@ fn ends_of_wait(dish: [Draft], index: Int, starts: [Int], van: Int) -> List<Take
 // No food is taken after it has spoiled, and the dish's summary says how long it waits, and for
 // what, wherever that has a limit or is long.
 fn expect_true_summary(dish: [Draft], starts: [Int], van: Int, summary: Entry) {
-  ends = List.filled_by(dish.size, index => starts[index] + dish[index].minutes())
+  ends = List.filled_by(dish.size, index => starts[index] + duration(dish[index]))
   expect summary.start == starts.min() and summary.end == ends.max()
 
   lasts = List.filled_by(dish.size, index => ends_of_wait(dish, index, starts, van))
@@ -80,7 +84,7 @@ fn expect_no_hidden_pause(dish: [Draft], starts: [Int], van: Int, summary: Entry
 
   var pause = 0
   for minute in summary.start..van {
-    is_idle = every index, step in dish { not 0 <= minute - starts[index] < step.minutes() }
+    is_idle = every index, step in dish { not 0 <= minute - starts[index] < duration(step) }
     pause = if is_idle { pause + 1 } else { 0 }
     expect pause < 15 or shown.any(wait => wait >= pause)
   }
@@ -96,12 +100,12 @@ fn expect_room_for(minute: Int, placed: [Placed], menu: Menu) {
     elapsed = minute - at.start
     if next_ordinary(dish, at.step) is some(next)
         and minute < placed[place + next - at.step].start
-        and elapsed >= step.minutes() {
+        and elapsed >= duration(step) {
       for tool in Tool.all { tools[Int(tool)] += kept_after(dish, at.step, tool) }
     }
 
-    if elapsed < -room.preheat or elapsed >= step.minutes() { continue }
-    if step.heat_at(elapsed)?.fahrenheit is some(degrees) {
+    if elapsed < -room.preheat or elapsed >= duration(step) { continue }
+    if heat_at(step, elapsed)?.fahrenheit is some(degrees) {
       oven = at.oven else panic("the step has no oven")
       expect minute >= room.opens and dials.get_or_insert(oven, degrees) == degrees
       if elapsed >= 0 { racks[oven] += 1 }
@@ -109,9 +113,9 @@ fn expect_room_for(minute: Int, placed: [Placed], menu: Menu) {
 
     if elapsed < 0 { continue }
     for need in step.needs { tools[Int(need.tool)] += need.count }
-    if step.hands()[elapsed] {
+    if hands_of(step)[elapsed] {
       cook = at.cook_at(minute)
-      expect room.is_there(cook, minute) and not busy[cook]
+      expect is_there(room, cook, minute) and not busy[cook]
       busy[cook] = true
     }
   }
@@ -128,7 +132,7 @@ fn expect_cook_is_there(step: Draft, visits: [Visit]) {
   for place in 0..=step.times.size {
     if step.uses.any(use => use.place == place) {
       expect left.first()?.entry is some(visit) and visit.start <= now <= visit.end
-      expect now == visits[0].entry.start + step.hands_before(place).size
+      expect now == visits[0].entry.start + hands_before(step, place).size
     }
 
     time = step.times.get(place) else break
@@ -168,14 +172,14 @@ fn expect_true_headings(at: Placed, room: Room) {
       expect visit.entry.heading == "Back to {name} (see {clock(told_at)})"
     } else {
       expect visit.entry.heading == "Take over {name}{place} (from Cook {holder})"
-      expect not room.stays(holder, visit.entry.start, visit.entry.end)
+      expect not stays(room, holder, visit.entry.start, visit.entry.end)
       holder = visit.cook
       told_at = visit.entry.start
     }
   }
 }
 
-fn end_of(at: Placed, menu: Menu) -> Int { at.start + menu.dishes[at.dish][at.step].minutes() }
+fn end_of(at: Placed, menu: Menu) -> Int { at.start + duration(menu.dishes[at.dish][at.step]) }
 
 // Whether another dish stays in the oven when this one comes out, or goes in less than a preheat's
 // time later.
@@ -206,13 +210,13 @@ fn expect_true_words(at: Placed, placed: [Placed], menu: Menu) {
       lines.push("{wording_of(step, at.step)} (Go on after wait {index}.)")
     }
 
-    if step.turning() is some((elapsed, heat)) and visit.start <= at.start + elapsed <= visit.end {
+    if turning(step) is some((elapsed, heat)) and visit.start <= at.start + elapsed <= visit.end {
       oven = at.oven else panic("the step has no oven")
       lines.push("(At {clock(at.start + elapsed)}, turn oven {oven + 1} to {heat.printed}.)")
       turns += 1
     }
 
-    if index > 0 and visit.end >= at.start + step.minutes() {
+    if index > 0 and visit.end >= at.start + duration(step) {
       lines.push(
         if held.is_empty() { "Finish it." } else { "Finish it, and clear {held.join(" and ")}." }
       )
@@ -223,7 +227,7 @@ fn expect_true_words(at: Placed, placed: [Placed], menu: Menu) {
     }
 
     expect visit.details.cut_text("(Waiting. ").0.trim() == lines.join(" ")
-    expect visit.details.contains("(Waiting. ") == (visit.end < at.start + step.minutes())
+    expect visit.details.contains("(Waiting. ") == (visit.end < at.start + duration(step))
   }
 
   expect turns == if step.turn is none { 0 } else { 1 }
@@ -236,7 +240,7 @@ fn expect_sound_lists(page: Page, placed: [Placed], menu: Menu) {
   var work = List.filled(room.cooks, 0)
   for at in placed {
     step = menu.dishes[at.dish][at.step]
-    for elapsed, is_busy in step.hands() {
+    for elapsed, is_busy in hands_of(step) {
       if is_busy { work[at.cook_at(at.start + elapsed)] += 1 }
     }
 
@@ -247,7 +251,7 @@ fn expect_sound_lists(page: Page, placed: [Placed], menu: Menu) {
 
   expect page.cooks.size == if placed.is_empty() { 0 } else { room.cooks }
   for cook, list in page.cooks {
-    shifts = room.shifts_of(cook)
+    shifts = shifts_of(room, cook)
     var free_from = room.opens
     for entry in list.entries {
       expect free_from <= entry.start <= entry.end
@@ -258,7 +262,7 @@ fn expect_sound_lists(page: Page, placed: [Placed], menu: Menu) {
 
     expect list.entries.sum(entry => entry.end - entry.start) == work[cook]
     spans = shifts.map(((from, until)) => "{clock(from)}-{clock(until)}").join(", ")
-    hours = if room.stays(cook, room.opens, room.van) { "" } else { " ({spans})" }
+    hours = if stays(room, cook, room.opens, room.van) { "" } else { " ({spans})" }
     total = if list.entries.is_empty() { "nothing to do" } else { "{length(work[cook])} hands-on" }
     expect list.heading == "FOR Cook {cook}{hours}: {total}"
   }
@@ -315,10 +319,10 @@ fn expect_ovens_are_set(page: Page, placed: [Placed], menu: Menu) {
 
     expect not is_switched_off(placed, oven, lit.minute, end_of(at, menu) - 1)
 
-    for minute in at.start - menu.room.preheat..at.start + step.minutes() {
+    for minute in at.start - menu.room.preheat..at.start + duration(step) {
       last = all.last_where(dialing => dialing.oven == oven and dialing.minute <= minute)
         else panic("the oven isn't set in time")
-      expect last.degrees == step.heat_at(minute - at.start)?.fahrenheit
+      expect last.degrees == heat_at(step, minute - at.start)?.fahrenheit
       if last.is_setting {
         expect last.minute <= at.start - menu.room.preheat
         needed.add((last.minute, oven))
@@ -395,7 +399,7 @@ test "the generated turns come after hand-overs, in pairs, and before dishes tha
     all = dialings(page)
     pairs += all.count(dialing => all.count(other => other == dialing) > 1) / 2
     for at in page.placed() {
-      if menu.dishes[at.dish][at.step].turning() is some((elapsed, _))
+      if turning(menu.dishes[at.dish][at.step]) is some((elapsed, _))
           and at.cook_at(at.start + elapsed) != at.cook {
         handed_over += 1
       }
@@ -462,7 +466,7 @@ test "any step's cook is busy for its work and its unwritten minutes, and no oth
   for index, step in recipe.parse(recipe_text(dish)).steps {
     hands =
       List.filled_by(step.minutes, minute => step.work.any(span => span.start <= minute < span.end))
-    expect hands == dish[index].hands()
+    expect hands == hands_of(dish[index])
   }
 }
 

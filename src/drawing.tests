@@ -1,6 +1,7 @@
 // Draws menus at random, from a seed.
 import random
 import ./menus { Draft, Heat, Keeps, Menu, Need, Opening, Room, Shift, TimeMark, Tool, Turn, Use }
+import ./plain_menu { duration, first_empty_minute }
 
 pub fn pick<T: Copy>(edit rng: random.Rng, choices: [T]) -> T {
   rng.choice(choices) else panic("there's a choice")
@@ -127,7 +128,7 @@ pub fn draw_menu_with_shifts(seed: Int, dishes: Size) -> Menu {
     }
   }
 
-  while room.first_empty_minute() is some(minute) {
+  while first_empty_minute(room) is some(minute) {
     cook = rng.below(room.cooks)
     room.shifts.push(draw_shift(edit rng, cook, minute))
   }
@@ -170,7 +171,7 @@ pub fn with_chains(take menu: Menu, seed: Int) -> Menu {
       user = min(index + if rng.chance(0.7) { 1 } else { 2 }, dish.size)
       if user < dish.size { dish[user].uses.push(Use { step: index, part: 0, place: 0 }) }
       spare = rng.below(if user < dish.size { 6 } else { 60 })
-      minutes = dish[index + 1..user].sum(step => step.minutes()) + spare
+      minutes = dish[index + 1..user].sum(step => duration(step)) + spare
       dish[index].keeps = Keeps { minutes, words: "{minutes} min" }
       if user == dish.size and rng.chance(0.5) { dish[index].keeps = none }
     }

@@ -1,8 +1,10 @@
 // A slow, plain model of the priority rule, on a generated menu's values.
-import ./menus {
-  Draft, Menu, Room, Taken, Tool, follows, kept_after, least_minutes, next_ordinary, runs, takings,
-}
+import ./menus { Draft, Menu, Room, Tool }
 import ./pages { Placed, clock, length }
+import ./plain_menu {
+  Taken, duration, follows, hands_of, heat_at, heat_words, kept_after, least_minutes, next_ordinary,
+  runs, stays, takings,
+}
 
 // One minute of a step. Before its start, its oven is heating and it holds nothing else.
 data Held { at: Placed, step: Draft, has_started: Bool, has_cook: Bool }
@@ -20,7 +22,7 @@ pub fn Day.new(menu: Menu, placed: [Placed]) -> Day {
   for at in placed {
     dish = menu.dishes[at.dish]
     step = dish[at.step]
-    hands = step.hands()
+    hands = hands_of(step)
     for elapsed in -menu.room.preheat..hands.size {
       held = Held { at, step, has_started: elapsed >= 0, has_cook: hands.get(elapsed) == true }
       day.minutes.get_or_insert(at.start + elapsed, []).push(held)
@@ -66,7 +68,7 @@ pub data Contest { is_lost: Bool, rivals: Set<Text> }
 
 pub fn Day.for_cooks(self, step: Draft, start: Int) -> Contest {
   var rivals = Set<Text>()
-  for elapsed, is_work in step.hands() {
+  for elapsed, is_work in hands_of(step) {
     for held in @at(start + elapsed) {
       if is_work and held.has_cook { rivals.add("Dish {held.at.dish}") }
     }
@@ -79,15 +81,15 @@ pub fn Day.for_cooks(self, step: Draft, start: Int) -> Contest {
 // on who'd be there for all of the next.
 pub fn Day.ways(self, step: Draft, start: Int) -> List<List<Int>> {
   var ways: List<List<Int>> = [[]]
-  for (from, until) in runs(step.hands(), start) {
+  for (from, until) in runs(hands_of(step), start) {
     able = List.filled_by(@room.cooks, cook => cook).filter(cook => {
-      @room.stays(cook, from, until) and every minute in from..until {
+      stays(@room, cook, from, until) and every minute in from..until {
         not @at(minute).any(held => held.has_cook and held.at.cook_at(minute) == cook)
       }
     })
 
     ways = ways.flat_map(way => {
-      staying = if way.last() is some(last) and @room.stays(last, from, until) {
+      staying = if way.last() is some(last) and stays(@room, last, from, until) {
         last
       } else {
         none
@@ -118,7 +120,7 @@ pub fn Day.minutes_worked(self, cook: Int) -> Int {
 }
 
 pub fn Day.for_tool(self, step: Draft, start: Int, tool: Tool) -> Contest {
-  @for_tools(step.count_of(tool), tool, start, start + step.minutes())
+  @for_tools(step.count_of(tool), tool, start, start + duration(step))
 }
 
 pub fn Day.for_tools(self, count: Int, tool: Tool, start: Int, end: Int) -> Contest {
@@ -135,7 +137,7 @@ pub fn Day.for_tools(self, count: Int, tool: Tool, start: Int, end: Int) -> Cont
 // Whether the dish can keep its tools from the end of step `index` until the next ordinary step.
 pub fn Day.can_keep_tools(self, dish: [Draft], index: Int, starts: [Int]) -> Bool {
   next = next_ordinary(dish, index) else return true
-  end = starts[index] + dish[index].minutes()
+  end = starts[index] + duration(dish[index])
   not Tool.all.any(
     tool => @for_tools(kept_after(dish, index, tool), tool, end, starts[next]).is_lost
   )
@@ -143,13 +145,13 @@ pub fn Day.can_keep_tools(self, dish: [Draft], index: Int, starts: [Int]) -> Boo
 
 pub fn Day.for_ovens(self, step: Draft, start: Int) -> Contest {
   var closed = Set<Int>(), rivals = Set<Text>()
-  for minute in start - @room.preheat..start + step.minutes() {
+  for minute in start - @room.preheat..start + duration(step) {
     for held in @at(minute) {
       (some(oven), some(other)) =
-        (held.at.oven, held.step.heat_at(minute - held.at.start)) else continue
-      rivals.add("Dish {held.at.dish} at {held.step.heat_words()}")
+        (held.at.oven, heat_at(held.step, minute - held.at.start)) else continue
+      rivals.add("Dish {held.at.dish} at {heat_words(held.step)}")
       inside = @at(minute).count(each => each.at.oven == oven and each.has_started)
-      if other.fahrenheit != step.heat_at(minute - start)?.fahrenheit
+      if other.fahrenheit != heat_at(step, minute - start)?.fahrenheit
           or (minute >= start and inside >= @room.racks) {
         closed.add(oven)
       }
@@ -204,26 +206,26 @@ fn Day.keeps_unmoved(
   for_tools: Map<Int, Int>,
 ) -> Bool {
   for step in reverse index..(taken.user else dish.size) {
-    latest = (starts.get(step + 1) else @room.van) - dish[step].minutes()
+    latest = (starts.get(step + 1) else @room.van) - duration(dish[step])
     var start = min(latest, for_tools.get(step) else latest)
     while start > starts[step] and not @has_room(dish[step], start) { start -= 1 }
     starts[step] = start
     if not @can_keep_tools(dish, step, starts) { return false }
   }
 
-  waits = taken.minute - starts[index] - dish[index].minutes()
+  waits = taken.minute - starts[index] - duration(dish[index])
   dish[index].keeps?.minutes is some(keeps) and waits <= keeps
 }
 
 // Puts each step as late as it can go in the day, as if the dish's other steps held nothing.
 pub fn Day.place(self, dish: [Draft]) -> Outcome {
-  var starts = dish.map(step => @room.van - step.minutes()), troubles = List<Text>()
+  var starts = dish.map(step => @room.van - duration(step)), troubles = List<Text>()
   var index = dish.size - 1, for_tools = Map<Int, Int>()
   while index >= 0 {
     step = dish[index]
     for later in index + 1..dish.size {
       if follows(dish, index, later) {
-        starts[index] = min(starts[index], starts[later] - step.minutes())
+        starts[index] = min(starts[index], starts[later] - duration(step))
       }
     }
 
@@ -240,7 +242,7 @@ pub fn Day.place(self, dish: [Draft]) -> Outcome {
 
     taken = takings(dish, index, starts, @room.van)
     last = taken.max_by(it => (it.minute, it.user is none)) else panic("all food is taken")
-    waits = last.minute - starts[index] - step.minutes()
+    waits = last.minute - starts[index] - duration(step)
     if step.keeps?.minutes is not some(keeps) or waits <= keeps {
       if @can_keep_tools(dish, index, starts) {
         index -= 1
