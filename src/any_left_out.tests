@@ -356,19 +356,23 @@ test "any left-out dish has a true reason, and is offered just the changes that 
   _ = check_left_out(draw_menu(seed, crowd))
 }
 
-test "so has any that's left out where dishes keep their tools" (seed: Int) {
+test "a left-out dish has a true reason and working offers, where dishes keep their tools" (
+  seed: Int,
+) {
   _ = check_left_out(draw_menu_with_kept_tools(seed, 8))
 }
 
-test "so has any that's left out where cooks come and go" (seed: Int) {
+test "a left-out dish has a true reason and working offers, where cooks come and go" (seed: Int) {
   _ = check_left_out(draw_menu_with_shifts(seed, each(1, 6)))
 }
 
-test "so has any that's left out where dials are turned" (seed: Int) {
+test "a left-out dish has a true reason and working offers, where dials are turned" (seed: Int) {
   _ = check_left_out(with_turns(draw_menu(seed, 8), seed))
 }
 
-test "so has any that's left out where one holding time leads to another" (seed: Int) {
+test "a left-out dish has a true reason and working offers, in a chain of holding times" (
+  seed: Int,
+) {
   _ = check_left_out(
     with_chains(each(draw_menu(seed, crowd), draw_menu_with_kept_tools(seed, 6)), seed)
   )
