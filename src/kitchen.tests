@@ -1,20 +1,17 @@
 import ./equipment { count_of }
+import ./samples { kitchen_with_shifts, morning }
 
 const least = "opens: 8:00\nvan: 11:30\ncooks: Ana\n"
 
-fn cooks_with(line: Str, names: Str = "Ana, Ben") -> List<Cook> {
-  parse("opens: 9:00\nvan: 11:30\ncooks: {names}\nshifts: {line}").cooks
-}
-
 // The last cook's shifts, cut to the kitchen's hours.
 fn shifts_read(line: Str, names: Str = "Ana, Ben") -> List<(Int, Int)> {
-  cooks = cooks_with(line, names)
+  cooks = kitchen_with_shifts(names, line, morning).cooks
   cut = cooks[cooks.size - 1].shifts.map(shift => shift.cut_to(540, 690))
   cut.map(shift => (shift.from, shift.until))
 }
 
 fn shifts_refusal(line: Str) -> Text {
-  _ = cooks_with(line) catch mistake {
+  _ = kitchen_with_shifts("Ana, Ben", line, morning) catch mistake {
     expect mistake.line == 4
     return mistake.message
   }
@@ -131,7 +128,7 @@ test "no part of an entry is skipped" {
     "Ben from 9:30 from 10:00",
     "Ben from 10:00 Ana until 11:00",
   )
-  expect cooks_with(entry) fails Mistake { line: some(4), .. }
+  expect kitchen_with_shifts("Ana, Ben", entry, morning) fails Mistake { line: some(4), .. }
 }
 
 test "a name that isn't a cook's is refused" {

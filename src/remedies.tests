@@ -1,5 +1,4 @@
-import ./kitchen as kitchens
-import ./samples { recipes_of, small_kitchen }
+import ./samples { kitchen_with_shifts, morning, recipes_of, small_kitchen }
 
 // The changes that would bring back each dish, with the kitchen open from `opens`.
 fn changes(cooks: Str, dishes: [Str], opens: Time = 0) -> List<Text> {
@@ -43,7 +42,7 @@ test "opening is tried up to 8 hours earlier" {
 
 // The changes that would bring back a lone dish, in a kitchen that's open from 9:00 until 11:30.
 fn changes_with(shifts: Str, dish: Str) -> List<Text> {
-  kitchen = kitchens.parse("opens: 9:00\nvan: 11:30\ncooks: Ana, Ben\nshifts: {shifts}")
+  kitchen = kitchen_with_shifts("Ana, Ben", shifts, morning)
   find(schedule.make(kitchen, recipes_of([dish])).plan).get(0) else []
 }
 

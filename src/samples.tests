@@ -2,13 +2,27 @@
 import ./kitchen { Kitchen }
 import ./recipe { Recipe }
 
-// It opens at minute 0, and the van leaves at minute 120. Its ovens take 10 minutes to heat.
-pub fn small_kitchen(cooks: Str, tools: Str = "1 oven, 2 burners") -> Kitchen {
-  kitchen.parse("opens: 0:00\nvan: 2:00\ncooks: {cooks}\ntools: {tools}\npreheat: 10 min")
+// When a kitchen opens and its van leaves, as they're written in its file.
+pub data Hours { opens: Text, van: Text }
+
+const first_two_hours = Hours { opens: "0:00", van: "2:00" }
+pub const morning = Hours { opens: "9:00", van: "11:30" }
+
+const usual_tools = "1 oven, 2 burners"
+
+// It opens at minute 0, and the van leaves at minute 120.
+pub fn small_kitchen(cooks: Str, tools: Str = usual_tools) -> Kitchen {
+  kitchen_of(first_two_hours, ["cooks: {cooks}", "tools: {tools}"])
 }
 
-pub fn kitchen_with_shifts(cooks: Str, shifts: Str) -> Kitchen {
-  small_kitchen("{cooks}\nshifts: {shifts}")
+// The shifts are on line 4 of its file.
+pub fn kitchen_with_shifts(cooks: Str, shifts: Str, hours: Hours = first_two_hours) -> Kitchen {
+  kitchen_of(hours, ["cooks: {cooks}", "shifts: {shifts}", "tools: {usual_tools}"])
+}
+
+// Its ovens take 10 minutes to heat.
+fn kitchen_of(hours: Hours, lines: [Text]) -> Kitchen {
+  kitchen.parse("opens: {hours.opens}\nvan: {hours.van}\n{lines.join("\n")}\npreheat: 10 min")
 }
 
 // The steps have " / " between them.
