@@ -46,7 +46,7 @@ pub spec fn is_visit(plan: Plan, todo: Instruction, task: Task, stretch: Int) ->
     }
 }
 
-type LineKind = wording | go_on | turn | waiting | finish | leave_on
+spec type LineKind = wording | go_on | turn | waiting | finish | leave_on
 
 spec fn only_if(is_due: Bool, kind: LineKind) -> [LineKind] {
   if is_due { [kind] } else { [] }
