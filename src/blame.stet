@@ -27,12 +27,13 @@ pub fn Blame.new(recipe: read Recipe) -> Blame {
 pub fn Blame.worst_holdup(self, step: Size) -> Holdup? { @worst[step] }
 
 pub fn Blame.note_search(edit self, search: Search, board: Board) {
-  holdups: List<Holdup?> = [
+  var holdups: List<Holdup?> = [
     holdup_by_clash(search, @recipe.steps[search.step], board),
     @holdup_by_move(search),
     if search.next is some(later) { @worst[later] } else { none },
   ]
-  @worst[search.step] = holdups.filter_map(holdup => holdup).max_by(holdup => holdup.minutes)
+  longest = holdups.find_max_by(holdup => holdup?.minutes else 0) else panic("there are three")
+  @worst[search.step] = holdups[longest].take()
 }
 
 // Says what kept the step from ending at its deadline.
